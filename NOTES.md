@@ -1,0 +1,56 @@
+# Notes
+
+## Open questions
+
+- **May a visitor see the zones?** Here they can't. Where one family farms a whole zone, naming the zone names the family. So a visitor sees which varieties one failed zone would take, but not which zone.
+- **May families see who keeps which variety?** Here they can, since they fetch seed from each other. Anyone can make an account, so an account is a visitor's until a coordinator lets it in.
+- **Is there a least amount that protects a variety?** The brief counts only zones, so one seed potato in a second zone is enough.
+- **Does a family need several sign-ins?** Here a family is one account, with one email address.
+
+## Rules that must always hold
+
+### Who may see and do what
+
+| Who | Sees | Does |
+|-|-|-|
+| A visitor, signed in or not | Each variety, whether it's protected, and the totals of past seasons | Makes an account, and waits to be let in |
+| A family | That, and every zone, field, offer of seed and suggestion | Plans its own fields, offers its own seed, asks for seed, and adds varieties |
+| A coordinator | That, and everyone's email address | What a family does. Also makes zones, puts fields in them, corrects varieties, lets families in and closes the season |
+| An admin | The same | What a coordinator does, and names coordinators |
+
+- A visitor can't find out who keeps which variety, or where it grows.
+- Only a family can change its own fields. A coordinator can't, and nor can an admin.
+- Only a family can offer its seed, change the offer or hand the seed over.
+- Only a family can ask for seed for its own field.
+- Only a coordinator makes zones, says which zone a field is in, corrects or removes a variety, or closes a season.
+
+### Protection
+
+- A variety is protected only when it's planned in at least two different zones, however many families grow it.
+- No one zone's failure takes a protected variety.
+- A field that has no zone yet protects nothing, since it may lie in the zone that fails.
+
+### Fields and seed
+
+- A field never holds more than it has room for, counting the seed that's on its way to it.
+- A family is never asked for more seed than it has spare.
+- A suggestion puts a variety in a zone that doesn't have it yet.
+- All the suggestions can be followed together: no seed potato, and no room, is counted twice.
+- A field is in one zone at most, and that zone exists.
+- A closed season's totals never change.
+
+## Other rules that a user would notice
+
+- Room, plantings and seed are all counted in seed potatoes.
+- Seed changes hands in three steps: one family asks, the other hands it over, and the first adds it to its field. It protects nothing until the last step.
+- Asking sets aside the seed and the room. Declining or canceling frees them, but seed that was handed over doesn't go back on offer.
+- A family that uses its own spare seed does it in one step.
+- An offer can't go below what's been asked for, and a field that seed is coming to can't be removed, until those requests are answered or canceled.
+- A suggestion is for up to 10 seed potatoes. Where room is short, it's shared, so that more varieties get some.
+- Suggestions prefer a zone with a different main threat, then the field of the family that has the seed, then the field with the most room.
+- A variety that's in no zone gets two suggestions. One whose seed is already on its way to a second zone gets none.
+- Two varieties can't have the same name, and nor can two zones, or two fields of one family. Capitals and outer spaces don't count.
+- A variety can be removed only while no field, offer or open request has it.
+- Removing a zone leaves its fields with no zone.
+- When a season closes, each field's plan stops counting until its family plans the field again, with the same varieties or from empty. Offers and open requests carry over.
+- The fields and seed of a family that's disabled, or made a visitor again, are kept but don't count.
