@@ -1,0 +1,34 @@
+// The community's catalog of varieties. It's public, so it never says who added or keeps one.
+import calls
+import unicode
+import extra/text_order
+import server/backend { Tx, User }
+import ../share/potato { Description, Variety }
+import ./access
+import ./state { CatalogEntry, State }
+
+fn shown(id: Str, entry: CatalogEntry) -> Variety {
+  Variety { id, name: entry.description.name, look: entry.description.look }
+}
+
+export query list(_user: User?, db: State) -> List<Variety> by anyone {
+  var listed = db.varieties.all().map(row => shown(row.key(), row.value()))
+  text_order.sort_by(edit listed, variety => variety.name)
+  listed
+}
+
+export mutation add(user: User, edit db: State, edit tx: Tx, description: Description) -> Text {
+  _ = access.member(user)
+  id = tx.new_id()
+  check_name_is_free(db, id, description.name)
+  db.varieties.insert(id, CatalogEntry { description })
+  id
+}
+
+// One variety under two entries would split its zones, and both would look at risk.
+fn check_name_is_free(db: State, id: Str, name: Str) {
+  if db.varieties.find(it => it.name, unicode.name_key(name)) is some((other_id, _))
+      and other_id != id {
+    fail calls.invalid("There's already a variety with that name.", field: "name")
+  }
+}
