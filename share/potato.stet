@@ -21,3 +21,6 @@ pub data Description { name: Name, notes: Notes = "", look: Look = Look {} }
 
 // A variety as a list shows it.
 pub data Variety { key id: Text, name: Text, look: Look }
+
+// Room, plantings and seed are all counted in seed potatoes.
+pub type Count = Int where 1 <= it <= 1_000_000, "Enter a whole number from 1 to 1,000,000."

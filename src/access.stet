@@ -2,7 +2,10 @@
 // test the user themselves.
 import calls
 import server/backend { User }
+import server/private_rows { Private }
 import ./roles { Role }
+import ./rows { Field }
+import ./state { State }
 
 // A family that has been let in, which may also be a coordinator's. Only this module can make one,
 // so a function that takes a Member can't be called for a visitor.
@@ -29,4 +32,30 @@ pub fn rights(user: User?) -> Rights {
     may_coordinate: rank >= Role.coordinator.rank(),
     may_give_roles: rank >= Role.admin.rank(),
   }
+}
+
+// ## Private rows
+
+// Families fetch seed from each other, so each may read the others' rows.
+pub fn Member.open<T: Copy + Owned>(self, stored: Private<T>) -> T {
+  stored.read(private_rows.read_as(stored.owner)) else panic("the reader is the row's owner")
+}
+
+pub fn own_field(db: State, family: Member, id: Str) -> Field {
+  stored = db.fields.get(id) else fail calls.not_found("That field has been removed.")
+  if stored.owner != family.id {
+    fail calls.forbidden("Only its own family can change a field.")
+  }
+
+  family.open(stored)
+}
+
+// A family's fields by id, with the oldest first.
+pub fn own_fields(db: State, family: Member) -> Map<Text, Field> {
+  var found = Map<Text, Field>()
+  for row in db.fields.all_with_key(it => it.family, family.id) {
+    found[row.key()] = family.open(row.value())
+  }
+
+  found
 }

@@ -2,18 +2,22 @@ import server/access_test { Customer }
 import server/scenarios { anonymous }
 import server/two_worlds
 import ./account { joined, signed_in }
+import ./farm
 import ./main { play }
 import ./people { invited }
+import ./village
 
 // This fails if a user can see or change what's another's, or use what's only for staff. It finds
-// each export by itself, so keep it when you replace the example. If the app is meant to share
-// something, list that here.
+// each export by itself. What the app is meant to share is listed here.
 test "each route keeps users apart" with scenarios {
   set_time_limit(5m)
   access_test.run(play, set_up_users, [
     :shared("/_calls/account/join"),
     :shared("/_calls/reset/*"),
+
+    // The catalog is everyone's.
     :shared("/_calls/varieties/*"),
+    :shared_input("POST /_calls/farm/plant", "variety_id"),
   ])
 }
 
@@ -36,10 +40,12 @@ test "only a coordinator can tell what a family's email address is" with scenari
 // This is called for each of two users, on one server. If the test can't make an export work, it
 // prints a line to add here, and a release waits for that.
 fn set_up_users(name: Str) -> Customer {
-  (user, signed_out, admin) = (joined(name), joined("old-{name}"), signed_in("admin"))
+  (user, signed_out, admin) = (village.family(name), joined("old-{name}"), signed_in("admin"))
   expect signed_out.post("/_calls/sign_out", "").status() == 204
   ((clerk, _), (leaver, leaver_id)) =
     (invited("clerk-{name}", :coordinator), invited("left-{name}", :coordinator))
+  field = village.add_field(user, "{name}'s field", 5_000)
+  user.send(Server.farm.plant(field, village.add_variety(user, "Huayro {name[0]}"), 5))
   Customer {
     people: [user],
     staff: [copy admin, copy clerk],  // They may see every user's data.

@@ -1,27 +1,21 @@
 // What the server saves, and the rules that every change has to follow. Rows are held in memory,
 // and each change is synced to a log on disk before the reply is sent.
-import unicode
 import server/members
+import server/private_rows { Private }
 import server/saved_state
 import server/store
-import ../share/potato { Description }
+import ./may_change
 import ./roles { Role }
+import ./rows { CatalogEntry, CatalogIndexes, Field, FieldIndexes }
 
 pub type UserName = Text
   where not it.is_blank() and it.char_count() <= 100, "Enter a name of up to 100 characters."
 
-pub data CatalogEntry { description: Description }
-pub data CatalogIndexes { name: store.Index<Text> }
-
-pub CatalogIndexes is store.Indexes<Text, CatalogEntry> {
-  fn add_keys(edit self, _id: Text, entry: CatalogEntry) {
-    @name.add_unique(unicode.name_key(entry.description.name))
-  }
-}
-
+// Every row that says who keeps a variety is private, and access.stet says who may look inside.
 pub type State {
   pub names: store.Table<Text, UserName> = store.Table(),  // by account id
   pub varieties: store.Table<Text, CatalogEntry, store.InMemory, CatalogIndexes> = store.Table(),
+  pub fields: store.Table<Text, Private<Field>, store.InMemory, FieldIndexes> = store.Table(),
 }
 
 pub State is store.Tables
@@ -45,21 +39,25 @@ pub State is saved_state.Stored {
   // This runs after every change, and nothing is saved if a rule is broken. Each `proved require`
   // also has `stet prove` show that no mutation can break that rule.
   fn rules(before: State, after: State, edit tx: saved_state.Tx) {
-    State { names, varieties } = after
-    is_family = tx.role >= Role.family.rank()
-    is_coordinator = tx.role >= Role.coordinator.rank()
+    // A new table won't compile until it's listed here, as a reminder to give it a rule.
+    State { names: _, varieties: _, fields: _ } = after
+    who = may_change.Caller { id: tx.user_id, rank: tx.role }
 
-    only_own_name = names.all_changes(before.names, (id, _, _) => id == tx.user_id)
-    tx.guard_rule("only a coordinator can set someone else's name", only_own_name or is_coordinator)
-
-    may_edit_varieties = varieties.all_changes(before.varieties, (_, old_variety, _) => {
-      is_coordinator or (is_family and old_variety is none)
-    })
+    tx.guard_rule(
+      "only a coordinator can set someone else's name",
+      may_change.names(before, after, who),
+    )
 
     kept_varieties = tx.keeps_rule(
       "families add varieties, and only a coordinator changes one",
-      may_edit_varieties,
+      may_change.varieties(before, after, who),
     )
     proved require kept_varieties
+
+    kept_fields = tx.keeps_rule(
+      "only a family can change its own fields",
+      may_change.fields(before, after, who),
+    )
+    proved require kept_fields
   }
 }

@@ -1,13 +1,21 @@
 // These tests break each rule on purpose. The mutations never do, so nothing else would notice if a
 // rule were weakened or removed.
 
+import ../share/potato { Count, Description }
+
 fn sample_state() -> State {
   var sample = State {}
   sample.varieties.insert("huayro", entry("Huayro"))
+  sample.fields.insert("pampa", field_of("quispe", 10))
   sample
 }
 
 fn entry(name: Str) -> CatalogEntry { CatalogEntry { description: Description { name } } }
+
+fn field_of(family_id: Str, planted: Int) -> Private<Field> {
+  plantings = Map.of(["huayro"], id => (Text(id), Count(planted)))
+  Private(family_id, Field { name: "Pampa", capacity: 50, plantings })
+}
 
 table role_of(user_id: Str) -> Role {
   "admin"   => :admin
@@ -37,4 +45,13 @@ test "families add varieties, and only a coordinator changes one" {
   expect is_allowed("rosa", db => db.varieties.put("huayro", other))
   expect not is_allowed("quispe", db => db.varieties.put("huayro", other))
   expect not is_allowed("quispe", db => db.varieties.remove("huayro"))
+}
+
+test "only a family can change its own fields" {
+  expect is_allowed("quispe", db => db.fields.put("pampa", field_of("quispe", 5)))
+  expect not is_allowed("tourist", db => db.fields.put("new", field_of("tourist", 5)))
+  expect not is_allowed("quispe", db => db.fields.put("pampa", field_of("mamani", 10)))
+  other = each("mamani", "rosa", "admin")
+  expect not is_allowed(other, db => db.fields.put(each("pampa", "new"), field_of("quispe", 5)))
+  expect not is_allowed(other, db => db.fields.put("pampa", field_of(other, 10)))
 }

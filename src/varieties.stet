@@ -5,10 +5,15 @@ import extra/text_order
 import server/backend { Tx, User }
 import ../share/potato { Description, Variety }
 import ./access
-import ./state { CatalogEntry, State }
+import ./rows { CatalogEntry }
+import ./state { State }
 
 fn shown(id: Str, entry: CatalogEntry) -> Variety {
   Variety { id, name: entry.description.name, look: entry.description.look }
+}
+
+pub fn find(db: State, id: Str) -> Variety {
+  shown(id, db.varieties.get(id) else fail calls.not_found("That variety isn't in the catalog."))
 }
 
 export query list(_user: User?, db: State) -> List<Variety> by anyone {

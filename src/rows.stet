@@ -1,0 +1,26 @@
+// The rows that the server saves, and their indexes. state.stet has the tables.
+import unicode
+import server/private_rows { Private }
+import server/store
+import ../share/potato { Count, Description, Name }
+
+pub data CatalogEntry { description: Description }
+pub data CatalogIndexes { name: store.Index<Text> }
+
+pub CatalogIndexes is store.Indexes<Text, CatalogEntry> {
+  fn add_keys(edit self, _id: Text, entry: CatalogEntry) {
+    @name.add_unique(unicode.name_key(entry.description.name))
+  }
+}
+
+// A field's family is the owner of its Private row. `plantings` is by variety id.
+pub data Field { name: Name, capacity: Count, plantings: Map<Text, Count> = Map() }
+  where plantings.values().sum() <= capacity
+
+pub fn Field.planted(self) -> Int { @plantings.values().sum() }
+
+pub data FieldIndexes { family: store.Index<Text> }
+
+pub FieldIndexes is store.Indexes<Text, Private<Field>> {
+  fn add_keys(edit self, _id: Text, stored: Private<Field>) { @family.add(stored.owner) }
+}
