@@ -3,6 +3,9 @@
 import calls
 import server/backend { User }
 import server/private_rows { Private }
+import ../share/standing { Standing }
+import ./land { Land }
+import ./protection
 import ./roles { Role }
 import ./rows { Field }
 import ./state { State }
@@ -20,6 +23,11 @@ pub fn member(user: User) -> Member {
   }
 
   Member { id: user.id }
+}
+
+pub fn coordinator(user: User) -> Member {
+  roles.check_at_least(user.role, :coordinator)
+  member(user)
 }
 
 // What the page should offer someone.
@@ -41,21 +49,32 @@ pub fn Member.open<T: Copy + Owned>(self, stored: Private<T>) -> T {
   stored.read(private_rows.read_as(stored.owner)) else panic("the reader is the row's owner")
 }
 
-pub fn own_field(db: State, family: Member, id: Str) -> Field {
+fn Member.land(self, db: State, id: Str, stored: Private<Field>) -> Land {
+  Land(db, id, stored.owner, @open(stored))
+}
+
+pub fn own_land(db: State, family: Member, id: Str) -> Land {
   stored = db.fields.get(id) else fail calls.not_found("That field has been removed.")
   if stored.owner != family.id {
     fail calls.forbidden("Only its own family can change a field.")
   }
 
-  family.open(stored)
+  family.land(db, id, stored)
 }
 
-// A family's fields by id, with the oldest first.
-pub fn own_fields(db: State, family: Member) -> Map<Text, Field> {
-  var found = Map<Text, Field>()
-  for row in db.fields.all_with_key(it => it.family, family.id) {
-    found[row.key()] = family.open(row.value())
-  }
+pub fn own_lands(db: State, family: Member) -> List<Land> {
+  db.fields
+    .all_with_key(it => it.family, family.id)
+    .map(row => family.land(db, row.key(), row.value()))
+}
 
-  found
+pub fn lands(db: State, viewer: Member) -> List<Land> {
+  db.fields.all().map(row => viewer.land(db, row.key(), row.value()))
+}
+
+// Each variety's standing, by its id. This is all that a visitor learns from the fields, and the
+// only place where they're read for someone who isn't a Member.
+pub fn standings(db: State) -> Map<Text, Standing> {
+  plots = land.plots(lands(db, Member { id: "" }))
+  Map.of(db.varieties.all().keys(), id => (copy id, protection.standing_of(plots, id)))
 }

@@ -1,3 +1,4 @@
+import calls { Edit }
 import server/access_test { Customer }
 import server/scenarios { anonymous }
 import server/two_worlds
@@ -45,11 +46,13 @@ fn set_up_users(name: Str) -> Customer {
   ((clerk, _), (leaver, leaver_id)) =
     (invited("clerk-{name}", :coordinator), invited("left-{name}", :coordinator))
   field = village.add_field(user, "{name}'s field", 5_000)
-  user.send(Server.farm.plant(field, village.add_variety(user, "Huayro {name[0]}"), 5))
+  variety = village.add_variety(user, "Huayro {name[0]}")
+  user.send(Server.farm.plant(field, variety, 5))
+  _ = user.send(Server.farm.change_count(field, variety, Edit.of(5, 5)))
   Customer {
     people: [user],
     staff: [copy admin, copy clerk],  // They may see every user's data.
-    staff_only: ["/_calls/people/*"],
+    staff_only: ["/_calls/people/*", "/_calls/zones/*"],
     refused: [(signed_out, "/_calls/account/my_name")],
     leavers: [(leaver, admin.new_call(Server.people.set_disabled(leaver_id, true)))],
   }

@@ -4,41 +4,52 @@ import unicode
 import extra/text_order
 import server/backend { Tx, User }
 import server/private_rows { Private }
-import ../share/potato { Count, Name, Variety }
+import ../share/potato { Count, Name, Notes, Variety }
+import ../share/zone { Zone }
 import ./access { Member }
+import ./land { Land }
 import ./rows { Field }
 import ./state { State }
 import ./varieties
+import ./zones
 
-pub data FieldDetails { name: Name, capacity: Count }
+pub data FieldDetails { name: Name, location: Notes = "", capacity: Count }
 pub data Planting { variety: Variety, count: Count }
-pub data OwnField { key id: Text, details: FieldDetails, plantings: List<Planting>, room: Int }
 
-fn FieldDetails.new(field: Field) -> FieldDetails {
-  FieldDetails { name: field.name, capacity: field.capacity }
+pub data OwnField {
+  key id: Text,
+  details: FieldDetails,
+  zone: Zone?,
+  plantings: List<Planting>,
+  room: Int,
 }
 
-fn shown(db: State, id: Str, field: Field) -> OwnField {
-  var plantings = field.plantings.map((variety_id, count) => Planting {
+fn FieldDetails.new(field: Field) -> FieldDetails {
+  FieldDetails { name: field.name, location: field.location, capacity: field.capacity }
+}
+
+fn shown(db: State, family: Member, land: Land) -> OwnField {
+  var plantings = land.field.plantings.map((variety_id, count) => Planting {
     variety: varieties.find(db, variety_id),
     count,
   })
 
   text_order.sort_by(edit plantings, planting => planting.variety.name)
-  OwnField { id, details: FieldDetails(field), plantings, room: room_in(field) }
+  zone = zones.with_id(db, family, land.zone_id)
+  OwnField { id: land.id, details: FieldDetails(land.field), zone, plantings, room: land.room() }
 }
 
-fn room_in(field: Field) -> Int { field.capacity - field.planted() }
-
 export query fields(user: User, db: State) -> List<OwnField> {
-  access.own_fields(db, access.member(user)).map((id, field) => shown(db, id, field))
+  family = access.member(user)
+  access.own_lands(db, family).map(land => shown(db, family, land))
 }
 
 export mutation add_field(user: User, edit db: State, edit tx: Tx, details: FieldDetails) -> Text {
   family = access.member(user)
+  FieldDetails { name, location, capacity } = details
   id = tx.new_id()
-  check_name_is_free(db, family, id, details.name)
-  db.fields.insert(id, Private(family.id, Field { name: details.name, capacity: details.capacity }))
+  check_name_is_free(db, family, id, name)
+  db.fields.insert(id, Private(family.id, Field { name, location, capacity }))
   id
 }
 
@@ -49,29 +60,30 @@ export mutation change_field(
   change: Edit<FieldDetails>,
 ) -> FieldDetails {
   family = access.member(user)
-  field = access.own_field(db, family, id)
-  FieldDetails { name, capacity } = change.over(FieldDetails(field))
+  land = access.own_land(db, family, id)
+  FieldDetails { name, location, capacity } = change.over(FieldDetails(land.field))
   check_name_is_free(db, family, id, name)
-  needed = field.capacity - room_in(field)
+  needed = land.field.capacity - land.room()
   if capacity < needed {
     fail calls.invalid(`This field's plan already needs room for {count}.`)
       .with_value("count", "{needed}")
   }
 
-  db.fields.put(id, Private(family.id, Field { ..field, name, capacity }))
-  FieldDetails { name, capacity }
+  db.fields.put(id, Private(family.id, Field { ..land.field, name, location, capacity }))
+  FieldDetails { name, location, capacity }
 }
 
 export mutation remove_field(user: User, edit db: State, seen: Seen<OwnField>) {
-  id = seen.value.id
-  field = access.own_field(db, access.member(user), id)
-  seen.check_unchanged(shown(db, id, field))
-  db.fields.remove(id)
+  family = access.member(user)
+  land = access.own_land(db, family, seen.value.id)
+  seen.check_unchanged(shown(db, family, land))
+  db.fields.remove(land.id)
+  db.placements.remove(land.id)
 }
 
 fn check_name_is_free(db: State, family: Member, id: Str, name: Str) {
-  is_taken = access.own_fields(db, family).any((other_id, other) => {
-    other_id != id and unicode.name_key(other.name) == unicode.name_key(name)
+  is_taken = access.own_lands(db, family).any(other => {
+    other.id != id and unicode.name_key(other.field.name) == unicode.name_key(name)
   })
 
   if is_taken {
@@ -82,14 +94,13 @@ fn check_name_is_free(db: State, family: Member, id: Str, name: Str) {
 // ## Plantings
 
 export mutation plant(user: User, edit db: State, id: Text, variety_id: Text, count: Count) {
-  family = access.member(user)
-  field = access.own_field(db, family, id)
+  land = access.own_land(db, access.member(user), id)
   _ = varieties.find(db, variety_id)
-  if field.plantings.has(variety_id) {
+  if land.field.plantings.has(variety_id) {
     fail calls.invalid("That variety is already in this field. Change its number instead.")
   }
 
-  set_count(edit db, family, id, variety_id, count)
+  set_count(edit db, land, variety_id, count)
 }
 
 export mutation change_count(
@@ -99,36 +110,35 @@ export mutation change_count(
   variety_id: Text,
   change: Edit<Count>,
 ) -> Count {
-  family = access.member(user)
-  count = change.over(planted_count(access.own_field(db, family, id), variety_id))
-  set_count(edit db, family, id, variety_id, count)
+  land = access.own_land(db, access.member(user), id)
+  count = change.over(planted_count(land, variety_id))
+  set_count(edit db, land, variety_id, count)
   count
 }
 
 export mutation unplant(user: User, edit db: State, id: Text, seen: Seen<Planting>) {
-  family = access.member(user)
-  var field = access.own_field(db, family, id)
+  var land = access.own_land(db, access.member(user), id)
   variety_id = seen.value.variety.id
-  count = planted_count(field, variety_id)
+  count = planted_count(land, variety_id)
   seen.check_unchanged(Planting { variety: varieties.find(db, variety_id), count })
-  _ = field.plantings.swap_remove(variety_id)
-  db.fields.put(id, Private(family.id, field))
+  _ = land.field.plantings.swap_remove(variety_id)
+  db.fields.put(id, Private(land.family_id, land.field))
 }
 
-fn planted_count(field: Field, variety_id: Str) -> Count {
-  field.plantings.get(variety_id)
+fn planted_count(land: Land, variety_id: Str) -> Count {
+  land.field.plantings.get(variety_id)
     else fail calls.not_found("That variety is no longer in this field.")
 }
 
-fn set_count(edit db: State, family: Member, id: Str, variety_id: Str, count: Count) {
-  var field = access.own_field(db, family, id)
-  check_room(field, count - (field.plantings.get(variety_id) else 0))
+fn set_count(edit db: State, land: Land, variety_id: Str, count: Count) {
+  check_room(land, count - (land.field.plantings.get(variety_id) else 0))
+  var field = copy land.field
   field.plantings[variety_id] = count
-  db.fields.put(id, Private(family.id, field))
+  db.fields.put(land.id, Private(land.family_id, field))
 }
 
-fn check_room(field: Field, wanted: Int) {
-  room = room_in(field)
+fn check_room(land: Land, wanted: Int) {
+  room = land.room()
   if wanted > room {
     fail calls.invalid(`That field only has room for {count} more.`).with_value("count", "{room}")
   }

@@ -24,5 +24,15 @@ pub fn fields(before: State, after: State, who: Caller) -> Bool {
   })
 }
 
+// When a family removes a field, its placement goes with it.
+pub fn zones(before: State, after: State, who: Caller) -> Bool {
+  if who.is_coordinator() { return true }
+  after.zones.all_changes(before.zones, (_, _, _) => false)
+    and after.placements.all_changes(
+      before.placements,
+      (field_id, _, _) => not after.fields.has(field_id),
+    )
+}
+
 // A row has no owner before it's added, or after it's removed.
 fn Caller.owns(self, owner: Text?) -> Bool { @is_family() and (owner is none or owner == @id) }

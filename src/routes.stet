@@ -8,6 +8,7 @@ import ./people
 import ./reset
 import ./state { database }
 import ./varieties
+import ./zones
 
 pub fn config() -> http.Config {
   http.Config {
@@ -22,6 +23,7 @@ pub fn add(edit router: backend.Router) {
   people.add_routes(edit router)
   reset.add_routes(edit router)
   varieties.add_routes(edit router)
+  zones.add_routes(edit router)
   backend.add_sign_out(edit router, database)
   router.background(() => account_mail.send_codes(database))
   router.background(() => account_mail.send_links(database))

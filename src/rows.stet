@@ -2,7 +2,8 @@
 import unicode
 import server/private_rows { Private }
 import server/store
-import ../share/potato { Count, Description, Name }
+import ../share/potato { Count, Description, Name, Notes }
+import ../share/zone { ZoneDetails }
 
 pub data CatalogEntry { description: Description }
 pub data CatalogIndexes { name: store.Index<Text> }
@@ -14,8 +15,12 @@ pub CatalogIndexes is store.Indexes<Text, CatalogEntry> {
 }
 
 // A field's family is the owner of its Private row. `plantings` is by variety id.
-pub data Field { name: Name, capacity: Count, plantings: Map<Text, Count> = Map() }
-  where plantings.values().sum() <= capacity
+pub data Field {
+  name: Name,
+  location: Notes = "",
+  capacity: Count,
+  plantings: Map<Text, Count> = Map(),
+} where plantings.values().sum() <= capacity
 
 pub fn Field.planted(self) -> Int { @plantings.values().sum() }
 
@@ -23,4 +28,19 @@ pub data FieldIndexes { family: store.Index<Text> }
 
 pub FieldIndexes is store.Indexes<Text, Private<Field>> {
   fn add_keys(edit self, _id: Text, stored: Private<Field>) { @family.add(stored.owner) }
+}
+
+pub data SavedZone { details: ZoneDetails }
+pub data ZoneIndexes { name: store.Index<Text> }
+
+pub ZoneIndexes is store.Indexes<Text, SavedZone> {
+  fn add_keys(edit self, _id: Text, saved: SavedZone) {
+    @name.add_unique(unicode.name_key(saved.details.name))
+  }
+}
+
+pub data PlacementIndexes { zone: store.Index<Text> }
+
+pub PlacementIndexes is store.Indexes<Text, Text> {
+  fn add_keys(edit self, _field_id: Text, zone_id: Text) { @zone.add(zone_id) }
 }

@@ -4,9 +4,12 @@ import server/members
 import server/private_rows { Private }
 import server/saved_state
 import server/store
+import ./agreement
 import ./may_change
 import ./roles { Role }
-import ./rows { CatalogEntry, CatalogIndexes, Field, FieldIndexes }
+import ./rows {
+  CatalogEntry, CatalogIndexes, Field, FieldIndexes, PlacementIndexes, SavedZone, ZoneIndexes,
+}
 
 pub type UserName = Text
   where not it.is_blank() and it.char_count() <= 100, "Enter a name of up to 100 characters."
@@ -16,6 +19,10 @@ pub type State {
   pub names: store.Table<Text, UserName> = store.Table(),  // by account id
   pub varieties: store.Table<Text, CatalogEntry, store.InMemory, CatalogIndexes> = store.Table(),
   pub fields: store.Table<Text, Private<Field>, store.InMemory, FieldIndexes> = store.Table(),
+  pub zones: store.Table<Text, SavedZone, store.InMemory, ZoneIndexes> = store.Table(),
+
+  // The id of each field's zone, by the field's id.
+  pub placements: store.Table<Text, Text, store.InMemory, PlacementIndexes> = store.Table(),
 }
 
 pub State is store.Tables
@@ -40,7 +47,7 @@ pub State is saved_state.Stored {
   // also has `stet prove` show that no mutation can break that rule.
   fn rules(before: State, after: State, edit tx: saved_state.Tx) {
     // A new table won't compile until it's listed here, as a reminder to give it a rule.
-    State { names: _, varieties: _, fields: _ } = after
+    State { names: _, varieties: _, fields: _, zones: _, placements: _ } = after
     who = may_change.Caller { id: tx.user_id, rank: tx.role }
 
     tx.guard_rule(
@@ -59,5 +66,14 @@ pub State is saved_state.Stored {
       may_change.fields(before, after, who),
     )
     proved require kept_fields
+
+    kept_zones =
+      tx.keeps_rule("only a coordinator groups fields", may_change.zones(before, after, who))
+    proved require kept_zones
+  }
+
+  // These say how the tables agree. A release also tests them on the rows that it starts with.
+  fn invariants(before: State, after: State, edit checks: saved_state.Checks) {
+    checks.guard_rule("a placement's field and zone exist", agreement.placements(before, after))
   }
 }

@@ -2,11 +2,14 @@
 // rule were weakened or removed.
 
 import ../share/potato { Count, Description }
+import ../share/zone { ZoneDetails }
 
 fn sample_state() -> State {
   var sample = State {}
   sample.varieties.insert("huayro", entry("Huayro"))
   sample.fields.insert("pampa", field_of("quispe", 10))
+  for id in ["puna", "valley"] { sample.zones.insert(id, zone_named(id)) }
+  sample.placements.insert("pampa", "puna")
   sample
 }
 
@@ -15,6 +18,10 @@ fn entry(name: Str) -> CatalogEntry { CatalogEntry { description: Description { 
 fn field_of(family_id: Str, planted: Int) -> Private<Field> {
   plantings = Map.of(["huayro"], id => (Text(id), Count(planted)))
   Private(family_id, Field { name: "Pampa", capacity: 50, plantings })
+}
+
+fn zone_named(name: Str) -> SavedZone {
+  SavedZone { details: ZoneDetails { name, altitude: 4_000 } }
 }
 
 table role_of(user_id: Str) -> Role {
@@ -54,4 +61,18 @@ test "only a family can change its own fields" {
   other = each("mamani", "rosa", "admin")
   expect not is_allowed(other, db => db.fields.put(each("pampa", "new"), field_of("quispe", 5)))
   expect not is_allowed(other, db => db.fields.put("pampa", field_of(other, 10)))
+}
+
+test "only a coordinator groups fields" {
+  expect is_allowed("rosa", db => db.placements.put("pampa", "valley"))
+  expect not is_allowed("quispe", db => db.placements.put("pampa", "valley"))
+  expect not is_allowed("quispe", db => db.placements.remove("pampa"))
+  expect not is_allowed("quispe", db => db.zones.put(each("puna", "new"), zone_named("Mine")))
+}
+
+test "a placement's field and zone exist" {
+  expect not is_allowed("rosa", db => db.placements.put("pampa", "nowhere"))
+  expect not is_allowed("rosa", db => db.placements.put("nothing", "puna"))
+  expect not is_allowed("rosa", db => db.zones.remove("puna"))
+  expect not is_allowed("quispe", db => db.fields.remove("pampa"))
 }

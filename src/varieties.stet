@@ -4,6 +4,7 @@ import unicode
 import extra/text_order
 import server/backend { Tx, User }
 import ../share/potato { Description, Variety }
+import ../share/standing { Standing }
 import ./access
 import ./rows { CatalogEntry }
 import ./state { State }
@@ -16,9 +17,12 @@ pub fn find(db: State, id: Str) -> Variety {
   shown(id, db.varieties.get(id) else fail calls.not_found("That variety isn't in the catalog."))
 }
 
-export query list(_user: User?, db: State) -> List<Variety> by anyone {
-  var listed = db.varieties.all().map(row => shown(row.key(), row.value()))
-  text_order.sort_by(edit listed, variety => variety.name)
+pub data ListedVariety { variety: Variety, standing: Standing }
+
+export query list(_user: User?, db: State) -> List<ListedVariety> by anyone {
+  var listed =
+    access.standings(db).map((id, standing) => ListedVariety { variety: find(db, id), standing })
+  text_order.sort_by(edit listed, it => it.variety.name)
   listed
 }
 

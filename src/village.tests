@@ -1,9 +1,12 @@
 // Steps that the scenes share. Each sends the calls that the page would.
-import server/scenarios { TestClient }
+import server/scenarios { TestClient, anonymous }
 import ../share/potato { Description }
+import ../share/standing { Standing }
+import ../share/zone { Threat, ZoneDetails }
 import ./farm { FieldDetails, OwnField }
 import ./people { invited }
 import ./varieties
+import ./zones { Placement }
 
 pub fn family(name: Str) -> TestClient { invited(name).0 }
 
@@ -16,3 +19,22 @@ pub fn add_field(who: TestClient, name: Str, capacity: Int) -> Text {
 }
 
 pub fn first_field(who: TestClient) -> OwnField { copy who.send(Server.farm.fields())[0] }
+
+pub fn add_zone(
+  who: TestClient,
+  name: Str,
+  threat: Threat = :frost,
+  altitude: Int = 4_000,
+) -> Text {
+  who.send(Server.zones.add(ZoneDetails { name, threat, altitude }))
+}
+
+// Gives a field its first zone.
+pub fn place(who: TestClient, field_id: Str, zone_id: Str) {
+  who.send(Server.zones.place([Placement { field_id, zone_id: none }], zone_id))
+}
+
+pub fn standing_of(variety_id: Str) -> Standing {
+  listed = anonymous().send(Server.varieties.list())
+  listed.first_where(it => it.variety.id == variety_id)?.standing else panic("not in the catalog")
+}

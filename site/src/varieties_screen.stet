@@ -7,6 +7,6 @@ view VarietiesScreen() at "/" in Layout {
 
   <h1>"Varieties"</h1>
   <ul class="list">
-    for variety in @listed { <li>{variety.name}</li> }
+    for entry in @listed key entry.variety.id { <li>{entry.variety.name}</li> }
   </ul>
 }
