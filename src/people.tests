@@ -1,6 +1,6 @@
-import test_tabs { open_tab }
-import server/scenarios { TestClient, anonymous, checkpoint }
-import ./account { email_of, mailed_code, signed_in }
+import test_tabs { css, open_tab }
+import server/scenarios { TestClient, anonymous, becomes_true, checkpoint }
+import ./account { email_of, join_by_form, mailed_code, signed_in }
 import ./main { play }
 import ./people
 import ./reset
@@ -23,18 +23,22 @@ test "an admin invites someone as a coordinator, demotes them, and disables them
     with scenarios, test_tabs {
   play(() => {
     (office, since) = (signed_in("admin").open_tab("/account"), checkpoint())
+    office.click("Account menu")
     office.click("People")
+    office.click("Invite a family")
     office.type("Their name", "ann")
     office.type("Their email", "ann@example.com")
-    office.type("Their role", "coordinator")
+    office.type("Their role", "Coordinator")
     office.click("Invite")
     anonymous().send(Server.reset.set_password(mailed_code("ann", since), "a-password"))
 
     ann = signed_in("ann")
     expect ann.send(Server.people.list()).size == 2
-    office.click("Make ann@example.com family")
+    office.click("Change ann@example.com")
+    office.click(test_tabs.role(:menuitemradio, "Family"))
     expect ann.send(Server.people.list()) fails e and e.kind is :forbidden
-    office.click("Disable ann@example.com")
+    office.click("Change ann@example.com")
+    office.click("Disable")
     expect ann.send(Server.people.list()) fails e and e.kind is :signed_out
   })
 }
@@ -56,5 +60,22 @@ test "an admin can disable another, even the first, but not themselves" with sce
     ann.send(Server.people.set_disabled(id_of(ann, "admin"), true))
     expect first.send(Server.people.list()) fails e and e.kind is :signed_out
     expect ann.send(Server.people.set_disabled(ann_id, true)) fails e and e.kind is :forbidden
+  })
+}
+
+test "a newcomer is a visitor until a coordinator lets them in" with scenarios, test_tabs {
+  play(() => {
+    newcomer = open_tab("/")
+    newcomer.click("Sign in")
+    join_by_form(newcomer, "Quispe")
+    expect newcomer.has_text(css(".alert"), "ask a coordinator to let you in")
+
+    (rosa, _) = invited("Rosa", :coordinator)
+    id = id_of(rosa, "Quispe")
+    expect signed_in("Quispe").send(Server.people.set_role(id, :family)) fails e
+      and e.kind is :forbidden
+    expect rosa.send(Server.people.set_role(id, :coordinator)) fails e and e.kind is :forbidden
+    rosa.open_tab("/people").click("Let in quispe@example.com")
+    expect becomes_true(15s, () => newcomer.count(css(".alert")) == 0)
   })
 }

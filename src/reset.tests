@@ -5,7 +5,7 @@ import ./main { play }
 
 test "a mailed link replaces a forgotten password, and works once" with scenarios, test_tabs {
   play(() => {
-    (old_session, tab, since) = (joined("ann"), open_tab("/account"), checkpoint())
+    (old_session, tab, since) = (joined("ann"), open_tab("/sign-in"), checkpoint())
     tab.click("Forgot your password?")
     tab.type("Email", "ann@example.com")
     tab.click("Send a link")
@@ -16,7 +16,7 @@ test "a mailed link replaces a forgotten password, and works once" with scenario
     tab.click("Set password")
     tab.click("Sign in with it")
     sign_in_by_form(tab, "ann", "another-password")
-    expect tab.is_visible("Sign out")
+    expect tab.is_visible("Account menu") and tab.address() == "/"
     expect old_session.send(Server.account.my_name()) fails e and e.kind is :signed_out
     expect anonymous().send(Server.reset.set_password(code, "a-third-password")) fails _
   })

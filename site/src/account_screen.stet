@@ -1,21 +1,18 @@
 // A user's own account.
+import messages
 import ../../src/account
-import ./layout { Field, Layout }
+import ./layout { Input }
+import ./shell { Shell }
 
-view AccountScreen() at "/account" in Layout {
+view AccountScreen() at "/account" in Shell {
   live name = await Server.account.my_name()
-  live me = await Server.account.me()
   var is_changed = false
 
-  <title>"Your account"</title>
-  <nav class="row">
-    <a href="/">"Back"</a>
-    if @me.rights.may_coordinate { <a href="/people">"People"</a> }
-  </nav>
+  <title>{say(:title)}</title>
   <h1>{@name}</h1>
-  <button on.click={Server.sign_out("/")}>"Sign out"</button>
   <form
     class="card"
+    style.max-width="28rem"
     on.submit={
       @is_changed = false
       await Server.account.change_password(form)
@@ -23,23 +20,33 @@ view AccountScreen() at "/account" in Layout {
       @is_changed = true
     }
   >
-    <Field
-      label="Current password"
+    <Input
+      label={say(:old_password)}
       name="old_password"
       type="password"
       required
       autocomplete="current-password"
     />
-    <Field
-      label="New password"
+    <Input
+      label={say(:new_password)}
       name="new_password"
       type="password"
       required
       autocomplete="new-password"
     />
-    <button class="primary">"Change password"</button>
+    <button class="primary">{say(:change)}</button>
     <p role="status">
-      if @is_changed { "Your password has been changed." }
+      if @is_changed { {say(:changed)} }
     </p>
   </form>
 }
+
+table Say      | text: Literal? {
+  title        | `Your account`
+  old_password | `Current password`
+  new_password | `New password`
+  change       | `Change password`
+  changed      | `Your password has been changed.`
+}
+
+Say is translated

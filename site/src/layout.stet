@@ -1,20 +1,52 @@
-// What the screens share.
+// What goes around every screen, including the sign-in form.
+import icons { Icon }
+import messages
+import widgets/dialog
+import widgets/toasts
 import ./sign_in { SignInAgain }
 
-// Goes around every screen.
 pub view Layout(children: view()) {
-  <title>"No Variety in One Field"</title>
+  <title>{say(:app_name)}</title>
   if Server.session_ended { <SignInAgain/> }
 
-  // Put any header in here too. An invisible screen keeps its typing and its scroll position.
+  // An invisible screen keeps its typing and its scroll position.
   <div class.signed-out={Server.session_ended}>
-    <main class="flow narrow">children()</main>
+    <div class="weave"></div>
+    children()
+    <dialog.ConfirmDialog/>
+    <toasts.ToastList/>
   </div>
 
   // The last title wins, and the screen's may be private.
-  if Server.session_ended { <title>"Sign in again"</title> }
+  if Server.session_ended { <title>{say(:app_name)}</title> }
+}
+
+// For screens that have no navigation, such as signing in.
+pub view PlainLayout(children: view()) in Layout {
+  <main class="flow narrow">
+    <Brand/>
+    children()
+  </main>
+}
+
+pub view Brand() {
+  <a class="brand" href="/"><Icon name={icons.mountain_snow}/>{say(:app_name)}</a>
 }
 
 // An input and its label. If what's typed is refused, Stet puts the reason after the label, inside
 // the div.
-pub view Field(label: Str, ...input) {<div><label>{label} <input .../></label></div>}
+pub view Input(label: Str, hint: Str = "", ...input) {
+  <div>
+    <label>
+      {label}
+      <input aria-label={label} .../>
+      if not hint.is_empty() { <small>{hint}</small> }
+    </label>
+  </div>
+}
+
+table Say  | text: Literal? {
+  app_name | `No Variety in One Field`
+}
+
+Say is translated

@@ -1,81 +1,135 @@
-// The staff's list of accounts. For anyone else the query is refused, and they get the error page.
+// The coordinators' list of accounts. Anyone else is refused, and gets the error page.
+import icons { Icon }
+import messages
+import extra/data_table { DataTable }
+import widgets/menus
+import widgets/toasts
 import ../../src/account
 import ../../src/people { Person }
 import ../../src/roles { Role }
-import ./layout { Field, Layout }
+import ./form_dialog { FormButtons, FormDialog }
+import ./layout { Input }
+import ./shell { Shell }
 
-view PeopleScreen() at "/people" in Layout {
+view PeopleScreen() at "/people" in Shell {
   live everyone = await Server.people.list()
   live me = await Server.account.me()
-  live is_admin = @me.rights.may_give_roles
+  live roles_to_give = Role.all.filter(it => @me.rights.may_give_roles or it is :visitor | :family)
+  live columns = [
+    data_table.column("name", say(:person)),
+    data_table.column("email", say(:email)),
+    data_table.column("role", say(:role_column)),
+    data_table.actions_column(say(:actions), width: 190),
+  ]
+  live table = data_table.table(@everyone, person => person.id, @columns, default_sort: "role,name")
+  var is_inviting = false
 
-  <title>"People"</title>
-  <nav><a href="/account">"Back"</a></nav>
-  <h1>"People"</h1>
-  <ul class="list">
-    for person in @everyone { <PersonRow person={person} is_admin={@is_admin}/> }
-  </ul>
-  <h2>"Invite someone"</h2>
-  <form
-    class="card"
-    on.submit={
-      await Server.people.invite(form)
-      form.reset()
-    }
-  >
-    <Field label="Their name" name="name" required autocomplete="off"/>
-    <Field label="Their email" name="email" type="email" required autocomplete="off"/>
-    <label>
-      "Their role"
-      <select name="role">
-        for role in Role.all.filter(it => @is_admin or it is :family) key role {
-          <option value={role}>{role.name}</option>
+  <title>{say(:title)}</title>
+  <header>
+    <hgroup><h1>{say(:title)}</h1><p>{say(:lead)}</p></hgroup>
+    <button class="primary" on.click={@is_inviting = true}>{say(:invite_family)}</button>
+  </header>
+  <DataTable table={@table} label={say(:title)}>
+    view cell(person, field) {
+      match field {
+        "role" => <RoleBadges person={person}/>
+        "actions" => if person.may_change {
+          <PersonActions person={person} choices={@roles_to_give}/>
         }
-      </select>
-    </label>
-    if @is_admin {
-      <p class="muted">"An admin can demote or disable any other admin, including you."</p>
+        else => "{@table.cell_text(person, field)}"
+      }
     }
-    <button class="primary">"Invite"</button>
-  </form>
+  </DataTable>
+  if @is_inviting {
+    <InviteDialog choices={@roles_to_give} on.close={@is_inviting = false}/>
+  }
 }
 
-view PersonRow(person: Person, is_admin: Bool) {
-  <li tabindex="-1">
-    <div>
-      "{person.name} ({person.email})"
-      <small>
-        {person.role.name}
-        if person.is_invited { ", invited" }
-      </small>
-    </div>
-    if person.may_change {
-      for role in Role.all.filter(
-        it => (is_admin or it is :visitor | :family) and it != person.role
-      )
-          key role {
-        <button
-          aria-label="Make {person.email} {role.name}"
-          on.click={await Server.people.set_role(person.id, role)}
-        >
-          "Make {role.name}"
-        </button>
-      }
-      verb = if person.is_disabled { "Enable" } else { "Disable" }
-      <button
-        aria-label="{verb} {person.email}"
-        on.click={await Server.people.set_disabled(person.id, not person.is_disabled)}
-      >
-        {verb}
-      </button>
-      if person.is_invited {
-        <button
-          aria-label="Delete {person.email}"
-          on.click={await Server.people.withdraw(person.id)}
-        >
-          "Delete"
-        </button>
-      }
-    }
-  </li>
+view RoleBadges(person: Person) {
+  <span class="row">
+    <span class="badge" class.warning={person.role is :visitor}>{say(:role(person.role))}</span>
+    if person.is_invited { <span class="badge">{say(:invited)}</span> }
+    if person.is_disabled { <span class="badge danger">{say(:disabled)}</span> }
+  </span>
 }
+
+view PersonActions(person: Person, choices: [Role]) {
+  if person.role is :visitor and not person.is_disabled {
+    <button
+      class="small"
+      aria-label="{say(:let_in)} {person.email}"
+      on.click={await Server.people.set_role(person.id, :family)}
+    >
+      {say(:let_in)}
+    </button>
+  }
+  <menus.Menu class="ghost icon" aria-label={say(:change(person.email))}>
+    view label() { <Icon name={icons.ellipsis}/> }
+    for role in choices key role {
+      <menus.RadioItem
+        checked={role == person.role}
+        on.click={await Server.people.set_role(person.id, role)}
+      >
+        {say(:role(role))}
+      </menus.RadioItem>
+    }
+    <hr/>
+    <menus.MenuItem on.click={await Server.people.set_disabled(person.id, not person.is_disabled)}>
+      if person.is_disabled { {say(:enable)} } else { {say(:disable)} }
+    </menus.MenuItem>
+    if person.is_invited {
+      <menus.MenuItem on.click={await Server.people.withdraw(person.id)}>
+        {say(:withdraw)}
+      </menus.MenuItem>
+    }
+  </menus.Menu>
+}
+
+view InviteDialog(choices: [Role], on.close) {
+  <FormDialog title={say(:invite_family)} on.close={on.close()}>
+    <form
+      on.submit={
+        await Server.people.invite(form)
+        toasts.show(say(:invitation_sent), kind: :success)
+        on.close()
+      }
+    >
+      <Input label={say(:their_name)} name="name" required autocomplete="off"/>
+      <Input label={say(:their_email)} name="email" type="email" required autocomplete="off"/>
+      <label>
+        {say(:their_role)}
+        <select name="role" value="family">
+          for role in choices key role { <option value={role}>{say(:role(role))}</option> }
+        </select>
+      </label>
+      if choices.has(:admin) { <p class="muted">{say(:admin_warning)}</p> }
+      <FormButtons accept={say(:invite)} on.cancel={on.close()}/>
+    </form>
+  </FormDialog>
+}
+
+table Say             | text: Literal? {
+  title               | `People`
+  lead                | `Families can see who keeps each variety, so only let in people you know.`
+  person              | `Name`
+  email               | `Email`
+  role_column         | `Role`
+  actions             | `Actions`
+  role(role: Role)    | `{role, select, visitor {Visitor} family {Family} coordinator {Coordinator} other {Admin}}`
+  invited             | `Invited`
+  disabled            | `Disabled`
+  let_in              | `Let in`
+  change(email: Text) | `Change {email}`
+  enable              | `Enable`
+  disable             | `Disable`
+  withdraw            | `Withdraw the invitation`
+  invite_family       | `Invite a family`
+  their_name          | `Their name`
+  their_email         | `Their email`
+  their_role          | `Their role`
+  admin_warning       | `An admin can demote or disable any other admin, including you.`
+  invite              | `Invite`
+  invitation_sent     | `The invitation is on its way.`
+}
+
+Say is translated

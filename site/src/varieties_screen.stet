@@ -1,8 +1,8 @@
 // The catalog of varieties, which anyone may read.
 import ../../src/varieties
-import ./layout { Layout }
+import ./shell { Shell }
 
-view VarietiesScreen() at "/" in Layout {
+view VarietiesScreen() at "/" in Shell {
   live listed = await Server.varieties.list()
 
   <h1>"Varieties"</h1>

@@ -1,0 +1,1 @@
+.name { max-width: 9rem; overflow: hidden; text-overflow: ellipsis; white-space: nowrap }
