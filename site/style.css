@@ -36,3 +36,9 @@ main > .brand { display: flex; gap: 0.5rem; justify-content: center; align-items
 .sign-in-again > .row { order: -1 }
 .sign-in-again::backdrop { background: var(--background) }
 fieldset[name=code] { display: contents }
+
+.variety-link { display: inline-flex; gap: 0.6rem; align-items: center; color: inherit; font-weight: 550; text-decoration: none; overflow-wrap: anywhere }
+.variety-link:hover { color: var(--primary-text) }
+
+/* Two short fields that sit side by side, even on a phone. */
+.pair { display: grid; grid-template-columns: 1fr 1fr; gap: 1rem; align-items: start }

@@ -1,5 +1,6 @@
 // The community's catalog of varieties. It's public, so it never says who added or keeps one.
 import calls
+import fields
 import unicode
 import extra/text_order
 import server/backend { Tx, User }
@@ -9,19 +10,26 @@ import ./access
 import ./rows { CatalogEntry }
 import ./state { State }
 
-fn shown(id: Str, entry: CatalogEntry) -> Variety {
-  Variety { id, name: entry.description.name, look: entry.description.look }
+fn description_of(db: State, id: Str) -> Description {
+  db.varieties.get(id)?.description else fail calls.not_found("That variety isn't in the catalog.")
 }
 
 pub fn find(db: State, id: Str) -> Variety {
-  shown(id, db.varieties.get(id) else fail calls.not_found("That variety isn't in the catalog."))
+  Description { name, look, .. } = description_of(db, id)
+  Variety { id, name, look }
 }
 
-pub data ListedVariety { variety: Variety, standing: Standing }
+pub data ListedVariety { variety: Variety, notes: Text, standing: Standing }
+
+pub ListedVariety is fields.Fields
 
 export query list(_user: User?, db: State) -> List<ListedVariety> by anyone {
-  var listed =
-    access.standings(db).map((id, standing) => ListedVariety { variety: find(db, id), standing })
+  var listed = access.standings(db).map((id, standing) => ListedVariety {
+    variety: find(db, id),
+    notes: description_of(db, id).notes,
+    standing,
+  })
+
   text_order.sort_by(edit listed, it => it.variety.name)
   listed
 }
@@ -38,6 +46,6 @@ export mutation add(user: User, edit db: State, edit tx: Tx, description: Descri
 fn check_name_is_free(db: State, id: Str, name: Str) {
   if db.varieties.find(it => it.name, unicode.name_key(name)) is some((other_id, _))
       and other_id != id {
-    fail calls.invalid("There's already a variety with that name.", field: "name")
+    fail calls.invalid("There's already a variety with that name.")
   }
 }

@@ -1,19 +1,30 @@
-import test_tabs { css, open_tab }
+import test_tabs { css, in_row, open_tab }
 import server/scenarios
 import ./account { joined }
 import ./main { play }
-import ./people { invited }
+import ./village
 
-test "a family adds a variety once, and anyone sees it" with scenarios, test_tabs {
+test "a family adds a variety once, and anyone sees it as it was described"
+    with scenarios, test_tabs {
   play(() => {
-    (quispe, _) = invited("quispe")
-    for name in ["Peruanita", "huayro"] {
-      _ = quispe.send(Server.varieties.add(Description { name }))
-    }
+    quispe = village.family("Quispe")
+    _ = village.add_variety(quispe, "Peruanita")
+    tab = quispe.open_tab("/varieties")
+    tab.click("Add a variety")
+    tab.type("Name", " PERUANITA")
+    tab.click("Save")
+    expect tab.is_visible("There's already a variety with that name.")
+    tab.type("Name", "huayro")
+    tab.type("Skin", "Red")
+    tab.type("Markings", "Around the eyes")
+    tab.type("Color of the markings", "Cream")
+    tab.click("Save")
 
-    expect quispe.send(Server.varieties.add(Description { name: " PERUANITA" })) fails e
-      and e.message == "There's already a variety with that name."
-    expect open_tab("/").texts(css("main li")) == ["huayro", "Peruanita"]
+    visitor = open_tab("/varieties", browser: "visitor")
+    expect visitor.texts(css("tbody .variety-link")) == ["huayro", "Peruanita"]
+    expect visitor.attribute(in_row("huayro", css(".skin")), "fill") == "#b5354a"
+    expect visitor.attribute(in_row("huayro", css(".marks")), "fill") == "#f0e0b8"
+    expect visitor.count(css(".marks ellipse")) == 5 and not visitor.is_visible("Add a variety")
   })
 }
 

@@ -4,6 +4,7 @@ import messages
 import site
 import ./layout { PlainLayout }
 import ./account_screen
+import ./home_screen
 import ./people_screen
 import ./reset_screens
 import ./sign_in { SignInForm }

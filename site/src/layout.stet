@@ -4,6 +4,7 @@ import messages
 import widgets/dialog
 import widgets/toasts
 import ./sign_in { SignInAgain }
+import ./tuber { TuberOutlines }
 
 pub view Layout(children: view()) {
   <title>{say(:app_name)}</title>
@@ -15,6 +16,7 @@ pub view Layout(children: view()) {
     children()
     <dialog.ConfirmDialog/>
     <toasts.ToastList/>
+    <TuberOutlines/>
   </div>
 
   // The last title wins, and the screen's may be private.
