@@ -11,7 +11,7 @@
 }
 
 h1 { font-size: clamp(1.6rem, 1.2rem + 1.8vw, 2.3rem); line-height: 1.15 }
-h2 { font-size: 1.3rem }
+h2 { font-family: var(--font-heading); font-size: 1.35rem }
 h1, h2, h3 { overflow-wrap: anywhere }
 hgroup > p { max-width: 44rem }
 
@@ -26,7 +26,6 @@ hgroup > p { max-width: 44rem }
 }
 
 .brand { font-family: var(--font-heading) }
-.brand svg { color: var(--primary-text) }
 main > .brand { display: flex; gap: 0.5rem; justify-content: center; align-items: center; font-size: 1.2rem; color: inherit; text-decoration: none }
 
 .sign-in { width: 100%; max-width: 24rem; margin-inline: auto }
@@ -37,7 +36,7 @@ main > .brand { display: flex; gap: 0.5rem; justify-content: center; align-items
 .sign-in-again::backdrop { background: var(--background) }
 fieldset[name=code] { display: contents }
 
-.variety-link { display: inline-flex; gap: 0.6rem; align-items: center; color: inherit; font-weight: 550; text-decoration: none; overflow-wrap: anywhere }
+.variety-link { display: inline-flex; vertical-align: middle; gap: 0.6rem; align-items: center; color: inherit; font-weight: 550; text-decoration: none; overflow-wrap: anywhere }
 .variety-link:hover { color: var(--primary-text) }
 
 /* Two short fields that sit side by side, even on a phone. */

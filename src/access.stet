@@ -25,6 +25,11 @@ pub fn member(user: User) -> Member {
   Member { id: user.id }
 }
 
+// For the screens that families share with visitors.
+pub fn as_member(user: User?) -> Member? {
+  some(member(try user) catch _ { return none })
+}
+
 pub fn coordinator(user: User) -> Member {
   roles.check_at_least(user.role, :coordinator)
   member(user)

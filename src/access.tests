@@ -19,6 +19,9 @@ test "each route keeps users apart" with scenarios {
     // The catalog is everyone's.
     :shared("/_calls/varieties/*"),
     :shared_input("POST /_calls/farm/plant", "variety_id"),
+
+    // Families see each other's plans. The tests below show that visitors don't.
+    :shared_reply("POST /_calls/risk/by_zone"),
   ])
 }
 

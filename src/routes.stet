@@ -6,6 +6,7 @@ import ./account_mail
 import ./farm
 import ./people
 import ./reset
+import ./risk
 import ./state { database }
 import ./varieties
 import ./zones
@@ -22,6 +23,7 @@ pub fn add(edit router: backend.Router) {
   farm.add_routes(edit router)
   people.add_routes(edit router)
   reset.add_routes(edit router)
+  risk.add_routes(edit router)
   varieties.add_routes(edit router)
   zones.add_routes(edit router)
   backend.add_sign_out(edit router, database)

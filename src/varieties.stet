@@ -19,6 +19,12 @@ pub fn find(db: State, id: Str) -> Variety {
   Variety { id, name, look }
 }
 
+pub fn all(db: State) -> List<Variety> {
+  var found = db.varieties.all().keys().map(id => find(db, id))
+  text_order.sort_by(edit found, variety => variety.name)
+  found
+}
+
 pub data ListedVariety { variety: Variety, notes: Text, standing: Standing }
 
 pub ListedVariety is fields.Fields

@@ -1,12 +1,15 @@
 // The first screen, which says how many varieties one failed zone could take.
 import messages
 import ../../share/standing { Tally }
+import ../../src/risk
 import ../../src/varieties { ListedVariety }
+import ./mountain { Mountain }
 import ./shell { Shell }
 import ./tuber { Tuber }
 
 view HomeScreen() at "/" in Shell {
   live listed = await Server.varieties.list()
+  live risks = await Server.risk.by_zone()
   live tally = standing.tally(@listed.map(it => it.standing))
 
   <hgroup><h1><Headline tally={@tally}/></h1><p>{say(:lead)}</p></hgroup>
@@ -15,6 +18,9 @@ view HomeScreen() at "/" in Shell {
     <div><dt>{say(:protected)}</dt><dd class="success">"{@tally.protected}"</dd></div>
     <div><dt>{say(:unplanted)}</dt><dd>"{@tally.unplanted}"</dd></div>
   </dl>
+  if @risks is some(risks) {
+    if risks.any(it => it.field_count > 0) { <Mountain risks={risks}/> } else { <FirstSteps/> }
+  }
   <Shelf
     title={say(:at_risk)}
     lead={say(:at_risk_lead)}
@@ -40,6 +46,17 @@ view Headline(tally: Tally) {
   } else {
     {say(:nothing_planned)}
   }
+}
+
+view FirstSteps() {
+  <div class="card stack">
+    <h2>{say(:begin)}</h2>
+    <ol>
+      <li><a href="/varieties">{say(:step_varieties)}</a></li>
+      <li><a href="/fields">{say(:step_fields)}</a></li>
+      <li>{say(:step_zones)}</li>
+    </ol>
+  </div>
 }
 
 // A community can have over a thousand varieties, which is too many to draw on a phone.
@@ -76,6 +93,10 @@ table Say                  | text: Literal? {
   unplanted                | `Not planted`
   unplanted_lead           | `These are in no field's plan this season.`
   more(count: Int)         | `See {count} more in the catalog`
+  begin                    | `How to begin`
+  step_varieties           | `Add the varieties that your family keeps.`
+  step_fields              | `Add your fields, and say what you'll plant in each.`
+  step_zones               | `A coordinator then groups the fields into zones, and this page shows what each could take.`
 }
 
 Say is translated

@@ -1,8 +1,10 @@
 // How varieties and zones are shown, wherever they're mentioned.
 import icons { Icon }
+import locale
 import messages
 import ../../share/potato { Variety }
 import ../../share/standing { Standing }
+import ../../share/zone { Threat, ZoneDetails }
 import ./tuber { Tuber }
 
 pub view VarietyLink(variety: Variety) {
@@ -25,8 +27,25 @@ pub view StandingBadge(standing: Standing) {
   </span>
 }
 
+pub fn threat_name(threat: Threat) -> Text { say(:threat(threat)) }
+
+pub fn zone_summary(details: ZoneDetails) -> Text {
+  "{threat_name(details.threat)} · {locale.number(details.altitude)} m"
+}
+
+pub view ThreatIcon(threat: Threat) {
+  match threat {
+    :frost => <Icon name={icons.snowflake}/>
+    :blight => <Icon name={icons.leaf}/>
+    :hail => <Icon name={icons.cloud_hail}/>
+    :drought => <Icon name={icons.sun}/>
+    :weevil => <Icon name={icons.bug}/>
+  }
+}
+
 table Say                      | text: Literal? {
   standing(standing: Standing) | `{standing, select, protected {Protected} one_zone {One zone only} unplaced {Zone unknown} other {Not planted}}`
+  threat(threat: Threat)       | `{threat, select, frost {Frost} blight {Blight} hail {Hail} drought {Drought} other {Weevils}}`
 }
 
 Say is translated

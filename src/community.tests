@@ -1,0 +1,101 @@
+// A small community for scenes to start from. Their expected answers are worked out by hand from
+// these lists.
+import server/scenarios { TestClient }
+import ../share/potato { Color, Description, Look, Marking, Shape }
+import ./farm
+import ./people { invited }
+import ./varieties
+import ./village { add_zone, family }
+
+const catalog: List<(Text, Shape, Color, Marking, Color, Text)> = [
+  ("Alqa Warmi", :round, :cream, :patches, :black, "Named for its two colors."),
+  ("Huayro", :oval, :red, :speckles, :cream, "Floury, and soaks up a stew."),
+  ("Leona", :oval, :purple, :plain, :purple, "Purple all the way through."),
+  ("Peruanita", :round, :red, :eyes, :yellow, "Best boiled in its skin."),
+  ("Puka Suyt'u", :long, :red, :plain, :red, ""),
+  ("Puma Maki", :knobbly, :black, :plain, :black, "The puma's paw."),
+  ("Q'anchillo", :oval, :cream, :eyes, :purple, "Bitter, and dried as moraya."),
+  ("Q'ello Runtu", :oval, :yellow, :plain, :yellow, "As yellow as an egg's yolk."),
+  ("Qhachun Waqachi", :knobbly, :pink, :eyes, :cream, "So hard to peel that it brings tears."),
+  ("Qompis", :round, :pink, :plain, :pink, ""),
+  ("Ruki", :long, :cream, :plain, :cream, "Bitter, and dried as chuño."),
+  ("Wira Pasña", :curved, :yellow, :patches, :purple, ""),
+  ("Yana Bole", :curved, :black, :speckles, :pink, ""),
+  ("Yana Imilla", :round, :black, :eyes, :cream, "Keeps well."),
+]
+
+// Rosa coordinates. `ids` has every zone, variety and field, by name.
+pub data Community {
+  rosa: TestClient,
+  quispe: TestClient,
+  mamani: TestClient,
+  huaman: TestClient,
+  condori: TestClient,
+  ids: Map<Text, Text> = Map(),
+}
+
+pub fn Community.id(self, name: Str) -> Text { @ids.get(name) else panic("nothing has that name") }
+
+pub fn settled() -> Community {
+  var ayllu = Community {
+    rosa: invited("Rosa", :coordinator).0,
+    quispe: family("Quispe"),
+    mamani: family("Mamani"),
+    huaman: family("Huaman"),
+    condori: family("Condori"),
+  }
+
+  ayllu.add_catalog_and_zones()
+  ayllu.add_fields()
+  ayllu
+}
+
+fn Community.add_catalog_and_zones(edit self) {
+  for (name, shape, skin, marking, marking_color, notes) in catalog {
+    look = Look { shape, skin, marking, marking_color }
+    @ids[name] = @rosa.send(Server.varieties.add(Description { name, notes, look }))
+  }
+
+  @ids["Chawpi Loma"] = add_zone(@rosa, "Chawpi Loma", :hail, 3_900)
+  @ids["Qocha Pampa"] = add_zone(@rosa, "Qocha Pampa", :frost, 4_350)
+  @ids["Mayu Pata"] = add_zone(@rosa, "Mayu Pata", :blight, 3_600)
+  @ids["Wayra Q'asa"] = add_zone(@rosa, "Wayra Q'asa", :frost, 4_100)
+}
+
+fn Community.add_fields(edit self) {
+  Community { quispe, mamani, huaman, condori, .. } = copy self
+  @add_field(quispe, "Hatun Pampa", "Qocha Pampa", 300, [
+    ("Ruki", 120), ("Q'anchillo", 60), ("Yana Imilla", 50), ("Puma Maki", 20),
+  ])
+  @add_field(quispe, "Wasi Qhipa", "Chawpi Loma", 120, [("Huayro", 60), ("Peruanita", 40)])
+  @add_field(mamani, "Qaqa Siki", "Qocha Pampa", 200, [
+    ("Ruki", 90), ("Puma Maki", 15), ("Qompis", 80),
+  ])
+  @add_field(mamani, "Rumi Chaka", "Wayra Q'asa", 150, [
+    ("Yana Imilla", 60), ("Qhachun Waqachi", 25), ("Alqa Warmi", 30),
+  ])
+  @add_field(huaman, "Mayu Chakra", "Mayu Pata", 180, [
+    ("Huayro", 70), ("Qompis", 50), ("Q'ello Runtu", 30),
+  ])
+  @add_field(huaman, "Tuna Pata", "Chawpi Loma", 90, [
+    ("Peruanita", 45), ("Leona", 20), ("Alqa Warmi", 25),
+  ])
+  @add_field(condori, "Ichu Loma", "Wayra Q'asa", 160, [
+    ("Yana Imilla", 40), ("Puka Suyt'u", 35), ("Qompis", 40),
+  ])
+  @add_field(condori, "Musuq Chakra", none, 80, [("Wira Pasña", 20), ("Ruki", 10)])
+}
+
+fn Community.add_field(
+  edit self,
+  owner: TestClient,
+  name: Str,
+  zone: Str?,
+  capacity: Int,
+  plan: [(Str, Int)],
+) {
+  id = village.add_field(owner, name, capacity)
+  for (variety, count) in plan { owner.send(Server.farm.plant(id, @id(variety), count)) }
+  if zone is some(zone_name) { village.place(@rosa, id, @id(zone_name)) }
+  @ids[name] = id
+}
