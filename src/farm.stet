@@ -5,16 +5,20 @@ import extra/text_order
 import server/backend { Tx, User }
 import server/private_rows { Private }
 import ../share/potato { Count, Name, Notes, Variety }
+import ../share/standing { Standing }
 import ../share/zone { Zone }
 import ./access { Member }
-import ./land { Land }
+import ./land { Land, plots }
+import ./protection { standing_of }
 import ./rows { Field }
 import ./state { State }
 import ./varieties
 import ./zones
 
 pub data FieldDetails { name: Name, location: Notes = "", capacity: Count }
-pub data Planting { variety: Variety, count: Count }
+
+// `standing_without` is how the variety would stand if this field didn't have it.
+pub data Planting { variety: Variety, count: Count, standing: Standing, standing_without: Standing }
 
 pub data OwnField {
   key id: Text,
@@ -29,14 +33,23 @@ fn FieldDetails.new(field: Field) -> FieldDetails {
 }
 
 fn shown(db: State, family: Member, land: Land) -> OwnField {
-  var plantings = land.field.plantings.map((variety_id, count) => Planting {
+  plantings = plantings_in(db, family, land)
+  zone = zones.with_id(db, family, land.zone_id)
+  OwnField { id: land.id, details: FieldDetails(land.field), zone, plantings, room: land.room() }
+}
+
+fn plantings_in(db: State, family: Member, own: Land) -> List<Planting> {
+  lands = access.lands(db, family)
+  (all_plots, other_plots) = (plots(lands), plots(lands.filter(it => it.id != own.id)))
+  var plantings = own.field.plantings.map((variety_id, count) => Planting {
     variety: varieties.find(db, variety_id),
     count,
+    standing: standing_of(all_plots, variety_id),
+    standing_without: standing_of(other_plots, variety_id),
   })
 
   text_order.sort_by(edit plantings, planting => planting.variety.name)
-  zone = zones.with_id(db, family, land.zone_id)
-  OwnField { id: land.id, details: FieldDetails(land.field), zone, plantings, room: land.room() }
+  plantings
 }
 
 export query fields(user: User, db: State) -> List<OwnField> {
@@ -116,11 +129,13 @@ export mutation change_count(
   count
 }
 
+// `seen` has the variety's standing, so two families can't each drop it, trusting the other.
 export mutation unplant(user: User, edit db: State, id: Text, seen: Seen<Planting>) {
-  var land = access.own_land(db, access.member(user), id)
+  family = access.member(user)
+  var land = access.own_land(db, family, id)
   variety_id = seen.value.variety.id
-  count = planted_count(land, variety_id)
-  seen.check_unchanged(Planting { variety: varieties.find(db, variety_id), count })
+  plantings = plantings_in(db, family, land)
+  seen.check_unchanged(plantings.first_where(it => it.variety.id == variety_id) else return)
   _ = land.field.plantings.swap_remove(variety_id)
   db.fields.put(id, Private(land.family_id, land.field))
 }

@@ -1,6 +1,8 @@
 import tasks
-import server/scenarios { anonymous }
+import test_tabs { css, in_row }
+import server/scenarios { anonymous, wait }
 import ./account { joined, signed_in }
+import ./community
 import ./main { play }
 import ./village { add_variety, first_field }
 
@@ -65,5 +67,77 @@ test "three phones plant one field at once, and it isn't overfilled" with scenar
     pampa = village.add_field(quispe, "Pampa", 50)
     replies = tasks.map_index(3, i => quispe.post_call(Server.farm.plant(pampa, ids[i], 20)))
     expect replies.count(reply => reply.status() == 200) == 2 and first_field(quispe).room == 10
+  })
+}
+
+test "two families can't each drop a variety, thinking that the other still has it" with scenarios {
+  play(() => {
+    ayllu = community.settled()
+    wasi = copy ayllu.quispe.send(Server.farm.fields())[1]
+    mayu = first_field(ayllu.huaman)
+    ayllu.quispe.send(Server.farm.unplant(wasi.id, Seen.of(wasi.plantings[0])))
+    expect ayllu.huaman.send(Server.farm.unplant(mayu.id, Seen.of(mayu.plantings[0]))) fails e
+      and e.code == "changed_elsewhere"
+    expect village.standing_of(ayllu.id("Huayro")) is :one_zone
+  })
+}
+
+// ## Through the page
+
+test "a family adds a field once, though the reply is lost, and plans it"
+    with scenarios, test_tabs {
+  play(() => {
+    quispe = village.family("Quispe")
+    _ = add_variety(quispe, "Huayro")
+    tab = quispe.open_tab("/fields")
+    tab.click("Add a field")
+    tab.type("Name", "Pampa")
+    tab.type("Room", "50")
+    tab.set_network(:lost_reply(1))
+    tab.click("Save")
+    wait(30s)
+    expect tab.texts(css("article hgroup")) == ["Pampa No zone yet"]
+
+    tab.click("Plant a variety")
+    tab.type("Variety", "Huayro")
+    tab.type("Seed potatoes", "51")
+    tab.click("Save")
+    expect tab.is_visible("That field only has room for 50 more.")
+    tab.type("Seed potatoes", "30")
+    tab.click("Save")
+    expect tab.is_visible("Room for 20 more · holds 50")
+
+    tab.click("Change Huayro")
+    tab.click("Change the number")
+    tab.type("Seed potatoes", "40")
+    tab.click("Save")
+    tab.click("Change Pampa")
+    tab.click("Edit the field")
+    tab.type("Room", "40")
+    tab.click("Save")
+    expect tab.is_visible("Full · holds 40") and not tab.is_visible("Plant a variety")
+  })
+}
+
+test "a family is told what a removal would cost the community" with scenarios, test_tabs {
+  play(() => {
+    tab = community.settled().huaman.open_tab("/fields")
+    expect tab.texts(css("[aria-label='Mayu Chakra'] li"))
+      == ["Huayro Protected 70", "Q'ello Runtu One zone only 30", "Qompis Protected 50"]
+
+    // Qompis is in three zones, so it stays protected.
+    tab.click(in_row("Qompis", "Change Qompis"))
+    tab.click("Take it out of the plan")
+    expect not tab.has_text(css("dialog"), "would")
+    tab.click("Remove")
+    expect tab.is_visible("Room for 80 more · holds 180")
+
+    tab.click("Change Mayu Chakra")
+    tab.click("Remove the field")
+    expect tab.is_visible(
+      "1 variety would then be in no field at all. 1 variety would no longer be protected."
+    )
+    tab.click("Remove")
+    expect tab.texts(css("article hgroup")) == ["Tuna Pata Chawpi Loma"]
   })
 }

@@ -4,6 +4,7 @@ import messages
 import site
 import ./layout { PlainLayout }
 import ./account_screen
+import ./fields_screen
 import ./home_screen
 import ./people_screen
 import ./reset_screens

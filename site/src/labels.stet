@@ -4,7 +4,7 @@ import locale
 import messages
 import ../../share/potato { Variety }
 import ../../share/standing { Standing }
-import ../../share/zone { Threat, ZoneDetails }
+import ../../share/zone { Threat, Zone, ZoneDetails }
 import ./tuber { Tuber }
 
 pub view VarietyLink(variety: Variety) {
@@ -33,6 +33,14 @@ pub fn zone_summary(details: ZoneDetails) -> Text {
   "{threat_name(details.threat)} · {locale.number(details.altitude)} m"
 }
 
+pub view ZoneTag(zone: Zone?) {
+  if zone is some(known) {
+    <span class="zone-tag"><ThreatIcon threat={known.details.threat}/>{known.details.name}</span>
+  } else {
+    <span class="zone-tag warning"><Icon name={icons.map_pin_off}/>{say(:no_zone)}</span>
+  }
+}
+
 pub view ThreatIcon(threat: Threat) {
   match threat {
     :frost => <Icon name={icons.snowflake}/>
@@ -46,6 +54,7 @@ pub view ThreatIcon(threat: Threat) {
 table Say                      | text: Literal? {
   standing(standing: Standing) | `{standing, select, protected {Protected} one_zone {One zone only} unplaced {Zone unknown} other {Not planted}}`
   threat(threat: Threat)       | `{threat, select, frost {Frost} blight {Blight} hail {Hail} drought {Drought} other {Weevils}}`
+  no_zone                      | `No zone yet`
 }
 
 Say is translated

@@ -3,6 +3,7 @@ import icons { Icon }
 import messages
 import router
 import widgets/menus
+import ../../src/access { Rights }
 import ../../src/account
 import ./layout { Brand, Layout }
 
@@ -15,11 +16,7 @@ pub view Shell(children: view()) in Layout {
   <div class="shell">
     <header>
       <Brand/>
-      <nav>
-        <a href="/varieties" aria-current={current("varieties")}>
-          <Icon name={icons.book_open}/>{say(:varieties)}
-        </a>
-      </nav>
+      <Navigation rights={@me.rights}/>
       <div class="row">
         if @me.name is some(name) {
           <AccountMenu name={name} may_coordinate={@me.rights.may_coordinate}/>
@@ -35,6 +32,20 @@ pub view Shell(children: view()) in Layout {
       children()
     </main>
   </div>
+}
+
+view Navigation(rights: Rights) {
+  <nav>
+    <a href="/" aria-current={current("")}><Icon name={icons.mountain}/>{say(:overview)}</a>
+    if rights.may_farm {
+      <a href="/fields" aria-current={current("fields")}>
+        <Icon name={icons.sprout}/>{say(:fields)}
+      </a>
+    }
+    <a href="/varieties" aria-current={current("varieties")}>
+      <Icon name={icons.book_open}/>{say(:varieties)}
+    </a>
+  </nav>
 }
 
 fn current(section: Str) -> Literal? {
@@ -56,6 +67,8 @@ view AccountMenu(name: Str, may_coordinate: Bool) {
 }
 
 table Say   | text: Literal? {
+  overview  | `Risk`
+  fields    | `Fields`
   varieties | `Varieties`
   people    | `People`
   menu      | `Account menu`

@@ -1,0 +1,145 @@
+// A family's own fields, each with its plan for this season.
+import calls
+import icons { Icon }
+import locale
+import messages
+import widgets/dialog
+import widgets/menus
+import ../../src/farm { OwnField, Planting }
+import ./field_forms { EditFieldDialog, NewFieldDialog, PlantDialog, RecountDialog }
+import ./labels { StandingBadge, VarietyLink, ZoneTag }
+import ./shell { Shell }
+
+view FieldsScreen() at "/fields" in Shell {
+  live fields = await Server.farm.fields()
+  var is_adding = false
+
+  <title>{say(:title)}</title>
+  <header>
+    <hgroup><h1>{say(:title)}</h1><p>{say(:lead)}</p></hgroup>
+    <button class="primary" on.click={@is_adding = true}>{say(:add_field)}</button>
+  </header>
+  if @fields.is_empty() { <p class="empty">{say(:no_fields)}</p> }
+  <div class="cards">
+    for field in @fields { <FieldCard field={field}/> }
+  </div>
+  if @is_adding { <NewFieldDialog on.close={@is_adding = false}/> }
+}
+
+view FieldCard(field: OwnField) {
+  var is_planting = false
+
+  <article class="card stack" aria-label={field.details.name}>
+    <div class="row heading">
+      <hgroup><h2>{field.details.name}</h2><p><ZoneTag zone={field.zone}/></p></hgroup>
+      <FieldMenu field={field}/>
+    </div>
+    <Fullness field={field}/>
+    <ul class="list">
+      for planting in field.plantings key planting.variety.id {
+        <PlantingRow field={field} planting={planting}/>
+      }
+    </ul>
+    if field.room > 0 {
+      <button on.click={@is_planting = true}><Icon name={icons.plus}/>{say(:plant)}</button>
+    }
+  </article>
+  if @is_planting {
+    <PlantDialog field={field} on.close={@is_planting = false}/>
+  }
+}
+
+view Fullness(field: OwnField) {
+  live capacity = field.details.capacity
+
+  <div>
+    <progress aria-hidden="true" max={@capacity} value={@capacity - field.room}></progress>
+    <p class="muted room">{say(:room(field.room, @capacity))}</p>
+  </div>
+}
+
+view FieldMenu(field: OwnField) {
+  live decision = calls.deciding_on(field)
+  var is_editing = false
+
+  <menus.Menu class="ghost icon" aria-label={say(:change(field.details.name))}>
+    view label() { <Icon name={icons.ellipsis}/> }
+    <menus.MenuItem on.click={@is_editing = true}>{say(:edit_field)}</menus.MenuItem>
+    <menus.MenuItem
+      on.click={
+        if await confirm_removal(field.details.name, field.plantings) {
+          await Server.farm.remove_field(@decision.seen)
+        }
+      }
+    >
+      {say(:remove_field)}
+    </menus.MenuItem>
+  </menus.Menu>
+  if @is_editing {
+    <EditFieldDialog field={field} on.close={@is_editing = false}/>
+  }
+}
+
+view PlantingRow(field: OwnField, planting: Planting) {
+  live decision = calls.deciding_on(planting)
+  var is_editing = false
+
+  <li>
+    <div class="row">
+      <VarietyLink variety={planting.variety}/><StandingBadge standing={planting.standing}/>
+    </div>
+    <span class="number">{locale.number(planting.count)}</span>
+    <menus.Menu class="ghost icon" aria-label={say(:change(planting.variety.name))}>
+      view label() { <Icon name={icons.ellipsis}/> }
+      <menus.MenuItem on.click={@is_editing = true}>{say(:recount)}</menus.MenuItem>
+      <menus.MenuItem
+        on.click={
+          if await confirm_removal(planting.variety.name, [copy planting]) {
+            await Server.farm.unplant(field.id, @decision.seen)
+          }
+        }
+      >
+        {say(:unplant)}
+      </menus.MenuItem>
+    </menus.Menu>
+    if @is_editing {
+      <RecountDialog field={field} planting={planting} on.close={@is_editing = false}/>
+    }
+  </li>
+}
+
+// The choice is the family's, but they're told what it would cost the community.
+fn confirm_removal(name: Str, plantings: [Planting]) -> Bool {
+  lost = plantings.count(it => it.standing_without is :unplanted)
+  exposed =
+    plantings.count(it => it.standing is :protected and it.standing_without is not :protected)
+  var warnings = List<Text>()
+  if lost > 0 { warnings.push(say(:would_lose(lost))) }
+  if exposed > 0 { warnings.push(say(:would_expose(exposed))) }
+  await dialog.confirm(
+    say(:ask_removal(name)),
+    detail: warnings.join(" "),
+    accept: say(:remove),
+    is_destructive: true,
+  )
+}
+
+table Say                        | text: Literal? {
+  title                          | `Our fields`
+  lead                           | `What your family plans to plant this season. Nobody else can change it.`
+  add_field                      | `Add a field`
+  no_fields                      | `You have no fields yet. Add one, and then say what you'll plant in it.`
+  room(room: Int, capacity: Int) | `{room, plural, =0 {Full} other {Room for # more}} · holds {capacity, number}`
+  plant                          | `Plant a variety`
+  change(name: Text)             | `Change {name}`
+  edit_field                     | `Edit the field`
+  remove_field                   | `Remove the field`
+  recount                        | `Change the number`
+  unplant                        | `Take it out of the plan`
+  ask_removal(name: Text)        | `Remove {name}?`
+  remove                         | `Remove`
+  would_lose(count: Int)         | `{count, plural, one {# variety} other {# varieties}} would then be in no field at all.`
+  would_expose(count: Int)       | `{count, plural, one {# variety} other {# varieties}} would no longer be protected.`
+}
+
+Say is translated

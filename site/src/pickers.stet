@@ -1,0 +1,49 @@
+// Fields that several forms share.
+import messages
+import text_search
+import widgets/combobox { Option, SearchableSelect }
+import ../../src/varieties
+import ./layout { Input }
+
+const most_options = 50
+
+// Gives its form a `variety_id`.
+pub view VarietyPicker() {
+  live catalog = Server.varieties.list()
+  var typed = ""
+  live options = @catalog.map(listed => matching(listed, @typed))
+
+  <div>
+    <label>
+      {say(:variety)}
+      <SearchableSelect
+        name="variety_id"
+        aria-label={say(:variety)}
+        options={@options}
+        no_options={say(:no_match)}
+        on.search={@typed = value}
+        required
+      />
+      <small><a href="/varieties">{say(:add_first)}</a></small>
+    </label>
+  </div>
+}
+
+fn matching(listed: [varieties.ListedVariety], typed: Str) -> List<Option> {
+  var found = listed.filter(it => text_search.contains(it.variety.name, typed))
+  found.truncate(most_options)
+  found.map(it => Option { value: it.variety.id, label: it.variety.name })
+}
+
+pub view CountInput(hint: Str = "", ...Input) {
+  <Input label={say(:count)} hint={hint} inputmode="numeric" autocomplete="off" required .../>
+}
+
+table Say   | text: Literal? {
+  variety   | `Variety`
+  no_match  | `No variety has that name.`
+  add_first | `Not listed? Add it to the catalog first.`
+  count     | `Seed potatoes`
+}
+
+Say is translated
