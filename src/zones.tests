@@ -1,5 +1,7 @@
+import test_tabs { css, in_row }
 import server/scenarios
 import ./account { signed_in }
+import ./community
 import ./farm
 import ./main { play }
 import ./village { add_zone, standing_of }
@@ -59,5 +61,39 @@ test "a family can't change the zones, or place even its own field" with scenari
       quispe.post_call(Server.zones.place([Placement { field_id: pampa, zone_id: none }], puna)),
     ]
     expect replies.all(reply => reply.status() == 403)
+  })
+}
+
+test "a coordinator adds a zone, moves fields to it, renames it and removes it"
+    with scenarios, test_tabs {
+  play(() => {
+    ayllu = community.settled()
+    tab = ayllu.rosa.open_tab("/zones")
+    expect tab.is_visible("1 field has no zone, so it protects nothing yet.")
+    expect tab.texts(css("tbody tr"))[..2]
+      == ["Musuq Chakra No zone yet Condori 2", "Hatun Pampa Qocha Pampa Quispe 4"]
+    tab.click("Add a zone")
+    tab.type("Name", "Yunka")
+    tab.type("Main threat", "Weevils")
+    tab.type("Height in meters", "3300")
+    tab.click("Save")
+    for name in ["Musuq Chakra", "Wasi Qhipa"] { tab.click(in_row(name, css("input"))) }
+    tab.click("Move the ticked fields to")
+    tab.click(test_tabs.role(:menuitem, "Yunka"))
+    expect tab.texts(css("article"))[2..] == [
+      "Chawpi Loma Hail · 3,900 m 1 field",
+      "Mayu Pata Blight · 3,600 m 1 field",
+      "Yunka Weevils · 3,300 m 2 fields",
+    ]
+    expect standing_of(ayllu.id("Peruanita")) is :protected
+
+    tab.click("Change Yunka")
+    tab.click("Edit the zone")
+    tab.type("Name", "Qhiswa")
+    tab.click("Save")
+    tab.click("Change Qhiswa")
+    tab.click("Remove the zone")
+    tab.click("Remove")
+    expect tab.is_visible("2 fields have no zone, so they protect nothing yet.")
   })
 }

@@ -11,7 +11,7 @@
   height: 100%;
   padding: 0.8rem 0.4rem;
   border-radius: var(--radius);
-  background: light-dark(#f5eddd, #26211d);
+  background: var(--straw);
   color: inherit;
   font-size: 0.875rem;
   line-height: 1.25;

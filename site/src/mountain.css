@@ -11,7 +11,7 @@
   display: flex;
   flex-direction: column;
   align-items: center;
-  background: linear-gradient(light-dark(#b9dcf0, #141c36), light-dark(#fbefd5, #3b3350));
+  background: var(--sky);
 }
 
 .prompt { margin: 0.9rem 1rem auto; font-size: 0.875rem; text-align: center }

@@ -45,6 +45,9 @@ view Navigation(rights: Rights) {
     <a href="/varieties" aria-current={current("varieties")}>
       <Icon name={icons.book_open}/>{say(:varieties)}
     </a>
+    if rights.may_coordinate {
+      <a href="/zones" aria-current={current("zones")}><Icon name={icons.layers}/>{say(:zones)}</a>
+    }
   </nav>
 }
 
@@ -70,6 +73,7 @@ table Say   | text: Literal? {
   overview  | `Risk`
   fields    | `Fields`
   varieties | `Varieties`
+  zones     | `Zones`
   people    | `People`
   menu      | `Account menu`
   account   | `Your account`

@@ -5,7 +5,7 @@
 
 .shade { fill: #2a1206; opacity: 0.14 }
 .eye { fill: #1d0f08; opacity: 0.6 }
-.edge { fill: none; stroke: light-dark(#3a211577, #f5e6d066); stroke-width: 1.6 }
+.edge { fill: none; stroke: var(--foreground); stroke-opacity: 0.4; stroke-width: 1.6 }
 
 .outlines { position: absolute; width: 0; height: 0 }
 .inside-round { clip-path: url(#tuber-round) }
