@@ -7,7 +7,7 @@ import ../share/standing { Standing }
 import ./land { Land }
 import ./protection
 import ./roles { Role }
-import ./rows { Field }
+import ./rows { Field, Offer }
 import ./state { State }
 
 // A family that has been let in, which may also be a coordinator's. Only this module can make one,
@@ -82,4 +82,17 @@ pub fn lands(db: State, viewer: Member) -> List<Land> {
 pub fn standings(db: State) -> Map<Text, Standing> {
   plots = land.plots(lands(db, Member { id: "" }))
   Map.of(db.varieties.all().keys(), id => (copy id, protection.standing_of(plots, id)))
+}
+
+// ## Seed
+
+pub fn own_offer(db: State, family: Member, id: Str) -> Offer {
+  stored = db.offers.get(id) else fail calls.not_found("That seed is no longer on offer.")
+  if stored.owner != family.id { fail calls.forbidden("That seed is another family's.") }
+  family.open(stored)
+}
+
+pub fn own_offers(db: State, family: Member) -> Map<Text, Offer> {
+  ids = db.offers.all_with_key(it => it.family, family.id).keys()
+  Map.of(ids, id => (copy id, own_offer(db, family, id)))
 }

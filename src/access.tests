@@ -6,6 +6,7 @@ import ./account { joined, signed_in }
 import ./farm
 import ./main { play }
 import ./people { invited }
+import ./seed
 import ./village
 
 // This fails if a user can see or change what's another's, or use what's only for staff. It finds
@@ -19,6 +20,7 @@ test "each route keeps users apart" with scenarios {
     // The catalog is everyone's.
     :shared("/_calls/varieties/*"),
     :shared_input("POST /_calls/farm/plant", "variety_id"),
+    :shared_input("POST /_calls/seed/offer", "variety_id"),
 
     // Families see each other's plans. The tests below show that visitors don't.
     :shared_reply("POST /_calls/risk/by_zone"),
@@ -52,6 +54,7 @@ fn set_up_users(name: Str) -> Customer {
   variety = village.add_variety(user, "Huayro {name[0]}")
   user.send(Server.farm.plant(field, variety, 5))
   _ = user.send(Server.farm.change_count(field, variety, Edit.of(5, 5)))
+  _ = user.send(Server.seed.offer(variety, 500))
   Customer {
     people: [user],
     staff: [copy admin, copy clerk],  // They may see every user's data.

@@ -24,6 +24,12 @@ pub fn fields(before: State, after: State, who: Caller) -> Bool {
   })
 }
 
+pub fn offers(before: State, after: State, who: Caller) -> Bool {
+  after.offers.all_changes(before.offers, (_, old_row, new_row) => {
+    who.owns(old_row?.owner) and who.owns(new_row?.owner)
+  })
+}
+
 // When a family removes a field, its placement goes with it.
 pub fn zones(before: State, after: State, who: Caller) -> Bool {
   if who.is_coordinator() { return true }

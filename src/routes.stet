@@ -7,6 +7,7 @@ import ./farm
 import ./people
 import ./reset
 import ./risk
+import ./seed
 import ./state { database }
 import ./varieties
 import ./zones
@@ -24,6 +25,7 @@ pub fn add(edit router: backend.Router) {
   people.add_routes(edit router)
   reset.add_routes(edit router)
   risk.add_routes(edit router)
+  seed.add_routes(edit router)
   varieties.add_routes(edit router)
   zones.add_routes(edit router)
   backend.add_sign_out(edit router, database)

@@ -24,10 +24,19 @@ pub data Field {
 
 pub fn Field.planted(self) -> Int { @plantings.values().sum() }
 
+// An offer's family is the owner of its Private row too.
+pub data Offer { variety_id: Text, spare: Count }
+
 pub data FieldIndexes { family: store.Index<Text> }
 
 pub FieldIndexes is store.Indexes<Text, Private<Field>> {
   fn add_keys(edit self, _id: Text, stored: Private<Field>) { @family.add(stored.owner) }
+}
+
+pub data OfferIndexes { family: store.Index<Text> }
+
+pub OfferIndexes is store.Indexes<Text, Private<Offer>> {
+  fn add_keys(edit self, _id: Text, stored: Private<Offer>) { @family.add(stored.owner) }
 }
 
 pub data SavedZone { details: ZoneDetails }

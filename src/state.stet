@@ -8,7 +8,8 @@ import ./agreement
 import ./may_change
 import ./roles { Role }
 import ./rows {
-  CatalogEntry, CatalogIndexes, Field, FieldIndexes, PlacementIndexes, SavedZone, ZoneIndexes,
+  CatalogEntry, CatalogIndexes, Field, FieldIndexes, Offer, OfferIndexes, PlacementIndexes,
+  SavedZone, ZoneIndexes,
 }
 
 pub type UserName = Text
@@ -19,6 +20,7 @@ pub type State {
   pub names: store.Table<Text, UserName> = store.Table(),  // by account id
   pub varieties: store.Table<Text, CatalogEntry, store.InMemory, CatalogIndexes> = store.Table(),
   pub fields: store.Table<Text, Private<Field>, store.InMemory, FieldIndexes> = store.Table(),
+  pub offers: store.Table<Text, Private<Offer>, store.InMemory, OfferIndexes> = store.Table(),
   pub zones: store.Table<Text, SavedZone, store.InMemory, ZoneIndexes> = store.Table(),
 
   // The id of each field's zone, by the field's id.
@@ -47,7 +49,7 @@ pub State is saved_state.Stored {
   // also has `stet prove` show that no mutation can break that rule.
   fn rules(before: State, after: State, edit tx: saved_state.Tx) {
     // A new table won't compile until it's listed here, as a reminder to give it a rule.
-    State { names: _, varieties: _, fields: _, zones: _, placements: _ } = after
+    State { names: _, varieties: _, fields: _, offers: _, zones: _, placements: _ } = after
     who = may_change.Caller { id: tx.user_id, rank: tx.role }
 
     tx.guard_rule(
@@ -66,6 +68,10 @@ pub State is saved_state.Stored {
       may_change.fields(before, after, who),
     )
     proved require kept_fields
+
+    kept_offers =
+      tx.keeps_rule("only a family can offer its seed", may_change.offers(before, after, who))
+    proved require kept_offers
 
     kept_zones =
       tx.keeps_rule("only a coordinator groups fields", may_change.zones(before, after, who))

@@ -10,6 +10,7 @@ fn sample_state() -> State {
   sample.fields.insert("pampa", field_of("quispe", 10))
   for id in ["puna", "valley"] { sample.zones.insert(id, zone_named(id)) }
   sample.placements.insert("pampa", "puna")
+  sample.offers.insert("spare", offer_by("mamani", 20))
   sample
 }
 
@@ -18,6 +19,10 @@ fn entry(name: Str) -> CatalogEntry { CatalogEntry { description: Description { 
 fn field_of(family_id: Str, planted: Int) -> Private<Field> {
   plantings = Map.of(["huayro"], id => (Text(id), Count(planted)))
   Private(family_id, Field { name: "Pampa", capacity: 50, plantings })
+}
+
+fn offer_by(family_id: Str, spare: Int) -> Private<Offer> {
+  Private(family_id, Offer { variety_id: "huayro", spare })
 }
 
 fn zone_named(name: Str) -> SavedZone {
@@ -75,4 +80,12 @@ test "a placement's field and zone exist" {
   expect not is_allowed("rosa", db => db.placements.put("nothing", "puna"))
   expect not is_allowed("rosa", db => db.zones.remove("puna"))
   expect not is_allowed("quispe", db => db.fields.remove("pampa"))
+}
+
+test "only a family can offer its seed" {
+  expect is_allowed("mamani", db => db.offers.put("spare", offer_by("mamani", 30)))
+  expect not is_allowed("tourist", db => db.offers.put("new", offer_by("tourist", 30)))
+  other = each("quispe", "rosa", "admin")
+  expect not is_allowed(other, db => db.offers.put(each("spare", "new"), offer_by("mamani", 30)))
+  expect not is_allowed(other, db => db.offers.put("spare", offer_by(other, 20)))
 }

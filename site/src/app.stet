@@ -8,6 +8,7 @@ import ./fields_screen
 import ./home_screen
 import ./people_screen
 import ./reset_screens
+import ./seed_screen
 import ./sign_in { SignInForm }
 import ./varieties_screen
 import ./zones_screen

@@ -41,6 +41,7 @@ view Navigation(rights: Rights) {
       <a href="/fields" aria-current={current("fields")}>
         <Icon name={icons.sprout}/>{say(:fields)}
       </a>
+      <a href="/seed" aria-current={current("seed")}><Icon name={icons.hand_heart}/>{say(:seed)}</a>
     }
     <a href="/varieties" aria-current={current("varieties")}>
       <Icon name={icons.book_open}/>{say(:varieties)}
@@ -74,6 +75,7 @@ table Say   | text: Literal? {
   fields    | `Fields`
   varieties | `Varieties`
   zones     | `Zones`
+  seed      | `Seed`
   people    | `People`
   menu      | `Account menu`
   account   | `Your account`

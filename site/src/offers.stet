@@ -1,0 +1,74 @@
+// The seed that a family offers, and the forms that change it.
+import calls
+import editing { Draft }
+import icons { Icon }
+import messages
+import widgets/menus
+import ../../src/seed { OwnOffer }
+import ./form_dialog { FormButtons, FormDialog }
+import ./labels { VarietyLink }
+import ./pickers { CountInput, VarietyPicker }
+
+pub view OfferRow(offer: OwnOffer) {
+  live decision = calls.deciding_on(offer)
+  var is_editing = false
+
+  <li>
+    <div><VarietyLink variety={offer.variety}/></div>
+    <span>{say(:spare(offer.spare))}</span>
+    <menus.Menu class="ghost icon" aria-label={say(:change(offer.variety.name))}>
+      view label() { <Icon name={icons.ellipsis}/> }
+      <menus.MenuItem on.click={@is_editing = true}>{say(:recount)}</menus.MenuItem>
+      <menus.MenuItem on.click={await Server.seed.withdraw(@decision.seen)}>
+        {say(:stop_offering)}
+      </menus.MenuItem>
+    </menus.Menu>
+    if @is_editing {
+      <SpareDialog offer={offer} on.close={@is_editing = false}/>
+    }
+  </li>
+}
+
+pub view NewOfferDialog(on.close) {
+  <FormDialog title={say(:new_offer)} on.close={on.close()}>
+    <form
+      on.submit={
+        _ = await Server.seed.offer(form)
+        on.close()
+      }
+    >
+      <VarietyPicker/>
+      <CountInput name="spare" hint={say(:spare_hint)}/>
+      <FormButtons on.cancel={on.close()}/>
+    </form>
+  </FormDialog>
+}
+
+view SpareDialog(offer: OwnOffer, on.close) {
+  var draft = Draft.of(offer.spare)
+
+  <FormDialog title={offer.variety.name} on.close={on.close()}>
+    <form
+      edits={edit @draft}
+      key={offer.id}
+      on.submit={
+        await Server.seed.change_spare(offer.id, form)
+        on.close()
+      }
+    >
+      <CountInput value={edit @draft} hint={say(:spare_hint)} autofocus/>
+      <FormButtons on.cancel={on.close()}/>
+    </form>
+  </FormDialog>
+}
+
+table Say            | text: Literal? {
+  spare(count: Int)  | `{count, number} spare`
+  change(name: Text) | `Change {name}`
+  recount            | `Change the number`
+  stop_offering      | `Stop offering it`
+  new_offer          | `New offer`
+  spare_hint         | `Count only what's left after your own plans.`
+}
+
+Say is translated

@@ -1,0 +1,54 @@
+// The spare seed potatoes that a family says it has.
+import calls { Edit, Seen }
+import extra/text_order
+import server/backend { Tx, User }
+import server/private_rows { Private }
+import ../share/potato { Count, Variety }
+import ./access
+import ./rows { Offer }
+import ./state { State }
+import ./varieties
+
+pub data OwnOffer { key id: Text, variety: Variety, spare: Count }
+
+fn shown(db: State, id: Str, saved: Offer) -> OwnOffer {
+  OwnOffer { id, variety: varieties.find(db, saved.variety_id), spare: saved.spare }
+}
+
+export query offers(user: User, db: State) -> List<OwnOffer> {
+  var own = access.own_offers(db, access.member(user)).map((id, saved) => shown(db, id, saved))
+  text_order.sort_by(edit own, it => it.variety.name)
+  own
+}
+
+export mutation offer(
+  user: User,
+  edit db: State,
+  edit tx: Tx,
+  variety_id: Text,
+  spare: Count,
+) -> Text {
+  family = access.member(user)
+  _ = varieties.find(db, variety_id)
+  if access.own_offers(db, family).any((_, other) => other.variety_id == variety_id) {
+    fail calls.invalid("You already offer that variety. Change its number instead.")
+  }
+
+  id = tx.new_id()
+  db.offers.insert(id, Private(family.id, Offer { variety_id, spare }))
+  id
+}
+
+export mutation change_spare(user: User, edit db: State, id: Text, change: Edit<Count>) -> Count {
+  family = access.member(user)
+  saved = access.own_offer(db, family, id)
+  spare = change.over(saved.spare)
+  db.offers.put(id, Private(family.id, Offer { ..saved, spare }))
+  spare
+}
+
+export mutation withdraw(user: User, edit db: State, seen: Seen<OwnOffer>) {
+  id = seen.value.id
+  seen.check_unchanged(shown(db, id, access.own_offer(db, access.member(user), id)))
+  db.offers.remove(id)
+}
