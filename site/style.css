@@ -4,7 +4,6 @@
 @palette { color: #9c2449; gray: warm }
 
 :root {
-  --background: #fdfaf4;
   --straw: #f5eddd;
   --sky: linear-gradient(#b9dcf0, #fbefd5);
   --font-heading: "Iowan Old Style", "Palatino Linotype", Georgia, "Noto Serif", serif;
@@ -12,8 +11,12 @@
   --radius: 0.6rem;
 }
 
+@media screen and (prefers-color-scheme: light) {
+  :root { --background: #fdfaf4 }
+}
+
 @media screen and (prefers-color-scheme: dark) {
-  :root { --background: #171412; --straw: #26211d; --sky: linear-gradient(#141c36, #3b3350) }
+  :root { --straw: #26211d; --sky: linear-gradient(#141c36, #3b3350) }
 }
 
 h1 { font-size: clamp(1.6rem, 1.2rem + 1.8vw, 2.3rem); line-height: 1.15 }

@@ -3,11 +3,12 @@
 import calls
 import server/backend { User }
 import server/private_rows { Private }
+import ../share/stage { Side }
 import ../share/standing { Standing }
 import ./land { Land }
 import ./protection
 import ./roles { Role }
-import ./rows { Field, Offer }
+import ./rows { Field, Handover, Offer }
 import ./state { State }
 
 // A family that has been let in, which may also be a coordinator's. Only this module can make one,
@@ -95,4 +96,34 @@ pub fn own_offer(db: State, family: Member, id: Str) -> Offer {
 pub fn own_offers(db: State, family: Member) -> Map<Text, Offer> {
   ids = db.offers.all_with_key(it => it.family, family.id).keys()
   Map.of(ids, id => (copy id, own_offer(db, family, id)))
+}
+
+// An offer as any family sees it. `free` leaves out the seed that's been asked for.
+pub data Stock { offer_id: Text, family_id: Text, variety_id: Text, free: Int }
+
+pub fn stock(db: State, viewer: Member, offer_id: Str) -> Stock {
+  stored = db.offers.get(offer_id) else fail calls.not_found("That seed is no longer on offer.")
+  Offer { variety_id, spare } = viewer.open(stored)
+  Stock { offer_id, family_id: stored.owner, variety_id, free: spare - db.asked_of(offer_id) }
+}
+
+fn Member.side_in(self, stored: Private<Handover>) -> Side? {
+  if stored.owner == @id { return :receiver }
+  if @open(stored).giver_id == @id { :giver } else { none }
+}
+
+pub fn own_handover(db: State, family: Member, id: Str) -> (Private<Handover>, Side) {
+  stored = db.handovers.get(id) else fail calls.not_found()
+  side = family.side_in(stored) else fail calls.not_found()
+  (stored, side)
+}
+
+// The handovers in which a family gives or receives, by id.
+pub fn own_handovers(db: State, family: Member) -> Map<Text, Handover> {
+  var found = Map<Text, Handover>()
+  for row in db.handovers.all() {
+    if family.side_in(row.value()) is not none { found[row.key()] = family.open(row.value()) }
+  }
+
+  found
 }

@@ -1,9 +1,10 @@
-import calls { Edit }
+import calls { Edit, Seen }
 import server/access_test { Customer }
 import server/scenarios { anonymous }
 import server/two_worlds
 import ./account { joined, signed_in }
 import ./farm
+import ./handovers { Progress }
 import ./main { play }
 import ./people { invited }
 import ./seed
@@ -24,6 +25,7 @@ test "each route keeps users apart" with scenarios {
 
     // Families see each other's plans. The tests below show that visitors don't.
     :shared_reply("POST /_calls/risk/by_zone"),
+    :shared_input("POST /_calls/handovers/ask", "offer_id"),
   ])
 }
 
@@ -54,7 +56,11 @@ fn set_up_users(name: Str) -> Customer {
   variety = village.add_variety(user, "Huayro {name[0]}")
   user.send(Server.farm.plant(field, variety, 5))
   _ = user.send(Server.farm.change_count(field, variety, Edit.of(5, 5)))
-  _ = user.send(Server.seed.offer(variety, 500))
+  offer = user.send(Server.seed.offer(variety, 500))
+  user.send(Server.handovers.plant_own_seed(offer, field, 1))
+  neighbors_offer = clerk.send(Server.seed.offer(variety, 500))
+  id = user.send(Server.handovers.ask(neighbors_offer, field, 1))
+  user.send(Server.handovers.step(Seen.of(Progress { id, stage: :asked }), :canceled))
   Customer {
     people: [user],
     staff: [copy admin, copy clerk],  // They may see every user's data.

@@ -1,4 +1,6 @@
 // How the tables have to agree with one another. `State.invariants` asks these after every change.
+import server/private_rows { Private }
+import ./rows { Handover }
 import ./state { State }
 
 pub fn placements(before: State, after: State) -> Bool {
@@ -11,4 +13,77 @@ pub fn placements(before: State, after: State) -> Bool {
       before.zones,
       (id, _, _) => zones.has(id) or placed.count_by(it => it.zone, id) == 0,
     )
+}
+
+// These two are only for rules. main.stet's claim doesn't compile if an export reaches them.
+fn peek<T>(stored: Private<T>) -> read T? {
+  from stored
+
+  stored.read(private_rows.read_as(stored.owner))
+}
+
+pub fn inside<T: Copy + Owned>(stored: Private<T>) -> T {
+  peek(stored) else panic("the reader is the row's owner")
+}
+
+// `peek` never gives none. These avoid `inside` because a proof can't add up what may panic.
+fn offer_of(stored: Private<Handover>) -> Text { peek(stored)?.offer_id else "" }
+fn field_of(stored: Private<Handover>) -> Text { peek(stored)?.field_id else "" }
+fn seed_held_by(stored: Private<Handover>) -> Int { peek(stored)?.seed_held() else 0 }
+fn room_held_by(stored: Private<Handover>) -> Int { peek(stored)?.room_held() else 0 }
+
+pub fn holds(before: State, after: State) -> Bool {
+  seed_adds_up = after.handovers.totals_match(
+    before.handovers,
+    key: it => offer_of(it),
+    amount: it => seed_held_by(it),
+    totals: after.seed_held,
+    totals_before: before.seed_held,
+    total: total => total,
+  )
+  room_adds_up = after.handovers.totals_match(
+    before.handovers,
+    key: it => field_of(it),
+    amount: it => room_held_by(it),
+    totals: after.room_held,
+    totals_before: before.room_held,
+    total: total => total,
+  )
+  seed_adds_up and room_adds_up
+}
+
+pub fn enough_seed(before: State, after: State) -> Bool {
+  after.offers.all_changes(
+    before.offers,
+    (id, _, _) => stays_enough(free_seed(before, id), free_seed(after, id)),
+  )
+    and after.seed_held.all_changes(
+      before.seed_held,
+      (id, _, _) => stays_enough(free_seed(before, id), free_seed(after, id)),
+    )
+}
+
+pub fn enough_room(before: State, after: State) -> Bool {
+  after.fields.all_changes(
+    before.fields,
+    (id, _, _) => stays_enough(free_room(before, id), free_room(after, id)),
+  )
+    and after.room_held.all_changes(
+      before.room_held,
+      (id, _, _) => stays_enough(free_room(before, id), free_room(after, id)),
+    )
+}
+
+// What's free starts at zero, so it's never below that. The first half is for the proof, which
+// starts from any rows at all.
+fn stays_enough(free_before: Int, free_after: Int) -> Bool { free_before < 0 or free_after >= 0 }
+
+fn free_seed(db: State, offer_id: Str) -> Int {
+  stored = db.offers.get(offer_id) else return -db.asked_of(offer_id)
+  inside(stored).spare - db.asked_of(offer_id)
+}
+
+fn free_room(db: State, field_id: Str) -> Int {
+  field = inside(db.fields.get(field_id) else return -db.coming_to(field_id))
+  field.capacity - field.plantings.values().sum() - db.coming_to(field_id)
 }

@@ -90,6 +90,10 @@ export mutation remove_field(user: User, edit db: State, seen: Seen<OwnField>) {
   family = access.member(user)
   land = access.own_land(db, family, seen.value.id)
   seen.check_unchanged(shown(db, family, land))
+  if land.coming > 0 {
+    fail calls.invalid("Seed is on its way to this field. Cancel those requests first.")
+  }
+
   db.fields.remove(land.id)
   db.placements.remove(land.id)
 }
@@ -113,7 +117,7 @@ export mutation plant(user: User, edit db: State, id: Text, variety_id: Text, co
     fail calls.invalid("That variety is already in this field. Change its number instead.")
   }
 
-  set_count(edit db, land, variety_id, count)
+  add_to_plan(edit db, land, variety_id, count)
 }
 
 export mutation change_count(
@@ -124,8 +128,9 @@ export mutation change_count(
   change: Edit<Count>,
 ) -> Count {
   land = access.own_land(db, access.member(user), id)
-  count = change.over(planted_count(land, variety_id))
-  set_count(edit db, land, variety_id, count)
+  planned = planted_count(land, variety_id)
+  count = change.over(planned)
+  add_to_plan(edit db, land, variety_id, count - planned)
   count
 }
 
@@ -145,14 +150,16 @@ fn planted_count(land: Land, variety_id: Str) -> Count {
     else fail calls.not_found("That variety is no longer in this field.")
 }
 
-fn set_count(edit db: State, land: Land, variety_id: Str, count: Count) {
-  check_room(land, count - (land.field.plantings.get(variety_id) else 0))
+// `extra` is below zero if the family is planting fewer than it had planned.
+pub fn add_to_plan(edit db: State, land: Land, variety_id: Str, extra: Int) {
+  check_room(land, extra)
   var field = copy land.field
-  field.plantings[variety_id] = count
+  field.plantings[variety_id] = (field.plantings.get(variety_id) else 0) + extra
+  prove field.planted() == land.field.planted() + extra
   db.fields.put(land.id, Private(land.family_id, field))
 }
 
-fn check_room(land: Land, wanted: Int) {
+pub fn check_room(land: Land, wanted: Int) {
   room = land.room()
   if wanted > room {
     fail calls.invalid(`That field only has room for {count} more.`).with_value("count", "{room}")

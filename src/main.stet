@@ -17,8 +17,12 @@ import ./people
 import ./routes
 import ./state { database }
 
-// Looking inside a private row takes a Member, which a visitor can't get.
-claim never uses private_rows.read_as except [access.Member.open]
+// Outside the rules, looking inside a private row takes a Member, which a visitor can't get.
+claim never uses private_rows.read_as except [
+  access.Member.open,
+  state.State.rules,
+  state.State.invariants,
+]
 
 fn main() {
   system.private_file_modes()  // so that this machine's other users can't read what it saves

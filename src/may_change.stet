@@ -1,6 +1,9 @@
 // Who may change each table. `State.rules` asks these after every change, whichever mutation made
 // it, so they hold even if one forgets to ask access.stet.
+import ../share/stage { may_step }
+import ./agreement { inside }
 import ./roles { Role }
+import ./rows { Handover }
 import ./state { State }
 
 pub data Caller { id: Text, rank: Int }
@@ -28,6 +31,27 @@ pub fn offers(before: State, after: State, who: Caller) -> Bool {
   after.offers.all_changes(before.offers, (_, old_row, new_row) => {
     who.owns(old_row?.owner) and who.owns(new_row?.owner)
   })
+}
+
+pub fn handovers(before: State, after: State, who: Caller) -> Bool {
+  after.handovers.all_changes(before.handovers, (_, old_row, new_row) => {
+    next = new_row else return false
+    was = old_row else return who.owns(next.owner) and who.may_ask(before, inside(next))
+    was.owner == next.owner and who.may_take_step(was.owner, inside(was), inside(next))
+  })
+}
+
+fn Caller.may_ask(self, db: State, asked: Handover) -> Bool {
+  asked.stage is :asked
+    and db.fields.get(asked.field_id)?.owner == @id
+    and db.offers.get(asked.offer_id)?.owner == asked.giver_id
+}
+
+fn Caller.may_take_step(self, receiver_id: Str, was: Handover, next: Handover) -> Bool {
+  has_same_terms = next == Handover { ..was, stage: next.stage, changed_at: next.changed_at }
+  is_givers = @id == was.giver_id and may_step(:giver, was.stage, next.stage)
+  is_receivers = @id == receiver_id and may_step(:receiver, was.stage, next.stage)
+  has_same_terms and (is_givers or is_receivers)
 }
 
 // When a family removes a field, its placement goes with it.

@@ -4,6 +4,7 @@ import server/http
 import ./account
 import ./account_mail
 import ./farm
+import ./handovers
 import ./people
 import ./reset
 import ./risk
@@ -22,6 +23,7 @@ pub fn config() -> http.Config {
 pub fn add(edit router: backend.Router) {
   account.add_routes(edit router)
   farm.add_routes(edit router)
+  handovers.add_routes(edit router)
   people.add_routes(edit router)
   reset.add_routes(edit router)
   risk.add_routes(edit router)

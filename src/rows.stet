@@ -3,6 +3,7 @@ import unicode
 import server/private_rows { Private }
 import server/store
 import ../share/potato { Count, Description, Name, Notes }
+import ../share/stage { Stage }
 import ../share/zone { ZoneDetails }
 
 pub data CatalogEntry { description: Description }
@@ -26,6 +27,25 @@ pub fn Field.planted(self) -> Int { @plantings.values().sum() }
 
 // An offer's family is the owner of its Private row too.
 pub data Offer { variety_id: Text, spare: Count }
+
+// The owner of a handover's Private row is the family that asked.
+pub data Handover {
+  variety_id: Text,
+  offer_id: Text,
+  giver_id: Text,
+  field_id: Text,
+  count: Count,
+  stage: Stage,
+  changed_at: Moment,
+}
+
+pub fn Handover.seed_held(self) -> Int {
+  if @stage is :asked { @count } else { 0 }
+}
+
+pub fn Handover.room_held(self) -> Int {
+  if @stage.is_open() { @count } else { 0 }
+}
 
 pub data FieldIndexes { family: store.Index<Text> }
 

@@ -4,7 +4,7 @@ import extra/text_order
 import server/backend { Tx, User }
 import server/private_rows { Private }
 import ../share/potato { Count, Variety }
-import ./access
+import ./access { Member, Stock }
 import ./rows { Offer }
 import ./state { State }
 import ./varieties
@@ -43,6 +43,7 @@ export mutation change_spare(user: User, edit db: State, id: Text, change: Edit<
   family = access.member(user)
   saved = access.own_offer(db, family, id)
   spare = change.over(saved.spare)
+  check_covers_requests(db, id, spare)
   db.offers.put(id, Private(family.id, Offer { ..saved, spare }))
   spare
 }
@@ -50,5 +51,30 @@ export mutation change_spare(user: User, edit db: State, id: Text, change: Edit<
 export mutation withdraw(user: User, edit db: State, seen: Seen<OwnOffer>) {
   id = seen.value.id
   seen.check_unchanged(shown(db, id, access.own_offer(db, access.member(user), id)))
+  check_covers_requests(db, id, 0)
   db.offers.remove(id)
+}
+
+fn check_covers_requests(db: State, id: Str, spare: Int) {
+  asked = db.asked_of(id)
+  if spare < asked {
+    fail calls.invalid(`You've been asked for {count} of these. Answer those requests first.`)
+      .with_value("count", "{asked}")
+  }
+}
+
+pub fn check_free(stock: Stock, wanted: Count) {
+  if wanted > stock.free {
+    fail calls.invalid(`That offer has only {count} left.`).with_value("count", "{stock.free}")
+  }
+}
+
+// An offer ends when its last seed potato has gone.
+pub fn use_up(edit db: State, family: Member, id: Str, count: Count) {
+  saved = access.own_offer(db, family, id)
+  check_free(access.stock(db, family, id), count)
+  match Count.of(saved.spare - count) {
+    some(spare) => db.offers.put(id, Private(family.id, Offer { ..saved, spare }))
+    none => db.offers.remove(id)
+  }
 }

@@ -8,8 +8,8 @@ import ./agreement
 import ./may_change
 import ./roles { Role }
 import ./rows {
-  CatalogEntry, CatalogIndexes, Field, FieldIndexes, Offer, OfferIndexes, PlacementIndexes,
-  SavedZone, ZoneIndexes,
+  CatalogEntry, CatalogIndexes, Field, FieldIndexes, Handover, Offer, OfferIndexes,
+  PlacementIndexes, SavedZone, ZoneIndexes,
 }
 
 pub type UserName = Text
@@ -25,9 +25,17 @@ pub type State {
 
   // The id of each field's zone, by the field's id.
   pub placements: store.Table<Text, Text, store.InMemory, PlacementIndexes> = store.Table(),
+
+  // The open handovers hold some of each offer and of each field's room, and these add that up.
+  pub handovers: store.Table<Text, Private<Handover>> = store.Table(),
+  pub seed_held: store.Table<Text, Size> = store.Table(),  // by offer id
+  pub room_held: store.Table<Text, Size> = store.Table(),  // by field id
 }
 
 pub State is store.Tables
+
+pub fn State.asked_of(self, offer_id: Str) -> Size { @seed_held.get(offer_id) else 0 }
+pub fn State.coming_to(self, field_id: Str) -> Size { @room_held.get(field_id) else 0 }
 
 pub const database = saved_state.Database<State>.new()
 
@@ -49,7 +57,18 @@ pub State is saved_state.Stored {
   // also has `stet prove` show that no mutation can break that rule.
   fn rules(before: State, after: State, edit tx: saved_state.Tx) {
     // A new table won't compile until it's listed here, as a reminder to give it a rule.
-    State { names: _, varieties: _, fields: _, offers: _, zones: _, placements: _ } = after
+    State {
+      names: _,
+      varieties: _,
+      fields: _,
+      offers: _,
+      zones: _,
+      placements: _,
+      handovers: _,
+      seed_held: _,
+      room_held: _,
+    } = after
+
     who = may_change.Caller { id: tx.user_id, rank: tx.role }
 
     tx.guard_rule(
@@ -73,6 +92,12 @@ pub State is saved_state.Stored {
       tx.keeps_rule("only a family can offer its seed", may_change.offers(before, after, who))
     proved require kept_offers
 
+    kept_handovers = tx.keeps_rule(
+      "each family takes only its own steps of a handover",
+      may_change.handovers(before, after, who),
+    )
+    proved require kept_handovers
+
     kept_zones =
       tx.keeps_rule("only a coordinator groups fields", may_change.zones(before, after, who))
     proved require kept_zones
@@ -81,5 +106,23 @@ pub State is saved_state.Stored {
   // These say how the tables agree. A release also tests them on the rows that it starts with.
   fn invariants(before: State, after: State, edit checks: saved_state.Checks) {
     checks.guard_rule("a placement's field and zone exist", agreement.placements(before, after))
+
+    kept_holds = checks.keeps_rule(
+      "what's held is what the open handovers add up to",
+      agreement.holds(before, after),
+    )
+    proved require kept_holds
+
+    kept_seed = checks.keeps_rule(
+      "a family is never asked for more seed than it has spare",
+      agreement.enough_seed(before, after),
+    )
+    proved require kept_seed
+
+    kept_room = checks.keeps_rule(
+      "a field has room for its plan and the seed on its way",
+      agreement.enough_room(before, after),
+    )
+    proved require kept_room
   }
 }

@@ -2,6 +2,7 @@
 // rule were weakened or removed.
 
 import ../share/potato { Count, Description }
+import ../share/stage { Stage }
 import ../share/zone { ZoneDetails }
 
 fn sample_state() -> State {
@@ -11,6 +12,7 @@ fn sample_state() -> State {
   for id in ["puna", "valley"] { sample.zones.insert(id, zone_named(id)) }
   sample.placements.insert("pampa", "puna")
   sample.offers.insert("spare", offer_by("mamani", 20))
+  force_handover(edit sample, "first", :asked, 5)
   sample
 }
 
@@ -23,6 +25,30 @@ fn field_of(family_id: Str, planted: Int) -> Private<Field> {
 
 fn offer_by(family_id: Str, spare: Int) -> Private<Offer> {
   Private(family_id, Offer { variety_id: "huayro", spare })
+}
+
+// Saves a handover from Mamani's offer to Quispe's field, with none of the mutations' checks.
+fn force_handover(
+  edit db: State,
+  id: Str,
+  reached: Stage,
+  count: Int,
+  receiver_id: Str = "quispe",
+) {
+  handover = Handover {
+    variety_id: "huayro",
+    offer_id: "spare",
+    giver_id: "mamani",
+    field_id: "pampa",
+    count,
+    stage: reached,
+    changed_at: Moment.epoch(),
+  }
+
+  db.handovers.put(id, Private(receiver_id, handover))
+  every_one = db.handovers.all().values().map(it => agreement.inside(it))
+  db.seed_held.put("spare", every_one.sum(it => it.seed_held()))
+  db.room_held.put("pampa", every_one.sum(it => it.room_held()))
 }
 
 fn zone_named(name: Str) -> SavedZone {
@@ -79,7 +105,10 @@ test "a placement's field and zone exist" {
   expect not is_allowed("rosa", db => db.placements.put("pampa", "nowhere"))
   expect not is_allowed("rosa", db => db.placements.put("nothing", "puna"))
   expect not is_allowed("rosa", db => db.zones.remove("puna"))
-  expect not is_allowed("quispe", db => db.fields.remove("pampa"))
+  expect not is_allowed("quispe", db => {
+    force_handover(edit db, "first", :canceled, 5)
+    db.fields.remove("pampa")
+  })
 }
 
 test "only a family can offer its seed" {
@@ -88,4 +117,31 @@ test "only a family can offer its seed" {
   other = each("quispe", "rosa", "admin")
   expect not is_allowed(other, db => db.offers.put(each("spare", "new"), offer_by("mamani", 30)))
   expect not is_allowed(other, db => db.offers.put("spare", offer_by(other, 20)))
+}
+
+test "each family takes only its own steps of a handover" {
+  expect is_allowed("mamani", db => force_handover(edit db, "first", :given, 5))
+  expect is_allowed("quispe", db => force_handover(edit db, "first", :canceled, 5))
+  expect not is_allowed(each("quispe", "admin"), db => force_handover(edit db, "first", :given, 5))
+  expect not is_allowed("mamani", db => force_handover(edit db, "first", :given, 4))
+  expect not is_allowed("quispe", db => force_handover(edit db, "second", :given, 5))
+  expect not is_allowed("rosa", db => force_handover(edit db, "second", :asked, 5))
+  expect not is_allowed("rosa", db => force_handover(edit db, "second", :asked, 5, "rosa"))
+}
+
+test "what's held is what the open handovers add up to" {
+  expect not is_allowed("mamani", db => db.seed_held.put("spare", 0))
+  expect not is_allowed("quispe", db => db.room_held.put("pampa", 0))
+}
+
+test "a family is never asked for more seed than it has spare" {
+  expect is_allowed("quispe", db => force_handover(edit db, "second", :asked, 15))
+  expect not is_allowed("quispe", db => force_handover(edit db, "second", :asked, 16))
+  expect not is_allowed("mamani", db => db.offers.put("spare", offer_by("mamani", 4)))
+  expect not is_allowed("mamani", db => db.offers.remove("spare"))
+}
+
+test "a field has room for its plan and the seed on its way" {
+  expect is_allowed("quispe", db => db.fields.put("pampa", field_of("quispe", 45)))
+  expect not is_allowed("quispe", db => db.fields.put("pampa", field_of("quispe", 46)))
 }

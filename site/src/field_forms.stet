@@ -58,6 +58,7 @@ pub view PlantDialog(field: OwnField, on.close) {
   <FormDialog title={say(:plant_in(field.details.name))} on.close={on.close()}>
     <form
       on.submit={
+        // allow(unchecked-edit): This only adds, and is refused if the variety is there already.
         await Server.farm.plant(field.id, form)
         on.close()
       }
