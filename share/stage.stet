@@ -12,3 +12,9 @@ pub table may_step(side: Side, from: Stage, to: Stage) -> Bool {
 }
 
 pub fn Stage.is_open(self) -> Bool { self is :asked | :given }
+
+pub table Stage.whose_turn(self) -> Side? {
+  :asked => :giver
+  :given => :receiver
+  else   => none
+}

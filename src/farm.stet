@@ -25,6 +25,7 @@ pub data OwnField {
   details: FieldDetails,
   zone: Zone?,
   plantings: List<Planting>,
+  coming: Int,
   room: Int,
 }
 
@@ -35,7 +36,14 @@ fn FieldDetails.new(field: Field) -> FieldDetails {
 fn shown(db: State, family: Member, land: Land) -> OwnField {
   plantings = plantings_in(db, family, land)
   zone = zones.with_id(db, family, land.zone_id)
-  OwnField { id: land.id, details: FieldDetails(land.field), zone, plantings, room: land.room() }
+  OwnField {
+    id: land.id,
+    details: FieldDetails(land.field),
+    zone,
+    plantings,
+    coming: land.coming,
+    room: land.room(),
+  }
 }
 
 fn plantings_in(db: State, family: Member, own: Land) -> List<Planting> {

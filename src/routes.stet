@@ -5,6 +5,7 @@ import ./account
 import ./account_mail
 import ./farm
 import ./handovers
+import ./inbox
 import ./people
 import ./reset
 import ./risk
@@ -24,6 +25,7 @@ pub fn add(edit router: backend.Router) {
   account.add_routes(edit router)
   farm.add_routes(edit router)
   handovers.add_routes(edit router)
+  inbox.add_routes(edit router)
   people.add_routes(edit router)
   reset.add_routes(edit router)
   risk.add_routes(edit router)

@@ -9,10 +9,15 @@ import ./rows { Offer }
 import ./state { State }
 import ./varieties
 
-pub data OwnOffer { key id: Text, variety: Variety, spare: Count }
+pub data OwnOffer { key id: Text, variety: Variety, spare: Count, asked: Int }
 
 fn shown(db: State, id: Str, saved: Offer) -> OwnOffer {
-  OwnOffer { id, variety: varieties.find(db, saved.variety_id), spare: saved.spare }
+  OwnOffer {
+    id,
+    variety: varieties.find(db, saved.variety_id),
+    spare: saved.spare,
+    asked: db.asked_of(id),
+  }
 }
 
 export query offers(user: User, db: State) -> List<OwnOffer> {

@@ -54,7 +54,12 @@ view Fullness(field: OwnField) {
 
   <div>
     <progress aria-hidden="true" max={@capacity} value={@capacity - field.room}></progress>
-    <p class="muted room">{say(:room(field.room, @capacity))}</p>
+    <div class="row">
+      <span class="muted">{say(:room(field.room, @capacity))}</span>
+      if field.coming > 0 {
+        <a class="end" href="/seed">{say(:coming(field.coming))}</a>
+      }
+    </div>
   </div>
 }
 
@@ -134,6 +139,7 @@ table Say                        | text: Literal? {
   change(name: Text)             | `Change {name}`
   edit_field                     | `Edit the field`
   remove_field                   | `Remove the field`
+  coming(count: Int)             | `{count, number} on the way`
   recount                        | `Change the number`
   unplant                        | `Take it out of the plan`
   ask_removal(name: Text)        | `Remove {name}?`

@@ -15,6 +15,9 @@ pub view OfferRow(offer: OwnOffer) {
 
   <li>
     <div><VarietyLink variety={offer.variety}/></div>
+    if offer.asked > 0 {
+      <span class="badge warning">{say(:asked(offer.asked))}</span>
+    }
     <span>{say(:spare(offer.spare))}</span>
     <menus.Menu class="ghost icon" aria-label={say(:change(offer.variety.name))}>
       view label() { <Icon name={icons.ellipsis}/> }
@@ -65,6 +68,7 @@ view SpareDialog(offer: OwnOffer, on.close) {
 table Say            | text: Literal? {
   spare(count: Int)  | `{count, number} spare`
   change(name: Text) | `Change {name}`
+  asked(count: Int)  | `{count, number} asked for`
   recount            | `Change the number`
   stop_offering      | `Stop offering it`
   new_offer          | `New offer`

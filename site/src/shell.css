@@ -1,1 +1,18 @@
 .name { max-width: 9rem; overflow: hidden; text-overflow: ellipsis; white-space: nowrap }
+
+nav a { position: relative }
+
+.count {
+  min-width: 1.2rem;
+  padding-inline: 0.3rem;
+  border-radius: 1rem;
+  background: var(--primary);
+  color: var(--primary-foreground);
+  font-size: 0.75rem;
+  line-height: 1.2rem;
+  text-align: center;
+}
+
+@media (max-width: 46rem) {
+  .count { position: absolute; top: 0.1rem; left: 55% }
+}

@@ -5,10 +5,12 @@ import router
 import widgets/menus
 import ../../src/access { Rights }
 import ../../src/account
+import ../../src/inbox
 import ./layout { Brand, Layout }
 
 pub view Shell(children: view()) in Layout {
   live me = await Server.account.me()
+  live waiting_count = await Server.inbox.waiting_count()
 
   // This keeps every screen up to date with what the other families do.
   task live { await Server.follow_changes() }
@@ -16,7 +18,7 @@ pub view Shell(children: view()) in Layout {
   <div class="shell">
     <header>
       <Brand/>
-      <Navigation rights={@me.rights}/>
+      <Navigation rights={@me.rights} waiting_count={@waiting_count}/>
       <div class="row">
         if @me.name is some(name) {
           <AccountMenu name={name} may_coordinate={@me.rights.may_coordinate}/>
@@ -34,14 +36,17 @@ pub view Shell(children: view()) in Layout {
   </div>
 }
 
-view Navigation(rights: Rights) {
+view Navigation(rights: Rights, waiting_count: Int) {
   <nav>
     <a href="/" aria-current={current("")}><Icon name={icons.mountain}/>{say(:overview)}</a>
     if rights.may_farm {
       <a href="/fields" aria-current={current("fields")}>
         <Icon name={icons.sprout}/>{say(:fields)}
       </a>
-      <a href="/seed" aria-current={current("seed")}><Icon name={icons.hand_heart}/>{say(:seed)}</a>
+      <a href="/seed" aria-current={current("seed")}>
+        <Icon name={icons.hand_heart}/>
+        {say(:seed)} if waiting_count > 0 { <span class="count">"{waiting_count}"</span> }
+      </a>
     }
     <a href="/varieties" aria-current={current("varieties")}>
       <Icon name={icons.book_open}/>{say(:varieties)}

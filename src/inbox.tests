@@ -1,0 +1,52 @@
+import test_tabs { BrowserTab, css }
+import server/scenarios { becomes_true }
+import ./community
+import ./handovers { ask_for_puma_maki }
+import ./main { play }
+
+fn sees_soon(tab: BrowserTab, news: Str) -> Bool {
+  becomes_true(45s, () => tab.texts(css(".about p")) == [Text(news)])
+}
+
+test "two families follow a handover from asking to planting" with scenarios, test_tabs {
+  play(() => {
+    ayllu = community.settled()
+    _ = ask_for_puma_maki(ayllu)
+    (quispe, huaman) = (ayllu.quispe.open_tab("/seed"), ayllu.huaman.open_tab("/fields"))
+    expect huaman.is_visible("Room for 20 more · holds 180") and huaman.is_visible("10 on the way")
+    huaman.visit("/seed")
+    expect sees_soon(huaman, "You asked Quispe for 10.")
+      and sees_soon(quispe, "Huaman asks you for 10.")
+    expect huaman.texts(css("section button")) == ["Cancel the request"]
+    expect quispe.texts(css("#offers li")) == ["Puma Maki 10 asked for 12 spare"]
+    expect quispe.texts(css("nav .count")) == ["1"] and huaman.count(css("nav .count")) == 0
+
+    quispe.set_network(:lost_reply(1))
+    quispe.click("We handed it over")
+    expect sees_soon(huaman, "Quispe has handed over 10.")
+      and sees_soon(quispe, "You gave Huaman 10.")
+    expect huaman.texts(css("nav .count")) == ["1"]
+      and huaman.is_visible("Mar 1, 2027 · For Mayu Chakra")
+    huaman.click("Add it to our plan")
+    expect sees_soon(quispe, "You gave Huaman 10, now in their plan.")
+    expect quispe.texts(css("#offers li")) == ["Puma Maki 2 spare"]
+    huaman.visit("/fields")
+    expect huaman.texts(css("article li")).has("Puma Maki Protected 10")
+  })
+}
+
+test "a request that's canceled just before it's handed over takes no seed"
+    with scenarios, test_tabs {
+  play(() => {
+    ayllu = community.settled()
+    _ = ask_for_puma_maki(ayllu)
+    (quispe, huaman) = (ayllu.quispe.open_tab("/seed"), ayllu.huaman.open_tab("/seed"))
+    quispe.set_network(:late_request(2s))
+    quispe.click("We handed it over")
+    huaman.click("Cancel the request")
+    expect becomes_true(15s, () => quispe.has_text(css("body"), "changed since"))
+    expect sees_soon(quispe, "Huaman canceled a request for 10.")
+    expect quispe.texts(css("#offers li")) == ["Puma Maki 12 spare"]
+    expect ayllu.mamani.send(Server.inbox.requests()).finished.is_empty()
+  })
+}
