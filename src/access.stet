@@ -107,6 +107,14 @@ pub fn stock(db: State, viewer: Member, offer_id: Str) -> Stock {
   Stock { offer_id, family_id: stored.owner, variety_id, free: spare - db.asked_of(offer_id) }
 }
 
+pub fn stocks(db: State, viewer: Member) -> List<Stock> {
+  db.offers.all().keys().map(id => stock(db, viewer, id))
+}
+
+pub fn handovers(db: State, viewer: Member) -> List<Handover> {
+  db.handovers.all().map(row => viewer.open(row.value()))
+}
+
 fn Member.side_in(self, stored: Private<Handover>) -> Side? {
   if stored.owner == @id { return :receiver }
   if @open(stored).giver_id == @id { :giver } else { none }

@@ -4,6 +4,7 @@ import server/scenarios { TestClient }
 import ../share/potato { Color, Description, Look, Marking, Shape }
 import ./farm
 import ./people { invited }
+import ./seed
 import ./varieties
 import ./village { add_zone, family }
 
@@ -24,7 +25,8 @@ const catalog: List<(Text, Shape, Color, Marking, Color, Text)> = [
   ("Yana Imilla", :round, :black, :eyes, :cream, "Keeps well."),
 ]
 
-// Rosa coordinates. `ids` has every zone, variety and field, by name.
+// Scenes call this `ayllu`, the Quechua word. Rosa coordinates, and `ids` has every zone, variety
+// and field, by name.
 pub data Community {
   rosa: TestClient,
   quispe: TestClient,
@@ -47,6 +49,16 @@ pub fn settled() -> Community {
 
   ayllu.add_catalog_and_zones()
   ayllu.add_fields()
+  ayllu
+}
+
+pub fn with_offers() -> Community {
+  ayllu = settled()
+  _ = ayllu.quispe.send(Server.seed.offer(ayllu.id("Ruki"), 40))
+  _ = ayllu.mamani.send(Server.seed.offer(ayllu.id("Puma Maki"), 12))
+  _ = ayllu.huaman.send(Server.seed.offer(ayllu.id("Leona"), 6))
+  _ = ayllu.huaman.send(Server.seed.offer(ayllu.id("Huayro"), 30))
+  _ = ayllu.condori.send(Server.seed.offer(ayllu.id("Yana Bole"), 9))
   ayllu
 }
 

@@ -11,6 +11,7 @@ import ./reset
 import ./risk
 import ./seed
 import ./state { database }
+import ./suggestions
 import ./varieties
 import ./zones
 
@@ -30,6 +31,7 @@ pub fn add(edit router: backend.Router) {
   reset.add_routes(edit router)
   risk.add_routes(edit router)
   seed.add_routes(edit router)
+  suggestions.add_routes(edit router)
   varieties.add_routes(edit router)
   zones.add_routes(edit router)
   backend.add_sign_out(edit router, database)

@@ -10,6 +10,7 @@ import ./people_screen
 import ./reset_screens
 import ./seed_screen
 import ./sign_in { SignInForm }
+import ./suggestions_screen
 import ./varieties_screen
 import ./zones_screen
 

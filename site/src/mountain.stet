@@ -76,6 +76,9 @@ view Outcome(risk: ZoneRisk) {
     if risk.surviving_count > 0 {
       <p class="success">{say(:surviving(risk.surviving_count))}</p>
     }
+    if not risk.lost.is_empty() {
+      <a class="button primary" href="/suggestions">{say(:suggest)}</a>
+    }
   </div>
 }
 
@@ -85,6 +88,7 @@ table Say                           | text: Literal? {
   if_fails(zone: Text)              | `If {zone} failed`
   loss(fields: Int, lost: Int)      | `{fields, plural, =0 {No field} one {# field} other {# fields}} would be hit, and {lost, plural, =0 {no variety} one {# variety} other {# varieties}} would vanish.`
   surviving(count: Int)             | `{count, plural, one {# variety} other {# varieties}} from this zone would live on elsewhere.`
+  suggest                           | `Find a second zone`
 }
 
 Say is translated

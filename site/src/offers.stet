@@ -4,6 +4,7 @@ import editing { Draft }
 import icons { Icon }
 import messages
 import widgets/menus
+import ../../share/potato { Variety }
 import ../../src/seed { OwnOffer }
 import ./form_dialog { FormButtons, FormDialog }
 import ./labels { VarietyLink }
@@ -32,15 +33,16 @@ pub view OfferRow(offer: OwnOffer) {
   </li>
 }
 
-pub view NewOfferDialog(on.close) {
+pub view NewOfferDialog(variety: Variety? = none, on.close) {
   <FormDialog title={say(:new_offer)} on.close={on.close()}>
     <form
       on.submit={
+        // allow(unchecked-edit): This only adds, and is refused if there's an offer already.
         _ = await Server.seed.offer(form)
         on.close()
       }
     >
-      <VarietyPicker/>
+      <VarietyPicker initial={variety}/>
       <CountInput name="spare" hint={say(:spare_hint)}/>
       <FormButtons on.cancel={on.close()}/>
     </form>

@@ -2,13 +2,14 @@
 import messages
 import text_search
 import widgets/combobox { Option, SearchableSelect }
+import ../../share/potato { Variety }
 import ../../src/varieties
 import ./layout { Input }
 
 const most_options = 50
 
 // Gives its form a `variety_id`.
-pub view VarietyPicker() {
+pub view VarietyPicker(initial: Variety? = none) {
   live catalog = Server.varieties.list()
   var typed = ""
   live options = @catalog.map(listed => matching(listed, @typed))
@@ -20,6 +21,7 @@ pub view VarietyPicker() {
         name="variety_id"
         aria-label={say(:variety)}
         options={@options}
+        initial={initial.map(as_option)}
         no_options={say(:no_match)}
         on.search={@typed = value}
         required
@@ -32,8 +34,10 @@ pub view VarietyPicker() {
 fn matching(listed: [varieties.ListedVariety], typed: Str) -> List<Option> {
   var found = listed.filter(it => text_search.contains(it.variety.name, typed))
   found.truncate(most_options)
-  found.map(it => Option { value: it.variety.id, label: it.variety.name })
+  found.map(it => as_option(it.variety))
 }
+
+fn as_option(variety: Variety) -> Option { Option { value: variety.id, label: variety.name } }
 
 pub view CountInput(hint: Str = "", ...Input) {
   <Input label={say(:count)} hint={hint} inputmode="numeric" autocomplete="off" required .../>

@@ -40,6 +40,9 @@ view Navigation(rights: Rights, waiting_count: Int) {
   <nav>
     <a href="/" aria-current={current("")}><Icon name={icons.mountain}/>{say(:overview)}</a>
     if rights.may_farm {
+      <a href="/suggestions" aria-current={current("suggestions")}>
+        <Icon name={icons.lightbulb}/>{say(:suggestions)}
+      </a>
       <a href="/fields" aria-current={current("fields")}>
         <Icon name={icons.sprout}/>{say(:fields)}
       </a>
@@ -75,18 +78,19 @@ view AccountMenu(name: Str, may_coordinate: Bool) {
   </menus.Menu>
 }
 
-table Say   | text: Literal? {
-  overview  | `Risk`
-  fields    | `Fields`
-  varieties | `Varieties`
-  zones     | `Zones`
-  seed      | `Seed`
-  people    | `People`
-  menu      | `Account menu`
-  account   | `Your account`
-  sign_in   | `Sign in`
-  sign_out  | `Sign out`
-  waiting   | `You're signed in as a visitor. If your family farms here, ask a coordinator to let you in.`
+table Say     | text: Literal? {
+  overview    | `Risk`
+  fields      | `Fields`
+  varieties   | `Varieties`
+  zones       | `Zones`
+  seed        | `Seed`
+  suggestions | `Suggestions`
+  people      | `People`
+  menu        | `Account menu`
+  account     | `Your account`
+  sign_in     | `Sign in`
+  sign_out    | `Sign out`
+  waiting     | `You're signed in as a visitor. If your family farms here, ask a coordinator to let you in.`
 }
 
 Say is translated

@@ -1,0 +1,17 @@
+.cards { --card-width: 20rem; align-items: stretch }
+h3 { font-size: 1.1rem }
+
+.route {
+  display: flex;
+  flex-wrap: wrap;
+  gap: 0.3rem 0.6rem;
+  align-items: center;
+  padding: 0.5rem 0.75rem;
+  border-radius: var(--radius);
+  background: var(--straw);
+  font-size: 0.9rem;
+}
+
+dl { display: grid; grid-template-columns: auto 1fr; gap: 0.2rem 1rem; margin: 0 }
+dt { color: var(--muted-foreground) }
+dd { margin: 0; overflow-wrap: anywhere }

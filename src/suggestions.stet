@@ -1,0 +1,114 @@
+// Asks the planner where the spare seed should go, and explains what it couldn't place.
+import server/backend { User }
+import ../share/potato { Variety }
+import ../share/zone { Zone }
+import ./access { Member }
+import ./land { Land }
+import ./openings { FreeSeed, OpenField }
+import ./planner { Need, Situation, Space, Supply }
+import ./protection
+import ./state { State }
+import ./varieties
+import ./zones
+
+// A variety that isn't protected. `zones` has those that it's in, or that its seed is on its way
+// to.
+pub data Exposed { variety: Variety, zones: List<Zone>, we_grow_it: Bool }
+
+pub data Suggestion { exposed: Exposed, seed: FreeSeed, field: OpenField, count: Int }
+
+// Every variety that isn't protected is in exactly one of these lists.
+pub data Advice {
+  suggestions: List<Suggestion> = [],
+  under_way: List<Exposed> = [],
+  without_seed: List<Exposed> = [],
+  without_room: List<Exposed> = [],
+}
+
+export query advice(user: User, db: State) -> Advice {
+  viewer = access.member(user)
+  lands = access.lands(db, viewer)
+  advise(
+    exposed_varieties(db, viewer, lands),
+    openings.free_seed(db, viewer),
+    openings.open_fields(db, viewer, lands),
+  )
+}
+
+fn advise(exposed: [Exposed], seeds: [FreeSeed], fields: [OpenField]) -> Advice {
+  moves = planner.suggest(Situation {
+    needs: exposed.map(as_need),
+    supplies: seeds.map(as_supply),
+    spaces: fields.map(as_space),
+  })
+
+  var found = Advice {}
+  for move in moves {
+    found.suggestions.push(Suggestion {
+      exposed: exposed[move.need],
+      seed: seeds[move.supply],
+      field: fields[move.space],
+      count: move.count,
+    })
+  }
+
+  for i, one in exposed {
+    if moves.any(move => move.need == i) { continue }
+    if one.zones.size >= 2 {
+      found.under_way.push(one)
+    } else if seeds.any(seed => seed.variety_id == one.variety.id) {
+      found.without_room.push(one)
+    } else {
+      found.without_seed.push(one)
+    }
+  }
+
+  found
+}
+
+// Those that one more zone would protect come before those that need two.
+fn exposed_varieties(db: State, viewer: Member, lands: [Land]) -> List<Exposed> {
+  planted = land.plots(lands)
+  expected = planted + plots_on_the_way(db, viewer)
+  ours = lands.filter(it => it.family_id == viewer.id)
+  var found = List<Exposed>()
+  for variety in varieties.all(db) {
+    if protection.standing_of(planted, variety.id) is :protected { continue }
+    found.push(Exposed {
+      variety,
+      zones: protection.zones_of(expected, variety.id)
+        .filter_map(id => zones.with_id(db, viewer, id)),
+      we_grow_it: ours.any(it => it.field.plantings.has(variety.id)),
+    })
+  }
+
+  found.sorted_by(it => it.zones.is_empty())
+}
+
+fn plots_on_the_way(db: State, viewer: Member) -> List<protection.Plot> {
+  access.handovers(db, viewer).filter(it => it.stage.is_open()).map(handover => protection.Plot {
+    zone_id: db.placements.get(handover.field_id),
+    variety_ids: Set.of([copy handover.variety_id]),
+  })
+}
+
+fn as_need(exposed: Exposed) -> Need {
+  Need {
+    variety_id: exposed.variety.id,
+    zone_ids: exposed.zones.map(it => copy it.id),
+    threats: exposed.zones.map(it => it.details.threat),
+  }
+}
+
+fn as_supply(seed: FreeSeed) -> Supply {
+  Supply { family_id: seed.family.id, variety_id: seed.variety_id, free: seed.count }
+}
+
+fn as_space(field: OpenField) -> Space {
+  Space {
+    family_id: field.family.id,
+    zone_id: field.zone.id,
+    threat: field.zone.details.threat,
+    room: field.room,
+  }
+}

@@ -1,0 +1,75 @@
+import test_tabs { BrowserTab, css, in_row }
+import server/scenarios
+import ./account { joined }
+import ./community { Community }
+import ./farm
+import ./main { play }
+import ./village
+
+fn listed(tab: BrowserTab, title: Str) -> List<Text> {
+  tab.texts(css("[aria-label='{title}'] .variety-link"))
+}
+
+test "each suggestion names the seed, and a field in another zone" with scenarios, test_tabs {
+  play(() => {
+    tab = community.with_offers().rosa.open_tab("/suggestions")
+
+    // Leona and Ruki go to their givers' own fields. Puma Maki passes over the roomier fields of
+    // Wayra Q'asa, a second frost zone. Yana Bole needs two zones, and Huayro is protected.
+    expect tab.texts(css("article h3, article .route, article dd"))
+        .chunks(4)
+        .map(it => it.join("; "))
+      == [
+        "Leona; Chawpi Loma Mayu Pata; 6 seed potatoes from Huaman; Mayu Chakra · Huaman",
+        "Puma Maki; Qocha Pampa Chawpi Loma; 10 seed potatoes from Mamani; Wasi Qhipa · Quispe",
+        "Ruki; Qocha Pampa Chawpi Loma; 10 seed potatoes from Quispe; Wasi Qhipa · Quispe",
+        "Yana Bole; In no zone Wayra Q'asa; 5 seed potatoes from Condori; Ichu Loma · Condori",
+        "Yana Bole; In no zone Mayu Pata; 4 seed potatoes from Condori; Mayu Chakra · Huaman",
+      ]
+    expect tab.count(css("main button")) == 0
+    expect listed(tab, "Waiting for seed")
+      == ["Peruanita", "Puka Suyt'u", "Q'anchillo", "Q'ello Runtu", "Qhachun Waqachi", "Wira Pasña"]
+    expect joined("tourist").send(Server.suggestions.advice()) fails e and e.kind is :forbidden
+  })
+}
+
+test "a family asks for suggested seed, which is then on the way" with scenarios, test_tabs {
+  play(() => {
+    tab = community.with_offers().quispe.open_tab("/suggestions")
+    expect listed(tab, "For your fields") == ["Puma Maki", "Ruki"]
+    tab.click("Ask Mamani for seed")
+    expect listed(tab, "On the way") == ["Puma Maki"] and listed(tab, "For your fields") == ["Ruki"]
+    tab.visit("/seed")
+    expect tab.is_visible("You asked Mamani for 10.")
+  })
+}
+
+test "a family offers seed that's missing, and plants it in its own field"
+    with scenarios, test_tabs {
+  play(() => {
+    ayllu = community.settled()
+    tab = ayllu.quispe.open_tab("/suggestions")
+    expect tab.count("Offer seed") == 4
+    tab.click(in_row("Ruki", "Offer seed"))
+    tab.type("Seed potatoes", "7")
+    tab.click("Save")
+    tab.click("Plant our own seed")
+    expect village.standing_of(ayllu.id("Ruki")) is :protected
+      and not tab.has_text(css("main"), "Ruki")
+  })
+}
+
+test "room in the same zone, or in no zone, is never suggested" with scenarios, test_tabs {
+  play(() => {
+    ayllu = community.with_offers()
+    fill(ayllu, ayllu.quispe, "Wasi Qhipa", 20)
+    fill(ayllu, ayllu.mamani, "Rumi Chaka", 35)
+    fill(ayllu, ayllu.huaman, "Mayu Chakra", 30)
+    fill(ayllu, ayllu.condori, "Ichu Loma", 45)
+    expect listed(ayllu.rosa.open_tab("/suggestions"), "Waiting for room") == ["Puma Maki", "Ruki"]
+  })
+}
+
+fn fill(ayllu: Community, who: scenarios.TestClient, field: Str, count: Int) {
+  who.send(Server.farm.plant(ayllu.id(field), ayllu.id("Q'anchillo"), count))
+}
