@@ -78,11 +78,11 @@ pub fn lands(db: State, viewer: Member) -> List<Land> {
   db.fields.all().map(row => viewer.land(db, row.key(), row.value()))
 }
 
-// Each variety's standing, by its id. This is all that a visitor learns from the fields, and the
-// only place where they're read for someone who isn't a Member.
-pub fn standings(db: State) -> Map<Text, Standing> {
+// The standing of each of these varieties. That's all that a visitor learns from the fields, and
+// this is the only place where they're read for someone who isn't a Member.
+pub fn standings(db: State, variety_ids: [Text]) -> List<Standing> {
   plots = land.plots(lands(db, Member { id: "" }))
-  Map.of(db.varieties.all().keys(), id => (copy id, protection.standing_of(plots, id)))
+  variety_ids.map(id => protection.standing_of(plots, id))
 }
 
 // ## Seed

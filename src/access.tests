@@ -25,6 +25,7 @@ test "each route keeps users apart" with scenarios {
 
     // Families see each other's plans. The tests below show that visitors don't.
     :shared_reply("POST /_calls/risk/by_zone"),
+    :shared("/_calls/keepers/of_variety"),
     :shared_reply("POST /_calls/suggestions/advice"),
     :shared_input("POST /_calls/handovers/ask", "offer_id"),
   ])

@@ -6,6 +6,7 @@ import ./account_mail
 import ./farm
 import ./handovers
 import ./inbox
+import ./keepers
 import ./people
 import ./reset
 import ./risk
@@ -27,6 +28,7 @@ pub fn add(edit router: backend.Router) {
   farm.add_routes(edit router)
   handovers.add_routes(edit router)
   inbox.add_routes(edit router)
+  keepers.add_routes(edit router)
   people.add_routes(edit router)
   reset.add_routes(edit router)
   risk.add_routes(edit router)

@@ -30,14 +30,20 @@ pub data ListedVariety { variety: Variety, notes: Text, standing: Standing }
 pub ListedVariety is fields.Fields
 
 export query list(_user: User?, db: State) -> List<ListedVariety> by anyone {
-  var listed = access.standings(db).map((id, standing) => ListedVariety {
-    variety: find(db, id),
-    notes: description_of(db, id).notes,
-    standing,
+  catalog = all(db)
+  standings = access.standings(db, catalog.map(variety => copy variety.id))
+  List.filled_by(catalog.size, i => ListedVariety {
+    variety: catalog[i],
+    notes: description_of(db, catalog[i].id).notes,
+    standing: standings[i],
   })
+}
 
-  text_order.sort_by(edit listed, it => it.variety.name)
-  listed
+pub data DescribedVariety { description: Description, standing: Standing }
+
+export query one(_user: User?, db: State, id: Text) -> DescribedVariety by anyone {
+  description = description_of(db, id)
+  DescribedVariety { description, standing: access.standings(db, [Text(id)])[0] }
 }
 
 export mutation add(user: User, edit db: State, edit tx: Tx, description: Description) -> Text {

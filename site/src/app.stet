@@ -12,6 +12,7 @@ import ./seed_screen
 import ./sign_in { SignInForm }
 import ./suggestions_screen
 import ./varieties_screen
+import ./variety_screen
 import ./zones_screen
 
 const config = site.Config {}

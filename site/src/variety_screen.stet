@@ -1,0 +1,107 @@
+// One variety. Families also see who keeps it, and where else it could go.
+import messages
+import ../../src/keepers { Keepers }
+import ../../src/openings { FreeSeed, OpenField }
+import ../../src/varieties
+import ./asking { AskDialog }
+import ./labels { StandingBadge, ZoneTag }
+import ./shell { Shell }
+import ./tuber { Tuber }
+
+view VarietyScreen(id: Text) at "/varieties/{id}" in Shell {
+  live entry = await Server.varieties.one(id)
+  live kept = await Server.keepers.of_variety(id)
+  live description = @entry.description
+
+  <title>{@description.name}</title>
+  <div class="portrait">
+    <Tuber look={@description.look} size={:large}/>
+    <div class="stack">
+      <h1>{@description.name}</h1>
+      if not @description.notes.is_blank() { <p>{@description.notes}</p> }
+      <div class="row"><StandingBadge standing={@entry.standing}/></div>
+    </div>
+  </div>
+  if @kept is some(kept) {
+    <div class="columns">
+      <PlannedIn kept={kept}/>
+      <SpareSeed kept={kept}/>
+      <RoomElsewhere fields={kept.open_fields}/>
+    </div>
+  } else {
+    <p class="muted">{say(:private)}</p>
+  }
+}
+
+view PlannedIn(kept: Keepers) {
+  <section id="planned">
+    <h2>{say(:planned_in)}</h2>
+    if kept.keepings.is_empty() { <p class="muted">{say(:nowhere)}</p> }
+    <ul class="list">
+      for keeping in kept.keepings {
+        <li>
+          <div>
+            <ZoneTag zone={keeping.zone}/>
+            <small>"{keeping.field_name} · {keeping.family.name}"</small>
+          </div>
+          {say(:potatoes(keeping.count))}
+        </li>
+      }
+    </ul>
+  </section>
+}
+
+view SpareSeed(kept: Keepers) {
+  <section id="spare">
+    <h2>{say(:spare_seed)}</h2>
+    if kept.seeds.is_empty() { <p class="muted">{say(:no_seed)}</p> }
+    <ul class="list">
+      for seed in kept.seeds {
+        <SeedRow seed={seed} own_fields={kept.open_fields.filter(it => it.family.is_ours)}/>
+      }
+    </ul>
+  </section>
+}
+
+view SeedRow(seed: FreeSeed, own_fields: [OpenField]) {
+  var is_asking = false
+
+  <li>
+    <div>{seed.family.name}<small>{say(:potatoes(seed.count))}</small></div>
+    if not own_fields.is_empty() {
+      <button on.click={@is_asking = true}>{asking.button_words(seed)}</button>
+    }
+    if @is_asking {
+      <AskDialog seed={seed} fields={own_fields} on.close={@is_asking = false}/>
+    }
+  </li>
+}
+
+view RoomElsewhere(fields: [OpenField]) {
+  <section id="room">
+    <h2>{say(:room_elsewhere)}</h2>
+    if fields.is_empty() { <p class="muted">{say(:no_room)}</p> }
+    <ul class="list">
+      for field in fields {
+        <li>
+          <div><ZoneTag zone={field.zone}/><small>"{field.name} · {field.family.name}"</small></div>
+          {say(:room(field.room))}
+        </li>
+      }
+    </ul>
+  </section>
+}
+
+table Say              | text: Literal? {
+  private              | `Only the community's families can see who keeps this variety, and where.`
+  planned_in           | `Where it's planned`
+  nowhere              | `It's in no field this season.`
+  potatoes(count: Int) | `{count, plural, one {# seed potato} other {# seed potatoes}}`
+  spare_seed           | `Spare seed`
+  no_seed              | `Nobody has any on offer.`
+  room_elsewhere       | `Room in other zones`
+  no_room              | `No field in another zone has room.`
+  room(count: Int)     | `Room for {count, number}`
+}
+
+Say is translated
