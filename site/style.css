@@ -54,4 +54,5 @@ fieldset[name=code] { display: contents }
 .cards { display: grid; grid-template-columns: repeat(auto-fill, minmax(min(var(--card-width, 26rem), 100%), 1fr)); gap: 1rem; align-items: start }
 .card .heading { flex-wrap: nowrap; justify-content: space-between; align-items: start }
 .card progress { display: block; width: 100%; margin-bottom: 0.4rem }
-.zone-tag { display: inline-flex; gap: 0.3rem; align-items: center; overflow-wrap: anywhere }
+.zone-tag { overflow-wrap: anywhere }
+.zone-tag svg { display: inline; margin-inline-end: 0.3rem; vertical-align: -0.18em }

@@ -1,3 +1,3 @@
 .about { flex: 1 1 18rem }
-.about p { margin: 0.2rem 0 0 }
+.about p, .about small { margin: 0; margin-inline-start: 3.2rem }
 li { flex-wrap: wrap }

@@ -15,3 +15,18 @@ h3 { font-size: 1.1rem }
 dl { display: grid; grid-template-columns: auto 1fr; gap: 0.2rem 1rem; margin: 0 }
 dt { color: var(--muted-foreground) }
 dd { margin: 0; overflow-wrap: anywhere }
+
+ul.cards { gap: 0.6rem 1rem; padding: 0; list-style: none }
+li small { margin-inline-start: 3.2rem }
+li > button { flex: none; background: var(--card) }
+
+li {
+  display: flex;
+  gap: 0.5rem;
+  justify-content: space-between;
+  align-items: center;
+  margin: 0;
+  padding: 0.6rem 0.9rem;
+  border-radius: var(--radius);
+  background: var(--straw);
+}

@@ -78,7 +78,7 @@ view ExposedList(title: Str, lead: Str, shown: [Exposed], wants_offers: Bool = f
   if shown.is_empty() { return }
   <section aria-label={title}>
     <hgroup><h2>{title}</h2><p>{lead}</p></hgroup>
-    <ul class="list">
+    <ul class="cards">
       for exposed in shown.sorted_by(it => not it.we_grow_it) key exposed.variety.id {
         <ExposedRow exposed={exposed} may_offer={wants_offers and exposed.we_grow_it}/>
       }
@@ -90,8 +90,10 @@ view ExposedRow(exposed: Exposed, may_offer: Bool) {
   var is_offering = false
 
   <li>
-    <div><VarietyLink variety={exposed.variety}/></div>
-    <span class="row muted"><Whereabouts exposed={exposed}/></span>
+    <div>
+      <VarietyLink variety={exposed.variety}/>
+      <small class="row muted"><Whereabouts exposed={exposed}/></small>
+    </div>
     if may_offer {
       <button on.click={@is_offering = true}>{say(:offer)}</button>
     }

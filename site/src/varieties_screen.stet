@@ -16,7 +16,7 @@ view VarietiesScreen() at "/varieties" in Shell {
   live columns = [
     data_table.column("variety.name", say(:variety)),
     data_table.column("standing", say(:standing), filter: true, options: @standings),
-    data_table.column("notes", say(:notes), sortable: false, cell_class: "notes-cell"),
+    data_table.column("notes", say(:notes), sortable: false),
   ]
   live table = data_table.table(@listed, it => it.variety.id, @columns)
   var is_adding = false

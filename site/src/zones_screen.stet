@@ -22,7 +22,7 @@ view ZonesScreen() at "/zones" in Shell {
     <button class="primary" on.click={@is_adding = true}>{say(:add)}</button>
   </header>
   if @grouping.zones.is_empty() { <p class="empty">{say(:no_zones)}</p> }
-  <div class="cards small-cards">
+  <div class="cards">
     for shown in @grouping.zones {
       <ZoneCard
         shown={shown}
