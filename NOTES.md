@@ -50,7 +50,7 @@
 - Suggestions prefer a zone with a different main threat, then the field of the family that has the seed, then the field with the most room.
 - A variety that's in no zone gets two suggestions. One whose seed is already on its way to a second zone gets none.
 - Two varieties can't have the same name, and nor can two zones, or two fields of one family. Capitals and outer spaces don't count.
-- A variety can be removed only while no field, offer or open request has it.
+- A variety can be removed only if no field, offer or request has it, not even a finished request.
 - Removing a zone leaves its fields with no zone.
 - When a season closes, each field's plan stops counting until its family plans the field again, with the same varieties or from empty. Offers and open requests carry over.
 - The fields and seed of a family that's disabled, or made a visitor again, are kept but don't count.

@@ -135,3 +135,10 @@ pub fn own_handovers(db: State, family: Member) -> Map<Text, Handover> {
 
   found
 }
+
+// Whether any field, offer or handover has this variety.
+pub fn is_mentioned(db: State, viewer: Member, variety_id: Str) -> Bool {
+  db.fields.all().values().any(it => viewer.open(it).plantings.has(variety_id))
+    or db.offers.all().values().any(it => viewer.open(it).variety_id == variety_id)
+    or db.handovers.all().values().any(it => viewer.open(it).variety_id == variety_id)
+}

@@ -26,6 +26,32 @@ pub fn inside<T: Copy + Owned>(stored: Private<T>) -> T {
   peek(stored) else panic("the reader is the row's owner")
 }
 
+pub fn varieties(before: State, after: State) -> Bool {
+  State { varieties: catalog, fields, offers, handovers, .. } = after
+  fields.all_new_values(
+    before.fields,
+    it => inside(it).plantings.keys(),
+    ids => ids.all(id => catalog.has(id)),
+  )
+    and offers.all_new_values(
+      before.offers,
+      it => copy inside(it).variety_id,
+      id => catalog.has(id),
+    )
+    and handovers.all_new_values(
+      before.handovers,
+      it => copy inside(it).variety_id,
+      id => catalog.has(id),
+    )
+    and catalog.all_changes(before.varieties, (id, _, _) => catalog.has(id) or is_unused(after, id))
+}
+
+fn is_unused(db: State, variety_id: Str) -> Bool {
+  db.fields.all().values().all(it => not inside(it).plantings.has(variety_id))
+    and db.offers.all().values().all(it => inside(it).variety_id != variety_id)
+    and db.handovers.all().values().all(it => inside(it).variety_id != variety_id)
+}
+
 // `peek` never gives none. These avoid `inside` because a proof can't add up what may panic.
 fn offer_of(stored: Private<Handover>) -> Text { peek(stored)?.offer_id else "" }
 fn field_of(stored: Private<Handover>) -> Text { peek(stored)?.field_id else "" }

@@ -106,6 +106,10 @@ pub State is saved_state.Stored {
   // These say how the tables agree. A release also tests them on the rows that it starts with.
   fn invariants(before: State, after: State, edit checks: saved_state.Checks) {
     checks.guard_rule("a placement's field and zone exist", agreement.placements(before, after))
+    checks.guard_rule(
+      "every variety that a row names is in the catalog",
+      agreement.varieties(before, after),
+    )
 
     kept_holds = checks.keeps_rule(
       "what's held is what the open handovers add up to",

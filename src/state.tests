@@ -145,3 +145,9 @@ test "a field has room for its plan and the seed on its way" {
   expect is_allowed("quispe", db => db.fields.put("pampa", field_of("quispe", 45)))
   expect not is_allowed("quispe", db => db.fields.put("pampa", field_of("quispe", 46)))
 }
+
+test "every variety that a row names is in the catalog" {
+  expect not is_allowed("rosa", db => db.varieties.remove("huayro"))
+  unknown = Private("mamani", Offer { variety_id: "russet", spare: 1 })
+  expect not is_allowed("mamani", db => db.offers.put("new", unknown))
+}

@@ -1,9 +1,9 @@
 // The community's catalog of varieties. It's public, so it never says who added or keeps one.
-import calls
+import calls { Edit, Seen }
 import fields
 import unicode
 import extra/text_order
-import server/backend { Tx, User }
+import server/backend { Staff, Tx, User }
 import ../share/potato { Description, Variety }
 import ../share/standing { Standing }
 import ./access
@@ -52,6 +52,30 @@ export mutation add(user: User, edit db: State, edit tx: Tx, description: Descri
   check_name_is_free(db, id, description.name)
   db.varieties.insert(id, CatalogEntry { description })
   id
+}
+
+export mutation change(
+  _: Staff,
+  edit db: State,
+  id: Text,
+  edited: Edit<Description>,
+) -> Description {
+  description = edited.over(description_of(db, id))
+  check_name_is_free(db, id, description.name)
+  db.varieties.put(id, CatalogEntry { description })
+  description
+}
+
+export mutation remove(user: User, edit db: State, id: Text, seen: Seen<Description>) {
+  coordinator = access.coordinator(user)
+  seen.check_unchanged(description_of(db, id))
+  if access.is_mentioned(db, coordinator, id) {
+    fail calls.invalid(
+      "A family has planned, offered or asked for this variety, so it has to stay."
+    )
+  }
+
+  db.varieties.remove(id)
 }
 
 // One variety under two entries would split its zones, and both would look at risk.

@@ -1,7 +1,8 @@
 import test_tabs { css, in_row, open_tab }
 import server/scenarios
-import ./account { joined }
+import ./account { joined, signed_in }
 import ./main { play }
+import ./seed
 import ./village
 
 test "a family adds a variety once, and anyone sees it as it was described"
@@ -32,5 +33,31 @@ test "a visitor can't add a variety" with scenarios {
   play(() => {
     expect joined("tourist").send(Server.varieties.add(Description { name: "Russet" })) fails e
       and e.kind is :forbidden
+  })
+}
+
+test "a coordinator corrects a variety, and removes it once nobody has it"
+    with scenarios, test_tabs {
+  play(() => {
+    quispe = village.family("Quispe")
+    id = village.add_variety(quispe, "Rukki")
+    _ = quispe.send(Server.seed.offer(id, 5))
+    tab = signed_in("admin").open_tab("/varieties/{id}")
+    tab.click("Edit")
+    tab.type("Name", "Ruki")
+    tab.click("Save")
+    expect tab.texts(css("h1")) == ["Ruki"]
+    tab.click("Remove")
+    tab.click(css("dialog .danger"))
+    expect tab.has_text(css("body"), "so it has to stay")
+
+    quispe.send(Server.seed.withdraw(Seen.of(quispe.send(Server.seed.offers())[0])))
+    saved = Description { name: "Ruki" }
+    expect quispe.send(Server.varieties.remove(id, Seen.of(saved))) fails e and e.kind is :forbidden
+    expect quispe.send(Server.varieties.change(id, Edit.of(saved, saved))) fails e
+      and e.kind is :forbidden
+    tab.click("Remove")
+    tab.click(css("dialog .danger"))
+    expect tab.is_visible("No varieties have been added yet.")
   })
 }

@@ -1,7 +1,9 @@
 // The forms that describe a variety, with a drawing that follows what's chosen.
+import calls
 import editing { Draft }
 import messages
 import router
+import widgets/dialog
 import ../../share/potato { Color, Description, Marking, Shape }
 import ../../src/varieties
 import ./form_dialog { FormButtons, FormDialog }
@@ -18,6 +20,50 @@ pub view NewVarietyDialog(on.close) {
       on.submit={
         id = await Server.varieties.add(form)
         router.push("/varieties/{id}")
+      }
+    >
+      <DescriptionFields description={edit @draft}/>
+      <FormButtons on.cancel={on.close()}/>
+    </form>
+  </FormDialog>
+}
+
+// A coordinator's buttons for one variety.
+pub view CatalogButtons(id: Str, description: Description) {
+  live decision = calls.deciding_on(description)
+  var is_editing = false
+
+  <button class="small end" on.click={@is_editing = true}>{say(:correct)}</button>
+  <button
+    class="small"
+    on.click={
+      if await dialog.confirm(
+        say(:ask_removal(description.name)),
+        accept: say(:remove),
+        is_destructive: true,
+      ) {
+        await Server.varieties.remove(id, @decision.seen)
+        router.replace("/varieties")
+      }
+    }
+  >
+    {say(:remove)}
+  </button>
+  if @is_editing {
+    <EditVarietyDialog id={id} description={description} on.close={@is_editing = false}/>
+  }
+}
+
+view EditVarietyDialog(id: Str, description: Description, on.close) {
+  var draft = Draft.of(description)
+
+  <FormDialog title={description.name} on.close={on.close()}>
+    <form
+      edits={edit @draft}
+      key={id}
+      on.submit={
+        await Server.varieties.change(id, form)
+        on.close()
       }
     >
       <DescriptionFields description={edit @draft}/>
@@ -71,6 +117,9 @@ view ColorSelect(label: Str, edit color: Draft<Color>) {
 
 table Say                   | text: Literal? {
   new_variety               | `New variety`
+  correct                   | `Edit`
+  remove                    | `Remove`
+  ask_removal(name: Text)   | `Remove {name}?`
   variety_name              | `Name`
   shape_label               | `Shape`
   skin                      | `Skin`

@@ -9,4 +9,5 @@
   overflow-wrap: anywhere;
 }
 
+.portrait > .stack { flex: 1 }
 .columns { --column-width: 19rem }

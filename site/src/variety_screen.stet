@@ -1,5 +1,6 @@
 // One variety. Families also see who keeps it, and where else it could go.
 import messages
+import ../../src/account
 import ../../src/keepers { Keepers }
 import ../../src/openings { FreeSeed, OpenField }
 import ../../src/varieties
@@ -7,10 +8,12 @@ import ./asking { AskDialog }
 import ./labels { StandingBadge, ZoneTag }
 import ./shell { Shell }
 import ./tuber { Tuber }
+import ./variety_forms { CatalogButtons }
 
 view VarietyScreen(id: Text) at "/varieties/{id}" in Shell {
   live entry = await Server.varieties.one(id)
   live kept = await Server.keepers.of_variety(id)
+  live me = await Server.account.me()
   live description = @entry.description
 
   <title>{@description.name}</title>
@@ -19,7 +22,10 @@ view VarietyScreen(id: Text) at "/varieties/{id}" in Shell {
     <div class="stack">
       <h1>{@description.name}</h1>
       if not @description.notes.is_blank() { <p>{@description.notes}</p> }
-      <div class="row"><StandingBadge standing={@entry.standing}/></div>
+      <div class="row">
+        <StandingBadge standing={@entry.standing}/>
+        if @me.rights.may_coordinate { <CatalogButtons id={id} description={@description}/> }
+      </div>
     </div>
   </div>
   if @kept is some(kept) {
