@@ -74,8 +74,10 @@ pub fn own_lands(db: State, family: Member) -> List<Land> {
     .map(row => family.land(db, row.key(), row.value()))
 }
 
+// This and the other lists of the whole community leave out the families that have left.
 pub fn lands(db: State, viewer: Member) -> List<Land> {
-  db.fields.all().map(row => viewer.land(db, row.key(), row.value()))
+  found = db.fields.all().map(row => viewer.land(db, row.key(), row.value()))
+  found.filter(it => not db.departed.has(it.family_id))
 }
 
 // The standing of each of these varieties. That's all that a visitor learns from the fields, and
@@ -108,11 +110,16 @@ pub fn stock(db: State, viewer: Member, offer_id: Str) -> Stock {
 }
 
 pub fn stocks(db: State, viewer: Member) -> List<Stock> {
-  db.offers.all().keys().map(id => stock(db, viewer, id))
+  found = db.offers.all().keys().map(id => stock(db, viewer, id))
+  found.filter(it => not db.departed.has(it.family_id))
 }
 
-pub fn handovers(db: State, viewer: Member) -> List<Handover> {
-  db.handovers.all().map(row => viewer.open(row.value()))
+// The handovers that can still end in a field, since whoever has a step left is still here.
+pub fn handovers_under_way(db: State, viewer: Member) -> List<Handover> {
+  received = db.handovers.all().values().filter(it => not db.departed.has(it.owner))
+  received.map(it => viewer.open(it)).filter(it => {
+    it.stage is :given or (it.stage is :asked and not db.departed.has(it.giver_id))
+  })
 }
 
 fn Member.side_in(self, stored: Private<Handover>) -> Side? {

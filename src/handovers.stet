@@ -5,7 +5,7 @@ import server/backend { Tx, User }
 import server/private_rows { Private }
 import ../share/potato { Count }
 import ../share/stage { Stage }
-import ./access
+import ./access { Member, Stock }
 import ./farm
 import ./rows { Handover }
 import ./seed
@@ -24,15 +24,7 @@ export mutation ask(
   family = access.member(user)
   land = access.own_land(db, family, field_id)
   stock = access.stock(db, family, offer_id)
-  if stock.family_id == family.id {
-    fail calls.invalid("That seed is your own, so there's no need to ask.")
-  }
-
-  if access.own_handovers(db, family)
-      .any((_, it) => it.stage is :asked and it.offer_id == offer_id and it.field_id == field_id) {
-    fail calls.invalid("Your family has already asked for that seed for this field.")
-  }
-
+  check_may_ask(db, family, stock, field_id)
   seed.check_free(stock, count)
   farm.check_room(land, count)
 
@@ -50,6 +42,21 @@ export mutation ask(
   db.handovers.insert(id, Private(family.id, asked))
   hold(edit db, asked, seed_count: count, room: count)
   id
+}
+
+fn check_may_ask(db: State, family: Member, stock: Stock, field_id: Str) {
+  if db.departed.has(stock.family_id) { fail calls.not_found("That seed is no longer on offer.") }
+  if stock.family_id == family.id {
+    fail calls.invalid("That seed is your own, so there's no need to ask.")
+  }
+
+  is_repeat = access.own_handovers(db, family).any((_, it) => {
+    it.stage is :asked and it.offer_id == stock.offer_id and it.field_id == field_id
+  })
+
+  if is_repeat {
+    fail calls.invalid("Your family has already asked for that seed for this field.")
+  }
 }
 
 // A family needs nobody's answer to plant its own spare seed.

@@ -11,8 +11,10 @@ pub data Caller { id: Text, rank: Int }
 fn Caller.is_family(self) -> Bool { @rank >= Role.family.rank() }
 fn Caller.is_coordinator(self) -> Bool { @rank >= Role.coordinator.rank() }
 
-pub fn names(before: State, after: State, who: Caller) -> Bool {
-  who.is_coordinator() or after.names.all_changes(before.names, (id, _, _) => id == who.id)
+pub fn people(before: State, after: State, who: Caller) -> Bool {
+  if who.is_coordinator() { return true }
+  after.names.all_changes(before.names, (id, _, _) => id == who.id)
+    and after.departed.all_changes(before.departed, (_, _, _) => false)
 }
 
 pub fn varieties(before: State, after: State, who: Caller) -> Bool {

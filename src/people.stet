@@ -72,6 +72,7 @@ Invitation is backend.Change {
     member = password_reset.invite(edit tx, @email, members.as_staff(staff), database)
     members.set_role(edit tx, member.id, @role.rank(), members.as_staff(staff), database)
     db.names.put(member.id, @name)
+    update_departed(edit db, tx, member.id)
   }
 }
 
@@ -81,15 +82,16 @@ export mutation withdraw(staff: Staff, edit db: State, edit tx: Tx, id: Text) {
   db.names.remove(id)
 }
 
-export mutation set_role(staff: Staff, edit _db: State, edit tx: Tx, id: Text, role: Role) {
+export mutation set_role(staff: Staff, edit db: State, edit tx: Tx, id: Text, role: Role) {
   check_may_give(staff, role)
   members.set_role(edit tx, id, role.rank(), members.as_staff(staff), database)
+  update_departed(edit db, tx, id)
 }
 
 // For someone who has left. They're signed out and can't sign in, and their rows stay.
 export mutation set_disabled(
   staff: Staff,
-  edit _db: State,
+  edit db: State,
   edit tx: Tx,
   id: Text,
   is_disabled: Bool,
@@ -98,5 +100,19 @@ export mutation set_disabled(
     members.disable(edit tx, id, members.as_staff(staff), database)
   } else {
     members.enable(edit tx, id, members.as_staff(staff), database)
+  }
+
+  update_departed(edit db, tx, id)
+}
+
+// Nobody else may change a family's plan, so without this it would count for ever after they'd
+// left.
+fn update_departed(edit db: State, tx: Tx, id: Str) {
+  if tx.members.get(id) is some(member)
+      and not member.disabled
+      and member.role >= Role.family.rank() {
+    db.departed.remove(id)
+  } else {
+    db.departed.put(id, tx.now)
   }
 }

@@ -18,6 +18,10 @@ pub type UserName = Text
 // Every row that says who keeps a variety is private, and access.stet says who may look inside.
 pub type State {
   pub names: store.Table<Text, UserName> = store.Table(),  // by account id
+
+  // The accounts that were disabled or made visitors, and when. Their fields and seed don't count.
+  pub departed: store.Table<Text, Moment> = store.Table(),
+
   pub varieties: store.Table<Text, CatalogEntry, store.InMemory, CatalogIndexes> = store.Table(),
   pub fields: store.Table<Text, Private<Field>, store.InMemory, FieldIndexes> = store.Table(),
   pub offers: store.Table<Text, Private<Offer>, store.InMemory, OfferIndexes> = store.Table(),
@@ -59,6 +63,7 @@ pub State is saved_state.Stored {
     // A new table won't compile until it's listed here, as a reminder to give it a rule.
     State {
       names: _,
+      departed: _,
       varieties: _,
       fields: _,
       offers: _,
@@ -72,8 +77,8 @@ pub State is saved_state.Stored {
     who = may_change.Caller { id: tx.user_id, rank: tx.role }
 
     tx.guard_rule(
-      "only a coordinator can set someone else's name",
-      may_change.names(before, after, who),
+      "only a coordinator can name someone else, or say who has left",
+      may_change.people(before, after, who),
     )
 
     kept_varieties = tx.keeps_rule(

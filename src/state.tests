@@ -71,7 +71,8 @@ fn is_allowed(user_id: Str, make_edit: fn(edit State)) -> Bool {
   tx.broken_rule is none
 }
 
-test "only a coordinator can set someone else's name" {
+test "only a coordinator can name someone else, or say who has left" {
+  expect not is_allowed("mamani", db => db.departed.put("quispe", Moment.epoch()))
   expect is_allowed(each("quispe", "rosa"), db => db.names.put("quispe", "Quispe"))
   expect not is_allowed("mamani", db => db.names.put("quispe", "Quispe"))
 }

@@ -86,7 +86,7 @@ fn exposed_varieties(db: State, viewer: Member, lands: [Land]) -> List<Exposed> 
 }
 
 fn plots_on_the_way(db: State, viewer: Member) -> List<protection.Plot> {
-  access.handovers(db, viewer).filter(it => it.stage.is_open()).map(handover => protection.Plot {
+  access.handovers_under_way(db, viewer).map(handover => protection.Plot {
     zone_id: db.placements.get(handover.field_id),
     variety_ids: Set.of([copy handover.variety_id]),
   })

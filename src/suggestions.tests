@@ -3,7 +3,9 @@ import server/scenarios
 import ./account { joined }
 import ./community { Community }
 import ./farm
+import ./handovers { ask_for_puma_maki }
 import ./main { play }
+import ./people { id_of }
 import ./village
 
 fn listed(tab: BrowserTab, title: Str) -> List<Text> {
@@ -72,4 +74,28 @@ test "room in the same zone, or in no zone, is never suggested" with scenarios, 
 
 fn fill(ayllu: Community, who: scenarios.TestClient, field: Str, count: Int) {
   who.send(Server.farm.plant(ayllu.id(field), ayllu.id("Q'anchillo"), count))
+}
+
+test "a family that has left protects nothing and offers nothing, until it's back" with scenarios {
+  play(() => {
+    ayllu = community.with_offers()
+    (offer, _) = ask_for_puma_maki(ayllu)
+    id = id_of(ayllu.rosa, "Quispe")
+    ayllu.rosa.send(
+      each(Server.people.set_disabled(id, true), Server.people.set_role(id, :visitor))
+    )
+    expect village.standing_of(ayllu.id("Huayro")) is :one_zone
+    found = ayllu.rosa.send(Server.suggestions.advice())
+    expect found.under_way.is_empty() and found.without_seed.any(it => it.variety.name == "Ruki")
+    expect found.suggestions.any(
+      it => it.exposed.variety.name == "Puma Maki" and it.seed.family.name == "Mamani"
+    )
+    expect ayllu.condori.send(Server.handovers.ask(offer, ayllu.id("Ichu Loma"), 1)) fails e
+      and e.kind is :not_found
+
+    ayllu.rosa.send(Server.people.set_disabled(id, false))
+    ayllu.rosa.send(Server.people.set_role(id, :family))
+    expect village.standing_of(ayllu.id("Huayro")) is :protected
+    expect ayllu.rosa.send(Server.suggestions.advice()).under_way.size == 1
+  })
 }
