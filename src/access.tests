@@ -18,8 +18,9 @@ test "each route keeps users apart" with scenarios {
     :shared("/_calls/account/join"),
     :shared("/_calls/reset/*"),
 
-    // The catalog is everyone's.
+    // The catalog and the seasons' totals are everyone's.
     :shared("/_calls/varieties/*"),
+    :shared("/_calls/seasons/past"),
     :shared_input("POST /_calls/farm/plant", "variety_id"),
     :shared_input("POST /_calls/seed/offer", "variety_id"),
 
@@ -66,7 +67,7 @@ fn set_up_users(name: Str) -> Customer {
   Customer {
     people: [user],
     staff: [copy admin, copy clerk],  // They may see every user's data.
-    staff_only: ["/_calls/people/*", "/_calls/zones/*"],
+    staff_only: ["/_calls/people/*", "/_calls/zones/*", "/_calls/seasons/close"],
     refused: [(signed_out, "/_calls/account/my_name")],
     leavers: [(leaver, admin.new_call(Server.people.set_disabled(leaver_id, true)))],
   }

@@ -27,6 +27,7 @@ pub data OwnField {
   plantings: List<Planting>,
   coming: Int,
   room: Int,
+  is_current: Bool,
 }
 
 fn FieldDetails.new(field: Field) -> FieldDetails {
@@ -43,6 +44,7 @@ fn shown(db: State, family: Member, land: Land) -> OwnField {
     plantings,
     coming: land.coming,
     room: land.room(),
+    is_current: land.is_current,
   }
 }
 
@@ -70,7 +72,7 @@ export mutation add_field(user: User, edit db: State, edit tx: Tx, details: Fiel
   FieldDetails { name, location, capacity } = details
   id = tx.new_id()
   check_name_is_free(db, family, id, name)
-  db.fields.insert(id, Private(family.id, Field { name, location, capacity }))
+  db.fields.insert(id, Private(family.id, Field { name, location, capacity, season: db.season() }))
   id
 }
 
@@ -104,6 +106,18 @@ export mutation remove_field(user: User, edit db: State, seen: Seen<OwnField>) {
 
   db.fields.remove(land.id)
   db.placements.remove(land.id)
+}
+
+// Brings a field into the new season, with the same plantings or with none.
+export mutation replan(user: User, edit db: State, id: Text, keeps_plantings: Bool) {
+  land = access.own_land(db, access.member(user), id)
+  if land.is_current {
+    fail calls.invalid("This field has already been planned for this season.")
+  }
+
+  var field = Field { ..land.field, season: db.season() }
+  if not keeps_plantings { field.plantings.clear() }
+  db.fields.put(id, Private(land.family_id, field))
 }
 
 fn check_name_is_free(db: State, family: Member, id: Str, name: Str) {
@@ -146,6 +160,7 @@ export mutation change_count(
 export mutation unplant(user: User, edit db: State, id: Text, seen: Seen<Planting>) {
   family = access.member(user)
   var land = access.own_land(db, family, id)
+  check_current(land)
   variety_id = seen.value.variety.id
   plantings = plantings_in(db, family, land)
   seen.check_unchanged(plantings.first_where(it => it.variety.id == variety_id) else return)
@@ -167,7 +182,14 @@ pub fn add_to_plan(edit db: State, land: Land, variety_id: Str, extra: Int) {
   db.fields.put(land.id, Private(land.family_id, field))
 }
 
+fn check_current(land: Land) {
+  if not land.is_current {
+    fail calls.invalid("Plan this field for the new season first.")
+  }
+}
+
 pub fn check_room(land: Land, wanted: Int) {
+  check_current(land)
   room = land.room()
   if wanted > room {
     fail calls.invalid(`That field only has room for {count} more.`).with_value("count", "{room}")

@@ -16,7 +16,7 @@ pub data Keepers { keepings: List<Keeping>, seeds: List<FreeSeed>, open_fields: 
 // Visitors share a variety's screen, and get none.
 export query of_variety(user: User?, db: State, variety_id: Text) -> Keepers? by anyone {
   viewer = try access.as_member(user)
-  lands = access.lands(db, viewer)
+  lands = access.lands(db, viewer).filter(it => it.is_current)
   keepings = lands.filter_map(it => some(Keeping {
     count: try it.field.plantings.get(variety_id),
     field_id: it.id,

@@ -66,5 +66,12 @@ pub fn zones(before: State, after: State, who: Caller) -> Bool {
     )
 }
 
+pub fn seasons(before: State, after: State, who: Caller) -> Bool {
+  after.seasons.all_changes(
+    before.seasons,
+    (_, old_season, _) => who.is_coordinator() and old_season is none,
+  )
+}
+
 // A row has no owner before it's added, or after it's removed.
 fn Caller.owns(self, owner: Text?) -> Bool { @is_family() and (owner is none or owner == @id) }

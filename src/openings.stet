@@ -24,12 +24,13 @@ pub fn free_seed(db: State, viewer: Member) -> List<FreeSeed> {
   })
 }
 
-// A field that has no zone is left out, since it can't protect anything.
+// A field that has no zone can't protect anything, and one that hasn't been planned for this season
+// may be resting, so both are left out.
 pub fn open_fields(db: State, viewer: Member, lands: [Land]) -> List<OpenField> {
   var found = List<OpenField>()
   for land in lands {
     zone = zones.with_id(db, viewer, land.zone_id) else continue
-    if land.room() <= 0 { continue }
+    if not land.is_current or land.room() <= 0 { continue }
     family = family_of(db, viewer, land.family_id)
     found.push(OpenField { id: land.id, name: land.field.name, family, zone, room: land.room() })
   }

@@ -10,6 +10,7 @@ import ./keepers
 import ./people
 import ./reset
 import ./risk
+import ./seasons
 import ./seed
 import ./state { database }
 import ./suggestions
@@ -32,6 +33,7 @@ pub fn add(edit router: backend.Router) {
   people.add_routes(edit router)
   reset.add_routes(edit router)
   risk.add_routes(edit router)
+  seasons.add_routes(edit router)
   seed.add_routes(edit router)
   suggestions.add_routes(edit router)
   varieties.add_routes(edit router)

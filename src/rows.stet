@@ -4,6 +4,7 @@ import server/private_rows { Private }
 import server/store
 import ../share/potato { Count, Description, Name, Notes }
 import ../share/stage { Stage }
+import ../share/standing { Tally }
 import ../share/zone { ZoneDetails }
 
 pub data CatalogEntry { description: Description }
@@ -20,6 +21,7 @@ pub data Field {
   name: Name,
   location: Notes = "",
   capacity: Count,
+  season: Int = 0,  // The number of the season that `plantings` is for.
   plantings: Map<Text, Count> = Map(),
 } where plantings.values().sum() <= capacity
 
@@ -73,3 +75,5 @@ pub data PlacementIndexes { zone: store.Index<Text> }
 pub PlacementIndexes is store.Indexes<Text, Text> {
   fn add_keys(edit self, _field_id: Text, zone_id: Text) { @zone.add(zone_id) }
 }
+
+pub data ClosedSeason { name: Name, tally: Tally }

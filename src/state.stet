@@ -8,7 +8,7 @@ import ./agreement
 import ./may_change
 import ./roles { Role }
 import ./rows {
-  CatalogEntry, CatalogIndexes, Field, FieldIndexes, Handover, Offer, OfferIndexes,
+  CatalogEntry, CatalogIndexes, ClosedSeason, Field, FieldIndexes, Handover, Offer, OfferIndexes,
   PlacementIndexes, SavedZone, ZoneIndexes,
 }
 
@@ -34,10 +34,13 @@ pub type State {
   pub handovers: store.Table<Text, Private<Handover>> = store.Table(),
   pub seed_held: store.Table<Text, Size> = store.Table(),  // by offer id
   pub room_held: store.Table<Text, Size> = store.Table(),  // by field id
+
+  pub seasons: store.Table<Int, ClosedSeason> = store.Table(),  // by number, from 0
 }
 
 pub State is store.Tables
 
+pub fn State.season(self) -> Int { @seasons.size() }
 pub fn State.asked_of(self, offer_id: Str) -> Size { @seed_held.get(offer_id) else 0 }
 pub fn State.coming_to(self, field_id: Str) -> Size { @room_held.get(field_id) else 0 }
 
@@ -72,6 +75,7 @@ pub State is saved_state.Stored {
       handovers: _,
       seed_held: _,
       room_held: _,
+      seasons: _,
     } = after
 
     who = may_change.Caller { id: tx.user_id, rank: tx.role }
@@ -106,6 +110,12 @@ pub State is saved_state.Stored {
     kept_zones =
       tx.keeps_rule("only a coordinator groups fields", may_change.zones(before, after, who))
     proved require kept_zones
+
+    kept_seasons = tx.keeps_rule(
+      "only a coordinator closes a season, and its totals never change",
+      may_change.seasons(before, after, who),
+    )
+    proved require kept_seasons
   }
 
   // These say how the tables agree. A release also tests them on the rows that it starts with.

@@ -3,6 +3,7 @@
 
 import ../share/potato { Count, Description }
 import ../share/stage { Stage }
+import ../share/standing
 import ../share/zone { ZoneDetails }
 
 fn sample_state() -> State {
@@ -13,6 +14,7 @@ fn sample_state() -> State {
   sample.placements.insert("pampa", "puna")
   sample.offers.insert("spare", offer_by("mamani", 20))
   force_handover(edit sample, "first", :asked, 5)
+  sample.seasons.insert(0, ClosedSeason { name: "First", tally: standing.tally([]) })
   sample
 }
 
@@ -151,4 +153,11 @@ test "every variety that a row names is in the catalog" {
   expect not is_allowed("rosa", db => db.varieties.remove("huayro"))
   unknown = Private("mamani", Offer { variety_id: "russet", spare: 1 })
   expect not is_allowed("mamani", db => db.offers.put("new", unknown))
+}
+
+test "only a coordinator closes a season, and its totals never change" {
+  closed = ClosedSeason { name: "Second", tally: standing.tally([]) }
+  expect is_allowed("rosa", db => db.seasons.put(1, closed))
+  expect not is_allowed("quispe", db => db.seasons.put(1, closed))
+  expect not is_allowed("admin", db => db.seasons.put(0, closed))
 }

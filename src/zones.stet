@@ -43,7 +43,7 @@ export query grouping(user: User, db: State) -> Grouping {
     name: land.field.name,
     location: land.field.location,
     family: account.name_of(db, land.family_id),
-    variety_count: land.field.plantings.size,
+    variety_count: land.variety_ids().size,
   })
 
   Grouping { zones: all(db, viewer), fields }

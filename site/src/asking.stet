@@ -25,6 +25,7 @@ pub view AskDialog(seed: FreeSeed, fields: [OpenField], on.close) {
   <FormDialog title={button_words(seed)} on.close={on.close()}>
     <form
       on.submit={
+        // allow(unchecked-edit): This only adds to a plan, and replaces nothing.
         await get_seed(seed, form)
         on.close()
       }

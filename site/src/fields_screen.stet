@@ -27,26 +27,41 @@ view FieldsScreen() at "/fields" in Shell {
 }
 
 view FieldCard(field: OwnField) {
-  var is_planting = false
-
   <article class="card stack" aria-label={field.details.name}>
     <div class="row heading">
       <hgroup><h2>{field.details.name}</h2><p><ZoneTag zone={field.zone}/></p></hgroup>
       <FieldMenu field={field}/>
     </div>
-    <Fullness field={field}/>
-    <ul class="list">
-      for planting in field.plantings key planting.variety.id {
-        <PlantingRow field={field} planting={planting}/>
-      }
-    </ul>
-    if field.room > 0 {
-      <button on.click={@is_planting = true}><Icon name={icons.plus}/>{say(:plant)}</button>
-    }
+    if field.is_current { <Plan field={field}/> } else { <EarlierPlan field={field}/> }
   </article>
+}
+
+view Plan(field: OwnField) {
+  var is_planting = false
+
+  <Fullness field={field}/>
+  <ul class="list">
+    for planting in field.plantings key planting.variety.id {
+      <PlantingRow field={field} planting={planting}/>
+    }
+  </ul>
+  if field.room > 0 {
+    <button on.click={@is_planting = true}><Icon name={icons.plus}/>{say(:plant)}</button>
+  }
   if @is_planting {
     <PlantDialog field={field} on.close={@is_planting = false}/>
   }
+}
+
+view EarlierPlan(field: OwnField) {
+  live names = field.plantings.map(it => copy it.variety.name)
+
+  <p class="alert warning">{say(:not_planned)}</p>
+  if not @names.is_empty() { <p>{say(:last_time(locale.list(@names)))}</p> }
+  <div class="row">
+    <button on.click={await Server.farm.replan(field.id, true)}>{say(:same_again)}</button>
+    <button on.click={await Server.farm.replan(field.id, false)}>{say(:start_empty)}</button>
+  </div>
 }
 
 view Fullness(field: OwnField) {
@@ -65,6 +80,7 @@ view Fullness(field: OwnField) {
 
 view FieldMenu(field: OwnField) {
   live decision = calls.deciding_on(field)
+  live at_stake: List<Planting> = if field.is_current { field.plantings } else { [] }
   var is_editing = false
 
   <menus.Menu class="ghost icon" aria-label={say(:change(field.details.name))}>
@@ -72,7 +88,7 @@ view FieldMenu(field: OwnField) {
     <menus.MenuItem on.click={@is_editing = true}>{say(:edit_field)}</menus.MenuItem>
     <menus.MenuItem
       on.click={
-        if await confirm_removal(field.details.name, field.plantings) {
+        if await confirm_removal(field.details.name, @at_stake) {
           await Server.farm.remove_field(@decision.seen)
         }
       }
@@ -140,6 +156,10 @@ table Say                        | text: Literal? {
   edit_field                     | `Edit the field`
   remove_field                   | `Remove the field`
   coming(count: Int)             | `{count, number} on the way`
+  not_planned                    | `A new season has begun. This field counts for nothing until you plan it. If it's resting this year, leave it as it is.`
+  last_time(names: Text)         | `Last time it had {names}.`
+  same_again                     | `Plant the same again`
+  start_empty                    | `Start empty`
   recount                        | `Change the number`
   unplant                        | `Take it out of the plan`
   ask_removal(name: Text)        | `Remove {name}?`

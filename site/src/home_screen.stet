@@ -1,15 +1,20 @@
 // The first screen, which says how many varieties one failed zone could take.
 import messages
 import ../../share/standing { Tally }
+import ../../src/account
 import ../../src/risk
+import ../../src/seasons
 import ../../src/varieties { ListedVariety }
 import ./mountain { Mountain }
+import ./season_history { SeasonHistory }
 import ./shell { Shell }
 import ./tuber { Tuber }
 
 view HomeScreen() at "/" in Shell {
   live listed = await Server.varieties.list()
   live risks = await Server.risk.by_zone()
+  live past = await Server.seasons.past()
+  live me = await Server.account.me()
   live tally = standing.tally(@listed.map(it => it.standing))
 
   <hgroup><h1><Headline tally={@tally}/></h1><p>{say(:lead)}</p></hgroup>
@@ -35,6 +40,11 @@ view HomeScreen() at "/" in Shell {
     title={say(:protected)}
     lead={say(:protected_lead)}
     listed={@listed.filter(it => it.standing is :protected)}
+  />
+  <SeasonHistory
+    past={@past}
+    current={@tally}
+    may_close={@me.rights.may_coordinate and not @listed.is_empty()}
   />
 }
 

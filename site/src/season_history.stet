@@ -1,0 +1,72 @@
+// How protection has changed from season to season, and the coordinator's button that closes one.
+import calls
+import messages
+import ../../share/standing { Tally }
+import ../../src/seasons { PastSeason }
+import ./form_dialog { FormButtons, FormDialog }
+import ./layout { Input }
+
+pub view SeasonHistory(past: [PastSeason], current: Tally, may_close: Bool) {
+  var is_closing = false
+
+  if past.is_empty() and not may_close { return }
+  <section id="seasons">
+    <header>
+      <h2>{say(:title)}</h2>
+      if may_close {
+        <button on.click={@is_closing = true}>{say(:close)}</button>
+      }
+    </header>
+    <ul class="list">
+      <SeasonRow name={say(:this_season)} tally={current}/>
+      for season in past.reversed() { <SeasonRow name={season.name} tally={season.tally}/> }
+    </ul>
+  </section>
+  if @is_closing {
+    <CloseDialog number={past.size} on.close={@is_closing = false}/>
+  }
+}
+
+view SeasonRow(name: Str, tally: Tally) {
+  <li>
+    <div>
+      <strong>{name}</strong>
+      <div class="bar" aria-hidden="true">
+        <span class="safe" style.flex-grow={tally.protected}></span>
+        <span class="risky" style.flex-grow={tally.at_risk}></span>
+        <span style.flex-grow={tally.unplanted}></span>
+      </div>
+      <small>{say(:totals(tally.protected, tally.at_risk, tally.unplanted))}</small>
+    </div>
+  </li>
+}
+
+view CloseDialog(number: Int, on.close) {
+  live decision = calls.deciding_on(number)
+
+  <FormDialog title={say(:close)} on.close={on.close()}>
+    <p>{say(:warning)}</p>
+    <form
+      on.submit={
+        await Server.seasons.close(@decision.seen, form)
+        on.close()
+      }
+    >
+      <Input label={say(:season_name)} hint={say(:name_hint)} name="name" required/>
+      <FormButtons accept={say(:accept)} on.cancel={on.close()}/>
+    </form>
+  </FormDialog>
+}
+
+table Say     | text: Literal? {
+  title       | `Season by season`
+  this_season | `This season`
+  totals(safe: Int, at_risk: Int, unplanted: Int) | `{safe} protected · {at_risk} at risk · {unplanted} not planted`
+  close       | `Close this season`
+  warning     | `Do this after the harvest. Today's totals are kept, and no field counts until its family has planned it again. It can't be undone.`
+  season_name | `Name of the season that's ending`
+  name_hint   | `Such as 2026–27.`
+  accept      | `Close it`
+}
+
+Say is translated

@@ -1,0 +1,23 @@
+// Closing a season, and the totals of those that have closed.
+import calls { Seen }
+import server/backend { Staff, User }
+import ../share/potato { Name }
+import ../share/standing { Tally }
+import ./access
+import ./rows { ClosedSeason }
+import ./state { State }
+
+pub data PastSeason { key number: Int, name: Text, tally: Tally }
+
+// The oldest comes first, and the size of the list is the current season's number.
+export query past(_user: User?, db: State) -> List<PastSeason> by anyone {
+  db.seasons.all()
+    .map(row => PastSeason { number: row.key(), name: row.value().name, tally: row.value().tally })
+}
+
+// This changes no field. Each plan has its season's number, and so simply stops being current.
+export mutation close(_: Staff, edit db: State, number: Seen<Int>, name: Name) {
+  number.check_unchanged(db.season(), message: "That season has already been closed.")
+  tally = standing.tally(access.standings(db, db.varieties.all().keys()))
+  db.seasons.insert(db.season(), ClosedSeason { name, tally })
+}

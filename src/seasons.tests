@@ -1,0 +1,70 @@
+import test_tabs { css, in_row, open_tab }
+import server/scenarios
+import ./community
+import ./farm
+import ./handovers { Progress, ask_for_puma_maki }
+import ./keepers
+import ./main { play }
+import ./suggestions
+import ./village { first_field, standing_of }
+
+test "after a season closes, only the fields that are planned again count"
+    with scenarios, test_tabs {
+  play(() => {
+    ayllu = community.settled()
+    rosa = ayllu.rosa.open_tab("/")
+    rosa.click("Close this season")
+    rosa.type("Name of the season that's ending", "2026–27")
+    rosa.click("Close it")
+    expect rosa.is_visible("Nothing is planned for this season yet")
+
+    quispe = ayllu.quispe.open_tab("/")
+    expect not quispe.is_visible("Close this season")
+    quispe.visit("/fields")
+    quispe.click(in_row("Hatun Pampa", "Plant the same again"))
+    quispe.click(in_row("Wasi Qhipa", "Start empty"))
+    expect quispe.is_visible("Room for 50 more · holds 300")
+      and quispe.is_visible("Room for 120 more · holds 120")
+
+    visitor = open_tab("/", browser: "visitor")
+    expect visitor.texts(css("#seasons li")) == [
+      "This season 0 protected · 4 at risk · 10 not planted",
+      "2026–27 4 protected · 9 at risk · 1 not planted",
+    ]
+    expect (visitor.attribute(css("#seasons li:last-child .risky"), "style") else "").contains("9")
+  })
+}
+
+test "a season is closed once, and only by a coordinator" with scenarios {
+  play(() => {
+    ayllu = community.settled()
+    closing = Server.seasons.close(Seen.of(0), "2026–27")
+    expect ayllu.quispe.send(closing) fails e and e.kind is :forbidden
+    ayllu.rosa.send(closing)
+    expect ayllu.rosa.send(closing) fails e and e.message == "That season has already been closed."
+  })
+}
+
+test "last season's field takes nothing until it's planned again, and seed on its way can wait"
+    with scenarios {
+  play(() => {
+    ayllu = community.with_offers()
+    (huaman, mayu, (_, id)) = (ayllu.huaman, ayllu.id("Mayu Chakra"), ask_for_puma_maki(ayllu))
+    ayllu.quispe.send(Server.handovers.step(Seen.of(Progress { id, stage: :asked }), :given))
+    ayllu.rosa.send(Server.seasons.close(Seen.of(0), "2026–27"))
+    expect huaman.send(Server.suggestions.advice()).suggestions.is_empty()
+    expect huaman.send(Server.keepers.of_variety(ayllu.id("Huayro")))?.keepings.size == 0
+
+    receiving = Server.handovers.step(Seen.of(Progress { id, stage: :given }), :planted)
+    unplanting = Server.farm.unplant(mayu, Seen.of(first_field(huaman).plantings[0]))
+    for call in [copy receiving, unplanting, Server.farm.plant(mayu, ayllu.id("Leona"), 1)] {
+      expect huaman.send(call) fails e and e.message == "Plan this field for the new season first."
+    }
+
+    expect ayllu.rosa.send(Server.farm.replan(mayu, false)) fails e and e.kind is :forbidden
+    huaman.send(Server.farm.replan(mayu, false))
+    huaman.send(receiving)
+    expect huaman.send(Server.farm.replan(mayu, false)) fails e and e.message.contains("already")
+    expect first_field(huaman).room == 170 and standing_of(ayllu.id("Puma Maki")) is :one_zone
+  })
+}
