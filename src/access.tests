@@ -1,19 +1,20 @@
 import calls { Edit, Seen }
 import server/access_test { Customer }
-import server/scenarios { anonymous }
+import server/scenarios { TestClient, anonymous }
 import server/two_worlds
 import ./account { joined, signed_in }
 import ./farm
 import ./handovers { Progress }
 import ./main { play }
 import ./people { invited }
+import ./seasons
 import ./seed
 import ./village
 
-// This fails if a user can see or change what's another's, or use what's only for staff. It finds
-// each export by itself. What the app is meant to share is listed here.
+// This fails if a family can see or change what's another's, or use what's only for coordinators.
+// It finds each export by itself. What the app is meant to share is listed here.
 test "each route keeps users apart" with scenarios {
-  set_time_limit(5m)
+  set_time_limit(10m)
   access_test.run(play, set_up_users, [
     :shared("/_calls/account/join"),
     :shared("/_calls/reset/*"),
@@ -24,7 +25,7 @@ test "each route keeps users apart" with scenarios {
     :shared_input("POST /_calls/farm/plant", "variety_id"),
     :shared_input("POST /_calls/seed/offer", "variety_id"),
 
-    // Families see each other's plans. The tests below show that visitors don't.
+    // Families see each other's plans. The next test shows that visitors don't.
     :shared_reply("POST /_calls/risk/by_zone"),
     :shared("/_calls/keepers/of_variety"),
     :shared_reply("POST /_calls/suggestions/advice"),
@@ -32,11 +33,34 @@ test "each route keeps users apart" with scenarios {
   ])
 }
 
-// The test above lets a `:shared` route send anything. This one plays a scene twice, changing only
-// a secret, and fails if any route then sends an outsider something different. Copy it for each
-// thing that your app hides, such as a private title or a bid.
+// This plays a scene twice, changing only who keeps a variety, where and how much of it. It fails
+// if any route then sends a visitor something different.
+test "a visitor can't tell who plants a variety, in which zone, or who offers it" with scenarios {
+  set_time_limit(10m)
+  two_worlds.run(play, worlds => {
+    (admin, quispe, mamani) =
+      (signed_in("admin"), village.family("Quispe"), village.family("Mamani"))
+    (visitors, ruki) = ([joined("tourist"), anonymous()], village.add_variety(admin, "Ruki"))
+    (pampa, wayqo) =
+      (village.add_field(quispe, "Pampa", 50), village.add_field(mamani, "Wayqo", 50))
+    village.place(admin, pampa, village.add_zone(admin, "Puna"))
+    village.place(admin, wayqo, village.add_zone(admin, "Valley"))
+    _ = worlds.secretly_either(
+      owner: quispe,
+      outsiders: visitors,
+      () => keep(quispe, pampa, ruki, 20),
+      () => keep(mamani, wayqo, ruki, 30),
+    )
+  })
+}
+
+fn keep(family: TestClient, field_id: Str, variety_id: Str, count: Int) -> scenarios.Reply {
+  family.send(Server.farm.plant(field_id, variety_id, count))
+  family.post_call(Server.seed.offer(variety_id, count))
+}
+
 test "only a coordinator can tell what a family's email address is" with scenarios {
-  set_time_limit(5m)
+  set_time_limit(10m)
   two_worlds.run(play, worlds => {
     (admin, (bo, _)) = (signed_in("admin"), invited("bo"))
     _ = worlds.secretly_either(
@@ -48,27 +72,46 @@ test "only a coordinator can tell what a family's email address is" with scenari
   })
 }
 
-// This is called for each of two users, on one server. If the test can't make an export work, it
-// prints a line to add here, and a release waits for that.
+// What a visitor may use comes after `except`, so that a route that's added later is refused too.
+const only_for_families = """
+  /_calls/* except /_calls/account/* /_calls/reset/* /_calls/session /_calls/sign_out /_calls/live
+  /_calls/varieties/list /_calls/varieties/one /_calls/seasons/past /_calls/risk/by_zone
+  /_calls/keepers/of_variety /_calls/inbox/waiting_count
+  """
+
+// This is called for each of two families, on one server.
 fn set_up_users(name: Str) -> Customer {
   (user, signed_out, admin) = (village.family(name), joined("old-{name}"), signed_in("admin"))
   expect signed_out.post("/_calls/sign_out", "").status() == 204
   ((clerk, _), (leaver, leaver_id)) =
     (invited("clerk-{name}", :coordinator), invited("left-{name}", :coordinator))
-  field = village.add_field(user, "{name}'s field", 5_000)
-  variety = village.add_variety(user, "Huayro {name[0]}")
-  user.send(Server.farm.plant(field, variety, 5))
-  _ = user.send(Server.farm.change_count(field, variety, Edit.of(5, 5)))
-  offer = user.send(Server.seed.offer(variety, 500))
-  user.send(Server.handovers.plant_own_seed(offer, field, 1))
-  neighbors_offer = clerk.send(Server.seed.offer(variety, 500))
-  id = user.send(Server.handovers.ask(neighbors_offer, field, 1))
-  user.send(Server.handovers.step(Seen.of(Progress { id, stage: :asked }), :canceled))
+  farm_for_a_while(name, user, clerk)
   Customer {
     people: [user],
-    staff: [copy admin, copy clerk],  // They may see every user's data.
+    staff: [copy admin, clerk],  // They may see every family's data.
     staff_only: ["/_calls/people/*", "/_calls/zones/*", "/_calls/seasons/close"],
-    refused: [(signed_out, "/_calls/account/my_name")],
+    refused: [
+      (signed_out, "/_calls/account/my_name"),
+      (joined("visitor-{name}"), only_for_families),
+    ],
     leavers: [(leaver, admin.new_call(Server.people.set_disabled(leaver_id, true)))],
   }
+}
+
+// These are the calls that the test can't make up by itself.
+fn farm_for_a_while(name: Str, family: TestClient, coordinator: TestClient) {
+  field = village.add_field(family, "{name}'s field", 5_000)
+  season = coordinator.send(Server.seasons.past()).size
+  coordinator.send(Server.seasons.close(Seen.of(season), "Season {season}"))
+  family.send(Server.farm.replan(field, true))
+
+  variety = village.add_variety(family, "Huayro {season}")
+  family.send(Server.farm.plant(field, variety, 5))
+  _ = family.send(Server.farm.change_count(field, variety, Edit.of(5, 5)))
+  offer = family.send(Server.seed.offer(variety, 500))
+  family.send(Server.handovers.plant_own_seed(offer, field, 1))
+
+  neighbors_offer = coordinator.send(Server.seed.offer(variety, 500))
+  id = family.send(Server.handovers.ask(neighbors_offer, field, 1))
+  family.send(Server.handovers.step(Seen.of(Progress { id, stage: :asked }), :canceled))
 }
