@@ -1,10 +1,10 @@
 // A family's own fields, and what it plans to plant in them.
 import calls { Edit, Seen }
-import unicode
 import extra/text_order
 import server/backend { Tx, User }
 import server/private_rows { Private }
 import ../share/potato { Count, Name, Notes, Variety }
+import ../share/spelling { name_key }
 import ../share/standing { Standing }
 import ../share/zone { Zone }
 import ./access { Member }
@@ -122,7 +122,7 @@ export mutation replan(user: User, edit db: State, id: Text, keeps_plantings: Bo
 
 fn check_name_is_free(db: State, family: Member, id: Str, name: Str) {
   is_taken = access.own_lands(db, family).any(other => {
-    other.id != id and unicode.name_key(other.field.name) == unicode.name_key(name)
+    other.id != id and name_key(other.field.name) == name_key(name)
   })
 
   if is_taken {

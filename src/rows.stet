@@ -1,8 +1,8 @@
 // The rows that the server saves, and their indexes. state.stet has the tables.
-import unicode
 import server/private_rows { Private }
 import server/store
 import ../share/potato { Count, Description, Name, Notes }
+import ../share/spelling { name_key }
 import ../share/stage { Stage }
 import ../share/standing { Tally }
 import ../share/zone { ZoneDetails }
@@ -12,7 +12,7 @@ pub data CatalogIndexes { name: store.Index<Text> }
 
 pub CatalogIndexes is store.Indexes<Text, CatalogEntry> {
   fn add_keys(edit self, _id: Text, entry: CatalogEntry) {
-    @name.add_unique(unicode.name_key(entry.description.name))
+    @name.add_unique(name_key(entry.description.name))
   }
 }
 
@@ -66,7 +66,7 @@ pub data ZoneIndexes { name: store.Index<Text> }
 
 pub ZoneIndexes is store.Indexes<Text, SavedZone> {
   fn add_keys(edit self, _id: Text, saved: SavedZone) {
-    @name.add_unique(unicode.name_key(saved.details.name))
+    @name.add_unique(name_key(saved.details.name))
   }
 }
 

@@ -1,10 +1,10 @@
 // The community's catalog of varieties. It's public, so it never says who added or keeps one.
 import calls { Edit, Seen }
 import fields
-import unicode
 import extra/text_order
 import server/backend { Staff, Tx, User }
 import ../share/potato { Description, Variety }
+import ../share/spelling { name_key }
 import ../share/standing { Standing }
 import ./access
 import ./rows { CatalogEntry }
@@ -80,8 +80,7 @@ export mutation remove(user: User, edit db: State, id: Text, seen: Seen<Descript
 
 // One variety under two entries would split its zones, and both would look at risk.
 fn check_name_is_free(db: State, id: Str, name: Str) {
-  if db.varieties.find(it => it.name, unicode.name_key(name)) is some((other_id, _))
-      and other_id != id {
+  if db.varieties.find(it => it.name, name_key(name)) is some((other_id, _)) and other_id != id {
     fail calls.invalid("There's already a variety with that name.")
   }
 }

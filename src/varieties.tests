@@ -61,3 +61,11 @@ test "a coordinator corrects a variety, and removes it once nobody has it"
     expect tab.is_visible("No varieties have been added yet.")
   })
 }
+
+test "a phone's curly apostrophe doesn't make a second variety" with scenarios {
+  play(() => {
+    quispe = village.family("Quispe")
+    _ = village.add_variety(quispe, "Q'ello Runtu")
+    expect village.add_variety(quispe, "Q’ello Runtu") fails e and e.message.contains("already")
+  })
+}

@@ -1,8 +1,8 @@
 // The zones, and which one each field is in. That's kept apart from the field itself, so that a
 // coordinator can group fields without being able to change them.
 import calls { Edit, Seen }
-import unicode
 import server/backend { Staff, Tx, User }
+import ../share/spelling { name_key }
 import ../share/zone { Zone, ZoneDetails }
 import ./access { Member }
 import ./account
@@ -98,8 +98,7 @@ export mutation place(_: Staff, edit db: State, seen: List<Placement>, zone_id: 
 
 // One zone under two entries would make its varieties look protected.
 fn check_name_is_free(db: State, id: Str, name: Str) {
-  if db.zones.find(it => it.name, unicode.name_key(name)) is some((other_id, _))
-      and other_id != id {
+  if db.zones.find(it => it.name, name_key(name)) is some((other_id, _)) and other_id != id {
     fail calls.invalid("There's already a zone with that name.")
   }
 }
