@@ -1,0 +1,128 @@
+#!/usr/bin/env python3
+"""Fills the built server with a large community, and checks and times what its screens ask for."""
+import http.cookiejar
+import json
+import os
+import re
+import subprocess
+import time
+import urllib.request
+import uuid
+from concurrent.futures import ThreadPoolExecutor
+from pathlib import Path
+
+URL = os.environ["URL"]
+PASSWORD = "a-long-password"
+VARIETIES, ZONES, FAMILIES, FIELDS_EACH, PLANTINGS_EACH = 1300, 12, 10, 30, 30
+
+# The first RARE varieties are each in one field, and the rest are shared around.
+RARE = 600
+
+
+class Client:
+    def __init__(self):
+        cookies = urllib.request.HTTPCookieProcessor(http.cookiejar.CookieJar())
+        self.opener = urllib.request.build_opener(cookies, urllib.request.ProxyHandler({}))
+
+    def call(self, export, **arguments):
+        headers = {
+            "content-type": "application/json",
+            "origin": URL,
+            "idempotency-key": str(uuid.uuid4()),
+        }
+        body = json.dumps(arguments).encode()
+        request = urllib.request.Request(f"{URL}/_calls/{export}", body, headers)
+        try:
+            return json.loads(self.opener.open(request, timeout=60).read() or "null")
+        except urllib.error.HTTPError as refusal:
+            raise SystemExit(f"{export}: {refusal.code} {refusal.read().decode()}")
+
+
+def wait_for(look):
+    for _ in range(600):
+        try:
+            if found := look():
+                return found
+        except OSError:
+            pass
+        time.sleep(0.05)
+    raise SystemExit("The server took too long.")
+
+
+def signed_in(email):
+    client = Client()
+    client.call("account/sign_in", email=email, password=PASSWORD)
+    return client
+
+
+def invite(admin, number):
+    email = f"family{number}@example.com"
+    admin.call("people/invite", name=f"Family {number}", email=email, role="family")
+    codes = wait_for(lambda: re.findall(r"/reset#([\w-]+)", Path("log").read_text())[number:])
+    Client().call("reset/set_password", code=codes[0], password=PASSWORD)
+    return signed_in(email)
+
+
+def add_field(admin, family, number, varieties, zones):
+    field = family.call("farm/add_field", details={"name": f"Field {number}", "capacity": 400})
+    rare, common = varieties[2 * number : 2 * number + 2], varieties[RARE:]
+    shared = [common[(number * 7 + i) % len(common)] for i in range(PLANTINGS_EACH - 2)]
+    for variety in rare + shared:
+        family.call("farm/plant", id=field, variety_id=variety, count=10)
+    family.call("seed/offer", variety_id=rare[0], spare=20)
+    placement = {"field_id": field, "zone_id": None}
+    admin.call("zones/place", seen=[placement], zone_id=zones[number % ZONES])
+
+
+def settle():
+    admin = signed_in("admin@example.com")
+    families = [invite(admin, number) for number in range(FAMILIES)]
+    zones = [
+        admin.call("zones/add", details={"name": f"Zone {n}", "altitude": 3400 + 90 * n})
+        for n in range(ZONES)
+    ]
+
+    def add_variety(number):
+        return admin.call("varieties/add", description={"name": f"Variety {number}"})
+
+    def farm(number):
+        add_field(admin, families[number % FAMILIES], number, varieties, zones)
+
+    with ThreadPoolExecutor(8) as pool:
+        varieties = list(pool.map(add_variety, range(VARIETIES)))
+        list(pool.map(farm, range(FAMILIES * FIELDS_EACH)))
+    return families[0]
+
+
+def timed(family, export):
+    start = time.monotonic()
+    answer = family.call(export)
+    print(f"{export}: {1000 * (time.monotonic() - start):.0f} ms")
+    return answer
+
+
+def check(family):
+    standings = [entry["standing"] for entry in timed(family, "varieties/list")]
+    assert (standings.count("one_zone"), standings.count("protected")) == (RARE, VARIETIES - RARE)
+    assert [len(zone["lost"]) for zone in timed(family, "risk/by_zone")] == [RARE // ZONES] * ZONES
+    advice = timed(family, "suggestions/advice")
+    assert [suggestion["count"] for suggestion in advice["suggestions"]] == [10] * (RARE // 2)
+    assert len(advice["without_seed"]) == RARE // 2
+    assert len(timed(family, "farm/fields")) == FIELDS_EACH
+
+
+def main():
+    settings = {"ADMIN_EMAIL": "admin@example.com", "ADMIN_PASSWORD": PASSWORD, "SMTP": "log"}
+    with open("log", "w") as log:
+        server = subprocess.Popen(
+            [os.environ["PROGRAM"]], env=os.environ | settings, stdout=log, stderr=log
+        )
+    try:
+        wait_for(lambda: Client().opener.open(f"{URL}/healthz"))
+        check(settle())
+    finally:
+        server.terminate()
+        server.wait()
+
+
+main()
