@@ -56,3 +56,5 @@ fieldset[name=code] { display: contents }
 .card progress { display: block; width: 100%; margin-bottom: 0.4rem }
 .zone-tag { overflow-wrap: anywhere }
 .zone-tag svg { display: inline; margin-inline-end: 0.3rem; vertical-align: -0.18em }
+
+.languages { --gap: 1.2rem; justify-content: center; margin-top: 2rem; font-size: 0.875rem }

@@ -1,4 +1,4 @@
-import test_tabs { css, open_tab }
+import test_tabs { css, open_blank_tab, open_tab }
 import server/scenarios { becomes_true }
 import ./account { joined, signed_in }
 import ./community
@@ -50,5 +50,19 @@ test "a new community is told how to begin" with scenarios, test_tabs {
     tab = signed_in("admin").open_tab("/")
     expect tab.is_visible("Nothing is planned for this season yet")
       and tab.is_visible("How to begin")
+  })
+}
+
+test "a Peruvian browser gets Spanish, refusals included, and can switch"
+    with scenarios, test_tabs {
+  play(() => {
+    ayllu = community.settled()
+    tab = open_blank_tab()
+    tab.set_language("es-PE")
+    tab.visit("/")
+    expect tab.texts(css(".stats > div")) == ["En riesgo 9", "Protegidas 4", "Sin sembrar 1"]
+    tab.click("English")
+    expect tab.texts(css(".stats dt"))[0] == "At risk"
+    expect ayllu.quispe.open_tab("/zones?lang=es").is_visible("No tiene permiso para hacer eso.")
   })
 }

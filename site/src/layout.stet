@@ -28,11 +28,20 @@ pub view PlainLayout(children: view()) in Layout {
   <main class="flow narrow">
     <Brand/>
     children()
+    <Languages/>
   </main>
 }
 
 pub view Brand() {
   <a class="brand" href="/"><Icon name={icons.mountain_snow}/>{say(:app_name)}</a>
+}
+
+// Each language is named in itself, so that its readers can find it.
+pub view Languages() {
+  <footer class="row languages">
+    <a href="?lang=es" lang="es">"Español"</a>
+    <a href="?lang=en" lang="en">"English"</a>
+  </footer>
 }
 
 // An input and its label. If what's typed is refused, Stet puts the reason after the label, inside

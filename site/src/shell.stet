@@ -6,7 +6,7 @@ import widgets/menus
 import ../../src/access { Rights }
 import ../../src/account
 import ../../src/inbox
-import ./layout { Brand, Layout }
+import ./layout { Brand, Languages, Layout }
 
 pub view Shell(children: view()) in Layout {
   live me = await Server.account.me()
@@ -32,6 +32,7 @@ pub view Shell(children: view()) in Layout {
         <p class="alert">{say(:waiting)}</p>
       }
       children()
+      <Languages/>
     </main>
   </div>
 }
