@@ -135,6 +135,11 @@ fn check_name_is_free(db: State, family: Member, id: Str, name: Str) {
 export mutation plant(user: User, edit db: State, id: Text, variety_id: Text, count: Count) {
   land = access.own_land(db, access.member(user), id)
   _ = varieties.find(db, variety_id)
+  start_planting(edit db, land, variety_id, count)
+}
+
+// Without this refusal, two of a family's phones could each add the same planting.
+pub fn start_planting(edit db: State, land: Land, variety_id: Str, count: Count) {
   if land.field.plantings.has(variety_id) {
     fail calls.invalid("That variety is already in this field. Change its number instead.")
   }

@@ -71,7 +71,7 @@ export mutation plant_own_seed(
   variety_id = access.own_offer(db, family, offer_id).variety_id
   land = access.own_land(db, family, field_id)
   seed.use_up(edit db, family, offer_id, count)
-  farm.add_to_plan(edit db, land, variety_id, count)
+  farm.start_planting(edit db, land, variety_id, count)
 }
 
 export mutation step(user: User, edit db: State, edit tx: Tx, seen: Seen<Progress>, to: Stage) {

@@ -128,3 +128,14 @@ test "seed is handed over once, even if the server crashes or its disk fails" wi
     expect spare_of(quispe) == [15]
   })
 }
+
+test "a suggestion that's followed again, from an old screen, uses no more seed" with scenarios {
+  play(() => {
+    ayllu = community.settled()
+    offer = ayllu.quispe.send(Server.seed.offer(ayllu.id("Ruki"), 25))
+    planting = Server.handovers.plant_own_seed(offer, ayllu.id("Wasi Qhipa"), 10)
+    ayllu.quispe.send(planting)
+    expect ayllu.quispe.send(planting) fails e and e.message.contains("already in this field")
+    expect spare_of(ayllu.quispe) == [15]
+  })
+}

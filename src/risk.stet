@@ -15,7 +15,7 @@ pub data ZoneRisk { zone: Zone, field_count: Int, lost: List<Variety>, surviving
 // Visitors share the first screen, and get none.
 export query by_zone(user: User?, db: State) -> List<ZoneRisk>? by anyone {
   viewer = try access.as_member(user)
-  plots = land.plots(access.lands(db, viewer))
+  plots = land.plots(access.lands(db, viewer).filter(it => it.is_current))
   var lost_by_zone = Map<Text, List<Variety>>()
   for variety in varieties.all(db) {
     zone_id = protection.fatal_zone(plots, variety.id) else continue

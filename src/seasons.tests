@@ -26,6 +26,9 @@ test "after a season closes, only the fields that are planned again count"
     expect quispe.is_visible("Room for 50 more · holds 300")
       and quispe.is_visible("Room for 120 more · holds 120")
 
+    quispe.visit("/")
+    expect quispe.is_visible("1 field would be hit, and 4 varieties would vanish.")
+
     visitor = open_tab("/", browser: "visitor")
     expect visitor.texts(css("#seasons li")) == [
       "This season 0 protected · 4 at risk · 10 not planted",
