@@ -53,8 +53,10 @@ fieldset[name=code] { display: contents }
 
 .cards { display: grid; grid-template-columns: repeat(auto-fill, minmax(min(var(--card-width, 26rem), 100%), 1fr)); gap: 1rem; align-items: start }
 .card .heading { flex-wrap: nowrap; justify-content: space-between; align-items: start }
+.card.stack > p { margin: 0 }
 .card progress { display: block; width: 100%; margin-bottom: 0.4rem }
 .zone-tag { overflow-wrap: anywhere }
 .zone-tag svg { display: inline; margin-inline-end: 0.3rem; vertical-align: -0.18em }
 
 .languages { --gap: 1.2rem; justify-content: center; margin-top: 2rem; font-size: 0.875rem }
+label [role=combobox] { width: 100% }

@@ -33,7 +33,9 @@ pub view PlainLayout(children: view()) in Layout {
 }
 
 pub view Brand() {
-  <a class="brand" href="/"><Icon name={icons.mountain_snow}/>{say(:app_name)}</a>
+  <a class="brand" href="/" aria-label={say(:app_name)}>
+    <Icon name={icons.mountain_snow}/><span>{say(:app_name)}</span>
+  </a>
 }
 
 // Each language is named in itself, so that its readers can find it.

@@ -48,7 +48,7 @@
 .outcome { align-content: start; padding: 1.5rem }
 .outcome ul { max-height: 17rem; overflow-y: auto }
 
-@media (max-width: 46rem) {
+@media (width < 48rem) {
   .scene { grid-template-columns: minmax(0, 1fr) }
   .terrace { padding-inline: 1rem }
   .crop :global(.tuber) { width: 1.9rem }

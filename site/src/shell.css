@@ -13,6 +13,15 @@ nav a { position: relative }
   text-align: center;
 }
 
-@media (max-width: 46rem) {
+@media (width < 48rem) {
   .count { position: absolute; top: 0.1rem; left: 55% }
+}
+
+/* A tablet keeps the navigation in the header, which then has no room for the names. */
+@media (48rem <= width < 72rem) {
+  header :global(.brand span), .name { display: none }
+}
+
+@media (48rem <= width < 58rem) {
+  nav :global(svg) { display: none }
 }
