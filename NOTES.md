@@ -47,9 +47,9 @@
 - A family that uses its own spare seed does it in one step.
 - An offer can't go below what's been asked for, and a field that seed is coming to can't be removed, until those requests are answered or canceled.
 - A suggestion is for up to 10 seed potatoes. Where room is short, it's shared, so that more varieties get some.
-- Suggestions prefer a zone with a different main threat, then the field of the family that has the seed, then the field with the most room.
-- A variety that's in no zone gets two suggestions. One whose seed is already on its way to a second zone gets none.
-- Two varieties can't have the same name, and nor can two zones, or two fields of one family. Capitals and outer spaces don't count.
+- Suggestions prefer a field with room for all 10, then a zone with a different main threat, then the field of the family that has the seed, then the field with the most room.
+- Varieties that are in one zone are served first. One that's in no zone gets up to two suggestions. One whose seed is already on its way to a second zone gets none, as long as that field is planned for this season.
+- Two varieties can't have the same name, and nor can two zones, or two fields of one family. Capitals, outer spaces and the kind of apostrophe don't count.
 - A variety can be removed only if no field, offer or request has it, not even a finished request.
 - Removing a zone leaves its fields with no zone.
 - When a season closes, each field's plan stops counting until its family plans the field again, with the same varieties or from empty. Offers and open requests carry over.

@@ -12,7 +12,7 @@ import ./rows { Field, Handover, Offer }
 import ./state { State }
 
 // A family that has been let in, which may also be a coordinator's. Only this module can make one,
-// so a function that takes a Member can't be called for a visitor.
+// so no export can get one for a visitor.
 pub check Member { pub readonly id: Text }
 
 pub fn member(user: User) -> Member {
@@ -114,10 +114,9 @@ pub fn stocks(db: State, viewer: Member) -> List<Stock> {
   found.filter(it => not db.departed.has(it.family_id))
 }
 
-// The handovers that can still end in a field, since whoever has a step left is still here.
+// The handovers whose seed has been given, or still can be.
 pub fn handovers_under_way(db: State, viewer: Member) -> List<Handover> {
-  received = db.handovers.all().values().filter(it => not db.departed.has(it.owner))
-  received.map(it => viewer.open(it)).filter(it => {
+  db.handovers.all().map(row => viewer.open(row.value())).filter(it => {
     it.stage is :given or (it.stage is :asked and not db.departed.has(it.giver_id))
   })
 }

@@ -108,7 +108,7 @@ fn farm_for_a_while(name: Str, family: TestClient, coordinator: TestClient) {
   variety = village.add_variety(family, "Huayro {season}")
   family.send(Server.farm.plant(field, variety, 5))
   _ = family.send(Server.farm.change_count(field, variety, Edit.of(5, 5)))
-  offer = family.send(Server.seed.offer(variety, 500))
+  offer = family.send(Server.seed.offer(village.add_variety(family, "Ruki {season}"), 500))
   family.send(Server.handovers.plant_own_seed(offer, field, 1))
 
   neighbors_offer = coordinator.send(Server.seed.offer(variety, 500))

@@ -71,3 +71,15 @@ test "last season's field takes nothing until it's planned again, and seed on it
     expect first_field(huaman).room == 170 and standing_of(ayllu.id("Puma Maki")) is :one_zone
   })
 }
+
+test "seed that's waiting for a resting field isn't counted as on the way" with scenarios {
+  play(() => {
+    ayllu = community.settled()
+    _ = ask_for_puma_maki(ayllu)
+    ayllu.rosa.send(Server.seasons.close(Seen.of(0), "2026–27"))
+    ayllu.quispe.send(Server.farm.replan(ayllu.id("Hatun Pampa"), true))
+    expect ayllu.rosa.send(Server.suggestions.advice()).under_way.is_empty()
+    ayllu.huaman.send(Server.farm.replan(ayllu.id("Mayu Chakra"), true))
+    expect ayllu.rosa.send(Server.suggestions.advice()).under_way.size == 1
+  })
+}

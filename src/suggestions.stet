@@ -69,7 +69,7 @@ fn advise(exposed: [Exposed], seeds: [FreeSeed], fields: [OpenField]) -> Advice 
 // Those that one more zone would protect come before those that need two.
 fn exposed_varieties(db: State, viewer: Member, lands: [Land]) -> List<Exposed> {
   planted = land.plots(lands)
-  expected = planted + plots_on_the_way(db, viewer)
+  expected = planted + plots_on_the_way(db, viewer, lands)
   ours = lands.filter(it => it.family_id == viewer.id)
   var found = List<Exposed>()
   for variety in varieties.all(db) {
@@ -85,10 +85,11 @@ fn exposed_varieties(db: State, viewer: Member, lands: [Land]) -> List<Exposed> 
   found.sorted_by(it => it.zones.is_empty())
 }
 
-fn plots_on_the_way(db: State, viewer: Member) -> List<protection.Plot> {
-  access.handovers_under_way(db, viewer).map(handover => protection.Plot {
-    zone_id: db.placements.get(handover.field_id),
-    variety_ids: Set.of([copy handover.variety_id]),
+// Seed that's waiting for a resting field mustn't keep its variety from being suggested elsewhere.
+fn plots_on_the_way(db: State, viewer: Member, lands: [Land]) -> List<protection.Plot> {
+  access.handovers_under_way(db, viewer).filter_map(handover => {
+    to = try lands.first_where(it => it.id == handover.field_id and it.is_current)
+    some(protection.Plot { zone_id: to.zone_id, variety_ids: Set.of([copy handover.variety_id]) })
   })
 }
 
