@@ -14,7 +14,10 @@ test "two families follow a handover from asking to planting" with scenarios, te
     _ = ask_for_puma_maki(ayllu)
     (quispe, huaman) = (ayllu.quispe.open_tab("/seed"), ayllu.huaman.open_tab("/fields"))
     expect huaman.is_visible("Room for 20 more · holds 180") and huaman.is_visible("10 on the way")
+    expect huaman.count(css("progress[value='160'][max='180']")) == 1
     huaman.visit("/seed")
+    expect huaman.texts(css("h2")) == ["Waiting for the other family", "What we can spare"]
+    expect quispe.texts(css("h2")) == ["Waiting for you", "What we can spare"]
     expect sees_soon(huaman, "You asked Quispe for 10.")
       and sees_soon(quispe, "Huaman asks you for 10.")
     expect huaman.texts(css("section button")) == ["Cancel the request"]
@@ -30,6 +33,7 @@ test "two families follow a handover from asking to planting" with scenarios, te
     huaman.click("Add it to our plan")
     expect sees_soon(quispe, "You gave Huaman 10, now in their plan.")
     expect quispe.texts(css("#offers li")) == ["Puma Maki 2 spare"]
+    expect quispe.texts(css("h2")) == ["What we can spare", "Earlier requests"]
     huaman.visit("/fields")
     expect huaman.texts(css("article li")).has("Puma Maki Protected 10")
   })

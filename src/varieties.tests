@@ -1,6 +1,7 @@
 import test_tabs { css, in_row, open_tab }
 import server/scenarios
 import ./account { joined, signed_in }
+import ./community
 import ./main { play }
 import ./seed
 import ./village
@@ -67,5 +68,30 @@ test "a phone's curly apostrophe doesn't make a second variety" with scenarios {
     quispe = village.family("Quispe")
     _ = village.add_variety(quispe, "Q'ello Runtu")
     expect village.add_variety(quispe, "Q’ello Runtu") fails e and e.message.contains("already")
+  })
+}
+
+test "the catalog gives each variety's standing, and can be searched" with scenarios, test_tabs {
+  play(() => {
+    _ = community.settled()
+    tab = open_tab("/varieties")
+    expect tab.texts(css("tbody tr"))[10..] == [
+      "Ruki One zone only Bitter, and dried as chuño.",
+      "Wira Pasña Zone unknown",
+      "Yana Bole Not planted",
+      "Yana Imilla Protected Keeps well.",
+    ]
+    tab.type(css("input[type=search]"), "pasna")
+    expect test_tabs.becomes_true(2s, () => tab.texts(css(".variety-link")) == ["Wira Pasña"])
+  })
+}
+
+test "the first screen draws 24 varieties of a kind, and counts the rest"
+    with scenarios, test_tabs {
+  play(() => {
+    admin = signed_in("admin")
+    for number in 1..=27 { _ = village.add_variety(admin, "Variety {number}") }
+    tab = open_tab("/")
+    expect tab.count(css(".shelf li")) == 24 and tab.is_visible("See 3 more in the catalog")
   })
 }
