@@ -24,9 +24,9 @@ For the functions that decide, whatever they're given:
 
 ## What's only tested
 
-- That a visitor can't tell who keeps a variety. Fields, offers and handovers are private rows, which the compiler lets only src/access.stet and the rules open. A test then changes who keeps a variety, and compares everything that a visitor is sent.
+- That a visitor can't tell who keeps a variety. Fields, offers and handovers are private rows, and the compiler checks that, outside the rules, they're only opened through src/access.stet. A test then changes who keeps a variety, and compares everything that a visitor is sent.
 - Gathering the fields and seed that those functions are given, which leaves out old seasons and families that have left, and turning their answers into lists and totals.
-- That a variety gets a suggestion while seed and room are left, and which field is preferred. The planner is greedy, so when other zones are down to their last few places, it can miss an arrangement that would have served one more variety.
+- That a variety gets a suggestion while seed and room are left, that two suggestions for one variety go to different zones, and which field is preferred. The planner is greedy, so when other zones are down to their last few places, it can miss an arrangement that would have served one more variety.
 - That a handover moves the amount that was asked for, and only once, through races, lost replies and crashes.
 - Everything on the page. No native speaker has read the Spanish yet.
 

@@ -183,6 +183,8 @@ pub fn add_to_plan(edit db: State, land: Land, variety_id: Str, extra: Int) {
   check_room(land, extra)
   var field = copy land.field
   field.plantings[variety_id] = (field.plantings.get(variety_id) else 0) + extra
+
+  // The proof that a field is never overfilled needs this step.
   prove field.planted() == land.field.planted() + extra
   db.fields.put(land.id, Private(land.family_id, field))
 }
