@@ -38,7 +38,7 @@ test "a visitor sees what's at risk, and is sent no family, field or zone"
     expect tab.texts(css("[aria-label=Protected] li"))
       == ["Alqa Warmi", "Huayro", "Qompis", "Yana Imilla"]
     expect tab.texts(css("[aria-label='Not planted'] li")) == ["Yana Bole"]
-    expect tab.count(css("[aria-label='At risk'] li")) == 9
+    expect tab.count(css("[aria-label='At risk'] li")) == 9 and tab.is_visible("Why two zones?")
     for secret in ["Quispe", "Mamani", "Hatun Pampa", "Qocha Pampa"] {
       expect not tab.received_text().contains(secret)
     }

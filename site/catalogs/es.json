@@ -94,12 +94,17 @@
   "site/src/labels.Say.standing: {standing, select, protected {Protected} one_zone {One zone only} unplaced {Zone unknown} other {Not planted}}": "{standing, select, protected {Protegida} one_zone {Una sola zona} unplaced {Zona sin definir} other {Sin sembrar}}",
   "site/src/labels.Say.threat: {threat, select, frost {Frost} blight {Blight} hail {Hail} drought {Drought} other {Weevils}}": "{threat, select, frost {Helada} blight {Rancha} hail {Granizo} drought {Sequía} other {Gorgojo}}",
   "site/src/layout.Say.app_name: No Variety in One Field": "Ninguna en una sola chacra",
+  "site/src/mountain.Say.because: Fields in one zone suffer the same frost or blight, so a variety that grows only there can vanish in a night. Families here pass spare seed to fields in other zones, until every variety has a second home.": "Las chacras de una zona sufren la misma helada o rancha, y una variedad que solo crece allí puede perderse en una noche. Aquí las familias llevan la semilla que les sobra a chacras de otras zonas, hasta que cada variedad tenga un segundo hogar.",
   "site/src/mountain.Say.choose: Choose a zone to see what would be lost with it.": "Elija una zona para ver qué se perdería con ella.",
   "site/src/mountain.Say.fail_zone: {zone}: {count} only here": "{zone}: {count} solo aquí",
+  "site/src/mountain.Say.hit: A frost hits here": "Aquí cae una helada",
   "site/src/mountain.Say.if_fails: If {zone} failed": "Si fallara {zone}",
   "site/src/mountain.Say.loss: {fields, plural, =0 {No field} one {# field} other {# fields}} would be hit, and {lost, plural, =0 {no variety} one {# variety} other {# varieties}} would vanish.": "{fields, plural, =0 {No se dañaría ninguna chacra} one {Se dañaría # chacra} other {Se dañarían # chacras}} y {lost, plural, =0 {no desaparecería ninguna variedad} one {desaparecería # variedad} other {desaparecerían # variedades}}.",
+  "site/src/mountain.Say.private: Only the families can see who keeps which variety.": "Solo las familias pueden ver quién conserva cada variedad.",
+  "site/src/mountain.Say.spared: The red potato lives on here": "Aquí sobrevive la papa roja",
   "site/src/mountain.Say.suggest: Find a second zone": "Buscar una segunda zona",
   "site/src/mountain.Say.surviving: {count, plural, one {# variety} other {# varieties}} from this zone would live on elsewhere.": "{count, plural, one {# variedad de esta zona sobreviviría} other {# variedades de esta zona sobrevivirían}} en otra.",
+  "site/src/mountain.Say.why: Why two zones?": "¿Por qué dos zonas?",
   "site/src/offers.Say.asked: {count, number} asked for": "{count, plural, one {# pedida} other {# pedidas}}",
   "site/src/offers.Say.change: Change {name}": "Cambiar {name}",
   "site/src/offers.Say.new_offer: New offer": "Oferta nueva",

@@ -5,7 +5,7 @@ import ../../src/account
 import ../../src/risk
 import ../../src/seasons
 import ../../src/varieties { ListedVariety }
-import ./mountain { Mountain }
+import ./mountain { ExampleMountain, Mountain }
 import ./season_history { SeasonHistory }
 import ./shell { Shell }
 import ./tuber { Tuber }
@@ -25,6 +25,8 @@ view HomeScreen() at "/" in Shell {
   </dl>
   if @risks is some(risks) {
     if risks.any(it => it.field_count > 0) { <Mountain risks={risks}/> } else { <FirstSteps/> }
+  } else {
+    <ExampleMountain/>
   }
   <Shelf
     title={say(:at_risk)}

@@ -10,6 +10,7 @@
 .sky {
   display: flex;
   flex-direction: column;
+  justify-content: end;
   align-items: center;
   background: var(--sky);
 }
@@ -30,13 +31,15 @@
   border-radius: 2.2rem 2.2rem 0 0;
   color: #22260f;
   text-align: start;
-  cursor: pointer;
 }
 
-.terrace:hover { filter: brightness(1.05) }
+button.terrace:hover { filter: brightness(1.05); cursor: pointer }
 .terrace:focus-visible { outline-offset: -3px }
 
-.terrace[aria-pressed=true] {
+.example-hit { width: 78% }
+.example-spared { width: 100%; background: hsl(90 42% 72%) }
+
+.terrace[aria-pressed=true], .example-hit {
   background-image: repeating-linear-gradient(135deg, #f6fbff 0 9px, #e2eff9 9px 18px);
   box-shadow: inset 0 0 0 3px #9c2449;
 }

@@ -2,6 +2,7 @@
 // failure would take.
 import icons { Icon }
 import messages
+import ../../share/potato { Look }
 import ../../src/risk { ZoneRisk }
 import ./labels { ThreatIcon, VarietyLink }
 import ./tuber { Tuber }
@@ -28,6 +29,33 @@ pub view Mountain(risks: [ZoneRisk]) {
       }
     </div>
     if @failed is some(failed) { <Outcome risk={failed}/> }
+  </div>
+}
+
+const red_potato = Look { skin: :red, marking: :eyes, marking_color: :yellow }
+
+// Visitors can't see the real zones, so they get a made-up mountain that explains the idea.
+pub view ExampleMountain() {
+  <div class="scene">
+    <div class="sky">
+      <Peak/>
+      <div class="terrace example-hit">
+        <strong>{say(:hit)}</strong>
+        <span class="crop">
+          <Tuber look={Look { shape: :knobbly, skin: :purple }} size={:small}/>
+          <Tuber look={red_potato} size={:small}/>
+        </span>
+      </div>
+      <div class="terrace example-spared">
+        <strong>{say(:spared)}</strong>
+        <span class="crop"><Tuber look={red_potato} size={:small}/></span>
+      </div>
+    </div>
+    <div class="outcome stack">
+      <h2>{say(:why)}</h2>
+      <p>{say(:because)}</p>
+      <p class="muted">{say(:private)}</p>
+    </div>
   </div>
 }
 
@@ -89,6 +117,11 @@ table Say                           | text: Literal? {
   loss(fields: Int, lost: Int)      | `{fields, plural, =0 {No field} one {# field} other {# fields}} would be hit, and {lost, plural, =0 {no variety} one {# variety} other {# varieties}} would vanish.`
   surviving(count: Int)             | `{count, plural, one {# variety} other {# varieties}} from this zone would live on elsewhere.`
   suggest                           | `Find a second zone`
+  hit                               | `A frost hits here`
+  spared                            | `The red potato lives on here`
+  why                               | `Why two zones?`
+  because                           | `Fields in one zone suffer the same frost or blight, so a variety that grows only there can vanish in a night. Families here pass spare seed to fields in other zones, until every variety has a second home.`
+  private                           | `Only the families can see who keeps which variety.`
 }
 
 Say is translated
