@@ -6,7 +6,7 @@ import ./community { Community }
 import ./main { play }
 import ./village { first_field, standing_of }
 
-fn take_step(who: TestClient, id: Str, from: Stage, to: Stage) {
+pub fn take_step(who: TestClient, id: Str, from: Stage, to: Stage) {
   who.send(Server.handovers.step(Seen.of(Progress { id, stage: from }), to))
 }
 

@@ -1,12 +1,14 @@
 import test_tabs { BrowserTab, css, in_row }
 import server/scenarios
-import ./account { joined }
+import ../share/stage { Stage }
+import ./account { joined, signed_in }
 import ./community { Community }
 import ./farm
-import ./handovers { ask_for_puma_maki }
+import ./handovers { ask_for_puma_maki, take_step }
 import ./main { play }
 import ./people { id_of }
 import ./village
+import ./seed
 
 fn listed(tab: BrowserTab, title: Str) -> List<Text> {
   tab.texts(css("[aria-label='{title}'] .variety-link"))
@@ -74,6 +76,42 @@ test "room in the same zone, or in no zone, is never suggested" with scenarios, 
 
 fn fill(ayllu: Community, who: scenarios.TestClient, field: Str, count: Int) {
   who.send(Server.farm.plant(ayllu.id(field), ayllu.id("Q'anchillo"), count))
+}
+
+// Alqa comes first in the catalog, so only that rule puts Ruki ahead of it.
+test "the last place goes to a variety that's in one zone, before one that's in none"
+    with scenarios {
+  play(() => {
+    (admin, quispe) = (signed_in("admin"), village.family("Quispe"))
+    (alqa, ruki) = (village.add_variety(quispe, "Alqa"), village.add_variety(quispe, "Ruki"))
+    (pampa, wayqo) = (village.add_field(quispe, "Pampa", 5), village.add_field(quispe, "Wayqo", 1))
+    village.place(admin, pampa, village.add_zone(admin, "Puna"))
+    village.place(admin, wayqo, village.add_zone(admin, "Valley"))
+    quispe.send(Server.farm.plant(pampa, ruki, 5))
+    for id in [alqa, ruki] { _ = quispe.send(Server.seed.offer(id, 10)) }
+
+    found = quispe.send(Server.suggestions.advice())
+    expect found.suggestions.map(it => copy it.exposed.variety.name) == ["Ruki"]
+    expect found.without_room.map(it => copy it.variety.name) == ["Alqa"]
+  })
+}
+
+// Mamani has spare Puma Maki all along, and other zones have room for it.
+test "a variety gets no suggestion while its seed is asked for or handed over" with scenarios {
+  play(() => {
+    ayllu = community.with_offers()
+    (_, id) = ask_for_puma_maki(ayllu)
+    reached = each(Stage.asked, Stage.given)
+    if reached is :given { take_step(ayllu.quispe, id, :asked, :given) }
+    waiting = ayllu.rosa.send(Server.suggestions.advice())
+    expect waiting.under_way.map(it => copy it.variety.name) == ["Puma Maki"]
+    expect not waiting.suggestions.any(it => it.exposed.variety.name == "Puma Maki")
+
+    take_step(ayllu.huaman, id, reached, :canceled)
+    given_up = ayllu.rosa.send(Server.suggestions.advice())
+    expect given_up.under_way.is_empty()
+    expect given_up.suggestions.count(it => it.exposed.variety.name == "Puma Maki") == 1
+  })
 }
 
 test "a family that has left protects nothing and offers nothing, until it's back" with scenarios {
