@@ -4,7 +4,7 @@ import server/scenarios { TestClient, anonymous }
 import server/two_worlds
 import ./account { joined, signed_in }
 import ./farm
-import ./handovers { Progress }
+import ./handovers { take_step }
 import ./main { play }
 import ./people { invited }
 import ./seasons
@@ -85,6 +85,9 @@ fn set_up_users(name: Str) -> Customer {
   expect signed_out.post("/_calls/sign_out", "").status() == 204
   ((clerk, _), (leaver, leaver_id)) =
     (invited("clerk-{name}", :coordinator), invited("left-{name}", :coordinator))
+
+  // The visitor has to exist by now, to be tried on the calls that only work once.
+  visitor = joined("visitor-{name}")
   farm_for_a_while(name, user, clerk)
   Customer {
     people: [user],
@@ -92,7 +95,7 @@ fn set_up_users(name: Str) -> Customer {
     staff_only: ["/_calls/people/*", "/_calls/zones/*", "/_calls/seasons/close"],
     refused: [
       (signed_out, "/_calls/account/my_name"),
-      (joined("visitor-{name}"), only_for_families),
+      (visitor, only_for_families),
     ],
     leavers: [(leaver, admin.new_call(Server.people.set_disabled(leaver_id, true)))],
   }
@@ -112,6 +115,10 @@ fn farm_for_a_while(name: Str, family: TestClient, coordinator: TestClient) {
   family.send(Server.handovers.plant_own_seed(offer, field, 1))
 
   neighbors_offer = coordinator.send(Server.seed.offer(variety, 500))
-  id = family.send(Server.handovers.ask(neighbors_offer, field, 1))
-  family.send(Server.handovers.step(Seen.of(Progress { id, stage: :asked }), :canceled))
+  asking = Server.handovers.ask(neighbors_offer, field, 1)
+  take_step(family, family.send(asking), :asked, :canceled)
+  take_step(coordinator, family.send(asking), :asked, :declined)
+  id = family.send(asking)
+  take_step(coordinator, id, :asked, :given)
+  take_step(family, id, :given, :planted)
 }

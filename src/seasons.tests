@@ -1,10 +1,12 @@
 import test_tabs { css, in_row, open_tab }
-import server/scenarios
+import server/scenarios { anonymous }
+import ./account { joined }
 import ./community
 import ./farm
 import ./handovers { Progress, ask_for_puma_maki }
 import ./keepers
 import ./main { play }
+import ./people { id_of }
 import ./suggestions
 import ./village { first_field, standing_of }
 
@@ -45,6 +47,28 @@ test "a season is closed once, and only by a coordinator" with scenarios {
     expect ayllu.quispe.send(closing) fails e and e.kind is :forbidden
     ayllu.rosa.send(closing)
     expect ayllu.rosa.send(closing) fails e and e.message == "That season has already been closed."
+  })
+}
+
+// Quispe has been made a visitor again, so the field's being their own mustn't be enough.
+test "no visitor can close a season, or plan a field again" with scenarios {
+  play(() => {
+    ayllu = community.settled()
+    quispe_id = id_of(ayllu.rosa, "Quispe")
+    ayllu.rosa.send(Server.seasons.close(Seen.of(0), "2026–27"))
+    ayllu.rosa.send(Server.people.set_role(quispe_id, :visitor))
+    (tourist, closing) = (joined("tourist"), Server.seasons.close(Seen.of(1), "2027–28"))
+    replanning = Server.farm.replan(ayllu.id("Hatun Pampa"), each(true, false))
+    for call in [copy replanning, copy closing] {
+      expect anonymous().send(call) fails e and e.kind is :signed_out
+      expect tourist.send(call) fails e and e.kind is :forbidden
+      expect ayllu.quispe.send(call) fails e and e.kind is :forbidden
+    }
+
+    // Each of these works only once, so this shows that the refusals changed nothing.
+    ayllu.rosa.send(Server.people.set_role(quispe_id, :family))
+    ayllu.quispe.send(replanning)
+    ayllu.rosa.send(closing)
   })
 }
 
