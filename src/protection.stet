@@ -43,6 +43,16 @@ pub fn standing_of(plots: [Plot], variety_id: Str) -> Standing {
 
   claim (result is :unplanted) == every plot in plots { not plot.variety_ids.has(variety_id) }
 
+  // It's unplaced exactly when it's planned, but only in fields that have no zone.
+  claim (result is :unplaced)
+    == (any plot in plots { plot.variety_ids.has(variety_id) }
+      and every zone: Text { not grows_in(plots, variety_id, zone) })
+
+  // It's in one zone exactly when some zone's failure would take it.
+  claim (result is :one_zone) == any zone: Text {
+    grows_in(plots, variety_id, zone) and not survives(plots, variety_id, zone)
+  }
+
   match zones_of(plots, variety_id).size {
     0 if plots.any(plot => plot.variety_ids.has(variety_id)) => :unplaced
     0 => :unplanted
