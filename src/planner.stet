@@ -27,6 +27,16 @@ pub fn suggest(given: Situation) -> List<Move> {
   claim every i in 0..given.supplies.size { seed_used(result, i) <= given.supplies[i].free }
   claim every i in 0..given.spaces.size { room_used(result, i) <= given.spaces[i].room }
 
+  // No variety is sent to one zone twice, or to more zones than it needs.
+  claim given.spreads_out(result)
+  claim every move in result { given.zone_count(result, move.need) <= 2 }
+
+  // A variety gets its two zones, unless there's nothing left for it when its turn comes.
+  claim every need in 0..given.needs.size { given.is_served(result, need) }
+
+  // Each move is for 10 seed potatoes, or for fewer if its seed or its room is all used.
+  claim every move in result { given.is_filled_to(result, move, 10) }
+
   var plan = Plan {
     given,
     seed_left: given.supplies.map(supply => supply.free),
@@ -34,13 +44,34 @@ pub fn suggest(given: Situation) -> List<Move> {
     move_counts: List.filled(given.spaces.size, 0),
   }
 
-  for need in 0..given.needs.size { plan.serve(need) }
-  for _ in 1..handful {
-    for i in 0..plan.moves.size { plan.top_up(i) }
+  for need in 0..given.needs.size {
+    invariant identical(plan.given, given)
+    invariant every move in plan.moves { move.need < need and move.count == 1 }
+    invariant every earlier in 0..need { given.is_served(plan.moves, earlier) }
+
+    plan.serve(need)
+  }
+
+  for round in 1..handful {
+    invariant identical(plan.given, given)
+    invariant every need in 0..given.needs.size { given.is_served(plan.moves, need) }
+    invariant every move in plan.moves { given.is_filled_to(plan.moves, move, round) }
+
+    for at in 0..plan.moves.size {
+      invariant identical(plan.given, given)
+      invariant every need in 0..given.needs.size { given.is_served(plan.moves, need) }
+      invariant every i, move in plan.moves {
+        given.is_filled_to(plan.moves, move, if i < at { round + 1 } else { round })
+      }
+
+      plan.top_up(at)
+    }
   }
 
   plan.moves
 }
+
+// ## What the claims mean
 
 spec fn Situation.is_helped_by(self, move: Move) -> Bool {
   @needs.get(move.need) is some(need)
@@ -59,6 +90,57 @@ spec fn room_used(moves: [Move], space: Int) -> Int {
   moves.sum(move => if move.space == space { move.count } else { 0 })
 }
 
+spec fn Situation.is_filled_to(self, moves: [Move], move: Move, wanted: Int) -> Bool {
+  move.count == wanted or (move.count < wanted and @has_run_out(moves, move))
+}
+
+spec fn Situation.has_run_out(self, moves: [Move], move: Move) -> Bool {
+  seed_used(moves, move.supply) == @supplies[move.supply].free
+    or room_used(moves, move.space) == @spaces[move.space].room
+}
+
+spec fn Situation.zone_of(self, move: Move) -> Text? { @spaces.get(move.space)?.zone_id }
+
+spec fn Situation.spreads_out(self, moves: [Move]) -> Bool {
+  every i in 0..moves.size {
+    every j in 0..i {
+      moves[i].need != moves[j].need or @zone_of(moves[i]) != @zone_of(moves[j])
+    }
+  }
+}
+
+// How many zones a variety will be in, once these moves are made.
+spec fn Situation.zone_count(self, moves: [Move], need: Int) -> Int {
+  @needs[need].zone_ids.size + moves.count(move => move.need == need)
+}
+
+spec fn Situation.is_served(self, moves: [Move], need: Int) -> Bool {
+  @zone_count(moves, need) >= 2 or @lacks_seed(moves, need) or @lacks_room(moves, need)
+}
+
+// These two count each move as a single seed potato, and leave out the moves for later needs. So
+// neither another variety's handful nor a later variety is a reason to go without.
+spec fn Situation.lacks_seed(self, moves: [Move], need: Int) -> Bool {
+  every i in 0..@supplies.size {
+    @supplies[i].variety_id != @needs[need].variety_id
+      or moves.count(move => move.supply == i and move.need <= need) == @supplies[i].free
+  }
+}
+
+spec fn Situation.lacks_room(self, moves: [Move], need: Int) -> Bool {
+  every i in 0..@spaces.size {
+    @reaches(moves, need, @spaces[i].zone_id)
+      or moves.count(move => move.space == i and move.need <= need) == @spaces[i].room
+  }
+}
+
+spec fn Situation.reaches(self, moves: [Move], need: Int, zone_id: Str) -> Bool {
+  @needs[need].zone_ids.has(zone_id)
+    or any move in moves { move.need == need and @zone_of(move) == zone_id }
+}
+
+// ## Making the plan
+
 // `move_counts` says how many of the moves go to each space.
 type Plan {
   given: Situation,
@@ -75,10 +157,29 @@ type Plan {
   claim every i in 0..@room_left.size {
     @room_left[i] + room_used(@moves, i) == @given.spaces[i].room
   }
+  claim @given.spreads_out(@moves)
+  claim every move in @moves { @given.zone_count(@moves, move.need) <= 2 }
 
 fn Plan.serve(edit self, need: Size) {
+  proved require need < @given.needs.size
+  proved require every move in @moves { move.need < need and move.count == 1 }
+  proved require every earlier in 0..need { @given.is_served(@moves, earlier) }
+  claim identical(@given, old @given)
+  claim every move in @moves { move.need <= need and move.count == 1 }
+  claim every earlier in 0..need { @given.is_served(@moves, earlier) }
+  claim @given.is_served(@moves, need)
+
   var reached = copy @given.needs[need]
   while reached.zone_ids.size < zones_wanted {
+    invariant identical(@given, old @given)
+    invariant reached.variety_id == @given.needs[need].variety_id
+    invariant every move in @moves { move.need <= need and move.count == 1 }
+    invariant every earlier in 0..need { @given.is_served(@moves, earlier) }
+    invariant reached.zone_ids.size == @given.zone_count(@moves, need)
+    invariant every zone: Text {
+      reached.zone_ids.has(zone) == @given.reaches(@moves, need, zone)
+    }
+
     supply = @best_supply(reached.variety_id) else return
     space = @best_space(reached, @given.supplies[supply].family_id) else return
     @add(Move { need, supply, space, count: 1 })
@@ -88,6 +189,16 @@ fn Plan.serve(edit self, need: Size) {
 }
 
 fn Plan.best_supply(self, variety_id: Str) -> Size? {
+  claim if result is some(i) {
+    i < @seed_left.size and @given.supplies[i].variety_id == variety_id
+  }
+
+  claim if result is none {
+    every i in 0..@seed_left.size {
+      @seed_left[i] == 0 or @given.supplies[i].variety_id != variety_id
+    }
+  }
+
   var best: Size? = none
   for i, supply in @given.supplies {
     if @seed_left[i] == 0 or supply.variety_id != variety_id { continue }
@@ -98,6 +209,16 @@ fn Plan.best_supply(self, variety_id: Str) -> Size? {
 }
 
 fn Plan.best_space(self, need: Need, giver_id: Str) -> Size? {
+  claim if result is some(i) {
+    i < @room_left.size and not need.zone_ids.has(@given.spaces[i].zone_id)
+  }
+
+  claim if result is none {
+    every i in 0..@room_left.size {
+      @room_left[i] == 0 or need.zone_ids.has(@given.spaces[i].zone_id)
+    }
+  }
+
   var best: Size? = none
   for i, space in @given.spaces {
     if @room_left[i] == 0 or need.zone_ids.has(space.zone_id) { continue }
@@ -119,6 +240,9 @@ fn Plan.merit(self, at: Size, need: Need, giver_id: Str) -> (Int, Bool, Bool, In
 
 fn Plan.add(edit self, move: Move) {
   proved require @given.is_helped_by(move)
+  proved require not @given.reaches(@moves, move.need, @given.spaces[move.space].zone_id)
+  proved require @given.zone_count(@moves, move.need) < 2
+  claim identical(@given, old @given) and @moves == old @moves + [move]
 
   @seed_left[move.supply] -= move.count
   @room_left[move.space] -= move.count
@@ -127,6 +251,20 @@ fn Plan.add(edit self, move: Move) {
 }
 
 fn Plan.top_up(edit self, at: Size) {
+  proved require at < @moves.size
+  claim identical(@given, old @given) and @moves.size == old @moves.size
+  claim every need in 0..@given.needs.size {
+    if @given.is_served(old @moves, need) { @given.is_served(@moves, need) }
+  }
+
+  claim every i in 0..@moves.size {
+    every count: Int {
+      if @given.is_filled_to(old @moves, (old @moves)[i], count) {
+        @given.is_filled_to(@moves, @moves[i], if i == at { count + 1 } else { count })
+      }
+    }
+  }
+
   Move { supply, space, .. } = @moves[at]
   if @seed_left[supply] == 0 or @room_left[space] == 0 { return }
   @seed_left[supply] -= 1

@@ -43,7 +43,7 @@ test "short room is shared between the varieties" {
 type Few = Int where 0 <= it <= 3
 type Amount = Int where 0 <= it <= 14
 
-// The claims would all hold of a planner that suggested nothing, so this tests that it tries.
+// This says in totals what `is_served` says place by place, so a slip in that would show here.
 test "a variety is left short only if its seed, or the room in other zones, has run out" (
   homes: List<Few?>,
   offers: List<(Few, Amount)>,
