@@ -55,8 +55,15 @@ fn is_unused(db: State, variety_id: Str) -> Bool {
 // `peek` never gives none. These avoid `inside` because a proof can't add up what may panic.
 fn offer_of(stored: Private<Handover>) -> Text { peek(stored)?.offer_id else "" }
 fn field_of(stored: Private<Handover>) -> Text { peek(stored)?.field_id else "" }
-fn seed_held_by(stored: Private<Handover>) -> Int { peek(stored)?.seed_held() else 0 }
-fn room_held_by(stored: Private<Handover>) -> Int { peek(stored)?.room_held() else 0 }
+
+// These don't call a Handover's own methods, or a slip there would change the rule too.
+fn seed_held_by(stored: Private<Handover>) -> Int {
+  if peek(stored) is some(handover) and handover.stage is :asked { handover.count } else { 0 }
+}
+
+fn room_held_by(stored: Private<Handover>) -> Int {
+  if peek(stored) is some(handover) and handover.stage is :asked | :given { handover.count } else { 0 }
+}
 
 pub fn holds(before: State, after: State) -> Bool {
   seed_adds_up = after.handovers.totals_match(

@@ -1,6 +1,5 @@
 // Who may change each table. `State.rules` asks these after every change, whichever mutation made
 // it, so they hold even if one forgets to ask access.stet.
-import ../share/stage { may_step }
 import ./agreement { inside }
 import ./roles { Role }
 import ./rows { Handover }
@@ -49,11 +48,17 @@ fn Caller.may_ask(self, db: State, asked: Handover) -> Bool {
     and db.offers.get(asked.offer_id)?.owner == asked.giver_id
 }
 
+// This doesn't call `stage.may_step`, or a slip there would change the rule along with the mutation.
 fn Caller.may_take_step(self, receiver_id: Str, was: Handover, next: Handover) -> Bool {
   has_same_terms = next == Handover { ..was, stage: next.stage, changed_at: next.changed_at }
-  is_givers = @id == was.giver_id and may_step(:giver, was.stage, next.stage)
-  is_receivers = @id == receiver_id and may_step(:receiver, was.stage, next.stage)
-  has_same_terms and (is_givers or is_receivers)
+  is_theirs = match next.stage {
+    :asked => false
+    :given | :declined => @id == was.giver_id and was.stage is :asked
+    :planted => @id == receiver_id and was.stage is :given
+    :canceled => @id == receiver_id and was.stage is :asked | :given
+  }
+
+  @is_family() and has_same_terms and is_theirs
 }
 
 // When a family removes a field, its placement goes with it.

@@ -64,13 +64,17 @@ table role_of(user_id: Str) -> Role {
   else      => :family
 }
 
-fn is_allowed(user_id: Str, make_edit: fn(edit State)) -> Bool {
-  before = sample_state()
+// The name of the first rule that an edit breaks.
+fn broken_rule(before: State, user_id: Str, role: Role, make_edit: fn(edit State)) -> Text? {
   var after = copy before
-  var tx = saved_state.fake_tx(user_id, Moment.epoch(), role_of(user_id).rank())
+  var tx = saved_state.fake_tx(user_id, Moment.epoch(), role.rank())
   make_edit(edit after)
   saved_state.run_rules(before, after, edit tx)
-  tx.broken_rule is none
+  tx.broken_rule.map(name => "{name}")
+}
+
+fn is_allowed(user_id: Str, make_edit: fn(edit State)) -> Bool {
+  broken_rule(sample_state(), user_id, role_of(user_id), make_edit) is none
 }
 
 test "only a coordinator can name someone else, or say who has left" {
@@ -130,6 +134,32 @@ test "each family takes only its own steps of a handover" {
   expect not is_allowed("quispe", db => force_handover(edit db, "second", :given, 5))
   expect not is_allowed("rosa", db => force_handover(edit db, "second", :asked, 5))
   expect not is_allowed("rosa", db => force_handover(edit db, "second", :asked, 5, "rosa"))
+}
+
+test "of every step by anyone, the rule lets five through, and none by a visitor" {
+  own_steps = "each family takes only its own steps of a handover"
+  var allowed = List<Text>()
+  for from in Stage.all {
+    var before = sample_state()
+    force_handover(edit before, "first", from, 5)
+    for to in Stage.all.filter(it => it != from) {
+      for who in ["mamani", "quispe", "admin"] {
+        expect broken_rule(before, who, :visitor, db => force_handover(edit db, "first", to, 5))
+          == own_steps
+        broken =
+          broken_rule(before, who, role_of(who), db => force_handover(edit db, "first", to, 5))
+        if broken != own_steps { allowed.push("{who}: {from.name} to {to.name}") }
+      }
+    }
+  }
+
+  expect allowed == [
+    "mamani: asked to given",
+    "mamani: asked to declined",
+    "quispe: asked to canceled",
+    "quispe: given to planted",
+    "quispe: given to canceled",
+  ]
 }
 
 test "what's held is what the open handovers add up to" {
