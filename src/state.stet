@@ -11,6 +11,7 @@ import ./rows {
   CatalogEntry, CatalogIndexes, ClosedSeason, Field, FieldIndexes, Handover, Offer, OfferIndexes,
   PlacementIndexes, SavedZone, ZoneIndexes,
 }
+import ./seed_flow
 
 pub type UserName = Text
   where not it.is_blank() and it.char_count() <= 100, "Enter a name of up to 100 characters."
@@ -106,6 +107,18 @@ pub State is saved_state.Stored {
       may_change.handovers(before, after, who),
     )
     proved require kept_handovers
+
+    kept_flow = tx.keeps_rule(
+      "each step of a handover moves just the seed that was asked for",
+      seed_flow.follows_the_steps(before, after),
+    )
+    proved require kept_flow
+
+    kept_variety = tx.keeps_rule(
+      "an offer never changes its variety",
+      seed_flow.offers_keep_their_variety(before, after),
+    )
+    proved require kept_variety
 
     kept_zones =
       tx.keeps_rule("only a coordinator groups fields", may_change.zones(before, after, who))

@@ -9,6 +9,7 @@ import ../share/zone { ZoneDetails }
 fn sample_state() -> State {
   var sample = State {}
   sample.varieties.insert("huayro", entry("Huayro"))
+  sample.varieties.insert("ruki", entry("Ruki"))
   sample.fields.insert("pampa", field_of("quispe", 10))
   for id in ["puna", "valley"] { sample.zones.insert(id, zone_named(id)) }
   sample.placements.insert("pampa", "puna")
@@ -53,6 +54,23 @@ fn force_handover(
   db.room_held.put("pampa", every_one.sum(it => it.room_held()))
 }
 
+// Marks the first handover, which is for 5, as given, and takes this many off Mamani's offer.
+fn give(edit db: State, taken: Int) {
+  force_handover(edit db, "first", :given, 5)
+  db.offers.put("spare", offer_by("mamani", 20 - taken))
+}
+
+// Marks it as planted, and adds these to Quispe's field.
+fn receive(edit db: State, added: [(Str, Int)]) {
+  force_handover(edit db, "first", :planted, 5)
+  var field = agreement.inside(field_of("quispe", 10))
+  for (id, count) in added {
+    field.plantings[id] = (field.plantings.get(id) else 0) + count
+  }
+
+  db.fields.put("pampa", Private("quispe", field))
+}
+
 fn zone_named(name: Str) -> SavedZone {
   SavedZone { details: ZoneDetails { name, altitude: 4_000 } }
 }
@@ -75,6 +93,14 @@ fn broken_rule(before: State, user_id: Str, role: Role, make_edit: fn(edit State
 
 fn is_allowed(user_id: Str, make_edit: fn(edit State)) -> Bool {
   broken_rule(sample_state(), user_id, role_of(user_id), make_edit) is none
+}
+
+// A bad handover often breaks both of these rules, so its test says which one it's about.
+const own_steps = "each family takes only its own steps of a handover"
+const moves_seed = "each step of a handover moves just the seed that was asked for"
+
+fn breaks(rule: Str, user_id: Str, make_edit: fn(edit State)) -> Bool {
+  broken_rule(sample_state(), user_id, role_of(user_id), make_edit) == rule
 }
 
 test "only a coordinator can name someone else, or say who has left" {
@@ -127,17 +153,17 @@ test "only a family can offer its seed" {
 }
 
 test "each family takes only its own steps of a handover" {
-  expect is_allowed("mamani", db => force_handover(edit db, "first", :given, 5))
+  expect is_allowed("mamani", db => give(edit db, 5))
   expect is_allowed("quispe", db => force_handover(edit db, "first", :canceled, 5))
-  expect not is_allowed(each("quispe", "admin"), db => force_handover(edit db, "first", :given, 5))
-  expect not is_allowed("mamani", db => force_handover(edit db, "first", :given, 4))
-  expect not is_allowed("quispe", db => force_handover(edit db, "second", :given, 5))
-  expect not is_allowed("rosa", db => force_handover(edit db, "second", :asked, 5))
-  expect not is_allowed("rosa", db => force_handover(edit db, "second", :asked, 5, "rosa"))
+  other = each("quispe", "admin")
+  expect breaks(own_steps, other, db => force_handover(edit db, "first", :given, 5))
+  expect breaks(own_steps, "mamani", db => force_handover(edit db, "first", :given, 4))
+  expect breaks(own_steps, "quispe", db => force_handover(edit db, "second", :given, 5))
+  expect breaks(own_steps, "rosa", db => force_handover(edit db, "second", :asked, 5))
+  expect breaks(own_steps, "rosa", db => force_handover(edit db, "second", :asked, 5, "rosa"))
 }
 
 test "of every step by anyone, the rule lets five through, and none by a visitor" {
-  own_steps = "each family takes only its own steps of a handover"
   var allowed = List<Text>()
   for from in Stage.all {
     var before = sample_state()
@@ -160,6 +186,58 @@ test "of every step by anyone, the rule lets five through, and none by a visitor
     "quispe: given to planted",
     "quispe: given to canceled",
   ]
+}
+
+test "handing over takes just what was asked for off the offer" {
+  expect breaks(moves_seed, "mamani", db => give(edit db, each(0, 4, 6)))
+  expect breaks(moves_seed, "mamani", db => {
+    force_handover(edit db, "first", :declined, 5)
+    db.offers.put("spare", offer_by("mamani", 15))
+  })
+}
+
+test "planting adds just what was handed over to the field" {
+  var given = sample_state()
+  give(edit given, 5)
+  expect broken_rule(given, "quispe", :family, db => receive(edit db, [("huayro", 5)])) is none
+
+  wrong: List<List<(Str, Int)>> = [
+    [],
+    [("huayro", 4)],
+    [("huayro", 6)],
+    [("ruki", 5)],
+    [("huayro", 5), ("ruki", 5)],
+  ]
+  for added in wrong {
+    expect broken_rule(given, "quispe", :family, db => receive(edit db, added)) == moves_seed
+  }
+
+  expect breaks(moves_seed, "quispe", db => {
+    force_handover(edit db, "first", :canceled, 5)
+    db.fields.put("pampa", field_of("quispe", 15))
+  })
+}
+
+test "two handovers can't share the same seed" {
+  var before = sample_state()
+  force_handover(edit before, "second", :asked, 5)
+  broken = broken_rule(before, "mamani", :family, db => {
+    give(edit db, 5)
+    force_handover(edit db, "second", :given, 5)
+  })
+
+  expect broken == moves_seed
+}
+
+test "a request is for its offer's variety, which never changes" {
+  ruki = Private("mamani", Offer { variety_id: "ruki", spare: 20 })
+  expect breaks("an offer never changes its variety", "mamani", db => db.offers.put("spare", ruki))
+
+  var before = sample_state()
+  before.offers.put("spare", ruki)
+  broken =
+    broken_rule(before, "quispe", :family, db => force_handover(edit db, "second", :asked, 5))
+  expect broken == moves_seed
 }
 
 test "what's held is what the open handovers add up to" {

@@ -1,0 +1,51 @@
+// What each step of a handover has to do to the offer and to the field. `State.rules` asks this
+// after every change.
+import ./agreement { inside }
+import ./rows { Handover }
+import ./state { State }
+
+pub fn follows_the_steps(before: State, after: State) -> Bool {
+  after.handovers.all_changes(before.handovers, (_, _, new_row) => {
+    handover = inside(new_row else return false)
+    is_same_offer = after.offers.get(handover.offer_id) == before.offers.get(handover.offer_id)
+    is_same_field = after.fields.get(handover.field_id) == before.fields.get(handover.field_id)
+    match handover.stage {
+      :asked => is_same_offer and is_same_field and is_on_offer(before, handover)
+      :given => is_same_field and leaves_the_offer(before, after, handover)
+      :planted => is_same_offer and reaches_the_field(before, after, handover)
+      :declined | :canceled => is_same_offer and is_same_field
+    }
+  })
+}
+
+// So the seed that's handed over is of the variety that was asked for.
+pub fn offers_keep_their_variety(before: State, after: State) -> Bool {
+  after.offers.all_changes(before.offers, (_, old_row, new_row) => {
+    (some(was), some(next)) = (old_row, new_row) else return true
+    inside(was).variety_id == inside(next).variety_id
+  })
+}
+
+fn is_on_offer(db: State, asked: Handover) -> Bool {
+  db.offers.get(asked.offer_id) is some(stored) and inside(stored).variety_id == asked.variety_id
+}
+
+// These two also compare what's held, so that two handovers can't pass off the same seed as theirs.
+fn leaves_the_offer(before: State, after: State, given: Handover) -> Bool {
+  Handover { offer_id, count, .. } = given
+  spare(after, offer_id) == spare(before, offer_id) - count
+    and after.asked_of(offer_id) == before.asked_of(offer_id) - count
+}
+
+fn reaches_the_field(before: State, after: State, planted: Handover) -> Bool {
+  Handover { field_id, variety_id, count, .. } = planted
+  was = inside(before.fields.get(field_id) else return false).plantings
+  next = inside(after.fields.get(field_id) else return false).plantings
+  next.get(variety_id) == (was.get(variety_id) else 0) + count
+    and next.values().sum() == was.values().sum() + count
+    and after.coming_to(field_id) == before.coming_to(field_id) - count
+}
+
+fn spare(db: State, offer_id: Str) -> Int {
+  inside(db.offers.get(offer_id) else return 0).spare
+}
