@@ -5,6 +5,7 @@ import server/backend { User }
 import server/private_rows { Private }
 import ../share/stage { Side }
 import ../share/standing { Standing }
+import ./facts
 import ./land { Land }
 import ./protection
 import ./roles { Role }
@@ -52,6 +53,8 @@ pub fn rights(user: User?) -> Rights {
 
 // Families fetch seed from each other, so each may read the others' rows.
 pub fn Member.open<T: Copy + Owned>(self, stored: Private<T>) -> T {
+  claim identical(facts.inside(stored), some(result))
+
   stored.read(private_rows.read_as(stored.owner)) else panic("the reader is the row's owner")
 }
 

@@ -93,10 +93,7 @@ fn set_up_users(name: Str) -> Customer {
     people: [user],
     staff: [copy admin, clerk],  // They may see every family's data.
     staff_only: ["/_calls/people/*", "/_calls/zones/*", "/_calls/seasons/close"],
-    refused: [
-      (signed_out, "/_calls/account/my_name"),
-      (visitor, only_for_families),
-    ],
+    refused: [(signed_out, "/_calls/account/my_name"), (visitor, only_for_families)],
     leavers: [(leaver, admin.new_call(Server.people.set_disabled(leaver_id, true)))],
   }
 }

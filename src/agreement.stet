@@ -62,7 +62,11 @@ fn seed_held_by(stored: Private<Handover>) -> Int {
 }
 
 fn room_held_by(stored: Private<Handover>) -> Int {
-  if peek(stored) is some(handover) and handover.stage is :asked | :given { handover.count } else { 0 }
+  if peek(stored) is some(handover) and handover.stage is :asked | :given {
+    handover.count
+  } else {
+    0
+  }
 }
 
 pub fn holds(before: State, after: State) -> Bool {

@@ -8,6 +8,7 @@ import ../share/spelling { name_key }
 import ../share/standing { Standing }
 import ../share/zone { Zone }
 import ./access { Member }
+import ./facts
 import ./land { Land, plots }
 import ./protection { standing_of }
 import ./rows { Field }
@@ -180,6 +181,14 @@ fn planted_count(land: Land, variety_id: Str) -> Count {
 
 // `extra` is below zero if the family is planting fewer than it had planned.
 pub fn add_to_plan(edit db: State, land: Land, variety_id: Str, extra: Int) {
+  claim identical(db.offers, old db.offers)
+  claim if succeeds {
+    every id: Text {
+      added = if id == variety_id { extra } else { 0 }
+      facts.planted(db, land.id, id) == (land.field.plantings.get(id) else 0) + added
+    }
+  }
+
   check_room(land, extra)
   var field = copy land.field
   field.plantings[variety_id] = (field.plantings.get(variety_id) else 0) + extra

@@ -6,6 +6,7 @@ import server/private_rows { Private }
 import ../share/potato { Count }
 import ../share/stage { Stage }
 import ./access { Member, Stock }
+import ./facts
 import ./farm
 import ./rows { Handover }
 import ./seed
@@ -67,6 +68,18 @@ export mutation plant_own_seed(
   field_id: Text,
   count: Count,
 ) {
+  // No rule can cover this, since it leaves no handover to compare the offer and the field with.
+  claim if succeeds {
+    facts.spare(db, offer_id) == facts.spare(old db, offer_id) - count
+  }
+
+  claim if succeeds {
+    every variety: Text {
+      added = if facts.offer(old db, offer_id)?.variety_id == variety { count } else { 0 }
+      facts.planted(db, field_id, variety) == facts.planted(old db, field_id, variety) + added
+    }
+  }
+
   family = access.member(user)
   variety_id = access.own_offer(db, family, offer_id).variety_id
   land = access.own_land(db, family, field_id)

@@ -48,7 +48,8 @@ fn Caller.may_ask(self, db: State, asked: Handover) -> Bool {
     and db.offers.get(asked.offer_id)?.owner == asked.giver_id
 }
 
-// This doesn't call `stage.may_step`, or a slip there would change the rule along with the mutation.
+// This doesn't call `stage.may_step`, or a slip there would change the rule along with the
+// mutation.
 fn Caller.may_take_step(self, receiver_id: Str, was: Handover, next: Handover) -> Bool {
   has_same_terms = next == Handover { ..was, stage: next.stage, changed_at: next.changed_at }
   is_theirs = match next.stage {

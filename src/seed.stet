@@ -5,6 +5,7 @@ import server/backend { Tx, User }
 import server/private_rows { Private }
 import ../share/potato { Count, Variety }
 import ./access { Member, Stock }
+import ./facts
 import ./rows { Offer }
 import ./state { State }
 import ./varieties
@@ -76,6 +77,8 @@ pub fn check_free(stock: Stock, wanted: Count) {
 
 // An offer ends when its last seed potato has gone.
 pub fn use_up(edit db: State, family: Member, id: Str, count: Count) {
+  claim if succeeds { facts.spare(db, id) == facts.spare(old db, id) - count }
+
   saved = access.own_offer(db, family, id)
   check_free(access.stock(db, family, id), count)
   match Count.of(saved.spare - count) {

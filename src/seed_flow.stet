@@ -46,6 +46,4 @@ fn reaches_the_field(before: State, after: State, planted: Handover) -> Bool {
     and after.coming_to(field_id) == before.coming_to(field_id) - count
 }
 
-fn spare(db: State, offer_id: Str) -> Int {
-  inside(db.offers.get(offer_id) else return 0).spare
-}
+fn spare(db: State, offer_id: Str) -> Int { inside(db.offers.get(offer_id) else return 0).spare }
