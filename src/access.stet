@@ -59,6 +59,9 @@ pub fn Member.open<T: Copy + Owned>(self, stored: Private<T>) -> T {
 }
 
 fn Member.land(self, db: State, id: Str, stored: Private<Field>) -> Land {
+  claim result.id == id
+  claim if identical(db.fields.row(id), some(stored)) { result.is_as_saved(db) }
+
   Land(db, id, stored.owner, @open(stored))
 }
 
@@ -79,14 +82,31 @@ pub fn own_lands(db: State, family: Member) -> List<Land> {
 
 // This and the other lists of the whole community leave out the families that have left.
 pub fn lands(db: State, viewer: Member) -> List<Land> {
-  found = db.fields.all().map(row => viewer.land(db, row.key(), row.value()))
+  claim land.are_the_communitys(result, db)
+
+  found = db.fields.all().to_list().map(((id, stored)) => viewer.land(db, id, stored))
+  prove every it in found { it.is_as_saved(db) }
+  prove every i in 0..found.size { found[i].id == db.fields.entries()[i].0 }
+  prove every i in 0..found.size {
+    every j in 0..i { found[i].id != found[j].id }
+  }
+
   found.filter(it => not db.departed.has(it.family_id))
 }
 
 // The standing of each of these varieties. That's all that a visitor learns from the fields, and
 // this is the only place where they're read for someone who isn't a Member.
 pub fn standings(db: State, variety_ids: [Text]) -> List<Standing> {
-  plots = land.plots(lands(db, Member { id: "" }))
+  claim result == variety_ids.map(id => facts.standing_of(db, id))
+
+  all = lands(db, Member { id: "" })
+  plots = land.plots(all)
+  prove every id in variety_ids {
+    if protection.standing_of(plots, id) returns found { found == facts.standing_of(db, id) }
+  } by {
+    land.plots_match_the_rows(plots, all, db, id)
+  }
+
   variety_ids.map(id => protection.standing_of(plots, id))
 }
 

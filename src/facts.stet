@@ -1,6 +1,7 @@
 // What the saved rows mean, in the words of NOTES.md. Only claims use these, and they call none of
 // the code that they judge.
 import server/private_rows { Private }
+import ../share/standing { Standing }
 import ./rows { Field, Offer }
 import ./state { State }
 
@@ -13,4 +14,41 @@ pub spec fn spare(db: State, offer_id: Str) -> Int { offer(db, offer_id)?.spare 
 
 pub spec fn planted(db: State, field_id: Str, variety_id: Str) -> Int {
   field(db, field_id)?.plantings.get(variety_id) else 0
+}
+
+// ## Protection
+
+// Whether a field's family is still here, and its plan is for this season.
+pub spec fn counts(db: State, field_id: Str) -> Bool {
+  db.fields.row(field_id) is some(stored)
+    and db.departed.row(stored.owner) is none
+    and inside(stored)?.season == db.seasons.size()
+}
+
+pub spec fn grows(db: State, field_id: Str, variety_id: Str) -> Bool {
+  counts(db, field_id) and field(db, field_id) is some(it) and it.plantings.has(variety_id)
+}
+
+pub spec fn is_planned(db: State, variety_id: Str) -> Bool {
+  any field_id: Text { grows(db, field_id, variety_id) }
+}
+
+pub spec fn is_in_zone(db: State, variety_id: Str, zone_id: Str) -> Bool {
+  any field_id: Text {
+    grows(db, field_id, variety_id) and db.placements.row(field_id) == zone_id
+  }
+}
+
+pub spec fn is_protected(db: State, variety_id: Str) -> Bool {
+  any a: Text {
+    any b: Text {
+      a != b and is_in_zone(db, variety_id, a) and is_in_zone(db, variety_id, b)
+    }
+  }
+}
+
+pub spec fn standing_of(db: State, variety_id: Str) -> Standing {
+  if is_protected(db, variety_id) { return :protected }
+  if any zone_id: Text { is_in_zone(db, variety_id, zone_id) } { return :one_zone }
+  if is_planned(db, variety_id) { :unplaced } else { :unplanted }
 }

@@ -1,4 +1,5 @@
 // A field together with what the other tables say about it.
+import ./facts
 import ./protection { Plot }
 import ./rows { Field }
 import ./state { State }
@@ -32,5 +33,54 @@ pub fn Land.variety_ids(self) -> List<Text> {
 }
 
 pub fn plots(lands: [Land]) -> List<Plot> {
+  claim are_plots_of(result, lands)
+
   lands.map(land => Plot { zone_id: land.zone_id, variety_ids: Set.of(land.variety_ids()) })
+}
+
+// ## What the claims mean
+
+pub spec fn Land.is_as_saved(self, db: State) -> Bool {
+  db.fields.row(@id)?.owner == @family_id
+    and identical(facts.field(db, @id), some(@field))
+    and @zone_id == db.placements.row(@id)
+    and @coming == (db.room_held.row(@id) else 0)
+    and @is_current == (@field.season == db.seasons.size())
+}
+
+// Whether these have each field that counts, once, and none of a family that has left.
+pub spec fn are_the_communitys(lands: [Land], db: State) -> Bool {
+  (every land in lands {
+    land.is_as_saved(db) and db.departed.row(land.family_id) is none
+  })
+    and (every id: Text {
+      if facts.counts(db, id) {
+        any land in lands { land.id == id }
+      }
+    })
+    and every i in 0..lands.size {
+      every j in 0..i { lands[i].id != lands[j].id }
+    }
+}
+
+pub spec fn are_plots_of(found: [Plot], lands: [Land]) -> Bool {
+  found.size == lands.size and every i in 0..lands.size {
+    found[i].zone_id == lands[i].zone_id and every id: Text {
+      found[i].variety_ids.has(id) == (lands[i].is_current and lands[i].field.plantings.has(id))
+    }
+  }
+}
+
+// This carries what protection.stet proves about plots over to the saved rows.
+pub proof fn plots_match_the_rows(found: [Plot], lands: [Land], db: State, variety_id: Str) {
+  require are_the_communitys(lands, db), are_plots_of(found, lands)
+  claim (any plot in found { plot.variety_ids.has(variety_id) }) == facts.is_planned(db, variety_id)
+  claim every zone_id: Text {
+    protection.grows_in(found, variety_id, zone_id) == facts.is_in_zone(db, variety_id, zone_id)
+  }
+
+  prove every i in 0..lands.size {
+    found[i].variety_ids.has(variety_id) == facts.grows(db, lands[i].id, variety_id)
+      and found[i].zone_id == db.placements.row(lands[i].id)
+  }
 }

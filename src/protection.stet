@@ -25,7 +25,7 @@ pub fn zones_of(plots: [Plot], variety_id: Str) -> List<Text> {
   zones
 }
 
-spec fn grows_in(plots: [Plot], variety_id: Str, zone: Str) -> Bool {
+pub spec fn grows_in(plots: [Plot], variety_id: Str, zone: Str) -> Bool {
   any plot in plots { plot.variety_ids.has(variety_id) and plot.zone_id == zone }
 }
 

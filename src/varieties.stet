@@ -7,6 +7,7 @@ import ../share/potato { Description, Variety }
 import ../share/spelling { name_key }
 import ../share/standing { Standing }
 import ./access
+import ./facts
 import ./rows { CatalogEntry }
 import ./state { State }
 
@@ -20,9 +21,20 @@ pub fn find(db: State, id: Str) -> Variety {
 }
 
 pub fn all(db: State) -> List<Variety> {
+  claim if succeeds { is_the_catalog(result, db) }
+
   var found = db.varieties.all().keys().map(id => find(db, id))
   text_order.sort_by(edit found, variety => variety.name)
   found
+}
+
+pub spec fn is_the_catalog(found: [Variety], db: State) -> Bool {
+  (every id: Text {
+    (any it in found { it.id == id }) == (db.varieties.row(id) is not none)
+  })
+    and every i in 0..found.size {
+      every j in 0..i { found[i].id != found[j].id }
+    }
 }
 
 pub data ListedVariety { variety: Variety, notes: Text, standing: Standing }
@@ -30,6 +42,10 @@ pub data ListedVariety { variety: Variety, notes: Text, standing: Standing }
 pub ListedVariety is fields.Fields
 
 export query list(_user: User?, db: State) -> List<ListedVariety> by anyone {
+  claim if succeeds {
+    every it in result { it.standing == facts.standing_of(db, it.variety.id) }
+  }
+
   catalog = all(db)
   standings = access.standings(db, catalog.map(variety => copy variety.id))
   List.filled_by(catalog.size, i => ListedVariety {
@@ -42,6 +58,8 @@ export query list(_user: User?, db: State) -> List<ListedVariety> by anyone {
 pub data DescribedVariety { description: Description, standing: Standing }
 
 export query one(_user: User?, db: State, id: Text) -> DescribedVariety by anyone {
+  claim if succeeds { result.standing == facts.standing_of(db, id) }
+
   description = description_of(db, id)
   DescribedVariety { description, standing: access.standings(db, [Text(id)])[0] }
 }
