@@ -47,6 +47,11 @@ pub spec fn is_protected(db: State, variety_id: Str) -> Bool {
   }
 }
 
+pub spec fn is_only_in(db: State, variety_id: Str, zone_id: Str) -> Bool {
+  is_in_zone(db, variety_id, zone_id)
+    and every other: Text { other == zone_id or not is_in_zone(db, variety_id, other) }
+}
+
 pub spec fn standing_of(db: State, variety_id: Str) -> Standing {
   if is_protected(db, variety_id) { return :protected }
   if any zone_id: Text { is_in_zone(db, variety_id, zone_id) } { return :one_zone }

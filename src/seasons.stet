@@ -4,6 +4,7 @@ import server/backend { Staff, User }
 import ../share/potato { Name }
 import ../share/standing { Tally }
 import ./access
+import ./facts
 import ./rows { ClosedSeason }
 import ./state { State }
 
@@ -17,7 +18,18 @@ export query past(_user: User?, db: State) -> List<PastSeason> by anyone {
 
 // This changes no field. Each plan has its season's number, and so simply stops being current.
 export mutation close(_: Staff, edit db: State, number: Seen<Int>, name: Name) {
+  claim if succeeds {
+    db.seasons.row(old db.seasons.size()) is some(closed) and is_tally_of(old db, closed.tally)
+  }
+
   number.check_unchanged(db.season(), message: "That season has already been closed.")
   tally = standing.tally(access.standings(db, db.varieties.all().keys()))
   db.seasons.insert(db.season(), ClosedSeason { name, tally })
+}
+
+spec fn is_tally_of(db: State, tally: Tally) -> Bool {
+  standings = db.varieties.entries().map(((id, _)) => facts.standing_of(db, id))
+  tally.protected == standings.count(it => it is :protected)
+    and tally.at_risk == standings.count(it => it is :one_zone | :unplaced)
+    and tally.unplanted == standings.count(it => it is :unplanted)
 }

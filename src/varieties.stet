@@ -42,6 +42,7 @@ pub data ListedVariety { variety: Variety, notes: Text, standing: Standing }
 pub ListedVariety is fields.Fields
 
 export query list(_user: User?, db: State) -> List<ListedVariety> by anyone {
+  claim if succeeds { is_the_catalog(result.map(it => it.variety), db) }
   claim if succeeds {
     every it in result { it.standing == facts.standing_of(db, it.variety.id) }
   }
