@@ -87,9 +87,7 @@ pub fn lands(db: State, viewer: Member) -> List<Land> {
   found = db.fields.all().to_list().map(((id, stored)) => viewer.land(db, id, stored))
   prove every it in found { it.is_as_saved(db) }
   prove every i in 0..found.size { found[i].id == db.fields.entries()[i].0 }
-  prove every i in 0..found.size {
-    every j in 0..i { found[i].id != found[j].id }
-  }
+  prove found.all_distinct(it => it.id)
 
   found.filter(it => not db.departed.has(it.family_id))
 }
@@ -126,14 +124,35 @@ pub fn own_offers(db: State, family: Member) -> Map<Text, Offer> {
 // An offer as any family sees it. `free` leaves out the seed that's been asked for.
 pub data Stock { offer_id: Text, family_id: Text, variety_id: Text, free: Int }
 
+pub spec fn Stock.is_as_saved(self, db: State) -> Bool {
+  db.offers.row(@offer_id)?.owner == @family_id
+    and facts.offer(db, @offer_id)?.variety_id == @variety_id
+    and @free == facts.spare(db, @offer_id) - (db.seed_held.row(@offer_id) else 0)
+}
+
 pub fn stock(db: State, viewer: Member, offer_id: Str) -> Stock {
+  claim if succeeds { result.offer_id == offer_id and result.is_as_saved(db) }
+
   stored = db.offers.get(offer_id) else fail calls.not_found("That seed is no longer on offer.")
   Offer { variety_id, spare } = viewer.open(stored)
   Stock { offer_id, family_id: stored.owner, variety_id, free: spare - db.asked_of(offer_id) }
 }
 
 pub fn stocks(db: State, viewer: Member) -> List<Stock> {
+  claim if succeeds {
+    (every it in result { it.is_as_saved(db) and db.departed.row(it.family_id) is none })
+      and (every id: Text {
+        if facts.free_seed(db, id) > 0 {
+          any it in result { it.offer_id == id }
+        }
+      })
+      and result.all_distinct(it => it.offer_id)
+  }
+
   found = db.offers.all().keys().map(id => stock(db, viewer, id))
+  prove every i in 0..found.size { found[i].offer_id == db.offers.entries()[i].0 }
+  prove found.all_distinct(it => it.offer_id)
+
   found.filter(it => not db.departed.has(it.family_id))
 }
 

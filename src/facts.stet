@@ -57,3 +57,22 @@ pub spec fn standing_of(db: State, variety_id: Str) -> Standing {
   if any zone_id: Text { is_in_zone(db, variety_id, zone_id) } { return :one_zone }
   if is_planned(db, variety_id) { :unplaced } else { :unplanted }
 }
+
+// ## Seed and room
+
+// An invariant in state.stet ties `seed_held` and `room_held` to the open handovers.
+pub spec fn free_seed(db: State, offer_id: Str) -> Int {
+  stored = db.offers.row(offer_id) else return 0
+  if db.departed.row(stored.owner) is not none { return 0 }
+  max(0, spare(db, offer_id) - (db.seed_held.row(offer_id) else 0))
+}
+
+pub spec fn free_room(db: State, field_id: Str) -> Int {
+  saved = field(db, field_id) else return 0
+  if not counts(db, field_id) { return 0 }
+  max(0, saved.capacity - saved.plantings.values().sum() - (db.room_held.row(field_id) else 0))
+}
+
+pub spec fn has_zone(db: State, field_id: Str) -> Bool {
+  db.placements.row(field_id) is some(zone_id) and db.zones.row(zone_id) is not none
+}

@@ -58,9 +58,7 @@ pub spec fn are_the_communitys(lands: [Land], db: State) -> Bool {
         any land in lands { land.id == id }
       }
     })
-    and every i in 0..lands.size {
-      every j in 0..i { lands[i].id != lands[j].id }
-    }
+    and lands.all_distinct(it => it.id)
 }
 
 pub spec fn are_plots_of(found: [Plot], lands: [Land]) -> Bool {

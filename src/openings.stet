@@ -2,7 +2,8 @@
 import ../share/zone { Zone }
 import ./access { Member }
 import ./account
-import ./land { Land }
+import ./facts
+import ./land { Land, are_the_communitys }
 import ./state { State }
 import ./zones
 
@@ -15,6 +16,8 @@ pub fn family_of(db: State, viewer: Member, id: Str) -> Family {
 }
 
 pub fn free_seed(db: State, viewer: Member) -> List<FreeSeed> {
+  claim if succeeds { is_all_free_seed(result, db) }
+
   stocks = access.stocks(db, viewer).filter(stock => stock.free > 0)
   stocks.map(stock => FreeSeed {
     offer_id: stock.offer_id,
@@ -27,6 +30,8 @@ pub fn free_seed(db: State, viewer: Member) -> List<FreeSeed> {
 // A field that has no zone can't protect anything, and one that hasn't been planned for this season
 // may be resting, so both are left out.
 pub fn open_fields(db: State, viewer: Member, lands: [Land]) -> List<OpenField> {
+  claim if are_the_communitys(lands, db) { are_all_open_fields(result, db) }
+
   var found = List<OpenField>()
   for land in lands {
     zone = zones.with_id(db, viewer, land.zone_id) else continue
@@ -36,4 +41,40 @@ pub fn open_fields(db: State, viewer: Member, lands: [Land]) -> List<OpenField> 
   }
 
   found
+}
+
+// ## What the claims mean
+
+// Each of these lists has everything that's free, once, with just the amount that's free.
+pub spec fn is_all_free_seed(seeds: [FreeSeed], db: State) -> Bool {
+  (every seed in seeds { seed.is_as_saved(db) })
+    and (every id: Text {
+      if facts.free_seed(db, id) > 0 {
+        any it in seeds { it.offer_id == id }
+      }
+    })
+    and seeds.all_distinct(it => it.offer_id)
+}
+
+pub spec fn are_all_open_fields(fields: [OpenField], db: State) -> Bool {
+  (every field in fields { field.is_as_saved(db) })
+    and (every id: Text {
+      if facts.free_room(db, id) > 0 and facts.has_zone(db, id) {
+        any it in fields { it.id == id }
+      }
+    })
+    and fields.all_distinct(it => it.id)
+}
+
+pub spec fn FreeSeed.is_as_saved(self, db: State) -> Bool {
+  @count == facts.free_seed(db, @offer_id)
+    and facts.offer(db, @offer_id)?.variety_id == @variety_id
+    and db.offers.row(@offer_id)?.owner == @family.id
+}
+
+pub spec fn OpenField.is_as_saved(self, db: State) -> Bool {
+  @room == facts.free_room(db, @id)
+    and db.placements.row(@id) == @zone.id
+    and db.zones.row(@zone.id) is not none
+    and db.fields.row(@id)?.owner == @family.id
 }

@@ -16,6 +16,8 @@ fn description_of(db: State, id: Str) -> Description {
 }
 
 pub fn find(db: State, id: Str) -> Variety {
+  claim if succeeds { result.id == id }
+
   Description { name, look, .. } = description_of(db, id)
   Variety { id, name, look }
 }
@@ -24,6 +26,9 @@ pub fn all(db: State) -> List<Variety> {
   claim if succeeds { is_the_catalog(result, db) }
 
   var found = db.varieties.all().keys().map(id => find(db, id))
+
+  // With this step, the proof has only the sort left to follow.
+  prove is_the_catalog(found, db)
   text_order.sort_by(edit found, variety => variety.name)
   found
 }
@@ -31,10 +36,7 @@ pub fn all(db: State) -> List<Variety> {
 pub spec fn is_the_catalog(found: [Variety], db: State) -> Bool {
   (every id: Text {
     (any it in found { it.id == id }) == (db.varieties.row(id) is not none)
-  })
-    and every i in 0..found.size {
-      every j in 0..i { found[i].id != found[j].id }
-    }
+  }) and found.all_distinct(it => it.id)
 }
 
 pub data ListedVariety { variety: Variety, notes: Text, standing: Standing }
