@@ -158,7 +158,15 @@ pub fn stocks(db: State, viewer: Member) -> List<Stock> {
 
 // The handovers whose seed has been given, or still can be.
 pub fn handovers_under_way(db: State, viewer: Member) -> List<Handover> {
-  db.handovers.all().map(row => viewer.open(row.value())).filter(it => {
+  claim every it in result {
+    facts.is_under_way(db, it) and any id: Text { facts.handover(db, id) == it }
+  }
+
+  claim every id: Text {
+    if facts.handover(db, id) is some(it) and facts.is_under_way(db, it) { result.has(it) }
+  }
+
+  db.handovers.all().values().map(it => viewer.open(it)).filter(it => {
     it.stage is :given or (it.stage is :asked and not db.departed.has(it.giver_id))
   })
 }

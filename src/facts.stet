@@ -2,13 +2,14 @@
 // the code that they judge.
 import server/private_rows { Private }
 import ../share/standing { Standing }
-import ./rows { Field, Offer }
+import ./rows { Field, Handover, Offer }
 import ./state { State }
 
 pub spec fn inside<T>(stored: Private<T>) -> T? { stored.read(private_rows.read_as(stored.owner)) }
 
 pub spec fn field(db: State, id: Str) -> Field? { inside(try db.fields.row(id)) }
 pub spec fn offer(db: State, id: Str) -> Offer? { inside(try db.offers.row(id)) }
+pub spec fn handover(db: State, id: Str) -> Handover? { inside(try db.handovers.row(id)) }
 
 pub spec fn spare(db: State, offer_id: Str) -> Int { offer(db, offer_id)?.spare else 0 }
 
@@ -75,4 +76,30 @@ pub spec fn free_room(db: State, field_id: Str) -> Int {
 
 pub spec fn has_zone(db: State, field_id: Str) -> Bool {
   db.placements.row(field_id) is some(zone_id) and db.zones.row(zone_id) is not none
+}
+
+// ## Seed on its way
+
+// A family that has left can't hand over what it was asked for.
+pub spec fn is_under_way(db: State, handover: Handover) -> Bool {
+  handover.stage is :given
+    or (handover.stage is :asked and db.departed.row(handover.giver_id) is none)
+}
+
+pub spec fn brings(db: State, handover: Handover, variety_id: Str, zone_id: Str) -> Bool {
+  is_under_way(db, handover)
+    and handover.variety_id == variety_id
+    and counts(db, handover.field_id)
+    and db.placements.row(handover.field_id) == zone_id
+}
+
+pub spec fn is_on_its_way(db: State, variety_id: Str, zone_id: Str) -> Bool {
+  any id: Text {
+    handover(db, id) is some(it) and brings(db, it, variety_id, zone_id)
+  }
+}
+
+pub spec fn is_expected_in(db: State, variety_id: Str, zone_id: Str) -> Bool {
+  db.zones.row(zone_id) is not none
+    and (is_in_zone(db, variety_id, zone_id) or is_on_its_way(db, variety_id, zone_id))
 }

@@ -3,6 +3,7 @@ import server/backend { User }
 import ../share/potato { Variety }
 import ../share/zone { Zone }
 import ./access { Member }
+import ./facts
 import ./land { Land }
 import ./openings { FreeSeed, OpenField }
 import ./planner { Need, Situation, Space, Supply }
@@ -66,27 +67,73 @@ fn advise(exposed: [Exposed], seeds: [FreeSeed], fields: [OpenField]) -> Advice 
   found
 }
 
-// Those that one more zone would protect come before those that need two.
 fn exposed_varieties(db: State, viewer: Member, lands: [Land]) -> List<Exposed> {
+  proved require land.are_the_communitys(lands, db)
+  claim if succeeds { are_all_exposed(result, db) }
+
+  // Those that one more zone would protect come before those that need two.
+  claim if succeeds {
+    every i in 1..result.size {
+      if result[i - 1].zones.is_empty() { result[i].zones.is_empty() }
+    }
+  }
+
   planted = land.plots(lands)
   expected = planted + plots_on_the_way(db, viewer, lands)
   ours = lands.filter(it => it.family_id == viewer.id)
   var found = List<Exposed>()
-  for variety in varieties.all(db) {
+  catalog = varieties.all(db)
+  for at, variety in catalog {
+    invariant every it in found { it.is_as_saved(db) }
+    invariant every it in found {
+      any done in catalog[..at] { done.id == it.variety.id }
+    }
+
+    invariant every done in catalog[..at] {
+      facts.is_protected(db, done.id) or any it in found { it.variety.id == done.id }
+    }
+
+    invariant found.all_distinct(it => it.variety.id)
+
+    proof land.plots_match_the_rows(planted, lands, db, variety.id)
+    prove every zone_id: Text {
+      protection.grows_in(expected, variety.id, zone_id)
+        == (facts.is_in_zone(db, variety.id, zone_id)
+          or facts.is_on_its_way(db, variety.id, zone_id))
+    }
+
     if protection.standing_of(planted, variety.id) is :protected { continue }
     found.push(Exposed {
       variety,
-      zones: protection.zones_of(expected, variety.id)
-        .filter_map(id => zones.with_id(db, viewer, id)),
+      zones: zones_with(db, viewer, expected, variety.id),
       we_grow_it: ours.any(it => it.field.plantings.has(variety.id)),
     })
   }
 
+  prove are_all_exposed(found, db)
   found.sorted_by(it => it.zones.is_empty())
+}
+
+fn zones_with(db: State, viewer: Member, plots: [protection.Plot], variety_id: Str) -> List<Zone> {
+  claim result.all_distinct(it => it.id)
+  claim every id: Text {
+    (any it in result { it.id == id })
+      == (db.zones.row(id) is not none and protection.grows_in(plots, variety_id, id))
+  }
+
+  protection.zones_of(plots, variety_id).filter_map(id => zones.with_id(db, viewer, id))
 }
 
 // Seed that's waiting for a resting field mustn't keep its variety from being suggested elsewhere.
 fn plots_on_the_way(db: State, viewer: Member, lands: [Land]) -> List<protection.Plot> {
+  proved require land.are_the_communitys(lands, db)
+  claim every variety_id: Text {
+    every zone_id: Text {
+      protection.grows_in(result, variety_id, zone_id)
+        == facts.is_on_its_way(db, variety_id, zone_id)
+    }
+  }
+
   access.handovers_under_way(db, viewer).filter_map(handover => {
     to = try lands.first_where(it => it.id == handover.field_id and it.is_current)
     some(protection.Plot { zone_id: to.zone_id, variety_ids: Set.of([copy handover.variety_id]) })
@@ -111,5 +158,24 @@ fn as_space(field: OpenField) -> Space {
     zone_id: field.zone.id,
     threat: field.zone.details.threat,
     room: field.room,
+  }
+}
+
+// ## What the claims mean
+
+// Whether these are the catalog's varieties that aren't protected, once each.
+spec fn are_all_exposed(exposed: [Exposed], db: State) -> Bool {
+  (every it in exposed { it.is_as_saved(db) })
+    and (every id: Text {
+      db.varieties.row(id) is none
+        or facts.is_protected(db, id)
+        or any it in exposed { it.variety.id == id }
+    })
+    and exposed.all_distinct(it => it.variety.id)
+}
+
+spec fn Exposed.is_as_saved(self, db: State) -> Bool {
+  not facts.is_protected(db, @variety.id) and @zones.all_distinct(it => it.id) and every id: Text {
+    (any it in @zones { it.id == id }) == facts.is_expected_in(db, @variety.id, id)
   }
 }

@@ -16,6 +16,9 @@ pub fn all(db: State, _viewer: Member) -> List<Zone> {
 }
 
 pub fn with_id(db: State, _viewer: Member, id: Text?) -> Zone? {
+  claim result?.id
+    == if id is some(wanted) and db.zones.row(wanted) is not none { id } else { none }
+
   zone_id = try id
   Zone { id: zone_id, details: (try db.zones.get(zone_id)).details }
 }
