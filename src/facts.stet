@@ -103,3 +103,11 @@ pub spec fn is_expected_in(db: State, variety_id: Str, zone_id: Str) -> Bool {
   db.zones.row(zone_id) is not none
     and (is_in_zone(db, variety_id, zone_id) or is_on_its_way(db, variety_id, zone_id))
 }
+
+pub spec fn is_expected_in_two_zones(db: State, variety_id: Str) -> Bool {
+  any a: Text {
+    any b: Text {
+      a != b and is_expected_in(db, variety_id, a) and is_expected_in(db, variety_id, b)
+    }
+  }
+}

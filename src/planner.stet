@@ -82,11 +82,11 @@ spec fn Situation.is_helped_by(self, move: Move) -> Bool {
     and move.count >= 1
 }
 
-spec fn seed_used(moves: [Move], supply: Int) -> Int {
+pub spec fn seed_used(moves: [Move], supply: Int) -> Int {
   moves.sum(move => if move.supply == supply { move.count } else { 0 })
 }
 
-spec fn room_used(moves: [Move], space: Int) -> Int {
+pub spec fn room_used(moves: [Move], space: Int) -> Int {
   moves.sum(move => if move.space == space { move.count } else { 0 })
 }
 

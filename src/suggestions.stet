@@ -27,6 +27,19 @@ pub data Advice {
 }
 
 export query advice(user: User, db: State) -> Advice {
+  claim if succeeds {
+    every it in result.suggestions { it.helps(db) }
+  }
+
+  claim if succeeds { can_all_be_followed(result.suggestions, db) }
+
+  // No variety that's at risk goes unmentioned.
+  claim if succeeds {
+    every id: Text {
+      db.varieties.row(id) is none or facts.is_protected(db, id) or result.mentions(id)
+    }
+  }
+
   viewer = access.member(user)
   lands = access.lands(db, viewer)
   advise(
@@ -37,23 +50,44 @@ export query advice(user: User, db: State) -> Advice {
 }
 
 fn advise(exposed: [Exposed], seeds: [FreeSeed], fields: [OpenField]) -> Advice {
+  proved require exposed.all_distinct(it => it.variety.id)
+  proved require seeds.all_distinct(it => it.offer_id) and fields.all_distinct(it => it.id)
+  claim every it in result.suggestions {
+    exposed.has(it.exposed) and seeds.has(it.seed) and fields.has(it.field) and it.fits()
+  }
+
+  claim result.suggestions.all_distinct(it => (it.exposed.variety.id, it.field.zone.id))
+  claim every seed in seeds { seed_taken(result.suggestions, seed.offer_id) <= seed.count }
+  claim every field in fields { room_taken(result.suggestions, field.id) <= field.room }
+  claim every it in exposed { result.mentions(it.variety.id) }
+
   moves = planner.suggest(Situation {
     needs: exposed.map(as_need),
     supplies: seeds.map(as_supply),
     spaces: fields.map(as_space),
   })
 
-  var found = Advice {}
-  for move in moves {
-    found.suggestions.push(Suggestion {
-      exposed: exposed[move.need],
-      seed: seeds[move.supply],
-      field: fields[move.space],
-      count: move.count,
-    })
+  suggestions = moves.map(move => Suggestion {
+    exposed: exposed[move.need],
+    seed: seeds[move.supply],
+    field: fields[move.space],
+    count: move.count,
+  })
+
+  prove every i in 0..seeds.size {
+    seed_taken(suggestions, seeds[i].offer_id) == planner.seed_used(moves, i)
   }
 
+  prove every i in 0..fields.size {
+    room_taken(suggestions, fields[i].id) == planner.room_used(moves, i)
+  }
+
+  spec made = suggestions
+  var found = Advice { suggestions }
   for i, one in exposed {
+    invariant identical(found.suggestions, made)
+    invariant every it in exposed[..i] { found.mentions(it.variety.id) }
+
     if moves.any(move => move.need == i) { continue }
     if one.zones.size >= 2 {
       found.under_way.push(one)
@@ -162,6 +196,44 @@ fn as_space(field: OpenField) -> Space {
 }
 
 // ## What the claims mean
+
+// Seed of a variety that isn't protected, or about to be, goes to a zone that lacks it.
+spec fn Suggestion.helps(self, db: State) -> Bool {
+  variety_id = @exposed.variety.id
+  facts.offer(db, @seed.offer_id)?.variety_id == variety_id
+    and db.placements.row(@field.id) == @field.zone.id
+    and not facts.is_expected_in(db, variety_id, @field.zone.id)
+    and not facts.is_protected(db, variety_id)
+    and not facts.is_expected_in_two_zones(db, variety_id)
+    and 1 <= @count <= 10
+}
+
+// The part of that which a suggestion shows by itself.
+spec fn Suggestion.fits(self) -> Bool {
+  @seed.variety_id == @exposed.variety.id
+    and (every zone in @exposed.zones { zone.id != @field.zone.id })
+    and @exposed.zones.size < 2
+    and 1 <= @count <= 10
+}
+
+spec fn can_all_be_followed(suggestions: [Suggestion], db: State) -> Bool {
+  (every id: Text { seed_taken(suggestions, id) <= facts.free_seed(db, id) })
+    and (every id: Text { room_taken(suggestions, id) <= facts.free_room(db, id) })
+    and suggestions.all_distinct(it => (it.exposed.variety.id, it.field.zone.id))
+}
+
+spec fn seed_taken(suggestions: [Suggestion], offer_id: Str) -> Int {
+  suggestions.sum(it => if it.seed.offer_id == offer_id { it.count } else { 0 })
+}
+
+spec fn room_taken(suggestions: [Suggestion], field_id: Str) -> Int {
+  suggestions.sum(it => if it.field.id == field_id { it.count } else { 0 })
+}
+
+spec fn Advice.mentions(self, variety_id: Str) -> Bool {
+  (any it in @suggestions { it.exposed.variety.id == variety_id })
+    or any it in @under_way + @without_seed + @without_room { it.variety.id == variety_id }
+}
 
 // Whether these are the catalog's varieties that aren't protected, once each.
 spec fn are_all_exposed(exposed: [Exposed], db: State) -> Bool {
