@@ -67,13 +67,13 @@ pub spec fn are_all_open_fields(fields: [OpenField], db: State) -> Bool {
 }
 
 pub spec fn FreeSeed.is_as_saved(self, db: State) -> Bool {
-  @count == facts.free_seed(db, @offer_id)
+  0 < @count == facts.free_seed(db, @offer_id)
     and facts.offer(db, @offer_id)?.variety_id == @variety_id
     and db.offers.row(@offer_id)?.owner == @family.id
 }
 
 pub spec fn OpenField.is_as_saved(self, db: State) -> Bool {
-  @room == facts.free_room(db, @id)
+  0 < @room == facts.free_room(db, @id)
     and db.placements.row(@id) == @zone.id
     and db.zones.row(@zone.id) is not none
     and db.fields.row(@id)?.owner == @family.id

@@ -40,18 +40,25 @@ export query advice(user: User, db: State) -> Advice {
     }
   }
 
+  // Where one gets no suggestion, the reason that's given is true.
+  claim if succeeds { result.has_true_reasons(db) }
+
   viewer = access.member(user)
   lands = access.lands(db, viewer)
-  advise(
-    exposed_varieties(db, viewer, lands),
-    openings.free_seed(db, viewer),
-    openings.open_fields(db, viewer, lands),
-  )
+  exposed = exposed_varieties(db, viewer, lands)
+  prove every it in exposed {
+    if it.zones.size >= 2 { facts.is_expected_in_two_zones(db, it.variety.id) }
+  } by {
+    two_zones_are_expected(it, db)
+  }
+
+  advise(exposed, openings.free_seed(db, viewer), openings.open_fields(db, viewer, lands))
 }
 
 fn advise(exposed: [Exposed], seeds: [FreeSeed], fields: [OpenField]) -> Advice {
   proved require exposed.all_distinct(it => it.variety.id)
   proved require seeds.all_distinct(it => it.offer_id) and fields.all_distinct(it => it.id)
+  proved require every seed in seeds { seed.count > 0 }
   claim every it in result.suggestions {
     exposed.has(it.exposed) and seeds.has(it.seed) and fields.has(it.field) and it.fits()
   }
@@ -60,6 +67,14 @@ fn advise(exposed: [Exposed], seeds: [FreeSeed], fields: [OpenField]) -> Advice 
   claim every seed in seeds { seed_taken(result.suggestions, seed.offer_id) <= seed.count }
   claim every field in fields { room_taken(result.suggestions, field.id) <= field.room }
   claim every it in exposed { result.mentions(it.variety.id) }
+  claim every it in result.under_way { exposed.has(it) and it.zones.size >= 2 }
+  claim every it in result.without_seed {
+    every seed in seeds { seed.variety_id != it.variety.id }
+  }
+
+  claim every it in result.without_room {
+    exposed.has(it) and it.is_shut_out(fields, result.suggestions)
+  }
 
   moves = planner.suggest(Situation {
     needs: exposed.map(as_need),
@@ -87,11 +102,23 @@ fn advise(exposed: [Exposed], seeds: [FreeSeed], fields: [OpenField]) -> Advice 
   for i, one in exposed {
     invariant identical(found.suggestions, made)
     invariant every it in exposed[..i] { found.mentions(it.variety.id) }
+    invariant every it in found.without_room { exposed.has(it) and it.is_shut_out(fields, made) }
 
     if moves.any(move => move.need == i) { continue }
     if one.zones.size >= 2 {
       found.under_way.push(one)
     } else if seeds.any(seed => seed.variety_id == one.variety.id) {
+      prove every at in 0..seeds.size {
+        if seeds[at].variety_id == one.variety.id {
+          every move in moves { move.supply != at }
+        }
+      }
+
+      prove every at in 0..fields.size {
+        moves.count(move => move.space == at and move.need <= i) <= planner.room_used(moves, at)
+      }
+
+      prove one.is_shut_out(fields, made)
       found.without_room.push(one)
     } else {
       found.without_seed.push(one)
@@ -235,6 +262,34 @@ spec fn Advice.mentions(self, variety_id: Str) -> Bool {
     or any it in @under_way + @without_seed + @without_room { it.variety.id == variety_id }
 }
 
+spec fn Advice.has_true_reasons(self, db: State) -> Bool {
+  (every it in @under_way { facts.is_expected_in_two_zones(db, it.variety.id) })
+    and (every it in @without_seed { has_no_free_seed(db, it.variety.id) })
+    and every it in @without_room { leave_no_room(@suggestions, db, it.variety.id) }
+}
+
+spec fn has_no_free_seed(db: State, variety_id: Str) -> Bool {
+  every id: Text {
+    facts.offer(db, id)?.variety_id != variety_id or facts.free_seed(db, id) == 0
+  }
+}
+
+spec fn leave_no_room(suggestions: [Suggestion], db: State, variety_id: Str) -> Bool {
+  every id: Text {
+    if facts.has_zone(db, id) and db.placements.row(id) is some(zone_id) {
+      facts.is_expected_in(db, variety_id, zone_id)
+        or room_taken(suggestions, id) == facts.free_room(db, id)
+    }
+  }
+}
+
+spec fn Exposed.is_shut_out(self, fields: [OpenField], suggestions: [Suggestion]) -> Bool {
+  every field in fields {
+    (any zone in @zones { zone.id == field.zone.id })
+      or room_taken(suggestions, field.id) == field.room
+  }
+}
+
 // Whether these are the catalog's varieties that aren't protected, once each.
 spec fn are_all_exposed(exposed: [Exposed], db: State) -> Bool {
   (every it in exposed { it.is_as_saved(db) })
@@ -250,4 +305,12 @@ spec fn Exposed.is_as_saved(self, db: State) -> Bool {
   not facts.is_protected(db, @variety.id) and @zones.all_distinct(it => it.id) and every id: Text {
     (any it in @zones { it.id == id }) == facts.is_expected_in(db, @variety.id, id)
   }
+}
+
+proof fn two_zones_are_expected(exposed: Exposed, db: State) {
+  require exposed.is_as_saved(db), exposed.zones.size >= 2
+  claim facts.is_expected_in_two_zones(db, exposed.variety.id)
+
+  prove facts.is_expected_in(db, exposed.variety.id, exposed.zones[0].id)
+  prove facts.is_expected_in(db, exposed.variety.id, exposed.zones[1].id)
 }
