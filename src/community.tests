@@ -38,6 +38,16 @@ pub data Community {
 
 pub fn Community.id(self, name: Str) -> Text { @ids.get(name) else panic("nothing has that name") }
 
+pub fn Community.family_named(self, name: Str) -> TestClient {
+  match name {
+    "Quispe" => @quispe
+    "Mamani" => @mamani
+    "Huaman" => @huaman
+    "Condori" => @condori
+    else => panic("no family has that name")
+  }
+}
+
 pub fn settled() -> Community {
   var ayllu = Community {
     rosa: invited("Rosa", :coordinator).0,

@@ -1,3 +1,4 @@
+import tasks
 import test_tabs { BrowserTab, css, in_row }
 import server/scenarios
 import ../share/stage { Stage }
@@ -137,3 +138,44 @@ test "a family that has left protects nothing and offers nothing, until it's bac
     expect ayllu.rosa.send(Server.suggestions.advice()).under_way.size == 1
   })
 }
+
+// Sends the calls that the two families' pages would, from the suggestion's button onward.
+fn follow(ayllu: Community, suggestion: Suggestion) {
+  Suggestion { seed: from, field, count, .. } = suggestion
+  (giver, receiver) = (ayllu.family_named(from.family.name), ayllu.family_named(field.family.name))
+  if from.family.id == field.family.id {
+    return receiver.send(Server.handovers.plant_own_seed(from.offer_id, field.id, count))
+  }
+
+  id = receiver.send(Server.handovers.ask(from.offer_id, field.id, count))
+  take_step(giver, id, :asked, :given)
+  take_step(receiver, id, :given, :planted)
+}
+
+test "every suggestion is followed at once, none is refused, and their varieties are protected"
+    with scenarios {
+  set_time_limit(5m)
+  play(() => {
+    ayllu = community.with_offers()
+
+    // These requests stay open. They leave 3 Ruki free, and room for 5 in Wasi Qhipa and 4 in each
+    // of Rumi Chaka, Mayu Chakra and Ichu Loma.
+    (ruki, huayro) =
+      (first_offer(ayllu.quispe), ayllu.rosa.send(Server.seed.offer(ayllu.id("Huayro"), 500)))
+    _ = ayllu.condori.send(Server.handovers.ask(ruki, ayllu.id("Musuq Chakra"), 37))
+    _ = ayllu.quispe.send(Server.handovers.ask(huayro, ayllu.id("Wasi Qhipa"), 15))
+    _ = ayllu.mamani.send(Server.handovers.ask(huayro, ayllu.id("Rumi Chaka"), 31))
+    _ = ayllu.huaman.send(Server.handovers.ask(huayro, ayllu.id("Mayu Chakra"), 26))
+    _ = ayllu.condori.send(Server.handovers.ask(huayro, ayllu.id("Ichu Loma"), 41))
+
+    suggested = ayllu.rosa.send(Server.suggestions.advice()).suggestions
+    expect suggested.map(it => copy it.exposed.variety.name)
+      == ["Leona", "Puma Maki", "Ruki", "Yana Bole", "Yana Bole"]
+    _ = simulate(only: [], () => tasks.map_index(suggested.size, i => follow(ayllu, suggested[i])))
+
+    expect suggested.all(it => village.standing_of(it.exposed.variety.id) is :protected)
+    expect ayllu.rosa.send(Server.suggestions.advice()).suggestions.is_empty()
+  })
+}
+
+fn first_offer(who: scenarios.TestClient) -> Text { copy who.send(Server.seed.offers())[0].id }
