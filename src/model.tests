@@ -1,0 +1,306 @@
+// Sends generated calls to the real server, beside a plain model that's written from NOTES.md. The
+// proofs would all hold of a server that refused everything, so the model says which calls work.
+import calls { Edit, Seen }
+import server/scenarios { Reply, TestClient }
+import ../share/stage { Side, Stage }
+import ../share/standing { Standing }
+import ./account { signed_in }
+import ./farm
+import ./handovers { Progress }
+import ./main { play }
+import ./people { invited }
+import ./roles { Role }
+import ./seasons
+import ./seed
+import ./suggestions
+import ./village
+import ./zones { Placement }
+import ./varieties
+
+// Everything goes by its position, and there's little of each, so that calls often meet.
+type FamilyNumber = Int where 0 <= it < 3
+type ZoneNumber = Int where 0 <= it < 3
+type FieldNumber = Int where 0 <= it < 5
+type VarietyNumber = Int where 0 <= it < 4
+type Amount = Int where 1 <= it <= 8
+
+// An offer or a request is picked by the remainder of its u8.
+type Action =
+  | plant(FieldNumber, VarietyNumber, Amount)
+  | offer(FamilyNumber, VarietyNumber, Amount)
+  | get_seed(u8, FieldNumber, Amount)
+  | step(u8, Side, Stage)
+  | advance(u8)
+  | place(FieldNumber, ZoneNumber?)
+  | close_season
+  | replan(FieldNumber, Bool)
+  | leave_or_return(FamilyNumber)
+
+type Actions = List<Action> where it.size <= 24
+
+data Family { client: TestClient, id: Text, is_here: Bool = true }
+
+data Field {
+  id: Text,
+  family: Int,
+  capacity: Int,
+  zone: Int? = none,
+  is_current: Bool = true,
+  counts: List<Int> = [0, 0, 0, 0],  // by variety
+}
+
+// One that's used up stays in the list, with no seed.
+data Offer { id: Text, family: Int, variety: Int, spare: Int }
+data Request { id: Text, offer: Int, field: Int, count: Int, stage: Stage = :asked }
+
+data Model {
+  admin: TestClient,
+  families: List<Family>,
+  zone_ids: List<Text>,
+  variety_ids: List<Text>,
+  fields: List<Field> = [],
+  offers: List<Offer> = [],
+  requests: List<Request> = [],
+  season: Int = 0,
+}
+
+test "the server agrees with a plain model, and its suggestions can then all be followed" (
+  actions: Actions,
+) with scenarios {
+  set_time_limit(10m)
+  play(() => {
+    var model = started()
+    for action in actions {
+      model.act(action)
+      model.compare()
+    }
+
+    model.follow_suggestions()
+    model.compare()
+  })
+}
+
+// Two varieties are in one zone and two in none, and one request is at each open stage.
+fn started() -> Model {
+  admin = signed_in("admin")
+  var model = Model {
+    families: ["Quispe", "Mamani", "Huaman"].map(name => {
+      (client, id) = invited(name)
+      Family { client, id }
+    }),
+    zone_ids: List.filled_by(3, i => village.add_zone(admin, "Zone {i}")),
+    variety_ids: List.filled_by(4, i => village.add_variety(admin, "Variety {i}")),
+    admin,
+  }
+
+  for i, capacity in [12, 9, 16, 5, 8] {
+    id = village.add_field(model.families[i % 3].client, "Field {i}", capacity)
+    model.fields.push(Field { id, family: i % 3, capacity })
+    model.place(i, i / 2)
+  }
+
+  model.plant(0, 0, 6)
+  model.plant(2, 1, 6)
+  for variety in 0..4 { model.offer(variety % 3, variety, 8) }
+  expect model.get_seed(0, 1, 3) and model.get_seed(2, 4, 2) and model.advance(1)
+  model
+}
+
+// ## What the model works out
+
+fn Model.room(self, field: Int) -> Int {
+  coming = @requests.filter(it => it.field == field and it.stage is :asked | :given)
+  @fields[field].capacity - @fields[field].counts.sum() - coming.sum(it => it.count)
+}
+
+fn Model.asked_of(self, offer: Int) -> Int {
+  @requests.filter(it => it.offer == offer and it.stage is :asked).sum(it => it.count)
+}
+
+fn Model.is_farmed(self, field: Field) -> Bool {
+  field.is_current and @families[field.family].is_here
+}
+
+fn Model.standing_of(self, variety: Int) -> Standing {
+  growing = @fields.filter(it => @is_farmed(it) and it.counts[variety] > 0)
+  if growing.is_empty() { return :unplanted }
+  match Set.of(growing.filter_map(it => it.zone)).size {
+    0 => :unplaced
+    1 => :one_zone
+    else => :protected
+  }
+}
+
+fn Model.compare(self) {
+  expect @admin.send(Server.varieties.list()).map(it => it.standing)
+    == List.filled_by(4, variety => @standing_of(variety))
+
+  for number, family in @families {
+    if not family.is_here { continue }
+    shown = family.client.send(Server.farm.fields())
+    for i, field in @fields {
+      if field.family != number { continue }
+      real = shown.first_where(it => it.id == field.id) else panic("a field is missing")
+      counts = @variety_ids.map(
+        id => Int(real.plantings.first_where(it => it.variety.id == id)?.count else 0)
+      )
+      expect (counts, real.room, real.is_current) == (copy field.counts, @room(i), field.is_current)
+    }
+
+    offered = family.client.send(Server.seed.offers()).map(it => (copy it.id, Int(it.spare)))
+    expected =
+      @offers.filter(it => it.family == number and it.spare > 0).map(it => (copy it.id, it.spare))
+    expect offered.sorted() == expected.sorted()
+  }
+}
+
+// ## Each call, on both the server and the model
+
+// A refusal has to be the mutation's own, since a broken rule or a panic would be a 500.
+fn is_accepted(reply: Reply, is_allowed: Bool) -> Bool {
+  if is_allowed { expect 200 <= reply.status() < 300 } else { expect 400 <= reply.status() < 429 }
+  is_allowed
+}
+
+fn Model.act(edit self, action: Action) {
+  match action {
+    :plant(field, variety, count) => @plant(field, variety, count)
+    :offer(family, variety, spare) => @offer(family, variety, spare)
+    :get_seed(pick, field, count) => _ = @get_seed(Int(pick) % @offers.size, field, count)
+    :step(pick, side, to) => _ = @step(Int(pick) % @requests.size, side, to)
+    :advance(pick) => _ = @advance(Int(pick) % @requests.size)
+    :place(field, zone) => @place(field, zone)
+    :close_season => @close_season()
+    :replan(field, keeps_plantings) => @replan(field, keeps_plantings)
+    :leave_or_return(family) => @leave_or_return(family)
+  }
+}
+
+fn Model.plant(edit self, at: Int, variety: Int, count: Int) {
+  field = @fields[at]
+  call = Server.farm.plant(field.id, @variety_ids[variety], count)
+  is_allowed = @is_farmed(field) and field.counts[variety] == 0 and count <= @room(at)
+  if is_accepted(@families[field.family].client.post_call(call), is_allowed) {
+    @fields[at].counts[variety] = count
+  }
+}
+
+// If the family already offers that variety, this changes how much.
+fn Model.offer(edit self, family: Int, variety: Int, spare: Int) {
+  Family { client, is_here, .. } = @families[family]
+  if @offers.find_where(it => it.family == family and it.variety == variety and it.spare > 0)
+      is some(at) {
+    reply =
+      client.post_call(Server.seed.change_spare(@offers[at].id, Edit.of(@offers[at].spare, spare)))
+    if is_accepted(reply, is_here and spare >= @asked_of(at)) { @offers[at].spare = spare }
+  } else {
+    reply = client.post_call(Server.seed.offer(@variety_ids[variety], spare))
+    if is_accepted(reply, is_here) {
+      @offers.push(Offer { id: reply.text_at(""), family, variety, spare })
+    }
+  }
+}
+
+fn Model.get_seed(edit self, from: Int, to: Int, count: Int) -> Bool {
+  (offer, field) = (copy @offers[from], copy @fields[to])
+  receiver = @families[field.family].client
+  fits = @is_farmed(field) and count <= offer.spare - @asked_of(from) and count <= @room(to)
+  if offer.family == field.family {
+    planting = receiver.post_call(Server.handovers.plant_own_seed(offer.id, field.id, count))
+    if not is_accepted(planting, fits and field.counts[offer.variety] == 0) { return false }
+    @offers[from].spare -= count
+    @fields[to].counts[offer.variety] = count
+    return true
+  }
+
+  is_repeat = @requests.any(it => it.offer == from and it.field == to and it.stage is :asked)
+  asking = receiver.post_call(Server.handovers.ask(offer.id, field.id, count))
+  if not is_accepted(asking, fits and @families[offer.family].is_here and not is_repeat) {
+    return false
+  }
+
+  @requests.push(Request { id: asking.text_at(""), offer: from, field: to, count })
+  true
+}
+
+fn Model.step(edit self, at: Int, side: Side, to: Stage) -> Bool {
+  Request { id, offer, field, count, stage: from } = copy @requests[at]
+  who = @families[if side is :giver { @offers[offer].family } else { @fields[field].family }]
+  is_their_step = match (side, from, to) {
+    (:giver, :asked, :given | :declined) | (:receiver, :asked | :given, :canceled) => true
+    (:receiver, :given, :planted) => @fields[field].is_current
+    else => false
+  }
+
+  reply = who.client.post_call(Server.handovers.step(Seen.of(Progress { id, stage: from }), to))
+  if not is_accepted(reply, who.is_here and is_their_step) { return false }
+  @requests[at].stage = to
+  if to is :given { @offers[offer].spare -= count }
+  if to is :planted { @fields[field].counts[@offers[offer].variety] += count }
+  true
+}
+
+// Takes a request's next step toward the field.
+fn Model.advance(edit self, at: Int) -> Bool {
+  if @requests[at].stage is :asked {
+    @step(at, :giver, :given)
+  } else {
+    @step(at, :receiver, :planted)
+  }
+}
+
+fn Model.place(edit self, at: Int, zone: Int?) {
+  seen = Placement {
+    field_id: @fields[at].id,
+    zone_id: @fields[at].zone.map(i => copy @zone_ids[i]),
+  }
+
+  @admin.send(Server.zones.place([seen], zone.map(i => copy @zone_ids[i])))
+  @fields[at].zone = zone
+}
+
+fn Model.close_season(edit self) {
+  @admin.send(Server.seasons.close(Seen.of(@season), "Season {@season}"))
+  @season += 1
+  for edit field in @fields { field.is_current = false }
+}
+
+fn Model.replan(edit self, at: Int, keeps_plantings: Bool) {
+  owner = @families[@fields[at].family]
+  reply = owner.client.post_call(Server.farm.replan(@fields[at].id, keeps_plantings))
+  if not is_accepted(reply, owner.is_here and not @fields[at].is_current) { return }
+  @fields[at].is_current = true
+  if not keeps_plantings { @fields[at].counts.fill(0) }
+}
+
+fn Model.leave_or_return(edit self, at: Int) {
+  role = if @families[at].is_here { Role.visitor } else { Role.family }
+  @admin.send(Server.people.set_role(@families[at].id, role))
+  @families[at].is_here = role is :family
+}
+
+// Every suggestion is taken up before any seed is handed over, so all of them hold seed and room at
+// the same time.
+fn Model.follow_suggestions(edit self) {
+  advice = @admin.send(Server.suggestions.advice())
+  for it in advice.suggestions {
+    from = @offers.find_where(offer => offer.id == it.seed.offer_id) else panic("no such offer")
+    to = @fields.find_where(field => field.id == it.field.id) else panic("no such field")
+    expect @get_seed(from, to, it.count)
+  }
+
+  for at in 0..@requests.size {
+    while @advance(at) {}
+  }
+
+  // Each variety is now protected just if the advice added up to two zones.
+  waiting = advice.under_way + advice.without_seed + advice.without_room
+  for variety, id in @variety_ids {
+    own = advice.suggestions.filter(it => it.exposed.variety.id == id)
+    exposed = own.first()?.exposed else waiting.first_where(it => it.variety.id == id)
+    promised = exposed is not some(listed) or listed.zones.size + own.size >= 2
+    expect (@standing_of(variety) is :protected) == promised
+  }
+
+  expect @admin.send(Server.suggestions.advice()).suggestions.is_empty()
+}
