@@ -3,12 +3,13 @@ import calls { Edit, Seen }
 import fields
 import extra/text_order
 import server/backend { Staff, Tx, User }
+import server/store
 import ../share/potato { Description, Variety }
 import ../share/spelling { name_key }
 import ../share/standing { Standing }
 import ./access
 import ./facts
-import ./rows { CatalogEntry }
+import ./rows { CatalogEntry, CatalogIndexes }
 import ./state { State }
 
 fn description_of(db: State, id: Str) -> Description {
@@ -16,19 +17,34 @@ fn description_of(db: State, id: Str) -> Description {
 }
 
 pub fn find(db: State, id: Str) -> Variety {
-  claim if succeeds { result.id == id }
-
   Description { name, look, .. } = description_of(db, id)
   Variety { id, name, look }
 }
 
 pub fn all(db: State) -> List<Variety> {
-  claim if succeeds { is_the_catalog(result, db) }
+  claim is_the_catalog(result, db)
 
-  var found = db.varieties.all().keys().map(id => find(db, id))
+  by_name(db.varieties)
+}
 
-  // With this step, the proof has only the sort left to follow.
-  prove is_the_catalog(found, db)
+type Catalog = store.Table<Text, CatalogEntry, store.InMemory, CatalogIndexes>
+
+// This gets only the catalog, so that the order can't depend on anything private.
+fn by_name(catalog: Catalog) -> List<Variety> {
+  claim every id: Text {
+    (any it in result { it.id == id }) == (catalog.row(id) is not none)
+  }
+
+  claim result.all_distinct(it => it.id)
+
+  var found = catalog.all().to_list().map(((id, entry)) => Variety {
+    id,
+    name: entry.description.name,
+    look: entry.description.look,
+  })
+
+  prove every i in 0..found.size { found[i].id == catalog.entries()[i].0 }
+  prove found.all_distinct(it => it.id)
   text_order.sort_by(edit found, variety => variety.name)
   found
 }
@@ -44,9 +60,16 @@ pub data ListedVariety { variety: Variety, notes: Text, standing: Standing }
 pub ListedVariety is fields.Fields
 
 export query list(_user: User?, db: State) -> List<ListedVariety> by anyone {
-  claim if succeeds { is_the_catalog(result.map(it => it.variety), db) }
+  claim succeeds and is_the_catalog(result.map(it => it.variety), db)
   claim if succeeds {
     every it in result { it.standing == facts.standing_of(db, it.variety.id) }
+  }
+
+  // The rest of the reply, and its order, come from the catalog alone.
+  claim if succeeds and by_name(db.varieties) returns sorted {
+    result.size == sorted.size and every i, it in result {
+      it.variety == sorted[i] and db.varieties.row(it.variety.id)?.description.notes == it.notes
+    }
   }
 
   catalog = all(db)
