@@ -48,15 +48,28 @@ pub fn Community.family_named(self, name: Str) -> TestClient {
   }
 }
 
-pub fn settled() -> Community {
-  var ayllu = Community {
+fn gathered() -> Community {
+  Community {
     rosa: invited("Rosa", :coordinator).0,
     quispe: family("Quispe"),
     mamani: family("Mamani"),
     huaman: family("Huaman"),
     condori: family("Condori"),
   }
+}
 
+// A smaller one, with nothing planted yet. Only Quispe's and Condori's fields share a zone.
+pub fn unplanted() -> Community {
+  var ayllu = gathered()
+  for name in ["Leona", "Ruki"] { ayllu.ids[name] = village.add_variety(ayllu.rosa, name) }
+  for name in ["Puna", "Ridge", "Valley"] { ayllu.ids[name] = add_zone(ayllu.rosa, name) }
+  homes = [("Quispe", "Puna"), ("Mamani", "Ridge"), ("Huaman", "Valley"), ("Condori", "Puna")]
+  for (name, zone) in homes { ayllu.add_field(ayllu.family_named(name), "{name}'s field", zone, 50, []) }
+  ayllu
+}
+
+pub fn settled() -> Community {
+  var ayllu = gathered()
   ayllu.add_catalog_and_zones()
   ayllu.add_fields()
   ayllu

@@ -1,0 +1,105 @@
+// Each test plays a scene twice, with the same standings but different keepers, and fails if any
+// route sends a visitor something different. Unlike the proofs, these find each export by
+// themselves, and try the mutations too. The two worlds also differ in how many fields, offers and
+// requests a variety has, since a count can give a family away.
+import calls { Edit, Seen }
+import server/scenarios { Reply, anonymous }
+import server/two_worlds
+import ../share/stage { Stage }
+import ./account { joined }
+import ./community { Community }
+import ./handovers { take_step }
+import ./main { play }
+import ./people { id_of }
+import ./village
+
+test "a visitor can't tell who passes seed to whom, or whose fields protect a variety"
+    with scenarios {
+  set_time_limit(10m)
+  two_worlds.run(play, worlds => {
+    (ayllu, visitors) = (community.unplanted(), [joined("tourist"), anonymous()])
+    empty_field = village.first_field(ayllu.quispe)
+    _ = worlds.secretly_either(
+      owner: ayllu.quispe,
+      outsiders: visitors,
+      () => {
+        offer = keep(ayllu, "Quispe", "Ruki", 30)
+        pass_on(ayllu, offer, "Quispe", "Mamani", :planted)
+        pass_on(ayllu, offer, "Quispe", "Huaman", :planted)
+        for reached in [Stage.declined, Stage.canceled, Stage.given, Stage.asked] {
+          pass_on(ayllu, offer, "Quispe", "Condori", reached)
+        }
+
+        pass_on(ayllu, keep(ayllu, "Mamani", "Leona", 9), "Mamani", "Quispe", :given)
+        ayllu.quispe.post_call(Server.farm.fields())
+      },
+      () => {
+        _ = (keep(ayllu, "Huaman", "Ruki", 7), keep(ayllu, "Condori", "Ruki", 8))
+        _ = keep(ayllu, "Huaman", "Leona", 12)
+        ayllu.quispe.post_call(Server.farm.fields())
+      },
+    )
+    expect village.standing_of(ayllu.id("Ruki")) is :protected
+
+    // The test can't make these up. Each would get Quispe a different answer in the two worlds.
+    for visitor in visitors {
+      _ = visitor.post_call(Server.farm.remove_field(Seen.of(empty_field)))
+      _ = visitor.post_call(
+        Server.farm.change_count(empty_field.id, ayllu.id("Ruki"), Edit.of(30, 1))
+      )
+    }
+  })
+}
+
+// Condori is made a visitor again, and its field, its offer and a request for that are still saved.
+test "a family that has left can't tell who kept a variety last season, or who keeps it now"
+    with scenarios {
+  set_time_limit(10m)
+  two_worlds.run(play, worlds => {
+    ayllu = community.unplanted()
+    condoris_offer = keep(ayllu, "Condori", "Leona", 20)
+    _ = worlds.secretly_either(
+      owner: ayllu.quispe,
+      outsiders: [copy ayllu.condori, anonymous()],
+      () => {
+        _ = (keep(ayllu, "Quispe", "Ruki", 30), keep(ayllu, "Mamani", "Ruki", 10))
+        pass_on(ayllu, condoris_offer, "Condori", "Mamani", :asked)
+        close_the_season(ayllu)
+        plan_again(ayllu, "Quispe", true)
+      },
+      () => {
+        for name in ["Quispe", "Mamani", "Huaman"] { _ = keep(ayllu, name, "Ruki", 5) }
+        close_the_season(ayllu)
+        _ = plan_again(ayllu, "Mamani", false)
+        plan_again(ayllu, "Huaman", true)
+      },
+    )
+    ayllu.rosa.send(Server.people.set_role(id_of(ayllu.rosa, "Condori"), :visitor))
+    expect village.standing_of(ayllu.id("Ruki")) is :one_zone
+  })
+}
+
+// The family plants this many and offers as many again. This returns the offer's id.
+fn keep(ayllu: Community, name: Str, variety: Str, count: Int) -> Text {
+  family = ayllu.family_named(name)
+  family.send(Server.farm.plant(ayllu.id("{name}'s field"), ayllu.id(variety), count))
+  family.send(Server.seed.offer(ayllu.id(variety), count))
+}
+
+fn pass_on(ayllu: Community, offer_id: Str, from: Str, to: Str, reached: Stage) {
+  (giver, receiver) = (ayllu.family_named(from), ayllu.family_named(to))
+  id = receiver.send(Server.handovers.ask(offer_id, ayllu.id("{to}'s field"), 3))
+  if reached is :declined { take_step(giver, id, :asked, :declined) }
+  if reached is :canceled { take_step(receiver, id, :asked, :canceled) }
+  if reached is :given | :planted { take_step(giver, id, :asked, :given) }
+  if reached is :planted { take_step(receiver, id, :given, :planted) }
+}
+
+fn close_the_season(ayllu: Community) {
+  ayllu.rosa.send(Server.seasons.close(Seen.of(0), "2026–27"))
+}
+
+fn plan_again(ayllu: Community, name: Str, keeps_plantings: Bool) -> Reply {
+  ayllu.family_named(name)
+    .post_call(Server.farm.replan(ayllu.id("{name}'s field"), keeps_plantings))
+}
