@@ -64,7 +64,10 @@ pub fn unplanted() -> Community {
   for name in ["Leona", "Ruki"] { ayllu.ids[name] = village.add_variety(ayllu.rosa, name) }
   for name in ["Puna", "Ridge", "Valley"] { ayllu.ids[name] = add_zone(ayllu.rosa, name) }
   homes = [("Quispe", "Puna"), ("Mamani", "Ridge"), ("Huaman", "Valley"), ("Condori", "Puna")]
-  for (name, zone) in homes { ayllu.add_field(ayllu.family_named(name), "{name}'s field", zone, 50, []) }
+  for (name, zone) in homes {
+    ayllu.add_field(ayllu.family_named(name), "{name}'s field", zone, 50, [])
+  }
+
   ayllu
 }
 

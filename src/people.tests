@@ -5,6 +5,8 @@ import ./main { play }
 import ./people
 import ./reset
 import ./roles { Role }
+import ./community
+import ./village
 
 // Returns someone whom the admin has invited, and their account's id.
 pub fn invited(name: Str, role: Role = :family) -> (TestClient, Text) {
@@ -77,5 +79,22 @@ test "a newcomer is a visitor until a coordinator lets them in" with scenarios, 
     expect rosa.send(Server.people.set_role(id, :coordinator)) fails e and e.kind is :forbidden
     rosa.open_tab("/people").click("Let in quispe@example.com")
     expect becomes_true(15s, () => newcomer.count(css(".alert")) == 0)
+  })
+}
+
+// The proofs about standings take the saved list of who has left as given.
+test "a family counts again only once it's both enabled and let back in" with scenarios {
+  play(() => {
+    ayllu = community.settled()
+    (id, huayro) = (id_of(ayllu.rosa, "Quispe"), ayllu.id("Huayro"))
+    ayllu.rosa.send(Server.people.set_role(id, :visitor))
+    ayllu.rosa.send(Server.people.set_disabled(id, true))
+
+    var steps = [Server.people.set_role(id, :family), Server.people.set_disabled(id, false)]
+    if each(false, true) { steps.reverse() }
+    ayllu.rosa.send(steps[0])
+    expect village.standing_of(huayro) is :one_zone
+    ayllu.rosa.send(steps[1])
+    expect village.standing_of(huayro) is :protected
   })
 }

@@ -81,10 +81,11 @@ pub State is saved_state.Stored {
 
     who = may_change.Caller { id: tx.user_id, rank: tx.role }
 
-    tx.guard_rule(
+    kept_people = tx.keeps_rule(
       "only a coordinator can name someone else, or say who has left",
       may_change.people(before, after, who),
     )
+    proved require kept_people
 
     kept_varieties = tx.keeps_rule(
       "families add varieties, and only a coordinator changes one",

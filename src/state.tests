@@ -115,7 +115,8 @@ test "families add varieties, and only a coordinator changes one" {
   expect not is_allowed("tourist", db => db.varieties.put("new", other))
   expect is_allowed("rosa", db => db.varieties.put("huayro", other))
   expect not is_allowed("quispe", db => db.varieties.put("huayro", other))
-  expect not is_allowed("quispe", db => db.varieties.remove("huayro"))
+  expect is_allowed("rosa", db => db.varieties.remove("ruki"))
+  expect not is_allowed("quispe", db => db.varieties.remove(each("huayro", "ruki")))
 }
 
 test "only a family can change its own fields" {
@@ -261,6 +262,10 @@ test "every variety that a row names is in the catalog" {
   expect not is_allowed("rosa", db => db.varieties.remove("huayro"))
   unknown = Private("mamani", Offer { variety_id: "russet", spare: 1 })
   expect not is_allowed("mamani", db => db.offers.put("new", unknown))
+
+  var field = Field { name: "New", capacity: 1 }
+  field.plantings["russet"] = 1
+  expect not is_allowed("quispe", db => db.fields.put("new", Private("quispe", field)))
 }
 
 test "only a coordinator closes a season, and its totals never change" {
@@ -268,4 +273,5 @@ test "only a coordinator closes a season, and its totals never change" {
   expect is_allowed("rosa", db => db.seasons.put(1, closed))
   expect not is_allowed("quispe", db => db.seasons.put(1, closed))
   expect not is_allowed("admin", db => db.seasons.put(0, closed))
+  expect not is_allowed("admin", db => db.seasons.remove(0))
 }
