@@ -1,5 +1,5 @@
 #!/usr/bin/env python3
-"""Fills the built server with a large community, and checks and times what its screens ask for."""
+"""Fills the built server with a large community, and checks and times its queries and screens."""
 import http.cookiejar
 import json
 import os
@@ -11,6 +11,8 @@ import uuid
 from concurrent.futures import ThreadPoolExecutor
 from pathlib import Path
 
+from chromium import Tab
+
 URL = os.environ["URL"]
 PASSWORD = "a-long-password"
 VARIETIES, ZONES, FAMILIES, FIELDS_EACH, PLANTINGS_EACH = 1300, 12, 10, 30, 30
@@ -18,10 +20,14 @@ VARIETIES, ZONES, FAMILIES, FIELDS_EACH, PLANTINGS_EACH = 1300, 12, 10, 30, 30
 # The first RARE varieties are each in one field, and the rest are shared around.
 RARE = 600
 
+PHONE = {"width": 390, "height": 800, "deviceScaleFactor": 1, "mobile": True}
+TABLE_PAGE = 25
+
 
 class Client:
     def __init__(self):
-        cookies = urllib.request.HTTPCookieProcessor(http.cookiejar.CookieJar())
+        self.jar = http.cookiejar.CookieJar()
+        cookies = urllib.request.HTTPCookieProcessor(self.jar)
         self.opener = urllib.request.build_opener(cookies, urllib.request.ProxyHandler({}))
 
     def call(self, export, **arguments):
@@ -91,7 +97,7 @@ def settle():
     with ThreadPoolExecutor(8) as pool:
         varieties = list(pool.map(add_variety, range(VARIETIES)))
         list(pool.map(farm, range(FAMILIES * FIELDS_EACH)))
-    return families[0]
+    return admin, families[0]
 
 
 def timed(family, export):
@@ -101,7 +107,7 @@ def timed(family, export):
     return answer
 
 
-def check(family):
+def check_queries(family):
     standings = [entry["standing"] for entry in timed(family, "varieties/list")]
     assert (standings.count("one_zone"), standings.count("protected")) == (RARE, VARIETIES - RARE)
     assert [len(zone["lost"]) for zone in timed(family, "risk/by_zone")] == [RARE // ZONES] * ZONES
@@ -109,6 +115,39 @@ def check(family):
     assert [suggestion["count"] for suggestion in advice["suggestions"]] == [10] * (RARE // 2)
     assert len(advice["without_seed"]) == RARE // 2
     assert len(timed(family, "farm/fields")) == FIELDS_EACH
+
+
+def show(tab, who, path, selector, count):
+    """Opens a screen as `who`, and waits until it has drawn its rows."""
+    tab.send("Page.navigate", url="about:blank")
+    tab.wait_for("main", 0)
+    tab.send("Network.clearBrowserCookies")
+    for cookie in who.jar:
+        tab.send("Network.setCookie", url=URL, name=cookie.name, value=cookie.value)
+    start = time.monotonic()
+    tab.send("Page.navigate", url=f"{URL}{path}?lang=en")
+    tab.wait_for(selector, count)
+    assert tab.evaluate("document.documentElement.scrollWidth") <= PHONE["width"], path
+    print(f"{path}: {1000 * (time.monotonic() - start):.0f} ms")
+
+
+def check_screens(tab, admin, family):
+    tab.send("Emulation.setDeviceMetricsOverride", **PHONE)
+    show(tab, Client(), "/", ".shelf li", 2 * 24)
+    assert tab.texts(".stats dd") == [f"{RARE}", f"{VARIETIES - RARE}", "0"]
+    show(tab, Client(), "/varieties", "tbody a", TABLE_PAGE)
+    show(tab, admin, "/zones", "tbody tr", TABLE_PAGE)
+    assert tab.texts("article .muted") == [f"{FAMILIES * FIELDS_EACH // ZONES} fields"] * ZONES
+    show(tab, family, "/", ".outcome li", RARE // ZONES)
+    show(tab, family, "/fields", "article li", FIELDS_EACH * PLANTINGS_EACH)
+
+    # Following one suggestion has every other worked out and drawn again.
+    show(tab, family, "/suggestions", "article", RARE // 2)
+    assert len(tab.texts("[aria-label='Waiting for seed'] li")) == RARE // 2
+    start = time.monotonic()
+    tab.click("article button")
+    tab.wait_for("article", RARE // 2 - 1)
+    print(f"following a suggestion: {1000 * (time.monotonic() - start):.0f} ms")
 
 
 def main():
@@ -119,7 +158,10 @@ def main():
         )
     try:
         wait_for(lambda: Client().opener.open(f"{URL}/healthz"))
-        check(settle())
+        admin, family = settle()
+        check_queries(family)
+        with Tab() as tab:
+            check_screens(tab, admin, family)
     finally:
         server.terminate()
         server.wait()
