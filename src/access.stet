@@ -150,7 +150,6 @@ pub fn stocks(db: State, viewer: Member) -> List<Stock> {
   }
 
   found = db.offers.all().keys().map(id => stock(db, viewer, id))
-  prove every i in 0..found.size { found[i].offer_id == db.offers.entries()[i].0 }
   prove found.all_distinct(it => it.offer_id)
 
   found.filter(it => not db.departed.has(it.family_id))

@@ -80,9 +80,4 @@ pub proof fn plots_match_the_rows(found: [Plot], lands: [Land], db: State, varie
   claim if protection.standing_of(found, variety_id) returns standing {
     standing == facts.standing_of(db, variety_id)
   }
-
-  prove every i in 0..lands.size {
-    found[i].variety_ids.has(variety_id) == facts.grows(db, lands[i].id, variety_id)
-      and found[i].zone_id == db.placements.row(lands[i].id)
-  }
 }

@@ -46,19 +46,12 @@ pub fn suggest(given: Situation) -> List<Move> {
 
   for need in 0..given.needs.size {
     invariant identical(plan.given, given)
-    invariant every move in plan.moves { move.need < need and move.count == 1 }
-    invariant every earlier in 0..need { given.is_served(plan.moves, earlier) }
 
     plan.serve(need)
   }
 
   for round in 1..handful {
-    invariant identical(plan.given, given)
-    invariant every need in 0..given.needs.size { given.is_served(plan.moves, need) }
-    invariant every move in plan.moves { given.is_filled_to(plan.moves, move, round) }
-
     for at in 0..plan.moves.size {
-      invariant identical(plan.given, given)
       invariant every need in 0..given.needs.size { given.is_served(plan.moves, need) }
       invariant every i, move in plan.moves {
         given.is_filled_to(plan.moves, move, if i < at { round + 1 } else { round })

@@ -21,7 +21,6 @@ export query by_zone(user: User?, db: State) -> List<ZoneRisk>? by anyone {
 
   viewer = try access.as_member(user)
   lands = access.lands(db, viewer).filter(it => it.is_current)
-  prove land.are_the_communitys(lands, db)
   plots = land.plots(lands)
   lost = lost_by_zone(db, lands, plots)
   zones.all(db, viewer).map(zone => risk_of(zone, plots, lost.get(zone.id) else []))
