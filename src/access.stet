@@ -131,6 +131,7 @@ pub spec fn Stock.is_as_saved(self, db: State) -> Bool {
 }
 
 pub fn stock(db: State, viewer: Member, offer_id: Str) -> Stock {
+  claim succeeds == (db.offers.row(offer_id) is not none)
   claim if succeeds { result.offer_id == offer_id and result.is_as_saved(db) }
 
   stored = db.offers.get(offer_id) else fail calls.not_found("That seed is no longer on offer.")
@@ -139,6 +140,7 @@ pub fn stock(db: State, viewer: Member, offer_id: Str) -> Stock {
 }
 
 pub fn stocks(db: State, viewer: Member) -> List<Stock> {
+  claim succeeds
   claim if succeeds {
     (every it in result { it.is_as_saved(db) and db.departed.row(it.family_id) is none })
       and (every id: Text {

@@ -16,7 +16,7 @@ pub fn family_of(db: State, viewer: Member, id: Str) -> Family {
 }
 
 pub fn free_seed(db: State, viewer: Member) -> List<FreeSeed> {
-  claim if succeeds { is_all_free_seed(result, db) }
+  claim succeeds and is_all_free_seed(result, db)
 
   stocks = access.stocks(db, viewer).filter(stock => stock.free > 0)
   stocks.map(stock => FreeSeed {

@@ -6,6 +6,7 @@ import ./access
 import ./facts
 import ./land
 import ./protection
+import ./roles { Role }
 import ./state { State }
 import ./varieties
 import ./zones
@@ -15,6 +16,14 @@ pub data ZoneRisk { zone: Zone, field_count: Int, lost: List<Variety>, surviving
 
 // Visitors share the first screen, and get none.
 export query by_zone(user: User?, db: State) -> List<ZoneRisk>? by anyone {
+  claim succeeds
+    and (result is not none) == (user is some(caller) and caller.role >= Role.family.rank())
+  claim if succeeds and result is some(risks) {
+    every id: Text {
+      db.zones.row(id) is none or any risk in risks { risk.zone.id == id }
+    }
+  }
+
   claim if succeeds and result is some(risks) {
     every risk in risks { is_what_it_takes(db, risk.zone.id, risk.lost) }
   }
@@ -39,9 +48,7 @@ fn lost_by_zone(
   plots: [protection.Plot],
 ) -> Map<Text, List<Variety>> {
   proved require land.are_the_communitys(lands, db) and land.are_plots_of(plots, lands)
-  claim if succeeds {
-    every zone_id: Text { is_what_it_takes(db, zone_id, result.get(zone_id) else []) }
-  }
+  claim every zone_id: Text { is_what_it_takes(db, zone_id, result.get(zone_id) else []) }
 
   var lost = Map<Text, List<Variety>>()
   catalog = varieties.all(db)

@@ -8,6 +8,7 @@ import ./land { Land }
 import ./openings { FreeSeed, OpenField }
 import ./planner { Need, Situation, Space, Supply }
 import ./protection
+import ./roles { Role }
 import ./state { State }
 import ./varieties
 import ./zones
@@ -27,6 +28,7 @@ pub data Advice {
 }
 
 export query advice(user: User, db: State) -> Advice {
+  claim succeeds == (user.role >= Role.family.rank())
   claim if succeeds {
     every it in result.suggestions { it.helps(db) }
   }
@@ -108,6 +110,7 @@ fn advise(exposed: [Exposed], seeds: [FreeSeed], fields: [OpenField]) -> Advice 
     if one.zones.size >= 2 {
       found.under_way.push(one)
     } else if seeds.any(seed => seed.variety_id == one.variety.id) {
+      // None of its seed was used, so the planner can only have stopped for lack of room.
       prove every at in 0..seeds.size {
         if seeds[at].variety_id == one.variety.id {
           every move in moves { move.supply != at }
@@ -130,13 +133,11 @@ fn advise(exposed: [Exposed], seeds: [FreeSeed], fields: [OpenField]) -> Advice 
 
 fn exposed_varieties(db: State, viewer: Member, lands: [Land]) -> List<Exposed> {
   proved require land.are_the_communitys(lands, db)
-  claim if succeeds { are_all_exposed(result, db) }
+  claim are_all_exposed(result, db)
 
   // Those that one more zone would protect come before those that need two.
-  claim if succeeds {
-    every i in 1..result.size {
-      if result[i - 1].zones.is_empty() { result[i].zones.is_empty() }
-    }
+  claim every i in 1..result.size {
+    if result[i - 1].zones.is_empty() { result[i].zones.is_empty() }
   }
 
   planted = land.plots(lands)

@@ -11,7 +11,11 @@ import ./state { State }
 
 // The highest comes first.
 pub fn all(db: State, _viewer: Member) -> List<Zone> {
-  zones = db.zones.all().map(row => Zone { id: row.key(), details: row.value().details })
+  claim every id: Text {
+    db.zones.row(id) is none or any zone in result { zone.id == id }
+  }
+
+  zones = db.zones.all().to_list().map(((id, saved)) => Zone { id, details: saved.details })
   zones.sorted_by(zone => -zone.details.altitude)
 }
 
