@@ -3,6 +3,7 @@
 ## Open questions
 
 - **May a visitor see the zones?** Here they can't. Where one family farms a whole zone, naming the zone names the family. So a visitor sees which varieties one failed zone would take, but not which zone.
+- **May a visitor see a standing change as it happens?** Here they can. Someone who knows that one family has just planned a field, or has just left, can then guess which varieties are theirs. Showing visitors only closed seasons would stop that.
 - **May families see who keeps which variety?** Here they can, since they fetch seed from each other. Anyone can make an account, so an account is a visitor's until a coordinator lets it in.
 - **Is there a least amount that protects a variety?** The brief counts only zones, so one seed potato in a second zone is enough.
 - **Does a family need several sign-ins?** Here a family is one account, with one email address.
@@ -34,6 +35,7 @@
 
 - A field never holds more than it has room for, counting the seed that's on its way to it.
 - A family is never asked for more seed than it has spare.
+- A handover takes just what was asked for off the offer, and adds just that to the field.
 - A suggestion puts a variety in a zone that doesn't have it yet.
 - All the suggestions can be followed together: no seed potato, and no room, is counted twice.
 - A field is in one zone at most, and that zone exists.
@@ -53,4 +55,4 @@
 - A variety can be removed only if no field, offer or request has it, not even a finished request.
 - Removing a zone leaves its fields with no zone.
 - When a season closes, each field's plan stops counting until its family plans the field again, with the same varieties or from empty. Offers and open requests carry over.
-- The fields and seed of a family that's disabled, or made a visitor again, are kept but don't count.
+- The fields and seed of a family that's disabled, or made a visitor again, are kept but don't count. A request to or from it still holds its seed and room, until the other family declines or cancels it.

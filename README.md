@@ -12,33 +12,51 @@ Open http://127.0.0.1:8081 and sign in. Under People, in the account menu, invit
 
 ## What's proved
 
-For every mutation, and checked again on every change:
-- Only a family changes its own fields and offers, asks for seed for its own field, or takes its own step of a handover. The table of whose step is whose is only tested.
-- Only a coordinator changes zones, places a field, corrects a variety or closes a season. A closed season's totals never change.
+The proofs are about the server's own code, up to what a query returns or a mutation saves. They take on trust Stet's store and its word for who is calling, and say nothing of a call that panics. Below, a field *counts* if its plan is for this season and its family isn't on the saved list of those who have left. src/facts.stet defines that, and the other words that the claims use.
+
+**Changes.** These hold for every mutation, and are checked again on every change. They don't say that a good request is accepted.
+- Only a family changes its own fields and offers, or asks for seed for its own field. Only the giver hands seed over or declines, and only the receiver plants it or cancels, each in its turn.
+- A request is for its offer's variety, which never changes. Handing over takes just that many off the offer, and planting adds just that many of that variety to the field. No other step changes either.
+- Only a coordinator changes zones, places a field, corrects a variety, says who has left or closes a season. A closed season's totals never change.
 - A field never holds more than it has room for, counting the seed on its way. A family is never asked for more seed than it has spare.
 
-For the functions that decide, whatever they're given:
-- A variety is protected exactly when it's in two different zones, and no one zone's failure takes a protected variety.
-- A zone would take a variety exactly when it's the only zone that has it.
-- Each suggestion takes seed of the right variety to a zone that lacks it, and together they use no seed or room twice.
+Of two mutations, more is proved. Planting a family's own seed takes off the offer just what it adds to the field, and closing a season saves the totals of the standings at that moment.
+
+**Protection,** from the saved rows:
+- The catalog lists each variety once. There and on its own screen, a variety is protected exactly when fields that count have it in two different zones. It's in one zone, in no zone yet or unplanted by the same fields.
+- A family is shown every zone, with exactly the varieties that no other zone has. So no zone's failure takes a protected variety.
+
+**Suggestions,** from the saved rows:
+- Each takes 1 to 10 seed potatoes of an unprotected variety to a zone that doesn't have it, and isn't about to. A variety whose seed is on its way to a second zone gets none, and none gets two for one zone.
+- Together they fit in the seed and room that are free. That leaves out what requests hold, families that have left, and fields that don't count.
+- Every unprotected variety gets a suggestion or a true reason: its seed is on the way, nobody has free seed, or the suggestions leave no room in any other zone.
+- The list of varieties for the planner has those in one zone before those in none. The planner gives each on its list two zones and no more, unless its seed has run out or each place in the other zones has gone to an earlier variety. It stops short of 10 only when the seed or the room is used up. That the list reaches it in that order is only tested.
+
+**Visitors.** Two communities with the same catalog, standings and past totals give a visitor the same reply or refusal to each query, apart from their own name. That covers the queries listed in src/privacy.stet, which today is all but the coordinators' list of people. It doesn't cover mutations, timing, or the moment at which a standing changes.
+
+## What's checked at run time
+
+That a row never names a missing zone or variety, or a placement a missing field, isn't proved, but is checked on every change.
 
 ## What's only tested
 
-- That a visitor can't tell who keeps a variety. Fields, offers and handovers are private rows, and the compiler checks that, outside the rules, they're only opened through src/access.stet. A test then changes who keeps a variety, and compares everything that a visitor is sent.
-- Gathering the fields and seed that those functions are given, which leaves out old seasons and families that have left, and turning their answers into lists and totals.
-- That a variety gets a suggestion while seed and room are left, that two suggestions for one variety go to different zones, and which field is preferred. The planner is greedy, so when other zones are down to their last few places, it can miss an arrangement that would have served one more variety.
-- That a handover moves the amount that was asked for, and only once, through races, lost replies and crashes.
-- Everything on the page. No native speaker has read the Spanish yet.
-
-That a row never names a missing zone or variety, or a placement a missing field, isn't proved, but is checked on every change.
+- That a good request is accepted, and a bad one gets a plain refusal. src/model.tests compares generated calls with a plain model.
+- That following all the suggestions is never refused, and protects each variety that they bring to two zones. That's tried on the model's communities, and on one where every family acts at once.
+- That disabling a family, or making it a visitor, puts it on the list of those who have left, until it's back.
+- That no mutation, and no query that's added later, tells a visitor who keeps a variety. Tests compare all that visitors are sent in pairs of communities that differ in their plantings, offers, handovers and last season's plans. One of those visitors used to be a family. The compiler also checks that, outside the rules and claims, private rows are only opened through src/access.stet.
+- Which field and whose seed the planner prefers. It's greedy, so when other zones are down to their last few places, it can miss an arrangement that would have served one more variety.
+- The other queries, such as a variety's keepers, a family's fields and requests, and a zone's counts of fields and survivors.
+- That a step is taken only once, through races, lost replies and crashes.
+- Everything on the page. test/large_community.py also opens its five longest screens at a phone's width, with 1,300 varieties in 300 fields. No real phone has run it, and no native speaker has read the Spanish yet.
 
 ## Finding your way
 
 | | |
 |-|-|
 | src/state.stet, rows.stet | What's saved |
-| src/may_change.stet, agreement.stet | The rules for every change |
+| src/may_change.stet, agreement.stet, seed_flow.stet | The rules for every change |
 | src/access.stet | Who may see what |
+| src/facts.stet, privacy.stet | The words that the claims use, and the proofs about visitors. Neither runs |
 | src/protection.stet, planner.stet | The two-zone rule and the suggestions, as pure functions |
 | The rest of src/ | What the page calls, with its tests beside it |
 | site/src/ | The screens. Each file's words are in a table at its end |
