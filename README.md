@@ -24,7 +24,7 @@ Of two mutations, more is proved. Planting a family's own seed takes off the off
 
 **Protection,** from the saved rows:
 - The catalog lists each variety once. There and on its own screen, a variety is protected exactly when fields that count have it in two different zones. It's in one zone, in no zone yet or unplanted by the same fields.
-- A family is shown every zone, with exactly the varieties that no other zone has. So no zone's failure takes a protected variety.
+- A family is shown every zone, and what it would take: exactly those of its varieties that no other zone has. So no zone's failure takes a protected variety.
 
 **Suggestions,** from the saved rows:
 - Each takes 1 to 10 seed potatoes of an unprotected variety to a zone that doesn't have it, and isn't about to. A variety whose seed is on its way to a second zone gets none, and none gets two for one zone.
