@@ -1,6 +1,6 @@
-import test_tabs { css, in_row, open_tab }
+import test_tabs { BrowserTab, css, in_row, open_tab }
 import server/scenarios { anonymous }
-import ./account { joined }
+import ./account { joined, signed_in }
 import ./community
 import ./farm
 import ./handovers { Progress, ask_for_puma_maki }
@@ -15,8 +15,7 @@ test "after a season closes, only the fields that are planned again count"
   play(() => {
     ayllu = community.settled()
     rosa = ayllu.rosa.open_tab("/")
-    rosa.click("Close this season")
-    rosa.type("Name of the season that's ending", "2026–27")
+    start_closing(rosa)
     rosa.click("Close it")
     expect rosa.is_visible("Nothing is planned for this season yet")
 
@@ -48,6 +47,25 @@ test "a season is closed once, and only by a coordinator" with scenarios {
     ayllu.rosa.send(closing)
     expect ayllu.rosa.send(closing) fails e and e.message == "That season has already been closed."
   })
+}
+
+test "a coordinator who presses again, after another has closed the season, closes no other"
+    with scenarios, test_tabs {
+  play(() => {
+    rosa = community.settled().rosa.open_tab("/")
+    start_closing(rosa)
+    signed_in("admin").send(Server.seasons.close(Seen.of(0), "2026–27"))
+    for _ in 0..2 {
+      rosa.click("Close it")
+      expect anonymous().send(Server.seasons.past()).size == 1
+      expect rosa.is_visible("That season has already been closed.")
+    }
+  })
+}
+
+fn start_closing(tab: BrowserTab) {
+  tab.click("Close this season")
+  tab.type("Name of the season that's ending", "2026–27")
 }
 
 // Quispe has been made a visitor again, so the field's being their own mustn't be enough.
