@@ -1,12 +1,12 @@
 import test_tabs { BrowserTab, css, in_row, open_tab }
-import server/scenarios { anonymous }
+import server/scenarios { anonymous, wait }
 import ./account { joined, signed_in }
 import ./community
 import ./farm
 import ./handovers { Progress, ask_for_puma_maki }
 import ./keepers
 import ./main { play }
-import ./people { id_of }
+import ./people { id_of, invited }
 import ./suggestions
 import ./village { first_field, standing_of }
 
@@ -61,6 +61,43 @@ test "a coordinator who presses again, after another has closed the season, clos
       expect rosa.is_visible("That season has already been closed.")
     }
   })
+}
+
+type Closer = Int where 0 <= it < 2
+type Happening = press(Closer) | lose_reply(Closer) | delay(Closer) | cut_off(Closer) | time_passes
+type Happenings = List<Happening> where it.size <= 6
+
+test "forms that were opened in one season close just that one, however they're pressed" (
+  happenings: Happenings,
+) with scenarios, test_tabs {
+  set_time_limit(5m)
+  play(() => {
+    (admin, (rosa, _)) = (signed_in("admin"), invited("Rosa", :coordinator))
+    _ = village.add_variety(rosa, "Ruki")
+    tabs = [admin.open_tab("/"), rosa.open_tab("/")]
+    for tab in tabs { start_closing(tab) }
+    for happening in happenings {
+      match happening {
+        :press(who) => press_if_open(tabs[who])
+        :lose_reply(who) => tabs[who].set_network(:lost_reply(1))
+        :delay(who) => tabs[who].set_network(:late_request(5s))
+        :cut_off(who) => tabs[who].set_network(:offline)
+        :time_passes => wait(40s)
+      }
+    }
+
+    for tab in tabs { tab.set_network(:ok) }
+    for _ in 0..3 {
+      for tab in tabs { press_if_open(tab) }
+      wait(40s)
+    }
+
+    expect anonymous().send(Server.seasons.past()).size == 1
+  })
+}
+
+fn press_if_open(tab: BrowserTab) {
+  if tab.is_visible("Close it") and not tab.is_disabled("Close it") { tab.click("Close it") }
 }
 
 fn start_closing(tab: BrowserTab) {
