@@ -1,5 +1,5 @@
 // How protection has changed from season to season, and the coordinator's button that closes one.
-import calls
+import calls { Seen }
 import messages
 import ../../share/standing { Tally }
 import ../../src/seasons { PastSeason }
@@ -7,14 +7,16 @@ import ./form_dialog { FormButtons, FormDialog }
 import ./layout { Input }
 
 pub view SeasonHistory(past: [PastSeason], current: Tally, may_close: Bool) {
-  var is_closing = false
+  // The number of the season that the form was opened in. If the form followed the current one, it
+  // would go on to close the next season once another coordinator had closed this one.
+  var closing: Int? = none
 
   if past.is_empty() and not may_close { return }
   <section id="seasons">
     <header>
       <h2>{say(:title)}</h2>
       if may_close {
-        <button on.click={@is_closing = true}>{say(:close)}</button>
+        <button on.click={@closing = past.size}>{say(:close)}</button>
       }
     </header>
     <ul class="list">
@@ -22,8 +24,8 @@ pub view SeasonHistory(past: [PastSeason], current: Tally, may_close: Bool) {
       for season in past.reversed() { <SeasonRow name={season.name} tally={season.tally}/> }
     </ul>
   </section>
-  if @is_closing {
-    <CloseDialog number={past.size} on.close={@is_closing = false}/>
+  if @closing is some(number) {
+    <CloseDialog number={number} on.close={@closing = none}/>
   }
 }
 
@@ -42,13 +44,11 @@ view SeasonRow(name: Str, tally: Tally) {
 }
 
 view CloseDialog(number: Int, on.close) {
-  live decision = calls.deciding_on(number)
-
   <FormDialog title={say(:close)} on.close={on.close()}>
     <p>{say(:warning)}</p>
     <form
       on.submit={
-        await Server.seasons.close(@decision.seen, form)
+        await Server.seasons.close(Seen.of(number), form)
         on.close()
       }
     >
