@@ -63,11 +63,12 @@ test "a coordinator corrects a variety, and removes it once nobody has it"
   })
 }
 
-test "a phone's curly apostrophe doesn't make a second variety" with scenarios {
+test "another kind of apostrophe or space doesn't make a second variety" with scenarios {
   play(() => {
     quispe = village.family("Quispe")
     _ = village.add_variety(quispe, "Q'ello Runtu")
-    expect village.add_variety(quispe, "Q’ello Runtu") fails e and e.message.contains("already")
+    twin = each("Q’ello Runtu", "Q`ello Runtu", "Q'ello\u{a0}Runtu", "\u{200e}Q'ello Runtu")
+    expect village.add_variety(quispe, twin) fails e and e.message.contains("already")
   })
 }
 

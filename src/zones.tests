@@ -33,6 +33,15 @@ test "a variety's standing follows its fields from zone to zone" with scenarios 
   })
 }
 
+test "a second space doesn't make a second zone, in which a variety would look protected"
+    with scenarios {
+  play(() => {
+    rosa = signed_in("admin")
+    _ = add_zone(rosa, "Qocha Pampa")
+    expect add_zone(rosa, "Qocha  Pampa") fails e and e.message.contains("already a zone")
+  })
+}
+
 test "a move from a screen that's out of date moves nothing" with scenarios {
   play(() => {
     (rosa, quispe) = (signed_in("admin"), village.family("Quispe"))
