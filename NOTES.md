@@ -51,7 +51,7 @@
 - A suggestion is for up to 10 seed potatoes. Where room is short, it's shared, so that more varieties get some.
 - Suggestions prefer a field with room for all 10, then a zone with a different main threat, then the field of the family that has the seed, then the field with the most room.
 - Varieties that are in one zone are served first. One that's in no zone gets up to two suggestions. One whose seed is already on its way to a second zone gets none, as long as that field is planned for this season.
-- Two varieties can't have the same name, and nor can two zones, or two fields of one family. Capitals, outer spaces and the kind of apostrophe don't count.
+- Two varieties can't have the same name, and nor can two zones, or two fields of one family. Capitals, extra spaces, invisible marks and the kind of apostrophe or space don't count.
 - A variety can be removed only if no field, offer or request has it, not even a finished request.
 - Removing a zone leaves its fields with no zone.
 - When a season closes, each field's plan stops counting until its family plans the field again, with the same varieties or from empty. Offers and open requests carry over.

@@ -36,7 +36,9 @@ Of two mutations, more is proved. Planting a family's own seed takes off the off
 
 ## What's checked at run time
 
-That a row never names a missing zone or variety, or a placement a missing field, isn't proved, but is checked on every change.
+These aren't proved, but are checked on every change:
+- A row never names a missing zone or variety, and a placement never names a missing field.
+- No variety or zone is given another's name.
 
 ## What's only tested
 

@@ -1,12 +1,22 @@
-// Compares names as people type them.
+// Compares names as people read them.
 import unicode
 
-// Quechua names are full of apostrophes, and each phone types its own kind.
-pub fn with_plain_apostrophes(name: Str) -> Text {
-  name.replace("’", "'").replace("‘", "'").replace("ʼ", "'").replace("´", "'")
+// Quechua names are full of apostrophes, and each phone and keyboard types its own kind.
+const apostrophes = "`´‘’‛ʻʼʽʹ′\u{2035}ˊ\u{02cb}ꞌꞋ＇"
+
+// A name with plain apostrophes, single spaces, and none of the invisible marks that pasting
+// brings.
+pub fn plain(name: Str) -> Text {
+  var visible = ""
+  for c in name.chars {
+    if unicode.is_default_ignorable(c) { continue }
+    visible.push_char(if apostrophes.contains("{c}") { '\'' } else { c })
+  }
+
+  unicode.words(visible).join(" ")
 }
 
-pub fn name_key(name: Str) -> Text { unicode.name_key(with_plain_apostrophes(name)) }
+pub fn name_key(name: Str) -> Text { unicode.name_key(plain(name)) }
 
 expect name_key(" Q’ello Runtu") == name_key("q'ello runtu")
 expect name_key("Q'ello") != name_key("Qello")

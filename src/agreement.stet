@@ -1,5 +1,6 @@
-// How the tables have to agree with one another. `State.invariants` asks these after every change.
+// How the rows have to agree with one another. state.stet asks these after every change.
 import server/private_rows { Private }
+import ../share/spelling { name_key }
 import ./rows { Handover }
 import ./state { State }
 
@@ -12,6 +13,20 @@ pub fn placements(before: State, after: State) -> Bool {
     and zones.all_changes(
       before.zones,
       (id, _, _) => zones.has(id) or placed.count_by(it => it.zone, id) == 0,
+    )
+}
+
+pub fn new_names_are_free(before: State, after: State) -> Bool {
+  State { varieties: catalog, zones, .. } = after
+  catalog.all_new_values(
+    before.varieties,
+    it => name_key(it.description.name),
+    key => catalog.count_by(it => it.name, key) == 1,
+  )
+    and zones.all_new_values(
+      before.zones,
+      it => name_key(it.details.name),
+      key => zones.count_by(it => it.name, key) == 1,
     )
 }
 

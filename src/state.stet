@@ -130,6 +130,11 @@ pub State is saved_state.Stored {
       may_change.seasons(before, after, who),
     )
     proved require kept_seasons
+
+    tx.guard_rule(
+      "no variety or zone is given another's name",
+      agreement.new_names_are_free(before, after),
+    )
   }
 
   // These say how the tables agree. A release also tests them on the rows that it starts with.

@@ -119,6 +119,16 @@ test "families add varieties, and only a coordinator changes one" {
   expect not is_allowed("quispe", db => db.varieties.remove(each("huayro", "ruki")))
 }
 
+test "no variety or zone is given another's name, but twins that were saved can be mended" {
+  expect not is_allowed("rosa", db => db.varieties.put(each("ruki", "new"), entry(" HUAYRO")))
+  expect not is_allowed("rosa", db => db.zones.put(each("valley", "new"), zone_named("Puna")))
+
+  var twins = sample_state()
+  twins.zones.put("twin", zone_named("Puna"))
+  expect broken_rule(twins, "rosa", :coordinator, db => db.zones.put("twin", zone_named("Ridge")))
+    is none
+}
+
 test "only a family can change its own fields" {
   expect is_allowed("quispe", db => db.fields.put("pampa", field_of("quispe", 5)))
   expect not is_allowed("tourist", db => db.fields.put("new", field_of("tourist", 5)))

@@ -124,7 +124,7 @@ export mutation remove(user: User, edit db: State, id: Text, seen: Seen<Descript
 
 // One variety under two entries would split its zones, and both would look at risk.
 fn check_name_is_free(db: State, id: Str, name: Str) {
-  if db.varieties.find(it => it.name, name_key(name)) is some((other_id, _)) and other_id != id {
+  if db.varieties.all_with_key(it => it.name, name_key(name)).keys().any(other => other != id) {
     fail calls.invalid("There's already a variety with that name.")
   }
 }

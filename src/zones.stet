@@ -105,7 +105,7 @@ export mutation place(_: Staff, edit db: State, seen: List<Placement>, zone_id: 
 
 // One zone under two entries would make its varieties look protected.
 fn check_name_is_free(db: State, id: Str, name: Str) {
-  if db.zones.find(it => it.name, name_key(name)) is some((other_id, _)) and other_id != id {
+  if db.zones.all_with_key(it => it.name, name_key(name)).keys().any(other => other != id) {
     fail calls.invalid("There's already a zone with that name.")
   }
 }

@@ -3,7 +3,7 @@ import messages
 import text_search
 import widgets/combobox { Option, SearchableSelect }
 import ../../share/potato { Variety }
-import ../../share/spelling { with_plain_apostrophes }
+import ../../share/spelling
 import ../../src/varieties
 import ./layout { Input }
 
@@ -33,9 +33,9 @@ pub view VarietyPicker(initial: Variety? = none) {
 }
 
 fn matching(listed: [varieties.ListedVariety], typed: Str) -> List<Option> {
-  wanted = with_plain_apostrophes(typed)
+  wanted = spelling.plain(typed)
   var found =
-    listed.filter(it => text_search.contains(with_plain_apostrophes(it.variety.name), wanted))
+    listed.filter(it => text_search.contains(spelling.plain(it.variety.name), wanted))
   found.truncate(most_options)
   found.map(it => as_option(it.variety))
 }
