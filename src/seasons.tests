@@ -64,7 +64,8 @@ test "a coordinator who presses again, after another has closed the season, clos
 }
 
 type Closer = Int where 0 <= it < 2
-type Happening = press(Closer) | lose_reply(Closer) | delay(Closer) | cut_off(Closer) | time_passes
+type Signal = good | loses_reply | slow | gone
+type Happening = press(Closer, Signal) | time_passes
 type Happenings = List<Happening> where it.size <= 6
 
 test "forms that were opened in one season close just that one, however they're pressed" (
@@ -78,10 +79,16 @@ test "forms that were opened in one season close just that one, however they're 
     for tab in tabs { start_closing(tab) }
     for happening in happenings {
       match happening {
-        :press(who) => press_if_open(tabs[who])
-        :lose_reply(who) => tabs[who].set_network(:lost_reply(1))
-        :delay(who) => tabs[who].set_network(:late_request(5s))
-        :cut_off(who) => tabs[who].set_network(:offline)
+        :press(who, signal) => {
+          tabs[who].set_network(match signal {
+            :good => :ok
+            :loses_reply => :lost_reply(1)
+            :slow => :late_request(5s)
+            :gone => :offline
+          })
+
+          press_if_open(tabs[who])
+        }
         :time_passes => wait(40s)
       }
     }

@@ -48,6 +48,7 @@ view CloseDialog(number: Int, on.close) {
     <p>{say(:warning)}</p>
     <form
       on.submit={
+        // allow(unchecked-edit): `number` is fixed when the form opens, so no refresh changes it.
         await Server.seasons.close(Seen.of(number), form)
         on.close()
       }
