@@ -119,6 +119,20 @@ test "a family adds a field once, though the reply is lost, and plans it"
   })
 }
 
+test "a variety can be planted though its name is part of 50 others" with scenarios, test_tabs {
+  play(() => {
+    quispe = village.family("Quispe")
+    for number in 0..50 { _ = add_variety(quispe, "Puka Suyt'u {number}") }
+    _ = (add_variety(quispe, "Suyt'u"), village.add_field(quispe, "Pampa", 50))
+    tab = quispe.open_tab("/fields")
+    tab.click("Plant a variety")
+    tab.type("Variety", "Suyt'u")
+    tab.type("Seed potatoes", "5")
+    tab.click("Save")
+    expect tab.texts(css("article li")) == ["Suyt'u Zone unknown 5"]
+  })
+}
+
 test "a family is told what a removal would cost the community" with scenarios, test_tabs {
   play(() => {
     tab = community.settled().huaman.open_tab("/fields")
