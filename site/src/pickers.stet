@@ -32,11 +32,14 @@ pub view VarietyPicker(initial: Variety? = none) {
   </div>
 }
 
-fn matching(listed: [varieties.ListedVariety], typed: Str) -> List<Option> {
+fn matching(
+  listed: [varieties.ListedVariety],
+  typed: Str,
+  most: Size = most_options,
+) -> List<Option> {
   wanted = spelling.plain(typed)
-  var found =
-    listed.filter(it => text_search.contains(spelling.plain(it.variety.name), wanted))
-  found.truncate(most_options)
+  var found = listed.filter(it => text_search.contains(spelling.plain(it.variety.name), wanted))
+  found.truncate(most)
   found.map(it => as_option(it.variety))
 }
 
