@@ -32,16 +32,20 @@ pub view VarietyPicker(initial: Variety? = none) {
   </div>
 }
 
+// A whole name comes first, since typing more can't bring it into the list.
 fn matching(
   listed: [varieties.ListedVariety],
   typed: Str,
   most: Size = most_options,
 ) -> List<Option> {
-  wanted = spelling.plain(typed)
-  var found = listed.filter(it => text_search.contains(spelling.plain(it.variety.name), wanted))
+  wanted = searchable(typed)
+  var found = listed.filter(it => searchable(it.variety.name).contains(wanted))
+  found.sort_by(it => searchable(it.variety.name) != wanted)
   found.truncate(most)
   found.map(it => as_option(it.variety))
 }
+
+fn searchable(name: Str) -> Text { text_search.fold(spelling.plain(name)) }
 
 fn as_option(variety: Variety) -> Option { Option { value: variety.id, label: variety.name } }
 
