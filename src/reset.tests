@@ -3,6 +3,7 @@ import server/scenarios { anonymous, checkpoint }
 import ./account { joined, mailed_code, sign_in_by_form, signed_in }
 import ./main { play }
 import ./people
+import ./village
 
 test "a mailed link replaces a forgotten password, and works once" with scenarios, test_tabs {
   play(() => {
@@ -33,5 +34,36 @@ test "someone who's invited switches to Spanish, and can still choose a password
     tab.type("Contraseña", "a-password")
     tab.click("Guardar la contraseña")
     expect tab.is_visible("Su contraseña está lista.")
+  })
+}
+
+test "switching language changes nothing else in a screen's address" with scenarios, test_tabs {
+  play(() => {
+    admin = signed_in("admin")
+    paths: List<Text> = [
+      "/",
+      "/suggestions",
+      "/fields",
+      "/seed",
+      "/varieties",
+      "/zones",
+      "/people",
+      "/account",
+      "/varieties/{village.add_variety(admin, "Ruki")}",
+      "/forgot-password",
+      "/reset",
+      "/nowhere",
+    ]
+
+    tab = admin.open_tab("/")
+    for path in paths {
+      for rest in ["", "#a-Code_1"] {
+        tab.visit("{path}{rest}")
+        for (label, language) in [("Español", "es"), ("English", "en")] {
+          tab.click(label)
+          expect tab.address() == "{path}?lang={language}{rest}"
+        }
+      }
+    }
   })
 }
