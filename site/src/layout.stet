@@ -1,6 +1,7 @@
 // What goes around every screen, including the sign-in form.
 import icons { Icon }
 import messages
+import router
 import widgets/dialog
 import widgets/toasts
 import ./sign_in { SignInAgain }
@@ -41,9 +42,15 @@ pub view Brand() {
 // Each language is named in itself, so that its readers can find it.
 pub view Languages() {
   <footer class="row languages">
-    <a href="?lang=es" lang="es">"Español"</a>
-    <a href="?lang=en" lang="en">"English"</a>
+    <a href={in_language("es")} lang="es">"Español"</a>
+    <a href={in_language("en")} lang="en">"English"</a>
   </footer>
+}
+
+// A mailed link's code follows the #, so that part of the address has to stay.
+fn in_language(language: Str) -> Href {
+  fragment = router.fragment()
+  if fragment.is_empty() { "?lang={language}" } else { "?lang={language}#{fragment}" }
 }
 
 // An input and its label. If what's typed is refused, Stet puts the reason after the label, inside
