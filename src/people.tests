@@ -1,6 +1,6 @@
 import test_tabs { css, open_tab }
-import server/scenarios { TestClient, anonymous, becomes_true, checkpoint }
-import ./account { email_of, join_by_form, mailed_code, signed_in }
+import server/scenarios { TestClient, anonymous, becomes_true, checkpoint, wait }
+import ./account { email_of, join_by_form, joined, mailed_code, signed_in }
 import ./main { play }
 import ./people
 import ./reset
@@ -79,6 +79,20 @@ test "a newcomer is a visitor until a coordinator lets them in" with scenarios, 
     expect rosa.send(Server.people.set_role(id, :coordinator)) fails e and e.kind is :forbidden
     rosa.open_tab("/people").click("Let in quispe@example.com")
     expect becomes_true(15s, () => newcomer.count(css(".alert")) == 0)
+  })
+}
+
+test "a Let in that arrives late leaves a newcomer the role that they've been given since"
+    with scenarios, test_tabs {
+  play(() => {
+    (_, (ann, _), admin) = (joined("bo"), invited("ann", :admin), signed_in("admin"))
+    tab = ann.open_tab("/people")
+    tab.set_network(:late_request(5s))
+    tab.click("Let in bo@example.com")
+    admin.send(Server.people.set_role(id_of(admin, "bo"), :coordinator))
+    wait(20s)
+    expect admin.send(Server.people.list()).first_where(it => it.name == "bo")?.role
+      is some(:coordinator)
   })
 }
 
