@@ -82,17 +82,22 @@ test "a newcomer is a visitor until a coordinator lets them in" with scenarios, 
   })
 }
 
-test "a Let in that arrives late leaves a newcomer the role that they've been given since"
+test "a Let in that arrives late only raises a visitor, whatever has been done to them since"
     with scenarios, test_tabs {
   play(() => {
     (_, (ann, _), admin) = (joined("bo"), invited("ann", :admin), signed_in("admin"))
-    tab = ann.open_tab("/people")
+    (tab, id) = (ann.open_tab("/people"), id_of(admin, "bo"))
     tab.set_network(:late_request(5s))
     tab.click("Let in bo@example.com")
-    admin.send(Server.people.set_role(id_of(admin, "bo"), :coordinator))
+
+    given = each(Role.visitor, Role.family, Role.coordinator, Role.admin)
+    is_disabled = each(false, true)
+    admin.send(Server.people.set_role(id, given))
+    admin.send(Server.people.set_disabled(id, is_disabled))
     wait(20s)
-    expect admin.send(Server.people.list()).first_where(it => it.name == "bo")?.role
-      is some(:coordinator)
+    bo = admin.send(Server.people.list()).first_where(it => it.id == id) else panic("not listed")
+    expect bo.role == if given is :visitor { Role.family } else { given }
+    expect bo.is_disabled == is_disabled
   })
 }
 
