@@ -88,6 +88,13 @@ export mutation set_role(staff: Staff, edit db: State, edit tx: Tx, id: Text, ro
   update_departed(edit db, tx, id)
 }
 
+// This only raises a visitor, since someone else may have given them a role in the meantime.
+export mutation let_in(staff: Staff, edit db: State, edit tx: Tx, id: Text) {
+  if tx.members.get(id) is some(member) and member.role >= Role.family.rank() { return }
+  members.set_role(edit tx, id, Role.family.rank(), members.as_staff(staff), database)
+  update_departed(edit db, tx, id)
+}
+
 // For someone who has left. They're signed out and can't sign in, and their rows stay.
 export mutation set_disabled(
   staff: Staff,

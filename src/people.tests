@@ -74,8 +74,10 @@ test "a newcomer is a visitor until a coordinator lets them in" with scenarios, 
 
     (rosa, _) = invited("Rosa", :coordinator)
     id = id_of(rosa, "Quispe")
-    expect signed_in("Quispe").send(Server.people.set_role(id, :family)) fails e
-      and e.kind is :forbidden
+    for call in [Server.people.set_role(id, :family), Server.people.let_in(id)] {
+      expect signed_in("Quispe").send(call) fails e and e.kind is :forbidden
+    }
+
     expect rosa.send(Server.people.set_role(id, :coordinator)) fails e and e.kind is :forbidden
     rosa.open_tab("/people").click("Let in quispe@example.com")
     expect becomes_true(15s, () => newcomer.count(css(".alert")) == 0)
@@ -109,7 +111,8 @@ test "a family counts again only once it's both enabled and let back in" with sc
     ayllu.rosa.send(Server.people.set_role(id, :visitor))
     ayllu.rosa.send(Server.people.set_disabled(id, true))
 
-    var steps = [Server.people.set_role(id, :family), Server.people.set_disabled(id, false)]
+    letting_in = each(Server.people.set_role(id, :family), Server.people.let_in(id))
+    var steps = [letting_in, Server.people.set_disabled(id, false)]
     if each(false, true) { steps.reverse() }
     ayllu.rosa.send(steps[0])
     expect village.standing_of(huayro) is :one_zone

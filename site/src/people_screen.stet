@@ -58,7 +58,7 @@ view PersonActions(person: Person, choices: [Role]) {
     <button
       class="small"
       aria-label="{say(:let_in)} {person.email}"
-      on.click={await Server.people.set_role(person.id, :family)}
+      on.click={await Server.people.let_in(person.id)}
     >
       {say(:let_in)}
     </button>
