@@ -1,3 +1,4 @@
+import calls { Seen }
 import tasks
 import test_tabs { BrowserTab, css, in_row }
 import server/scenarios
@@ -8,6 +9,7 @@ import ./farm
 import ./handovers { ask_for_puma_maki, take_step }
 import ./main { play }
 import ./people { id_of }
+import ./seasons
 import ./village
 import ./seed
 
@@ -72,6 +74,23 @@ test "room in the same zone, or in no zone, is never suggested" with scenarios, 
     fill(ayllu, ayllu.huaman, "Mayu Chakra", 30)
     fill(ayllu, ayllu.condori, "Ichu Loma", 45)
     expect listed(ayllu.rosa.open_tab("/suggestions"), "Waiting for room") == ["Puma Maki", "Ruki"]
+  })
+}
+
+// Mamani still offers 12 Puma Maki, and every field but one has room once it's planned again.
+test "the reasons on the page allow for seed that's asked for, and fields that aren't planned"
+    with scenarios, test_tabs {
+  play(() => {
+    ayllu = community.with_offers()
+    _ = ayllu.huaman.send(
+      Server.handovers.ask(first_offer(ayllu.mamani), ayllu.id("Mayu Chakra"), 12)
+    )
+    ayllu.rosa.send(Server.seasons.close(Seen.of(0), "2026–27"))
+    tab = ayllu.rosa.open_tab("/suggestions")
+    expect listed(tab, "Waiting for seed").has("Puma Maki")
+      and listed(tab, "Waiting for room").has("Ruki")
+    expect tab.has_text(css("[aria-label='Waiting for seed'] p"), "already been asked for")
+    expect tab.has_text(css("[aria-label='Waiting for room'] p"), "a plan for this season")
   })
 }
 
