@@ -115,9 +115,9 @@ table Say                             | text: Literal? {
   other_fields                        | `See every field with room`
   in_no_zone                          | `In no zone`
   no_seed                             | `Waiting for seed`
-  no_seed_lead                        | `Nobody has spare seed of these on offer.`
+  no_seed_lead                        | `Nobody offers seed of these, or it has all already been asked for.`
   no_room                             | `Waiting for room`
-  no_room_lead                        | `There's seed for these, but no field in another zone has room left.`
+  no_room_lead                        | `There's seed for these, but any room in other zones is taken, or needed for the suggestions. A field's room counts once it has a zone and a plan for this season.`
   under_way                           | `On the way`
   under_way_lead                      | `These will be protected once the seed that was asked for is in a plan.`
   offer                               | `Offer seed`
