@@ -7,6 +7,11 @@
 - **May families see who keeps which variety?** Here they can, since they fetch seed from each other. Anyone can make an account, so an account is a visitor's until a coordinator lets it in.
 - **Is there a least amount that protects a variety?** The brief counts only zones, so one seed potato in a second zone is enough.
 - **Does a family need several sign-ins?** Here a family is one account, with one email address.
+- **Should "Start empty" ask first?** Here one tap erases last season's plan for that field, for good.
+- **Should a family's requests end when it leaves?** Here they stay open, and the other family isn't told that it has left. Ending them would free the seed at once, but a family that was disabled by mistake would have to ask again.
+- **Must the suggestions serve as many varieties as possible?** Here each takes its preferred field in turn. When other zones have about one place for each variety, that can leave out many that another arrangement would fit.
+- **May a season be closed with nothing planned?** Here it may. Refusing would stop a coordinator from closing the new season by mistake.
+- **May two families have the same name?** Here they may, and nobody can change a name. Other families see only the name.
 
 ## Rules that must always hold
 
@@ -52,7 +57,11 @@
 - Suggestions prefer a field with room for all 10, then a zone with a different main threat, then the field of the family that has the seed, then the field with the most room.
 - Varieties that are in one zone are served first. One that's in no zone gets up to two suggestions. One whose seed is already on its way to a second zone gets none, as long as that field is planned for this season.
 - Two varieties can't have the same name, and nor can two zones, or two fields of one family. Capitals, extra spaces, invisible marks and the kind of apostrophe or space don't count.
+- The variety picker lists up to 50 names that contain what's typed, with an exact match first.
+- A family sees its 20 latest finished requests.
 - A variety can be removed only if no field, offer or request has it, not even a finished request.
+- "Let in" makes a visitor a family, and never lowers a role.
 - Removing a zone leaves its fields with no zone.
+- The form that closes a season only ever closes the one that it was opened in.
 - When a season closes, each field's plan stops counting until its family plans the field again, with the same varieties or from empty. Offers and open requests carry over.
 - The fields and seed of a family that's disabled, or made a visitor again, are kept but don't count. A request to or from it still holds its seed and room, until the other family declines or cancels it.

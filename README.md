@@ -12,27 +12,33 @@ Open http://127.0.0.1:8081 and sign in. Under People, in the account menu, invit
 
 ## What's proved
 
-The proofs are about the server's own code, up to what a query returns or a mutation saves. They take on trust Stet's store and its word for who is calling, and say nothing of a call that panics. Below, a field *counts* if its plan is for this season and its family isn't on the saved list of those who have left. src/facts.stet defines that, and the other words that the claims use.
+The proofs cover the server's own code, up to what a query returns or a mutation saves. They don't cover the page, or a call that panics. They take on trust Stet's store, each caller's identity and role, the saved list of families that have left, and that two zones really are different places.
 
-**Changes.** These hold for every mutation, and are checked again on every change. They don't say that a good request is accepted.
+Below, a field *counts* if its plan is for this season and its family hasn't left. Seed and room are *free* if no request holds them, their family hasn't left, and the room's field counts. src/facts.stet defines the words that the claims use.
+
+**Changes.** No mutation can break these rules, and each change is checked against them too.
 - Only a family changes its own fields and offers, or asks for seed for its own field. Only the giver hands seed over or declines, and only the receiver plants it or cancels, each in its turn.
-- A request is for its offer's variety, which never changes. Handing over takes just that many off the offer, and planting adds just that many of that variety to the field. No other step changes either.
+- A request is for its offer's variety, which never changes. Handing over takes just the amount that was asked for off the offer, and planting adds just that to the field. No other step changes either.
 - Only a coordinator changes zones, places a field, corrects a variety, says who has left or closes a season. A closed season's totals never change.
 - A field never holds more than it has room for, counting the seed on its way. A family is never asked for more seed than it has spare.
 
-Of two mutations, more is proved. Planting a family's own seed takes off the offer just what it adds to the field, and closing a season saves the totals of the standings at that moment.
+**Two particular changes.**
+- Planting a family's own seed takes off the offer just what it adds to the field.
+- Closing a season saves how many varieties are protected, at risk and not planted at that moment.
 
-**Protection,** from the saved rows:
-- The catalog lists each variety once. There and on its own screen, a variety is protected exactly when fields that count have it in two different zones. It's in one zone, in no zone yet or unplanted by the same fields.
-- A family is shown every zone, and what it would take: exactly those of its varieties that no other zone has. So no zone's failure takes a protected variety.
+**Protection.**
+- The catalog lists each variety once. There and on its own screen, a variety is protected exactly when it's in fields that count in two different zones. Its other standings are right too: one zone only, zone unknown and not planted.
+- A family is shown every zone, and exactly the varieties that no other zone has. So no zone's failure takes a protected variety.
 
-**Suggestions,** from the saved rows:
-- Each takes 1 to 10 seed potatoes of an unprotected variety to a zone that doesn't have it, and isn't about to. A variety whose seed is on its way to a second zone gets none, and none gets two for one zone.
-- Together they fit in the seed and room that are free. That leaves out what requests hold, families that have left, and fields that don't count.
-- Every unprotected variety gets a suggestion or a true reason: its seed is on the way, nobody has free seed, or the suggestions leave no room in any other zone.
-- The list of varieties for the planner has those in one zone before those in none. The planner gives each on its list two zones and no more, unless its seed has run out or each place in the other zones has gone to an earlier variety. It stops short of 10 only when the seed or the room is used up. That the list reaches it in that order is only tested.
+**Suggestions.**
+- Each takes 1 to 10 seed potatoes of an unprotected variety to a zone that doesn't have it, and has none on the way. No variety gets two for one zone, or any if the seed on its way will protect it.
+- Together they fit in the seed and room that are free.
+- Every unprotected variety gets at least one suggestion, or a true reason: its seed is on the way, nobody has free seed, or the suggestions leave no free room in another zone.
+- The planner brings each variety up to two zones and no more, unless its seed runs out or earlier varieties have taken every place. So one that's in no zone may get a single suggestion, which won't protect it.
+- A suggestion is for fewer than 10 only when the suggestions use up its offer or its field. Another offer or field may still have more.
+- Varieties that are in one zone are listed before those in none. That the planner is given them in that order is only tested.
 
-**Visitors.** Two communities with the same catalog, standings and past totals give a visitor the same reply or refusal to each query, apart from their own name. That covers the queries listed in src/privacy.stet, which today is all but the coordinators' list of people. It doesn't cover mutations, timing, or the moment at which a standing changes.
+**Visitors.** What a query tells a visitor depends only on the catalog, each variety's standing, past seasons' totals and their own name. That's proved of each query in src/privacy.stet, which today is all but the coordinators' list of people. It doesn't cover mutations, or timing: a visitor who watches the standings change can sometimes guess whose varieties they are, as NOTES.md explains.
 
 ## What's checked at run time
 
@@ -44,9 +50,11 @@ These aren't proved, but are checked on every change:
 
 - That a good request is accepted, and a bad one gets a plain refusal. src/model.tests compares generated calls with a plain model.
 - That following all the suggestions is never refused, and protects each variety that they bring to two zones. That's tried on the model's communities, and on one where every family acts at once.
+- That only a coordinator lets a family in or sees the list of people, and only an admin names a coordinator.
 - That disabling a family, or making it a visitor, puts it on the list of those who have left, until it's back.
 - That no mutation, and no query that's added later, tells a visitor who keeps a variety. Tests compare all that visitors are sent in pairs of communities that differ in their plantings, offers, handovers and last season's plans. One of those visitors used to be a family. The compiler also checks that, outside the rules and claims, private rows are only opened through src/access.stet.
-- Which field and whose seed the planner prefers. It's greedy, so when other zones are down to their last few places, it can miss an arrangement that would have served one more variety.
+- Which field and whose seed the planner prefers. It doesn't look for the best arrangement, so when other zones have about one place for each variety, it can leave out many that would have fitted.
+- Which names count as the same, and that a family's fields have different ones.
 - The other queries, such as a variety's keepers, a family's fields and requests, and a zone's counts of fields and survivors.
 - That a step is taken only once, through races, lost replies and crashes.
 - Everything on the page. test/large_community.py also opens its five longest screens at a phone's width, with 1,300 varieties in 300 fields. No real phone has run it, and no native speaker has read the Spanish yet.
