@@ -28,7 +28,7 @@ Below, a field *counts* if its plan is for this season and its family hasn't lef
 
 **Protection.**
 - The catalog lists each variety once. There and on its own screen, a variety is protected exactly when it's in fields that count in two different zones. Its other standings are right too: one zone only, zone unknown and not planted.
-- A family is shown every zone, and exactly the varieties that no other zone has. So no zone's failure takes a protected variety.
+- A family is shown every zone, and what its failure would take: exactly its varieties that no other zone has. So no zone's failure takes a protected variety.
 
 **Suggestions.**
 - Each takes 1 to 10 seed potatoes of an unprotected variety to a zone that doesn't have it, and has none on the way. No variety gets two for one zone, or any if the seed on its way will protect it.
