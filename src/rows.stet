@@ -10,8 +10,8 @@ import ../share/zone { ZoneDetails }
 pub data CatalogEntry { description: Description }
 pub data CatalogIndexes { name: store.Index<Text> }
 
-// A rule keeps these names apart, and the zones' too. With a unique index, the server wouldn't start
-// on rows that were saved when `name_key` told more names apart.
+// A rule keeps these names apart, and the zones' too. With a unique index, the server wouldn't
+// start on rows that were saved when `name_key` told more names apart.
 pub CatalogIndexes is store.Indexes<Text, CatalogEntry> {
   fn add_keys(edit self, _id: Text, entry: CatalogEntry) {
     @name.add(name_key(entry.description.name))
@@ -67,9 +67,7 @@ pub data SavedZone { details: ZoneDetails }
 pub data ZoneIndexes { name: store.Index<Text> }
 
 pub ZoneIndexes is store.Indexes<Text, SavedZone> {
-  fn add_keys(edit self, _id: Text, saved: SavedZone) {
-    @name.add(name_key(saved.details.name))
-  }
+  fn add_keys(edit self, _id: Text, saved: SavedZone) { @name.add(name_key(saved.details.name)) }
 }
 
 pub data PlacementIndexes { zone: store.Index<Text> }
