@@ -2,14 +2,9 @@
 
 ## Open questions
 
-- **May a visitor see the zones?** Here they can't. Where one family farms a whole zone, naming the zone names the family. So a visitor sees which varieties one failed zone would take, but not which zone.
 - **May a visitor see a standing change as it happens?** Here they can. Someone who knows that one family has just planned a field, or has just left, can then guess which varieties are theirs. Showing visitors only closed seasons would stop that.
-- **May families see who keeps which variety?** Here they can, since they fetch seed from each other. Anyone can make an account, so an account is a visitor's until a coordinator lets it in.
-- **Is there a least amount that protects a variety?** The brief counts only zones, so one seed potato in a second zone is enough.
-- **Does a family need several sign-ins?** Here a family is one account, with one email address.
 - **Should "Start empty" ask first?** Here one tap erases last season's plan for that field, for good.
 - **Should a family's requests end when it leaves?** Here they stay open, and the other family isn't told that it has left. Ending them would free the seed at once, but a family that was disabled by mistake would have to ask again.
-- **Must the suggestions serve as many varieties as possible?** Here each takes its preferred field in turn. When other zones have about one place for each variety, that can leave out many that another arrangement would fit.
 - **May a season be closed with nothing planned?** Here it may. Refusing would stop a coordinator from closing the new season by mistake.
 - **May two families have the same name?** Here they may, and nobody can change a name. Other families see only the name.
 
@@ -25,6 +20,8 @@
 | An admin | The same | What a coordinator does, and names coordinators |
 
 - A visitor can't find out who keeps which variety, or where it grows.
+- A visitor never sees a zone. Where one family farms a whole zone, naming the zone would name the family.
+- Families see who keeps which variety, since they fetch seed from each other. Anyone can make an account, so an account is a visitor's until a coordinator lets it in.
 - Only a family can change its own fields. A coordinator can't, and nor can an admin.
 - Only a family can offer its seed, change the offer or hand the seed over.
 - Only a family can ask for seed for its own field.
@@ -33,6 +30,7 @@
 ### Protection
 
 - A variety is protected only when it's planned in at least two different zones, however many families grow it.
+- There's no least amount: one seed potato in a second zone protects a variety.
 - No one zone's failure takes a protected variety.
 - A field that has no zone yet protects nothing, since it may lie in the zone that fails.
 
@@ -48,6 +46,7 @@
 
 ## Other rules that a user would notice
 
+- A family is one account, with one email address.
 - Room, plantings and seed are all counted in seed potatoes.
 - Seed changes hands in three steps: one family asks, the other hands it over, and the first adds it to its field. It protects nothing until the last step.
 - Asking sets aside the seed and the room. Declining or canceling frees them, but seed that was handed over doesn't go back on offer.
@@ -55,6 +54,7 @@
 - An offer can't go below what's been asked for, and a field that seed is coming to can't be removed, until those requests are answered or canceled.
 - A suggestion is for up to 10 seed potatoes. Where room is short, it's shared, so that more varieties get some.
 - Suggestions prefer a field with room for all 10, then a zone with a different main threat, then the field of the family that has the seed, then the field with the most room.
+- The suggestions needn't be the best arrangement. Each variety takes its preferred field in turn, so where room is very short, some can be left out that another arrangement would fit.
 - Varieties that are in one zone are served first. One that's in no zone gets up to two suggestions. One whose seed is already on its way to a second zone gets none, as long as that field is planned for this season.
 - Two varieties can't have the same name, and nor can two zones, or two fields of one family. Capitals, extra spaces, invisible marks and the kind of apostrophe or space don't count.
 - The variety picker lists up to 50 names that contain what's typed, with an exact match first.
