@@ -71,6 +71,19 @@ pub fn unplanted() -> Community {
   ayllu
 }
 
+// Ruki is in both zones, Leona and Maki are in one each, and nobody plants Bole.
+pub fn two_fields() -> Community {
+  var ayllu = gathered()
+  for name in ["Bole", "Leona", "Maki", "Ruki"] {
+    ayllu.ids[name] = village.add_variety(ayllu.rosa, name)
+  }
+
+  for name in ["A", "B"] { ayllu.ids[name] = add_zone(ayllu.rosa, name) }
+  ayllu.add_field(ayllu.family_named("Quispe"), "Pampa", "A", 50, [("Ruki", 5), ("Leona", 5)])
+  ayllu.add_field(ayllu.family_named("Mamani"), "Wayqo", "B", 50, [("Ruki", 5), ("Maki", 5)])
+  ayllu
+}
+
 pub fn settled() -> Community {
   var ayllu = gathered()
   ayllu.add_catalog_and_zones()

@@ -1,8 +1,9 @@
-// Each test plays a scene twice, with the same standings but different keepers, and fails if any
+// Most of these play a scene twice, with the same standings but different keepers, and fail if any
 // route sends a visitor something different. Unlike the proofs, these find each export by
 // themselves, and try the mutations too. The two worlds also differ in how many fields, offers and
 // requests a variety has, since a count can give a family away.
 import calls { Edit, Seen }
+import test_tabs { open_tab }
 import server/scenarios { Reply, anonymous }
 import server/two_worlds
 import ../share/stage { Stage }
@@ -76,6 +77,18 @@ test "a family that has left can't tell who kept a variety last season, or who k
     )
     ayllu.rosa.send(Server.people.set_role(id_of(ayllu.rosa, "Condori"), :visitor))
     expect village.standing_of(ayllu.id("Ruki")) is :one_zone
+  })
+}
+
+test "a visitor can't read off the first field that's planned again" with scenarios, test_tabs {
+  play(() => {
+    ayllu = community.two_fields()
+    village.close_season(ayllu.rosa)
+    visitor = open_tab("/varieties")
+    just_closed = visitor.screen()
+    ayllu.quispe.send(Server.farm.replan(ayllu.id("Pampa"), true))
+    visitor.reload()
+    expect visitor.screen() == just_closed
   })
 }
 

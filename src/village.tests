@@ -1,10 +1,12 @@
 // Steps that the scenes share. Each sends the calls that the page would.
+import calls { Seen }
 import server/scenarios { TestClient, anonymous }
 import ../share/potato { Description }
 import ../share/standing { Standing }
 import ../share/zone { Threat, ZoneDetails }
 import ./farm { FieldDetails, OwnField }
 import ./people { invited }
+import ./seasons
 import ./varieties
 import ./zones { Placement }
 
@@ -32,6 +34,10 @@ pub fn add_zone(
 // Gives a field its first zone.
 pub fn place(who: TestClient, field_id: Str, zone_id: Str) {
   who.send(Server.zones.place([Placement { field_id, zone_id: none }], zone_id))
+}
+
+pub fn close_season(who: TestClient, name: Str = "2026–27") {
+  who.send(Server.seasons.close(Seen.of(who.send(Server.seasons.past()).size), name))
 }
 
 pub fn standing_of(variety_id: Str) -> Standing {
