@@ -4,7 +4,6 @@
 // that it doesn't say is the same. Add each new query here, unless it takes `Staff`.
 import server/backend { User }
 import ./account
-import ./facts
 import ./farm
 import ./inbox
 import ./keepers
@@ -17,15 +16,7 @@ import ./suggestions
 import ./varieties
 import ./zones
 
-pub fn the_catalog_tells_only_standings(a: State, b: State, user: User?) -> ProofOnly<Bool>
-    fails nothing {
-  claim result
-
-  is_same = agree(a, b, db => varieties.list(user, db))
-  proof_only(if have_the_same_standings(a, b) { is_same })
-}
-
-pub fn a_variety_tells_only_its_standing(
+pub fn the_catalog_tells_a_visitor_only_closed_seasons(
   a: State,
   b: State,
   user: User?,
@@ -33,8 +24,12 @@ pub fn a_variety_tells_only_its_standing(
 ) -> ProofOnly<Bool> fails nothing {
   claim result
 
-  is_same = agree(a, b, db => varieties.one(user, db, id))
-  proof_only(if have_the_same_standings(a, b) { is_same })
+  if user is some(caller) and caller.role >= Role.family.rank() { return proof_only(true) }
+  listed = agree(a, b, db => varieties.list(user, db))
+  one = agree(a, b, db => varieties.one(user, db, id))
+  proof_only(
+    if identical(a.varieties, b.varieties) and identical(a.seasons, b.seasons) { listed and one }
+  )
 }
 
 pub fn past_seasons_tell_only_their_totals(a: State, b: State, user: User?) -> ProofOnly<Bool>
@@ -82,11 +77,6 @@ pub fn families_screens_tell_a_visitor_nothing(a: State, b: State, user: User) -
   advice = agree(a, b, db => suggestions.advice(user, db))
   grouping = agree(a, b, db => zones.grouping(user, db))
   proof_only(fields and offers and requests and advice and grouping)
-}
-
-spec fn have_the_same_standings(a: State, b: State) -> Bool {
-  identical(a.varieties, b.varieties)
-    and every id: Text { facts.standing_of(a, id) == facts.standing_of(b, id) }
 }
 
 inline fn agree<T, E>(a: State, b: State, ask: fn(State) -> T fails E) -> ProofOnly<Bool> {

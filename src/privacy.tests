@@ -13,6 +13,7 @@ import ./handovers { take_step }
 import ./main { play }
 import ./people { id_of }
 import ./village
+import ./zones { Placement }
 
 test "a visitor can't tell who passes seed to whom, or whose fields protect a variety"
     with scenarios {
@@ -77,6 +78,34 @@ test "a family that has left can't tell who kept a variety last season, or who k
     )
     ayllu.rosa.send(Server.people.set_role(id_of(ayllu.rosa, "Condori"), :visitor))
     expect village.standing_of(ayllu.id("Ruki")) is :one_zone
+  })
+}
+
+// Here the two worlds differ in every variety's standing too.
+test "a visitor can't tell what has happened since the season closed" with scenarios {
+  set_time_limit(10m)
+  two_worlds.run(play, worlds => {
+    (ayllu, visitors) = (community.unplanted(), [joined("tourist"), anonymous()])
+    offer = keep(ayllu, "Quispe", "Ruki", 30)
+    _ = keep(ayllu, "Huaman", "Leona", 5)
+    close_the_season(ayllu)
+    _ = worlds.secretly_either(
+      owner: ayllu.quispe,
+      outsiders: visitors,
+      () => {
+        for name in ["Quispe", "Mamani", "Huaman"] { _ = plan_again(ayllu, name, true) }
+        pass_on(ayllu, offer, "Quispe", "Mamani", :planted)
+        pass_on(ayllu, offer, "Quispe", "Huaman", :asked)
+        ayllu.rosa.send(Server.people.set_disabled(id_of(ayllu.rosa, "Huaman"), true))
+        ayllu.quispe.post_call(Server.farm.fields())
+      },
+      () => {
+        _ = plan_again(ayllu, "Huaman", true)
+        placed = Placement { field_id: ayllu.id("Huaman's field"), zone_id: ayllu.id("Valley") }
+        ayllu.rosa.send(Server.zones.place([placed], none))
+        ayllu.quispe.post_call(Server.farm.fields())
+      },
+    )
   })
 }
 
