@@ -2,7 +2,6 @@
 
 ## Open questions
 
-- **May a visitor see a standing change as it happens?** Here they can. Someone who knows that one family has just planned a field, or has just left, can then guess which varieties are theirs. Showing visitors only closed seasons would stop that.
 - **Should "Start empty" ask first?** Here one tap erases last season's plan for that field, for good.
 - **Should a family's requests end when it leaves?** Here they stay open, and the other family isn't told that it has left. Ending them would free the seed at once, but a family that was disabled by mistake would have to ask again.
 - **May a season be closed with nothing planned?** Here it may. Refusing would stop a coordinator from closing the new season by mistake.
@@ -14,12 +13,13 @@
 
 | Who | Sees | Does |
 |-|-|-|
-| A visitor, signed in or not | Each variety, whether it's protected, and the totals of past seasons | Makes an account, and waits to be let in |
-| A family | That, and every zone, field, offer of seed and suggestion | Plans its own fields, offers its own seed, asks for seed, and adds varieties |
+| A visitor, signed in or not | Each variety, its standing when the latest season closed, and the totals of past seasons | Makes an account, and waits to be let in |
+| A family | Each variety's standing as it changes, the seasons' totals, and every zone, field, offer of seed and suggestion | Plans its own fields, offers its own seed, asks for seed, and adds varieties |
 | A coordinator | That, and everyone's email address | What a family does. Also makes zones, puts fields in them, corrects varieties, lets families in and closes the season |
 | An admin | The same | What a coordinator does, and names coordinators |
 
 - A visitor can't find out who keeps which variety, or where it grows.
+- Until the season closes, nothing that families do with their fields, offers or requests changes what a visitor is told, and nor does a family's leaving or a field's change of zone.
 - A visitor never sees a zone. Where one family farms a whole zone, naming the zone would name the family.
 - Families see who keeps which variety, since they fetch seed from each other. Anyone can make an account, so an account is a visitor's until a coordinator lets it in.
 - Only a family can change its own fields. A coordinator can't, and nor can an admin.
@@ -42,7 +42,7 @@
 - A suggestion puts a variety in a zone that doesn't have it yet.
 - All the suggestions can be followed together: no seed potato, and no room, is counted twice.
 - A field is in one zone at most, and that zone exists.
-- A closed season's totals never change.
+- A closed season's standings and totals never change.
 
 ## Other rules that a user would notice
 
@@ -62,6 +62,7 @@
 - A variety can be removed only if no field, offer or request has it, not even a finished request.
 - "Let in" makes a visitor a family, and never lowers a role.
 - Removing a zone leaves its fields with no zone.
+- A visitor sees "No record yet" for a variety if no season has closed, if it was added since, or if the latest season closed before standings were kept. A visitor's totals are the ones that were saved at the close, whatever has been added to the catalog or removed since.
 - The form that closes a season only ever closes the one that it was opened in.
 - When a season closes, each field's plan stops counting until its family plans the field again, with the same varieties or from empty. Offers and open requests carry over.
 - The fields and seed of a family that's disabled, or made a visitor again, are kept but don't count. A request to or from it still holds its seed and room, until the other family declines or cancels it.

@@ -19,15 +19,15 @@ Below, a field *counts* if its plan is for this season and its family hasn't lef
 **Changes.** No mutation can break these rules, and each change is checked against them too.
 - Only a family changes its own fields and offers, or asks for seed for its own field. Only the giver hands seed over or declines, and only the receiver plants it or cancels, each in its turn.
 - A request is for its offer's variety, which never changes. Handing over takes just the amount that was asked for off the offer, and planting adds just that to the field. No other step changes either.
-- Only a coordinator changes zones, places a field, corrects a variety, says who has left or closes a season. A closed season's totals never change.
+- Only a coordinator changes zones, places a field, corrects a variety, says who has left or closes a season. A closed season's standings and totals never change.
 - A field never holds more than it has room for, counting the seed on its way. A family is never asked for more seed than it has spare.
 
 **Two particular changes.**
 - Planting a family's own seed takes off the offer just what it adds to the field.
-- Closing a season saves how many varieties are protected, at risk and not planted at that moment.
+- Closing a season saves each variety's standing at that moment, and how many are protected, at risk and not planted.
 
 **Protection.**
-- The catalog lists each variety once. There and on its own screen, a variety is protected exactly when it's in fields that count in two different zones. Its other standings are right too: one zone only, zone unknown and not planted.
+- The catalog lists each variety once. There and on its own screen, a family is told that a variety is protected exactly when it's in fields that count in two different zones. Its other standings are right too: one zone only, zone unknown and not planted.
 - A family is shown every zone, and what its failure would take: exactly its varieties that no other zone has. So no zone's failure takes a protected variety.
 
 **Suggestions.**
@@ -38,7 +38,11 @@ Below, a field *counts* if its plan is for this season and its family hasn't lef
 - A suggestion is for fewer than 10 only when the suggestions use up its offer or its field. Another offer or field may still have more.
 - Varieties that are in one zone are listed before those in none. That the planner is given them in that order is only tested.
 
-**Visitors.** What a query tells a visitor depends only on the catalog, each variety's standing, past seasons' totals and their own name. That's proved of each query in src/privacy.stet, which today is all but the coordinators' list of people. It doesn't cover mutations, or timing: a visitor who watches the standings change can sometimes guess whose varieties they are, as NOTES.md explains.
+**Visitors.** What a query tells a visitor depends only on the catalog, the closed seasons and their own name, so nothing of the open season reaches them. That's proved of each query in src/privacy.stet, which today is all but the coordinators' list of people. It doesn't cover mutations, or timing. The standing that a visitor is sent for a variety is the one that the latest closed season saved, or none if it saved none.
+
+A visitor can still guess at a family's varieties in two ways:
+- **A new entry.** Names and descriptions are public at once. Someone who knows which family has just added a variety can guess that it keeps it.
+- **A season that few families planned.** Its standings show what those few planted between them. If just one did, they show exactly its varieties.
 
 ## What's checked at run time
 

@@ -1,7 +1,7 @@
 // Who may see and do what. Queries and mutations get their rows from these functions, and don't
 // test the user themselves.
 import calls
-import server/backend { User }
+import server/backend { Staff, User }
 import server/private_rows { Private }
 import ../share/stage { Side }
 import ../share/standing { Standing }
@@ -36,6 +36,8 @@ pub fn coordinator(user: User) -> Member {
   roles.check_at_least(user.role, :coordinator)
   member(user)
 }
+
+pub fn staff_member(staff: Staff) -> Member { Member { id: staff.id } }
 
 // What the page should offer someone.
 pub data Rights { may_farm: Bool, may_coordinate: Bool, may_give_roles: Bool }
@@ -92,12 +94,11 @@ pub fn lands(db: State, viewer: Member) -> List<Land> {
   found.filter(it => not db.departed.has(it.family_id))
 }
 
-// The standing of each of these varieties. That's all that a visitor learns from the fields, and
-// this is the only place where they're read for someone who isn't a Member.
-pub fn standings(db: State, variety_ids: [Text]) -> List<Standing> {
+// How each of these varieties stands now.
+pub fn standings(db: State, viewer: Member, variety_ids: [Text]) -> List<Standing> {
   claim result == variety_ids.map(id => facts.standing_of(db, id))
 
-  all = lands(db, Member { id: "" })
+  all = lands(db, viewer)
   plots = land.plots(all)
   prove every id in variety_ids {
     if protection.standing_of(plots, id) returns found { found == facts.standing_of(db, id) }
@@ -106,6 +107,19 @@ pub fn standings(db: State, variety_ids: [Text]) -> List<Standing> {
   }
 
   variety_ids.map(id => protection.standing_of(plots, id))
+}
+
+// A visitor gets the latest closed season's. If they could watch the standings change, they could
+// read off the varieties of whoever had just planned a field.
+pub fn shown_standings(db: State, user: User?, variety_ids: [Text]) -> List<Standing?> {
+  claim result == variety_ids.map(id => facts.standing_shown(db, user, id))
+
+  if as_member(user) is some(viewer) {
+    return standings(db, viewer, variety_ids).map(it => some(it))
+  }
+
+  latest = db.seasons.get(db.season() - 1)
+  variety_ids.map(id => latest?.standings.get(id))
 }
 
 // ## Seed

@@ -19,7 +19,7 @@ test "each route keeps users apart" with scenarios {
     :shared("/_calls/account/join"),
     :shared("/_calls/reset/*"),
 
-    // The catalog and the seasons' totals are everyone's.
+    // The catalog and the closed seasons are everyone's.
     :shared("/_calls/varieties/*"),
     :shared("/_calls/seasons/past"),
     :shared_input("POST /_calls/farm/plant", "variety_id"),

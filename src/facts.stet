@@ -1,7 +1,9 @@
 // What the saved rows mean, in the words of NOTES.md. Only claims use these, and they call none of
 // the code that they judge.
+import server/backend { User }
 import server/private_rows { Private }
 import ../share/standing { Standing }
+import ./roles { Role }
 import ./rows { Field, Handover, Offer }
 import ./state { State }
 
@@ -57,6 +59,15 @@ pub spec fn standing_of(db: State, variety_id: Str) -> Standing {
   if is_protected(db, variety_id) { return :protected }
   if any zone_id: Text { is_in_zone(db, variety_id, zone_id) } { return :one_zone }
   if is_planned(db, variety_id) { :unplaced } else { :unplanted }
+}
+
+// A family is shown how a variety stands now, and a visitor what the latest closed season saved.
+pub spec fn standing_shown(db: State, user: User?, variety_id: Str) -> Standing? {
+  if user is some(caller) and caller.role >= Role.family.rank() {
+    return standing_of(db, variety_id)
+  }
+
+  db.seasons.row(db.seasons.size() - 1)?.standings.get(variety_id)
 }
 
 // ## Seed and room

@@ -1,7 +1,9 @@
 import test_tabs { css, open_tab }
 import server/scenarios
 import ./community
+import ./farm
 import ./main { play }
+import ./village
 
 test "a family sees a variety's keepers, and asks for seed for a field of its own choosing"
     with scenarios, test_tabs {
@@ -32,8 +34,12 @@ test "a family sees a variety's keepers, and asks for seed for a field of its ow
 
 test "a visitor sees a variety, and is sent nothing about its keepers" with scenarios, test_tabs {
   play(() => {
-    tab = open_tab("/varieties/{community.with_offers().id("Puma Maki")}")
-    expect tab.texts(css(".portrait")) == ["Puma Maki The puma's paw. One zone only"]
+    ayllu = community.with_offers()
+    village.close_season(ayllu.rosa)
+    ayllu.quispe.send(Server.farm.replan(ayllu.id("Hatun Pampa"), true))
+    tab = open_tab("/varieties/{ayllu.id("Puma Maki")}")
+    expect tab.texts(css(".portrait"))
+      == ["Puma Maki The puma's paw. One zone only When 2026–27 closed"]
     for secret in ["Quispe", "Mamani", "Pampa"] { expect not tab.received_text().contains(secret) }
   })
 }

@@ -1,7 +1,7 @@
 // Sends generated calls to the real server, beside a plain model that's written from NOTES.md. The
 // proofs would all hold of a server that refused everything, so the model says which calls work.
 import calls { Edit, Seen }
-import server/scenarios { Reply, TestClient }
+import server/scenarios { Reply, TestClient, anonymous }
 import ../share/stage { Side, Stage }
 import ../share/standing { Standing }
 import ./account { signed_in }
@@ -62,6 +62,7 @@ data Model {
   offers: List<Offer> = [],
   requests: List<Request> = [],
   season: Int = 0,
+  record: List<Standing?> = [none, none, none, none],  // What visitors see, by variety.
 }
 
 test "the server agrees with a plain model, and its suggestions can then all be followed" (
@@ -131,12 +132,20 @@ fn Model.standing_of(self, variety: Int) -> Standing {
   }
 }
 
+fn Model.standings(self) -> List<Standing?> {
+  List.filled_by(4, variety => some(@standing_of(variety)))
+}
+
 fn Model.compare(self) {
-  expect @admin.send(Server.varieties.list()).map(it => it.standing)
-    == List.filled_by(4, variety => @standing_of(variety))
+  expect @admin.send(Server.varieties.list()).map(it => it.standing) == @standings()
+  expect anonymous().send(Server.varieties.list()).map(it => it.standing) == @record
 
   for number, family in @families {
-    if not family.is_here { continue }
+    if not family.is_here {
+      expect family.client.send(Server.varieties.list()).map(it => it.standing) == @record
+      continue
+    }
+
     shown = family.client.send(Server.farm.fields())
     for i, field in @fields {
       if field.family != number { continue }
@@ -262,6 +271,7 @@ fn Model.place(edit self, at: Int, zone: Int?) {
 fn Model.close_season(edit self) {
   @admin.send(Server.seasons.close(Seen.of(@season), "Season {@season}"))
   @season += 1
+  @record = @standings()
   for edit field in @fields { field.is_current = false }
 }
 

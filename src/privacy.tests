@@ -1,7 +1,7 @@
-// Most of these play a scene twice, with the same standings but different keepers, and fail if any
-// route sends a visitor something different. Unlike the proofs, these find each export by
-// themselves, and try the mutations too. The two worlds also differ in how many fields, offers and
-// requests a variety has, since a count can give a family away.
+// Most of these play a scene twice, with different keepers, and fail if any route sends a visitor
+// something different. Unlike the proofs, these find each export by themselves, and try the
+// mutations too. The two worlds also differ in how many fields, offers and requests a variety has,
+// since a count can give a family away.
 import calls { Edit, Seen }
 import test_tabs { open_tab }
 import server/scenarios { Reply, anonymous }
@@ -96,7 +96,7 @@ test "a visitor can't tell what has happened since the season closed" with scena
         for name in ["Quispe", "Mamani", "Huaman"] { _ = plan_again(ayllu, name, true) }
         pass_on(ayllu, offer, "Quispe", "Mamani", :planted)
         pass_on(ayllu, offer, "Quispe", "Huaman", :asked)
-        ayllu.rosa.send(Server.people.set_disabled(id_of(ayllu.rosa, "Huaman"), true))
+        ayllu.rosa.send(Server.people.set_role(id_of(ayllu.rosa, "Huaman"), :visitor))
         ayllu.quispe.post_call(Server.farm.fields())
       },
       () => {

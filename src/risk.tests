@@ -4,6 +4,7 @@ import ./account { joined, signed_in }
 import ./community
 import ./farm
 import ./main { play }
+import ./village
 
 test "the mountain shows what each zone would take, starting with the worst"
     with scenarios, test_tabs {
@@ -30,10 +31,10 @@ test "the mountain shows what each zone would take, starting with the worst"
   })
 }
 
-test "a visitor sees what's at risk, and is sent no family, field or zone"
+test "a visitor sees what was at risk, and is sent no family, field or zone"
     with scenarios, test_tabs {
   play(() => {
-    _ = community.settled()
+    village.close_season(community.settled().rosa)
     tab = if each(true, false) { joined("tourist").open_tab("/") } else { open_tab("/") }
     expect tab.texts(css("[aria-label=Protected] li"))
       == ["Alqa Warmi", "Huayro", "Qompis", "Yana Imilla"]
@@ -57,6 +58,7 @@ test "a Peruvian browser gets Spanish, refusals included, and can switch"
     with scenarios, test_tabs {
   play(() => {
     ayllu = community.settled()
+    village.close_season(ayllu.rosa)
     tab = open_blank_tab()
     tab.set_language("es-PE")
     tab.visit("/")

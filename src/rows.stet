@@ -4,7 +4,7 @@ import server/store
 import ../share/potato { Count, Description, Name, Notes }
 import ../share/spelling { name_key }
 import ../share/stage { Stage }
-import ../share/standing { Tally }
+import ../share/standing { Standing, Tally }
 import ../share/zone { ZoneDetails }
 
 pub data CatalogEntry { description: Description }
@@ -76,4 +76,5 @@ pub PlacementIndexes is store.Indexes<Text, Text> {
   fn add_keys(edit self, _field_id: Text, zone_id: Text) { @zone.add(zone_id) }
 }
 
-pub data ClosedSeason { name: Name, tally: Tally }
+// `standings` is by variety id. It's empty for a season that closed before those were kept.
+pub data ClosedSeason { name: Name, tally: Tally, standings: Map<Text, Standing> = Map() }

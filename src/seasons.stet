@@ -2,7 +2,7 @@
 import calls { Seen }
 import server/backend { Staff, User }
 import ../share/potato { Name }
-import ../share/standing { Tally }
+import ../share/standing { Standing, Tally }
 import ./access
 import ./facts
 import ./rows { ClosedSeason }
@@ -17,14 +17,28 @@ export query past(_user: User?, db: State) -> List<PastSeason> by anyone {
 }
 
 // This changes no field. Each plan has its season's number, and so simply stops being current.
-export mutation close(_: Staff, edit db: State, number: Seen<Int>, name: Name) {
+export mutation close(staff: Staff, edit db: State, number: Seen<Int>, name: Name) {
   claim if succeeds {
     db.seasons.row(old db.seasons.size()) is some(closed) and is_tally_of(old db, closed.tally)
   }
 
+  claim if succeeds {
+    db.seasons.row(old db.seasons.size()) is some(closed) and are_standings_of(old db, closed)
+  }
+
   number.check_unchanged(db.season(), message: "That season has already been closed.")
-  tally = standing.tally(access.standings(db, db.varieties.all().keys()))
-  db.seasons.insert(db.season(), ClosedSeason { name, tally })
+  ids = db.varieties.all().keys()
+  found = access.standings(db, access.staff_member(staff), ids)
+  var standings = Map<Text, Standing>()
+  for i, id in ids { standings[id] = found[i] }
+  db.seasons.insert(db.season(), ClosedSeason { name, tally: standing.tally(found), standings })
+}
+
+spec fn are_standings_of(db: State, closed: ClosedSeason) -> Bool {
+  every id: Text {
+    closed.standings.get(id)
+      == if db.varieties.row(id) is none { none } else { some(facts.standing_of(db, id)) }
+  }
 }
 
 spec fn is_tally_of(db: State, tally: Tally) -> Bool {

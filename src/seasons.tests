@@ -1,5 +1,5 @@
 import test_tabs { BrowserTab, css, in_row, open_tab }
-import server/scenarios { anonymous, wait }
+import server/scenarios { anonymous, becomes_true, kill, start, wait }
 import ./account { joined, signed_in }
 import ./community
 import ./farm
@@ -30,12 +30,91 @@ test "after a season closes, only the fields that are planned again count"
     quispe.visit("/")
     expect quispe.is_visible("1 field would be hit, and 4 varieties would vanish.")
 
-    visitor = open_tab("/", browser: "visitor")
-    expect visitor.texts(css("#seasons li")) == [
+    expect quispe.texts(css("#seasons li")) == [
       "This season 0 protected · 4 at risk · 10 not planted",
       "2026–27 4 protected · 9 at risk · 1 not planted",
     ]
+
+    visitor = open_tab("/", browser: "visitor")
+    expect visitor.texts(css("#seasons li")) == ["2026–27 4 protected · 9 at risk · 1 not planted"]
     expect (visitor.attribute(css("#seasons li:last-child .risky"), "style") else "").contains("9")
+  })
+}
+
+fn catalog_on(tab: BrowserTab) -> List<Text> {
+  tab.visit("/varieties")
+  tab.texts(css("tbody tr"))
+}
+
+test "a visitor sees no standing until a season closes, and then that season's"
+    with scenarios, test_tabs {
+  play(() => {
+    ayllu = community.two_fields()
+    quispe = ayllu.quispe.open_tab("/")
+    visitor = if each(true, false) { joined("tourist").open_tab("/") } else { open_tab("/") }
+    expect visitor.texts(css("h1")) == ["No season has closed yet"]
+    expect visitor.count(css(".stats, #seasons")) == 0
+    expect visitor.texts(css("[aria-label='No record yet'] li"))
+      == ["Bole", "Leona", "Maki", "Ruki"]
+    expect catalog_on(visitor)
+      == ["Bole No record yet", "Leona No record yet", "Maki No record yet", "Ruki No record yet"]
+    visitor.click("Ruki")
+    expect visitor.texts(css(".portrait")) == ["Ruki No record yet"]
+
+    planned = catalog_on(quispe)
+    expect planned
+      == ["Bole Not planted", "Leona One zone only", "Maki One zone only", "Ruki Protected"]
+    village.close_season(ayllu.rosa, "2026–27")
+    expect becomes_true(
+      15s,
+      () => visitor.texts(css(".portrait")) == ["Ruki Protected When 2026–27 closed"],
+    )
+    expect catalog_on(visitor) == planned and visitor.has_text(css("thead"), "When 2026–27 closed")
+    visitor.visit("/")
+    expect visitor.texts(css("h1"))
+      == ["When 2026–27 closed, 2 varieties were one frost or blight away from being lost"]
+    expect visitor.texts(css(".stats > div")) == ["At risk 2", "Protected 1", "Not planted 1"]
+    expect catalog_on(quispe)
+      == ["Bole Not planted", "Leona Not planted", "Maki Not planted", "Ruki Not planted"]
+    expect quispe.has_text(css("thead"), "This season")
+  })
+}
+
+test "a new variety has no record until the next season closes, and records outlast a restart"
+    with scenarios, test_tabs {
+  play(() => {
+    ayllu = community.two_fields()
+    village.close_season(ayllu.rosa, "2026–27")
+    visitor = open_tab("/")
+    just_closed = (visitor.screen(), catalog_on(visitor))
+    ayllu.quispe.send(Server.farm.replan(ayllu.id("Pampa"), true))
+    ayllu.rosa.send(Server.people.set_disabled(id_of(ayllu.rosa, "Mamani"), true))
+    visitor.visit("/")
+    expect (visitor.screen(), catalog_on(visitor)) == just_closed
+
+    qompis = village.add_variety(ayllu.quispe, "Qompis")
+    ayllu.quispe.send(Server.farm.plant(ayllu.id("Pampa"), qompis, 5))
+    visitor.visit("/varieties/{qompis}")
+    expect visitor.texts(css(".portrait")) == ["Qompis No record yet"]
+    visitor.visit("/")
+    expect visitor.texts(css("[aria-label='No record yet'] li")) == ["Qompis"]
+    expect visitor.texts(css(".stats > div")) == ["At risk 2", "Protected 1", "Not planted 1"]
+    visitor.visit("/varieties")
+    visitor.click("Filter by When 2026–27 closed")
+    visitor.click(css("label", text: "Not planted 1"))
+    expect visitor.texts(css("tbody tr")) == ["Bole Not planted"]
+
+    village.close_season(ayllu.rosa, "2027–28")
+    kill()
+    start([])
+    expect catalog_on(visitor) == [
+      "Bole Not planted",
+      "Leona One zone only",
+      "Maki Not planted",
+      "Qompis One zone only",
+      "Ruki One zone only",
+    ]
+    expect visitor.has_text(css("thead"), "When 2027–28 closed")
   })
 }
 

@@ -126,7 +126,7 @@ pub State is saved_state.Stored {
     proved require kept_zones
 
     kept_seasons = tx.keeps_rule(
-      "only a coordinator closes a season, and its totals never change",
+      "only a coordinator closes a season, and its record never changes",
       may_change.seasons(before, after, who),
     )
     proved require kept_seasons

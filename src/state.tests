@@ -278,10 +278,13 @@ test "every variety that a row names is in the catalog" {
   expect not is_allowed("quispe", db => db.fields.put("new", Private("quispe", field)))
 }
 
-test "only a coordinator closes a season, and its totals never change" {
+test "only a coordinator closes a season, and its record never changes" {
   closed = ClosedSeason { name: "Second", tally: standing.tally([]) }
   expect is_allowed("rosa", db => db.seasons.put(1, closed))
   expect not is_allowed("quispe", db => db.seasons.put(1, closed))
   expect not is_allowed("admin", db => db.seasons.put(0, closed))
   expect not is_allowed("admin", db => db.seasons.remove(0))
+  expect not is_allowed("admin", db => {
+    _ = db.seasons.update(0, first => { first.standings["ruki"] = :protected })
+  })
 }

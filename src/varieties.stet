@@ -55,14 +55,15 @@ pub spec fn is_the_catalog(found: [Variety], db: State) -> Bool {
   }) and found.all_distinct(it => it.id)
 }
 
-pub data ListedVariety { variety: Variety, notes: Text, standing: Standing }
+// `standing` is none for a visitor, if the latest closed season has no record of the variety.
+pub data ListedVariety { variety: Variety, notes: Text, standing: Standing? }
 
 pub ListedVariety is fields.Fields
 
-export query list(_user: User?, db: State) -> List<ListedVariety> by anyone {
+export query list(user: User?, db: State) -> List<ListedVariety> by anyone {
   claim succeeds and is_the_catalog(result.map(it => it.variety), db)
   claim if succeeds {
-    every it in result { it.standing == facts.standing_of(db, it.variety.id) }
+    every it in result { it.standing == facts.standing_shown(db, user, it.variety.id) }
   }
 
   // The rest of the reply, and its order, come from the catalog alone.
@@ -73,7 +74,7 @@ export query list(_user: User?, db: State) -> List<ListedVariety> by anyone {
   }
 
   catalog = all(db)
-  standings = access.standings(db, catalog.map(variety => copy variety.id))
+  standings = access.shown_standings(db, user, catalog.map(variety => copy variety.id))
   List.filled_by(catalog.size, i => ListedVariety {
     variety: catalog[i],
     notes: description_of(db, catalog[i].id).notes,
@@ -81,13 +82,13 @@ export query list(_user: User?, db: State) -> List<ListedVariety> by anyone {
   })
 }
 
-pub data DescribedVariety { description: Description, standing: Standing }
+pub data DescribedVariety { description: Description, standing: Standing? }
 
-export query one(_user: User?, db: State, id: Text) -> DescribedVariety by anyone {
-  claim if succeeds { result.standing == facts.standing_of(db, id) }
+export query one(user: User?, db: State, id: Text) -> DescribedVariety by anyone {
+  claim if succeeds { result.standing == facts.standing_shown(db, user, id) }
 
   description = description_of(db, id)
-  DescribedVariety { description, standing: access.standings(db, [Text(id)])[0] }
+  DescribedVariety { description, standing: access.shown_standings(db, user, [Text(id)])[0] }
 }
 
 export mutation add(user: User, edit db: State, edit tx: Tx, description: Description) -> Text {

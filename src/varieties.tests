@@ -74,8 +74,7 @@ test "another kind of apostrophe or space doesn't make a second variety" with sc
 
 test "the catalog gives each variety's standing, and can be searched" with scenarios, test_tabs {
   play(() => {
-    _ = community.settled()
-    tab = open_tab("/varieties")
+    tab = community.settled().quispe.open_tab("/varieties")
     expect tab.texts(css("tbody tr"))[10..] == [
       "Ruki One zone only Bitter, and dried as chuño.",
       "Wira Pasña Zone unknown",

@@ -1,9 +1,10 @@
 // Steps that the scenes share. Each sends the calls that the page would.
 import calls { Seen }
-import server/scenarios { TestClient, anonymous }
+import server/scenarios { TestClient }
 import ../share/potato { Description }
 import ../share/standing { Standing }
 import ../share/zone { Threat, ZoneDetails }
+import ./account { signed_in }
 import ./farm { FieldDetails, OwnField }
 import ./people { invited }
 import ./seasons
@@ -40,7 +41,8 @@ pub fn close_season(who: TestClient, name: Str = "2026–27") {
   who.send(Server.seasons.close(Seen.of(who.send(Server.seasons.past()).size), name))
 }
 
+// This is the standing that families see.
 pub fn standing_of(variety_id: Str) -> Standing {
-  listed = anonymous().send(Server.varieties.list())
+  listed = signed_in("admin").send(Server.varieties.list())
   listed.first_where(it => it.variety.id == variety_id)?.standing else panic("not in the catalog")
 }

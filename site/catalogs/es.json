@@ -80,19 +80,29 @@
   "site/src/home_screen.Say.begin: How to begin": "Cómo empezar",
   "site/src/home_screen.Say.lead: A native potato is protected only when it's planned in at least two different zones, however many families grow it.": "Una papa nativa solo está protegida si se va a sembrar en al menos dos zonas distintas, sin importar cuántas familias la cultiven.",
   "site/src/home_screen.Say.more: See {count} more in the catalog": "Ver {count} más en el catálogo",
+  "site/src/home_screen.Say.no_record_lead: You'll see how safe these were once this season has closed.": "Cuando se cierre esta campaña, verá qué tan seguras estuvieron.",
   "site/src/home_screen.Say.none_at_risk: Every planted variety is in at least two zones": "Cada variedad sembrada está en al menos dos zonas",
+  "site/src/home_screen.Say.none_closed: No season has closed yet": "Aún no se ha cerrado ninguna campaña",
+  "site/src/home_screen.Say.none_were_at_risk: When {season} closed, every planted variety was in at least two zones": "Al cierre de {season}, cada variedad sembrada estaba en al menos dos zonas",
   "site/src/home_screen.Say.nothing_planned: Nothing is planned for this season yet": "Aún no hay nada planificado para esta campaña",
+  "site/src/home_screen.Say.nothing_was_planned: When {season} closed, nothing was planned": "Al cierre de {season}, no había nada planificado",
   "site/src/home_screen.Say.protected: Protected": "Protegidas",
   "site/src/home_screen.Say.protected_lead: These would live on if any one zone failed.": "Sobrevivirían aunque fallara cualquiera de las zonas.",
   "site/src/home_screen.Say.some_at_risk: {count, plural, one {# variety is} other {# varieties are}} one frost or blight away from being lost": "Una sola helada o rancha podría llevarse {count, plural, one {# variedad} other {cualquiera de estas # variedades}}",
+  "site/src/home_screen.Say.some_were_at_risk: When {season} closed, {count, plural, one {# variety was} other {# varieties were}} one frost or blight away from being lost": "Al cierre de {season}, una sola helada o rancha podía llevarse {count, plural, one {# variedad} other {cualquiera de # variedades}}",
   "site/src/home_screen.Say.step_fields: Add your fields, and say what you'll plant in each.": "Agregue sus chacras y diga qué va a sembrar en cada una.",
   "site/src/home_screen.Say.step_varieties: Add the varieties that your family keeps.": "Agregue las variedades que conserva su familia.",
   "site/src/home_screen.Say.step_zones: A coordinator then groups the fields into zones, and this page shows what each could take.": "Luego, quien coordina agrupa las chacras en zonas, y esta página muestra qué se perdería con cada una.",
   "site/src/home_screen.Say.unplanted: Not planted": "Sin sembrar",
   "site/src/home_screen.Say.unplanted_lead: These are in no field's plan this season.": "No están en el plan de ninguna chacra esta campaña.",
+  "site/src/home_screen.Say.was_at_risk_lead: When {season} closed, one failed zone could have taken each of these from the whole community.": "Al cierre de {season}, si fallaba su zona, toda la comunidad podía quedarse sin ellas.",
+  "site/src/home_screen.Say.was_protected_lead: When {season} closed, these would have lived on if any one zone had failed.": "Al cierre de {season}, habrían sobrevivido aunque fallara cualquiera de las zonas.",
+  "site/src/home_screen.Say.was_unplanted_lead: When {season} closed, these were in no field's plan.": "Al cierre de {season}, no estaban en el plan de ninguna chacra.",
+  "site/src/labels.Say.no_record: No record yet": "Aún sin registro",
   "site/src/labels.Say.no_zone: No zone yet": "Aún sin zona",
   "site/src/labels.Say.standing: {standing, select, protected {Protected} one_zone {One zone only} unplaced {Zone unknown} other {Not planted}}": "{standing, select, protected {Protegida} one_zone {Una sola zona} unplaced {Zona sin definir} other {Sin sembrar}}",
   "site/src/labels.Say.threat: {threat, select, frost {Frost} blight {Blight} hail {Hail} drought {Drought} other {Weevils}}": "{threat, select, frost {Helada} blight {Rancha} hail {Granizo} drought {Sequía} other {Gorgojo}}",
+  "site/src/labels.Say.when_closed: When {season} closed": "Al cierre de {season}",
   "site/src/layout.Say.app_name: No Variety in One Field": "Ninguna en una sola chacra",
   "site/src/mountain.Say.because: Fields in one zone suffer the same frost or blight, so a variety that grows only there can vanish in a night. Families here pass spare seed to fields in other zones, until every variety has a second home.": "Las chacras de una zona sufren la misma helada o rancha, y una variedad que solo crece allí puede perderse en una noche. Aquí las familias llevan la semilla que les sobra a chacras de otras zonas, hasta que cada variedad tenga un segundo hogar.",
   "site/src/mountain.Say.choose: Choose a zone to see what would be lost with it.": "Elija una zona para ver qué se perdería con ella.",
@@ -168,7 +178,7 @@
   "site/src/season_history.Say.this_season: This season": "Esta campaña",
   "site/src/season_history.Say.title: Season by season": "Campaña por campaña",
   "site/src/season_history.Say.totals: {safe} protected · {at_risk} at risk · {unplanted} not planted": "{safe, plural, one {# protegida} other {# protegidas}} · {at_risk} en riesgo · {unplanted} sin sembrar",
-  "site/src/season_history.Say.warning: Do this after the harvest. Today's totals are kept, and no field counts until its family has planned it again. It can't be undone.": "Hágalo después de la cosecha. Se guardan los totales de hoy, y ninguna chacra cuenta hasta que su familia la planifique de nuevo. No se puede deshacer.",
+  "site/src/season_history.Say.warning: Do this after the harvest. Today's standings and totals are kept and shown to visitors, and no field counts until its family has planned it again. It can't be undone.": "Hágalo después de la cosecha. Se guardan la situación de cada variedad y los totales de hoy, que verán los visitantes, y ninguna chacra cuenta hasta que su familia la planifique de nuevo. No se puede deshacer.",
   "site/src/seed_screen.Say.finished: Earlier requests": "Pedidos anteriores",
   "site/src/seed_screen.Say.lead: A handful of spare seed potatoes is enough to start a variety in a second zone.": "Basta un puñado de papas semilla para llevar una variedad a una segunda zona.",
   "site/src/seed_screen.Say.no_offers: You aren't offering any seed.": "No está ofreciendo semilla.",
@@ -216,7 +226,10 @@
   "site/src/suggestions_screen.Say.under_way_lead: These will be protected once the seed that was asked for is in a plan.": "Quedarán protegidas cuando la semilla pedida esté en un plan.",
   "site/src/varieties_screen.Say.add: Add a variety": "Agregar una variedad",
   "site/src/varieties_screen.Say.empty: No varieties have been added yet.": "Aún no se ha agregado ninguna variedad.",
+  "site/src/varieties_screen.Say.last_season: Last season": "Campaña pasada",
   "site/src/varieties_screen.Say.lead: Every native potato that the community knows, and how safe it is this season.": "Todas las papas nativas que conoce la comunidad, y qué tan seguras están esta campaña.",
+  "site/src/varieties_screen.Say.lead_closed: Every native potato that the community knows, and how safe it was when {season} closed.": "Todas las papas nativas que conoce la comunidad, y qué tan seguras estaban al cierre de {season}.",
+  "site/src/varieties_screen.Say.lead_no_record: Every native potato that the community knows. Once a season has closed, you'll see how safe each one was.": "Todas las papas nativas que conoce la comunidad. Cuando se cierre una campaña, verá qué tan seguras estuvieron.",
   "site/src/varieties_screen.Say.notes: Notes": "Notas",
   "site/src/varieties_screen.Say.standing: This season": "Esta campaña",
   "site/src/varieties_screen.Say.title: Varieties": "Variedades",

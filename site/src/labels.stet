@@ -13,16 +13,20 @@ pub view VarietyLink(variety: Variety) {
   </a>
 }
 
-pub fn standing_name(standing: Standing) -> Text { say(:standing(standing)) }
+pub fn standing_name(standing: Standing?) -> Text {
+  if standing is some(known) { say(:standing(known)) } else { say(:no_record) }
+}
 
-pub view StandingBadge(standing: Standing) {
+pub fn when_closed(season: Str) -> Text { say(:when_closed(season)) }
+
+pub view StandingBadge(standing: Standing?) {
   <span
     class="badge"
-    class.success={standing is :protected}
-    class.danger={standing.is_at_risk()}
-    class.warning={standing is :unplanted}
+    class.success={standing is some(:protected)}
+    class.danger={standing?.is_at_risk() == true}
+    class.warning={standing is some(:unplanted)}
   >
-    if standing is :protected { <Icon name={icons.shield_check}/> }
+    if standing is some(:protected) { <Icon name={icons.shield_check}/> }
     {standing_name(standing)}
   </span>
 }
@@ -53,6 +57,8 @@ pub view ThreatIcon(threat: Threat) {
 
 table Say                      | text: Literal? {
   standing(standing: Standing) | `{standing, select, protected {Protected} one_zone {One zone only} unplaced {Zone unknown} other {Not planted}}`
+  no_record                    | `No record yet`
+  when_closed(season: Text)    | `When {season} closed`
   threat(threat: Threat)       | `{threat, select, frost {Frost} blight {Blight} hail {Hail} drought {Drought} other {Weevils}}`
   no_zone                      | `No zone yet`
 }

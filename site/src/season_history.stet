@@ -6,7 +6,8 @@ import ../../src/seasons { PastSeason }
 import ./form_dialog { FormButtons, FormDialog }
 import ./layout { Input }
 
-pub view SeasonHistory(past: [PastSeason], current: Tally, may_close: Bool) {
+// `current` is none for a visitor.
+pub view SeasonHistory(past: [PastSeason], current: Tally?, may_close: Bool) {
   // The number of the season that the form was opened in. If the form followed the current one, it
   // would go on to close the next season once another coordinator had closed this one.
   var closing: Int? = none
@@ -20,7 +21,7 @@ pub view SeasonHistory(past: [PastSeason], current: Tally, may_close: Bool) {
       }
     </header>
     <ul class="list">
-      <SeasonRow name={say(:this_season)} tally={current}/>
+      if current is some(tally) { <SeasonRow name={say(:this_season)} tally={tally}/> }
       for season in past.reversed() { <SeasonRow name={season.name} tally={season.tally}/> }
     </ul>
   </section>
@@ -64,7 +65,7 @@ table Say     | text: Literal? {
   this_season | `This season`
   totals(safe: Int, at_risk: Int, unplanted: Int) | `{safe} protected · {at_risk} at risk · {unplanted} not planted`
   close       | `Close this season`
-  warning     | `Do this after the harvest. Today's totals are kept, and no field counts until its family has planned it again. It can't be undone.`
+  warning     | `Do this after the harvest. Today's standings and totals are kept and shown to visitors, and no field counts until its family has planned it again. It can't be undone.`
   season_name | `Name of the season that's ending`
   name_hint   | `Such as 2026–27.`
   accept      | `Close it`

@@ -3,6 +3,7 @@ import messages
 import extra/data_table { FilterOption }
 import ../../share/standing { Standing }
 import ../../src/account
+import ../../src/seasons
 import ../../src/varieties
 import ./labels { StandingBadge, VarietyLink }
 import ./shell { Shell }
@@ -10,12 +11,14 @@ import ./variety_forms { NewVarietyDialog }
 
 view VarietiesScreen() at "/varieties" in Shell {
   live listed = await Server.varieties.list()
+  live past = await Server.seasons.past()
   live me = await Server.account.me()
+  live words = words_for(@me.rights.may_farm, @past.last()?.name)
   live standings =
     Standing.all.map(it => FilterOption { value: it.name, label: labels.standing_name(it) })
   live columns = [
     data_table.column("variety.name", say(:variety)),
-    data_table.column("standing", say(:standing), filter: true, options: @standings),
+    data_table.column("standing", @words.standing, filter: true, options: @standings),
     data_table.column("notes", say(:notes), sortable: false),
   ]
   live table = data_table.table(@listed, it => it.variety.id, @columns)
@@ -23,7 +26,7 @@ view VarietiesScreen() at "/varieties" in Shell {
 
   <title>{say(:title)}</title>
   <header>
-    <hgroup><h1>{say(:title)}</h1><p>{say(:lead)}</p></hgroup>
+    <hgroup><h1>{say(:title)}</h1><p>{@words.lead}</p></hgroup>
     if @me.rights.may_farm {
       <button class="primary" on.click={@is_adding = true}>{say(:add)}</button>
     }
@@ -40,14 +43,26 @@ view VarietiesScreen() at "/varieties" in Shell {
   if @is_adding { <NewVarietyDialog on.close={@is_adding = false}/> }
 }
 
-table Say  | text: Literal? {
-  title    | `Varieties`
-  lead     | `Every native potato that the community knows, and how safe it is this season.`
-  add      | `Add a variety`
-  variety  | `Variety`
-  standing | `This season`
-  notes    | `Notes`
-  empty    | `No varieties have been added yet.`
+data Words { lead: Text, standing: Text }
+
+// Families see this season's standings, and visitors those of the latest season that has closed.
+fn words_for(is_family: Bool, closed: Str?) -> Words {
+  if is_family { return Words { lead: say(:lead), standing: say(:standing) } }
+  season = closed else return Words { lead: say(:lead_no_record), standing: say(:last_season) }
+  Words { lead: say(:lead_closed(season)), standing: labels.when_closed(season) }
+}
+
+table Say                   | text: Literal? {
+  title                     | `Varieties`
+  lead                      | `Every native potato that the community knows, and how safe it is this season.`
+  lead_closed(season: Text) | `Every native potato that the community knows, and how safe it was when {season} closed.`
+  lead_no_record            | `Every native potato that the community knows. Once a season has closed, you'll see how safe each one was.`
+  add                       | `Add a variety`
+  variety                   | `Variety`
+  standing                  | `This season`
+  last_season               | `Last season`
+  notes                     | `Notes`
+  empty                     | `No varieties have been added yet.`
 }
 
 Say is translated

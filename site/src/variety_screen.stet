@@ -3,6 +3,7 @@ import messages
 import ../../src/account
 import ../../src/keepers { Keepers }
 import ../../src/openings { FreeSeed, OpenField }
+import ../../src/seasons
 import ../../src/varieties
 import ./asking { AskDialog }
 import ./labels { StandingBadge, ZoneTag }
@@ -13,6 +14,7 @@ import ./variety_forms { CatalogButtons }
 view VarietyScreen(id: Text) at "/varieties/{id}" in Shell {
   live entry = await Server.varieties.one(id)
   live kept = await Server.keepers.of_variety(id)
+  live past = await Server.seasons.past()
   live me = await Server.account.me()
   live description = @entry.description
 
@@ -24,6 +26,11 @@ view VarietyScreen(id: Text) at "/varieties/{id}" in Shell {
       if not @description.notes.is_blank() { <p>{@description.notes}</p> }
       <div class="row">
         <StandingBadge standing={@entry.standing}/>
+        if not @me.rights.may_farm
+            and @entry.standing is not none
+            and @past.last() is some(closed) {
+          <span class="muted">{labels.when_closed(closed.name)}</span>
+        }
         if @me.rights.may_coordinate { <CatalogButtons id={id} description={@description}/> }
       </div>
     </div>
