@@ -155,3 +155,22 @@ test "a family is told what a removal would cost the community" with scenarios, 
     expect tab.texts(css("article hgroup")) == ["Tuna Pata Chawpi Loma"]
   })
 }
+
+test "Start empty asks first, and backing out changes nothing" with scenarios, test_tabs {
+  play(() => {
+    ayllu = community.two_fields()
+    village.close_season(ayllu.rosa)
+    quispe = ayllu.quispe.open_tab("/fields")
+    quispe.click("Start empty")
+    expect quispe.is_visible("2 varieties will go from Pampa. This can't be undone.")
+    quispe.click("Cancel")
+    quispe.click("Plant the same again")
+    expect quispe.texts(css("article li")) == ["Leona One zone only 5", "Ruki One zone only 5"]
+
+    mamani = ayllu.mamani.open_tab("/fields")
+    mamani.click("Start empty")
+    mamani.click(css("dialog .danger"))
+    wayqo = first_field(ayllu.mamani)
+    expect wayqo.is_current and wayqo.plantings.is_empty()
+  })
+}
