@@ -174,3 +174,22 @@ test "Start empty asks first, and backing out changes nothing" with scenarios, t
     expect wayqo.is_current and wayqo.plantings.is_empty()
   })
 }
+
+test "no single choice on the fields screen takes anything out of a plan"
+    with scenarios, test_tabs {
+  play(() => {
+    ayllu = community.two_fields()
+    if each(false, true) { village.close_season(ayllu.rosa) }
+    tab = ayllu.quispe.open_tab("/fields")
+    menu = each("", "Change Pampa", "Change Ruki")
+    choices = if not menu.is_empty() and tab.is_visible(menu) {
+      tab.click(menu)
+      tab.texts(css("[role=menuitem]"))
+    } else {
+      tab.texts(css("main button")).filter(it => not it.is_empty())
+    }
+
+    tab.click(choices[each(0..choices.size)])
+    expect first_field(ayllu.quispe).plantings.map(it => Int(it.count)) == [5, 5]
+  })
+}
