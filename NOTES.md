@@ -2,7 +2,6 @@
 
 ## Open questions
 
-- **Should "Start empty" ask first?** Here one tap erases last season's plan for that field, for good.
 - **Should a family's requests end when it leaves?** Here they stay open, and the other family isn't told that it has left. Ending them would free the seed at once, but a family that was disabled by mistake would have to ask again.
 - **May a season be closed with nothing planned?** Here it may. Refusing would stop a coordinator from closing the new season by mistake.
 - **May two families have the same name?** Here they may, and nobody can change a name. Other families see only the name.
@@ -65,4 +64,5 @@
 - A visitor sees "No record yet" for a variety if no season has closed, if it was added since, or if the latest season closed before standings were kept. A visitor's totals are the ones that were saved at the close, whatever has been added to the catalog or removed since.
 - The form that closes a season only ever closes the one that it was opened in.
 - When a season closes, each field's plan stops counting until its family plans the field again, with the same varieties or from empty. Offers and open requests carry over.
+- "Start empty" asks first, naming the field and how many varieties will go, unless the old plan has none.
 - The fields and seed of a family that's disabled, or made a visitor again, are kept but don't count. A request to or from it still holds its seed and room, until the other family declines or cancels it.

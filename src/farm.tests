@@ -169,9 +169,20 @@ test "Start empty asks first, and backing out changes nothing" with scenarios, t
 
     mamani = ayllu.mamani.open_tab("/fields")
     mamani.click("Start empty")
-    mamani.click(css("dialog .danger"))
+    mamani.click("Erase the old plan")
     wayqo = first_field(ayllu.mamani)
     expect wayqo.is_current and wayqo.plantings.is_empty()
+  })
+}
+
+test "Start empty doesn't ask if the old plan has no varieties" with scenarios, test_tabs {
+  play(() => {
+    ayllu = community.two_fields()
+    _ = village.add_field(ayllu.huaman, "Loma", 50)
+    village.close_season(ayllu.rosa)
+    tab = ayllu.huaman.open_tab("/fields")
+    tab.click("Start empty")
+    expect first_field(ayllu.huaman).is_current
   })
 }
 

@@ -24,6 +24,7 @@ test "after a season closes, only the fields that are planned again count"
     quispe.visit("/fields")
     quispe.click(in_row("Hatun Pampa", "Plant the same again"))
     quispe.click(in_row("Wasi Qhipa", "Start empty"))
+    quispe.click("Erase the old plan")
     expect quispe.is_visible("Room for 50 more · holds 300")
       and quispe.is_visible("Room for 120 more · holds 120")
 

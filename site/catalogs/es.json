@@ -54,10 +54,12 @@
   "site/src/field_forms.Say.plant_in: Plant in {field}": "Sembrar en {field}",
   "site/src/field_forms.Say.up_to: There's room for up to {count, number}.": "Hay espacio para {count, number} como máximo.",
   "site/src/fields_screen.Say.add_field: Add a field": "Agregar una chacra",
+  "site/src/fields_screen.Say.ask_emptying: Start {field} empty?": "¿Empezar de cero en {field}?",
   "site/src/fields_screen.Say.ask_removal: Remove {name}?": "¿Quitar {name}?",
   "site/src/fields_screen.Say.change: Change {name}": "Cambiar {name}",
   "site/src/fields_screen.Say.coming: {count, number} on the way": "{count, number} en camino",
   "site/src/fields_screen.Say.edit_field: Edit the field": "Editar la chacra",
+  "site/src/fields_screen.Say.erase: Erase the old plan": "Borrar el plan anterior",
   "site/src/fields_screen.Say.last_time: Last time it had {names}.": "La última vez tuvo {names}.",
   "site/src/fields_screen.Say.lead: What your family plans to plant this season. Nobody else can change it.": "Lo que su familia piensa sembrar esta campaña. Nadie más puede cambiarlo.",
   "site/src/fields_screen.Say.no_fields: You have no fields yet. Add one, and then say what you'll plant in it.": "Aún no tiene chacras. Agregue una y diga qué va a sembrar en ella.",
@@ -71,6 +73,7 @@
   "site/src/fields_screen.Say.start_empty: Start empty": "Empezar de cero",
   "site/src/fields_screen.Say.title: Our fields": "Nuestras chacras",
   "site/src/fields_screen.Say.unplant: Take it out of the plan": "Sacarla del plan",
+  "site/src/fields_screen.Say.will_go: {count, plural, one {# variety} other {# varieties}} will go from {field}. This can't be undone.": "{count, plural, one {Se quitará # variedad} other {Se quitarán # variedades}} de {field}. No se puede deshacer.",
   "site/src/fields_screen.Say.would_expose: {count, plural, one {# variety} other {# varieties}} would no longer be protected.": "{count, plural, one {# variedad dejaría de estar protegida} other {# variedades dejarían de estar protegidas}}.",
   "site/src/fields_screen.Say.would_lose: {count, plural, one {# variety} other {# varieties}} would then be in no field at all.": "{count, plural, one {# variedad ya no estaría} other {# variedades ya no estarían}} en ninguna chacra.",
   "site/src/form_dialog.Say.cancel: Cancel": "Cancelar",

@@ -60,8 +60,22 @@ view EarlierPlan(field: OwnField) {
   if not @names.is_empty() { <p>{say(:last_time(locale.list(@names)))}</p> }
   <div class="row">
     <button on.click={await Server.farm.replan(field.id, true)}>{say(:same_again)}</button>
-    <button on.click={await Server.farm.replan(field.id, false)}>{say(:start_empty)}</button>
+    <button
+      on.click={if await confirm_emptying(field) { await Server.farm.replan(field.id, false) }}
+    >
+      {say(:start_empty)}
+    </button>
   </div>
+}
+
+fn confirm_emptying(field: OwnField) -> Bool {
+  if field.plantings.is_empty() { return true }
+  await dialog.confirm(
+    say(:ask_emptying(field.details.name)),
+    detail: say(:will_go(field.plantings.size, field.details.name)),
+    accept: say(:erase),
+    is_destructive: true,
+  )
 }
 
 view Fullness(field: OwnField) {
@@ -160,6 +174,9 @@ table Say                        | text: Literal? {
   last_time(names: Text)         | `Last time it had {names}.`
   same_again                     | `Plant the same again`
   start_empty                    | `Start empty`
+  ask_emptying(field: Text) | `Start {field} empty?`
+  will_go(count: Int, field: Text) | `{count, plural, one {# variety} other {# varieties}} will go from {field}. This can't be undone.`
+  erase | `Erase the old plan`
   recount                        | `Change the number`
   unplant                        | `Take it out of the plan`
   ask_removal(name: Text)        | `Remove {name}?`
