@@ -143,6 +143,28 @@ test "a coordinator who presses again, after another has closed the season, clos
   })
 }
 
+test "a season can't be closed until something is planned in it" with scenarios, test_tabs {
+  play(() => {
+    ayllu = community.two_fields()
+    village.close_season(ayllu.rosa)
+    rosa = ayllu.rosa.open_tab("/")
+    start_closing(rosa)
+    rosa.click("Close it")
+    expect anonymous().send(Server.seasons.past()).size == 1
+    refusal = "Nothing is planned for this season yet, so it can't be closed."
+    expect rosa.is_visible(refusal)
+
+    ayllu.mamani.send(Server.farm.replan(ayllu.id("Wayqo"), false))
+    expect village.close_season(ayllu.rosa) fails e and e.message == refusal
+
+    no_zone = village.add_field(ayllu.quispe, "Musuq", 50)
+    ayllu.quispe.send(Server.farm.plant(no_zone, ayllu.id("Bole"), 1))
+    village.close_season(ayllu.rosa, "2027–28")
+    expect anonymous().send(Server.seasons.past())[1].tally
+      == Tally { protected: 0, at_risk: 1, unplanted: 3 }
+  })
+}
+
 type Closer = Int where 0 <= it < 2
 type Signal = good | loses_reply | slow | gone
 type Happening = press(Closer, Signal) | time_passes
