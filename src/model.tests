@@ -269,7 +269,8 @@ fn Model.place(edit self, at: Int, zone: Int?) {
 }
 
 fn Model.close_season(edit self) {
-  @admin.send(Server.seasons.close(Seen.of(@season), "Season {@season}"))
+  reply = @admin.post_call(Server.seasons.close(Seen.of(@season), "Season {@season}"))
+  if not is_accepted(reply, @fields.any(it => @is_farmed(it) and it.counts.sum() > 0)) { return }
   @season += 1
   @record = @standings()
   for edit field in @fields { field.is_current = false }

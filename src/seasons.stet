@@ -18,6 +18,7 @@ export query past(_user: User?, db: State) -> List<PastSeason> by anyone {
 
 // This changes no field. Each plan has its season's number, and so simply stops being current.
 export mutation close(staff: Staff, edit db: State, number: Seen<Int>, name: Name) {
+  claim if succeeds { any id: Text { facts.is_planned(old db, id) } }
   claim if succeeds {
     db.seasons.row(old db.seasons.size()) is some(closed) and is_tally_of(old db, closed.tally)
   }
