@@ -3,7 +3,6 @@
 ## Open questions
 
 - **Should a family's requests end when it leaves?** Here they stay open, and the other family isn't told that it has left. Ending them would free the seed at once, but a family that was disabled by mistake would have to ask again.
-- **May a season be closed with nothing planned?** Here it may. Refusing would stop a coordinator from closing the new season by mistake.
 - **May two families have the same name?** Here they may, and nobody can change a name. Other families see only the name.
 
 ## Rules that must always hold
@@ -62,6 +61,7 @@
 - "Let in" makes a visitor a family, and never lowers a role.
 - Removing a zone leaves its fields with no zone.
 - A visitor sees "No record yet" for a variety if no season has closed, if it was added since, or if the latest season closed before standings were kept. A visitor's totals are the ones that were saved at the close, whatever has been added to the catalog or removed since.
+- A season can be closed only if some variety is planned in a field that counts. That field needn't have a zone.
 - The form that closes a season only ever closes the one that it was opened in.
 - When a season closes, each field's plan stops counting until its family plans the field again, with the same varieties or from empty. Offers and open requests carry over.
 - "Start empty" asks first, naming the field and how many varieties will go, unless the old plan has none.

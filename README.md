@@ -24,7 +24,7 @@ Below, a field *counts* if its plan is for this season and its family hasn't lef
 
 **Two particular changes.**
 - Planting a family's own seed takes off the offer just what it adds to the field.
-- Closing a season saves each variety's standing at that moment, and how many are protected, at risk and not planted.
+- Closing a season saves each variety's standing at that moment, and how many are protected, at risk and not planted. It's refused unless some variety is in a field that counts.
 
 **Protection.**
 - The catalog lists each variety once. There and on its own screen, a family is told that a variety is protected exactly when it's in fields that count in two different zones. Its other standings are right too: one zone only, zone unknown and not planted.

@@ -65,10 +65,15 @@ test "only a coordinator can tell what a family's email address is" with scenari
     (admin, (bo, _)) = (signed_in("admin"), invited("bo"))
     _ = worlds.secretly_either(
       owner: admin,
-      outsiders: [bo, anonymous()],
+      outsiders: [copy bo, anonymous()],
       () => admin.post_call(Server.people.invite("Ann", "ann@example.com", :family)),
       () => admin.post_call(Server.people.invite("Ann", "amy@example.com", :family)),
     )
+
+    // The test can't make this up, since nothing is planned.
+    for outsider in [bo, anonymous()] {
+      _ = outsider.post_call(Server.seasons.close(Seen.of(0), "2026–27"))
+    }
   })
 }
 
@@ -100,12 +105,13 @@ fn set_up_users(name: Str) -> Customer {
 
 // These are the calls that the test can't make up by itself.
 fn farm_for_a_while(name: Str, family: TestClient, coordinator: TestClient) {
-  field = village.add_field(family, "{name}'s field", 5_000)
   season = coordinator.send(Server.seasons.past()).size
-  coordinator.send(Server.seasons.close(Seen.of(season), "Season {season}"))
-  family.send(Server.farm.replan(field, true))
-
+  field = village.add_field(family, "{name}'s field", 5_000)
   variety = village.add_variety(family, "Huayro {season}")
+  family.send(Server.farm.plant(field, variety, 5))
+  coordinator.send(Server.seasons.close(Seen.of(season), "Season {season}"))
+  family.send(Server.farm.replan(field, false))
+
   family.send(Server.farm.plant(field, variety, 5))
   _ = family.send(Server.farm.change_count(field, variety, Edit.of(5, 5)))
   offer = family.send(Server.seed.offer(village.add_variety(family, "Ruki {season}"), 500))

@@ -18,7 +18,10 @@ export query past(_user: User?, db: State) -> List<PastSeason> by anyone {
 
 // This changes no field. Each plan has its season's number, and so simply stops being current.
 export mutation close(staff: Staff, edit db: State, number: Seen<Int>, name: Name) {
-  claim if succeeds { any id: Text { facts.is_planned(old db, id) } }
+  claim if succeeds {
+    any id: Text { facts.is_planned(old db, id) }
+  }
+
   claim if succeeds {
     db.seasons.row(old db.seasons.size()) is some(closed) and is_tally_of(old db, closed.tally)
   }
@@ -30,6 +33,10 @@ export mutation close(staff: Staff, edit db: State, number: Seen<Int>, name: Nam
   number.check_unchanged(db.season(), message: "That season has already been closed.")
   ids = db.varieties.all().keys()
   found = access.standings(db, access.staff_member(staff), ids)
+  if found.all(it => it is :unplanted) {
+    fail calls.invalid("Nothing is planned for this season yet, so it can't be closed.")
+  }
+
   var standings = Map<Text, Standing>()
   for i, id in ids { standings[id] = found[i] }
   db.seasons.insert(db.season(), ClosedSeason { name, tally: standing.tally(found), standings })

@@ -1,5 +1,5 @@
 import test_tabs { BrowserTab, css, in_row, open_tab }
-import server/scenarios { anonymous, becomes_true, kill, start, wait }
+import server/scenarios { TestClient, anonymous, becomes_true, kill, start, wait }
 import ./account { joined, signed_in }
 import ./community
 import ./farm
@@ -165,6 +165,17 @@ test "a season can't be closed until something is planned in it" with scenarios,
   })
 }
 
+test "the plan of a family that has left isn't enough to close a season" with scenarios {
+  play(() => {
+    ayllu = community.two_fields()
+    for name in ["Quispe", "Mamani"] {
+      ayllu.rosa.send(Server.people.set_disabled(id_of(ayllu.rosa, name), true))
+    }
+
+    expect village.close_season(ayllu.rosa) fails e and e.message.contains("Nothing is planned")
+  })
+}
+
 type Closer = Int where 0 <= it < 2
 type Signal = good | loses_reply | slow | gone
 type Happening = press(Closer, Signal) | time_passes
@@ -176,7 +187,8 @@ test "forms that were opened in one season close just that one, however they're 
   set_time_limit(5m)
   play(() => {
     (admin, (rosa, _)) = (signed_in("admin"), invited("Rosa", :coordinator))
-    _ = village.add_variety(rosa, "Ruki")
+    pampa = village.add_field(rosa, "Pampa", 50)
+    rosa.send(Server.farm.plant(pampa, village.add_variety(rosa, "Ruki"), 5))
     tabs = [admin.open_tab("/"), rosa.open_tab("/")]
     for tab in tabs { start_closing(tab) }
     for happening in happenings {
@@ -189,7 +201,7 @@ test "forms that were opened in one season close just that one, however they're 
             :gone => :offline
           })
 
-          press_if_open(tabs[who])
+          press_if_open(tabs[who], rosa, pampa)
         }
         :time_passes => wait(40s)
       }
@@ -197,7 +209,7 @@ test "forms that were opened in one season close just that one, however they're 
 
     for tab in tabs { tab.set_network(:ok) }
     for _ in 0..3 {
-      for tab in tabs { press_if_open(tab) }
+      for tab in tabs { press_if_open(tab, rosa, pampa) }
       wait(40s)
     }
 
@@ -205,7 +217,9 @@ test "forms that were opened in one season close just that one, however they're 
   })
 }
 
-fn press_if_open(tab: BrowserTab) {
+// The field is planned again first, or a new season would be refused just for being empty.
+fn press_if_open(tab: BrowserTab, family: TestClient, field_id: Str) {
+  _ = family.post_call(Server.farm.replan(field_id, true))
   if tab.is_visible("Close it") and not tab.is_disabled("Close it") { tab.click("Close it") }
 }
 
@@ -220,6 +234,7 @@ test "no visitor can close a season, or plan a field again" with scenarios {
     ayllu = community.settled()
     quispe_id = id_of(ayllu.rosa, "Quispe")
     ayllu.rosa.send(Server.seasons.close(Seen.of(0), "2026–27"))
+    ayllu.mamani.send(Server.farm.replan(ayllu.id("Qaqa Siki"), true))
     ayllu.rosa.send(Server.people.set_role(quispe_id, :visitor))
     (tourist, closing) = (joined("tourist"), Server.seasons.close(Seen.of(1), "2027–28"))
     replanning = Server.farm.replan(ayllu.id("Hatun Pampa"), each(true, false))

@@ -290,6 +290,7 @@
   "text: Keep mine": "Dejar lo mío",
   "text: Keep the notes to 500 characters.": "Las notas pueden tener hasta 500 caracteres.",
   "text: No matches": "Sin coincidencias",
+  "text: Nothing is planned for this season yet, so it can't be closed.": "Aún no hay nada planificado para esta campaña, así que no se puede cerrar.",
   "text: Notifications": "Avisos",
   "text: OK": "Aceptar",
   "text: Only its own family can change a field.": "Solo su propia familia puede cambiar una chacra.",
