@@ -1,8 +1,13 @@
 import test_tabs { BrowserTab, css }
 import server/scenarios { becomes_true }
+import ./account { signed_in }
 import ./community
 import ./handovers { ask_for_puma_maki }
 import ./main { play }
+import ./people { id_of }
+import ./village
+import ./seed
+import ./suggestions
 
 fn sees_soon(tab: BrowserTab, news: Str) -> Bool {
   becomes_true(45s, () => tab.texts(css(".about p")) == [Text(news)])
@@ -52,5 +57,30 @@ test "a request that's canceled just before it's handed over takes no seed"
     expect sees_soon(quispe, "Huaman canceled a request for 10.")
     expect quispe.texts(css("#offers li")) == ["Puma Maki 12 spare"]
     expect ayllu.mamani.send(Server.inbox.requests()).finished.is_empty()
+  })
+}
+
+test "a family that leaves lets go of the seed that it had asked for" with scenarios, test_tabs {
+  play(() => {
+    ayllu = community.two_fields()
+    village.place(ayllu.rosa, village.add_field(ayllu.huaman, "Loma", 50), ayllu.id("B"))
+    offer = ayllu.quispe.send(Server.seed.offer(ayllu.id("Leona"), 10))
+    _ = ayllu.mamani.send(Server.handovers.ask(offer, ayllu.id("Wayqo"), 10))
+    (quispe, mamani_id) = (ayllu.quispe.open_tab("/seed"), id_of(ayllu.rosa, "Mamani"))
+
+    ayllu.rosa.send(Server.people.set_disabled(mamani_id, true))
+    expect ayllu.quispe.send(Server.inbox.waiting_count()) == 0
+    expect sees_soon(quispe, "Mamani has left, so their request for 10 has ended.")
+    expect quispe.texts(css("h2")) == ["What we can spare", "Earlier requests"]
+    expect quispe.texts(css("#offers li")) == ["Leona 10 spare"]
+    suggested = ayllu.huaman.send(Server.suggestions.advice()).suggestions
+    expect suggested.map(it => "{it.count} {it.exposed.variety.name} for {it.field.name}")
+      == ["10 Leona for Loma"]
+
+    ayllu.rosa.send(Server.people.set_disabled(mamani_id, false))
+    mamani = signed_in("Mamani")
+    expect village.first_field(mamani).room == 40
+    expect sees_soon(mamani.open_tab("/seed"), "Your request to Quispe for 10 ended when you left.")
+    expect ayllu.quispe.send(Server.inbox.requests()).finished.size == 1
   })
 }
