@@ -1,5 +1,6 @@
 // What each step of a handover has to do to the offer and to the field. `State.rules` asks this
 // after every change.
+import server/private_rows { Private }
 import ./agreement { inside }
 import ./rows { Handover }
 import ./state { State }
@@ -24,6 +25,19 @@ pub fn offers_keep_their_variety(before: State, after: State) -> Bool {
     (some(was), some(next)) = (old_row, new_row) else return true
     inside(was).variety_id == inside(next).variety_id
   })
+}
+
+// This looks only at the families that have just left, since requests with those who left under an
+// earlier release may still be waiting.
+pub fn waits_for_nobody_who_leaves(before: State, after: State) -> Bool {
+  after.departed.all_changes(before.departed, (id, _, left_at) => {
+    left_at is none or after.handovers.all().values().all(it => not waits_for(it, id))
+  })
+}
+
+fn waits_for(stored: Private<Handover>, family_id: Str) -> Bool {
+  handover = inside(stored)
+  handover.stage is :asked and (stored.owner == family_id or handover.giver_id == family_id)
 }
 
 fn is_on_offer(db: State, asked: Handover) -> Bool {

@@ -121,6 +121,12 @@ pub State is saved_state.Stored {
     )
     proved require kept_variety
 
+    kept_leaving = tx.keeps_rule(
+      "when a family leaves, no request to or from it is left waiting",
+      seed_flow.waits_for_nobody_who_leaves(before, after),
+    )
+    proved require kept_leaving
+
     kept_zones =
       tx.keeps_rule("only a coordinator groups fields", may_change.zones(before, after, who))
     proved require kept_zones

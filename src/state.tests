@@ -240,6 +240,17 @@ test "two handovers can't share the same seed" {
   expect broken == moves_seed
 }
 
+test "when a family leaves, no request to or from it is left waiting" {
+  leaver = each("quispe", "mamani")
+  expect not is_allowed("rosa", db => db.departed.put(leaver, Moment.epoch()))
+  expect is_allowed("rosa", db => db.departed.put("huaman", Moment.epoch()))
+
+  var given = sample_state()
+  give(edit given, 5)
+  expect broken_rule(given, "rosa", :coordinator, db => db.departed.put(leaver, Moment.epoch()))
+    is none
+}
+
 test "a request is for its offer's variety, which never changes" {
   ruki = Private("mamani", Offer { variety_id: "ruki", spare: 20 })
   expect breaks("an offer never changes its variety", "mamani", db => db.offers.put("spare", ruki))
