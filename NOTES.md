@@ -2,7 +2,6 @@
 
 ## Open questions
 
-- **Should a family's requests end when it leaves?** Here they stay open, and the other family isn't told that it has left. Ending them would free the seed at once, but a family that was disabled by mistake would have to ask again.
 - **May two families have the same name?** Here they may, and nobody can change a name. Other families see only the name.
 
 ## Rules that must always hold
@@ -37,6 +36,7 @@
 - A field never holds more than it has room for, counting the seed that's on its way to it.
 - A family is never asked for more seed than it has spare.
 - A handover takes just what was asked for off the offer, and adds just that to the field.
+- When a family is disabled or made a visitor, each request to or from it that hasn't been handed over ends in that same change, freeing its seed and room. That changes no offer's amount and no plan, and it's the only way that a request ends without either family's step.
 - A suggestion puts a variety in a zone that doesn't have it yet.
 - All the suggestions can be followed together: no seed potato, and no room, is counted twice.
 - A field is in one zone at most, and that zone exists.
@@ -65,4 +65,5 @@
 - The form that closes a season only ever closes the one that it was opened in.
 - When a season closes, each field's plan stops counting until its family plans the field again, with the same varieties or from empty. Offers and open requests carry over.
 - "Start empty" asks first, naming the field and how many varieties will go, unless the old plan has none.
-- The fields and seed of a family that's disabled, or made a visitor again, are kept but don't count. A request to or from it still holds its seed and room, until the other family declines or cancels it.
+- The fields and seed of a family that's disabled, or made a visitor again, are kept but don't count.
+- A request that ended because a family left is among both families' finished requests, and says who left. Seed that was already handed over stays as it is, and coming back reopens nothing. A request with a family that left under an earlier release may stay until it's declined or canceled.

@@ -18,6 +18,7 @@ Below, a field *counts* if its plan is for this season and its family hasn't lef
 
 **Changes.** No mutation can break these rules, and each change is checked against them too.
 - Only a family changes its own fields and offers, or asks for seed for its own field. Only the giver hands seed over or declines, and only the receiver plants it or cancels, each in its turn.
+- When a family is put on the list of those who have left, every request to or from it that hasn't been handed over ends in that change, and no new one is made while it's on the list. A request ends in no other way without a family's step, and an ended one never reopens.
 - A request is for its offer's variety, which never changes. Handing over takes just the amount that was asked for off the offer, and planting adds just that to the field. No other step changes either.
 - Only a coordinator changes zones, places a field, corrects a variety, says who has left or closes a season. A closed season's standings and totals never change.
 - A field never holds more than it has room for, counting the seed on its way. A family is never asked for more seed than it has spare.

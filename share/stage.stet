@@ -1,6 +1,7 @@
 // The steps by which seed passes from one family to another.
 
-pub type Stage = asked | given | planted | declined | canceled
+// The last two are nobody's step. They end a request whose family left before the handover.
+pub type Stage = asked | given | planted | declined | canceled | giver_left | receiver_left
 pub type Side = giver | receiver
 
 // Only the giver's step changes the offer, and only the receiver's changes the field.

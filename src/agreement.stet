@@ -104,6 +104,26 @@ pub fn holds(before: State, after: State) -> Bool {
   seed_adds_up and room_adds_up
 }
 
+// This says what `holds` does, in a form that a proof can carry through a loop.
+pub spec fn holds_follow(before: State, after: State) -> Bool {
+  every id: Text {
+    seed = after.handovers.sum_change(before.handovers, it => if offer_of(it) == id {
+      seed_held_by(it)
+    } else {
+      0
+    })
+
+    room = after.handovers.sum_change(before.handovers, it => if field_of(it) == id {
+      room_held_by(it)
+    } else {
+      0
+    })
+
+    seed == (after.seed_held.row(id) else 0) - (before.seed_held.row(id) else 0)
+      and room == (after.room_held.row(id) else 0) - (before.room_held.row(id) else 0)
+  }
+}
+
 pub fn enough_seed(before: State, after: State) -> Bool {
   after.offers.all_changes(
     before.offers,

@@ -6,6 +6,7 @@ import server/private_rows { Private }
 import ../share/potato { Count }
 import ../share/stage { Stage }
 import ./access { Member, Stock }
+import ./agreement
 import ./facts
 import ./farm
 import ./rows { Handover }
@@ -46,6 +47,11 @@ export mutation ask(
 }
 
 fn check_may_ask(db: State, family: Member, stock: Stock, field_id: Str) {
+  // The call may have set out just before the family was disabled or made a visitor.
+  if db.departed.has(family.id) {
+    fail calls.forbidden("This is only for families. Ask a coordinator to let you in.")
+  }
+
   if db.departed.has(stock.family_id) { fail calls.not_found("That seed is no longer on offer.") }
   if stock.family_id == family.id {
     fail calls.invalid("That seed is your own, so there's no need to ask.")
@@ -97,14 +103,7 @@ export mutation step(user: User, edit db: State, edit tx: Tx, seen: Seen<Progres
     fail calls.forbidden("That step isn't your family's to take.")
   }
 
-  next = Handover { ..was, stage: to, changed_at: tx.now }
-  db.handovers.put(id, Private(stored.owner, next))
-  hold(
-    edit db,
-    next,
-    seed_count: next.seed_held() - was.seed_held(),
-    room: next.room_held() - was.room_held(),
-  )
+  move_on(edit db, id, stored.owner, was, to, tx.now)
   match to {
     :given => seed.use_up(edit db, family, was.offer_id, was.count)
     :planted => {
@@ -113,6 +112,71 @@ export mutation step(user: User, edit db: State, edit tx: Tx, seen: Seen<Progres
     }
     else => {}
   }
+}
+
+// Ends the requests to and from a family that has left, apart from those already handed over.
+pub fn end_requests_of(edit db: State, coordinator: Member, leaver_id: Str, now: Moment) {
+  claim every id: Text { has_ended_if_due(old db, db, id, leaver_id) }
+  claim only_lets_go(old db, db)
+  claim agreement.holds_follow(old db, db)
+
+  ids = db.handovers.all().keys()
+  for done, id in ids {
+    invariant every other: Text {
+      if ids[..done].has(other) {
+        has_ended_if_due(old db, db, other, leaver_id)
+      } else {
+        identical(db.handovers.row(other), (old db).handovers.row(other))
+      }
+    }
+
+    invariant only_lets_go(old db, db)
+    invariant agreement.holds_follow(old db, db)
+
+    prove not ids[..done].has(id)
+    prove identical(db.handovers.row(id), (old db).handovers.row(id))
+    stored = db.handovers.get(id) else panic("no handover is ever removed")
+    was = coordinator.open(stored)
+    if was.stage is not :asked { continue }
+    if stored.owner != leaver_id and was.giver_id != leaver_id { continue }
+    to: Stage = if stored.owner == leaver_id { :receiver_left } else { :giver_left }
+    spec so_far = db
+    move_on(edit db, id, stored.owner, was, to, now)
+    prove db.handovers.differs_only_at(so_far.handovers, id)
+    prove has_ended_if_due(old db, db, id, leaver_id)
+    prove agreement.holds_follow(so_far, db)
+  }
+}
+
+spec fn has_ended_if_due(before: State, after: State, id: Str, leaver_id: Str) -> Bool {
+  (old_row, new_row) = (before.handovers.row(id), after.handovers.row(id))
+  was = facts.handover(before, id) else return identical(new_row, old_row)
+  is_receiver = old_row?.owner == leaver_id
+  if was.stage is not :asked or not (is_receiver or was.giver_id == leaver_id) {
+    return identical(new_row, old_row)
+  }
+
+  next = facts.handover(after, id) else return false
+  stage: Stage = if is_receiver { :receiver_left } else { :giver_left }
+  new_row?.owner == old_row?.owner
+    and next == Handover { ..was, stage, changed_at: next.changed_at }
+}
+
+spec fn only_lets_go(before: State, after: State) -> Bool {
+  every id: Text {
+    after.asked_of(id) <= before.asked_of(id) and after.coming_to(id) <= before.coming_to(id)
+  }
+}
+
+fn move_on(edit db: State, id: Str, receiver_id: Str, was: Handover, to: Stage, now: Moment) {
+  next = Handover { ..was, stage: to, changed_at: now }
+  db.handovers.put(id, Private(receiver_id, next))
+  hold(
+    edit db,
+    next,
+    seed_count: next.seed_held() - was.seed_held(),
+    room: next.room_held() - was.room_held(),
+  )
 }
 
 // A number below zero lets go of that much.

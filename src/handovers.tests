@@ -1,10 +1,12 @@
 import calls { Edit }
 import tasks
 import server/scenarios { TestClient, kill, start }
-import ./account { joined }
+import ./account { joined, signed_in }
 import ./community { Community }
 import ./main { play }
+import ./people { invited }
 import ./village { first_field, standing_of }
+import ./inbox
 
 pub fn take_step(who: TestClient, id: Str, from: Stage, to: Stage) {
   who.send(Server.handovers.step(Seen.of(Progress { id, stage: from }), to))
@@ -41,7 +43,7 @@ test "each step is only for its own side, and in its turn" with scenarios {
   play(() => {
     ayllu = community.settled()
     (offer, id) = ask_for_puma_maki(ayllu)
-    for to in [Stage.asked, Stage.given, Stage.declined, Stage.planted] {
+    for to in Stage.all.filter(it => it is not :canceled) {
       expect take_step(ayllu.huaman, id, :asked, to) fails e and e.kind is :forbidden
     }
 
@@ -112,6 +114,36 @@ test "three families ask for the same seed at once, and there's only enough for 
       tasks.map_index(3, i => askers[i].post_call(Server.handovers.ask(offer, fields[i], 10)))
     expect replies.count(reply => reply.status() == 200) == 2
     expect replies.count(reply => reply.contains("That offer has only 5 left")) == 1
+  })
+}
+
+test "no request is left waiting for a family that leaves just as it asks, is asked or hands over"
+    with scenarios {
+  set_time_limit(5m)
+  play(() => {
+    (admin, quispe, (mamani, id)) =
+      (signed_in("admin"), village.family("Quispe"), invited("Mamani"))
+    ruki = village.add_variety(quispe, "Ruki")
+    (pampa, wayqo) =
+      (village.add_field(quispe, "Pampa", 50), village.add_field(mamani, "Wayqo", 50))
+    (ours, theirs) =
+      (quispe.send(Server.seed.offer(ruki, 10)), mamani.send(Server.seed.offer(ruki, 10)))
+    earlier = quispe.send(Server.handovers.ask(theirs, village.add_field(quispe, "Loma", 50), 3))
+    giving = Server.handovers.step(Seen.of(Progress { id: earlier, stage: :asked }), :given)
+    leaving = each(Server.people.set_disabled(id, true), Server.people.set_role(id, :visitor))
+    replies = simulate(only: [], () => tasks.map_index(4, i => match i {
+      0 => admin.post_call(leaving)
+      1 => mamani.post_call(Server.handovers.ask(ours, wayqo, 4))
+      2 => quispe.post_call(Server.handovers.ask(theirs, pampa, 5))
+      else => mamani.post_call(giving)
+    }))
+
+    expect replies[0].status() == 200 and replies.all(it => it.status() < 500)
+    ours_now = quispe.send(Server.inbox.requests())
+    expect ours_now.their_turn.is_empty()
+    expect ours_now.our_turn.map(it => it.progress.stage)
+      == if replies[3].status() == 200 { [Stage.given] } else { [] }
+    expect quispe.send(Server.seed.offers())[0].asked == 0 and first_field(quispe).room == 50
   })
 }
 

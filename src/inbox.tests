@@ -2,7 +2,7 @@ import test_tabs { BrowserTab, css }
 import server/scenarios { becomes_true }
 import ./account { signed_in }
 import ./community
-import ./handovers { ask_for_puma_maki }
+import ./handovers { ask_for_puma_maki, take_step }
 import ./main { play }
 import ./people { id_of }
 import ./village
@@ -82,5 +82,35 @@ test "a family that leaves lets go of the seed that it had asked for" with scena
     expect village.first_field(mamani).room == 40
     expect sees_soon(mamani.open_tab("/seed"), "Your request to Quispe for 10 ended when you left.")
     expect ayllu.quispe.send(Server.inbox.requests()).finished.size == 1
+  })
+}
+
+test "a giver's leaving ends what wasn't handed over, and changes no offer and no plan"
+    with scenarios, test_tabs {
+  play(() => {
+    ayllu = community.two_fields()
+    (maki, ruki) = (
+      ayllu.mamani.send(Server.seed.offer(ayllu.id("Maki"), 10)),
+      ayllu.mamani.send(Server.seed.offer(ayllu.id("Ruki"), 10)),
+    )
+    handed_over = ayllu.quispe.send(Server.handovers.ask(maki, ayllu.id("Pampa"), 4))
+    _ = ayllu.quispe.send(Server.handovers.ask(ruki, ayllu.id("Pampa"), 6))
+    take_step(ayllu.mamani, handed_over, :asked, :given)
+    expect village.first_field(ayllu.quispe).room == 30
+
+    mamani_id = id_of(ayllu.rosa, "Mamani")
+    ayllu.rosa.send(Server.people.set_role(mamani_id, :visitor))
+    expect village.first_field(ayllu.quispe).room == 36
+    quispe = ayllu.quispe.open_tab("/seed")
+    expect quispe.texts(css(".about p"))
+      == ["Mamani has handed over 4.", "Mamani has left, so your request for 6 has ended."]
+    quispe.click("Add it to our plan")
+    expect village.first_field(ayllu.quispe).plantings.map(it => "{it.count} {it.variety.name}")
+      == ["5 Leona", "4 Maki", "5 Ruki"]
+
+    ayllu.rosa.send(Server.people.let_in(mamani_id))
+    mamani = ayllu.mamani.open_tab("/seed")
+    expect mamani.texts(css("#offers li")) == ["Maki 6 spare", "Ruki 10 spare"]
+    expect mamani.is_visible("The request from Quispe for 6 ended when you left.")
   })
 }

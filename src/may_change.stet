@@ -38,7 +38,7 @@ pub fn handovers(before: State, after: State, who: Caller) -> Bool {
   after.handovers.all_changes(before.handovers, (_, old_row, new_row) => {
     next = new_row else return false
     was = old_row else return who.owns(next.owner) and who.may_ask(before, inside(next))
-    was.owner == next.owner and who.may_take_step(was.owner, inside(was), inside(next))
+    was.owner == next.owner and who.may_take_step(after, was.owner, inside(was), inside(next))
   })
 }
 
@@ -46,17 +46,27 @@ fn Caller.may_ask(self, db: State, asked: Handover) -> Bool {
   asked.stage is :asked
     and db.fields.get(asked.field_id)?.owner == @id
     and db.offers.get(asked.offer_id)?.owner == asked.giver_id
+    and not db.departed.has(@id)
+    and not db.departed.has(asked.giver_id)
 }
 
 // This doesn't call `stage.may_step`, or a slip there would change the rule along with the
 // mutation.
-fn Caller.may_take_step(self, receiver_id: Str, was: Handover, next: Handover) -> Bool {
+fn Caller.may_take_step(
+  self,
+  after: State,
+  receiver_id: Str,
+  was: Handover,
+  next: Handover,
+) -> Bool {
   has_same_terms = next == Handover { ..was, stage: next.stage, changed_at: next.changed_at }
   is_theirs = match next.stage {
     :asked => false
     :given | :declined => @id == was.giver_id and was.stage is :asked
     :planted => @id == receiver_id and was.stage is :given
     :canceled => @id == receiver_id and was.stage is :asked | :given
+    :giver_left => @is_coordinator() and was.stage is :asked and after.departed.has(was.giver_id)
+    :receiver_left => @is_coordinator() and was.stage is :asked and after.departed.has(receiver_id)
   }
 
   @is_family() and has_same_terms and is_theirs

@@ -7,6 +7,7 @@ import ../share/standing { Standing }
 import ./account { signed_in }
 import ./farm
 import ./handovers { Progress }
+import ./inbox { Inbox }
 import ./main { play }
 import ./people { invited }
 import ./roles { Role }
@@ -160,6 +161,13 @@ fn Model.compare(self) {
     expected =
       @offers.filter(it => it.family == number and it.spare > 0).map(it => (copy it.id, it.spare))
     expect offered.sorted() == expected.sorted()
+
+    Inbox { our_turn, their_turn, finished } = family.client.send(Server.inbox.requests())
+    listed = (our_turn + their_turn + finished).map(it => copy it.progress)
+    ours = @requests.filter(
+      it => @offers[it.offer].family == number or @fields[it.field].family == number
+    )
+    expect listed.sorted_by(it => it.id) == ours.map(it => Progress { id: it.id, stage: it.stage })
   }
 }
 
@@ -288,6 +296,12 @@ fn Model.leave_or_return(edit self, at: Int) {
   role = if @families[at].is_here { Role.visitor } else { Role.family }
   @admin.send(Server.people.set_role(@families[at].id, role))
   @families[at].is_here = role is :family
+  if role is :family { return }
+  for edit request in @requests {
+    if request.stage is not :asked { continue }
+    if @offers[request.offer].family == at { request.stage = :giver_left }
+    if @fields[request.field].family == at { request.stage = :receiver_left }
+  }
 }
 
 // Every suggestion is taken up before any seed is handed over, so all of them hold seed and room at

@@ -8,9 +8,11 @@ import fields
 import server/backend { After, Staff, Tx }
 import server/members
 import server/password_reset
+import ./access
 import ./account
 import ./account { UserName }
 import ./account_mail
+import ./handovers
 import ./roles
 import ./roles { Role }
 import ./state { database, State }
@@ -72,7 +74,7 @@ Invitation is backend.Change {
     member = password_reset.invite(edit tx, @email, members.as_staff(staff), database)
     members.set_role(edit tx, member.id, @role.rank(), members.as_staff(staff), database)
     db.names.put(member.id, @name)
-    update_departed(edit db, tx, member.id)
+    update_departed(edit db, tx, staff, member.id)
   }
 }
 
@@ -85,14 +87,14 @@ export mutation withdraw(staff: Staff, edit db: State, edit tx: Tx, id: Text) {
 export mutation set_role(staff: Staff, edit db: State, edit tx: Tx, id: Text, role: Role) {
   check_may_give(staff, role)
   members.set_role(edit tx, id, role.rank(), members.as_staff(staff), database)
-  update_departed(edit db, tx, id)
+  update_departed(edit db, tx, staff, id)
 }
 
 // This only raises a visitor, since someone else may have given them a role in the meantime.
 export mutation let_in(staff: Staff, edit db: State, edit tx: Tx, id: Text) {
   if tx.members.get(id) is some(member) and member.role >= Role.family.rank() { return }
   members.set_role(edit tx, id, Role.family.rank(), members.as_staff(staff), database)
-  update_departed(edit db, tx, id)
+  update_departed(edit db, tx, staff, id)
 }
 
 // For someone who has left. They're signed out and can't sign in, and their rows stay.
@@ -109,17 +111,18 @@ export mutation set_disabled(
     members.enable(edit tx, id, members.as_staff(staff), database)
   }
 
-  update_departed(edit db, tx, id)
+  update_departed(edit db, tx, staff, id)
 }
 
-// Nobody else may change a family's plan, so without this it would count for ever after they'd
-// left.
-fn update_departed(edit db: State, tx: Tx, id: Str) {
+// Nobody else may change a family's plan or take its steps, so without this its plan would count,
+// and its requests would hold seed and room, for ever after it had left.
+fn update_departed(edit db: State, tx: Tx, staff: Staff, id: Str) {
   if tx.members.get(id) is some(member)
       and not member.disabled
       and member.role >= Role.family.rank() {
     db.departed.remove(id)
   } else {
     db.departed.put(id, tx.now)
+    handovers.end_requests_of(edit db, access.staff_member(staff), id, tx.now)
   }
 }

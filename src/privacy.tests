@@ -53,7 +53,7 @@ test "a visitor can't tell who passes seed to whom, or whose fields protect a va
   })
 }
 
-// Condori is made a visitor again, and its field, its offer and a request for that are still saved.
+// Condori is made a visitor again, and its field, its offer and an ended request are still saved.
 test "a family that has left can't tell who kept a variety last season, or who keeps it now"
     with scenarios {
   set_time_limit(10m)

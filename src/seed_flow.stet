@@ -14,7 +14,7 @@ pub fn follows_the_steps(before: State, after: State) -> Bool {
       :asked => is_same_offer and is_same_field and is_on_offer(before, handover)
       :given => is_same_field and leaves_the_offer(before, after, handover)
       :planted => is_same_offer and reaches_the_field(before, after, handover)
-      :declined | :canceled => is_same_offer and is_same_field
+      :declined | :canceled | :giver_left | :receiver_left => is_same_offer and is_same_field
     }
   })
 }

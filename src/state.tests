@@ -245,10 +245,37 @@ test "when a family leaves, no request to or from it is left waiting" {
   expect not is_allowed("rosa", db => db.departed.put(leaver, Moment.epoch()))
   expect is_allowed("rosa", db => db.departed.put("huaman", Moment.epoch()))
 
+  var gone = sample_state()
+  gone.departed.put(leaver, Moment.epoch())
+  expect broken_rule(gone, "quispe", :family, db => force_handover(edit db, "second", :asked, 5))
+    == own_steps
+
   var given = sample_state()
   give(edit given, 5)
   expect broken_rule(given, "rosa", :coordinator, db => db.departed.put(leaver, Moment.epoch()))
     is none
+}
+
+test "only a coordinator ends a request, if its family has left before the handover" {
+  (leaver, to) = each(("mamani", Stage.giver_left), ("quispe", Stage.receiver_left))
+  other = if leaver == "mamani" { "quispe" } else { "mamani" }
+  expect is_allowed("rosa", db => end_on_leaving(edit db, leaver, to))
+  expect breaks(own_steps, "rosa", db => end_on_leaving(edit db, other, to))
+
+  var left_earlier = sample_state()
+  left_earlier.departed.put(leaver, Moment.epoch())
+  expect broken_rule(left_earlier, other, :family, db => end_on_leaving(edit db, leaver, to))
+    == own_steps
+
+  var given = sample_state()
+  give(edit given, 5)
+  expect broken_rule(given, "rosa", :coordinator, db => end_on_leaving(edit db, leaver, to))
+    == own_steps
+}
+
+fn end_on_leaving(edit db: State, leaver_id: Str, to: Stage) {
+  db.departed.put(leaver_id, Moment.epoch())
+  force_handover(edit db, "first", to, 5)
 }
 
 test "a request is for its offer's variety, which never changes" {

@@ -154,7 +154,7 @@ test "a family that has left protects nothing and offers nothing, until it's bac
     ayllu.rosa.send(Server.people.set_disabled(id, false))
     ayllu.rosa.send(Server.people.set_role(id, :family))
     expect village.standing_of(ayllu.id("Huayro")) is :protected
-    expect ayllu.rosa.send(Server.suggestions.advice()).under_way.size == 1
+    expect ayllu.rosa.send(Server.suggestions.advice()).under_way.is_empty()
   })
 }
 

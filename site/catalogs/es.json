@@ -160,9 +160,9 @@
   "site/src/requests.Say.ask_cancel: Cancel, though the seed was handed over?": "¿Cancelar, aunque ya se entregó la semilla?",
   "site/src/requests.Say.cancel_cost: Do this if it never came, or has spoiled. It won't go back on offer.": "Hágalo si nunca llegó o si se malogró. No volverá a ofrecerse.",
   "site/src/requests.Say.for_field: For {field}": "Para {field}",
-  "site/src/requests.Say.givers_news: {stage, select, asked {{family} asks you for {count}.} given {You gave {family} {count}.} planted {You gave {family} {count}, now in their plan.} declined {You declined to give {family} {count}.} other {{family} canceled a request for {count}.}}": "{stage, select, asked {{family} le pide {count}.} given {Usted entregó {count} a {family}.} planted {Usted entregó {count} a {family}, que ya actualizó su plan.} declined {Usted no aceptó dar {count} a {family}.} other {{family} canceló un pedido de {count}.}}",
+  "site/src/requests.Say.givers_news: {stage, select, asked {{family} asks you for {count}.} given {You gave {family} {count}.} planted {You gave {family} {count}, now in their plan.} declined {You declined to give {family} {count}.} giver_left {The request from {family} for {count} ended when you left.} receiver_left {{family} has left, so their request for {count} has ended.} other {{family} canceled a request for {count}.}}": "{stage, select, asked {{family} le pide {count}.} given {Usted entregó {count} a {family}.} planted {Usted entregó {count} a {family}, que ya actualizó su plan.} declined {Usted no aceptó dar {count} a {family}.} giver_left {El pedido de {count} que le hizo {family} terminó cuando usted se retiró.} receiver_left {{family} se retiró, así que su pedido de {count} terminó.} other {{family} canceló un pedido de {count}.}}",
   "site/src/requests.Say.keep: Keep the request": "Mantener el pedido",
-  "site/src/requests.Say.receivers_news: {stage, select, asked {You asked {family} for {count}.} given {{family} has handed over {count}.} planted {You added {count} from {family} to your plan.} declined {{family} couldn't give you {count}.} other {You canceled your request to {family} for {count}.}}": "{stage, select, asked {Usted pidió {count} a {family}.} given {{family} ya entregó {count}.} planted {Usted agregó a su plan {count} de {family}.} declined {{family} no pudo darle {count}.} other {Usted canceló su pedido de {count} a {family}.}}",
+  "site/src/requests.Say.receivers_news: {stage, select, asked {You asked {family} for {count}.} given {{family} has handed over {count}.} planted {You added {count} from {family} to your plan.} declined {{family} couldn't give you {count}.} giver_left {{family} has left, so your request for {count} has ended.} receiver_left {Your request to {family} for {count} ended when you left.} other {You canceled your request to {family} for {count}.}}": "{stage, select, asked {Usted pidió {count} a {family}.} given {{family} ya entregó {count}.} planted {Usted agregó a su plan {count} de {family}.} declined {{family} no pudo darle {count}.} giver_left {{family} se retiró, así que el pedido de {count} que usted le hizo terminó.} receiver_left {Su pedido de {count} a {family} terminó cuando usted se retiró.} other {Usted canceló su pedido de {count} a {family}.}}",
   "site/src/requests.Say.step: {to, select, given {We handed it over} declined {Decline} planted {Add it to our plan} other {Cancel the request}}": "{to, select, given {Ya la entregamos} declined {No podemos} planted {Agregar a nuestro plan} other {Cancelar el pedido}}",
   "site/src/reset_screens.Say.back: Back": "Volver",
   "site/src/reset_screens.Say.choose: Choose a password": "Elija una contraseña",

@@ -159,30 +159,30 @@ fn confirm_removal(name: Str, plantings: [Planting]) -> Bool {
   )
 }
 
-table Say                        | text: Literal? {
-  title                          | `Our fields`
-  lead                           | `What your family plans to plant this season. Nobody else can change it.`
-  add_field                      | `Add a field`
-  no_fields                      | `You have no fields yet. Add one, and then say what you'll plant in it.`
-  room(room: Int, capacity: Int) | `{room, plural, =0 {Full} other {Room for # more}} · holds {capacity, number}`
-  plant                          | `Plant a variety`
-  change(name: Text)             | `Change {name}`
-  edit_field                     | `Edit the field`
-  remove_field                   | `Remove the field`
-  coming(count: Int)             | `{count, number} on the way`
-  not_planned                    | `A new season has begun. This field counts for nothing until you plan it. If it's resting this year, leave it as it is.`
-  last_time(names: Text)         | `Last time it had {names}.`
-  same_again                     | `Plant the same again`
-  start_empty                    | `Start empty`
-  ask_emptying(field: Text) | `Start {field} empty?`
+table Say                          | text: Literal? {
+  title                            | `Our fields`
+  lead                             | `What your family plans to plant this season. Nobody else can change it.`
+  add_field                        | `Add a field`
+  no_fields                        | `You have no fields yet. Add one, and then say what you'll plant in it.`
+  room(room: Int, capacity: Int)   | `{room, plural, =0 {Full} other {Room for # more}} · holds {capacity, number}`
+  plant                            | `Plant a variety`
+  change(name: Text)               | `Change {name}`
+  edit_field                       | `Edit the field`
+  remove_field                     | `Remove the field`
+  coming(count: Int)               | `{count, number} on the way`
+  not_planned                      | `A new season has begun. This field counts for nothing until you plan it. If it's resting this year, leave it as it is.`
+  last_time(names: Text)           | `Last time it had {names}.`
+  same_again                       | `Plant the same again`
+  start_empty                      | `Start empty`
+  ask_emptying(field: Text)        | `Start {field} empty?`
   will_go(count: Int, field: Text) | `{count, plural, one {# variety} other {# varieties}} will go from {field}. This can't be undone.`
-  erase | `Erase the old plan`
-  recount                        | `Change the number`
-  unplant                        | `Take it out of the plan`
-  ask_removal(name: Text)        | `Remove {name}?`
-  remove                         | `Remove`
-  would_lose(count: Int)         | `{count, plural, one {# variety} other {# varieties}} would then be in no field at all.`
-  would_expose(count: Int)       | `{count, plural, one {# variety} other {# varieties}} would no longer be protected.`
+  erase                            | `Erase the old plan`
+  recount                          | `Change the number`
+  unplant                          | `Take it out of the plan`
+  ask_removal(name: Text)          | `Remove {name}?`
+  remove                           | `Remove`
+  would_lose(count: Int)           | `{count, plural, one {# variety} other {# varieties}} would then be in no field at all.`
+  would_expose(count: Int)         | `{count, plural, one {# variety} other {# varieties}} would no longer be protected.`
 }
 
 Say is translated

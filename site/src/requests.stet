@@ -67,8 +67,8 @@ fn news_of(request: Request) -> Text {
 }
 
 table Say                | text: Literal? {
-  givers_news(stage: Stage, family: Text, count: Int) | `{stage, select, asked {{family} asks you for {count}.} given {You gave {family} {count}.} planted {You gave {family} {count}, now in their plan.} declined {You declined to give {family} {count}.} other {{family} canceled a request for {count}.}}`
-  receivers_news(stage: Stage, family: Text, count: Int) | `{stage, select, asked {You asked {family} for {count}.} given {{family} has handed over {count}.} planted {You added {count} from {family} to your plan.} declined {{family} couldn't give you {count}.} other {You canceled your request to {family} for {count}.}}`
+  givers_news(stage: Stage, family: Text, count: Int) | `{stage, select, asked {{family} asks you for {count}.} given {You gave {family} {count}.} planted {You gave {family} {count}, now in their plan.} declined {You declined to give {family} {count}.} giver_left {The request from {family} for {count} ended when you left.} receiver_left {{family} has left, so their request for {count} has ended.} other {{family} canceled a request for {count}.}}`
+  receivers_news(stage: Stage, family: Text, count: Int) | `{stage, select, asked {You asked {family} for {count}.} given {{family} has handed over {count}.} planted {You added {count} from {family} to your plan.} declined {{family} couldn't give you {count}.} giver_left {{family} has left, so your request for {count} has ended.} receiver_left {Your request to {family} for {count} ended when you left.} other {You canceled your request to {family} for {count}.}}`
   step(to: Stage)        | `{to, select, given {We handed it over} declined {Decline} planted {Add it to our plan} other {Cancel the request}}`
   for_field(field: Text) | `For {field}`
   ask_cancel             | `Cancel, though the seed was handed over?`
