@@ -18,5 +18,19 @@ pub fn plain(name: Str) -> Text {
 
 pub fn name_key(name: Str) -> Text { unicode.name_key(plain(name)) }
 
+// Unicode counts these as symbols, but they're drawn as nothing: the empty braille cell, the
+// placeholder for a pasted picture, and a musical note that has no head.
+const blank_symbols = "\u{2800}\u{fffc}\u{1d159}"
+
+// Whether a reader would see anything of a name.
+pub fn is_visible(name: Str) -> Bool {
+  for c in plain(name).chars {
+    is_blank = unicode.category(c) is :space_separator | :control | :format
+    if not is_blank and not blank_symbols.contains("{c}") { return true }
+  }
+
+  false
+}
+
 expect name_key(" Q’ello Runtu") == name_key("q'ello runtu")
 expect name_key("Q'ello") != name_key("Qello")

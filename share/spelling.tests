@@ -40,3 +40,20 @@ test "no space, and no invisible character, makes a new name" {
     if unicode.is_default_ignorable(c) { expect name_key("Pu{c}ma") == name_key("Puma") }
   }
 }
+
+test "a name is visible just if it has a letter, however it's typed" (name: Words) {
+  expect is_visible(typed(name))
+  blanks = unseen + gaps + ["\u{200f}", "\u{7}", "\u{2800}", "\u{3164}", "\u{fffb}", "\u{fffc}"]
+  expect not is_visible(name.map(_ => sim.one_of(blanks) + sim.one_of(blanks)).join(""))
+}
+
+test "no space or invisible character is a visible name, and every other letter or digit is" {
+  for number in 0..=0x10ffff {
+    c = Char.of(number) else continue
+    if c.is_space() or unicode.is_default_ignorable(c) {
+      expect not is_visible("{c}")
+    } else if unicode.is_letter(c) or unicode.is_digit(c) {
+      expect is_visible("{c}")
+    }
+  }
+}

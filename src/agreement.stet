@@ -1,6 +1,6 @@
 // How the rows have to agree with one another. state.stet asks these after every change.
 import server/private_rows { Private }
-import ../share/spelling { name_key }
+import ../share/spelling { is_visible, name_key }
 import ./rows { Handover }
 import ./state { State }
 
@@ -28,6 +28,20 @@ pub fn new_names_are_free(before: State, after: State) -> Bool {
       it => name_key(it.details.name),
       key => zones.count_by(it => it.name, key) == 1,
     )
+}
+
+// This isn't on the names' types, since blank ones were saved earlier and still have to open.
+pub fn new_names_are_visible(before: State, after: State) -> Bool {
+  State { names, varieties: catalog, zones, fields, seasons, .. } = after
+  names.all_new_values(before.names, it => copy it, it => is_visible(it))
+    and catalog.all_new_values(
+      before.varieties,
+      it => copy it.description.name,
+      it => is_visible(it),
+    )
+    and zones.all_new_values(before.zones, it => copy it.details.name, it => is_visible(it))
+    and fields.all_new_values(before.fields, it => copy inside(it).name, it => is_visible(it))
+    and seasons.all_new_values(before.seasons, it => copy it.name, it => is_visible(it))
 }
 
 // These two are only for rules. main.stet's claim doesn't compile if an export reaches them.

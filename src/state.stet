@@ -141,6 +141,11 @@ pub State is saved_state.Stored {
       "no variety or zone is given another's name",
       agreement.new_names_are_free(before, after),
     )
+
+    tx.guard_rule(
+      "every new name has something visible in it",
+      agreement.new_names_are_visible(before, after),
+    )
   }
 
   // These say how the tables agree. A release also tests them on the rows that it starts with.

@@ -129,6 +129,24 @@ test "no variety or zone is given another's name, but twins that were saved can 
     is none
 }
 
+test "every new name has something visible in it, but a blank one that was saved may stay" {
+  (blank, rule) = ("\u{200f}", "every new name has something visible in it")
+  expect breaks(rule, "rosa", db => db.names.put("quispe", blank))
+  expect breaks(rule, "rosa", db => db.varieties.put(each("ruki", "new"), entry(blank)))
+  expect breaks(rule, "rosa", db => db.zones.put(each("valley", "new"), zone_named(blank)))
+  expect breaks(rule, "rosa", db => {
+    db.seasons.put(1, ClosedSeason { name: blank, tally: standing.tally([]) })
+  })
+
+  field = Field { name: blank, capacity: 50 }
+  expect breaks(rule, "quispe", db => db.fields.put("pampa", Private("quispe", field)))
+
+  var earlier = sample_state()
+  earlier.fields.put("pampa", Private("quispe", field))
+  larger = Private("quispe", Field { ..field, capacity: 60 })
+  expect broken_rule(earlier, "quispe", :family, db => db.fields.put("pampa", larger)) is none
+}
+
 test "only a family can change its own fields" {
   expect is_allowed("quispe", db => db.fields.put("pampa", field_of("quispe", 5)))
   expect not is_allowed("tourist", db => db.fields.put("new", field_of("tourist", 5)))
