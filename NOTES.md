@@ -55,6 +55,7 @@
 - The suggestions needn't be the best arrangement. Each variety takes its preferred field in turn, so where room is very short, some can be left out that another arrangement would fit.
 - Varieties that are in one zone are served first. One that's in no zone gets up to two suggestions. One whose seed is already on its way to a second zone gets none, as long as that field is planned for this season.
 - Two varieties can't have the same name, and nor can two zones, or two fields of one family. Capitals, extra spaces, invisible marks and the kind of apostrophe or space don't count.
+- A new name for a variety, zone, field, season or person has to have something visible in it. A blank one that was saved earlier still opens, and may stay while the rest of its row is edited.
 - The variety picker lists up to 50 names that contain what's typed, with an exact match first.
 - A family sees its 20 latest finished requests.
 - A variety can be removed only if no field, offer or request has it, not even a finished request.

@@ -50,6 +50,7 @@ A visitor can still guess at a family's varieties in two ways:
 These aren't proved, but are checked on every change:
 - A row never names a missing zone or variety, and a placement never names a missing field.
 - No variety or zone is given another's name.
+- Every new name has something visible in it.
 
 ## What's only tested
 
@@ -59,7 +60,7 @@ These aren't proved, but are checked on every change:
 - That disabling a family, or making it a visitor, puts it on the list of those who have left, until it's back.
 - That no mutation, and no query that's added later, tells a visitor who keeps a variety. Tests compare all that visitors are sent in pairs of communities that differ in their plantings, offers, handovers and last season's plans. One of those visitors used to be a family. The compiler also checks that, outside the rules and claims, private rows are only opened through src/access.stet.
 - Which field and whose seed the planner prefers. It doesn't look for the best arrangement, so when other zones have about one place for each variety, it can leave out many that would have fitted.
-- Which names count as the same, and that a family's fields have different ones.
+- Which names count as the same or as visible, and that a family's fields have different ones.
 - The other queries, such as a variety's keepers, a family's fields and requests, and a zone's counts of fields and survivors.
 - That a step is taken only once, through races, lost replies and crashes.
 - Everything on the page. test/large_community.py also opens its five longest screens at a phone's width, with 1,300 varieties in 300 fields. No real phone has run it, and no native speaker has read the Spanish yet.

@@ -10,6 +10,7 @@ import ../share/zone { Zone }
 import ./access { Member }
 import ./facts
 import ./land { Land, plots }
+import ./naming
 import ./protection { standing_of }
 import ./rows { Field }
 import ./state { State }
@@ -72,6 +73,7 @@ export mutation add_field(user: User, edit db: State, edit tx: Tx, details: Fiel
   family = access.member(user)
   FieldDetails { name, location, capacity } = details
   id = tx.new_id()
+  naming.check_visible(name)
   check_name_is_free(db, family, id, name)
   db.fields.insert(id, Private(family.id, Field { name, location, capacity, season: db.season() }))
   id
@@ -86,6 +88,7 @@ export mutation change_field(
   family = access.member(user)
   land = access.own_land(db, family, id)
   FieldDetails { name, location, capacity } = change.over(FieldDetails(land.field))
+  naming.check_visible(name, saved: land.field.name)
   check_name_is_free(db, family, id, name)
   needed = land.field.capacity - land.room()
   if capacity < needed {

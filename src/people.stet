@@ -13,6 +13,7 @@ import ./account
 import ./account { UserName }
 import ./account_mail
 import ./handovers
+import ./naming
 import ./roles
 import ./roles { Role }
 import ./state { database, State }
@@ -58,6 +59,7 @@ export query list(staff: Staff) -> List<Person> {
 // Checking the mail settings needs a port, which a transaction can't use. So this returns `After`,
 // and Invitation's `save` is the transaction.
 export mutation invite(_: Staff, name: UserName, email: Text, role: Role) -> After<Invitation, ()> {
+  naming.check_visible(name)
   account_mail.check_can_send()
   After(Invitation { name, email, role })
 }

@@ -5,6 +5,7 @@ import ../share/potato { Name }
 import ../share/standing { Standing, Tally }
 import ./access
 import ./facts
+import ./naming
 import ./rows { ClosedSeason }
 import ./state { State }
 
@@ -31,6 +32,7 @@ export mutation close(staff: Staff, edit db: State, number: Seen<Int>, name: Nam
   }
 
   number.check_unchanged(db.season(), message: "That season has already been closed.")
+  naming.check_visible(name)
   ids = db.varieties.all().keys()
   found = access.standings(db, access.staff_member(staff), ids)
   if found.all(it => it is :unplanted) {

@@ -9,6 +9,7 @@ import ../share/spelling { name_key }
 import ../share/standing { Standing }
 import ./access
 import ./facts
+import ./naming
 import ./rows { CatalogEntry, CatalogIndexes }
 import ./state { State }
 
@@ -94,6 +95,7 @@ export query one(user: User?, db: State, id: Text) -> DescribedVariety by anyone
 export mutation add(user: User, edit db: State, edit tx: Tx, description: Description) -> Text {
   _ = access.member(user)
   id = tx.new_id()
+  naming.check_visible(description.name)
   check_name_is_free(db, id, description.name)
   db.varieties.insert(id, CatalogEntry { description })
   id
@@ -105,7 +107,9 @@ export mutation change(
   id: Text,
   edited: Edit<Description>,
 ) -> Description {
-  description = edited.over(description_of(db, id))
+  saved = description_of(db, id)
+  description = edited.over(saved)
+  naming.check_visible(description.name, saved: saved.name)
   check_name_is_free(db, id, description.name)
   db.varieties.put(id, CatalogEntry { description })
   description

@@ -6,6 +6,7 @@ import ../share/spelling { name_key }
 import ../share/zone { Zone, ZoneDetails }
 import ./access { Member }
 import ./account
+import ./naming
 import ./rows { SavedZone }
 import ./state { State }
 
@@ -58,6 +59,7 @@ export query grouping(user: User, db: State) -> Grouping {
 
 export mutation add(_: Staff, edit db: State, edit tx: Tx, details: ZoneDetails) -> Text {
   id = tx.new_id()
+  naming.check_visible(details.name)
   check_name_is_free(db, id, details.name)
   db.zones.insert(id, SavedZone { details })
   id
@@ -69,7 +71,9 @@ export mutation change(
   id: Text,
   edited: Edit<ZoneDetails>,
 ) -> ZoneDetails {
-  details = edited.over(details_of(db, id))
+  saved = details_of(db, id)
+  details = edited.over(saved)
+  naming.check_visible(details.name, saved: saved.name)
   check_name_is_free(db, id, details.name)
   db.zones.put(id, SavedZone { details })
   details

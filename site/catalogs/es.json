@@ -283,6 +283,7 @@
   "text: Done": "Listo",
   "text: Enter a name of up to 100 characters.": "Escriba un nombre de hasta 100 caracteres.",
   "text: Enter a name of up to 60 characters.": "Escriba un nombre de hasta 60 caracteres.",
+  "text: Enter a name that can be seen.": "Escriba un nombre que se pueda ver.",
   "text: Enter a whole number from 1 to 1,000,000.": "Escriba un número entero entre uno y un millón.",
   "text: Enter a whole number.": "Escriba un número entero.",
   "text: Enter the height in meters, up to 7,000.": "Escriba la altitud en metros, hasta 7000.",
