@@ -2,7 +2,7 @@
 
 ## Open questions
 
-- **May two families have the same name?** Here they may, and nobody can change a name. Other families see only the name.
+There are none.
 
 ## Rules that must always hold
 
@@ -12,7 +12,7 @@
 |-|-|-|
 | A visitor, signed in or not | Each variety, its standing when the latest season closed, and the totals of past seasons | Makes an account, and waits to be let in |
 | A family | Each variety's standing as it changes, the seasons' totals, and every zone, field, offer of seed and suggestion | Plans its own fields, offers its own seed, asks for seed, and adds varieties |
-| A coordinator | That, and everyone's email address | What a family does. Also makes zones, puts fields in them, corrects varieties, lets families in and closes the season |
+| A coordinator | That, and everyone's email address | What a family does. Also makes zones, puts fields in them, corrects varieties, lets families in, renames people and closes the season |
 | An admin | The same | What a coordinator does, and names coordinators |
 
 - A visitor can't find out who keeps which variety, or where it grows.
@@ -55,6 +55,8 @@
 - The suggestions needn't be the best arrangement. Each variety takes its preferred field in turn, so where room is very short, some can be left out that another arrangement would fit.
 - Varieties that are in one zone are served first. One that's in no zone gets up to two suggestions. One whose seed is already on its way to a second zone gets none, as long as that field is planned for this season.
 - Two varieties can't have the same name, and nor can two zones, or two fields of one family. Capitals, extra spaces, invisible marks and the kind of apostrophe or space don't count.
+- Under People, a coordinator or an admin can rename anyone, even themselves or an admin. The new name shows everywhere, in old requests too.
+- People's names may repeat. People marks those that read alike, by the rule above, among the accounts that are let in and not disabled. Someone who's invited as a family counts as let in, even before they accept.
 - A new name for a variety, zone, field, season or person has to have something visible in it. A blank one that was saved earlier still opens, and may stay while the rest of its row is edited.
 - The variety picker lists up to 50 names that contain what's typed, with an exact match first.
 - A family sees its 20 latest finished requests.

@@ -6,7 +6,7 @@ A planting plan for potato-keeping families in the Andes, in Spanish and English
 
     ADMIN_EMAIL=you@example.com ADMIN_PASSWORD=… stet run --watch
 
-Open http://127.0.0.1:8081 and sign in. Under People, in the account menu, invite the families or let in those who have joined, and name a coordinator. With no mail settings, each mail is printed. The server also starts with no settings at all, but then has no admin to let anyone in. Admins can demote or disable each other.
+Open http://127.0.0.1:8081 and sign in. Under People, in the account menu, invite the families or let in those who have joined, and name a coordinator. Your own account starts as "Admin", and you can rename it there. With no mail settings, each mail is printed. The server also starts with no settings at all, but then has no admin to let anyone in. Admins can demote or disable each other.
 
 `stet prove` checks the proofs, and `stet test --scripts` runs the tests. They need Node 22.15 or later, Chromium and Python 3.
 
@@ -56,7 +56,7 @@ These aren't proved, but are checked on every change:
 
 - That a good request is accepted, and a bad one gets a plain refusal. src/model.tests compares generated calls with a plain model.
 - That following all the suggestions is never refused, and protects each variety that they bring to two zones. That's tried on the model's communities, and on one where every family acts at once.
-- That only a coordinator lets a family in or sees the list of people, and only an admin names a coordinator.
+- That only a coordinator lets a family in, renames anyone or sees the list of people, and only an admin names a coordinator.
 - That disabling a family, or making it a visitor, puts it on the list of those who have left, until it's back.
 - That no mutation, and no query that's added later, tells a visitor who keeps a variety. Tests compare all that visitors are sent in pairs of communities that differ in their plantings, offers, handovers and last season's plans. One of those visitors used to be a family. The compiler also checks that, outside the rules and claims, private rows are only opened through src/access.stet.
 - Which field and whose seed the planner prefers. It doesn't look for the best arrangement, so when other zones have about one place for each variety, it can leave out many that would have fitted.

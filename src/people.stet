@@ -1,13 +1,15 @@
-// What coordinators and admins do to other people's accounts. Each can change those of a lower
-// rank, and admins can also demote or disable each other. Nobody can change their own, so an admin
-// is always left.
+// What coordinators and admins do to people's accounts. Each can rename anyone, and otherwise
+// change those of a lower rank. Admins can also demote or disable each other. Nobody can do that to
+// their own, so an admin is always left.
 //
 // Nothing here sets a password or an address, since whoever can do that can sign in as anyone, and
 // read what's private to them. People choose their own passwords, by a link that's mailed to them.
+import calls { Edit }
 import fields
 import server/backend { After, Staff, Tx }
 import server/members
 import server/password_reset
+import ../share/spelling { name_key }
 import ./access
 import ./account
 import ./account { UserName }
@@ -37,22 +39,51 @@ pub data Person {
   role: Role,
   is_invited: Bool,
   is_disabled: Bool,
+  has_namesake: Bool,
   may_change: Bool,
 }
 
 pub Person is fields.Fields
 
 export query list(staff: Staff) -> List<Person> {
-  database.members().list().items.map(member => Person {
-    id: member.id,
-    name: account.name_of(database.state(), member.id),
-    email: member.name,
-    role: roles.with_rank(member.role),
-    is_invited: member.invited,
-    is_disabled: member.disabled,
-    may_change: member.role < staff.role
-      or (member.role == staff.role and staff.role >= Role.admin.rank() and member.id != staff.id),
+  everyone = database.members().list().items
+  names = everyone.map(member => account.name_of(database.state(), member.id))
+
+  // Only those who are here can be taken for each other, as when a family asks for seed.
+  var counts = Map<Text, Int>()
+  for i, member in everyone {
+    if is_here(member) { counts.get_or_insert(name_key(names[i]), 0) += 1 }
+  }
+
+  List.filled_by(everyone.size, i => {
+    member = everyone[i]
+    Person {
+      id: member.id,
+      name: names[i],
+      email: member.name,
+      role: roles.with_rank(member.role),
+      is_invited: member.invited,
+      is_disabled: member.disabled,
+      has_namesake: is_here(member) and counts.get(name_key(names[i])) != 1,
+      may_change: member.role < staff.role
+        or (member.role == staff.role
+          and staff.role >= Role.admin.rank()
+          and member.id != staff.id),
+    }
   })
+}
+
+fn is_here(member: members.Member) -> Bool {
+  not member.disabled and member.role >= Role.family.rank()
+}
+
+// Every other row has the account's id, so the new name shows everywhere.
+export mutation rename(_: Staff, edit db: State, id: Text, change: Edit<UserName>) -> UserName {
+  saved = db.names.get(id) else fail calls.not_found()
+  name = change.over(saved)
+  naming.check_visible(name, saved: saved)
+  db.names.put(id, name)
+  name
 }
 
 // Adds a member, and mails them a link. Until they've used it, inviting them again sends a new one.
@@ -119,9 +150,7 @@ export mutation set_disabled(
 // Nobody else may change a family's plan or take its steps, so without this its plan would count,
 // and its requests would hold seed and room, for ever after it had left.
 fn update_departed(edit db: State, tx: Tx, staff: Staff, id: Str) {
-  if tx.members.get(id) is some(member)
-      and not member.disabled
-      and member.role >= Role.family.rank() {
+  if tx.members.get(id) is some(member) and is_here(member) {
     db.departed.remove(id)
   } else {
     db.departed.put(id, tx.now)

@@ -1,5 +1,6 @@
-import test_tabs { css, open_tab }
-import server/scenarios { TestClient, anonymous, becomes_true, checkpoint, wait }
+import tasks
+import test_tabs { BrowserTab, css, open_tab }
+import server/scenarios { TestClient, anonymous, becomes_true, checkpoint, kill, start, wait }
 import ./account { email_of, join_by_form, joined, mailed_code, signed_in }
 import ./main { play }
 import ./people
@@ -7,6 +8,7 @@ import ./reset
 import ./roles { Role }
 import ./community
 import ./village
+import ./seed
 
 // Returns someone whom the admin has invited, and their account's id.
 pub fn invited(name: Str, role: Role = :family) -> (TestClient, Text) {
@@ -118,5 +120,90 @@ test "a family counts again only once it's both enabled and let back in" with sc
     expect village.standing_of(huayro) is :one_zone
     ayllu.rosa.send(steps[1])
     expect village.standing_of(huayro) is :protected
+  })
+}
+
+fn marked(staff: TestClient) -> List<Text> {
+  staff.send(Server.people.list()).filter(it => it.has_namesake).map(it => copy it.name).sorted()
+}
+
+fn rename_by_form(tab: BrowserTab, account_name: Str, name: Str) {
+  tab.click("Change {email_of(account_name)}")
+  tab.click("Rename")
+  tab.type("New name", name)
+  tab.click("Save")
+}
+
+test "People marks names that read alike, and a new name shows in old requests too"
+    with scenarios, test_tabs {
+  play(() => {
+    ayllu = community.two_fields()
+    offer = ayllu.mamani.send(Server.seed.offer(ayllu.id("Maki"), 10))
+    _ = ayllu.quispe.send(Server.handovers.ask(offer, ayllu.id("Pampa"), 4))
+    since = checkpoint()
+    ayllu.rosa.send(Server.people.invite("quispe", email_of("second"), :family))
+    anonymous().send(Server.reset.set_password(mailed_code("second", since), "a-password"))
+    rosa = ayllu.rosa.open_tab("/people")
+    expect rosa.texts(css("td", showing: "Same name")).sorted()
+      == ["Quispe Same name", "quispe Same name"]
+
+    rename_by_form(rosa, "Quispe", "Quispe Alto")
+    expect rosa.is_visible("Quispe Alto") and not rosa.has_text(css("table"), "Same name")
+    expect ayllu.mamani.open_tab("/seed").is_visible("Quispe Alto asks you for 4.")
+
+    for person in ayllu.rosa.send(Server.people.list()) {
+      renaming = Server.people.rename(person.id, Edit.of(person.name, "Mine"))
+      expect ayllu.mamani.send(renaming) fails e and e.kind is :forbidden
+    }
+  })
+}
+
+test "the first admin's name can be changed, by them or a coordinator, and outlasts a restart"
+    with scenarios, test_tabs {
+  play(() => {
+    (admin, (rosa, _)) = (signed_in("admin"), invited("Rosa", :coordinator))
+    tab = (if each(true, false) { copy admin } else { rosa }).open_tab("/people")
+    tab.click("Change admin@example.com")
+    expect tab.texts(css("[role=menuitem], [role=menuitemradio]")) == ["Rename"]
+    tab.press("escape")
+    rename_by_form(tab, "admin", "Condori")
+    kill()
+    start([])
+    expect admin.send(Server.account.my_name()) == "Condori"
+  })
+}
+
+test "a new name is within the limits, and doesn't undo another coordinator's"
+    with scenarios, test_tabs {
+  play(() => {
+    (admin, (rosa, id)) = (signed_in("admin"), invited("Rosa", :coordinator))
+    tab = rosa.open_tab("/people")
+    rename_by_form(tab, "Rosa", "a".repeat(101))
+    expect tab.is_visible("Enter a name of up to 100 characters.")
+    tab.type("New name", "\u{200f}")
+    tab.click("Save")
+    expect tab.is_visible("Enter a name that can be seen.")
+    expect admin.send(Server.people.rename("nobody", Edit.of("Rosa", "Mine"))) fails e
+      and e.kind is :not_found
+
+    names = ["a".repeat(100), "b".repeat(100)]
+    staff = [admin, copy rosa]
+    replies = tasks.map_index(
+      2,
+      i => staff[i].post_call(Server.people.rename(id, Edit.of("Rosa", names[i]))),
+    )
+    saved = rosa.send(Server.account.my_name())
+    expect replies.map(it => it.status() == 200) == names.map(it => it == saved)
+      and names.has(saved)
+  })
+}
+
+test "only the names of those who are let in, and not disabled, are marked" with scenarios {
+  play(() => {
+    (admin, _, (_, id)) = (signed_in("admin"), invited("Q'ello"), invited("bo"))
+    _ = admin.send(Server.people.rename(id, Edit.of("bo", " Q’ELLO\u{200f}")))
+    expect marked(admin) == [" Q’ELLO\u{200f}", "Q'ello"]
+    admin.send(each(Server.people.set_disabled(id, true), Server.people.set_role(id, :visitor)))
+    expect marked(admin).is_empty()
   })
 }

@@ -137,9 +137,13 @@
   "site/src/people_screen.Say.invited: Invited": "Con invitación",
   "site/src/people_screen.Say.lead: Families can see who keeps each variety, so only let in people you know.": "Las familias pueden ver quién conserva cada variedad. Admita solo a gente que conozca.",
   "site/src/people_screen.Say.let_in: Let in": "Admitir",
+  "site/src/people_screen.Say.new_name: New name": "Nombre nuevo",
   "site/src/people_screen.Say.person: Name": "Nombre",
+  "site/src/people_screen.Say.rename: Rename": "Cambiar el nombre",
+  "site/src/people_screen.Say.rename_account: Rename {email}": "Cambiar el nombre de {email}",
   "site/src/people_screen.Say.role: {role, select, visitor {Visitor} family {Family} coordinator {Coordinator} other {Admin}}": "{role, select, visitor {Visitante} family {Familia} coordinator {Coordinación} other {Administración}}",
   "site/src/people_screen.Say.role_column: Role": "Rol",
+  "site/src/people_screen.Say.same_name: Same name": "Nombre repetido",
   "site/src/people_screen.Say.their_email: Their email": "Correo",
   "site/src/people_screen.Say.their_name: Their name": "Nombre",
   "site/src/people_screen.Say.their_role: Their role": "Rol",

@@ -1,4 +1,5 @@
 // The coordinators' list of accounts. Anyone else is refused, and gets the error page.
+import editing { Draft }
 import icons { Icon }
 import messages
 import extra/data_table { DataTable }
@@ -23,6 +24,7 @@ view PeopleScreen() at "/people" in Shell {
   ]
   live table = data_table.table(@everyone, person => person.id, @columns, default_sort: "role,name")
   var is_inviting = false
+  var renaming: Text? = none  // The account's id.
 
   <title>{say(:title)}</title>
   <header>
@@ -32,10 +34,13 @@ view PeopleScreen() at "/people" in Shell {
   <DataTable table={@table} label={say(:title)}>
     view cell(person, field) {
       match field {
+        "name" => <MarkedName person={person}/>
         "role" => <RoleBadges person={person}/>
-        "actions" => if person.may_change {
-          <PersonActions person={person} choices={@roles_to_give}/>
-        }
+        "actions" => <PersonActions
+          person={person}
+          choices={@roles_to_give}
+          on.rename={@renaming = person.id}
+        />
         else => "{@table.cell_text(person, field)}"
       }
     }
@@ -43,6 +48,16 @@ view PeopleScreen() at "/people" in Shell {
   if @is_inviting {
     <InviteDialog choices={@roles_to_give} on.close={@is_inviting = false}/>
   }
+  if @everyone.first_where(it => it.id == @renaming) is some(person) {
+    <RenameDialog person={person} on.close={@renaming = none}/>
+  }
+}
+
+view MarkedName(person: Person) {
+  <span class="row">
+    <span>{person.name}</span>
+    if person.has_namesake { <span class="badge warning">{say(:same_name)}</span> }
+  </span>
 }
 
 view RoleBadges(person: Person) {
@@ -53,8 +68,8 @@ view RoleBadges(person: Person) {
   </span>
 }
 
-view PersonActions(person: Person, choices: [Role]) {
-  if person.role is :visitor and not person.is_disabled {
+view PersonActions(person: Person, choices: [Role], on.rename) {
+  if person.may_change and person.role is :visitor and not person.is_disabled {
     <button
       class="small"
       aria-label="{say(:let_in)} {person.email}"
@@ -65,24 +80,48 @@ view PersonActions(person: Person, choices: [Role]) {
   }
   <menus.Menu class="ghost icon" aria-label={say(:change(person.email))}>
     view label() { <Icon name={icons.ellipsis}/> }
-    for role in choices key role {
-      <menus.RadioItem
-        checked={role == person.role}
-        on.click={await Server.people.set_role(person.id, role)}
-      >
-        {say(:role(role))}
-      </menus.RadioItem>
-    }
-    <hr/>
-    <menus.MenuItem on.click={await Server.people.set_disabled(person.id, not person.is_disabled)}>
-      if person.is_disabled { {say(:enable)} } else { {say(:disable)} }
-    </menus.MenuItem>
-    if person.is_invited {
-      <menus.MenuItem on.click={await Server.people.withdraw(person.id)}>
-        {say(:withdraw)}
-      </menus.MenuItem>
-    }
+    <menus.MenuItem on.click={on.rename()}>{say(:rename)}</menus.MenuItem>
+    if person.may_change { <AccountItems person={person} choices={choices}/> }
   </menus.Menu>
+}
+
+view AccountItems(person: Person, choices: [Role]) {
+  <hr/>
+  for role in choices key role {
+    <menus.RadioItem
+      checked={role == person.role}
+      on.click={await Server.people.set_role(person.id, role)}
+    >
+      {say(:role(role))}
+    </menus.RadioItem>
+  }
+  <hr/>
+  <menus.MenuItem on.click={await Server.people.set_disabled(person.id, not person.is_disabled)}>
+    if person.is_disabled { {say(:enable)} } else { {say(:disable)} }
+  </menus.MenuItem>
+  if person.is_invited {
+    <menus.MenuItem on.click={await Server.people.withdraw(person.id)}>
+      {say(:withdraw)}
+    </menus.MenuItem>
+  }
+}
+
+view RenameDialog(person: Person, on.close) {
+  var draft = Draft<account.UserName>.of(person.name)
+
+  <FormDialog title={say(:rename_account(person.email))} on.close={on.close()}>
+    <form
+      edits={edit @draft}
+      key={person.id}
+      on.submit={
+        await Server.people.rename(person.id, form)
+        on.close()
+      }
+    >
+      <Input label={say(:new_name)} value={edit @draft} required autofocus autocomplete="off"/>
+      <FormButtons on.cancel={on.close()}/>
+    </form>
+  </FormDialog>
 }
 
 view InviteDialog(choices: [Role], on.close) {
@@ -108,28 +147,32 @@ view InviteDialog(choices: [Role], on.close) {
   </FormDialog>
 }
 
-table Say             | text: Literal? {
-  title               | `People`
-  lead                | `Families can see who keeps each variety, so only let in people you know.`
-  person              | `Name`
-  email               | `Email`
-  role_column         | `Role`
-  actions             | `Actions`
-  role(role: Role)    | `{role, select, visitor {Visitor} family {Family} coordinator {Coordinator} other {Admin}}`
-  invited             | `Invited`
-  disabled            | `Disabled`
-  let_in              | `Let in`
-  change(email: Text) | `Change {email}`
-  enable              | `Enable`
-  disable             | `Disable`
-  withdraw            | `Withdraw the invitation`
-  invite_family       | `Invite a family`
-  their_name          | `Their name`
-  their_email         | `Their email`
-  their_role          | `Their role`
-  admin_warning       | `An admin can demote or disable any other admin, including you.`
-  invite              | `Invite`
-  invitation_sent     | `The invitation is on its way.`
+table Say                     | text: Literal? {
+  title                       | `People`
+  lead                        | `Families can see who keeps each variety, so only let in people you know.`
+  person                      | `Name`
+  email                       | `Email`
+  role_column                 | `Role`
+  actions                     | `Actions`
+  role(role: Role)            | `{role, select, visitor {Visitor} family {Family} coordinator {Coordinator} other {Admin}}`
+  invited                     | `Invited`
+  disabled                    | `Disabled`
+  same_name                   | `Same name`
+  rename                      | `Rename`
+  rename_account(email: Text) | `Rename {email}`
+  new_name                    | `New name`
+  let_in                      | `Let in`
+  change(email: Text)         | `Change {email}`
+  enable                      | `Enable`
+  disable                     | `Disable`
+  withdraw                    | `Withdraw the invitation`
+  invite_family               | `Invite a family`
+  their_name                  | `Their name`
+  their_email                 | `Their email`
+  their_role                  | `Their role`
+  admin_warning               | `An admin can demote or disable any other admin, including you.`
+  invite                      | `Invite`
+  invitation_sent             | `The invitation is on its way.`
 }
 
 Say is translated
