@@ -1,20 +1,11 @@
 #!/usr/bin/env python3
 """Fills the built server with a large community, and checks and times its queries and screens."""
-import http.cookiejar
-import json
-import os
-import re
-import subprocess
 import time
-import urllib.request
-import uuid
 from concurrent.futures import ThreadPoolExecutor
-from pathlib import Path
 
 from chromium import Tab
+from server import URL, Client, invite, running, signed_in
 
-URL = os.environ["URL"]
-PASSWORD = "a-long-password"
 VARIETIES, ZONES, FAMILIES, FIELDS_EACH, PLANTINGS_EACH = 1300, 12, 10, 30, 30
 
 # The first RARE varieties are each in one field, and the rest are shared around.
@@ -22,51 +13,6 @@ RARE = 600
 
 PHONE = {"width": 390, "height": 800, "deviceScaleFactor": 1, "mobile": True}
 TABLE_PAGE = 25
-
-
-class Client:
-    def __init__(self):
-        self.jar = http.cookiejar.CookieJar()
-        cookies = urllib.request.HTTPCookieProcessor(self.jar)
-        self.opener = urllib.request.build_opener(cookies, urllib.request.ProxyHandler({}))
-
-    def call(self, export, **arguments):
-        headers = {
-            "content-type": "application/json",
-            "origin": URL,
-            "idempotency-key": str(uuid.uuid4()),
-        }
-        body = json.dumps(arguments).encode()
-        request = urllib.request.Request(f"{URL}/_calls/{export}", body, headers)
-        try:
-            return json.loads(self.opener.open(request, timeout=60).read() or "null")
-        except urllib.error.HTTPError as refusal:
-            raise SystemExit(f"{export}: {refusal.code} {refusal.read().decode()}")
-
-
-def wait_for(look):
-    for _ in range(600):
-        try:
-            if found := look():
-                return found
-        except OSError:
-            pass
-        time.sleep(0.05)
-    raise SystemExit("The server took too long.")
-
-
-def signed_in(email):
-    client = Client()
-    client.call("account/sign_in", email=email, password=PASSWORD)
-    return client
-
-
-def invite(admin, number):
-    email = f"family{number}@example.com"
-    admin.call("people/invite", name=f"Family {number}", email=email, role="family")
-    codes = wait_for(lambda: re.findall(r"/reset#([\w-]+)", Path("log").read_text())[number:])
-    Client().call("reset/set_password", code=codes[0], password=PASSWORD)
-    return signed_in(email)
 
 
 def add_field(admin, family, number, varieties, zones):
@@ -97,6 +43,12 @@ def settle():
     with ThreadPoolExecutor(8) as pool:
         varieties = list(pool.map(add_variety, range(VARIETIES)))
         list(pool.map(farm, range(FAMILIES * FIELDS_EACH)))
+
+    # Visitors see a closed season, so the same plan is made twice.
+    admin.call("seasons/close", number=0, name="2026–27")
+    for family in families:
+        for field in family.call("farm/fields"):
+            family.call("farm/replan", id=field["id"], keeps_plantings=True)
     return admin, families[0]
 
 
@@ -139,6 +91,7 @@ def check_screens(tab, admin, family):
     show(tab, admin, "/zones", "tbody tr", TABLE_PAGE)
     assert tab.texts("article .muted") == [f"{FAMILIES * FIELDS_EACH // ZONES} fields"] * ZONES
     show(tab, family, "/", ".outcome li", RARE // ZONES)
+    assert tab.texts(".stats dd") == [f"{RARE}", f"{VARIETIES - RARE}", "0"]
     show(tab, family, "/fields", "article li", FIELDS_EACH * PLANTINGS_EACH)
 
     # Following one suggestion has every other worked out and drawn again.
@@ -151,20 +104,11 @@ def check_screens(tab, admin, family):
 
 
 def main():
-    settings = {"ADMIN_EMAIL": "admin@example.com", "ADMIN_PASSWORD": PASSWORD, "SMTP": "log"}
-    with open("log", "w") as log:
-        server = subprocess.Popen(
-            [os.environ["PROGRAM"]], env=os.environ | settings, stdout=log, stderr=log
-        )
-    try:
-        wait_for(lambda: Client().opener.open(f"{URL}/healthz"))
+    with running():
         admin, family = settle()
         check_queries(family)
         with Tab() as tab:
             check_screens(tab, admin, family)
-    finally:
-        server.terminate()
-        server.wait()
 
 
 main()
