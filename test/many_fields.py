@@ -1,0 +1,63 @@
+#!/usr/bin/env python3
+"""Times the query for a family's own fields, in a community of 3,000."""
+import sys
+import time
+from concurrent.futures import ThreadPoolExecutor
+
+from server import invite, running, signed_in
+
+VARIETIES, ZONES, PLANTINGS_EACH = 1300, 12, 30
+FIELD_COUNTS = [30, 330, 660, 660, 660, 660]  # by family
+TIMED_FAMILIES = 2
+MOST_SECONDS = 0.5
+
+# Filling the other families' fields too takes minutes, so only slow/full_fields.sh asks for that.
+OTHERS_PLANTINGS = PLANTINGS_EACH if "--full" in sys.argv else 1
+
+
+def settle():
+    admin = signed_in("admin@example.com")
+    families = [invite(admin, number) for number in range(len(FIELD_COUNTS))]
+    zones = [
+        admin.call("zones/add", details={"name": f"Zone {n}", "altitude": 3400 + 90 * n})
+        for n in range(ZONES)
+    ]
+    owners = [family for family, count in zip(families, FIELD_COUNTS) for _ in range(count)]
+
+    def add_variety(number):
+        return admin.call("varieties/add", description={"name": f"Variety {number}"})
+
+    def add_field(number):
+        family = owners[number]
+        field = family.call("farm/add_field", details={"name": f"Field {number}", "capacity": 400})
+        is_timed = family in families[:TIMED_FAMILIES]
+        for i in range(PLANTINGS_EACH if is_timed else OTHERS_PLANTINGS):
+            variety = varieties[(number * 7 + i) % VARIETIES]
+            family.call("farm/plant", id=field, variety_id=variety, count=10)
+        return {"field_id": field, "zone_id": None}
+
+    with ThreadPoolExecutor(8) as pool:
+        varieties = list(pool.map(add_variety, range(VARIETIES)))
+        placements = list(pool.map(add_field, range(len(owners))))
+    for number, zone in enumerate(zones):
+        admin.call("zones/place", seen=placements[number::ZONES], zone_id=zone)
+    return families
+
+
+def timed(family):
+    start = time.monotonic()
+    fields = family.call("farm/fields")
+    return time.monotonic() - start, fields
+
+
+def main():
+    with running():
+        for family, count in zip(settle(), FIELD_COUNTS[:TIMED_FAMILIES]):
+            # The best of three leaves out a moment when the machine was busy.
+            seconds, fields = min((timed(family) for _ in range(3)), key=lambda run: run[0])
+            print(f"{count} fields: {1000 * seconds:.0f} ms")
+            assert [len(field["plantings"]) for field in fields] == [PLANTINGS_EACH] * count
+            assert seconds < MOST_SECONDS, f"{count} fields took {seconds:.1f} s"
+
+
+main()
