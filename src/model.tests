@@ -123,8 +123,9 @@ fn Model.is_farmed(self, field: Field) -> Bool {
   field.is_current and @families[field.family].is_here
 }
 
-fn Model.standing_of(self, variety: Int) -> Standing {
-  growing = @fields.filter(it => @is_farmed(it) and it.counts[variety] > 0)
+fn Model.standing_of(self, variety: Int, without_field: Str? = none) -> Standing {
+  growing =
+    @fields.filter(it => @is_farmed(it) and it.counts[variety] > 0 and without_field != it.id)
   if growing.is_empty() { return :unplanted }
   match Set.of(growing.filter_map(it => it.zone)).size {
     0 => :unplaced
@@ -155,6 +156,11 @@ fn Model.compare(self) {
         id => Int(real.plantings.first_where(it => it.variety.id == id)?.count else 0)
       )
       expect (counts, real.room, real.is_current) == (copy field.counts, @room(i), field.is_current)
+      for planting in real.plantings {
+        variety = @variety_ids.find(planting.variety.id) else panic("no such variety")
+        expect planting.standing == @standing_of(variety)
+          and planting.standing_without == @standing_of(variety, without_field: field.id)
+      }
     }
 
     offered = family.client.send(Server.seed.offers()).map(it => (copy it.id, Int(it.spare)))

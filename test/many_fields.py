@@ -1,5 +1,5 @@
 #!/usr/bin/env python3
-"""Times the query for a family's own fields, in a community of 3,000."""
+"""Times the queries that read fields, in a community of 3,000."""
 import sys
 import time
 from concurrent.futures import ThreadPoolExecutor
@@ -41,23 +41,32 @@ def settle():
         placements = list(pool.map(add_field, range(len(owners))))
     for number, zone in enumerate(zones):
         admin.call("zones/place", seen=placements[number::ZONES], zone_id=zone)
-    return families
+    return admin, families, varieties[0]
 
 
-def timed(family):
-    start = time.monotonic()
-    fields = family.call("farm/fields")
-    return time.monotonic() - start, fields
+def quickly(who, export, **arguments):
+    """Takes the best of three, to leave out a moment when the machine was busy."""
+    times = []
+    for _ in range(3):
+        start = time.monotonic()
+        answer = who.call(export, **arguments)
+        times.append(time.monotonic() - start)
+    print(f"{export}: {1000 * min(times):.0f} ms")
+    assert min(times) < MOST_SECONDS, f"{export} took {min(times):.1f} s"
+    return answer
 
 
 def main():
     with running():
-        for family, count in zip(settle(), FIELD_COUNTS[:TIMED_FAMILIES]):
-            # The best of three leaves out a moment when the machine was busy.
-            seconds, fields = min((timed(family) for _ in range(3)), key=lambda run: run[0])
-            print(f"{count} fields: {1000 * seconds:.0f} ms")
+        admin, families, variety = settle()
+        quickly(admin, "zones/grouping")
+        for family, count in zip(families, FIELD_COUNTS[:TIMED_FAMILIES]):
+            for export in ["varieties/list", "risk/by_zone", "suggestions/advice"]:
+                quickly(family, export)
+            quickly(family, "varieties/one", id=variety)
+            quickly(family, "keepers/of_variety", variety_id=variety)
+            fields = quickly(family, "farm/fields")
             assert [len(field["plantings"]) for field in fields] == [PLANTINGS_EACH] * count
-            assert seconds < MOST_SECONDS, f"{count} fields took {seconds:.1f} s"
 
 
 main()
