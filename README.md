@@ -62,6 +62,8 @@ These aren't proved, but are checked on every change:
 - Which field and whose seed the planner prefers. It doesn't look for the best arrangement, so when other zones have about one place for each variety, it can leave out many that would have fitted.
 - Which names count as the same or as visible, and that a family's fields have different ones.
 - The other queries, such as a variety's keepers, a family's fields and requests, and a zone's counts of fields and survivors.
+- The standings on a family's own fields, with and without each field. For speed they're counted another way, which generated tests compare with the proved one.
+- That each query that reads the fields takes under half a second among 3,000 of them, for a family with 30 or 330. test/many_fields.py times that, and slow/full_fields.sh does so with every field full.
 - That a step is taken only once, through races, lost replies and crashes.
 - Everything on the page. test/large_community.py also opens its five longest screens at a phone's width, with 1,300 varieties in 300 fields. No real phone has run it, and no native speaker has read the Spanish yet.
 

@@ -11,7 +11,7 @@ import ./access { Member }
 import ./facts
 import ./land { Land, plots }
 import ./naming
-import ./protection { standing_of }
+import ./protection { Spread }
 import ./rows { Field }
 import ./state { State }
 import ./varieties
@@ -36,8 +36,13 @@ fn FieldDetails.new(field: Field) -> FieldDetails {
   FieldDetails { name: field.name, location: field.location, capacity: field.capacity }
 }
 
-fn shown(db: State, family: Member, land: Land) -> OwnField {
-  plantings = plantings_in(db, family, land)
+// This reads every field in the community, so call it once for all of a family's.
+fn all_spreads(db: State, family: Member) -> Map<Text, Spread> {
+  protection.spreads(plots(access.lands(db, family)))
+}
+
+fn shown(db: State, family: Member, spreads: Map<Text, Spread>, land: Land) -> OwnField {
+  plantings = plantings_in(db, spreads, land)
   zone = zones.with_id(db, family, land.zone_id)
   OwnField {
     id: land.id,
@@ -50,14 +55,20 @@ fn shown(db: State, family: Member, land: Land) -> OwnField {
   }
 }
 
-fn plantings_in(db: State, family: Member, own: Land) -> List<Planting> {
-  lands = access.lands(db, family)
-  (all_plots, other_plots) = (plots(lands), plots(lands.filter(it => it.id != own.id)))
-  var plantings = own.field.plantings.map((variety_id, count) => Planting {
-    variety: varieties.find(db, variety_id),
-    count,
-    standing: standing_of(all_plots, variety_id),
-    standing_without: standing_of(other_plots, variety_id),
+fn plantings_in(db: State, spreads: Map<Text, Spread>, own: Land) -> List<Planting> {
+  var plantings = own.field.plantings.map((variety_id, count) => {
+    spread = spreads.get(variety_id) else Spread {}
+    standing = spread.standing()
+    Planting {
+      variety: varieties.find(db, variety_id),
+      count,
+      standing,
+      standing_without: if own.is_current {
+        spread.standing_without(own.zone_id)
+      } else {
+        standing
+      },
+    }
   })
 
   text_order.sort_by(edit plantings, planting => planting.variety.name)
@@ -66,7 +77,8 @@ fn plantings_in(db: State, family: Member, own: Land) -> List<Planting> {
 
 export query fields(user: User, db: State) -> List<OwnField> {
   family = access.member(user)
-  access.own_lands(db, family).map(land => shown(db, family, land))
+  spreads = all_spreads(db, family)
+  access.own_lands(db, family).map(land => shown(db, family, spreads, land))
 }
 
 export mutation add_field(user: User, edit db: State, edit tx: Tx, details: FieldDetails) -> Text {
@@ -103,7 +115,7 @@ export mutation change_field(
 export mutation remove_field(user: User, edit db: State, seen: Seen<OwnField>) {
   family = access.member(user)
   land = access.own_land(db, family, seen.value.id)
-  seen.check_unchanged(shown(db, family, land))
+  seen.check_unchanged(shown(db, family, all_spreads(db, family), land))
   if land.coming > 0 {
     fail calls.invalid("Seed is on its way to this field. Cancel those requests first.")
   }
@@ -171,7 +183,7 @@ export mutation unplant(user: User, edit db: State, id: Text, seen: Seen<Plantin
   var land = access.own_land(db, family, id)
   check_current(land)
   variety_id = seen.value.variety.id
-  plantings = plantings_in(db, family, land)
+  plantings = plantings_in(db, all_spreads(db, family), land)
   seen.check_unchanged(plantings.first_where(it => it.variety.id == variety_id) else return)
   _ = land.field.plantings.swap_remove(variety_id)
   db.fields.put(id, Private(land.family_id, land.field))

@@ -87,3 +87,38 @@ pub proof fn no_one_zone_takes_a_protected_variety(
 ) {
   claim if standing_of(plots, variety_id) is :protected { survives(plots, variety_id, failed_zone) }
 }
+
+// ## Many standings at once
+
+// How many fields have one variety, in all and in each zone. `standing_of` reads every plot for
+// each answer, which is too slow for each planting of a family that has hundreds of fields.
+pub data Spread { field_count: Int = 0, by_zone: Map<Text, Int> = Map() }
+
+// This is by variety id, and leaves out those that are in no plot.
+pub fn spreads(plots: [Plot]) -> Map<Text, Spread> {
+  var found = Map<Text, Spread>()
+  for plot in plots {
+    for variety_id in plot.variety_ids {
+      edit spread = found.get_or_insert(variety_id, Spread {})
+      spread.field_count += 1
+      if plot.zone_id is some(zone) { spread.by_zone.get_or_insert(zone, 0) += 1 }
+    }
+  }
+
+  found
+}
+
+pub fn Spread.standing(self) -> Standing { standing_in(@by_zone.size, @field_count) }
+
+// How the variety would stand if one of its fields in this zone, or in none, didn't have it.
+pub fn Spread.standing_without(self, zone_id: Text?) -> Standing {
+  is_last_in_zone = zone_id is some(zone) and @by_zone.get(zone) == 1
+  standing_in(@by_zone.size - if is_last_in_zone { 1 } else { 0 }, @field_count - 1)
+}
+
+table standing_in(zone_count: Int, field_count: Int) -> Standing {
+  0 | 0 => :unplanted
+  0 | _ => :unplaced
+  1 | _ => :one_zone
+  _ | _ => :protected
+}

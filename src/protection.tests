@@ -18,3 +18,20 @@ test "a field that has no zone protects nothing" {
 }
 
 expect standing_of([], "huayro") is :unplanted
+
+type Small = Int where 0 <= it < 3
+
+test "a spread gives the standings that the plots do, with and without each of them" (
+  drawn: List<(Small?, List<Small>)>,
+) {
+  plots = drawn.map(((zone, ids)) => plot(zone.map(it => "{it}"), ids.map(it => "{it}")))
+  found = spreads(plots)
+  for id in ["0", "1", "2"] {
+    spread = found.get(id) else Spread {}
+    expect spread.standing() == standing_of(plots, id)
+    for i, own in plots {
+      if not own.variety_ids.has(id) { continue }
+      expect spread.standing_without(own.zone_id) == standing_of(plots[..i] + plots[i + 1..], id)
+    }
+  }
+}
