@@ -22,7 +22,7 @@
 h1 { font-size: clamp(1.6rem, 1.2rem + 1.8vw, 2.3rem); line-height: 1.15 }
 h2 { font-family: var(--font-heading); font-size: 1.35rem }
 h1, h2, h3 { overflow-wrap: anywhere }
-hgroup > p { max-width: 44rem }
+hgroup > p { max-width: 44rem; overflow-wrap: anywhere }
 
 /* A woven band runs along the top of every screen. */
 .weave {

@@ -70,7 +70,7 @@ test "a visitor sees no standing until a season closes, and then that season's"
       15s,
       () => visitor.texts(css(".portrait")) == ["Ruki Protected When 2026–27 closed"],
     )
-    expect catalog_on(visitor) == planned and visitor.has_text(css("thead"), "When 2026–27 closed")
+    expect catalog_on(visitor) == planned and visitor.has_text(css("hgroup"), "when 2026–27 closed")
     visitor.visit("/")
     expect visitor.texts(css("h1"))
       == ["When 2026–27 closed, 2 varieties were one frost or blight away from being lost"]
@@ -101,7 +101,7 @@ test "a new variety has no record until the next season closes, and records outl
     expect visitor.texts(css("[aria-label='No record yet'] li")) == ["Qompis"]
     expect visitor.texts(css(".stats > div")) == ["At risk 2", "Protected 1", "Not planted 1"]
     visitor.visit("/varieties")
-    visitor.click("Filter by When 2026–27 closed")
+    visitor.click("Filter by Last season")
     visitor.click(css("label", text: "Not planted 1"))
     expect visitor.texts(css("tbody tr")) == ["Bole Not planted"]
 
@@ -115,7 +115,7 @@ test "a new variety has no record until the next season closes, and records outl
       "Qompis One zone only",
       "Ruki One zone only",
     ]
-    expect visitor.has_text(css("thead"), "When 2027–28 closed")
+    expect visitor.has_text(css("hgroup"), "when 2027–28 closed")
   })
 }
 

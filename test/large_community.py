@@ -44,8 +44,8 @@ def settle():
         varieties = list(pool.map(add_variety, range(VARIETIES)))
         list(pool.map(farm, range(FAMILIES * FIELDS_EACH)))
 
-    # Visitors see a closed season, so the same plan is made twice.
-    admin.call("seasons/close", number=0, name="2026–27")
+    # Visitors see a closed season, so the same plan is made twice. Its name is the widest there is.
+    admin.call("seasons/close", number=0, name="W" * 60)
     for family in families:
         for field in family.call("farm/fields"):
             family.call("farm/replan", id=field["id"], keeps_plantings=True)

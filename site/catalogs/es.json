@@ -105,7 +105,6 @@
   "site/src/labels.Say.no_zone: No zone yet": "Aún sin zona",
   "site/src/labels.Say.standing: {standing, select, protected {Protected} one_zone {One zone only} unplaced {Zone unknown} other {Not planted}}": "{standing, select, protected {Protegida} one_zone {Una sola zona} unplaced {Zona sin definir} other {Sin sembrar}}",
   "site/src/labels.Say.threat: {threat, select, frost {Frost} blight {Blight} hail {Hail} drought {Drought} other {Weevils}}": "{threat, select, frost {Helada} blight {Rancha} hail {Granizo} drought {Sequía} other {Gorgojo}}",
-  "site/src/labels.Say.when_closed: When {season} closed": "Al cierre de {season}",
   "site/src/layout.Say.app_name: No Variety in One Field": "Ninguna en una sola chacra",
   "site/src/mountain.Say.because: Fields in one zone suffer the same frost or blight, so a variety that grows only there can vanish in a night. Families here pass spare seed to fields in other zones, until every variety has a second home.": "Las chacras de una zona sufren la misma helada o rancha, y una variedad que solo crece allí puede perderse en una noche. Aquí las familias llevan la semilla que les sobra a chacras de otras zonas, hasta que cada variedad tenga un segundo hogar.",
   "site/src/mountain.Say.choose: Choose a zone to see what would be lost with it.": "Elija una zona para ver qué se perdería con ella.",
@@ -260,6 +259,7 @@
   "site/src/variety_screen.Say.room: Room for {count, number}": "Espacio para {count, number}",
   "site/src/variety_screen.Say.room_elsewhere: Room in other zones": "Espacio en otras zonas",
   "site/src/variety_screen.Say.spare_seed: Spare seed": "Semilla disponible",
+  "site/src/variety_screen.Say.when_closed: When {season} closed": "Al cierre de {season}",
   "site/src/zone_forms.Say.altitude: Height in meters": "Altitud en metros",
   "site/src/zone_forms.Say.new_zone: New zone": "Zona nueva",
   "site/src/zone_forms.Say.threat: Main threat": "Amenaza principal",

@@ -17,8 +17,6 @@ pub fn standing_name(standing: Standing?) -> Text {
   if standing is some(known) { say(:standing(known)) } else { say(:no_record) }
 }
 
-pub fn when_closed(season: Str) -> Text { say(:when_closed(season)) }
-
 pub view StandingBadge(standing: Standing?) {
   <span
     class="badge"
@@ -58,7 +56,6 @@ pub view ThreatIcon(threat: Threat) {
 table Say                      | text: Literal? {
   standing(standing: Standing) | `{standing, select, protected {Protected} one_zone {One zone only} unplaced {Zone unknown} other {Not planted}}`
   no_record                    | `No record yet`
-  when_closed(season: Text)    | `When {season} closed`
   threat(threat: Threat)       | `{threat, select, frost {Frost} blight {Blight} hail {Hail} drought {Drought} other {Weevils}}`
   no_zone                      | `No zone yet`
 }

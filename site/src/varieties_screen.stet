@@ -13,12 +13,12 @@ view VarietiesScreen() at "/varieties" in Shell {
   live listed = await Server.varieties.list()
   live past = await Server.seasons.past()
   live me = await Server.account.me()
-  live words = words_for(@me.rights.may_farm, @past.last()?.name)
+  live season = if @me.rights.may_farm { say(:standing) } else { say(:last_season) }
   live standings =
     Standing.all.map(it => FilterOption { value: it.name, label: labels.standing_name(it) })
   live columns = [
     data_table.column("variety.name", say(:variety)),
-    data_table.column("standing", @words.standing, filter: true, options: @standings),
+    data_table.column("standing", @season, filter: true, options: @standings),
     data_table.column("notes", say(:notes), sortable: false),
   ]
   live table = data_table.table(@listed, it => it.variety.id, @columns)
@@ -26,7 +26,9 @@ view VarietiesScreen() at "/varieties" in Shell {
 
   <title>{say(:title)}</title>
   <header>
-    <hgroup><h1>{say(:title)}</h1><p>{@words.lead}</p></hgroup>
+    <hgroup>
+      <h1>{say(:title)}</h1><p>{lead_for(@me.rights.may_farm, @past.last()?.name)}</p>
+    </hgroup>
     if @me.rights.may_farm {
       <button class="primary" on.click={@is_adding = true}>{say(:add)}</button>
     }
@@ -43,13 +45,10 @@ view VarietiesScreen() at "/varieties" in Shell {
   if @is_adding { <NewVarietyDialog on.close={@is_adding = false}/> }
 }
 
-data Words { lead: Text, standing: Text }
-
 // Families see this season's standings, and visitors those of the latest season that has closed.
-fn words_for(is_family: Bool, closed: Str?) -> Words {
-  if is_family { return Words { lead: say(:lead), standing: say(:standing) } }
-  season = closed else return Words { lead: say(:lead_no_record), standing: say(:last_season) }
-  Words { lead: say(:lead_closed(season)), standing: labels.when_closed(season) }
+fn lead_for(is_family: Bool, closed: Str?) -> Text {
+  if is_family { return say(:lead) }
+  if closed is some(season) { say(:lead_closed(season)) } else { say(:lead_no_record) }
 }
 
 table Say                   | text: Literal? {

@@ -29,7 +29,7 @@ view VarietyScreen(id: Text) at "/varieties/{id}" in Shell {
         if not @me.rights.may_farm
             and @entry.standing is not none
             and @past.last() is some(closed) {
-          <span class="muted">{labels.when_closed(closed.name)}</span>
+          <span class="muted">{say(:when_closed(closed.name))}</span>
         }
         if @me.rights.may_coordinate { <CatalogButtons id={id} description={@description}/> }
       </div>
@@ -105,16 +105,17 @@ view RoomElsewhere(fields: [OpenField]) {
   </section>
 }
 
-table Say              | text: Literal? {
-  private              | `Only the community's families can see who keeps this variety, and where.`
-  planned_in           | `Where it's planned`
-  nowhere              | `It's in no field this season.`
-  potatoes(count: Int) | `{count, plural, one {# seed potato} other {# seed potatoes}}`
-  spare_seed           | `Spare seed`
-  no_seed              | `Nobody has any on offer.`
-  room_elsewhere       | `Room in other zones`
-  no_room              | `No field in another zone has room.`
-  room(count: Int)     | `Room for {count, number}`
+table Say                   | text: Literal? {
+  when_closed(season: Text) | `When {season} closed`
+  private                   | `Only the community's families can see who keeps this variety, and where.`
+  planned_in                | `Where it's planned`
+  nowhere                   | `It's in no field this season.`
+  potatoes(count: Int)      | `{count, plural, one {# seed potato} other {# seed potatoes}}`
+  spare_seed                | `Spare seed`
+  no_seed                   | `Nobody has any on offer.`
+  room_elsewhere            | `Room in other zones`
+  no_room                   | `No field in another zone has room.`
+  room(count: Int)          | `Room for {count, number}`
 }
 
 Say is translated
