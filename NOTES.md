@@ -2,7 +2,8 @@
 
 ## Open questions
 
-There are none.
+- **Should "Disable" ask first, and making a family a visitor too?** Here each is one tap, and now ends that family's waiting requests for good.
+- **Should a family see more than 20 finished requests?** Here it doesn't. So if over 20 of its requests end when another family leaves, it's shown only 20 of them.
 
 ## Rules that must always hold
 

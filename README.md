@@ -39,7 +39,7 @@ Below, a field *counts* if its plan is for this season and its family hasn't lef
 - A suggestion is for fewer than 10 only when the suggestions use up its offer or its field. Another offer or field may still have more.
 - Varieties that are in one zone are listed before those in none. That the planner is given them in that order is only tested.
 
-**Visitors.** What a query tells a visitor depends only on the catalog, the closed seasons and their own name, so nothing of the open season reaches them. That's proved of each query in src/privacy.stet, which today is all but the coordinators' list of people. It doesn't cover mutations, or timing. The standing that a visitor is sent for a variety is the one that the latest closed season saved, or none if it saved none.
+**Visitors.** What a query tells a visitor depends only on the catalog, the closed seasons and their own name, so no standing or total of the open season reaches them. That's proved of each query in src/privacy.stet, which today is all but the coordinators' list of people. It doesn't cover mutations, or timing. The standing that a visitor is sent for a variety is the one that the latest closed season saved, or none if it saved none.
 
 A visitor can still guess at a family's varieties in two ways:
 - **A new entry.** Names and descriptions are public at once. Someone who knows which family has just added a variety can guess that it keeps it.
@@ -58,14 +58,15 @@ These aren't proved, but are checked on every change:
 - That following all the suggestions is never refused, and protects each variety that they bring to two zones. That's tried on the model's communities, and on one where every family acts at once.
 - That only a coordinator lets a family in, renames anyone or sees the list of people, and only an admin names a coordinator.
 - That disabling a family, or making it a visitor, puts it on the list of those who have left, until it's back.
-- That no mutation, and no query that's added later, tells a visitor who keeps a variety. Tests compare all that visitors are sent in pairs of communities that differ in their plantings, offers, handovers and last season's plans. One of those visitors used to be a family. The compiler also checks that, outside the rules and claims, private rows are only opened through src/access.stet.
+- That a season does close once something is planned in it.
+- That no mutation, and no query that's added later, tells a visitor who keeps a variety. Tests compare all that visitors are sent in pairs of communities that differ in their plantings, offers, handovers and last season's plans, or in this season's standings, who has left and a field's zone. One of those visitors used to be a family. The compiler also checks that, outside the rules and claims, private rows are only opened through src/access.stet.
 - Which field and whose seed the planner prefers. It doesn't look for the best arrangement, so when other zones have about one place for each variety, it can leave out many that would have fitted.
 - Which names count as the same or as visible, and that a family's fields have different ones.
-- The other queries, such as a variety's keepers, a family's fields and requests, and a zone's counts of fields and survivors.
+- The other queries, such as the marks on people's names, a variety's keepers, a family's fields and requests, and a zone's counts of fields and survivors.
 - The standings on a family's own fields, with and without each field. For speed they're counted another way, which generated tests compare with the proved one.
 - That each query that reads the fields takes under half a second among 3,000 of them, for a family with 30 or 330. test/many_fields.py times that, and slow/full_fields.sh does so with every field full.
 - That a step is taken only once, through races, lost replies and crashes.
-- Everything on the page. test/large_community.py also opens its five longest screens at a phone's width, with 1,300 varieties in 300 fields. No real phone has run it, and no native speaker has read the Spanish yet.
+- Everything on the page, such as the question before "Start empty" and the season's name beside a visitor's standings. test/large_community.py also opens its five longest screens at a phone's width, with 1,300 varieties in 300 fields. No real phone has run it, and no native speaker has read the Spanish yet.
 
 ## Finding your way
 

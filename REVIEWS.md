@@ -15,7 +15,7 @@
 | "Let in" arrives just after another admin made that person a coordinator | They stay one | They were demoted |
 | Suggestions, when an offer is all asked for, or fields aren't planned yet | It says so | It said that nobody offers the seed, or that no field has room |
 
-**For the owner to decide.** I saw each of these, and left it, since the spec doesn't settle it. NOTES.md has the questions.
+**For the owner to decide.** I saw each of these, and left it, since the spec doesn't settle it. (The owner has since decided. The fourth stays as it is, and the others are mended, as are the two under "Also seen". NOTES.md has the rules.)
 
 1. **A visitor can read off a family's varieties by watching.** After a season closed and one family planned one field again, the public catalog showed exactly that field's four varieties. It names nobody, but anyone who knows who went first has the answer.
 2. **"Start empty" erases last season's plan at one tap,** beside "Plant the same again", with no question and no way back. Removing a single planting does ask.

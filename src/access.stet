@@ -37,6 +37,7 @@ pub fn coordinator(user: User) -> Member {
   member(user)
 }
 
+// Coordinators and admins are families too.
 pub fn staff_member(staff: Staff) -> Member { Member { id: staff.id } }
 
 // What the page should offer someone.

@@ -116,6 +116,7 @@ export mutation step(user: User, edit db: State, edit tx: Tx, seen: Seen<Progres
 
 // Ends the requests to and from a family that has left, apart from those already handed over.
 pub fn end_requests_of(edit db: State, coordinator: Member, leaver_id: Str, now: Moment) {
+  // The proofs of the rules in state.stet can't follow the loop without these.
   claim every id: Text { has_ended_if_due(old db, db, id, leaver_id) }
   claim only_lets_go(old db, db)
   claim agreement.holds_follow(old db, db)

@@ -1,4 +1,4 @@
-// Closing a season, and the totals of those that have closed.
+// Closing a season, which saves what visitors see, and the totals of those that have closed.
 import calls { Seen }
 import server/backend { Staff, User }
 import ../share/potato { Name }

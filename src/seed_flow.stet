@@ -1,5 +1,5 @@
-// What each step of a handover has to do to the offer and to the field. `State.rules` asks this
-// after every change.
+// What each step of a handover has to do to the offer and to the field, and what a family's leaving
+// has to do to its requests. `State.rules` asks these after every change.
 import server/private_rows { Private }
 import ./agreement { inside }
 import ./rows { Handover }
