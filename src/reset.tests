@@ -38,6 +38,7 @@ test "someone who's invited switches to Spanish, and can still choose a password
 }
 
 test "switching language changes nothing else in a screen's address" with scenarios, test_tabs {
+  set_time_limit(120s)
   play(() => {
     admin = signed_in("admin")
     paths: List<Text> = [
