@@ -2,8 +2,8 @@
 
 ## Open questions
 
-- **Should "Disable" ask first, and making a family a visitor too?** Here each is one tap, and now ends that family's waiting requests for good.
-- **Should a family see more than 20 finished requests?** Here it doesn't. So if over 20 of its requests end when another family leaves, it's shown only 20 of them.
+- **Should a family that's away when a season closes have a harvest when it's back?** Here it doesn't. Its fields didn't count at that close, and the close ended its earlier harvest. "Plant the same again" still works for it.
+- **Should a variety that nobody replants keep its mark for more than one season?** Here it doesn't, since each close replaces every harvest. A variety that was "Not replanted" or "Lost this season" at a close then reads just "Not planted".
 
 ## Rules that must always hold
 
@@ -12,15 +12,16 @@
 | Who | Sees | Does |
 |-|-|-|
 | A visitor, signed in or not | Each variety, its standing when the latest season closed, and the totals of past seasons | Makes an account, and waits to be let in |
-| A family | Each variety's standing as it changes, the seasons' totals, and every zone, field, offer of seed and suggestion | Plans its own fields, offers its own seed, asks for seed, and adds varieties |
+| A family | Each variety's standing as it changes, the seasons' totals, every zone, field, offer of seed and suggestion, which varieties are lost or not replanted, and who harvested each | Plans its own fields, reports its own losses, offers its own seed, asks for seed, and adds varieties |
 | A coordinator | That, and everyone's email address | What a family does. Also makes zones, puts fields in them, corrects varieties, lets families in, renames people and closes the season |
 | An admin | The same | What a coordinator does, and names coordinators |
 
 - A visitor can't find out who keeps which variety, or where it grows.
 - Until the season closes, nothing that families do with their fields, offers or requests changes what a visitor is told, and nor does a family's leaving or a field's change of zone.
+- A visitor learns nothing of harvests or losses, beyond a closed season's standings and totals.
 - A visitor never sees a zone. Where one family farms a whole zone, naming the zone would name the family.
 - Families see who keeps which variety, since they fetch seed from each other. Anyone can make an account, so an account is a visitor's until a coordinator lets it in.
-- Only a family can change its own fields. A coordinator can't, and nor can an admin.
+- Only a family can change its own fields, or report a loss in one. A coordinator can't, and nor can an admin.
 - Only a family can offer its seed, change the offer or hand the seed over.
 - Only a family can ask for seed for its own field.
 - Only a coordinator makes zones, says which zone a field is in, corrects or removes a variety, or closes a season.
@@ -43,6 +44,17 @@
 - A field is in one zone at most, and that zone exists.
 - A closed season's standings and totals never change.
 
+### Losses and harvests
+
+A field *counts* if its plan is for this season and its family hasn't left.
+
+- A planting that's reported lost leaves the plan and frees its room. That changes no offer and no request.
+- A field lists a loss until that variety is planted there again in any way, the field is removed or the season closes.
+- No seed is suggested for a field while it has a loss from this season. Its family may still plant or ask for seed there.
+- A family's harvest is exactly the name, plan and losses of each of its fields that counted at the latest close. Nothing but the next close changes it, not even planting from it or removing the field.
+- No variety drops out unnoticed: one harvested by a family that's still here is in a field that counts, or is marked as lost or not replanted.
+- Planting from a harvest adds all that was ticked, or changes nothing.
+
 ## Other rules that a user would notice
 
 - A family is one account, with one email address.
@@ -61,13 +73,23 @@
 - A new name for a variety, zone, field, season or person has to have something visible in it. A blank one that was saved earlier still opens, and may stay while the rest of its row is edited.
 - The variety picker lists up to 50 names that contain what's typed, with an exact match first.
 - A family sees its 20 latest finished requests.
-- A variety can be removed only if no field, offer or request has it, not even a finished request.
+- A variety can be removed only if no field, loss, harvest, offer or request has it, not even a finished request or the harvest of a family that has left.
 - "Let in" makes a visitor a family, and never lowers a role.
 - Removing a zone leaves its fields with no zone.
 - A visitor sees "No record yet" for a variety if no season has closed, if it was added since, or if the latest season closed before standings were kept. A visitor's totals are the ones that were saved at the close, whatever has been added to the catalog or removed since.
-- A season can be closed only if some variety is planned in a field that counts. That field needn't have a zone.
+- A season can be closed only if some variety is planned or lost in a field that counts. That field needn't have a zone.
 - The form that closes a season only ever closes the one that it was opened in.
-- When a season closes, each field's plan stops counting until its family plans the field again, with the same varieties or from empty. Offers and open requests carry over.
+- When a season closes, each field's plan stops counting until its family plans the field again, with the same varieties, from its harvest or from empty. Offers and open requests carry over.
 - "Start empty" asks first, naming the field and how many varieties will go, unless the old plan has none.
-- The fields and seed of a family that's disabled, or made a visitor again, are kept but don't count.
+- Reporting a loss asks first. It takes only the plantings that were shown then, and is refused if one of them has gone or the season has closed since.
+- Seasons that closed before harvests were kept have none.
+- "Plant from our harvest" is on every field of a family that harvested something. It offers each of last season's fields that had varieties, by its name at the close. They start ticked, with last season's numbers and today's standings, leaving out those already in the receiving field this season.
+- Planting from a harvest is refused if the varieties don't all fit beside the seed on its way, one has been planted there meanwhile, none is ticked, or the season has closed since the form opened. A field that isn't planned yet gets only these, and the form warns that its old plan goes.
+- For families, a variety in no field that counts is marked "Lost this season" if a field that counts has lost it, and otherwise "Not replanted" if a family that's here harvested it. Its standing and the totals still say not planted.
+- The first screen shows those two groups, with counts, ahead of the other unplanted varieties, and the catalog filters to each. A variety's screen tells families who harvested it.
+- Fields lists the varieties of the family's harvest that it has neither planted nor lost this season, with the "Not replanted" ones first.
+- Seed lists each variety that the family lost last season and harvested in none of its fields, whenever it's in none of its plans for this season. Each shows the free offers, or else who harvested it, or else that nobody did. The list sets nothing aside.
+- From that list a family can ask for any of its planned fields that has room, even one with no zone, with a loss, or in a zone that has the variety.
+- Disabling a family, or making it a visitor, asks first, saying that its waiting requests will end. Disabling a visitor doesn't ask.
+- The fields, seed, losses and harvest of a family that's disabled, or made a visitor again, are kept but don't count until it's back.
 - A request that ended because a family left is among both families' finished requests, and says who left. Seed that was already handed over stays as it is, and coming back reopens nothing. A request with a family that left under an earlier release may stay until it's declined or canceled.
