@@ -9,6 +9,7 @@ import ./roles { Role }
 import ./community
 import ./village
 import ./seed
+import ./inbox
 
 // Returns someone whom the admin has invited, and their account's id.
 pub fn invited(name: Str, role: Role = :family) -> (TestClient, Text) {
@@ -43,7 +44,32 @@ test "an admin invites someone as a coordinator, demotes them, and disables them
     expect ann.send(Server.people.list()) fails e and e.kind is :forbidden
     office.click("Change ann@example.com")
     office.click("Disable")
+    office.click(css("dialog .danger"))
     expect ann.send(Server.people.list()) fails e and e.kind is :signed_out
+  })
+}
+
+test "disabling a family or making it a visitor asks first, and backing out changes nothing"
+    with scenarios, test_tabs {
+  play(() => {
+    ayllu = community.two_fields()
+    offer = ayllu.mamani.send(Server.seed.offer(ayllu.id("Maki"), 10))
+    _ = ayllu.quispe.send(Server.handovers.ask(offer, ayllu.id("Pampa"), 4))
+    rosa = ayllu.rosa.open_tab("/people")
+    (choice, question, accept) = each(
+      (test_tabs.role(:menuitem, "Disable"), "Disable Mamani?", "Disable"),
+      (test_tabs.role(:menuitemradio, "Visitor"), "Make Mamani a visitor?", "Make them a visitor"),
+    )
+
+    for agrees in [false, true] {
+      rosa.click("Change mamani@example.com")
+      rosa.click(choice)
+      expect rosa.is_visible(question)
+        and rosa.has_text(css("dialog"), "Their waiting requests for seed will end")
+      rosa.click(css("dialog button", text: if agrees { accept } else { "Cancel" }))
+      expect (village.standing_of(ayllu.id("Maki")) is :unplanted) == agrees
+      expect ayllu.quispe.send(Server.inbox.requests()).their_turn.is_empty() == agrees
+    }
   })
 }
 

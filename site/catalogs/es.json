@@ -125,6 +125,8 @@
   "site/src/offers.Say.stop_offering: Stop offering it": "Dejar de ofrecerla",
   "site/src/people_screen.Say.actions: Actions": "Acciones",
   "site/src/people_screen.Say.admin_warning: An admin can demote or disable any other admin, including you.": "Quien administra puede quitar el rol o desactivar a cualquier otro administrador, incluso a usted.",
+  "site/src/people_screen.Say.ask_disable: Disable {name}?": "¿Desactivar a {name}?",
+  "site/src/people_screen.Say.ask_visitor: Make {name} a visitor?": "¿Pasar a {name} a visitante?",
   "site/src/people_screen.Say.change: Change {email}": "Cambiar {email}",
   "site/src/people_screen.Say.disable: Disable": "Desactivar",
   "site/src/people_screen.Say.disabled: Disabled": "Desactivada",
@@ -136,10 +138,12 @@
   "site/src/people_screen.Say.invited: Invited": "Con invitación",
   "site/src/people_screen.Say.lead: Families can see who keeps each variety, so only let in people you know.": "Las familias pueden ver quién conserva cada variedad. Admita solo a gente que conozca.",
   "site/src/people_screen.Say.let_in: Let in": "Admitir",
+  "site/src/people_screen.Say.make_visitor: Make them a visitor": "Pasar a visitante",
   "site/src/people_screen.Say.new_name: New name": "Nombre nuevo",
   "site/src/people_screen.Say.person: Name": "Nombre",
   "site/src/people_screen.Say.rename: Rename": "Cambiar el nombre",
   "site/src/people_screen.Say.rename_account: Rename {email}": "Cambiar el nombre de {email}",
+  "site/src/people_screen.Say.requests_end: Their waiting requests for seed will end, and so will those that are waiting for them. Coming back reopens none.": "Terminarán sus pedidos de semilla pendientes, y también los que esperan su respuesta. Si vuelve, no se reabre ninguno.",
   "site/src/people_screen.Say.role: {role, select, visitor {Visitor} family {Family} coordinator {Coordinator} other {Admin}}": "{role, select, visitor {Visitante} family {Familia} coordinator {Coordinación} other {Administración}}",
   "site/src/people_screen.Say.role_column: Role": "Rol",
   "site/src/people_screen.Say.same_name: Same name": "Nombre repetido",

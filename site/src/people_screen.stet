@@ -3,6 +3,7 @@ import editing { Draft }
 import icons { Icon }
 import messages
 import extra/data_table { DataTable }
+import widgets/dialog
 import widgets/menus
 import widgets/toasts
 import ../../src/account
@@ -88,15 +89,12 @@ view PersonActions(person: Person, choices: [Role], on.rename) {
 view AccountItems(person: Person, choices: [Role]) {
   <hr/>
   for role in choices key role {
-    <menus.RadioItem
-      checked={role == person.role}
-      on.click={await Server.people.set_role(person.id, role)}
-    >
+    <menus.RadioItem checked={role == person.role} on.click={await give_role(person, role)}>
       {say(:role(role))}
     </menus.RadioItem>
   }
   <hr/>
-  <menus.MenuItem on.click={await Server.people.set_disabled(person.id, not person.is_disabled)}>
+  <menus.MenuItem on.click={await set_disabled(person, not person.is_disabled)}>
     if person.is_disabled { {say(:enable)} } else { {say(:disable)} }
   </menus.MenuItem>
   if person.is_invited {
@@ -104,6 +102,30 @@ view AccountItems(person: Person, choices: [Role]) {
       {say(:withdraw)}
     </menus.MenuItem>
   }
+}
+
+fn give_role(take person: Person, role: Role) {
+  if role is :visitor {
+    is_sure = await confirm_leaving(person, say(:ask_visitor(person.name)), say(:make_visitor))
+    if not is_sure { return }
+  }
+
+  await Server.people.set_role(person.id, role)
+}
+
+fn set_disabled(take person: Person, is_disabled: Bool) {
+  if is_disabled {
+    is_sure = await confirm_leaving(person, say(:ask_disable(person.name)), say(:disable))
+    if not is_sure { return }
+  }
+
+  await Server.people.set_disabled(person.id, is_disabled)
+}
+
+// A visitor has no requests to end.
+fn confirm_leaving(person: Person, question: Str, accept: Str) -> Bool {
+  if person.role is :visitor { return true }
+  await dialog.confirm(question, detail: say(:requests_end), accept: accept, is_destructive: true)
 }
 
 view RenameDialog(person: Person, on.close) {
@@ -165,6 +187,10 @@ table Say                     | text: Literal? {
   change(email: Text)         | `Change {email}`
   enable                      | `Enable`
   disable                     | `Disable`
+  ask_disable(name: Text) | `Disable {name}?`
+  ask_visitor(name: Text) | `Make {name} a visitor?`
+  make_visitor | `Make them a visitor`
+  requests_end | `Their waiting requests for seed will end, and so will those that are waiting for them. Coming back reopens none.`
   withdraw                    | `Withdraw the invitation`
   invite_family               | `Invite a family`
   their_name                  | `Their name`
