@@ -47,6 +47,8 @@ fieldset[name=code] { display: contents }
 
 .variety-link { display: inline-flex; vertical-align: middle; gap: 0.6rem; align-items: center; color: inherit; font-weight: 550; text-decoration: none; overflow-wrap: anywhere }
 .variety-link:hover { color: var(--primary-text) }
+.variety-links { --gap: 0.3rem 1.2rem; margin: 0; padding: 0; list-style: none }
+.variety-links li { margin: 0 }
 
 /* Two short fields that sit side by side, even on a phone. */
 .pair { display: grid; grid-template-columns: 1fr 1fr; gap: 1rem; align-items: start }

@@ -208,9 +208,12 @@ pub fn own_handovers(db: State, family: Member) -> Map<Text, Handover> {
   found
 }
 
-// Whether any field, offer or handover has this variety.
+// Whether any plan, offer or handover has this variety, or any loss from this season.
 pub fn is_mentioned(db: State, viewer: Member, variety_id: Str) -> Bool {
-  db.fields.all().values().any(it => viewer.open(it).plantings.has(variety_id))
+  db.fields.all().values().any(it => {
+    field = viewer.open(it)
+    field.plantings.has(variety_id) or (field.season == db.season() and field.lost.has(variety_id))
+  })
     or db.offers.all().values().any(it => viewer.open(it).variety_id == variety_id)
     or db.handovers.all().values().any(it => viewer.open(it).variety_id == variety_id)
 }

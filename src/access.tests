@@ -113,6 +113,8 @@ fn farm_for_a_while(name: Str, family: TestClient, coordinator: TestClient) {
   family.send(Server.farm.replan(field, false))
 
   family.send(Server.farm.plant(field, variety, 5))
+  family.send(Server.farm.report_loss(field, Seen.of(season + 1), [copy variety]))
+  family.send(Server.farm.plant(field, variety, 5))
   _ = family.send(Server.farm.change_count(field, variety, Edit.of(5, 5)))
   offer = family.send(Server.seed.offer(village.add_variety(family, "Ruki {season}"), 500))
   family.send(Server.handovers.plant_own_seed(offer, field, 1))

@@ -1,7 +1,7 @@
 // How the rows have to agree with one another. state.stet asks these after every change.
 import server/private_rows { Private }
 import ../share/spelling { is_visible, name_key }
-import ./rows { Handover }
+import ./rows { Field, Handover }
 import ./state { State }
 
 pub fn placements(before: State, after: State) -> Bool {
@@ -59,7 +59,7 @@ pub fn varieties(before: State, after: State) -> Bool {
   State { varieties: catalog, fields, offers, handovers, .. } = after
   fields.all_new_values(
     before.fields,
-    it => inside(it).plantings.keys(),
+    it => named_by(after, inside(it)),
     ids => ids.all(id => catalog.has(id)),
   )
     and offers.all_new_values(
@@ -75,8 +75,13 @@ pub fn varieties(before: State, after: State) -> Bool {
     and catalog.all_changes(before.varieties, (id, _, _) => catalog.has(id) or is_unused(after, id))
 }
 
+// A field that's resting still has an earlier season's losses, which nothing reads.
+fn named_by(db: State, field: Field) -> List<Text> {
+  field.plantings.keys() + if field.season == db.season() { field.lost.keys() } else { [] }
+}
+
 fn is_unused(db: State, variety_id: Str) -> Bool {
-  db.fields.all().values().all(it => not inside(it).plantings.has(variety_id))
+  db.fields.all().values().all(it => not named_by(db, inside(it)).has(variety_id))
     and db.offers.all().values().all(it => inside(it).variety_id != variety_id)
     and db.handovers.all().values().all(it => inside(it).variety_id != variety_id)
 }

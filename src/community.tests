@@ -1,5 +1,6 @@
 // A small community for scenes to start from. Their expected answers are worked out by hand from
 // these lists.
+import calls { Seen }
 import server/scenarios { TestClient }
 import ../share/potato { Color, Description, Look, Marking, Shape }
 import ./farm
@@ -7,6 +8,7 @@ import ./people { invited }
 import ./seed
 import ./varieties
 import ./village { add_zone, family }
+import ./seasons
 
 const catalog: List<(Text, Shape, Color, Marking, Color, Text)> = [
   ("Alqa Warmi", :round, :cream, :patches, :black, "Named for its two colors."),
@@ -72,16 +74,33 @@ pub fn unplanted() -> Community {
 }
 
 // Ruki is in both zones, Leona and Maki are in one each, and nobody plants Bole.
-pub fn two_fields() -> Community {
+pub fn two_fields(leona: Int = 5) -> Community {
   var ayllu = gathered()
   for name in ["Bole", "Leona", "Maki", "Ruki"] {
     ayllu.ids[name] = village.add_variety(ayllu.rosa, name)
   }
 
   for name in ["A", "B"] { ayllu.ids[name] = add_zone(ayllu.rosa, name) }
-  ayllu.add_field(ayllu.family_named("Quispe"), "Pampa", "A", 50, [("Ruki", 5), ("Leona", 5)])
+  ayllu.add_field(ayllu.family_named("Quispe"), "Pampa", "A", 50, [("Ruki", 5), ("Leona", leona)])
   ayllu.add_field(ayllu.family_named("Mamani"), "Wayqo", "B", 50, [("Ruki", 5), ("Maki", 5)])
   ayllu
+}
+
+// The same, with 8 Leona in Pampa. Quispe also has Loma, an empty field in Mamani's zone.
+pub fn three_fields() -> Community {
+  var ayllu = two_fields(leona: 8)
+  ayllu.add_field(ayllu.family_named("Quispe"), "Loma", "B", 50, [])
+  ayllu
+}
+
+// Quispe reports these lost in Pampa.
+pub fn Community.lose(self, names: [Str]) {
+  season = Seen.of(@quispe.send(Server.seasons.past()).size)
+  @quispe.send(Server.farm.report_loss(@id("Pampa"), season, names.map(it => @id(it))))
+}
+
+pub fn Community.remove_variety(self, name: Str) {
+  @rosa.send(Server.varieties.remove(@id(name), Seen.of(Description { name })))
 }
 
 pub fn settled() -> Community {

@@ -70,6 +70,16 @@ pub spec fn standing_shown(db: State, user: User?, variety_id: Str) -> Standing?
   db.seasons.row(db.seasons.size() - 1)?.standings.get(variety_id)
 }
 
+// ## Losses and harvests
+
+pub spec fn has_lost(db: State, field_id: Str, variety_id: Str) -> Bool {
+  counts(db, field_id) and field(db, field_id) is some(it) and it.lost.has(variety_id)
+}
+
+pub spec fn is_lost(db: State, variety_id: Str) -> Bool {
+  any field_id: Text { has_lost(db, field_id, variety_id) }
+}
+
 // ## Seed and room
 
 // An invariant in state.stet ties `seed_held` and `room_held` to the open handovers.

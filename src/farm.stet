@@ -22,11 +22,14 @@ pub data FieldDetails { name: Name, location: Notes = "", capacity: Count }
 // `standing_without` is how the variety would stand if this field didn't have it.
 pub data Planting { variety: Variety, count: Count, standing: Standing, standing_without: Standing }
 
+// `season` is the one that `plantings` is for, and `lost` has only this season's losses.
 pub data OwnField {
   key id: Text,
   details: FieldDetails,
   zone: Zone?,
+  season: Int,
   plantings: List<Planting>,
+  lost: List<Variety>,
   coming: Int,
   room: Int,
   is_current: Bool,
@@ -48,7 +51,9 @@ fn shown(db: State, family: Member, spreads: Map<Text, Spread>, land: Land) -> O
     id: land.id,
     details: FieldDetails(land.field),
     zone,
+    season: land.field.season,
     plantings,
+    lost: varieties.find_all(db, land.lost_ids()),
     coming: land.coming,
     room: land.room(),
     is_current: land.is_current,
@@ -131,7 +136,7 @@ export mutation replan(user: User, edit db: State, id: Text, keeps_plantings: Bo
     fail calls.invalid("This field has already been planned for this season.")
   }
 
-  var field = Field { ..land.field, season: db.season() }
+  var field = Field { ..land.field, season: db.season(), lost: Set() }
   if not keeps_plantings { field.plantings.clear() }
   db.fields.put(id, Private(land.family_id, field))
 }
@@ -189,6 +194,31 @@ export mutation unplant(user: User, edit db: State, id: Text, seen: Seen<Plantin
   db.fields.put(id, Private(land.family_id, land.field))
 }
 
+// The page sends the varieties that it showed, so one that's planted meanwhile isn't lost unseen.
+export mutation report_loss(
+  user: User,
+  edit db: State,
+  id: Text,
+  season: Seen<Int>,
+  variety_ids: List<Text>,
+) {
+  land = access.own_land(db, access.member(user), id)
+  check_same_season(db, season)
+  check_current(land)
+  var plantings = copy land.field.plantings, lost = copy land.field.lost
+  for variety_id in variety_ids {
+    _ = planted_count(land, variety_id)
+    _ = plantings.swap_remove(variety_id)
+    _ = lost.add(variety_id)
+  }
+
+  db.fields.put(id, Private(land.family_id, Field { ..land.field, plantings, lost }))
+}
+
+pub fn check_same_season(db: State, season: Seen<Int>) {
+  season.check_unchanged(db.season(), message: "That season has closed, so nothing was changed.")
+}
+
 fn planted_count(land: Land, variety_id: Str) -> Count {
   land.field.plantings.get(variety_id)
     else fail calls.not_found("That variety is no longer in this field.")
@@ -206,6 +236,7 @@ pub fn add_to_plan(edit db: State, land: Land, variety_id: Str, extra: Int) {
 
   check_room(land, extra)
   var field = copy land.field
+  _ = field.lost.swap_remove(variety_id)
   field.plantings[variety_id] = (field.plantings.get(variety_id) else 0) + extra
 
   // The proof that a field is never overfilled needs this step.

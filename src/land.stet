@@ -32,6 +32,11 @@ pub fn Land.variety_ids(self) -> List<Text> {
   if @is_current { @field.plantings.keys() } else { [] }
 }
 
+// The varieties that it has lost this season.
+pub fn Land.lost_ids(self) -> Set<Text> {
+  if @is_current { @field.lost } else { Set() }
+}
+
 pub fn plots(lands: [Land]) -> List<Plot> {
   claim are_plots_of(result, lands)
 

@@ -18,14 +18,16 @@ pub CatalogIndexes is store.Indexes<Text, CatalogEntry> {
   }
 }
 
-// A field's family is the owner of its Private row. `plantings` is by variety id.
+// A field's family is the owner of its Private row. `plantings` is by variety id, and `lost` has
+// the ids of the varieties that were in that plan until they died.
 pub data Field {
   name: Name,
   location: Notes = "",
   capacity: Count,
-  season: Int = 0,  // The number of the season that `plantings` is for.
+  season: Int = 0,  // The number of the season that `plantings` and `lost` are for.
   plantings: Map<Text, Count> = Map(),
-} where plantings.values().sum() <= capacity
+  lost: Set<Text> = Set(),
+} where plantings.values().sum() <= capacity and lost.all(id => not plantings.has(id))
 
 pub fn Field.planted(self) -> Int { @plantings.values().sum() }
 

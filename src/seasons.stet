@@ -20,7 +20,7 @@ export query past(_user: User?, db: State) -> List<PastSeason> by anyone {
 // This changes no field. Each plan has its season's number, and so simply stops being current.
 export mutation close(staff: Staff, edit db: State, number: Seen<Int>, name: Name) {
   claim if succeeds {
-    any id: Text { facts.is_planned(old db, id) }
+    any id: Text { facts.is_planned(old db, id) or facts.is_lost(old db, id) }
   }
 
   claim if succeeds {
@@ -34,8 +34,10 @@ export mutation close(staff: Staff, edit db: State, number: Seen<Int>, name: Nam
   number.check_unchanged(db.season(), message: "That season has already been closed.")
   naming.check_visible(name)
   ids = db.varieties.all().keys()
-  found = access.standings(db, access.staff_member(staff), ids)
-  if found.all(it => it is :unplanted) {
+  coordinator = access.staff_member(staff)
+  found = access.standings(db, coordinator, ids)
+  lands = access.lands(db, coordinator)
+  if found.all(it => it is :unplanted) and lands.all(it => it.lost_ids().is_empty()) {
     fail calls.invalid("Nothing is planned for this season yet, so it can't be closed.")
   }
 

@@ -5,6 +5,7 @@ import server/private_rows { Private }
 import server/saved_state
 import server/store
 import ./agreement
+import ./carry_over
 import ./may_change
 import ./roles { Role }
 import ./rows {
@@ -98,6 +99,12 @@ pub State is saved_state.Stored {
       may_change.fields(before, after, who),
     )
     proved require kept_fields
+
+    kept_losses = tx.keeps_rule(
+      "a loss comes out of the plan, and lasts until it's planted again or its season ends",
+      carry_over.losses(before, after),
+    )
+    proved require kept_losses
 
     kept_offers =
       tx.keeps_rule("only a family can offer its seed", may_change.offers(before, after, who))

@@ -344,3 +344,39 @@ test "only a coordinator closes a season, and its record never changes" {
     _ = db.seasons.update(0, first => { first.standings["ruki"] = :protected })
   })
 }
+
+// Pampa, with nothing left in its plan.
+fn after_frost(lost: [Str], season: Int = 0) -> Private<Field> {
+  Private("quispe", Field {
+    name: "Pampa",
+    capacity: 50,
+    season,
+    lost: Set.of(lost.map(it => Text(it))),
+  })
+}
+
+test "a loss comes out of the plan, and lasts until it's planted again or its season ends" {
+  expect is_allowed("quispe", db => db.fields.put("pampa", after_frost(["huayro"])))
+  expect not is_allowed("quispe", db => db.fields.put("pampa", after_frost(["ruki"])))
+  expect not is_allowed("quispe", db => db.fields.put("new", after_frost(["huayro"])))
+
+  var hit = sample_state()
+  hit.fields.put("pampa", after_frost(["huayro"]))
+  for (next, is_fair) in [
+    (field_of("quispe", 1), true),
+    (after_frost([], season: 1), true),
+    (after_frost([]), false),
+    (after_frost(["huayro"], season: 1), false),
+  ] {
+    expect (broken_rule(hit, "quispe", :family, db => db.fields.put("pampa", next)) is none)
+      == is_fair
+  }
+}
+
+test "a variety isn't removed while one of this season's losses has it" {
+  season = each(0, 1)
+  var hit = sample_state()
+  hit.fields.put("pampa", after_frost(["ruki"], season: season))
+  expect (broken_rule(hit, "rosa", :coordinator, db => db.varieties.remove("ruki")) is none)
+    == (season == 0)
+}

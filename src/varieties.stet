@@ -22,6 +22,14 @@ pub fn find(db: State, id: Str) -> Variety {
   Variety { id, name, look }
 }
 
+// These are in the order of their names.
+pub fn find_all(db: State, ids: Set<Text>) -> List<Variety> {
+  var found = List<Variety>()
+  for id in ids { found.push(find(db, id)) }
+  text_order.sort_by(edit found, variety => variety.name)
+  found
+}
+
 pub fn all(db: State) -> List<Variety> {
   claim is_the_catalog(result, db)
 
@@ -120,7 +128,7 @@ export mutation remove(user: User, edit db: State, id: Text, seen: Seen<Descript
   seen.check_unchanged(description_of(db, id))
   if access.is_mentioned(db, coordinator, id) {
     fail calls.invalid(
-      "A family has planned, offered or asked for this variety, so it has to stay."
+      "A family has planned, lost, offered or asked for this variety, so it has to stay."
     )
   }
 

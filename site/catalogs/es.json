@@ -54,7 +54,10 @@
   "site/src/field_forms.Say.plant_in: Plant in {field}": "Sembrar en {field}",
   "site/src/field_forms.Say.up_to: There's room for up to {count, number}.": "Hay espacio para {count, number} como máximo.",
   "site/src/fields_screen.Say.add_field: Add a field": "Agregar una chacra",
+  "site/src/fields_screen.Say.all_lost: Report everything lost": "Avisar que se perdió todo",
+  "site/src/fields_screen.Say.ask_all_lost: Was everything in {field} lost?": "¿Se perdió todo en {field}?",
   "site/src/fields_screen.Say.ask_emptying: Start {field} empty?": "¿Empezar de cero en {field}?",
+  "site/src/fields_screen.Say.ask_lost: Was {variety} lost in {field}?": "¿Se perdió {variety} en {field}?",
   "site/src/fields_screen.Say.ask_removal: Remove {name}?": "¿Quitar {name}?",
   "site/src/fields_screen.Say.change: Change {name}": "Cambiar {name}",
   "site/src/fields_screen.Say.coming: {count, number} on the way": "{count, number} en camino",
@@ -62,17 +65,21 @@
   "site/src/fields_screen.Say.erase: Erase the old plan": "Borrar el plan anterior",
   "site/src/fields_screen.Say.last_time: Last time it had {names}.": "La última vez tuvo {names}.",
   "site/src/fields_screen.Say.lead: What your family plans to plant this season. Nobody else can change it.": "Lo que su familia piensa sembrar esta campaña. Nadie más puede cambiarlo.",
+  "site/src/fields_screen.Say.lost_here: Lost here this season": "Se perdió aquí esta campaña",
   "site/src/fields_screen.Say.no_fields: You have no fields yet. Add one, and then say what you'll plant in it.": "Aún no tiene chacras. Agregue una y diga qué va a sembrar en ella.",
   "site/src/fields_screen.Say.not_planned: A new season has begun. This field counts for nothing until you plan it. If it's resting this year, leave it as it is.": "Empezó una nueva campaña. Esta chacra no cuenta hasta que la planifique. Si este año descansa, déjela así.",
+  "site/src/fields_screen.Say.one_lost: Report it lost": "Avisar que se perdió",
   "site/src/fields_screen.Say.plant: Plant a variety": "Sembrar una variedad",
   "site/src/fields_screen.Say.recount: Change the number": "Cambiar la cantidad",
   "site/src/fields_screen.Say.remove: Remove": "Quitar",
   "site/src/fields_screen.Say.remove_field: Remove the field": "Quitar la chacra",
+  "site/src/fields_screen.Say.report: Report the loss": "Registrar la pérdida",
   "site/src/fields_screen.Say.room: {room, plural, =0 {Full} other {Room for # more}} · holds {capacity, number}": "{room, plural, =0 {Llena} one {Cabe # más} other {Caben # más}} · capacidad de {capacity, number}",
   "site/src/fields_screen.Say.same_again: Plant the same again": "Sembrar lo mismo",
   "site/src/fields_screen.Say.start_empty: Start empty": "Empezar de cero",
   "site/src/fields_screen.Say.title: Our fields": "Nuestras chacras",
   "site/src/fields_screen.Say.unplant: Take it out of the plan": "Sacarla del plan",
+  "site/src/fields_screen.Say.will_be_lost: {count, plural, one {# variety} other {# varieties}} will leave the plan, and be listed as lost until planted here again.": "{count, plural, one {# variedad saldrá del plan y figurará como perdida hasta que se vuelva} other {# variedades saldrán del plan y figurarán como perdidas hasta que se vuelvan}} a sembrar aquí.",
   "site/src/fields_screen.Say.will_go: {count, plural, one {# variety} other {# varieties}} will go from {field}. This can't be undone.": "{count, plural, one {Se quitará # variedad} other {Se quitarán # variedades}} de {field}. No se puede deshacer.",
   "site/src/fields_screen.Say.would_expose: {count, plural, one {# variety} other {# varieties}} would no longer be protected.": "{count, plural, one {# variedad dejaría de estar protegida} other {# variedades dejarían de estar protegidas}}.",
   "site/src/fields_screen.Say.would_lose: {count, plural, one {# variety} other {# varieties}} would then be in no field at all.": "{count, plural, one {# variedad ya no estaría} other {# variedades ya no estarían}} en ninguna chacra.",
@@ -282,7 +289,7 @@
   "text: (what you haven't saved will be lost)": "(se perderá lo que no haya guardado)",
   "text: A change made by the previous account may or may not have been saved.": "No se sabe si se guardó un cambio de la cuenta anterior.",
   "text: A change wasn't kept, because its item has been closed, replaced or removed.": "Un cambio no se guardó, porque lo que editaba se cerró, se reemplazó o se quitó.",
-  "text: A family has planned, offered or asked for this variety, so it has to stay.": "Una familia planificó, ofreció o pidió esta variedad, así que tiene que quedarse.",
+  "text: A family has planned, lost, offered or asked for this variety, so it has to stay.": "Una familia planificó, perdió, ofreció o pidió esta variedad, así que tiene que quedarse.",
   "text: A password has to be 1 to 4,096 bytes.": "La contraseña debe tener entre 1 y 4096 bytes.",
   "text: A service that this site needs isn't available. Please try again.": "Un servicio que necesita este sitio no está disponible. Inténtelo de nuevo.",
   "text: Cancel": "Cancelar",
@@ -336,6 +343,7 @@
   "text: That offer has only {count} left.": "Esa oferta ya solo tiene {count}.",
   "text: That password is too common.": "Esa contraseña es demasiado común.",
   "text: That season has already been closed.": "Esa campaña ya se cerró.",
+  "text: That season has closed, so nothing was changed.": "Esa campaña ya se cerró, así que no se cambió nada.",
   "text: That seed is another family's.": "Esa semilla es de otra familia.",
   "text: That seed is no longer on offer.": "Esa semilla ya no se ofrece.",
   "text: That seed is your own, so there's no need to ask.": "Esa semilla es suya, así que no hace falta pedirla.",

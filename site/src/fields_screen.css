@@ -1,3 +1,5 @@
+.losses h3 { margin: 0 0 0.4rem; font-size: 1rem }
+
 /* On a phone, each planting's badge goes under its name. */
 @media (max-width: 30rem) {
   li > .row { display: grid; gap: 0; justify-items: start }

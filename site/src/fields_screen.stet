@@ -1,5 +1,5 @@
 // A family's own fields, each with its plan for this season.
-import calls
+import calls { Seen }
 import icons { Icon }
 import locale
 import messages
@@ -7,7 +7,7 @@ import widgets/dialog
 import widgets/menus
 import ../../src/farm { OwnField, Planting }
 import ./field_forms { EditFieldDialog, NewFieldDialog, PlantDialog, RecountDialog }
-import ./labels { StandingBadge, VarietyLink, ZoneTag }
+import ./labels { StandingBadge, VarietyLink, VarietyLinks, ZoneTag }
 import ./shell { Shell }
 
 view FieldsScreen() at "/fields" in Shell {
@@ -45,6 +45,12 @@ view Plan(field: OwnField) {
       <PlantingRow field={field} planting={planting}/>
     }
   </ul>
+  if not field.lost.is_empty() {
+    <div class="losses">
+      <h3>{say(:lost_here)}</h3>
+      <VarietyLinks varieties={field.lost}/>
+    </div>
+  }
   if field.room > 0 {
     <button on.click={@is_planting = true}><Icon name={icons.plus}/>{say(:plant)}</button>
   }
@@ -100,6 +106,13 @@ view FieldMenu(field: OwnField) {
   <menus.Menu class="ghost icon" aria-label={say(:change(field.details.name))}>
     view label() { <Icon name={icons.ellipsis}/> }
     <menus.MenuItem on.click={@is_editing = true}>{say(:edit_field)}</menus.MenuItem>
+    if not @at_stake.is_empty() {
+      <menus.MenuItem
+        on.click={await report_loss(field, @at_stake, say(:ask_all_lost(field.details.name)))}
+      >
+        {say(:all_lost)}
+      </menus.MenuItem>
+    }
     <menus.MenuItem
       on.click={
         if await confirm_removal(field.details.name, @at_stake) {
@@ -129,6 +142,14 @@ view PlantingRow(field: OwnField, planting: Planting) {
       <menus.MenuItem on.click={@is_editing = true}>{say(:recount)}</menus.MenuItem>
       <menus.MenuItem
         on.click={
+          question = say(:ask_lost(planting.variety.name, field.details.name))
+          await report_loss(field, [copy planting], question)
+        }
+      >
+        {say(:one_lost)}
+      </menus.MenuItem>
+      <menus.MenuItem
+        on.click={
           if await confirm_removal(planting.variety.name, [copy planting]) {
             await Server.farm.unplant(field.id, @decision.seen)
           }
@@ -141,6 +162,19 @@ view PlantingRow(field: OwnField, planting: Planting) {
       <RecountDialog field={field} planting={planting} on.close={@is_editing = false}/>
     }
   </li>
+}
+
+fn report_loss(take field: OwnField, take plantings: List<Planting>, question: Str) {
+  is_sure = await dialog.confirm(
+    question,
+    detail: say(:will_be_lost(plantings.size)),
+    accept: say(:report),
+    is_destructive: true,
+  )
+  if not is_sure { return }
+  ids = plantings.map(it => copy it.variety.id)
+  // allow(unchecked-edit): `field` was copied when the question was asked, so no refresh changes it.
+  await Server.farm.report_loss(field.id, Seen.of(field.season), ids)
 }
 
 // The choice is the family's, but they're told what it would cost the community.
@@ -159,30 +193,37 @@ fn confirm_removal(name: Str, plantings: [Planting]) -> Bool {
   )
 }
 
-table Say                          | text: Literal? {
-  title                            | `Our fields`
-  lead                             | `What your family plans to plant this season. Nobody else can change it.`
-  add_field                        | `Add a field`
-  no_fields                        | `You have no fields yet. Add one, and then say what you'll plant in it.`
-  room(room: Int, capacity: Int)   | `{room, plural, =0 {Full} other {Room for # more}} · holds {capacity, number}`
-  plant                            | `Plant a variety`
-  change(name: Text)               | `Change {name}`
-  edit_field                       | `Edit the field`
-  remove_field                     | `Remove the field`
-  coming(count: Int)               | `{count, number} on the way`
-  not_planned                      | `A new season has begun. This field counts for nothing until you plan it. If it's resting this year, leave it as it is.`
-  last_time(names: Text)           | `Last time it had {names}.`
-  same_again                       | `Plant the same again`
-  start_empty                      | `Start empty`
-  ask_emptying(field: Text)        | `Start {field} empty?`
-  will_go(count: Int, field: Text) | `{count, plural, one {# variety} other {# varieties}} will go from {field}. This can't be undone.`
-  erase                            | `Erase the old plan`
-  recount                          | `Change the number`
-  unplant                          | `Take it out of the plan`
-  ask_removal(name: Text)          | `Remove {name}?`
-  remove                           | `Remove`
-  would_lose(count: Int)           | `{count, plural, one {# variety} other {# varieties}} would then be in no field at all.`
-  would_expose(count: Int)         | `{count, plural, one {# variety} other {# varieties}} would no longer be protected.`
+table Say                              | text: Literal? {
+  title                                | `Our fields`
+  lead                                 | `What your family plans to plant this season. Nobody else can change it.`
+  add_field                            | `Add a field`
+  no_fields                            | `You have no fields yet. Add one, and then say what you'll plant in it.`
+  room(room: Int, capacity: Int)       | `{room, plural, =0 {Full} other {Room for # more}} · holds {capacity, number}`
+  plant                                | `Plant a variety`
+  change(name: Text)                   | `Change {name}`
+  edit_field                           | `Edit the field`
+  remove_field                         | `Remove the field`
+  coming(count: Int)                   | `{count, number} on the way`
+  not_planned                          | `A new season has begun. This field counts for nothing until you plan it. If it's resting this year, leave it as it is.`
+  last_time(names: Text)               | `Last time it had {names}.`
+  same_again                           | `Plant the same again`
+  start_empty                          | `Start empty`
+  ask_emptying(field: Text)            | `Start {field} empty?`
+  will_go(count: Int, field: Text)     | `{count, plural, one {# variety} other {# varieties}} will go from {field}. This can't be undone.`
+  erase                                | `Erase the old plan`
+  recount                              | `Change the number`
+  unplant                              | `Take it out of the plan`
+  one_lost                             | `Report it lost`
+  all_lost                             | `Report everything lost`
+  ask_lost(variety: Text, field: Text) | `Was {variety} lost in {field}?`
+  ask_all_lost(field: Text)            | `Was everything in {field} lost?`
+  will_be_lost(count: Int)             | `{count, plural, one {# variety} other {# varieties}} will leave the plan, and be listed as lost until planted here again.`
+  report                               | `Report the loss`
+  lost_here                            | `Lost here this season`
+  ask_removal(name: Text)              | `Remove {name}?`
+  remove                               | `Remove`
+  would_lose(count: Int)               | `{count, plural, one {# variety} other {# varieties}} would then be in no field at all.`
+  would_expose(count: Int)             | `{count, plural, one {# variety} other {# varieties}} would no longer be protected.`
 }
 
 Say is translated

@@ -13,6 +13,12 @@ pub view VarietyLink(variety: Variety) {
   </a>
 }
 
+pub view VarietyLinks(varieties: [Variety]) {
+  <ul class="row variety-links">
+    for variety in varieties { <li><VarietyLink variety={variety}/></li> }
+  </ul>
+}
+
 pub fn standing_name(standing: Standing?) -> Text {
   if standing is some(known) { say(:standing(known)) } else { say(:no_record) }
 }

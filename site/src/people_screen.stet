@@ -187,10 +187,10 @@ table Say                     | text: Literal? {
   change(email: Text)         | `Change {email}`
   enable                      | `Enable`
   disable                     | `Disable`
-  ask_disable(name: Text) | `Disable {name}?`
-  ask_visitor(name: Text) | `Make {name} a visitor?`
-  make_visitor | `Make them a visitor`
-  requests_end | `Their waiting requests for seed will end, and so will those that are waiting for them. Coming back reopens none.`
+  ask_disable(name: Text)     | `Disable {name}?`
+  ask_visitor(name: Text)     | `Make {name} a visitor?`
+  make_visitor                | `Make them a visitor`
+  requests_end                | `Their waiting requests for seed will end, and so will those that are waiting for them. Coming back reopens none.`
   withdraw                    | `Withdraw the invitation`
   invite_family               | `Invite a family`
   their_name                  | `Their name`
