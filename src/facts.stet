@@ -76,6 +76,10 @@ pub spec fn has_lost(db: State, field_id: Str, variety_id: Str) -> Bool {
   counts(db, field_id) and field(db, field_id) is some(it) and it.lost.has(variety_id)
 }
 
+pub spec fn has_a_loss(db: State, field_id: Str) -> Bool {
+  counts(db, field_id) and field(db, field_id) is some(it) and it.lost.size > 0
+}
+
 pub spec fn is_lost(db: State, variety_id: Str) -> Bool {
   any field_id: Text { has_lost(db, field_id, variety_id) }
 }

@@ -14,6 +14,7 @@ import ./risk
 import ./seasons
 import ./seed
 import ./village { first_field, standing_of }
+import ./suggestions
 
 fn lost_in_pampa(ayllu: Community) -> List<Text> {
   first_field(ayllu.quispe).lost.map(it => copy it.name)
@@ -168,5 +169,40 @@ test "a variety stays in the catalog while a loss has it" with scenarios {
     expect ayllu.remove_variety("Leona") fails e and e.message.contains("has to stay")
     ayllu.quispe.send(Server.farm.remove_field(Seen.of(first_field(ayllu.quispe))))
     ayllu.remove_variety("Leona")
+  })
+}
+
+test "no seed is suggested for a field with a loss, but its family may ask for some"
+    with scenarios, test_tabs {
+  play(() => {
+    ayllu = community.three_fields()
+    _ = ayllu.mamani.send(Server.seed.offer(ayllu.id("Ruki"), 10))
+    ayllu.lose(["Ruki", "Leona"])
+    tab = ayllu.quispe.open_tab("/suggestions")
+    expect tab.count(css("article")) == 0
+    expect tab.texts(css("[aria-label='Waiting for room'] .variety-link")) == ["Ruki"]
+
+    ayllu.quispe.send(Server.farm.plant(ayllu.id("Pampa"), ayllu.id("Leona"), 3))
+    tab.reload()
+    expect tab.count(css("article")) == 0
+    expect tab.texts(css("[aria-label='Waiting for room'] .variety-link")) == ["Ruki"]
+
+    tab.click("Ruki")
+    tab.click("Ask Mamani for seed")
+    tab.type("Seed potatoes", "10")
+    tab.click(css("dialog .primary"))
+    expect first_field(ayllu.quispe).coming == 10
+  })
+}
+
+test "seed is suggested for a field again once its last loss is planted again" with scenarios {
+  play(() => {
+    ayllu = community.three_fields()
+    _ = ayllu.mamani.send(Server.seed.offer(ayllu.id("Maki"), 10))
+    ayllu.lose(["Leona"])
+    expect ayllu.rosa.send(Server.suggestions.advice()).suggestions.is_empty()
+    ayllu.quispe.send(Server.farm.plant(ayllu.id("Pampa"), ayllu.id("Leona"), 3))
+    expect ayllu.rosa.send(Server.suggestions.advice()).suggestions.map(it => copy it.field.name)
+      == ["Pampa"]
   })
 }

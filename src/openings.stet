@@ -9,7 +9,7 @@ import ./zones
 
 pub data Family { id: Text, name: Text, is_ours: Bool }
 pub data FreeSeed { key offer_id: Text, variety_id: Text, family: Family, count: Size }
-pub data OpenField { key id: Text, name: Text, family: Family, zone: Zone, room: Size }
+pub data OpenField { key id: Text, name: Text, family: Family, zone: Zone, room: Size, has_loss: Bool }
 
 pub fn family_of(db: State, viewer: Member, id: Str) -> Family {
   Family { id, name: account.name_of(db, id), is_ours: id == viewer.id }
@@ -37,7 +37,7 @@ pub fn open_fields(db: State, viewer: Member, lands: [Land]) -> List<OpenField> 
     zone = zones.with_id(db, viewer, land.zone_id) else continue
     if not land.is_current or land.room() <= 0 { continue }
     family = family_of(db, viewer, land.family_id)
-    found.push(OpenField { id: land.id, name: land.field.name, family, zone, room: land.room() })
+    found.push(OpenField { id: land.id, name: land.field.name, family, zone, room: land.room(), has_loss: not land.field.lost.is_empty() })
   }
 
   found
@@ -74,6 +74,7 @@ pub spec fn FreeSeed.is_as_saved(self, db: State) -> Bool {
 
 pub spec fn OpenField.is_as_saved(self, db: State) -> Bool {
   0 < @room == facts.free_room(db, @id)
+    and @has_loss == facts.has_a_loss(db, @id)
     and db.placements.row(@id) == @zone.id
     and db.zones.row(@zone.id) is not none
     and db.fields.row(@id)?.owner == @family.id

@@ -54,7 +54,9 @@ export query advice(user: User, db: State) -> Advice {
     two_zones_are_expected(it, db)
   }
 
-  advise(exposed, openings.free_seed(db, viewer), openings.open_fields(db, viewer, lands))
+  // A field that has had a loss has room, but whatever killed its plants may still be there.
+  fields = openings.open_fields(db, viewer, lands).filter(it => not it.has_loss)
+  advise(exposed, openings.free_seed(db, viewer), fields)
 }
 
 fn advise(exposed: [Exposed], seeds: [FreeSeed], fields: [OpenField]) -> Advice {
@@ -225,11 +227,13 @@ fn as_space(field: OpenField) -> Space {
 
 // ## What the claims mean
 
-// Seed of a variety that isn't protected, or about to be, goes to a zone that lacks it.
+// Seed of a variety that isn't protected, or about to be, goes to a zone that lacks it, and to a
+// field that has had no loss.
 spec fn Suggestion.helps(self, db: State) -> Bool {
   variety_id = @exposed.variety.id
   facts.offer(db, @seed.offer_id)?.variety_id == variety_id
     and db.placements.row(@field.id) == @field.zone.id
+    and not facts.has_a_loss(db, @field.id)
     and not facts.is_expected_in(db, variety_id, @field.zone.id)
     and not facts.is_protected(db, variety_id)
     and not facts.is_expected_in_two_zones(db, variety_id)
@@ -279,6 +283,7 @@ spec fn leave_no_room(suggestions: [Suggestion], db: State, variety_id: Str) -> 
   every id: Text {
     if facts.has_zone(db, id) and db.placements.row(id) is some(zone_id) {
       facts.is_expected_in(db, variety_id, zone_id)
+        or facts.has_a_loss(db, id)
         or room_taken(suggestions, id) == facts.free_room(db, id)
     }
   }

@@ -230,7 +230,7 @@
   "site/src/suggestions_screen.Say.in_no_zone: In no zone": "En ninguna zona",
   "site/src/suggestions_screen.Say.lead: Where spare seed could give a variety another zone. Each family decides about its own fields.": "Dónde la semilla que sobra podría darle otra zona a una variedad. Cada familia decide sobre sus chacras.",
   "site/src/suggestions_screen.Say.no_room: Waiting for room": "Falta espacio",
-  "site/src/suggestions_screen.Say.no_room_lead: There's seed for these, but any room in other zones is taken, or needed for the suggestions. A field's room counts once it has a zone and a plan for this season.": "Hay semilla, pero el espacio en otras zonas está ocupado o hace falta para las sugerencias. El espacio de una chacra cuenta cuando tiene zona y un plan para esta campaña.",
+  "site/src/suggestions_screen.Say.no_room_lead: There's seed for these, but any room in other zones is taken, or needed for the suggestions. A field's room counts once it has a zone and a plan for this season, unless it lists a loss.": "Hay semilla, pero el espacio en otras zonas está ocupado o hace falta para las sugerencias. El espacio de una chacra cuenta cuando tiene zona y un plan para esta campaña, salvo que tenga una pérdida.",
   "site/src/suggestions_screen.Say.no_seed: Waiting for seed": "Falta semilla",
   "site/src/suggestions_screen.Say.no_seed_lead: Nobody offers seed of these, or it has all already been asked for.": "Nadie ofrece semilla de estas variedades, o ya está toda pedida.",
   "site/src/suggestions_screen.Say.nothing: No variety needs another zone right now.": "Ninguna variedad necesita otra zona por ahora.",

@@ -117,7 +117,7 @@ table Say                             | text: Literal? {
   no_seed                             | `Waiting for seed`
   no_seed_lead                        | `Nobody offers seed of these, or it has all already been asked for.`
   no_room                             | `Waiting for room`
-  no_room_lead                        | `There's seed for these, but any room in other zones is taken, or needed for the suggestions. A field's room counts once it has a zone and a plan for this season.`
+  no_room_lead                        | `There's seed for these, but any room in other zones is taken, or needed for the suggestions. A field's room counts once it has a zone and a plan for this season, unless it lists a loss.`
   under_way                           | `On the way`
   under_way_lead                      | `These will be protected once the seed that was asked for is in a plan.`
   offer                               | `Offer seed`
