@@ -9,7 +9,7 @@ import ./facts
 import ./land { Land }
 import ./protection
 import ./roles { Role }
-import ./rows { Field, Handover, Offer }
+import ./rows { Field, Handover, Harvest, Offer }
 import ./state { State }
 
 // A family that has been let in, which may also be a coordinator's. Only this module can make one,
@@ -123,6 +123,21 @@ pub fn shown_standings(db: State, user: User?, variety_ids: [Text]) -> List<Stan
   variety_ids.map(id => latest?.standings.get(id))
 }
 
+// ## Harvests
+
+pub data Gathered { family_id: Text, harvest: Harvest }
+
+pub fn harvests(db: State, viewer: Member) -> List<Gathered> {
+  claim every id: Text {
+    (any it in result { it.harvest.plantings.has(id) }) == facts.is_harvested(db, id)
+  }
+
+  db.harvests.all()
+    .values()
+    .filter(it => not db.departed.has(it.owner))
+    .map(it => Gathered { family_id: it.owner, harvest: viewer.open(it) })
+}
+
 // ## Seed
 
 pub fn own_offer(db: State, family: Member, id: Str) -> Offer {
@@ -208,12 +223,16 @@ pub fn own_handovers(db: State, family: Member) -> Map<Text, Handover> {
   found
 }
 
-// Whether any plan, offer or handover has this variety, or any loss from this season.
+// Whether any plan, harvest, offer or handover has this variety, or any loss from this season.
 pub fn is_mentioned(db: State, viewer: Member, variety_id: Str) -> Bool {
   db.fields.all().values().any(it => {
     field = viewer.open(it)
     field.plantings.has(variety_id) or (field.season == db.season() and field.lost.has(variety_id))
   })
+    or db.harvests.all().values().any(it => {
+      harvest = viewer.open(it)
+      harvest.plantings.has(variety_id) or harvest.lost.has(variety_id)
+    })
     or db.offers.all().values().any(it => viewer.open(it).variety_id == variety_id)
     or db.handovers.all().values().any(it => viewer.open(it).variety_id == variety_id)
 }

@@ -56,12 +56,17 @@ pub fn inside<T: Copy + Owned>(stored: Private<T>) -> T {
 }
 
 pub fn varieties(before: State, after: State) -> Bool {
-  State { varieties: catalog, fields, offers, handovers, .. } = after
+  State { varieties: catalog, fields, harvests, offers, handovers, .. } = after
   fields.all_new_values(
     before.fields,
     it => named_by(after, inside(it)),
     ids => ids.all(id => catalog.has(id)),
   )
+    and harvests.all_new_values(
+      before.harvests,
+      it => inside(it).plantings.keys() + inside(it).lost.keys(),
+      ids => ids.all(id => catalog.has(id)),
+    )
     and offers.all_new_values(
       before.offers,
       it => copy inside(it).variety_id,
@@ -82,6 +87,9 @@ fn named_by(db: State, field: Field) -> List<Text> {
 
 fn is_unused(db: State, variety_id: Str) -> Bool {
   db.fields.all().values().all(it => not named_by(db, inside(it)).has(variety_id))
+    and db.harvests.all().values().all(it => {
+      not inside(it).plantings.has(variety_id) and not inside(it).lost.has(variety_id)
+    })
     and db.offers.all().values().all(it => inside(it).variety_id != variety_id)
     and db.handovers.all().values().all(it => inside(it).variety_id != variety_id)
 }

@@ -1,6 +1,7 @@
-// How long a loss lasts. `State.rules` asks this after every change.
+// How long losses and harvests last. `State.rules` asks these after every change.
+import server/private_rows { Private }
 import ./agreement { inside }
-import ./rows { Field }
+import ./rows { Field, Harvest }
 import ./state { State }
 
 pub fn losses(before: State, after: State) -> Bool {
@@ -14,4 +15,25 @@ pub fn losses(before: State, after: State) -> Bool {
 fn losses_follow(was: Field, next: Field) -> Bool {
   was.lost.all(id => next.lost.has(id) or next.plantings.has(id))
     and next.lost.all(id => was.lost.has(id) or was.plantings.has(id))
+}
+
+pub fn harvests(before: State, after: State) -> Bool {
+  if after.season() == before.season() {
+    return after.harvests.all_changes(before.harvests, (_, _, _) => false)
+  }
+
+  before.fields.all().keys().all(id => is_kept_right(before, id, after.harvests.get(id)))
+    and after.harvests.all().keys().all(id => before.fields.has(id))
+}
+
+fn is_kept_right(before: State, field_id: Str, kept: Private<Harvest>?) -> Bool {
+  stored = before.fields.get(field_id) else return kept is none
+  field = inside(stored)
+  if field.season != before.season() or before.departed.has(stored.owner) { return kept is none }
+  row = kept else return false
+  Harvest { field_name, plantings, lost } = inside(row)
+  row.owner == stored.owner
+    and field_name == field.name
+    and plantings == field.plantings
+    and lost == field.lost
 }

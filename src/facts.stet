@@ -4,7 +4,7 @@ import server/backend { User }
 import server/private_rows { Private }
 import ../share/standing { Standing }
 import ./roles { Role }
-import ./rows { Field, Handover, Offer }
+import ./rows { Field, Handover, Harvest, Offer }
 import ./state { State }
 
 pub spec fn inside<T>(stored: Private<T>) -> T? { stored.read(private_rows.read_as(stored.owner)) }
@@ -12,6 +12,7 @@ pub spec fn inside<T>(stored: Private<T>) -> T? { stored.read(private_rows.read_
 pub spec fn field(db: State, id: Str) -> Field? { inside(try db.fields.row(id)) }
 pub spec fn offer(db: State, id: Str) -> Offer? { inside(try db.offers.row(id)) }
 pub spec fn handover(db: State, id: Str) -> Handover? { inside(try db.handovers.row(id)) }
+pub spec fn harvest(db: State, field_id: Str) -> Harvest? { inside(try db.harvests.row(field_id)) }
 
 pub spec fn spare(db: State, offer_id: Str) -> Int { offer(db, offer_id)?.spare else 0 }
 
@@ -82,6 +83,18 @@ pub spec fn has_a_loss(db: State, field_id: Str) -> Bool {
 
 pub spec fn is_lost(db: State, variety_id: Str) -> Bool {
   any field_id: Text { has_lost(db, field_id, variety_id) }
+}
+
+// Whether a field's harvest has this variety, and its family is still here.
+pub spec fn yielded(db: State, field_id: Str, variety_id: Str) -> Bool {
+  db.harvests.row(field_id) is some(stored)
+    and db.departed.row(stored.owner) is none
+    and inside(stored) is some(it)
+    and it.plantings.has(variety_id)
+}
+
+pub spec fn is_harvested(db: State, variety_id: Str) -> Bool {
+  any field_id: Text { yielded(db, field_id, variety_id) }
 }
 
 // ## Seed and room

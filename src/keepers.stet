@@ -1,7 +1,8 @@
-// Who keeps one variety, and where else it could go.
+// Who keeps one variety, who harvested it, and where else it could go.
 import server/backend { User }
 import ../share/zone { Zone }
 import ./access
+import ./harvests
 import ./land { plots }
 import ./openings { Family, FreeSeed, OpenField }
 import ./protection
@@ -11,7 +12,12 @@ import ./zones
 pub data Keeping { key field_id: Text, field_name: Text, family: Family, zone: Zone?, count: Int }
 
 // `open_fields` has only those in zones that don't have the variety, with the family's own first.
-pub data Keepers { keepings: List<Keeping>, seeds: List<FreeSeed>, open_fields: List<OpenField> }
+pub data Keepers {
+  keepings: List<Keeping>,
+  harvesters: List<Family>,
+  seeds: List<FreeSeed>,
+  open_fields: List<OpenField>,
+}
 
 // Visitors share a variety's screen, and get none.
 export query of_variety(user: User?, db: State, variety_id: Text) -> Keepers? by anyone {
@@ -29,6 +35,7 @@ export query of_variety(user: User?, db: State, variety_id: Text) -> Keepers? by
   elsewhere = openings.open_fields(db, viewer, lands).filter(it => not zone_ids.has(it.zone.id))
   Keepers {
     keepings,
+    harvesters: harvests.harvesters(db, viewer, Set.of([copy variety_id])).get(variety_id) else [],
     seeds: openings.free_seed(db, viewer).filter(seed => seed.variety_id == variety_id),
     open_fields: elsewhere.sorted_by(field => (not field.family.is_ours, -field.room)),
   }

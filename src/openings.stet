@@ -9,7 +9,15 @@ import ./zones
 
 pub data Family { id: Text, name: Text, is_ours: Bool }
 pub data FreeSeed { key offer_id: Text, variety_id: Text, family: Family, count: Size }
-pub data OpenField { key id: Text, name: Text, family: Family, zone: Zone, room: Size, has_loss: Bool }
+
+pub data OpenField {
+  key id: Text,
+  name: Text,
+  family: Family,
+  zone: Zone,
+  room: Size,
+  has_loss: Bool,
+}
 
 pub fn family_of(db: State, viewer: Member, id: Str) -> Family {
   Family { id, name: account.name_of(db, id), is_ours: id == viewer.id }
@@ -37,7 +45,14 @@ pub fn open_fields(db: State, viewer: Member, lands: [Land]) -> List<OpenField> 
     zone = zones.with_id(db, viewer, land.zone_id) else continue
     if not land.is_current or land.room() <= 0 { continue }
     family = family_of(db, viewer, land.family_id)
-    found.push(OpenField { id: land.id, name: land.field.name, family, zone, room: land.room(), has_loss: not land.field.lost.is_empty() })
+    found.push(OpenField {
+      id: land.id,
+      name: land.field.name,
+      family,
+      zone,
+      room: land.room(),
+      has_loss: not land.field.lost.is_empty(),
+    })
   }
 
   found

@@ -31,6 +31,9 @@ pub data Field {
 
 pub fn Field.planted(self) -> Int { @plantings.values().sum() }
 
+// What one field held when the latest season closed. Its family is the owner of its Private row.
+pub data Harvest { field_name: Name, plantings: Map<Text, Count>, lost: Set<Text> }
+
 // An offer's family is the owner of its Private row too.
 pub data Offer { variety_id: Text, spare: Count }
 
@@ -57,6 +60,12 @@ pub data FieldIndexes { family: store.Index<Text> }
 
 pub FieldIndexes is store.Indexes<Text, Private<Field>> {
   fn add_keys(edit self, _id: Text, stored: Private<Field>) { @family.add(stored.owner) }
+}
+
+pub data HarvestIndexes { family: store.Index<Text> }
+
+pub HarvestIndexes is store.Indexes<Text, Private<Harvest>> {
+  fn add_keys(edit self, _field_id: Text, stored: Private<Harvest>) { @family.add(stored.owner) }
 }
 
 pub data OfferIndexes { family: store.Index<Text> }

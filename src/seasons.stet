@@ -1,10 +1,12 @@
-// Closing a season, which saves what visitors see, and the totals of those that have closed.
+// Closing a season, which saves the harvests and what visitors see, and the totals of those that
+// have closed.
 import calls { Seen }
 import server/backend { Staff, User }
 import ../share/potato { Name }
 import ../share/standing { Standing, Tally }
 import ./access
 import ./facts
+import ./harvests
 import ./naming
 import ./rows { ClosedSeason }
 import ./state { State }
@@ -43,6 +45,7 @@ export mutation close(staff: Staff, edit db: State, number: Seen<Int>, name: Nam
 
   var standings = Map<Text, Standing>()
   for i, id in ids { standings[id] = found[i] }
+  harvests.gather(edit db, lands)
   db.seasons.insert(db.season(), ClosedSeason { name, tally: standing.tally(found), standings })
 }
 

@@ -9,8 +9,8 @@ import ./carry_over
 import ./may_change
 import ./roles { Role }
 import ./rows {
-  CatalogEntry, CatalogIndexes, ClosedSeason, Field, FieldIndexes, Handover, Offer, OfferIndexes,
-  PlacementIndexes, SavedZone, ZoneIndexes,
+  CatalogEntry, CatalogIndexes, ClosedSeason, Field, FieldIndexes, Handover, Harvest,
+  HarvestIndexes, Offer, OfferIndexes, PlacementIndexes, SavedZone, ZoneIndexes,
 }
 import ./seed_flow
 
@@ -38,6 +38,9 @@ pub type State {
   pub room_held: store.Table<Text, Size> = store.Table(),  // by field id
 
   pub seasons: store.Table<Int, ClosedSeason> = store.Table(),  // by number, from 0
+
+  // The latest closed season's, by the id of the field, which may have been removed since.
+  pub harvests: store.Table<Text, Private<Harvest>, store.InMemory, HarvestIndexes> = store.Table(),
 }
 
 pub State is store.Tables
@@ -78,6 +81,7 @@ pub State is saved_state.Stored {
       seed_held: _,
       room_held: _,
       seasons: _,
+      harvests: _,
     } = after
 
     who = may_change.Caller { id: tx.user_id, rank: tx.role }
@@ -143,6 +147,12 @@ pub State is saved_state.Stored {
       may_change.seasons(before, after, who),
     )
     proved require kept_seasons
+
+    kept_harvests = tx.keeps_rule(
+      "a harvest is what its field held at the close, and only the next close changes it",
+      carry_over.harvests(before, after),
+    )
+    proved require kept_harvests
 
     tx.guard_rule(
       "no variety or zone is given another's name",

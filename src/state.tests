@@ -380,3 +380,66 @@ test "a variety isn't removed while one of this season's losses has it" {
   expect (broken_rule(hit, "rosa", :coordinator, db => db.varieties.remove("ruki")) is none)
     == (season == 0)
 }
+
+fn harvest_of(
+  family_id: Str,
+  count: Int,
+  name: Str = "Pampa",
+  lost: Str = "ruki",
+) -> Private<Harvest> {
+  plantings = Map.of(["huayro"], id => (Text(id), Count(count)))
+  Private(family_id, Harvest { field_name: name, plantings, lost: Set.of([Text(lost)]) })
+}
+
+// Pampa is planned for this season, with ten Huayro, and has lost its Ruki.
+fn ripe_state() -> State {
+  var ripe = sample_state()
+  field = Field {
+    ..agreement.inside(field_of("quispe", 10)),
+    season: 1,
+    lost: Set.of([Text("ruki")]),
+  }
+
+  ripe.fields.put("pampa", Private("quispe", field))
+  ripe
+}
+
+fn may_close_with(before: State, kept: [(Str, Private<Harvest>)]) -> Bool {
+  broken = broken_rule(before, "rosa", :coordinator, db => {
+    db.seasons.put(1, ClosedSeason { name: "Second", tally: standing.tally([]) })
+    for (id, harvest) in kept { db.harvests.put(id, harvest) }
+  })
+
+  broken is none
+}
+
+test "a close keeps just what each field that counts held" {
+  right = harvest_of("quispe", 10)
+  expect may_close_with(ripe_state(), [("pampa", right)])
+  expect not may_close_with(ripe_state(), [])
+  expect not may_close_with(ripe_state(), [("pampa", right), ("loma", right)])
+  for wrong in [
+    harvest_of("mamani", 10),
+    harvest_of("quispe", 9),
+    harvest_of("quispe", 10, name: "Loma"),
+    harvest_of("quispe", 10, lost: "huayro"),
+  ] {
+    expect not may_close_with(ripe_state(), [("pampa", wrong)])
+  }
+
+  var gone = ripe_state()
+  gone.departed.put("quispe", Moment.epoch())
+  expect may_close_with(gone, []) and not may_close_with(gone, [("pampa", right)])
+}
+
+test "nothing but a close changes a harvest, and its varieties stay in the catalog" {
+  var before = sample_state()
+  before.harvests.put("pampa", harvest_of("quispe", 10))
+  who = each("quispe", "admin")
+  expect broken_rule(before, who, role_of(who), db => db.harvests.remove("pampa")) is not none
+  expect broken_rule(before, who, role_of(who), db => {
+    db.harvests.put(each("pampa", "loma"), harvest_of("quispe", 9))
+  }) is not none
+
+  expect broken_rule(before, "rosa", :coordinator, db => db.varieties.remove("ruki")) is not none
+}

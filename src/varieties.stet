@@ -128,7 +128,7 @@ export mutation remove(user: User, edit db: State, id: Text, seen: Seen<Descript
   seen.check_unchanged(description_of(db, id))
   if access.is_mentioned(db, coordinator, id) {
     fail calls.invalid(
-      "A family has planned, lost, offered or asked for this variety, so it has to stay."
+      "A family has planned, harvested, lost, offered or asked for this variety, so it has to stay."
     )
   }
 

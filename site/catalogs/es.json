@@ -195,7 +195,7 @@
   "site/src/season_history.Say.this_season: This season": "Esta campaña",
   "site/src/season_history.Say.title: Season by season": "Campaña por campaña",
   "site/src/season_history.Say.totals: {safe} protected · {at_risk} at risk · {unplanted} not planted": "{safe, plural, one {# protegida} other {# protegidas}} · {at_risk} en riesgo · {unplanted} sin sembrar",
-  "site/src/season_history.Say.warning: Do this after the harvest. Today's standings and totals are kept and shown to visitors, and no field counts until its family has planned it again. It can't be undone.": "Hágalo después de la cosecha. Se guardan la situación de cada variedad y los totales de hoy, que verán los visitantes, y ninguna chacra cuenta hasta que su familia la planifique de nuevo. No se puede deshacer.",
+  "site/src/season_history.Say.warning: Do this after the harvest. Today's standings and totals are kept and shown to visitors, each family's harvest replaces its last one, and no field counts until its family has planned it again. It can't be undone.": "Hágalo después de la cosecha. Se guardan la situación de cada variedad y los totales de hoy, y se muestran a los visitantes. La cosecha de cada familia reemplaza a la anterior, y ninguna chacra cuenta hasta que su familia la planifique de nuevo. No se puede deshacer.",
   "site/src/seed_screen.Say.finished: Earlier requests": "Pedidos anteriores",
   "site/src/seed_screen.Say.lead: A handful of spare seed potatoes is enough to start a variety in a second zone.": "Basta un puñado de papas semilla para llevar una variedad a una segunda zona.",
   "site/src/seed_screen.Say.no_offers: You aren't offering any seed.": "No está ofreciendo semilla.",
@@ -261,6 +261,8 @@
   "site/src/variety_forms.Say.shape_label: Shape": "Forma",
   "site/src/variety_forms.Say.skin: Skin": "Cáscara",
   "site/src/variety_forms.Say.variety_name: Name": "Nombre",
+  "site/src/variety_screen.Say.harvested_by: Who harvested it": "Quién la cosechó",
+  "site/src/variety_screen.Say.no_harvest: It's in no family's harvest from last season.": "No está en la cosecha de ninguna familia de la campaña pasada.",
   "site/src/variety_screen.Say.no_room: No field in another zone has room.": "Ninguna chacra de otra zona tiene espacio.",
   "site/src/variety_screen.Say.no_seed: Nobody has any on offer.": "Nadie la está ofreciendo.",
   "site/src/variety_screen.Say.nowhere: It's in no field this season.": "No está en ninguna chacra esta campaña.",
@@ -289,7 +291,7 @@
   "text: (what you haven't saved will be lost)": "(se perderá lo que no haya guardado)",
   "text: A change made by the previous account may or may not have been saved.": "No se sabe si se guardó un cambio de la cuenta anterior.",
   "text: A change wasn't kept, because its item has been closed, replaced or removed.": "Un cambio no se guardó, porque lo que editaba se cerró, se reemplazó o se quitó.",
-  "text: A family has planned, lost, offered or asked for this variety, so it has to stay.": "Una familia planificó, perdió, ofreció o pidió esta variedad, así que tiene que quedarse.",
+  "text: A family has planned, harvested, lost, offered or asked for this variety, so it has to stay.": "Una familia planificó, cosechó, perdió, ofreció o pidió esta variedad, así que tiene que quedarse.",
   "text: A password has to be 1 to 4,096 bytes.": "La contraseña debe tener entre 1 y 4096 bytes.",
   "text: A service that this site needs isn't available. Please try again.": "Un servicio que necesita este sitio no está disponible. Inténtelo de nuevo.",
   "text: Cancel": "Cancelar",

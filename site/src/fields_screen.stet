@@ -173,6 +173,7 @@ fn report_loss(take field: OwnField, take plantings: List<Planting>, question: S
   )
   if not is_sure { return }
   ids = plantings.map(it => copy it.variety.id)
+
   // allow(unchecked-edit): `field` was copied when the question was asked, so no refresh changes it.
   await Server.farm.report_loss(field.id, Seen.of(field.season), ids)
 }

@@ -2,7 +2,7 @@
 import messages
 import ../../src/account
 import ../../src/keepers { Keepers }
-import ../../src/openings { FreeSeed, OpenField }
+import ../../src/openings { Family, FreeSeed, OpenField }
 import ../../src/seasons
 import ../../src/varieties
 import ./asking { AskDialog }
@@ -38,6 +38,7 @@ view VarietyScreen(id: Text) at "/varieties/{id}" in Shell {
   if @kept is some(kept) {
     <div class="columns">
       <PlannedIn kept={kept}/>
+      <HarvestedBy families={kept.harvesters}/>
       <SpareSeed kept={kept}/>
       <RoomElsewhere fields={kept.open_fields}/>
     </div>
@@ -60,6 +61,16 @@ view PlannedIn(kept: Keepers) {
           {say(:potatoes(keeping.count))}
         </li>
       }
+    </ul>
+  </section>
+}
+
+view HarvestedBy(families: [Family]) {
+  <section id="harvested">
+    <h2>{say(:harvested_by)}</h2>
+    if families.is_empty() { <p class="muted">{say(:no_harvest)}</p> }
+    <ul class="list">
+      for family in families key family.id { <li>{family.name}</li> }
     </ul>
   </section>
 }
@@ -111,6 +122,8 @@ table Say                   | text: Literal? {
   planned_in                | `Where it's planned`
   nowhere                   | `It's in no field this season.`
   potatoes(count: Int)      | `{count, plural, one {# seed potato} other {# seed potatoes}}`
+  harvested_by              | `Who harvested it`
+  no_harvest                | `It's in no family's harvest from last season.`
   spare_seed                | `Spare seed`
   no_seed                   | `Nobody has any on offer.`
   room_elsewhere            | `Room in other zones`
