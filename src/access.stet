@@ -127,6 +127,18 @@ pub fn shown_standings(db: State, user: User?, variety_ids: [Text]) -> List<Stan
 
 pub data Gathered { family_id: Text, harvest: Harvest }
 
+pub fn own_harvest(db: State, family: Member, field_id: Str) -> Harvest {
+  stored = db.harvests.get(field_id)
+  if stored is some(found) and found.owner == family.id { return family.open(found) }
+  fail calls.not_found("That isn't in your family's harvest.")
+}
+
+// By the id of the field that each came from.
+pub fn own_harvests(db: State, family: Member) -> Map<Text, Harvest> {
+  ids = db.harvests.all_with_key(it => it.family, family.id).keys()
+  Map.of(ids, id => (copy id, own_harvest(db, family, id)))
+}
+
 pub fn harvests(db: State, viewer: Member) -> List<Gathered> {
   claim every id: Text {
     (any it in result { it.harvest.plantings.has(id) }) == facts.is_harvested(db, id)

@@ -7,6 +7,7 @@ import ./farm
 import ./handovers { take_step }
 import ./main { play }
 import ./people { invited }
+import ./replanting
 import ./seasons
 import ./seed
 import ./village
@@ -112,7 +113,8 @@ fn farm_for_a_while(name: Str, family: TestClient, coordinator: TestClient) {
   coordinator.send(Server.seasons.close(Seen.of(season), "Season {season}"))
   family.send(Server.farm.replan(field, false))
 
-  family.send(Server.farm.plant(field, variety, 5))
+  chosen = [replanting.Choice { variety_id: variety, count: 5 }]
+  family.send(Server.replanting.plant(field, Seen.of(season + 1), field, copy chosen))
   family.send(Server.farm.report_loss(field, Seen.of(season + 1), [copy variety]))
   family.send(Server.farm.plant(field, variety, 5))
   _ = family.send(Server.farm.change_count(field, variety, Edit.of(5, 5)))

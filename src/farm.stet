@@ -40,7 +40,7 @@ fn FieldDetails.new(field: Field) -> FieldDetails {
 }
 
 // This reads every field in the community, so call it once for all of a family's.
-fn all_spreads(db: State, family: Member) -> Map<Text, Spread> {
+pub fn all_spreads(db: State, family: Member) -> Map<Text, Spread> {
   protection.spreads(plots(access.lands(db, family)))
 }
 

@@ -7,6 +7,7 @@ import ./account
 import ./farm
 import ./inbox
 import ./keepers
+import ./replanting
 import ./risk
 import ./roles { Role }
 import ./seasons
@@ -72,11 +73,12 @@ pub fn families_screens_tell_a_visitor_nothing(a: State, b: State, user: User) -
 
   if user.role >= Role.family.rank() { return proof_only(true) }
   fields = agree(a, b, db => farm.fields(user, db))
+  harvest = agree(a, b, db => replanting.harvest(user, db))
   offers = agree(a, b, db => seed.offers(user, db))
   requests = agree(a, b, db => inbox.requests(user, db))
   advice = agree(a, b, db => suggestions.advice(user, db))
   grouping = agree(a, b, db => zones.grouping(user, db))
-  proof_only(fields and offers and requests and advice and grouping)
+  proof_only(fields and harvest and offers and requests and advice and grouping)
 }
 
 inline fn agree<T, E>(a: State, b: State, ask: fn(State) -> T fails E) -> ProofOnly<Bool> {

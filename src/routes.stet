@@ -8,6 +8,7 @@ import ./handovers
 import ./inbox
 import ./keepers
 import ./people
+import ./replanting
 import ./reset
 import ./risk
 import ./seasons
@@ -31,6 +32,7 @@ pub fn add(edit router: backend.Router) {
   inbox.add_routes(edit router)
   keepers.add_routes(edit router)
   people.add_routes(edit router)
+  replanting.add_routes(edit router)
   reset.add_routes(edit router)
   risk.add_routes(edit router)
   seasons.add_routes(edit router)

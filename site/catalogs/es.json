@@ -63,6 +63,7 @@
   "site/src/fields_screen.Say.coming: {count, number} on the way": "{count, number} en camino",
   "site/src/fields_screen.Say.edit_field: Edit the field": "Editar la chacra",
   "site/src/fields_screen.Say.erase: Erase the old plan": "Borrar el plan anterior",
+  "site/src/fields_screen.Say.from_harvest: Plant from our harvest": "Sembrar de nuestra cosecha",
   "site/src/fields_screen.Say.last_time: Last time it had {names}.": "La última vez tuvo {names}.",
   "site/src/fields_screen.Say.lead: What your family plans to plant this season. Nobody else can change it.": "Lo que su familia piensa sembrar esta campaña. Nadie más puede cambiarlo.",
   "site/src/fields_screen.Say.lost_here: Lost here this season": "Se perdió aquí esta campaña",
@@ -85,6 +86,13 @@
   "site/src/fields_screen.Say.would_lose: {count, plural, one {# variety} other {# varieties}} would then be in no field at all.": "{count, plural, one {# variedad ya no estaría} other {# variedades ya no estarían}} en ninguna chacra.",
   "site/src/form_dialog.Say.cancel: Cancel": "Cancelar",
   "site/src/form_dialog.Say.save: Save": "Guardar",
+  "site/src/harvest_form.Say.accept: Add them to the plan": "Agregarlas al plan",
+  "site/src/harvest_form.Say.all_there: Everything from that field is already planted here.": "Todo lo de esa chacra ya está sembrado aquí.",
+  "site/src/harvest_form.Say.count: Seed potatoes of {variety}": "Papas semilla de {variety}",
+  "site/src/harvest_form.Say.old_plan_goes: {field} isn't planned yet. It will have only these, and its old plan will go.": "{field} aún no está planificada. Tendrá solo estas variedades, y su plan anterior se borrará.",
+  "site/src/harvest_form.Say.room: {field} has room for {count, number}.": "En {field} hay espacio para {count, number}.",
+  "site/src/harvest_form.Say.source: Last season's field": "Chacra de la campaña pasada",
+  "site/src/harvest_form.Say.title: Plant {field} from our harvest": "Sembrar {field} con nuestra cosecha",
   "site/src/home_screen.Say.at_risk: At risk": "En riesgo",
   "site/src/home_screen.Say.at_risk_lead: One failed zone could take each of these from the whole community.": "Si falla su zona, toda la comunidad podría quedarse sin ellas.",
   "site/src/home_screen.Say.begin: How to begin": "Cómo empezar",
@@ -338,6 +346,7 @@
   "text: That field only has room for {count} more.": "En esa chacra solo hay espacio para {count} más.",
   "text: That isn't a valid email address.": "Ese correo no es válido.",
   "text: That isn't a valid name or email address.": "Ese nombre o correo no es válido.",
+  "text: That isn't in your family's harvest.": "Eso no está en la cosecha de su familia.",
   "text: That isn't your current password.": "Esa no es su contraseña actual.",
   "text: That isn't your password.": "Esa no es su contraseña.",
   "text: That name or email address already has an account.": "Ese nombre o correo ya tiene una cuenta.",
@@ -397,6 +406,7 @@
   "text: This site can't send email yet.": "Este sitio aún no puede enviar correos.",
   "text: This site has no room to save that. Please try again later.": "Este sitio no tiene espacio para guardar eso. Inténtelo más tarde.",
   "text: Those details don't match an account.": "Esos datos no corresponden a ninguna cuenta.",
+  "text: Tick at least one variety.": "Marque al menos una variedad.",
   "text: Use theirs": "Usar el otro cambio",
   "text: Waiting for the server. Please keep this page open.": "Esperando al servidor. No cierre la página.",
   "text: What you had typed here has been put back.": "Se recuperó lo que había escrito aquí.",
@@ -417,5 +427,6 @@
   "text: Your family has already asked for that seed for this field.": "Su familia ya pidió esa semilla para esta chacra.",
   "text: Your last change may not have been saved before you left. Please check.": "Puede que su último cambio no se haya guardado antes de salir. Revíselo.",
   "text: Your last change wasn't saved before you left.": "Su último cambio no se guardó antes de salir.",
+  "text: {name} has been planted in this field meanwhile. Untick it.": "Mientras tanto, ya se sembró {name} en esta chacra. Desmárquela.",
   "text: {reason} An earlier try may have been saved, so please check.": "{reason} Puede que un intento anterior se haya guardado. Revíselo."
 }

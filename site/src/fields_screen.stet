@@ -6,12 +6,15 @@ import messages
 import widgets/dialog
 import widgets/menus
 import ../../src/farm { OwnField, Planting }
+import ../../src/replanting { OwnHarvest }
 import ./field_forms { EditFieldDialog, NewFieldDialog, PlantDialog, RecountDialog }
+import ./harvest_form { HarvestDialog }
 import ./labels { StandingBadge, VarietyLink, VarietyLinks, ZoneTag }
 import ./shell { Shell }
 
 view FieldsScreen() at "/fields" in Shell {
   live fields = await Server.farm.fields()
+  live harvest = await Server.replanting.harvest()
   var is_adding = false
 
   <title>{say(:title)}</title>
@@ -21,18 +24,28 @@ view FieldsScreen() at "/fields" in Shell {
   </header>
   if @fields.is_empty() { <p class="empty">{say(:no_fields)}</p> }
   <div class="cards">
-    for field in @fields { <FieldCard field={field}/> }
+    for field in @fields { <FieldCard field={field} harvest={@harvest}/> }
   </div>
   if @is_adding { <NewFieldDialog on.close={@is_adding = false}/> }
 }
 
-view FieldCard(field: OwnField) {
+view FieldCard(field: OwnField, harvest: OwnHarvest) {
+  var is_replanting = false
+
   <article class="card stack" aria-label={field.details.name}>
     <div class="row heading">
       <hgroup><h2>{field.details.name}</h2><p><ZoneTag zone={field.zone}/></p></hgroup>
       <FieldMenu field={field}/>
     </div>
     if field.is_current { <Plan field={field}/> } else { <EarlierPlan field={field}/> }
+    if not harvest.sources.is_empty() {
+      <button on.click={@is_replanting = true}>
+        <Icon name={icons.shopping_basket}/>{say(:from_harvest)}
+      </button>
+    }
+    if @is_replanting {
+      <HarvestDialog field={field} harvest={harvest} on.close={@is_replanting = false}/>
+    }
   </article>
 }
 
@@ -201,6 +214,7 @@ table Say                              | text: Literal? {
   no_fields                            | `You have no fields yet. Add one, and then say what you'll plant in it.`
   room(room: Int, capacity: Int)       | `{room, plural, =0 {Full} other {Room for # more}} · holds {capacity, number}`
   plant                                | `Plant a variety`
+  from_harvest                         | `Plant from our harvest`
   change(name: Text)                   | `Change {name}`
   edit_field                           | `Edit the field`
   remove_field                         | `Remove the field`

@@ -1,0 +1,106 @@
+// Planting a family's harvest in any of its fields, since potatoes move from year to year.
+import calls { Seen }
+import extra/text_order
+import server/backend { User }
+import server/private_rows { Private }
+import ../share/potato { Count, Variety }
+import ../share/standing { Standing }
+import ./access
+import ./facts
+import ./farm
+import ./land { Land }
+import ./protection { Spread }
+import ./rows { Field, Harvest }
+import ./state { State }
+import ./varieties
+
+// `count` is last season's, and `standing` is today's.
+pub data Crop { variety: Variety, count: Count, standing: Standing }
+
+// One of last season's fields, by the name that it had then.
+pub data Source { key id: Text, name: Text, crops: List<Crop> }
+
+// `season` is the current one, and `sources` leaves out the fields that yielded nothing.
+pub data OwnHarvest { season: Int, sources: List<Source> }
+
+export query harvest(user: User, db: State) -> OwnHarvest {
+  family = access.member(user)
+  spreads = farm.all_spreads(db, family)
+  sources = access.own_harvests(db, family).map((id, saved) => source_of(db, spreads, id, saved))
+  OwnHarvest { season: db.season(), sources: sources.filter(it => not it.crops.is_empty()) }
+}
+
+fn source_of(db: State, spreads: Map<Text, Spread>, id: Str, saved: Harvest) -> Source {
+  var crops = saved.plantings.map((variety_id, count) => Crop {
+    variety: varieties.find(db, variety_id),
+    count,
+    standing: spreads.get(variety_id)?.standing() else :unplanted,
+  })
+
+  text_order.sort_by(edit crops, crop => crop.variety.name)
+  Source { id, name: saved.field_name, crops }
+}
+
+pub data Choice { variety_id: Text, count: Count }
+
+export mutation plant(
+  user: User,
+  edit db: State,
+  field_id: Text,
+  season: Seen<Int>,
+  source_id: Text,
+  chosen: List<Choice>,
+) {
+  // The field gains just what was chosen, and only a plan from an earlier season goes.
+  claim if succeeds {
+    every id: Text {
+      is_current = facts.field(old db, field_id)?.season == old db.seasons.size()
+      kept = if is_current { facts.planted(old db, field_id, id) } else { 0 }
+      facts.planted(db, field_id, id) == kept + amount_of(chosen, id)
+    }
+  }
+
+  claim if succeeds { facts.field(db, field_id)?.season == db.seasons.size() }
+
+  // It's all from the family's own harvest.
+  claim if succeeds {
+    db.harvests.row(source_id)?.owner == user.id and every it in chosen {
+      facts.harvest(db, source_id)?.plantings.has(it.variety_id) == true
+    }
+  }
+
+  family = access.member(user)
+  land = in_this_season(db, access.own_land(db, family, field_id))
+  farm.check_same_season(db, season)
+  source = access.own_harvest(db, family, source_id)
+  if chosen.is_empty() { fail calls.invalid("Tick at least one variety.") }
+
+  var plantings = copy land.field.plantings, lost = copy land.field.lost
+  for Choice { variety_id, count } in chosen {
+    if not source.plantings.has(variety_id) {
+      fail calls.not_found("That isn't in your family's harvest.")
+    }
+
+    if plantings.has(variety_id) {
+      fail calls.invalid(`{name} has been planted in this field meanwhile. Untick it.`)
+        .with_value("name", varieties.find(db, variety_id).name)
+    }
+
+    plantings[variety_id] = count
+    _ = lost.swap_remove(variety_id)
+  }
+
+  farm.check_room(land, chosen.sum(it => it.count))
+  db.fields.put(field_id, Private(land.family_id, Field { ..land.field, plantings, lost }))
+}
+
+// A field that isn't planned yet starts empty.
+fn in_this_season(db: State, take land: Land) -> Land {
+  if land.is_current { return land }
+  field = Field { ..land.field, season: db.season(), plantings: Map(), lost: Set() }
+  Land { ..land, field, is_current: true }
+}
+
+spec fn amount_of(chosen: [Choice], variety_id: Str) -> Int {
+  chosen.sum(it => if it.variety_id == variety_id { it.count } else { 0 })
+}
