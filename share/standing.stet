@@ -5,6 +5,9 @@ pub type Standing =
   | one_zone
   | protected
 
+// Why a variety that's in no field's plan needs looking after. Only families are told.
+pub type Mark = lost | not_replanted
+
 // How many varieties there are of each kind. Those `at_risk` are planted, but not protected.
 pub data Tally { protected: Size, at_risk: Size, unplanted: Size }
 

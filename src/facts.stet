@@ -2,7 +2,7 @@
 // the code that they judge.
 import server/backend { User }
 import server/private_rows { Private }
-import ../share/standing { Standing }
+import ../share/standing { Mark, Standing }
 import ./roles { Role }
 import ./rows { Field, Handover, Harvest, Offer }
 import ./state { State }
@@ -95,6 +95,20 @@ pub spec fn yielded(db: State, field_id: Str, variety_id: Str) -> Bool {
 
 pub spec fn is_harvested(db: State, variety_id: Str) -> Bool {
   any field_id: Text { yielded(db, field_id, variety_id) }
+}
+
+pub spec fn mark_of(db: State, variety_id: Str) -> Mark? {
+  if is_planned(db, variety_id) { return none }
+  if is_lost(db, variety_id) { return :lost }
+  if is_harvested(db, variety_id) { :not_replanted } else { none }
+}
+
+pub spec fn mark_shown(db: State, user: User?, variety_id: Str) -> Mark? {
+  if user is some(caller) and caller.role >= Role.family.rank() {
+    mark_of(db, variety_id)
+  } else {
+    none
+  }
 }
 
 // ## Seed and room

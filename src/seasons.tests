@@ -75,8 +75,12 @@ test "a visitor sees no standing until a season closes, and then that season's"
     expect visitor.texts(css("h1"))
       == ["When 2026–27 closed, 2 varieties were one frost or blight away from being lost"]
     expect visitor.texts(css(".stats > div")) == ["At risk 2", "Protected 1", "Not planted 1"]
-    expect catalog_on(quispe)
-      == ["Bole Not planted", "Leona Not planted", "Maki Not planted", "Ruki Not planted"]
+    expect catalog_on(quispe) == [
+      "Bole Not planted",
+      "Leona Not planted Not replanted",
+      "Maki Not planted Not replanted",
+      "Ruki Not planted Not replanted",
+    ]
     expect quispe.has_text(css("thead"), "This season")
   })
 }

@@ -6,10 +6,12 @@ import server/backend { Staff, Tx, User }
 import server/store
 import ../share/potato { Description, Variety }
 import ../share/spelling { name_key }
-import ../share/standing { Standing }
+import ../share/standing { Mark, Standing }
 import ./access
 import ./facts
+import ./marks
 import ./naming
+import ./roles { Role }
 import ./rows { CatalogEntry, CatalogIndexes }
 import ./state { State }
 
@@ -65,7 +67,7 @@ pub spec fn is_the_catalog(found: [Variety], db: State) -> Bool {
 }
 
 // `standing` is none for a visitor, if the latest closed season has no record of the variety.
-pub data ListedVariety { variety: Variety, notes: Text, standing: Standing? }
+pub data ListedVariety { variety: Variety, notes: Text, standing: Standing?, mark: Mark? = none }
 
 pub ListedVariety is fields.Fields
 
@@ -73,6 +75,19 @@ export query list(user: User?, db: State) -> List<ListedVariety> by anyone {
   claim succeeds and is_the_catalog(result.map(it => it.variety), db)
   claim if succeeds {
     every it in result { it.standing == facts.standing_shown(db, user, it.variety.id) }
+  }
+
+  claim if succeeds {
+    every it in result { it.mark == facts.mark_shown(db, user, it.variety.id) }
+  }
+
+  // No variety drops out unnoticed.
+  claim if succeeds and user is some(caller) and caller.role >= Role.family.rank() {
+    every it in result {
+      if facts.is_harvested(db, it.variety.id) {
+        facts.is_planned(db, it.variety.id) or it.mark is not none
+      }
+    }
   }
 
   // The rest of the reply, and its order, come from the catalog alone.
@@ -84,20 +99,24 @@ export query list(user: User?, db: State) -> List<ListedVariety> by anyone {
 
   catalog = all(db)
   standings = access.shown_standings(db, user, catalog.map(variety => copy variety.id))
+  traces = marks.traces_shown(db, user)
   List.filled_by(catalog.size, i => ListedVariety {
     variety: catalog[i],
     notes: description_of(db, catalog[i].id).notes,
     standing: standings[i],
+    mark: traces.mark(catalog[i].id, standings[i]),
   })
 }
 
-pub data DescribedVariety { description: Description, standing: Standing? }
+pub data DescribedVariety { description: Description, standing: Standing?, mark: Mark? }
 
 export query one(user: User?, db: State, id: Text) -> DescribedVariety by anyone {
   claim if succeeds { result.standing == facts.standing_shown(db, user, id) }
+  claim if succeeds { result.mark == facts.mark_shown(db, user, id) }
 
   description = description_of(db, id)
-  DescribedVariety { description, standing: access.shown_standings(db, user, [Text(id)])[0] }
+  standing = access.shown_standings(db, user, [Text(id)])[0]
+  DescribedVariety { description, standing, mark: marks.traces_shown(db, user).mark(id, standing) }
 }
 
 export mutation add(user: User, edit db: State, edit tx: Tx, description: Description) -> Text {

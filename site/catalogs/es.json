@@ -96,7 +96,9 @@
   "site/src/home_screen.Say.at_risk: At risk": "En riesgo",
   "site/src/home_screen.Say.at_risk_lead: One failed zone could take each of these from the whole community.": "Si falla su zona, toda la comunidad podría quedarse sin ellas.",
   "site/src/home_screen.Say.begin: How to begin": "Cómo empezar",
+  "site/src/home_screen.Say.counted: {title} ({count, number})": "{title} ({count, number})",
   "site/src/home_screen.Say.lead: A native potato is protected only when it's planned in at least two different zones, however many families grow it.": "Una papa nativa solo está protegida si se va a sembrar en al menos dos zonas distintas, sin importar cuántas familias la cultiven.",
+  "site/src/home_screen.Say.mark_lead: {mark, select, lost {A field has lost each of these, and no other field has it.} other {These were harvested last season, and are in no field's plan yet.}}": "{mark, select, lost {Cada una se perdió en una chacra, y no está en ninguna otra.} other {Se cosecharon la campaña pasada, y aún no están en el plan de ninguna chacra.}}",
   "site/src/home_screen.Say.more: See {count} more in the catalog": "Ver {count} más en el catálogo",
   "site/src/home_screen.Say.no_record_lead: You'll see how safe these were once this season has closed.": "Cuando se cierre esta campaña, verá qué tan seguras estuvieron.",
   "site/src/home_screen.Say.none_at_risk: Every planted variety is in at least two zones": "Cada variedad sembrada está en al menos dos zonas",
@@ -116,6 +118,7 @@
   "site/src/home_screen.Say.was_at_risk_lead: When {season} closed, one failed zone could have taken each of these from the whole community.": "Al cierre de {season}, si fallaba su zona, toda la comunidad podía quedarse sin ellas.",
   "site/src/home_screen.Say.was_protected_lead: When {season} closed, these would have lived on if any one zone had failed.": "Al cierre de {season}, habrían sobrevivido aunque fallara cualquiera de las zonas.",
   "site/src/home_screen.Say.was_unplanted_lead: When {season} closed, these were in no field's plan.": "Al cierre de {season}, no estaban en el plan de ninguna chacra.",
+  "site/src/labels.Say.mark: {mark, select, lost {Lost this season} other {Not replanted}}": "{mark, select, lost {Perdida esta campaña} other {Sin volver a sembrar}}",
   "site/src/labels.Say.no_record: No record yet": "Aún sin registro",
   "site/src/labels.Say.no_zone: No zone yet": "Aún sin zona",
   "site/src/labels.Say.standing: {standing, select, protected {Protected} one_zone {One zone only} unplaced {Zone unknown} other {Not planted}}": "{standing, select, protected {Protegida} one_zone {Una sola zona} unplaced {Zona sin definir} other {Sin sembrar}}",
@@ -255,6 +258,7 @@
   "site/src/varieties_screen.Say.lead: Every native potato that the community knows, and how safe it is this season.": "Todas las papas nativas que conoce la comunidad, y qué tan seguras están esta campaña.",
   "site/src/varieties_screen.Say.lead_closed: Every native potato that the community knows, and how safe it was when {season} closed.": "Todas las papas nativas que conoce la comunidad, y qué tan seguras estaban al cierre de {season}.",
   "site/src/varieties_screen.Say.lead_no_record: Every native potato that the community knows. Once a season has closed, you'll see how safe each one was.": "Todas las papas nativas que conoce la comunidad. Cuando se cierre una campaña, verá qué tan seguras estuvieron.",
+  "site/src/varieties_screen.Say.missing: Missing": "Faltante",
   "site/src/varieties_screen.Say.notes: Notes": "Notas",
   "site/src/varieties_screen.Say.standing: This season": "Esta campaña",
   "site/src/varieties_screen.Say.title: Varieties": "Variedades",

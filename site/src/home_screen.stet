@@ -1,7 +1,7 @@
 // The first screen, which says how many varieties one failed zone could take. Families see this
 // season, and visitors the latest that has closed.
 import messages
-import ../../share/standing { Tally }
+import ../../share/standing { Mark, Tally }
 import ../../src/account
 import ../../src/risk
 import ../../src/seasons { PastSeason }
@@ -74,10 +74,18 @@ view Shelves(listed: [ListedVariety], closed: Str?) {
     lead={if closed is some(name) { say(:was_at_risk_lead(name)) } else { say(:at_risk_lead) }}
     listed={listed.filter(it => it.standing?.is_at_risk() == true)}
   />
+  for mark in Mark.all key mark {
+    marked = listed.filter(it => it.mark == mark)
+    <Shelf
+      title={say(:counted(labels.mark_name(mark), marked.size))}
+      lead={say(:mark_lead(mark))}
+      listed={marked}
+    />
+  }
   <Shelf
     title={say(:unplanted)}
     lead={if closed is some(name) { say(:was_unplanted_lead(name)) } else { say(:unplanted_lead) }}
-    listed={listed.filter(it => it.standing is some(:unplanted))}
+    listed={listed.filter(it => it.standing is some(:unplanted) and it.mark is none)}
   />
   <Shelf
     title={say(:protected)}
@@ -139,6 +147,8 @@ table Say                                     | text: Literal? {
   protected_lead                              | `These would live on if any one zone failed.`
   unplanted                                   | `Not planted`
   unplanted_lead                              | `These are in no field's plan this season.`
+  counted(title: Text, count: Int)            | `{title} ({count, number})`
+  mark_lead(mark: Mark)                       | `{mark, select, lost {A field has lost each of these, and no other field has it.} other {These were harvested last season, and are in no field's plan yet.}}`
   was_at_risk_lead(season: Text)              | `When {season} closed, one failed zone could have taken each of these from the whole community.`
   was_protected_lead(season: Text)            | `When {season} closed, these would have lived on if any one zone had failed.`
   was_unplanted_lead(season: Text)            | `When {season} closed, these were in no field's plan.`

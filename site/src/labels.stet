@@ -3,7 +3,7 @@ import icons { Icon }
 import locale
 import messages
 import ../../share/potato { Variety }
-import ../../share/standing { Standing }
+import ../../share/standing { Mark, Standing }
 import ../../share/zone { Threat, Zone, ZoneDetails }
 import ./tuber { Tuber }
 
@@ -35,6 +35,12 @@ pub view StandingBadge(standing: Standing?) {
   </span>
 }
 
+pub fn mark_name(mark: Mark) -> Text { say(:mark(mark)) }
+
+pub view MarkBadge(mark: Mark?) {
+  if mark is some(known) { <span class="badge danger">{mark_name(known)}</span> }
+}
+
 pub fn threat_name(threat: Threat) -> Text { say(:threat(threat)) }
 
 pub fn zone_summary(details: ZoneDetails) -> Text {
@@ -61,6 +67,7 @@ pub view ThreatIcon(threat: Threat) {
 
 table Say                      | text: Literal? {
   standing(standing: Standing) | `{standing, select, protected {Protected} one_zone {One zone only} unplaced {Zone unknown} other {Not planted}}`
+  mark(mark: Mark)             | `{mark, select, lost {Lost this season} other {Not replanted}}`
   no_record                    | `No record yet`
   threat(threat: Threat)       | `{threat, select, frost {Frost} blight {Blight} hail {Hail} drought {Drought} other {Weevils}}`
   no_zone                      | `No zone yet`

@@ -1,11 +1,11 @@
 // The catalog of varieties, which anyone may read.
 import messages
 import extra/data_table { FilterOption }
-import ../../share/standing { Standing }
+import ../../share/standing { Mark, Standing }
 import ../../src/account
 import ../../src/seasons
 import ../../src/varieties
-import ./labels { StandingBadge, VarietyLink }
+import ./labels { MarkBadge, StandingBadge, VarietyLink }
 import ./shell { Shell }
 import ./variety_forms { NewVarietyDialog }
 
@@ -16,11 +16,13 @@ view VarietiesScreen() at "/varieties" in Shell {
   live season = if @me.rights.may_farm { say(:standing) } else { say(:last_season) }
   live standings =
     Standing.all.map(it => FilterOption { value: it.name, label: labels.standing_name(it) })
+  live marks = Mark.all.map(it => FilterOption { value: it.name, label: labels.mark_name(it) })
   live columns = [
     data_table.column("variety.name", say(:variety)),
     data_table.column("standing", @season, filter: true, options: @standings),
+    data_table.column("mark", say(:missing), filter: true, options: @marks),
     data_table.column("notes", say(:notes), sortable: false),
-  ]
+  ].filter(it => @me.rights.may_farm or it.field != "mark")
   live table = data_table.table(@listed, it => it.variety.id, @columns)
   var is_adding = false
 
@@ -38,6 +40,7 @@ view VarietiesScreen() at "/varieties" in Shell {
       match field {
         "variety.name" => <VarietyLink variety={entry.variety}/>
         "standing" => <StandingBadge standing={entry.standing}/>
+        "mark" => <MarkBadge mark={entry.mark}/>
         else => "{entry.notes}"
       }
     }
@@ -60,6 +63,7 @@ table Say                   | text: Literal? {
   variety                   | `Variety`
   standing                  | `This season`
   last_season               | `Last season`
+  missing                   | `Missing`
   notes                     | `Notes`
   empty                     | `No varieties have been added yet.`
 }

@@ -6,7 +6,7 @@ import ../../src/openings { Family, FreeSeed, OpenField }
 import ../../src/seasons
 import ../../src/varieties
 import ./asking { AskDialog }
-import ./labels { StandingBadge, ZoneTag }
+import ./labels { MarkBadge, StandingBadge, ZoneTag }
 import ./shell { Shell }
 import ./tuber { Tuber }
 import ./variety_forms { CatalogButtons }
@@ -26,6 +26,7 @@ view VarietyScreen(id: Text) at "/varieties/{id}" in Shell {
       if not @description.notes.is_blank() { <p>{@description.notes}</p> }
       <div class="row">
         <StandingBadge standing={@entry.standing}/>
+        <MarkBadge mark={@entry.mark}/>
         if not @me.rights.may_farm
             and @entry.standing is not none
             and @past.last() is some(closed) {
