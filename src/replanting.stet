@@ -4,11 +4,12 @@ import extra/text_order
 import server/backend { User }
 import server/private_rows { Private }
 import ../share/potato { Count, Variety }
-import ../share/standing { Standing }
-import ./access
+import ../share/standing { Mark, Standing }
+import ./access { Member }
 import ./facts
 import ./farm
 import ./land { Land }
+import ./marks
 import ./protection { Spread }
 import ./rows { Field, Harvest }
 import ./state { State }
@@ -20,14 +21,40 @@ pub data Crop { variety: Variety, count: Count, standing: Standing }
 // One of last season's fields, by the name that it had then.
 pub data Source { key id: Text, name: Text, crops: List<Crop> }
 
+// A variety that the family harvested, and has neither planted nor lost this season.
+pub data Waiting { variety: Variety, mark: Mark? }
+
 // `season` is the current one, and `sources` leaves out the fields that yielded nothing.
-pub data OwnHarvest { season: Int, sources: List<Source> }
+pub data OwnHarvest { season: Int, sources: List<Source>, waiting: List<Waiting> }
 
 export query harvest(user: User, db: State) -> OwnHarvest {
   family = access.member(user)
   spreads = farm.all_spreads(db, family)
-  sources = access.own_harvests(db, family).map((id, saved) => source_of(db, spreads, id, saved))
-  OwnHarvest { season: db.season(), sources: sources.filter(it => not it.crops.is_empty()) }
+  sources = access.own_harvests(db, family)
+    .map((id, saved) => source_of(db, spreads, id, saved))
+    .filter(it => not it.crops.is_empty())
+  OwnHarvest { season: db.season(), waiting: still_to_plant(db, family, sources), sources }
+}
+
+fn still_to_plant(db: State, family: Member, sources: [Source]) -> List<Waiting> {
+  var settled = Set<Text>()
+  for land in access.own_lands(db, family) {
+    settled.extend(land.variety_ids())
+    settled.add_all(land.lost_ids())
+  }
+
+  traces = marks.traces(db, family)
+  var waiting = List<Waiting>()
+  for source in sources {
+    for Crop { variety, standing, .. } in source.crops {
+      if settled.add(variety.id) {
+        waiting.push(Waiting { variety, mark: traces.mark(variety.id, standing) })
+      }
+    }
+  }
+
+  text_order.sort_by(edit waiting, it => it.variety.name)
+  waiting.sorted_by(it => (it.mark is not some(:not_replanted), it.mark is none))
 }
 
 fn source_of(db: State, spreads: Map<Text, Spread>, id: Str, saved: Harvest) -> Source {

@@ -6,6 +6,7 @@ import ./account { joined }
 import ./community { Community }
 import ./handovers
 import ./main { play }
+import ./marks { marks_of }
 import ./seed
 import ./village { close_season, first_field, standing_of }
 import ./seasons
@@ -56,6 +57,46 @@ test "several fields are planted from one harvest, which stays as it was"
     kill()
     start([])
     expect harvest_of(ayllu.quispe) == ["Pampa: 8 Leona, 5 Ruki"]
+  })
+}
+
+fn still_to_plant_on(tab: BrowserTab) -> List<Text> {
+  tab.reload()
+  tab.texts(css("#to-plant .badge, #to-plant li"))
+}
+
+test "Fields lists the harvest until it's planted, and the marks follow" with scenarios, test_tabs {
+  play(() => {
+    ayllu = community.three_fields()
+    tab = ayllu.quispe.open_tab("/fields")
+    expect not tab.is_visible("Still to plant")
+    close_season(ayllu.rosa)
+    expect marks_of(ayllu) == ["Leona not_replanted", "Maki not_replanted", "Ruki not_replanted"]
+    expect still_to_plant_on(tab) == ["Not replanted", "Leona", "Ruki"]
+    open_form(tab, "Loma")
+    tab.click(accept)
+    expect not tab.is_visible("Still to plant") and marks_of(ayllu) == ["Maki not_replanted"]
+  })
+}
+
+test "what nobody has replanted is listed first, and what the family has lost isn't listed"
+    with scenarios, test_tabs {
+  play(() => {
+    ayllu = community.three_fields()
+    (quispe, mamani, loma, wayqo) =
+      (ayllu.quispe, ayllu.mamani, ayllu.id("Loma"), ayllu.id("Wayqo"))
+    for name in ["Bole", "Ruki"] { quispe.send(Server.farm.plant(loma, ayllu.id(name), 1)) }
+    close_season(ayllu.rosa)
+    mamani.send(Server.farm.replan(wayqo, false))
+    for name in ["Bole", "Leona"] { mamani.send(Server.farm.plant(wayqo, ayllu.id(name), 1)) }
+    mamani.send(Server.farm.report_loss(wayqo, Seen.of(1), [ayllu.id("Leona")]))
+    tab = quispe.open_tab("/fields")
+    expect still_to_plant_on(tab)
+      == ["Not replanted", "Ruki", "Lost this season", "Leona", "In other families' plans", "Bole"]
+
+    quispe.send(Server.farm.replan(ayllu.id("Pampa"), true))
+    ayllu.lose(["Ruki"])
+    expect still_to_plant_on(tab) == ["In other families' plans", "Bole"]
   })
 }
 

@@ -71,6 +71,7 @@
   "site/src/fields_screen.Say.not_planned: A new season has begun. This field counts for nothing until you plan it. If it's resting this year, leave it as it is.": "Empezó una nueva campaña. Esta chacra no cuenta hasta que la planifique. Si este año descansa, déjela así.",
   "site/src/fields_screen.Say.one_lost: Report it lost": "Avisar que se perdió",
   "site/src/fields_screen.Say.plant: Plant a variety": "Sembrar una variedad",
+  "site/src/fields_screen.Say.planted_by_others: In other families' plans": "En los planes de otras familias",
   "site/src/fields_screen.Say.recount: Change the number": "Cambiar la cantidad",
   "site/src/fields_screen.Say.remove: Remove": "Quitar",
   "site/src/fields_screen.Say.remove_field: Remove the field": "Quitar la chacra",
@@ -79,6 +80,8 @@
   "site/src/fields_screen.Say.same_again: Plant the same again": "Sembrar lo mismo",
   "site/src/fields_screen.Say.start_empty: Start empty": "Empezar de cero",
   "site/src/fields_screen.Say.title: Our fields": "Nuestras chacras",
+  "site/src/fields_screen.Say.to_plant: Still to plant": "Falta sembrar",
+  "site/src/fields_screen.Say.to_plant_lead: You harvested these last season, and haven't planted them yet.": "Las cosechó la campaña pasada, y aún no las ha sembrado.",
   "site/src/fields_screen.Say.unplant: Take it out of the plan": "Sacarla del plan",
   "site/src/fields_screen.Say.will_be_lost: {count, plural, one {# variety} other {# varieties}} will leave the plan, and be listed as lost until planted here again.": "{count, plural, one {# variedad saldrá del plan y figurará como perdida hasta que se vuelva} other {# variedades saldrán del plan y figurarán como perdidas hasta que se vuelvan}} a sembrar aquí.",
   "site/src/fields_screen.Say.will_go: {count, plural, one {# variety} other {# varieties}} will go from {field}. This can't be undone.": "{count, plural, one {Se quitará # variedad} other {Se quitarán # variedades}} de {field}. No se puede deshacer.",

@@ -1,3 +1,4 @@
+.group { display: grid; gap: 0.4rem; justify-items: start }
 .losses h3 { margin: 0 0 0.4rem; font-size: 1rem }
 
 /* On a phone, each planting's badge goes under its name. */

@@ -6,10 +6,10 @@ import messages
 import widgets/dialog
 import widgets/menus
 import ../../src/farm { OwnField, Planting }
-import ../../src/replanting { OwnHarvest }
+import ../../src/replanting { OwnHarvest, Waiting }
 import ./field_forms { EditFieldDialog, NewFieldDialog, PlantDialog, RecountDialog }
 import ./harvest_form { HarvestDialog }
-import ./labels { StandingBadge, VarietyLink, VarietyLinks, ZoneTag }
+import ./labels { MarkBadge, StandingBadge, VarietyLink, VarietyLinks, ZoneTag }
 import ./shell { Shell }
 
 view FieldsScreen() at "/fields" in Shell {
@@ -22,11 +22,28 @@ view FieldsScreen() at "/fields" in Shell {
     <hgroup><h1>{say(:title)}</h1><p>{say(:lead)}</p></hgroup>
     <button class="primary" on.click={@is_adding = true}>{say(:add_field)}</button>
   </header>
+  if not @harvest.waiting.is_empty() { <StillToPlant waiting={@harvest.waiting}/> }
   if @fields.is_empty() { <p class="empty">{say(:no_fields)}</p> }
   <div class="cards">
     for field in @fields { <FieldCard field={field} harvest={@harvest}/> }
   </div>
   if @is_adding { <NewFieldDialog on.close={@is_adding = false}/> }
+}
+
+// Just after a close this is the whole harvest, so each mark is drawn once, above its varieties.
+view StillToPlant(waiting: [Waiting]) {
+  live marks = Set.of(waiting.map(it => it.mark)).keys()
+
+  <section id="to-plant">
+    <hgroup><h2>{say(:to_plant)}</h2><p>{say(:to_plant_lead)}</p></hgroup>
+    for i, mark in @marks key i {
+      <div class="group">
+        if mark is none { <span class="badge">{say(:planted_by_others)}</span> }
+        <MarkBadge mark={mark}/>
+        <VarietyLinks varieties={waiting.filter(it => it.mark == mark).map(it => copy it.variety)}/>
+      </div>
+    }
+  </section>
 }
 
 view FieldCard(field: OwnField, harvest: OwnHarvest) {
@@ -214,6 +231,9 @@ table Say                              | text: Literal? {
   no_fields                            | `You have no fields yet. Add one, and then say what you'll plant in it.`
   room(room: Int, capacity: Int)       | `{room, plural, =0 {Full} other {Room for # more}} · holds {capacity, number}`
   plant                                | `Plant a variety`
+  to_plant                             | `Still to plant`
+  to_plant_lead                        | `You harvested these last season, and haven't planted them yet.`
+  planted_by_others                    | `In other families' plans`
   from_harvest                         | `Plant from our harvest`
   change(name: Text)                   | `Change {name}`
   edit_field                           | `Edit the field`
