@@ -19,6 +19,9 @@ pub data OpenField {
   has_loss: Bool,
 }
 
+// One of a family's own fields, which it may ask for seed for.
+pub data Destination { key id: Text, name: Text, zone: Zone?, room: Int }
+
 pub fn family_of(db: State, viewer: Member, id: Str) -> Family {
   Family { id, name: account.name_of(db, id), is_ours: id == viewer.id }
 }

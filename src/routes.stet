@@ -13,6 +13,7 @@ import ./reset
 import ./risk
 import ./seasons
 import ./seed
+import ./seed_back
 import ./state { database }
 import ./suggestions
 import ./varieties
@@ -37,6 +38,7 @@ pub fn add(edit router: backend.Router) {
   risk.add_routes(edit router)
   seasons.add_routes(edit router)
   seed.add_routes(edit router)
+  seed_back.add_routes(edit router)
   suggestions.add_routes(edit router)
   varieties.add_routes(edit router)
   zones.add_routes(edit router)

@@ -44,6 +44,8 @@
   "site/src/asking.Say.field: For which field": "Para qué chacra",
   "site/src/asking.Say.plant_own: Plant our own seed": "Sembrar nuestra semilla",
   "site/src/asking.Say.planted: It's in your plan.": "Ya está en su plan.",
+  "site/src/asking.Say.potatoes: {count, plural, one {# seed potato} other {# seed potatoes}}": "{count, plural, one {# papa semilla} other {# papas semilla}}",
+  "site/src/asking.Say.unplaced_choice: {field}, with no zone yet (room for {room, number})": "{field}, aún sin zona (espacio para {room, number})",
   "site/src/asking.Say.up_to: Up to {count, number}.": "Hasta {count, number}.",
   "site/src/field_forms.Say.capacity: Room": "Espacio",
   "site/src/field_forms.Say.capacity_hint: How many seed potatoes the whole field takes.": "Cuántas papas semilla caben en toda la chacra.",
@@ -127,6 +129,11 @@
   "site/src/labels.Say.standing: {standing, select, protected {Protected} one_zone {One zone only} unplaced {Zone unknown} other {Not planted}}": "{standing, select, protected {Protegida} one_zone {Una sola zona} unplaced {Zona sin definir} other {Sin sembrar}}",
   "site/src/labels.Say.threat: {threat, select, frost {Frost} blight {Blight} hail {Hail} drought {Drought} other {Weevils}}": "{threat, select, frost {Helada} blight {Rancha} hail {Granizo} drought {Sequía} other {Gorgojo}}",
   "site/src/layout.Say.app_name: No Variety in One Field": "Ninguna en una sola chacra",
+  "site/src/missed.Say.harvested_by: No seed is free. Harvested by {families}.": "No hay semilla disponible. Está en la cosecha de {families}.",
+  "site/src/missed.Say.lead: You lost these last season, and harvested none of them.": "Las perdió la campaña pasada, y no cosechó ninguna.",
+  "site/src/missed.Say.no_field: To ask for seed, first plan a field that has room.": "Para pedir semilla, primero planifique una chacra que tenga espacio.",
+  "site/src/missed.Say.nobody: No seed is free, and nobody harvested it.": "No hay semilla disponible, y nadie la cosechó.",
+  "site/src/missed.Say.title: Seed to get back": "Semilla por recuperar",
   "site/src/mountain.Say.because: Fields in one zone suffer the same frost or blight, so a variety that grows only there can vanish in a night. Families here pass spare seed to fields in other zones, until every variety has a second home.": "Las chacras de una zona sufren la misma helada o rancha, y una variedad que solo crece allí puede perderse en una noche. Aquí las familias llevan la semilla que les sobra a chacras de otras zonas, hasta que cada variedad tenga un segundo hogar.",
   "site/src/mountain.Say.choose: Choose a zone to see what would be lost with it.": "Elija una zona para ver qué se perdería con ella.",
   "site/src/mountain.Say.fail_zone: {zone}: {count} only here": "{zone}: {count} solo aquí",

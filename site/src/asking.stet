@@ -3,7 +3,7 @@ import messages
 import widgets/toasts
 import ../../share/potato { Count }
 import ../../src/handovers
-import ../../src/openings { FreeSeed, OpenField }
+import ../../src/openings { Destination, FreeSeed }
 import ./form_dialog { FormButtons, FormDialog }
 import ./pickers { CountInput }
 
@@ -21,7 +21,21 @@ pub fn button_words(seed: FreeSeed) -> Text {
   if seed.family.is_ours { say(:plant_own) } else { say(:ask(seed.family.name)) }
 }
 
-pub view AskDialog(seed: FreeSeed, fields: [OpenField], on.close) {
+pub view SeedRow(seed: FreeSeed, own_fields: [Destination]) {
+  var is_asking = false
+
+  <li>
+    <div>{seed.family.name}<small>{say(:potatoes(seed.count))}</small></div>
+    if not own_fields.is_empty() {
+      <button on.click={@is_asking = true}>{button_words(seed)}</button>
+    }
+    if @is_asking {
+      <AskDialog seed={seed} fields={own_fields} on.close={@is_asking = false}/>
+    }
+  </li>
+}
+
+view AskDialog(seed: FreeSeed, fields: [Destination], on.close) {
   <FormDialog title={button_words(seed)} on.close={on.close()}>
     <form
       on.submit={
@@ -35,7 +49,11 @@ pub view AskDialog(seed: FreeSeed, fields: [OpenField], on.close) {
         <select name="field_id">
           for field in fields {
             <option value={field.id}>
-              {say(:choice(field.name, field.zone.details.name, field.room))}
+              if field.zone is some(zone) {
+                {say(:choice(field.name, zone.details.name, field.room))}
+              } else {
+                {say(:unplaced_choice(field.name, field.room))}
+              }
             </option>
           }
         </select>
@@ -53,6 +71,8 @@ table Say                                    | text: Literal? {
   planted                                    | `It's in your plan.`
   field                                      | `For which field`
   choice(field: Text, zone: Text, room: Int) | `{field}, in {zone} (room for {room, number})`
+  unplaced_choice(field: Text, room: Int)    | `{field}, with no zone yet (room for {room, number})`
+  potatoes(count: Int)                       | `{count, plural, one {# seed potato} other {# seed potatoes}}`
   up_to(count: Int)                          | `Up to {count, number}.`
 }
 

@@ -2,6 +2,8 @@
 import messages
 import ../../src/inbox
 import ../../src/seed
+import ../../src/seed_back
+import ./missed { MissedList }
 import ./offers { NewOfferDialog, OfferRow }
 import ./requests { RequestList }
 import ./shell { Shell }
@@ -9,6 +11,7 @@ import ./shell { Shell }
 view SeedScreen() at "/seed" in Shell {
   live own_offers = await Server.seed.offers()
   live handovers = await Server.inbox.requests()
+  live back = await Server.seed_back.list()
   var is_offering = false
 
   <title>{say(:title)}</title>
@@ -18,6 +21,7 @@ view SeedScreen() at "/seed" in Shell {
   </header>
   <RequestList title={say(:our_turn)} requests={@handovers.our_turn}/>
   <RequestList title={say(:their_turn)} requests={@handovers.their_turn}/>
+  <MissedList back={@back}/>
   <section id="offers">
     <h2>{say(:offered)}</h2>
     if @own_offers.is_empty() { <p class="empty">{say(:no_offers)}</p> }

@@ -2,10 +2,10 @@
 import messages
 import ../../src/account
 import ../../src/keepers { Keepers }
-import ../../src/openings { Family, FreeSeed, OpenField }
+import ../../src/openings { Destination, Family, OpenField }
 import ../../src/seasons
 import ../../src/varieties
-import ./asking { AskDialog }
+import ./asking { SeedRow }
 import ./labels { MarkBadge, StandingBadge, ZoneTag }
 import ./shell { Shell }
 import ./tuber { Tuber }
@@ -77,29 +77,19 @@ view HarvestedBy(families: [Family]) {
 }
 
 view SpareSeed(kept: Keepers) {
+  live own_fields = kept.open_fields
+    .filter(it => it.family.is_ours)
+    .map(it => Destination { id: it.id, name: it.name, zone: it.zone, room: it.room })
+
   <section id="spare">
     <h2>{say(:spare_seed)}</h2>
     if kept.seeds.is_empty() { <p class="muted">{say(:no_seed)}</p> }
     <ul class="list">
       for seed in kept.seeds {
-        <SeedRow seed={seed} own_fields={kept.open_fields.filter(it => it.family.is_ours)}/>
+        <SeedRow seed={seed} own_fields={@own_fields}/>
       }
     </ul>
   </section>
-}
-
-view SeedRow(seed: FreeSeed, own_fields: [OpenField]) {
-  var is_asking = false
-
-  <li>
-    <div>{seed.family.name}<small>{say(:potatoes(seed.count))}</small></div>
-    if not own_fields.is_empty() {
-      <button on.click={@is_asking = true}>{asking.button_words(seed)}</button>
-    }
-    if @is_asking {
-      <AskDialog seed={seed} fields={own_fields} on.close={@is_asking = false}/>
-    }
-  </li>
 }
 
 view RoomElsewhere(fields: [OpenField]) {

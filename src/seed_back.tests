@@ -1,0 +1,96 @@
+// These start from the community of `three_fields`.
+import test_tabs { BrowserTab, css }
+import server/scenarios
+import ./community
+import ./farm
+import ./handovers { take_step }
+import ./inbox
+import ./main { play }
+import ./people { id_of }
+import ./replanting { harvest_of }
+import ./seed
+import ./suggestions
+import ./village { close_season, first_field }
+
+fn missed_on(tab: BrowserTab) -> List<Text> {
+  tab.reload()
+  tab.texts(css("#missed article"))
+}
+
+const leona_is_gone = "Leona No seed is free, and nobody harvested it."
+
+test "a family that lost a field asks for its seed back, for a zone that has it too"
+    with scenarios, test_tabs {
+  play(() => {
+    ayllu = community.three_fields()
+    (quispe, mamani) = (ayllu.quispe, ayllu.mamani)
+    ayllu.lose(["Ruki", "Leona"])
+    tab = quispe.open_tab("/seed")
+    expect missed_on(tab).is_empty()
+    close_season(ayllu.rosa)
+    expect harvest_of(quispe).is_empty()
+    expect not quispe.open_tab("/fields").is_visible("Plant from our harvest")
+    expect missed_on(tab) == [leona_is_gone, "Ruki No seed is free. Harvested by Mamani."]
+    expect tab.is_visible("To ask for seed, first plan a field that has room.")
+    quispe.send(Server.farm.replan(ayllu.id("Pampa"), true))
+    expect first_field(quispe).plantings.is_empty() and first_field(quispe).lost.is_empty()
+
+    mamani.send(Server.farm.replan(ayllu.id("Wayqo"), true))
+    _ = mamani.send(Server.seed.offer(ayllu.id("Ruki"), 10))
+    quispe.send(Server.farm.replan(ayllu.id("Loma"), false))
+    expect missed_on(tab) == [leona_is_gone, "Ruki Mamani 10 seed potatoes Ask Mamani for seed"]
+    tab.click("Ask Mamani for seed")
+    tab.type("For which field", "Loma, in B (room for 50)")
+    tab.type("Seed potatoes", "4")
+    tab.click(css("dialog .primary"))
+
+    id = mamani.send(Server.inbox.requests()).our_turn[0].progress.id
+    take_step(mamani, id, :asked, :given)
+    suggested = quispe.send(Server.suggestions.advice()).suggestions
+    expect suggested.map(it => "{it.count} {it.exposed.variety.name} for {it.field.name}")
+      == ["6 Ruki for Pampa"]
+    expect missed_on(tab) == [leona_is_gone, "Ruki Mamani 6 seed potatoes Ask Mamani for seed"]
+    tab.click("Add it to our plan")
+    expect missed_on(tab) == [leona_is_gone]
+  })
+}
+
+test "a variety that was lost in one field and harvested in another isn't missed" with scenarios {
+  play(() => {
+    ayllu = community.three_fields()
+    ayllu.quispe.send(Server.farm.plant(ayllu.id("Loma"), ayllu.id("Leona"), 2))
+    ayllu.lose(["Leona"])
+    close_season(ayllu.rosa)
+    for family in [ayllu.quispe, ayllu.mamani] {
+      expect family.send(Server.seed_back.list()).missed.is_empty()
+    }
+  })
+}
+
+test "seed can be asked back for any planned field with room, though it has no zone or has a loss"
+    with scenarios, test_tabs {
+  play(() => {
+    ayllu = community.three_fields()
+    quispe = ayllu.quispe
+    ayllu.lose(["Ruki"])
+    close_season(ayllu.rosa)
+    quispe.send(Server.farm.replan(ayllu.id("Pampa"), true))
+    ayllu.lose(["Leona"])
+    quispe.send(Server.farm.plant(village.add_field(quispe, "Full", 1), ayllu.id("Bole"), 1))
+    _ = village.add_field(quispe, "Musuq", 20)
+    _ = ayllu.mamani.send(Server.seed.offer(ayllu.id("Ruki"), 10))
+
+    tab = quispe.open_tab("/seed")
+    tab.click("Ask Mamani for seed")
+    choices = tab.texts(css("dialog option"))
+    expect choices == ["Pampa, in A (room for 50)", "Musuq, with no zone yet (room for 20)"]
+    tab.type("For which field", choices[each(0, 1)])
+    tab.type("Seed potatoes", "10")
+    tab.click(css("dialog .primary"))
+    expect tab.is_visible("You asked Mamani for 10.")
+    expect missed_on(tab) == ["Ruki No seed is free. Harvested by Mamani."]
+
+    ayllu.rosa.send(Server.people.set_disabled(id_of(ayllu.rosa, "Mamani"), true))
+    expect missed_on(tab) == ["Ruki No seed is free, and nobody harvested it."]
+  })
+}
