@@ -109,16 +109,24 @@ fn farm_for_a_while(name: Str, family: TestClient, coordinator: TestClient) {
   season = coordinator.send(Server.seasons.past()).size
   field = village.add_field(family, "{name}'s field", 5_000)
   variety = village.add_variety(family, "Huayro {season}")
-  family.send(Server.farm.plant(field, variety, 5))
+  ruki = village.add_variety(family, "Ruki {season}")
+  leona = village.add_variety(family, "Leona {season}")
+
+  // The other family's set-up closes a season too, which replaces this one's harvest. So the field
+  // starts with the plan and the loss that it will end with.
+  family.send(Server.farm.plant(field, variety, 6))
+  family.send(Server.farm.plant(field, ruki, 1))
+  plant_and_lose(family, field, leona, season)
   coordinator.send(Server.seasons.close(Seen.of(season), "Season {season}"))
   family.send(Server.farm.replan(field, false))
 
   chosen = [replanting.Choice { variety_id: variety, count: 5 }]
   family.send(Server.replanting.plant(field, Seen.of(season + 1), field, copy chosen))
-  family.send(Server.farm.report_loss(field, Seen.of(season + 1), [copy variety]))
+  family.send(Server.farm.unplant(field, Seen.of(village.first_field(family).plantings[0])))
   family.send(Server.farm.plant(field, variety, 5))
+  plant_and_lose(family, field, leona, season + 1)
   _ = family.send(Server.farm.change_count(field, variety, Edit.of(5, 5)))
-  offer = family.send(Server.seed.offer(village.add_variety(family, "Ruki {season}"), 500))
+  offer = family.send(Server.seed.offer(ruki, 500))
   family.send(Server.handovers.plant_own_seed(offer, field, 1))
 
   neighbors_offer = coordinator.send(Server.seed.offer(variety, 500))
@@ -128,4 +136,9 @@ fn farm_for_a_while(name: Str, family: TestClient, coordinator: TestClient) {
   id = family.send(asking)
   take_step(coordinator, id, :asked, :given)
   take_step(family, id, :given, :planted)
+}
+
+fn plant_and_lose(family: TestClient, field_id: Str, variety_id: Str, season: Int) {
+  family.send(Server.farm.plant(field_id, variety_id, 1))
+  family.send(Server.farm.report_loss(field_id, Seen.of(season), [Text(variety_id)]))
 }

@@ -3,16 +3,18 @@
 import calls { Edit, Seen }
 import server/scenarios { Reply, TestClient, anonymous }
 import ../share/stage { Side, Stage }
-import ../share/standing { Standing }
+import ../share/standing { Mark, Standing }
 import ./account { signed_in }
 import ./farm
 import ./handovers { Progress }
 import ./inbox { Inbox }
 import ./main { play }
 import ./people { invited }
+import ./replanting { Choice }
 import ./roles { Role }
 import ./seasons
 import ./seed
+import ./seed_back
 import ./suggestions
 import ./village
 import ./zones { Placement }
@@ -25,7 +27,8 @@ type FieldNumber = Int where 0 <= it < 5
 type VarietyNumber = Int where 0 <= it < 4
 type Amount = Int where 1 <= it <= 8
 
-// An offer or a request is picked by the remainder of its u8.
+// An offer, a request or a planting is picked by the remainder of its u8. The u8 of `from_harvest`
+// has a bit for each variety that's unticked.
 type Action =
   | plant(FieldNumber, VarietyNumber, Amount)
   | offer(FamilyNumber, VarietyNumber, Amount)
@@ -36,6 +39,8 @@ type Action =
   | close_season
   | replan(FieldNumber, Bool)
   | leave_or_return(FamilyNumber)
+  | lose(FieldNumber, u8?)
+  | from_harvest(to: FieldNumber, from: FieldNumber, unticked: u8, count: Amount)
 
 type Actions = List<Action> where it.size <= 24
 
@@ -48,6 +53,9 @@ data Field {
   zone: Int? = none,
   is_current: Bool = true,
   counts: List<Int> = [0, 0, 0, 0],  // by variety
+  lost: List<Bool> = [false, false, false, false],
+  harvested: List<Int> = [0, 0, 0, 0],
+  lost_last_season: List<Bool> = [false, false, false, false],
 }
 
 // One that's used up stays in the list, with no seed.
@@ -68,10 +76,12 @@ data Model {
 
 test "the server agrees with a plain model, and its suggestions can then all be followed" (
   actions: Actions,
+  has_harvest: Bool,
 ) with scenarios {
   set_time_limit(10m)
   play(() => {
     var model = started()
+    if has_harvest { model.lose_and_harvest() }
     for action in actions {
       model.act(action)
       model.compare()
@@ -108,6 +118,16 @@ fn started() -> Model {
   model
 }
 
+// Few generated runs get this far by themselves.
+fn Model.lose_and_harvest(edit self) {
+  @plant(0, 1, 2)
+  @plant(3, 2, 3)
+  @plant(1, 2, 2)
+  @lose(3, none)
+  @close_season()
+  @replan(2, true)
+}
+
 // ## What the model works out
 
 fn Model.room(self, field: Int) -> Int {
@@ -138,9 +158,62 @@ fn Model.standings(self) -> List<Standing?> {
   List.filled_by(4, variety => some(@standing_of(variety)))
 }
 
+fn Model.harvesters(self, variety: Int) -> Set<Text> {
+  yielding = @fields.filter(it => @families[it.family].is_here and it.harvested[variety] > 0)
+  Set.of(yielding.map(it => copy @families[it.family].id))
+}
+
+fn Model.mark_of(self, variety: Int) -> Mark? {
+  if @standing_of(variety) is not :unplanted { return none }
+  if @fields.any(it => @is_farmed(it) and it.lost[variety]) { return :lost }
+  if @harvesters(variety).is_empty() { none } else { :not_replanted }
+}
+
+fn Model.ids_where(self, is_wanted: fn(Int) -> Bool) -> List<Text> {
+  [0, 1, 2, 3].filter(it => is_wanted(it)).map(it => copy @variety_ids[it])
+}
+
+fn Model.compare_harvest(self, number: Int) {
+  client = @families[number].client
+  own = @fields.filter(it => it.family == number)
+  planned = own.filter(it => it.is_current)
+  real = client.send(Server.replanting.harvest())
+  expect real.sources.map(it => (copy it.id, it.crops.map(crop => Int(crop.count))))
+    == own
+      .filter(it => it.harvested.sum() > 0)
+      .map(it => (copy it.id, it.harvested.filter(count => count > 0)))
+  for source in real.sources {
+    for crop in source.crops {
+      expect crop.standing == @standing_of(@variety_ids.find(crop.variety.id) else panic("unknown"))
+    }
+  }
+
+  waiting = @ids_where(variety => {
+    own.any(it => it.harvested[variety] > 0)
+      and planned.all(it => it.counts[variety] == 0 and not it.lost[variety])
+  })
+
+  expect real.waiting.map(it => copy it.variety.id).sorted() == waiting
+
+  missed = client.send(Server.seed_back.list()).missed
+  expect missed.map(it => copy it.variety.id) == @ids_where(variety => {
+    own.any(it => it.lost_last_season[variety])
+      and own.all(it => it.harvested[variety] == 0)
+      and planned.all(it => it.counts[variety] == 0)
+  })
+
+  for it in missed {
+    variety = @variety_ids.find(it.variety.id) else panic("no such variety")
+    expect Set.of(it.harvesters.map(family => copy family.id)) == @harvesters(variety)
+  }
+}
+
 fn Model.compare(self) {
-  expect @admin.send(Server.varieties.list()).map(it => it.standing) == @standings()
-  expect anonymous().send(Server.varieties.list()).map(it => it.standing) == @record
+  listed = @admin.send(Server.varieties.list())
+  expect listed.map(it => it.standing) == @standings()
+  expect listed.map(it => it.mark) == List.filled_by(4, variety => @mark_of(variety))
+  public = anonymous().send(Server.varieties.list())
+  expect public.map(it => it.standing) == @record and public.all(it => it.mark is none)
 
   for number, family in @families {
     if not family.is_here {
@@ -148,6 +221,7 @@ fn Model.compare(self) {
       continue
     }
 
+    @compare_harvest(number)
     shown = family.client.send(Server.farm.fields())
     for i, field in @fields {
       if field.family != number { continue }
@@ -156,6 +230,7 @@ fn Model.compare(self) {
         id => Int(real.plantings.first_where(it => it.variety.id == id)?.count else 0)
       )
       expect (counts, real.room, real.is_current) == (copy field.counts, @room(i), field.is_current)
+      expect real.lost.map(it => copy it.id) == @ids_where(variety => field.lost[variety])
       for planting in real.plantings {
         variety = @variety_ids.find(planting.variety.id) else panic("no such variety")
         expect planting.standing == @standing_of(variety)
@@ -169,11 +244,12 @@ fn Model.compare(self) {
     expect offered.sorted() == expected.sorted()
 
     Inbox { our_turn, their_turn, finished } = family.client.send(Server.inbox.requests())
-    listed = (our_turn + their_turn + finished).map(it => copy it.progress)
+    requested = (our_turn + their_turn + finished).map(it => copy it.progress)
     ours = @requests.filter(
       it => @offers[it.offer].family == number or @fields[it.field].family == number
     )
-    expect listed.sorted_by(it => it.id) == ours.map(it => Progress { id: it.id, stage: it.stage })
+    expect requested.sorted_by(it => it.id)
+      == ours.map(it => Progress { id: it.id, stage: it.stage })
   }
 }
 
@@ -196,6 +272,8 @@ fn Model.act(edit self, action: Action) {
     :close_season => @close_season()
     :replan(field, keeps_plantings) => @replan(field, keeps_plantings)
     :leave_or_return(family) => @leave_or_return(family)
+    :lose(field, pick) => @lose(field, pick)
+    :from_harvest(to, from, unticked, count) => @plant_from_harvest(to, from, unticked, count)
   }
 }
 
@@ -204,8 +282,44 @@ fn Model.plant(edit self, at: Int, variety: Int, count: Int) {
   call = Server.farm.plant(field.id, @variety_ids[variety], count)
   is_allowed = @is_farmed(field) and field.counts[variety] == 0 and count <= @room(at)
   if is_accepted(@families[field.family].client.post_call(call), is_allowed) {
-    @fields[at].counts[variety] = count
+    @fields[at].add(variety, count)
   }
+}
+
+fn Field.add(edit self, variety: Int, count: Int) {
+  @counts[variety] += count
+  @lost[variety] = false
+}
+
+// With no pick, the whole field is lost.
+fn Model.lose(edit self, at: Int, pick: u8?) {
+  field = copy @fields[at]
+  planted = [0, 1, 2, 3].filter(it => field.counts[it] > 0)
+  if planted.is_empty() { return }
+  dead: List<Int> = if pick is some(one) { [planted[Int(one) % planted.size]] } else { planted }
+  call = Server.farm.report_loss(field.id, Seen.of(@season), dead.map(it => copy @variety_ids[it]))
+  if not is_accepted(@families[field.family].client.post_call(call), @is_farmed(field)) { return }
+  for variety in dead {
+    @fields[at].counts[variety] = 0
+    @fields[at].lost[variety] = true
+  }
+}
+
+fn Model.plant_from_harvest(edit self, to: Int, from: Int, unticked: u8, count: Int) {
+  (field, source) = (copy @fields[to], copy @fields[from])
+  ticked = [0, 1, 2, 3].filter(it => source.harvested[it] > 0 and ((unticked >> it) & 1) == 0)
+  room = @room(to) + if field.is_current { 0 } else { field.counts.sum() }
+  is_allowed = @families[field.family].is_here
+    and source.family == field.family
+    and not ticked.is_empty()
+    and ticked.size * count <= room
+    and not (field.is_current and ticked.any(it => field.counts[it] > 0))
+  chosen = ticked.map(it => Choice { variety_id: @variety_ids[it], count })
+  call = Server.replanting.plant(field.id, Seen.of(@season), source.id, chosen)
+  if not is_accepted(@families[field.family].client.post_call(call), is_allowed) { return }
+  if not field.is_current { @fields[to].counts.fill(0) }
+  @fields[to].is_current = true
+  for variety in ticked { @fields[to].add(variety, count) }
 }
 
 // If the family already offers that variety, this changes how much.
@@ -232,7 +346,7 @@ fn Model.get_seed(edit self, from: Int, to: Int, count: Int) -> Bool {
     planting = receiver.post_call(Server.handovers.plant_own_seed(offer.id, field.id, count))
     if not is_accepted(planting, fits and field.counts[offer.variety] == 0) { return false }
     @offers[from].spare -= count
-    @fields[to].counts[offer.variety] = count
+    @fields[to].add(offer.variety, count)
     return true
   }
 
@@ -259,7 +373,7 @@ fn Model.step(edit self, at: Int, side: Side, to: Stage) -> Bool {
   if not is_accepted(reply, who.is_here and is_their_step) { return false }
   @requests[at].stage = to
   if to is :given { @offers[offer].spare -= count }
-  if to is :planted { @fields[field].counts[@offers[offer].variety] += count }
+  if to is :planted { @fields[field].add(@offers[offer].variety, count) }
   true
 }
 
@@ -284,10 +398,17 @@ fn Model.place(edit self, at: Int, zone: Int?) {
 
 fn Model.close_season(edit self) {
   reply = @admin.post_call(Server.seasons.close(Seen.of(@season), "Season {@season}"))
-  if not is_accepted(reply, @fields.any(it => @is_farmed(it) and it.counts.sum() > 0)) { return }
+  has_news = @fields.any(it => @is_farmed(it) and (it.counts.sum() > 0 or it.lost.has(true)))
+  if not is_accepted(reply, has_news) { return }
   @season += 1
   @record = @standings()
-  for edit field in @fields { field.is_current = false }
+  for edit field in @fields {
+    is_farmed = field.is_current and @families[field.family].is_here
+    field.harvested = field.counts.map(it => if is_farmed { it } else { 0 })
+    field.lost_last_season = field.lost.map(it => is_farmed and it)
+    field.lost.fill(false)
+    field.is_current = false
+  }
 }
 
 fn Model.replan(edit self, at: Int, keeps_plantings: Bool) {
@@ -317,7 +438,7 @@ fn Model.follow_suggestions(edit self) {
   for it in advice.suggestions {
     from = @offers.find_where(offer => offer.id == it.seed.offer_id) else panic("no such offer")
     to = @fields.find_where(field => field.id == it.field.id) else panic("no such field")
-    expect @get_seed(from, to, it.count)
+    expect not @fields[to].lost.has(true) and @get_seed(from, to, it.count)
   }
 
   for at in 0..@requests.size {

@@ -12,6 +12,7 @@ import ./community { Community }
 import ./handovers { take_step }
 import ./main { play }
 import ./people { id_of }
+import ./seed_back
 import ./village
 import ./zones { Placement }
 
@@ -107,6 +108,36 @@ test "a visitor can't tell what has happened since the season closed" with scena
       },
     )
   })
+}
+
+// Both worlds close with Ruki in one zone and Leona in none, and differ in every harvest and loss.
+test "a visitor can't tell what was harvested or lost, or by whom" with scenarios {
+  set_time_limit(10m)
+  two_worlds.run(play, worlds => {
+    (ayllu, visitors) = (community.unplanted(), [joined("tourist"), anonymous()])
+    _ = worlds.secretly_either(
+      owner: ayllu.quispe,
+      outsiders: visitors,
+      () => {
+        for variety in ["Ruki", "Leona"] { _ = keep(ayllu, "Quispe", variety, 5) }
+        lose(ayllu, "Quispe", "Leona", 0)
+        close_the_season(ayllu)
+        _ = plan_again(ayllu, "Quispe", true)
+        lose(ayllu, "Quispe", "Ruki", 1)
+        ayllu.quispe.post_call(Server.seed_back.list())
+      },
+      () => {
+        _ = keep(ayllu, "Mamani", "Ruki", 9)
+        close_the_season(ayllu)
+        ayllu.quispe.post_call(Server.seed_back.list())
+      },
+    )
+  })
+}
+
+fn lose(ayllu: Community, name: Str, variety: Str, season: Int) {
+  ayllu.family_named(name)
+    .send(Server.farm.report_loss(ayllu.id("{name}'s field"), Seen.of(season), [ayllu.id(variety)]))
 }
 
 test "a visitor can't read off the first field that's planned again" with scenarios, test_tabs {

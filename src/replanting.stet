@@ -24,8 +24,8 @@ pub data Source { key id: Text, name: Text, crops: List<Crop> }
 // A variety that the family harvested, and has neither planted nor lost this season.
 pub data Waiting { variety: Variety, mark: Mark? }
 
-// `season` is the current one, and `sources` leaves out the fields that yielded nothing.
-pub data OwnHarvest { season: Int, sources: List<Source>, waiting: List<Waiting> }
+// `sources` leaves out the fields that yielded nothing.
+pub data OwnHarvest { sources: List<Source>, waiting: List<Waiting> }
 
 export query harvest(user: User, db: State) -> OwnHarvest {
   family = access.member(user)
@@ -33,7 +33,7 @@ export query harvest(user: User, db: State) -> OwnHarvest {
   sources = access.own_harvests(db, family)
     .map((id, saved) => source_of(db, spreads, id, saved))
     .filter(it => not it.crops.is_empty())
-  OwnHarvest { season: db.season(), waiting: still_to_plant(db, family, sources), sources }
+  OwnHarvest { waiting: still_to_plant(db, family, sources), sources }
 }
 
 fn still_to_plant(db: State, family: Member, sources: [Source]) -> List<Waiting> {

@@ -6,7 +6,8 @@ import messages
 import widgets/dialog
 import widgets/menus
 import ../../src/farm { OwnField, Planting }
-import ../../src/replanting { OwnHarvest, Waiting }
+import ../../src/replanting { Source, Waiting }
+import ../../src/seasons
 import ./field_forms { EditFieldDialog, NewFieldDialog, PlantDialog, RecountDialog }
 import ./harvest_form { HarvestDialog }
 import ./labels { MarkBadge, StandingBadge, VarietyLink, VarietyLinks, ZoneTag }
@@ -15,6 +16,7 @@ import ./shell { Shell }
 view FieldsScreen() at "/fields" in Shell {
   live fields = await Server.farm.fields()
   live harvest = await Server.replanting.harvest()
+  live past = await Server.seasons.past()
   var is_adding = false
 
   <title>{say(:title)}</title>
@@ -25,7 +27,9 @@ view FieldsScreen() at "/fields" in Shell {
   if not @harvest.waiting.is_empty() { <StillToPlant waiting={@harvest.waiting}/> }
   if @fields.is_empty() { <p class="empty">{say(:no_fields)}</p> }
   <div class="cards">
-    for field in @fields { <FieldCard field={field} harvest={@harvest}/> }
+    for field in @fields {
+      <FieldCard field={field} sources={@harvest.sources} season={@past.size}/>
+    }
   </div>
   if @is_adding { <NewFieldDialog on.close={@is_adding = false}/> }
 }
@@ -46,7 +50,7 @@ view StillToPlant(waiting: [Waiting]) {
   </section>
 }
 
-view FieldCard(field: OwnField, harvest: OwnHarvest) {
+view FieldCard(field: OwnField, sources: List<Source>, season: Int) {
   var is_replanting = false
 
   <article class="card stack" aria-label={field.details.name}>
@@ -55,13 +59,18 @@ view FieldCard(field: OwnField, harvest: OwnHarvest) {
       <FieldMenu field={field}/>
     </div>
     if field.is_current { <Plan field={field}/> } else { <EarlierPlan field={field}/> }
-    if not harvest.sources.is_empty() {
+    if not sources.is_empty() {
       <button on.click={@is_replanting = true}>
         <Icon name={icons.shopping_basket}/>{say(:from_harvest)}
       </button>
     }
     if @is_replanting {
-      <HarvestDialog field={field} harvest={harvest} on.close={@is_replanting = false}/>
+      <HarvestDialog
+        field={field}
+        sources={sources}
+        season={season}
+        on.close={@is_replanting = false}
+      />
     }
   </article>
 }

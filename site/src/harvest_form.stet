@@ -2,15 +2,16 @@
 import calls { Seen }
 import messages
 import ../../src/farm { OwnField }
-import ../../src/replanting { Crop, OwnHarvest, Source }
+import ../../src/replanting { Crop, Source }
 import ./form_dialog { FormButtons, FormDialog }
 import ./labels { StandingBadge }
 import ./tuber { Tuber }
 
-pub view HarvestDialog(field: OwnField, harvest: OwnHarvest, on.close) {
-  // If the form followed the harvest, it would plant the next season once this one had closed.
-  var opened = harvest
-  var source_id = harvest.sources.first()?.id else ""
+pub view HarvestDialog(field: OwnField, sources: List<Source>, season: Int, on.close) {
+  // If the form followed these, it would plant the next season once this one had closed.
+  var opened_in = season
+  var offered = sources
+  var source_id = sources.first()?.id else ""
   live room = if field.is_current { field.room } else { field.details.capacity - field.coming }
 
   <FormDialog title={say(:title(field.details.name))} on.close={on.close()}>
@@ -19,7 +20,7 @@ pub view HarvestDialog(field: OwnField, harvest: OwnHarvest, on.close) {
       data-never-store=""
       on.submit={
         // allow(unchecked-edit): The season is fixed when the form opens, so no refresh changes it.
-        await Server.replanting.plant(field.id, Seen.of(@opened.season), @source_id, form)
+        await Server.replanting.plant(field.id, Seen.of(@opened_in), @source_id, form)
         on.close()
       }
     >
@@ -29,11 +30,11 @@ pub view HarvestDialog(field: OwnField, harvest: OwnHarvest, on.close) {
       <label>
         {say(:source)}
         <select aria-label={say(:source)} value={edit @source_id}>
-          for source in @opened.sources { <option value={source.id}>{source.name}</option> }
+          for source in @offered { <option value={source.id}>{source.name}</option> }
         </select>
         <small>{say(:room(field.details.name, @room))}</small>
       </label>
-      if @opened.sources.first_where(it => it.id == @source_id) is some(source) {
+      if @offered.first_where(it => it.id == @source_id) is some(source) {
         <Crops key={source.id} field={field} source={source}/>
       }
       <FormButtons accept={say(:accept)} on.cancel={on.close()}/>
