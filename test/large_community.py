@@ -52,9 +52,9 @@ def settle():
     return admin, families[0]
 
 
-def timed(family, export):
+def timed(family, export, **arguments):
     start = time.monotonic()
-    answer = family.call(export)
+    answer = family.call(export, **arguments)
     print(f"{export}: {1000 * (time.monotonic() - start):.0f} ms")
     return answer
 
@@ -103,12 +103,36 @@ def check_screens(tab, admin, family):
     print(f"following a suggestion: {1000 * (time.monotonic() - start):.0f} ms")
 
 
+def check_whole_catalog(tab, admin):
+    """Harvests every variety from one field, plants them all in one step, and loses them in one."""
+    ids = [entry["variety"]["id"] for entry in admin.call("varieties/list")]
+    field = admin.call("farm/add_field", details={"name": "W" * 60, "capacity": VARIETIES})
+    with ThreadPoolExecutor(8) as pool:
+        list(pool.map(lambda id: admin.call("farm/plant", id=field, variety_id=id, count=1), ids))
+    admin.call("seasons/close", number=1, name="Second")
+
+    show(tab, admin, "/fields", "#to-plant li", VARIETIES)
+    start = time.monotonic()
+    tab.click("article > button")
+    tab.wait_for("dialog li", VARIETIES)
+    assert tab.evaluate("(d => d.scrollWidth <= d.clientWidth)(document.querySelector('dialog'))")
+    tab.click("dialog .primary")
+    tab.wait_for("article > .list li", VARIETIES)
+    print(f"planting a harvest: {1000 * (time.monotonic() - start):.0f} ms")
+
+    timed(admin, "farm/report_loss", id=field, season=2, variety_ids=ids)
+    show(tab, admin, "/fields", ".losses li", VARIETIES)
+    timed(admin, "seasons/close", number=2, name="Third")
+    show(tab, admin, "/seed", "#missed article", VARIETIES)
+
+
 def main():
     with running():
         admin, family = settle()
         check_queries(family)
         with Tab() as tab:
             check_screens(tab, admin, family)
+            check_whole_catalog(tab, admin)
 
 
 main()

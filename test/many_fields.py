@@ -1,5 +1,5 @@
 #!/usr/bin/env python3
-"""Times the queries that read fields, in a community of 3,000."""
+"""Times the queries that read fields, in a community of 3,000, with and without harvests."""
 import sys
 import time
 from concurrent.futures import ThreadPoolExecutor
@@ -8,7 +8,7 @@ from server import invite, running, signed_in
 
 VARIETIES, ZONES, PLANTINGS_EACH = 1300, 12, 30
 FIELD_COUNTS = [30, 330, 660, 660, 660, 660]  # by family
-TIMED_FAMILIES = 2
+TIMED_FAMILIES, LOST_FIELDS = 2, 10
 MOST_SECONDS = 0.5
 
 # Filling the other families' fields too takes minutes, so only slow/full_fields.sh asks for that.
@@ -56,17 +56,43 @@ def quickly(who, export, **arguments):
     return answer
 
 
+def check_queries(admin, families, variety, empty_count):
+    quickly(admin, "zones/grouping")
+    for family, count in zip(families, FIELD_COUNTS[:TIMED_FAMILIES]):
+        for export in ["varieties/list", "risk/by_zone", "suggestions/advice"]:
+            quickly(family, export)
+        quickly(family, "replanting/harvest")
+        quickly(family, "seed_back/list")
+        quickly(family, "varieties/one", id=variety)
+        quickly(family, "keepers/of_variety", variety_id=variety)
+        sizes = [len(field["plantings"]) for field in quickly(family, "farm/fields")]
+        assert sizes == [0] * empty_count + [PLANTINGS_EACH] * (count - empty_count)
+
+
+def next_season(admin, families):
+    """The timed families lose their first fields, and then every field is planted the same again."""
+    plans = [(family, family.call("farm/fields")) for family in families]
+    for family, fields in plans[:TIMED_FAMILIES]:
+        for field in fields[:LOST_FIELDS]:
+            ids = [planting["variety"]["id"] for planting in field["plantings"]]
+            family.call("farm/report_loss", id=field["id"], season=0, variety_ids=ids)
+
+    start = time.monotonic()
+    admin.call("seasons/close", number=0, name="First")
+    print(f"seasons/close: {1000 * (time.monotonic() - start):.0f} ms")
+
+    with ThreadPoolExecutor(8) as pool:
+        for family, fields in plans:
+            replan = lambda field: family.call("farm/replan", id=field["id"], keeps_plantings=True)
+            list(pool.map(replan, fields))
+
+
 def main():
     with running():
         admin, families, variety = settle()
-        quickly(admin, "zones/grouping")
-        for family, count in zip(families, FIELD_COUNTS[:TIMED_FAMILIES]):
-            for export in ["varieties/list", "risk/by_zone", "suggestions/advice"]:
-                quickly(family, export)
-            quickly(family, "varieties/one", id=variety)
-            quickly(family, "keepers/of_variety", variety_id=variety)
-            fields = quickly(family, "farm/fields")
-            assert [len(field["plantings"]) for field in fields] == [PLANTINGS_EACH] * count
+        check_queries(admin, families, variety, 0)
+        next_season(admin, families)
+        check_queries(admin, families, variety, LOST_FIELDS)
 
 
 main()

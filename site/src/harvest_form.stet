@@ -66,7 +66,7 @@ view CropRow(row: Int, crop: Crop) {
     <label>
       <input type="checkbox" aria-label={crop.variety.name} checked={edit @is_ticked}/>
       <Tuber look={crop.variety.look} size={:small}/>
-      <span class="row">
+      <span class="named">
         <span>{crop.variety.name}</span><StandingBadge standing={crop.standing}/>
       </span>
     </label>

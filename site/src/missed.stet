@@ -11,7 +11,7 @@ pub view MissedList(back: SeedBack) {
   <section id="missed">
     <hgroup><h2>{say(:title)}</h2><p>{say(:lead)}</p></hgroup>
     if back.fields.is_empty() { <p><a href="/fields">{say(:no_field)}</a></p> }
-    <div class="cards" style.--card-width="20rem">
+    <div class="cards">
       for missed in back.missed key missed.variety.id {
         <MissedCard missed={missed} fields={back.fields}/>
       }
