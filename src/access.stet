@@ -91,6 +91,9 @@ pub fn lands(db: State, viewer: Member) -> List<Land> {
   prove every it in found { it.is_as_saved(db) }
   prove every i in 0..found.size { found[i].id == db.fields.entries()[i].0 }
   prove found.all_distinct(it => it.id)
+  prove every id: Text {
+    db.fields.row(id) is none or any it in found { it.id == id }
+  }
 
   found.filter(it => not db.departed.has(it.family_id))
 }

@@ -202,11 +202,31 @@ export mutation report_loss(
   season: Seen<Int>,
   variety_ids: List<Text>,
 ) {
+  // Just these leave the plan, and are listed as lost.
+  claim if succeeds {
+    every it: Text {
+      was_lost = facts.field(old db, id)?.lost.has(it) == true
+      facts.planted(db, id, it)
+          == (if variety_ids.has(it) { 0 } else { facts.planted(old db, id, it) })
+        and facts.field(db, id)?.lost.has(it) == (was_lost or variety_ids.has(it))
+    }
+  }
+
+  claim identical(db.offers, old db.offers) and identical(db.handovers, old db.handovers)
+
   land = access.own_land(db, access.member(user), id)
   check_same_season(db, season)
   check_current(land)
   var plantings = copy land.field.plantings, lost = copy land.field.lost
-  for variety_id in variety_ids {
+  for done, variety_id in variety_ids {
+    invariant plantings.values().sum() <= land.field.planted()
+    invariant every it in variety_ids[..done] { land.field.plantings.has(it) }
+    invariant every it: Text {
+      is_dead = variety_ids[..done].has(it)
+      lost.has(it) == (is_dead or land.field.lost.has(it))
+        and plantings.get(it) == if is_dead { none } else { land.field.plantings.get(it) }
+    }
+
     _ = planted_count(land, variety_id)
     _ = plantings.swap_remove(variety_id)
     _ = lost.add(variety_id)

@@ -1,15 +1,29 @@
 // What each family's fields held when the latest season closed.
 import server/private_rows { Private }
 import ./access { Member }
-import ./land { Land }
+import ./facts
+import ./land { Land, are_the_communitys }
 import ./openings { Family }
 import ./rows { Harvest }
 import ./state { State }
 
 // Replaces every harvest. Only closing a season may do this.
 pub fn gather(edit db: State, lands: [Land]) {
+  proved require are_the_communitys(lands, db)
+  claim every id: Text {
+    if facts.counts(db, id) { is_copied(db, id) } else { db.harvests.row(id) is none }
+  }
+
   db.harvests.clear()
-  for land in lands {
+  for done, land in lands {
+    invariant every id: Text {
+      if any it in lands[..done] { it.id == id and it.is_current } {
+        is_copied(db, id)
+      } else {
+        db.harvests.row(id) is none
+      }
+    }
+
     if not land.is_current { continue }
     harvest = Harvest {
       field_name: land.field.name,
@@ -19,6 +33,15 @@ pub fn gather(edit db: State, lands: [Land]) {
 
     db.harvests.put(land.id, Private(land.family_id, harvest))
   }
+}
+
+spec fn is_copied(db: State, field_id: Str) -> Bool {
+  field = facts.field(db, field_id) else return false
+  harvest = facts.harvest(db, field_id) else return false
+  db.harvests.row(field_id)?.owner == db.fields.row(field_id)?.owner
+    and harvest.field_name == field.name
+    and identical(harvest.plantings, field.plantings)
+    and identical(harvest.lost, field.lost)
 }
 
 // The families that harvested each of these varieties, by its id. Those that have left don't count.

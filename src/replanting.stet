@@ -101,12 +101,32 @@ export mutation plant(
   farm.check_same_season(db, season)
   source = access.own_harvest(db, family, source_id)
   if chosen.is_empty() { fail calls.invalid("Tick at least one variety.") }
-
-  var plantings = copy land.field.plantings, lost = copy land.field.lost
-  for Choice { variety_id, count } in chosen {
-    if not source.plantings.has(variety_id) {
+  for it in chosen {
+    if not source.plantings.has(it.variety_id) {
       fail calls.not_found("That isn't in your family's harvest.")
     }
+  }
+
+  db.fields.put(field_id, Private(land.family_id, with_choices(db, land, chosen)))
+}
+
+fn with_choices(db: State, land: Land, chosen: [Choice]) -> Field {
+  claim if succeeds {
+    result.season == land.field.season
+      and result.capacity == land.field.capacity
+      and result.lost.size <= land.field.lost.size
+      and result.planted() - land.field.planted() <= land.room()
+  }
+
+  claim if succeeds {
+    have_gained(result.plantings, result.lost, land.field, chosen)
+  }
+
+  var plantings = copy land.field.plantings, lost = copy land.field.lost
+  for done, Choice { variety_id, count } in chosen {
+    invariant plantings.values().sum() == land.field.planted() + chosen[..done].sum(it => it.count)
+    invariant lost.size <= land.field.lost.size
+    invariant have_gained(plantings, lost, land.field, chosen[..done])
 
     if plantings.has(variety_id) {
       fail calls.invalid(`{name} has been planted in this field meanwhile. Untick it.`)
@@ -118,7 +138,7 @@ export mutation plant(
   }
 
   farm.check_room(land, chosen.sum(it => it.count))
-  db.fields.put(field_id, Private(land.family_id, Field { ..land.field, plantings, lost }))
+  Field { ..land.field, plantings, lost }
 }
 
 // A field that isn't planned yet starts empty.
@@ -126,6 +146,18 @@ fn in_this_season(db: State, take land: Land) -> Land {
   if land.is_current { return land }
   field = Field { ..land.field, season: db.season(), plantings: Map(), lost: Set() }
   Land { ..land, field, is_current: true }
+}
+
+spec fn have_gained(
+  plantings: Map<Text, Count>,
+  lost: Set<Text>,
+  was: Field,
+  chosen: [Choice],
+) -> Bool {
+  every id: Text {
+    (plantings.get(id) else 0) == (was.plantings.get(id) else 0) + amount_of(chosen, id)
+      and lost.has(id) == (was.lost.has(id) and not plantings.has(id))
+  }
 }
 
 spec fn amount_of(chosen: [Choice], variety_id: Str) -> Int {
