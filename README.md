@@ -1,6 +1,6 @@
 # No Variety in One Field
 
-A planting plan for potato-keeping families in the Andes, in Spanish and English. Each family plans its own fields and offers its spare seed, and a coordinator groups the fields into zones. The app shows which varieties one failed zone would take, suggests a field in another zone for each, and follows the seed from one family to the other. NOTES.md has its rules.
+A planting plan for potato-keeping families in the Andes, in Spanish and English. Each family plans its own fields and offers its spare seed, and a coordinator groups the fields into zones. The app shows which varieties one failed zone would take, suggests a field in another zone for each, and follows the seed from one family to the other. Families report what they lose, plant any field from last season's harvest, and see which varieties nobody has planted again. NOTES.md has its rules.
 
 ## Starting it
 
@@ -21,25 +21,34 @@ Below, a field *counts* if its plan is for this season and its family hasn't lef
 - When a family is put on the list of those who have left, every request to or from it that hasn't been handed over ends in that change, and no new one is made while it's on the list. A request ends in no other way without a family's step, and an ended one never reopens.
 - A request is for its offer's variety, which never changes. Handing over takes just the amount that was asked for off the offer, and planting adds just that to the field. No other step changes either.
 - Only a coordinator changes zones, places a field, corrects a variety, says who has left or closes a season. A closed season's standings and totals never change.
+- Closing a season replaces every harvest with exactly the name, plan and losses of each field that counts, under its own family. No other change touches a harvest.
+- A loss is only ever of a variety that was in that field's plan. It stays until that variety is planted there again, the field is removed, or the field is planned for a new season, which it starts with none.
 - A field never holds more than it has room for, counting the seed on its way. A family is never asked for more seed than it has spare.
 
-**Two particular changes.**
+**Particular changes.**
 - Planting a family's own seed takes off the offer just what it adds to the field.
-- Closing a season saves each variety's standing at that moment, and how many are protected, at risk and not planted. It's refused unless some variety is in a field that counts.
+- Closing a season saves each variety's standing at that moment, and how many are protected, at risk and not planted. It's refused unless some variety is planned or lost in a field that counts.
+- Reporting a loss takes just those varieties out of the field's plan and lists them as lost. It changes no offer or request.
+- Planting from a harvest adds just the amounts that were chosen, of varieties that the family itself harvested from the chosen field. The receiving field is then planned for this season. It keeps what it had, unless that was an earlier season's plan.
 
 **Protection.**
 - The catalog lists each variety once. There and on its own screen, a family is told that a variety is protected exactly when it's in fields that count in two different zones. Its other standings are right too: one zone only, zone unknown and not planted.
 - A family is shown every zone, and what its failure would take: exactly its varieties that no other zone has. So no zone's failure takes a protected variety.
 
+**What's missing.**
+- In the catalog and on its own screen, a family is told that a variety is lost exactly when it's in no field that counts, and one that counts has lost it. One in no such field is otherwise "Not replanted" exactly when a family that's still here harvested it.
+- So each variety in the catalog that such a family harvested is in a field that counts, or has a mark. That a harvested variety stays in the catalog is checked on every change.
+
 **Suggestions.**
 - Each takes 1 to 10 seed potatoes of an unprotected variety to a zone that doesn't have it, and has none on the way. No variety gets two for one zone, or any if the seed on its way will protect it.
+- None is for a field that has a loss from this season.
 - Together they fit in the seed and room that are free.
-- Every unprotected variety gets at least one suggestion, or a true reason: its seed is on the way, nobody has free seed, or the suggestions leave no free room in another zone.
+- Every unprotected variety gets at least one suggestion, or a true reason: its seed is on the way, nobody has free seed, or the suggestions leave no free room in another zone, apart from in fields with a loss.
 - The planner brings each variety up to two zones and no more, unless its seed runs out or earlier varieties have taken every place. So one that's in no zone may get a single suggestion, which won't protect it.
 - A suggestion is for fewer than 10 only when the suggestions use up its offer or its field. Another offer or field may still have more.
 - Varieties that are in one zone are listed before those in none. That the planner is given them in that order is only tested.
 
-**Visitors.** What a query tells a visitor depends only on the catalog, the closed seasons and their own name, so no standing or total of the open season reaches them. That's proved of each query in src/privacy.stet, which today is all but the coordinators' list of people. It doesn't cover mutations, or timing. The standing that a visitor is sent for a variety is the one that the latest closed season saved, or none if it saved none.
+**Visitors.** What a query tells a visitor depends only on the catalog, the closed seasons and their own name, so no harvest, loss or mark reaches them, and no standing or total of the open season. That's proved of each query in src/privacy.stet, which today is all but the coordinators' list of people. It doesn't cover mutations, or timing. The standing that a visitor is sent for a variety is the one that the latest closed season saved, or none if it saved none.
 
 A visitor can still guess at a family's varieties in two ways:
 - **A new entry.** Names and descriptions are public at once. Someone who knows which family has just added a variety can guess that it keeps it.
@@ -48,7 +57,8 @@ A visitor can still guess at a family's varieties in two ways:
 ## What's checked at run time
 
 These aren't proved, but are checked on every change:
-- A row never names a missing zone or variety, and a placement never names a missing field.
+- No plan, harvest, offer, request or loss from this season names a missing variety, and no placement names a missing field or zone.
+- No variety is both planned and lost in one field, so planting it again always clears its loss.
 - No variety or zone is given another's name.
 - Every new name has something visible in it.
 
@@ -58,22 +68,24 @@ These aren't proved, but are checked on every change:
 - That following all the suggestions is never refused, and protects each variety that they bring to two zones. That's tried on the model's communities, and on one where every family acts at once.
 - That only a coordinator lets a family in, renames anyone or sees the list of people, and only an admin names a coordinator.
 - That disabling a family, or making it a visitor, puts it on the list of those who have left, until it's back.
-- That a season does close once something is planned in it.
-- That no mutation, and no query that's added later, tells a visitor who keeps a variety. Tests compare all that visitors are sent in pairs of communities that differ in their plantings, offers, handovers and last season's plans, or in this season's standings, who has left and a field's zone. One of those visitors used to be a family. The compiler also checks that, outside the rules and claims, private rows are only opened through src/access.stet.
+- That a season does close once something is planned or lost in it.
+- That planting from a harvest is refused, saying why, if a variety is there already, none is ticked or the season has closed, and that a loss isn't reported into a later season.
+- That data from before harvests were kept still opens. test/upgrade.py starts on a copy that the earlier build wrote.
+- That no mutation, and no query that's added later, tells a visitor who keeps a variety. Tests compare all that visitors are sent in pairs of communities that differ in their plantings, offers, handovers, harvests, losses and last season's plans, or in this season's standings, who has left and a field's zone. One of those visitors used to be a family. The compiler also checks that, outside the rules and claims, private rows are only opened through src/access.stet.
 - Which field and whose seed the planner prefers. It doesn't look for the best arrangement, so when other zones have about one place for each variety, it can leave out many that would have fitted.
 - Which names count as the same or as visible, and that a family's fields have different ones.
-- The other queries, such as the marks on people's names, a variety's keepers, a family's fields and requests, and a zone's counts of fields and survivors.
-- The standings on a family's own fields, with and without each field. For speed they're counted another way, which generated tests compare with the proved one.
-- That each query that reads the fields takes under half a second among 3,000 of them, for a family with 30 or 330. test/many_fields.py times that, and slow/full_fields.sh does so with every field full.
+- The other queries, such as the marks on people's names, a variety's keepers and who harvested it, a family's fields, losses, harvest and requests, what it has still to plant or to get back, and a zone's counts of fields and survivors.
+- The standings on a family's own fields, with and without each field, and those beside its harvest, with their marks. For speed they're counted another way, which generated tests compare with the proved one.
+- That each query that reads the fields takes under half a second among 3,000 of them, for a family with 30 or 330, with and without harvests. test/many_fields.py times that, and slow/full_fields.sh does so with every field full.
 - That a step is taken only once, through races, lost replies and crashes.
-- Everything on the page, such as the question before "Start empty" and the season's name beside a visitor's standings. test/large_community.py also opens its five longest screens at a phone's width, with 1,300 varieties in 300 fields. No real phone has run it, and no native speaker has read the Spanish yet.
+- Everything on the page, such as the questions before "Start empty", a loss or disabling a family, and the season's name beside a visitor's standings. test/large_community.py also opens its longest screens at a phone's width, with 1,300 varieties in 300 fields, and then harvests, plants and loses all 1,300 in one field. No real phone has run it, and no native speaker has read the Spanish yet.
 
 ## Finding your way
 
 | | |
 |-|-|
 | src/state.stet, rows.stet | What's saved |
-| src/may_change.stet, agreement.stet, seed_flow.stet | The rules for every change |
+| src/may_change.stet, agreement.stet, seed_flow.stet, carry_over.stet | The rules for every change |
 | src/access.stet | Who may see what |
 | src/facts.stet, privacy.stet | The words that the claims use, and the proofs about visitors. Neither runs |
 | src/protection.stet, planner.stet | The two-zone rule and the suggestions, as pure functions |
@@ -81,7 +93,7 @@ These aren't proved, but are checked on every change:
 | site/src/ | The screens. Each file's words are in a table at its end |
 | site/catalogs/es.json | The Spanish. `stet build` lists what's missing from it |
 
-The page uses Stet's look, data tables, dialogs, menus, toasts, combobox and icons. It leaves out extra/sortable, since the fields in a zone have no order, and ticking rows moves hundreds more easily than dragging does. It leaves out tabs and tooltips, so that nothing that's waiting for a family is hidden, on a phone least of all.
+The page uses Stet's look, data tables, dialogs, menus, toasts, combobox and icons. It leaves out extra/sortable, since the fields in a zone have no order, and ticking rows moves hundreds more easily than dragging does. It leaves out tabs and tooltips, so that nothing that's waiting for a family is hidden, on a phone least of all. The form that plants a harvest is a plain list and not a data table or a MultiSelect, since every row starts ticked and has a number to change, and none may be out of sight on another page.
 
 ## Putting it online
 Stet's pages are experimental, and `stet doc KNOWN.pages` lists their known bugs.

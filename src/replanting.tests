@@ -136,6 +136,7 @@ test "a harvest outlasts its field, and what's planted already is left out"
     quispe = ayllu.quispe
     quispe.send(Server.farm.plant(ayllu.id("Loma"), ayllu.id("Leona"), 2))
     ayllu.lose(["Leona"])
+    expect standing_of(ayllu.id("Leona")) is :one_zone and marks_of(ayllu).is_empty()
     close_season(ayllu.rosa)
     quispe.send(Server.farm.remove_field(Seen.of(quispe.send(Server.farm.fields())[1])))
     expect harvest_of(quispe) == ["Pampa: 5 Ruki", "Loma: 2 Leona"]
