@@ -44,7 +44,9 @@ pub fn open_fields(db: State, viewer: Member, lands: [Land]) -> List<OpenField> 
   claim if are_the_communitys(lands, db) { are_all_open_fields(result, db) }
 
   var found = List<OpenField>()
-  for land in lands {
+  for done, land in lands {
+    invariant if are_the_communitys(lands, db) { have_the_room_of(found, lands[..done], db) }
+
     zone = zones.with_id(db, viewer, land.zone_id) else continue
     if not land.is_current or land.room() <= 0 { continue }
     family = family_of(db, viewer, land.family_id)
@@ -79,6 +81,18 @@ pub spec fn are_all_open_fields(fields: [OpenField], db: State) -> Bool {
     and (every id: Text {
       if facts.free_room(db, id) > 0 and facts.has_zone(db, id) {
         any it in fields { it.id == id }
+      }
+    })
+    and fields.all_distinct(it => it.id)
+}
+
+spec fn have_the_room_of(fields: [OpenField], lands: [Land], db: State) -> Bool {
+  (every field in fields {
+    field.is_as_saved(db) and any land in lands { land.id == field.id }
+  })
+    and (every land in lands {
+      if facts.free_room(db, land.id) > 0 and facts.has_zone(db, land.id) {
+        any it in fields { it.id == land.id }
       }
     })
     and fields.all_distinct(it => it.id)
