@@ -2,8 +2,7 @@
 
 ## Open questions
 
-- **Should a family that's away when a season closes have a harvest when it's back?** Here it doesn't. Its fields didn't count at that close, and the close ended its earlier harvest. "Plant the same again" still works for it.
-- **Should a variety that nobody replants keep its mark for more than one season?** Here it doesn't, since each close replaces every harvest. A variety that was "Not replanted" or "Lost this season" at a close then reads just "Not planted".
+- **Should a request that's still waiting when its offer lapses end too?** Here it doesn't, since a request ends without a family's step only when a family leaves. The giver can still hand the seed over or decline, and until then "Clear these" leaves that offer.
 
 ## Rules that must always hold
 
@@ -39,6 +38,10 @@
 - A family is never asked for more seed than it has spare.
 - A handover takes just what was asked for off the offer, and adds just that to the field.
 - When a family is disabled or made a visitor, each request to or from it that hasn't been handed over ends in that same change, freeing its seed and room. That changes no offer's amount and no plan, and it's the only way that a request ends without either family's step.
+- When a season closes, every offer lapses, even that of a family that's away. A lapsed offer isn't free seed.
+- No suggestion or new request is for seed that its family hasn't offered this season, and a family can't plant its own lapsed offer.
+- A lapsed offer comes back only when its own family offers it again.
+- A family has one offer for each variety at most, lapsed or not.
 - A suggestion puts a variety in a zone that doesn't have it yet.
 - All the suggestions can be followed together: no seed potato, and no room, is counted twice.
 - A field is in one zone at most, and that zone exists.
@@ -63,6 +66,9 @@ A field *counts* if its plan is for this season and its family hasn't left.
 - Asking sets aside the seed and the room. Declining or canceling frees them, but seed that was handed over doesn't go back on offer.
 - A family that uses its own spare seed does it in one step.
 - An offer can't go below what's been asked for, and a field that seed is coming to can't be removed, until those requests are answered or canceled.
+- Seed lists a family's lapsed offers under "Offered before", each with its last number, however old. "Offer again", or "Offer seed" for that variety, makes one this season's, with the number that's given. Nothing else changes its number, apart from handing over what was asked for before it lapsed.
+- "Clear these" asks first, saying how many will go. It removes only those, and leaves any that has been offered again since, even if that has lapsed too. It doesn't count or remove one that has a request waiting.
+- Offers that were saved before offers lapsed count as this season's until the next close.
 - A suggestion is for up to 10 seed potatoes. Where room is short, it's shared, so that more varieties get some.
 - Suggestions prefer a field with room for all 10, then a zone with a different main threat, then the field of the family that has the seed, then the field with the most room.
 - The suggestions needn't be the best arrangement. Each variety takes its preferred field in turn, so where room is very short, some can be left out that another arrangement would fit.
@@ -73,19 +79,20 @@ A field *counts* if its plan is for this season and its family hasn't left.
 - A new name for a variety, zone, field, season or person has to have something visible in it. A blank one that was saved earlier still opens, and may stay while the rest of its row is edited.
 - The variety picker lists up to 50 names that contain what's typed, with an exact match first.
 - A family sees its 20 latest finished requests.
-- A variety can be removed only if no field, loss, harvest, offer or request has it, not even a finished request or the harvest of a family that has left.
+- A variety can be removed only if no field, loss, harvest, offer or request has it, not even a lapsed offer, a finished request or the harvest of a family that has left.
 - "Let in" makes a visitor a family, and never lowers a role.
 - Removing a zone leaves its fields with no zone.
 - A visitor sees "No record yet" for a variety if no season has closed, if it was added since, or if the latest season closed before standings were kept. A visitor's totals are the ones that were saved at the close, whatever has been added to the catalog or removed since.
 - A season can be closed only if some variety is planned or lost in a field that counts. That field needn't have a zone.
 - The form that closes a season only ever closes the one that it was opened in.
-- When a season closes, each field's plan stops counting until its family plans the field again, with the same varieties, from its harvest or from empty. Offers and open requests carry over.
+- When a season closes, each field's plan stops counting until its family plans the field again, with the same varieties, from its harvest or from empty. Open requests carry over. The form says that offers will lapse.
 - "Start empty" asks first, naming the field and how many varieties will go, unless the old plan has none.
 - Reporting a loss asks first. It takes only the plantings that were shown then, and is refused if one of them has gone or the season has closed since.
-- Seasons that closed before harvests were kept have none.
+- Seasons that closed before harvests were kept have none. A family that's away at a close has no harvest from it.
 - "Plant from our harvest" is on every field of a family that harvested something. It offers each of last season's fields that had varieties, by its name at the close. They start ticked, with last season's numbers and today's standings, leaving out those already in the receiving field this season.
+- That form keeps in sight the total that's ticked, and how many too many that is, if any. A number that's blank or isn't valid adds nothing.
 - Planting from a harvest is refused if the varieties don't all fit beside the seed on its way, one has been planted there meanwhile, none is ticked, or the season has closed since the form opened. A field that isn't planned yet gets only these, and the form warns that its old plan goes.
-- For families, a variety in no field that counts is marked "Lost this season" if a field that counts has lost it, and otherwise "Not replanted" if a family that's here harvested it. Its standing and the totals still say not planted.
+- For families, a variety in no field that counts is marked "Lost this season" if a field that counts has lost it, and otherwise "Not replanted" if a family that's here harvested it. Its standing and the totals still say not planted. A mark lasts one season.
 - The first screen shows those two groups, with counts, ahead of the other unplanted varieties, and the catalog filters to each. A variety's screen tells families who harvested it.
 - Fields lists the varieties of the family's harvest that it has neither planted nor lost this season, with the "Not replanted" ones first.
 - Seed lists each variety that the family lost last season and harvested in none of its fields, whenever it's in none of its plans for this season. Each shows the free offers, or else who harvested it, or else that nobody did. The list sets nothing aside.
