@@ -161,18 +161,26 @@ pub fn own_offer(db: State, family: Member, id: Str) -> Offer {
   family.open(stored)
 }
 
+// The same, but it refuses one that has lapsed.
+pub fn own_current_offer(db: State, family: Member, id: Str) -> Offer {
+  offer = own_offer(db, family, id)
+  if db.has_lapsed(offer) { fail calls.not_found("That seed is no longer on offer.") }
+  offer
+}
+
 pub fn own_offers(db: State, family: Member) -> Map<Text, Offer> {
   ids = db.offers.all_with_key(it => it.family, family.id).keys()
   Map.of(ids, id => (copy id, own_offer(db, family, id)))
 }
 
 // An offer as any family sees it. `free` leaves out the seed that's been asked for.
-pub data Stock { offer_id: Text, family_id: Text, variety_id: Text, free: Int }
+pub data Stock { offer_id: Text, family_id: Text, variety_id: Text, free: Int, has_lapsed: Bool }
 
 pub spec fn Stock.is_as_saved(self, db: State) -> Bool {
   db.offers.row(@offer_id)?.owner == @family_id
     and facts.offer(db, @offer_id)?.variety_id == @variety_id
     and @free == facts.spare(db, @offer_id) - (db.seed_held.row(@offer_id) else 0)
+    and @has_lapsed == not facts.is_on_offer(db, @offer_id)
 }
 
 pub fn stock(db: State, viewer: Member, offer_id: Str) -> Stock {
@@ -180,14 +188,22 @@ pub fn stock(db: State, viewer: Member, offer_id: Str) -> Stock {
   claim if succeeds { result.offer_id == offer_id and result.is_as_saved(db) }
 
   stored = db.offers.get(offer_id) else fail calls.not_found("That seed is no longer on offer.")
-  Offer { variety_id, spare } = viewer.open(stored)
-  Stock { offer_id, family_id: stored.owner, variety_id, free: spare - db.asked_of(offer_id) }
+  offer = viewer.open(stored)
+  Stock {
+    offer_id,
+    family_id: stored.owner,
+    variety_id: offer.variety_id,
+    free: offer.spare - db.asked_of(offer_id),
+    has_lapsed: db.has_lapsed(offer),
+  }
 }
 
 pub fn stocks(db: State, viewer: Member) -> List<Stock> {
   claim succeeds
   claim if succeeds {
-    (every it in result { it.is_as_saved(db) and db.departed.row(it.family_id) is none })
+    (every it in result {
+      it.is_as_saved(db) and db.departed.row(it.family_id) is none and not it.has_lapsed
+    })
       and (every id: Text {
         if facts.free_seed(db, id) > 0 {
           any it in result { it.offer_id == id }
@@ -199,7 +215,7 @@ pub fn stocks(db: State, viewer: Member) -> List<Stock> {
   found = db.offers.all().keys().map(id => stock(db, viewer, id))
   prove found.all_distinct(it => it.offer_id)
 
-  found.filter(it => not db.departed.has(it.family_id))
+  found.filter(it => not db.departed.has(it.family_id) and not it.has_lapsed)
 }
 
 // The handovers whose seed has been given, or still can be.

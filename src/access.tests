@@ -10,6 +10,7 @@ import ./people { invited }
 import ./replanting
 import ./seasons
 import ./seed
+import ./varieties
 import ./village
 
 // This fails if a family can see or change what's another's, or use what's only for coordinators.
@@ -128,6 +129,9 @@ fn farm_for_a_while(name: Str, family: TestClient, coordinator: TestClient) {
   _ = family.send(Server.farm.change_count(field, variety, Edit.of(5, 5)))
   offer = family.send(Server.seed.offer(ruki, 500))
   family.send(Server.handovers.plant_own_seed(offer, field, 1))
+  _ = family.send(Server.seed.change_spare(offer, Edit.of(499, 499)))
+  family.send(Server.seed.withdraw(Seen.of(family.send(Server.seed.offers())[0])))
+  offer_for_first_family()
 
   neighbors_offer = coordinator.send(Server.seed.offer(variety, 500))
   asking = Server.handovers.ask(neighbors_offer, field, 1)
@@ -136,6 +140,15 @@ fn farm_for_a_while(name: Str, family: TestClient, coordinator: TestClient) {
   id = family.send(asking)
   take_step(coordinator, id, :asked, :given)
   take_step(family, id, :given, :planted)
+}
+
+// Both set-ups have to send the same calls. The first one's makes this offer, and the second one's
+// brings it back after its close, so that the first family's offers end as they were. By then the
+// test may have made that family a visitor, so a refusal is let pass.
+fn offer_for_first_family() {
+  first = signed_in(access_test.names[0])
+  ruki = first.send(Server.varieties.list()).first_where(it => it.variety.name == "Ruki 0")
+  _ = first.post_call(Server.seed.offer(ruki?.variety.id else panic("it's added first"), 500))
 }
 
 fn plant_and_lose(family: TestClient, field_id: Str, variety_id: Str, season: Int) {

@@ -1,4 +1,4 @@
-// How long losses and harvests last. `State.rules` asks these after every change.
+// How long losses, harvests and offers last. `State.rules` asks these after every change.
 import server/private_rows { Private }
 import ./agreement { inside }
 import ./rows { Field, Harvest }
@@ -36,4 +36,14 @@ fn is_kept_right(before: State, field_id: Str, kept: Private<Harvest>?) -> Bool 
     and field_name == field.name
     and plantings == field.plantings
     and lost == field.lost
+}
+
+// No offer is dated ahead, so a close leaves none that hasn't lapsed.
+pub fn offers(before: State, after: State) -> Bool {
+  is_closing = after.season() != before.season()
+  since = if is_closing { after.season() } else { before.offers_since }
+  after.offers_since == since and after.offers.all_changes(before.offers, (_, old_row, new_row) => {
+    next = inside(new_row else return true)
+    next.season == before.season() or (old_row is some(was) and inside(was).season == next.season)
+  })
 }

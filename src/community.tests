@@ -93,6 +93,28 @@ pub fn three_fields() -> Community {
   ayllu
 }
 
+// The same, with three offers. `ids` has them as "Mamani's Maki" and so on.
+pub fn three_offers() -> Community {
+  var ayllu = three_fields()
+  offers = [("Mamani", "Maki", 12), ("Mamani", "Ruki", 20), ("Quispe", "Leona", 6)]
+  for (name, variety, spare) in offers {
+    offering = Server.seed.offer(ayllu.id(variety), spare)
+    ayllu.ids["{name}'s {variety}"] = ayllu.family_named(name).send(offering)
+  }
+
+  ayllu
+}
+
+// Rosa closes the season, and both families plant the same again in every field.
+pub fn Community.start_new_season(self) {
+  village.close_season(@rosa)
+  for family in [copy @quispe, copy @mamani] {
+    for field in family.send(Server.farm.fields()) {
+      family.send(Server.farm.replan(field.id, true))
+    }
+  }
+}
+
 // Quispe reports these lost in Pampa.
 pub fn Community.lose(self, names: [Str]) {
   season = Seen.of(@quispe.send(Server.seasons.past()).size)

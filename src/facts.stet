@@ -113,10 +113,16 @@ pub spec fn mark_shown(db: State, user: User?, variety_id: Str) -> Mark? {
 
 // ## Seed and room
 
+// Whether an offer is there, and hasn't lapsed. A rule in state.stet ties `offers_since` to the
+// latest close.
+pub spec fn is_on_offer(db: State, offer_id: Str) -> Bool {
+  offer(db, offer_id) is some(it) and it.season >= db.offers_since
+}
+
 // An invariant in state.stet ties `seed_held` and `room_held` to the open handovers.
 pub spec fn free_seed(db: State, offer_id: Str) -> Int {
   stored = db.offers.row(offer_id) else return 0
-  if db.departed.row(stored.owner) is not none { return 0 }
+  if db.departed.row(stored.owner) is not none or not is_on_offer(db, offer_id) { return 0 }
   max(0, spare(db, offer_id) - (db.seed_held.row(offer_id) else 0))
 }
 

@@ -52,7 +52,10 @@ fn check_may_ask(db: State, family: Member, stock: Stock, field_id: Str) {
     fail calls.forbidden("This is only for families. Ask a coordinator to let you in.")
   }
 
-  if db.departed.has(stock.family_id) { fail calls.not_found("That seed is no longer on offer.") }
+  if stock.has_lapsed or db.departed.has(stock.family_id) {
+    fail calls.not_found("That seed is no longer on offer.")
+  }
+
   if stock.family_id == family.id {
     fail calls.invalid("That seed is your own, so there's no need to ask.")
   }
@@ -87,7 +90,7 @@ export mutation plant_own_seed(
   }
 
   family = access.member(user)
-  variety_id = access.own_offer(db, family, offer_id).variety_id
+  variety_id = access.own_current_offer(db, family, offer_id).variety_id
   land = access.own_land(db, family, field_id)
   seed.use_up(edit db, family, offer_id, count)
   farm.start_planting(edit db, land, variety_id, count)

@@ -59,7 +59,7 @@ data Field {
 }
 
 // One that's used up stays in the list, with no seed.
-data Offer { id: Text, family: Int, variety: Int, spare: Int }
+data Offer { id: Text, family: Int, variety: Int, spare: Int, has_lapsed: Bool = false }
 data Request { id: Text, offer: Int, field: Int, count: Int, stage: Stage = :asked }
 
 data Model {
@@ -126,6 +126,7 @@ fn Model.lose_and_harvest(edit self) {
   @lose(3, none)
   @close_season()
   @replan(2, true)
+  for variety in [1, 2] { @offer(variety, variety, 8) }
 }
 
 // ## What the model works out
@@ -137,6 +138,26 @@ fn Model.room(self, field: Int) -> Int {
 
 fn Model.asked_of(self, offer: Int) -> Int {
   @requests.filter(it => it.offer == offer and it.stage is :asked).sum(it => it.count)
+}
+
+fn Model.offers_of(self, family: Int, have_lapsed: Bool) -> List<(Text, Int)> {
+  @offers
+    .filter(it => it.family == family and it.spare > 0 and it.has_lapsed == have_lapsed)
+    .map(it => (copy it.id, it.spare))
+    .sorted()
+}
+
+fn Model.free_seed(self, variety: Int) -> List<(Text, Int)> {
+  var free = List<(Text, Int)>()
+  for at, offer in @offers {
+    if offer.variety != variety or offer.has_lapsed or not @families[offer.family].is_here {
+      continue
+    }
+
+    if offer.spare > @asked_of(at) { free.push((copy offer.id, offer.spare - @asked_of(at))) }
+  }
+
+  free.sorted()
 }
 
 fn Model.is_farmed(self, field: Field) -> Bool {
@@ -205,6 +226,8 @@ fn Model.compare_harvest(self, number: Int) {
   for it in missed {
     variety = @variety_ids.find(it.variety.id) else panic("no such variety")
     expect Set.of(it.harvesters.map(family => copy family.id)) == @harvesters(variety)
+    expect it.seeds.map(seed => (copy seed.offer_id, Int(seed.count))).sorted()
+      == @free_seed(variety)
   }
 }
 
@@ -239,9 +262,7 @@ fn Model.compare(self) {
     }
 
     offered = family.client.send(Server.seed.offers()).map(it => (copy it.id, Int(it.spare)))
-    expected =
-      @offers.filter(it => it.family == number and it.spare > 0).map(it => (copy it.id, it.spare))
-    expect offered.sorted() == expected.sorted()
+    expect offered.sorted() == @offers_of(number, have_lapsed: false)
 
     Inbox { our_turn, their_turn, finished } = family.client.send(Server.inbox.requests())
     requested = (our_turn + their_turn + finished).map(it => copy it.progress)
@@ -322,14 +343,20 @@ fn Model.plant_from_harvest(edit self, to: Int, from: Int, unticked: u8, count: 
   for variety in ticked { @fields[to].add(variety, count) }
 }
 
-// If the family already offers that variety, this changes how much.
+// If the family already offers that variety, this changes how much. A lapsed offer comes back.
 fn Model.offer(edit self, family: Int, variety: Int, spare: Int) {
   Family { client, is_here, .. } = @families[family]
   if @offers.find_where(it => it.family == family and it.variety == variety and it.spare > 0)
       is some(at) {
     reply =
       client.post_call(Server.seed.change_spare(@offers[at].id, Edit.of(@offers[at].spare, spare)))
-    if is_accepted(reply, is_here and spare >= @asked_of(at)) { @offers[at].spare = spare }
+    is_allowed = is_here and spare >= @asked_of(at)
+    if is_accepted(reply, is_allowed and not @offers[at].has_lapsed) { @offers[at].spare = spare }
+    again = client.post_call(Server.seed.offer(@variety_ids[variety], spare))
+    if is_accepted(again, is_allowed and @offers[at].has_lapsed) {
+      @offers[at].spare = spare
+      @offers[at].has_lapsed = false
+    }
   } else {
     reply = client.post_call(Server.seed.offer(@variety_ids[variety], spare))
     if is_accepted(reply, is_here) {
@@ -341,7 +368,8 @@ fn Model.offer(edit self, family: Int, variety: Int, spare: Int) {
 fn Model.get_seed(edit self, from: Int, to: Int, count: Int) -> Bool {
   (offer, field) = (copy @offers[from], copy @fields[to])
   receiver = @families[field.family].client
-  fits = @is_farmed(field) and count <= offer.spare - @asked_of(from) and count <= @room(to)
+  is_free = not offer.has_lapsed and count <= offer.spare - @asked_of(from)
+  fits = @is_farmed(field) and is_free and count <= @room(to)
   if offer.family == field.family {
     planting = receiver.post_call(Server.handovers.plant_own_seed(offer.id, field.id, count))
     if not is_accepted(planting, fits and field.counts[offer.variety] == 0) { return false }
@@ -402,6 +430,7 @@ fn Model.close_season(edit self) {
   if not is_accepted(reply, has_news) { return }
   @season += 1
   @record = @standings()
+  for edit offer in @offers { offer.has_lapsed = true }
   for edit field in @fields {
     is_farmed = field.is_current and @families[field.family].is_here
     field.harvested = field.counts.map(it => if is_farmed { it } else { 0 })

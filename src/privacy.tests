@@ -87,14 +87,14 @@ test "a visitor can't tell what has happened since the season closed" with scena
   set_time_limit(10m)
   two_worlds.run(play, worlds => {
     (ayllu, visitors) = (community.unplanted(), [joined("tourist"), anonymous()])
-    offer = keep(ayllu, "Quispe", "Ruki", 30)
-    _ = keep(ayllu, "Huaman", "Leona", 5)
+    _ = (keep(ayllu, "Quispe", "Ruki", 30), keep(ayllu, "Huaman", "Leona", 5))
     close_the_season(ayllu)
     _ = worlds.secretly_either(
       owner: ayllu.quispe,
       outsiders: visitors,
       () => {
         for name in ["Quispe", "Mamani", "Huaman"] { _ = plan_again(ayllu, name, true) }
+        offer = ayllu.quispe.send(Server.seed.offer(ayllu.id("Ruki"), 30))
         pass_on(ayllu, offer, "Quispe", "Mamani", :planted)
         pass_on(ayllu, offer, "Quispe", "Huaman", :asked)
         ayllu.rosa.send(Server.people.set_role(id_of(ayllu.rosa, "Huaman"), :visitor))

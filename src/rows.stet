@@ -34,8 +34,9 @@ pub fn Field.planted(self) -> Int { @plantings.values().sum() }
 // What one field held when the latest season closed. Its family is the owner of its Private row.
 pub data Harvest { field_name: Name, plantings: Map<Text, Count>, lost: Set<Text> }
 
-// An offer's family is the owner of its Private row too.
-pub data Offer { variety_id: Text, spare: Count }
+// An offer's family is the owner of its Private row too. `season` is the number of the season that
+// it was last offered in, or 0 if that was before offers lapsed.
+pub data Offer { variety_id: Text, spare: Count, season: Int = 0 }
 
 // The owner of a handover's Private row is the family that asked.
 pub data Handover {

@@ -19,7 +19,7 @@ export query past(_user: User?, db: State) -> List<PastSeason> by anyone {
     .map(row => PastSeason { number: row.key(), name: row.value().name, tally: row.value().tally })
 }
 
-// This changes no field. Each plan has its season's number, and so simply stops being current.
+// This changes no field or offer. Each has its season's number, and so simply stops being current.
 export mutation close(staff: Staff, edit db: State, number: Seen<Int>, name: Name) {
   claim if succeeds {
     any id: Text { facts.is_planned(old db, id) or facts.is_lost(old db, id) }
@@ -47,6 +47,7 @@ export mutation close(staff: Staff, edit db: State, number: Seen<Int>, name: Nam
   for i, id in ids { standings[id] = found[i] }
   harvests.gather(edit db, lands)
   db.seasons.insert(db.season(), ClosedSeason { name, tally: standing.tally(found), standings })
+  db.offers_since = db.season()
 }
 
 spec fn are_standings_of(db: State, closed: ClosedSeason) -> Bool {

@@ -22,7 +22,9 @@ fn shown(db: State, id: Str, saved: Offer) -> OwnOffer {
 }
 
 export query offers(user: User, db: State) -> List<OwnOffer> {
-  var own = access.own_offers(db, access.member(user)).map((id, saved) => shown(db, id, saved))
+  var own = access.own_offers(db, access.member(user))
+    .filter((_, saved) => not db.has_lapsed(saved))
+    .map((id, saved) => shown(db, id, saved))
   text_order.sort_by(edit own, it => it.variety.name)
   own
 }
@@ -36,18 +38,31 @@ export mutation offer(
 ) -> Text {
   family = access.member(user)
   _ = varieties.find(db, variety_id)
-  if access.own_offers(db, family).any((_, other) => other.variety_id == variety_id) {
-    fail calls.invalid("You already offer that variety. Change its number instead.")
+  for id, saved in access.own_offers(db, family) {
+    if saved.variety_id != variety_id { continue }
+    renew(edit db, family, id, spare)
+    return id
   }
 
   id = tx.new_id()
-  db.offers.insert(id, Private(family.id, Offer { variety_id, spare }))
+  db.offers.insert(id, Private(family.id, Offer { variety_id, spare, season: db.season() }))
   id
+}
+
+// A lapsed offer keeps its id, since requests from before it lapsed may still be waiting.
+fn renew(edit db: State, family: Member, id: Str, spare: Count) {
+  saved = access.own_offer(db, family, id)
+  if not db.has_lapsed(saved) {
+    fail calls.invalid("You already offer that variety. Change its number instead.")
+  }
+
+  check_covers_requests(db, id, spare)
+  db.offers.put(id, Private(family.id, Offer { ..saved, spare, season: db.season() }))
 }
 
 export mutation change_spare(user: User, edit db: State, id: Text, change: Edit<Count>) -> Count {
   family = access.member(user)
-  saved = access.own_offer(db, family, id)
+  saved = access.own_current_offer(db, family, id)
   spare = change.over(saved.spare)
   check_covers_requests(db, id, spare)
   db.offers.put(id, Private(family.id, Offer { ..saved, spare }))

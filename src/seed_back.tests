@@ -1,4 +1,4 @@
-// These start from the community of `three_fields`.
+// These start from the community of `three_fields`, or of `three_offers`.
 import test_tabs { BrowserTab, css }
 import server/scenarios
 import ./community
@@ -92,5 +92,17 @@ test "seed can be asked back for any planned field with room, though it has no z
 
     ayllu.rosa.send(Server.people.set_disabled(id_of(ayllu.rosa, "Mamani"), true))
     expect missed_on(tab) == ["Ruki No seed is free, and nobody harvested it."]
+  })
+}
+
+test "lapsed seed isn't listed to get back, until it's offered again" with scenarios, test_tabs {
+  play(() => {
+    ayllu = community.three_offers()
+    ayllu.lose(["Ruki", "Leona"])
+    close_season(ayllu.rosa)
+    tab = ayllu.quispe.open_tab("/seed")
+    expect missed_on(tab) == [leona_is_gone, "Ruki No seed is free. Harvested by Mamani."]
+    _ = ayllu.mamani.send(Server.seed.offer(ayllu.id("Ruki"), 20))
+    expect missed_on(tab) == [leona_is_gone, "Ruki Mamani 20 seed potatoes"]
   })
 }

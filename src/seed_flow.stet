@@ -41,7 +41,8 @@ fn waits_for(stored: Private<Handover>, family_id: Str) -> Bool {
 }
 
 fn is_on_offer(db: State, asked: Handover) -> Bool {
-  db.offers.get(asked.offer_id) is some(stored) and inside(stored).variety_id == asked.variety_id
+  offer = inside(db.offers.get(asked.offer_id) else return false)
+  offer.variety_id == asked.variety_id and offer.season >= db.offers_since
 }
 
 // These two also compare what's held, so that two handovers can't pass off the same seed as theirs.
@@ -49,6 +50,13 @@ fn leaves_the_offer(before: State, after: State, given: Handover) -> Bool {
   Handover { offer_id, count, .. } = given
   spare(after, offer_id) == spare(before, offer_id) - count
     and after.asked_of(offer_id) == before.asked_of(offer_id) - count
+    and keeps_its_season(before, after, offer_id)
+}
+
+// Seed that was asked for before its offer lapsed can be handed over, but that doesn't renew it.
+fn keeps_its_season(before: State, after: State, offer_id: Str) -> Bool {
+  next = inside(after.offers.get(offer_id) else return true)
+  before.offers.get(offer_id) is some(was) and inside(was).season == next.season
 }
 
 fn reaches_the_field(before: State, after: State, planted: Handover) -> Bool {

@@ -41,11 +41,16 @@ pub type State {
 
   // The latest closed season's, by the id of the field, which may have been removed since.
   pub harvests: store.Table<Text, Private<Harvest>, store.InMemory, HarvestIndexes> = store.Table(),
+
+  // Offers from before this season have lapsed. It's the open season's number, except in data from
+  // before offers lapsed, where it's 0 until the next close.
+  pub offers_since: Int = 0,
 }
 
 pub State is store.Tables
 
 pub fn State.season(self) -> Int { @seasons.size() }
+pub fn State.has_lapsed(self, offer: Offer) -> Bool { offer.season < @offers_since }
 pub fn State.asked_of(self, offer_id: Str) -> Size { @seed_held.get(offer_id) else 0 }
 pub fn State.coming_to(self, field_id: Str) -> Size { @room_held.get(field_id) else 0 }
 
@@ -82,6 +87,7 @@ pub State is saved_state.Stored {
       room_held: _,
       seasons: _,
       harvests: _,
+      offers_since: _,
     } = after
 
     who = may_change.Caller { id: tx.user_id, rank: tx.role }
@@ -153,6 +159,12 @@ pub State is saved_state.Stored {
       carry_over.harvests(before, after),
     )
     proved require kept_harvests
+
+    kept_lapsing = tx.keeps_rule(
+      "an offer is for the season that it's made in, and lapses when that closes",
+      carry_over.offers(before, after),
+    )
+    proved require kept_lapsing
 
     tx.guard_rule(
       "no variety or zone is given another's name",

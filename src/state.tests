@@ -16,6 +16,7 @@ fn sample_state() -> State {
   sample.offers.insert("spare", offer_by("mamani", 20))
   force_handover(edit sample, "first", :asked, 5)
   sample.seasons.insert(0, ClosedSeason { name: "First", tally: standing.tally([]) })
+  sample.offers_since = 1
   sample
 }
 
@@ -26,8 +27,8 @@ fn field_of(family_id: Str, planted: Int) -> Private<Field> {
   Private(family_id, Field { name: "Pampa", capacity: 50, plantings })
 }
 
-fn offer_by(family_id: Str, spare: Int) -> Private<Offer> {
-  Private(family_id, Offer { variety_id: "huayro", spare })
+fn offer_by(family_id: Str, spare: Int, season: Int = 1) -> Private<Offer> {
+  Private(family_id, Offer { variety_id: "huayro", spare, season })
 }
 
 // Saves a handover from Mamani's offer to Quispe's field, with none of the mutations' checks.
@@ -134,9 +135,7 @@ test "every new name has something visible in it, but a blank one that was saved
   expect breaks(rule, "rosa", db => db.names.put("quispe", blank))
   expect breaks(rule, "rosa", db => db.varieties.put(each("ruki", "new"), entry(blank)))
   expect breaks(rule, "rosa", db => db.zones.put(each("valley", "new"), zone_named(blank)))
-  expect breaks(rule, "rosa", db => {
-    db.seasons.put(1, ClosedSeason { name: blank, tally: standing.tally([]) })
-  })
+  expect breaks(rule, "rosa", db => close_season(edit db, name: blank))
 
   field = Field { name: blank, capacity: 50 }
   expect breaks(rule, "quispe", db => db.fields.put("pampa", Private("quispe", field)))
@@ -297,7 +296,7 @@ fn end_on_leaving(edit db: State, leaver_id: Str, to: Stage) {
 }
 
 test "a request is for its offer's variety, which never changes" {
-  ruki = Private("mamani", Offer { variety_id: "ruki", spare: 20 })
+  ruki = Private("mamani", Offer { variety_id: "ruki", spare: 20, season: 1 })
   expect breaks("an offer never changes its variety", "mamani", db => db.offers.put("spare", ruki))
 
   var before = sample_state()
@@ -326,7 +325,7 @@ test "a field has room for its plan and the seed on its way" {
 
 test "every variety that a row names is in the catalog" {
   expect not is_allowed("rosa", db => db.varieties.remove("huayro"))
-  unknown = Private("mamani", Offer { variety_id: "russet", spare: 1 })
+  unknown = Private("mamani", Offer { variety_id: "russet", spare: 1, season: 1 })
   expect not is_allowed("mamani", db => db.offers.put("new", unknown))
 
   var field = Field { name: "New", capacity: 1 }
@@ -334,10 +333,15 @@ test "every variety that a row names is in the catalog" {
   expect not is_allowed("quispe", db => db.fields.put("new", Private("quispe", field)))
 }
 
+fn close_season(edit db: State, name: Str = "Second") {
+  db.seasons.put(1, ClosedSeason { name, tally: standing.tally([]) })
+  db.offers_since = 2
+}
+
 test "only a coordinator closes a season, and its record never changes" {
   closed = ClosedSeason { name: "Second", tally: standing.tally([]) }
-  expect is_allowed("rosa", db => db.seasons.put(1, closed))
-  expect not is_allowed("quispe", db => db.seasons.put(1, closed))
+  expect is_allowed("rosa", db => close_season(edit db))
+  expect not is_allowed("quispe", db => close_season(edit db))
   expect not is_allowed("admin", db => db.seasons.put(0, closed))
   expect not is_allowed("admin", db => db.seasons.remove(0))
   expect not is_allowed("admin", db => {
@@ -406,7 +410,7 @@ fn ripe_state() -> State {
 
 fn may_close_with(before: State, kept: [(Str, Private<Harvest>)]) -> Bool {
   broken = broken_rule(before, "rosa", :coordinator, db => {
-    db.seasons.put(1, ClosedSeason { name: "Second", tally: standing.tally([]) })
+    close_season(edit db)
     for (id, harvest) in kept { db.harvests.put(id, harvest) }
   })
 
@@ -442,4 +446,36 @@ test "nothing but a close changes a harvest, and its varieties stay in the catal
   }) is not none
 
   expect broken_rule(before, "rosa", :coordinator, db => db.varieties.remove("ruki")) is not none
+}
+
+const lapses = "an offer is for the season that it's made in, and lapses when that closes"
+
+test "an offer is for the season that it's made in, and only a close makes offers lapse" {
+  expect is_allowed("mamani", db => db.offers.put("new", offer_by("mamani", 5)))
+  expect breaks(lapses, "mamani", db => {
+    db.offers.put(each("spare", "new"), offer_by("mamani", 20, season: each(0, 2)))
+  })
+
+  expect breaks(lapses, "rosa", db => { db.offers_since = each(0, 2) })
+  expect breaks(lapses, "rosa", db => {
+    close_season(edit db)
+    db.offers_since = each(1, 3)
+  })
+}
+
+test "a lapsed offer takes no new request, and comes back only when its family offers it again" {
+  var before = sample_state()
+  close_season(edit before)
+  expect broken_rule(before, "quispe", :family, db => force_handover(edit db, "second", :asked, 5))
+    == moves_seed
+
+  who = each("mamani", "quispe", "admin")
+  renewed = offer_by("mamani", 15, season: 2)
+  expect (broken_rule(before, who, role_of(who), db => db.offers.put("spare", renewed)) is none)
+    == (who == "mamani")
+  expect broken_rule(before, "mamani", :family, db => give(edit db, 5)) is none
+  expect broken_rule(before, "mamani", :family, db => {
+    give(edit db, 5)
+    db.offers.put("spare", renewed)
+  }) == moves_seed
 }

@@ -77,7 +77,7 @@ test "room in the same zone, or in no zone, is never suggested" with scenarios, 
   })
 }
 
-// Mamani still offers 12 Puma Maki, and every field but one has room once it's planned again.
+// Mamani offers its 12 Puma Maki again, and every field but one has room once it's planned again.
 test "the reasons on the page allow for seed that's asked for, and fields that aren't planned"
     with scenarios, test_tabs {
   play(() => {
@@ -86,6 +86,8 @@ test "the reasons on the page allow for seed that's asked for, and fields that a
       Server.handovers.ask(first_offer(ayllu.mamani), ayllu.id("Mayu Chakra"), 12)
     )
     ayllu.rosa.send(Server.seasons.close(Seen.of(0), "2026–27"))
+    _ = ayllu.mamani.send(Server.seed.offer(ayllu.id("Puma Maki"), 12))
+    _ = ayllu.quispe.send(Server.seed.offer(ayllu.id("Ruki"), 40))
     tab = ayllu.rosa.open_tab("/suggestions")
     expect listed(tab, "Waiting for seed").has("Puma Maki")
       and listed(tab, "Waiting for room").has("Ruki")

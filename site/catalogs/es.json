@@ -216,7 +216,7 @@
   "site/src/season_history.Say.this_season: This season": "Esta campaña",
   "site/src/season_history.Say.title: Season by season": "Campaña por campaña",
   "site/src/season_history.Say.totals: {safe} protected · {at_risk} at risk · {unplanted} not planted": "{safe, plural, one {# protegida} other {# protegidas}} · {at_risk} en riesgo · {unplanted} sin sembrar",
-  "site/src/season_history.Say.warning: Do this after the harvest. Today's standings and totals are kept and shown to visitors, each family's harvest replaces its last one, and no field counts until its family has planned it again. It can't be undone.": "Hágalo después de la cosecha. Se guardan la situación de cada variedad y los totales de hoy, y se muestran a los visitantes. La cosecha de cada familia reemplaza a la anterior, y ninguna chacra cuenta hasta que su familia la planifique de nuevo. No se puede deshacer.",
+  "site/src/season_history.Say.warning: Do this after the harvest. Today's standings and totals are kept and shown to visitors, each family's harvest replaces its last one, and no field counts until its family has planned it again. Every offer of seed lapses until its family offers it again. Closing can't be undone.": "Hágalo después de la cosecha. Se guardan la situación de cada variedad y los totales de hoy, y se muestran a los visitantes. La cosecha de cada familia reemplaza a la anterior, y ninguna chacra cuenta hasta que su familia la planifique de nuevo. Cada oferta de semilla vence, hasta que su familia la ofrezca de nuevo. El cierre no se puede deshacer.",
   "site/src/seed_screen.Say.finished: Earlier requests": "Pedidos anteriores",
   "site/src/seed_screen.Say.lead: A handful of spare seed potatoes is enough to start a variety in a second zone.": "Basta un puñado de papas semilla para llevar una variedad a una segunda zona.",
   "site/src/seed_screen.Say.no_offers: You aren't offering any seed.": "No está ofreciendo semilla.",

@@ -65,7 +65,7 @@ table Say     | text: Literal? {
   this_season | `This season`
   totals(safe: Int, at_risk: Int, unplanted: Int) | `{safe} protected · {at_risk} at risk · {unplanted} not planted`
   close       | `Close this season`
-  warning     | `Do this after the harvest. Today's standings and totals are kept and shown to visitors, each family's harvest replaces its last one, and no field counts until its family has planned it again. It can't be undone.`
+  warning     | `Do this after the harvest. Today's standings and totals are kept and shown to visitors, each family's harvest replaces its last one, and no field counts until its family has planned it again. Every offer of seed lapses until its family offers it again. Closing can't be undone.`
   season_name | `Name of the season that's ending`
   name_hint   | `Such as 2026–27.`
   accept      | `Close it`
