@@ -118,6 +118,8 @@ fn farm_for_a_while(name: Str, family: TestClient, coordinator: TestClient) {
   family.send(Server.farm.plant(field, variety, 6))
   family.send(Server.farm.plant(field, ruki, 1))
   plant_and_lose(family, field, leona, season)
+  _ = family.send(Server.seed.offer(leona, 9))  // This one stays lapsed.
+  offer = family.send(Server.seed.offer(ruki, 500))
   coordinator.send(Server.seasons.close(Seen.of(season), "Season {season}"))
   family.send(Server.farm.replan(field, false))
 
@@ -127,7 +129,7 @@ fn farm_for_a_while(name: Str, family: TestClient, coordinator: TestClient) {
   family.send(Server.farm.plant(field, variety, 5))
   plant_and_lose(family, field, leona, season + 1)
   _ = family.send(Server.farm.change_count(field, variety, Edit.of(5, 5)))
-  offer = family.send(Server.seed.offer(ruki, 500))
+  _ = family.send(Server.seed.offer_again(offer, Edit.of(500, 500)))
   family.send(Server.handovers.plant_own_seed(offer, field, 1))
   _ = family.send(Server.seed.change_spare(offer, Edit.of(499, 499)))
   family.send(Server.seed.withdraw(Seen.of(family.send(Server.seed.offers())[0])))

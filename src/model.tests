@@ -32,6 +32,7 @@ type Amount = Int where 1 <= it <= 8
 type Action =
   | plant(FieldNumber, VarietyNumber, Amount)
   | offer(FamilyNumber, VarietyNumber, Amount)
+  | offer_again(u8, FamilyNumber, Amount)
   | get_seed(u8, FieldNumber, Amount)
   | step(u8, Side, Stage)
   | advance(u8)
@@ -126,7 +127,8 @@ fn Model.lose_and_harvest(edit self) {
   @lose(3, none)
   @close_season()
   @replan(2, true)
-  for variety in [1, 2] { @offer(variety, variety, 8) }
+  @offer(1, 1, 8)
+  @offer_again(2, 2, 8)
 }
 
 // ## What the model works out
@@ -263,6 +265,8 @@ fn Model.compare(self) {
 
     offered = family.client.send(Server.seed.offers()).map(it => (copy it.id, Int(it.spare)))
     expect offered.sorted() == @offers_of(number, have_lapsed: false)
+    lapsed = family.client.send(Server.seed.offered_before()).map(it => (copy it.id, Int(it.spare)))
+    expect lapsed.sorted() == @offers_of(number, have_lapsed: true)
 
     Inbox { our_turn, their_turn, finished } = family.client.send(Server.inbox.requests())
     requested = (our_turn + their_turn + finished).map(it => copy it.progress)
@@ -286,6 +290,7 @@ fn Model.act(edit self, action: Action) {
   match action {
     :plant(field, variety, count) => @plant(field, variety, count)
     :offer(family, variety, spare) => @offer(family, variety, spare)
+    :offer_again(pick, family, spare) => @offer_again(Int(pick) % @offers.size, family, spare)
     :get_seed(pick, field, count) => _ = @get_seed(Int(pick) % @offers.size, field, count)
     :step(pick, side, to) => _ = @step(Int(pick) % @requests.size, side, to)
     :advance(pick) => _ = @advance(Int(pick) % @requests.size)
@@ -362,6 +367,16 @@ fn Model.offer(edit self, family: Int, variety: Int, spare: Int) {
     if is_accepted(reply, is_here) {
       @offers.push(Offer { id: reply.text_at(""), family, variety, spare })
     }
+  }
+}
+
+fn Model.offer_again(edit self, at: Int, family: Int, spare: Int) {
+  offer = copy @offers[at]
+  call = Server.seed.offer_again(offer.id, Edit.of(max(1, offer.spare), spare))
+  is_theirs = offer.family == family and @families[family].is_here
+  is_allowed = is_theirs and offer.has_lapsed and offer.spare > 0 and spare >= @asked_of(at)
+  if is_accepted(@families[family].client.post_call(call), is_allowed) {
+    @offers[at] = Offer { ..offer, spare, has_lapsed: false }
   }
 }
 

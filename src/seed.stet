@@ -22,8 +22,16 @@ fn shown(db: State, id: Str, saved: Offer) -> OwnOffer {
 }
 
 export query offers(user: User, db: State) -> List<OwnOffer> {
-  var own = access.own_offers(db, access.member(user))
-    .filter((_, saved) => not db.has_lapsed(saved))
+  listed(db, access.member(user), have_lapsed: false)
+}
+
+export query offered_before(user: User, db: State) -> List<OwnOffer> {
+  listed(db, access.member(user), have_lapsed: true)
+}
+
+fn listed(db: State, family: Member, have_lapsed: Bool) -> List<OwnOffer> {
+  var own = access.own_offers(db, family)
+    .filter((_, saved) => db.has_lapsed(saved) == have_lapsed)
     .map((id, saved) => shown(db, id, saved))
   text_order.sort_by(edit own, it => it.variety.name)
   own
@@ -47,6 +55,13 @@ export mutation offer(
   id = tx.new_id()
   db.offers.insert(id, Private(family.id, Offer { variety_id, spare, season: db.season() }))
   id
+}
+
+export mutation offer_again(user: User, edit db: State, id: Text, change: Edit<Count>) -> Count {
+  family = access.member(user)
+  spare = change.over(access.own_offer(db, family, id).spare)
+  renew(edit db, family, id, spare)
+  spare
 }
 
 // A lapsed offer keeps its id, since requests from before it lapsed may still be waiting.

@@ -1,9 +1,10 @@
-import test_tabs { css }
+import test_tabs { BrowserTab, css, in_row }
 import server/scenarios { TestClient, kill, start }
 import ./account { joined, signed_in }
 import ./community { Community }
 import ./farm
 import ./handovers { take_step }
+import ./inbox
 import ./main { play }
 import ./people { id_of }
 import ./suggestions
@@ -57,12 +58,22 @@ fn on_offer(family: TestClient) -> List<Text> {
   family.send(Server.seed.offers()).map(it => "{it.spare} {it.variety.name}")
 }
 
+fn lapsed(family: TestClient) -> List<Text> {
+  family.send(Server.seed.offered_before()).map(it => "{it.spare} {it.variety.name}")
+}
+
+fn lapsed_on(tab: BrowserTab) -> List<Text> { tab.texts(css("#lapsed li")) }
+
 const not_on_offer = "That seed is no longer on offer."
 
 test "offers lapse when their season closes, and stay so" with scenarios, test_tabs {
   play(() => {
     ayllu = community.three_offers()
     expect suggested(ayllu) == ["10 Maki for Pampa", "6 Leona for Loma"]
+    for family in [copy ayllu.quispe, copy ayllu.mamani] {
+      expect not family.open_tab("/seed").is_visible("Offered before")
+    }
+
     rosa = ayllu.rosa.open_tab("/")
     rosa.click("Close this season")
     expect rosa.has_text(css("dialog"), "Every offer of seed lapses")
@@ -85,6 +96,55 @@ fn expect_all_lapsed(ayllu: Community) {
   expect tab.texts(css("#spare")) == ["Spare seed Nobody has any on offer."]
   tab.visit("/seed")
   expect tab.texts(css("#offers")) == ["What we can spare You aren't offering any seed."]
+  expect tab.is_visible("Offered before")
+  expect lapsed_on(tab) == ["Maki 12 Offer again", "Ruki 20 Offer again"]
+}
+
+test "a lapsed offer is offered again, and its seed protects a variety" with scenarios, test_tabs {
+  play(() => {
+    ayllu = community.three_offers()
+    (quispe, mamani) = (ayllu.quispe, ayllu.mamani)
+    ayllu.start_new_season()
+    tab = mamani.open_tab("/seed")
+    tab.click(in_row("Maki", "Offer again"))
+    expect tab.value("Seed potatoes") == "12"
+    tab.type("Seed potatoes", "0")
+    tab.click("Save")
+    expect tab.is_visible("Enter a whole number from 1 to 1,000,000.")
+      and on_offer(mamani).is_empty()
+    tab.type("Seed potatoes", "7")
+    tab.click("Save")
+    expect lapsed_on(tab) == ["Ruki 20 Offer again"]
+    expect tab.texts(css("#offers li")) == ["Maki 7 spare"]
+    expect suggested(ayllu) == ["7 Maki for Pampa"]
+
+    quispe.open_tab("/suggestions").click("Ask Mamani for seed")
+    id = mamani.send(Server.inbox.requests()).our_turn[0].progress.id
+    take_step(mamani, id, :asked, :given)
+    take_step(quispe, id, :given, :planted)
+    expect village.standing_of(ayllu.id("Maki")) is :protected
+    expect on_offer(mamani).is_empty() and lapsed(mamani) == ["20 Ruki"]
+
+    // The number needn't change.
+    tab.click(in_row("Ruki", "Offer again"))
+    tab.click("Save")
+    expect on_offer(mamani) == ["20 Ruki"] and not tab.is_visible("Offered before")
+  })
+}
+
+test "only its own family offers a lapsed offer again, and just once" with scenarios {
+  play(() => {
+    ayllu = community.three_offers()
+    ayllu.start_new_season()
+    again = Server.seed.offer_again(ayllu.id("Mamani's Maki"), Edit.of(12, 12))
+    for other in [copy ayllu.rosa, copy ayllu.quispe, signed_in("admin"), joined("tourist")] {
+      expect other.send(again) fails e and e.kind is :forbidden
+    }
+
+    expect lapsed(ayllu.mamani) == ["12 Maki", "20 Ruki"]
+    _ = ayllu.mamani.send(again)
+    expect ayllu.mamani.send(again) fails e and e.message.contains("already offer")
+  })
 }
 
 test "a lapsed offer can't be asked for, planted or recounted" with scenarios {
@@ -112,8 +172,9 @@ test "offering a variety whose offer has lapsed brings that one back" with scena
     tab.type("Seed potatoes", "30")
     tab.click("Save")
     expect tab.texts(css("#offers li")) == ["Ruki 30 spare"]
+    expect lapsed_on(tab) == ["Maki 12 Offer again"]
     ayllu.start_new_season()
-    expect on_offer(ayllu.mamani).is_empty()
+    expect on_offer(ayllu.mamani).is_empty() and lapsed(ayllu.mamani) == ["12 Maki", "30 Ruki"]
   })
 }
 
@@ -128,7 +189,7 @@ test "a request outlasts its offer's season, and handing it over renews nothing"
     take_step(mamani, id, :asked, :given)
     take_step(quispe, id, :given, :planted)
     expect village.standing_of(ayllu.id("Maki")) is :protected
-    expect on_offer(mamani).is_empty()
+    expect on_offer(mamani).is_empty() and lapsed(mamani) == ["2 Maki", "20 Ruki"]
   })
 }
 
@@ -139,6 +200,6 @@ test "the offers of a family that's away at a close have lapsed when it's back" 
     ayllu.rosa.send(Server.people.set_role(mamani_id, :visitor))
     village.close_season(ayllu.rosa)
     ayllu.rosa.send(Server.people.set_role(mamani_id, :family))
-    expect on_offer(ayllu.mamani).is_empty()
+    expect on_offer(ayllu.mamani).is_empty() and lapsed(ayllu.mamani) == ["12 Maki", "20 Ruki"]
   })
 }

@@ -1,4 +1,5 @@
 // These start from the community of `three_fields`, or of `three_offers`.
+import calls { Edit }
 import test_tabs { BrowserTab, css }
 import server/scenarios
 import ./community
@@ -102,7 +103,7 @@ test "lapsed seed isn't listed to get back, until it's offered again" with scena
     close_season(ayllu.rosa)
     tab = ayllu.quispe.open_tab("/seed")
     expect missed_on(tab) == [leona_is_gone, "Ruki No seed is free. Harvested by Mamani."]
-    _ = ayllu.mamani.send(Server.seed.offer(ayllu.id("Ruki"), 20))
+    _ = ayllu.mamani.send(Server.seed.offer_again(ayllu.id("Mamani's Ruki"), Edit.of(20, 20)))
     expect missed_on(tab) == [leona_is_gone, "Ruki Mamani 20 seed potatoes"]
   })
 }

@@ -16,9 +16,7 @@ pub view OfferRow(offer: OwnOffer) {
 
   <li>
     <div><VarietyLink variety={offer.variety}/></div>
-    if offer.asked > 0 {
-      <span class="badge warning">{say(:asked(offer.asked))}</span>
-    }
+    <AskedBadge count={offer.asked}/>
     <span>{say(:spare(offer.spare))}</span>
     <menus.Menu class="ghost icon" aria-label={say(:change(offer.variety.name))}>
       view label() { <Icon name={icons.ellipsis}/> }
@@ -31,6 +29,10 @@ pub view OfferRow(offer: OwnOffer) {
       <SpareDialog offer={offer} on.close={@is_editing = false}/>
     }
   </li>
+}
+
+pub view AskedBadge(count: Int) {
+  if count > 0 { <span class="badge warning">{say(:asked(count))}</span> }
 }
 
 pub view NewOfferDialog(variety: Variety? = none, on.close) {
@@ -49,7 +51,8 @@ pub view NewOfferDialog(variety: Variety? = none, on.close) {
   </FormDialog>
 }
 
-view SpareDialog(offer: OwnOffer, on.close) {
+// Saving a lapsed offer's number offers it again.
+pub view SpareDialog(offer: OwnOffer, has_lapsed: Bool = false, on.close) {
   var draft = Draft.of(offer.spare)
 
   <FormDialog title={offer.variety.name} on.close={on.close()}>
@@ -57,7 +60,12 @@ view SpareDialog(offer: OwnOffer, on.close) {
       edits={edit @draft}
       key={offer.id}
       on.submit={
-        await Server.seed.change_spare(offer.id, form)
+        if has_lapsed {
+          await Server.seed.offer_again(offer.id, form)
+        } else {
+          await Server.seed.change_spare(offer.id, form)
+        }
+
         on.close()
       }
     >

@@ -3,6 +3,7 @@ import messages
 import ../../src/inbox
 import ../../src/seed
 import ../../src/seed_back
+import ./lapsed { LapsedList }
 import ./missed { MissedList }
 import ./offers { NewOfferDialog, OfferRow }
 import ./requests { RequestList }
@@ -10,6 +11,7 @@ import ./shell { Shell }
 
 view SeedScreen() at "/seed" in Shell {
   live own_offers = await Server.seed.offers()
+  live lapsed = await Server.seed.offered_before()
   live handovers = await Server.inbox.requests()
   live back = await Server.seed_back.list()
   var is_offering = false
@@ -29,6 +31,7 @@ view SeedScreen() at "/seed" in Shell {
       for offer in @own_offers { <OfferRow offer={offer}/> }
     </ul>
   </section>
+  <LapsedList offers={@lapsed}/>
   <RequestList title={say(:finished)} requests={@handovers.finished}/>
   if @is_offering { <NewOfferDialog on.close={@is_offering = false}/> }
 }
