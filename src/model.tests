@@ -13,7 +13,7 @@ import ./people { invited }
 import ./replanting { Choice }
 import ./roles { Role }
 import ./seasons
-import ./seed
+import ./seed { Offering }
 import ./seed_back
 import ./suggestions
 import ./village
@@ -33,6 +33,7 @@ type Action =
   | plant(FieldNumber, VarietyNumber, Amount)
   | offer(FamilyNumber, VarietyNumber, Amount)
   | offer_again(u8, FamilyNumber, Amount)
+  | clear_lapsed(FamilyNumber)
   | get_seed(u8, FieldNumber, Amount)
   | step(u8, Side, Stage)
   | advance(u8)
@@ -59,8 +60,16 @@ data Field {
   lost_last_season: List<Bool> = [false, false, false, false],
 }
 
-// One that's used up stays in the list, with no seed.
-data Offer { id: Text, family: Int, variety: Int, spare: Int, has_lapsed: Bool = false }
+// One that's used up or cleared stays in the list, with no seed.
+data Offer {
+  id: Text,
+  family: Int,
+  variety: Int,
+  spare: Int,
+  season: Int,
+  has_lapsed: Bool = false,
+}
+
 data Request { id: Text, offer: Int, field: Int, count: Int, stage: Stage = :asked }
 
 data Model {
@@ -265,8 +274,9 @@ fn Model.compare(self) {
 
     offered = family.client.send(Server.seed.offers()).map(it => (copy it.id, Int(it.spare)))
     expect offered.sorted() == @offers_of(number, have_lapsed: false)
-    lapsed = family.client.send(Server.seed.offered_before()).map(it => (copy it.id, Int(it.spare)))
-    expect lapsed.sorted() == @offers_of(number, have_lapsed: true)
+    lapsed = family.client.send(Server.seed.offered_before()).map(it => copy it.offer)
+    expect lapsed.map(it => (copy it.id, Int(it.spare))).sorted()
+      == @offers_of(number, have_lapsed: true)
 
     Inbox { our_turn, their_turn, finished } = family.client.send(Server.inbox.requests())
     requested = (our_turn + their_turn + finished).map(it => copy it.progress)
@@ -291,6 +301,7 @@ fn Model.act(edit self, action: Action) {
     :plant(field, variety, count) => @plant(field, variety, count)
     :offer(family, variety, spare) => @offer(family, variety, spare)
     :offer_again(pick, family, spare) => @offer_again(Int(pick) % @offers.size, family, spare)
+    :clear_lapsed(family) => @clear_lapsed(family)
     :get_seed(pick, field, count) => _ = @get_seed(Int(pick) % @offers.size, field, count)
     :step(pick, side, to) => _ = @step(Int(pick) % @requests.size, side, to)
     :advance(pick) => _ = @advance(Int(pick) % @requests.size)
@@ -359,13 +370,12 @@ fn Model.offer(edit self, family: Int, variety: Int, spare: Int) {
     if is_accepted(reply, is_allowed and not @offers[at].has_lapsed) { @offers[at].spare = spare }
     again = client.post_call(Server.seed.offer(@variety_ids[variety], spare))
     if is_accepted(again, is_allowed and @offers[at].has_lapsed) {
-      @offers[at].spare = spare
-      @offers[at].has_lapsed = false
+      @offers[at] = Offer { ..@offers[at], spare, season: @season, has_lapsed: false }
     }
   } else {
     reply = client.post_call(Server.seed.offer(@variety_ids[variety], spare))
     if is_accepted(reply, is_here) {
-      @offers.push(Offer { id: reply.text_at(""), family, variety, spare })
+      @offers.push(Offer { id: reply.text_at(""), family, variety, spare, season: @season })
     }
   }
 }
@@ -376,7 +386,21 @@ fn Model.offer_again(edit self, at: Int, family: Int, spare: Int) {
   is_theirs = offer.family == family and @families[family].is_here
   is_allowed = is_theirs and offer.has_lapsed and offer.spare > 0 and spare >= @asked_of(at)
   if is_accepted(@families[family].client.post_call(call), is_allowed) {
-    @offers[at] = Offer { ..offer, spare, has_lapsed: false }
+    @offers[at] = Offer { ..offer, spare, season: @season, has_lapsed: false }
+  }
+}
+
+// This sends every offer that the family has ever had, and not just those that the page would.
+fn Model.clear_lapsed(edit self, family: Int) {
+  Family { client, is_here, .. } = @families[family]
+  all = @offers
+    .filter(it => it.family == family)
+    .map(it => Offering { id: it.id, season: it.season })
+  if not is_accepted(client.post_call(Server.seed.clear_lapsed(all)), is_here) { return }
+  for at in 0..@offers.size {
+    if @offers[at].family == family and @offers[at].has_lapsed and @asked_of(at) == 0 {
+      @offers[at].spare = 0
+    }
   }
 }
 

@@ -25,8 +25,16 @@ export query offers(user: User, db: State) -> List<OwnOffer> {
   listed(db, access.member(user), have_lapsed: false)
 }
 
-export query offered_before(user: User, db: State) -> List<OwnOffer> {
-  listed(db, access.member(user), have_lapsed: true)
+// An offer as it was made in one season. Offering it again makes it another season's.
+pub data Offering { id: Text, season: Int }
+pub data LapsedOffer { offer: OwnOffer, offering: Offering }
+
+export query offered_before(user: User, db: State) -> List<LapsedOffer> {
+  family = access.member(user)
+  listed(db, family, have_lapsed: true).map(offer => LapsedOffer {
+    offer,
+    offering: Offering { id: offer.id, season: access.own_offer(db, family, offer.id).season },
+  })
 }
 
 fn listed(db: State, family: Member, have_lapsed: Bool) -> List<OwnOffer> {
@@ -89,6 +97,19 @@ export mutation withdraw(user: User, edit db: State, seen: Seen<OwnOffer>) {
   seen.check_unchanged(shown(db, id, access.own_offer(db, access.member(user), id)))
   check_covers_requests(db, id, 0)
   db.offers.remove(id)
+}
+
+// This leaves any that has been offered again since it was shown, even if it has lapsed once more,
+// and any whose seed a request is still waiting for.
+export mutation clear_lapsed(user: User, edit db: State, agreed: List<Offering>) {
+  family = access.member(user)
+  for Offering { id, season } in agreed {
+    if not db.offers.has(id) { continue }
+    saved = access.own_offer(db, family, id)
+    if saved.season == season and db.has_lapsed(saved) and db.asked_of(id) == 0 {
+      db.offers.remove(id)
+    }
+  }
 }
 
 fn check_covers_requests(db: State, id: Str, spare: Int) {

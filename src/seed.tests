@@ -1,5 +1,6 @@
+import tasks
 import test_tabs { BrowserTab, css, in_row }
-import server/scenarios { TestClient, kill, start }
+import server/scenarios { TestClient, kill, start, wait }
 import ./account { joined, signed_in }
 import ./community { Community }
 import ./farm
@@ -59,7 +60,7 @@ fn on_offer(family: TestClient) -> List<Text> {
 }
 
 fn lapsed(family: TestClient) -> List<Text> {
-  family.send(Server.seed.offered_before()).map(it => "{it.spare} {it.variety.name}")
+  family.send(Server.seed.offered_before()).map(it => "{it.offer.spare} {it.offer.variety.name}")
 }
 
 fn lapsed_on(tab: BrowserTab) -> List<Text> { tab.texts(css("#lapsed li")) }
@@ -201,5 +202,106 @@ test "the offers of a family that's away at a close have lapsed when it's back" 
     village.close_season(ayllu.rosa)
     ayllu.rosa.send(Server.people.set_role(mamani_id, :family))
     expect on_offer(ayllu.mamani).is_empty() and lapsed(ayllu.mamani) == ["12 Maki", "20 Ruki"]
+  })
+}
+
+const agree = "Clear the offers"
+
+test "clearing asks first, and leaves what was offered again meanwhile" with scenarios, test_tabs {
+  play(() => {
+    ayllu = community.three_offers()
+    ayllu.start_new_season()
+    first = ayllu.mamani.open_tab("/seed", browser: "first")
+    first.click("Clear these")
+    expect first.is_visible("2 offers will go. This can't be undone.")
+    first.click("Cancel")
+    expect lapsed(ayllu.mamani) == ["12 Maki", "20 Ruki"]
+
+    first.click("Clear these")
+    second = ayllu.mamani.open_tab("/seed", browser: "second")
+    second.click(in_row("Maki", "Offer again"))
+    second.click("Save")
+    wait(each(0s, 15s))
+    first.click(agree)
+    expect first.texts(css("#offers li")) == ["Maki 12 spare"]
+    expect not first.is_visible("Offered before") and lapsed(ayllu.mamani).is_empty()
+    expect lapsed_on(ayllu.quispe.open_tab("/seed")) == ["Leona 6 Offer again"]
+  })
+}
+
+test "clearing takes nothing that has lapsed since it asked" with scenarios, test_tabs {
+  play(() => {
+    ayllu = community.three_offers()
+    ayllu.start_new_season()
+    tab = ayllu.mamani.open_tab("/seed")
+    tab.click("Clear these")
+    for name in ["Bole", "Maki"] { _ = ayllu.mamani.send(Server.seed.offer(ayllu.id(name), 12)) }
+    ayllu.start_new_season()
+    wait(15s)
+    tab.click(agree)
+    expect lapsed(ayllu.mamani) == ["12 Bole", "12 Maki"]
+  })
+}
+
+fn offerings(family: TestClient) -> List<Offering> {
+  family.send(Server.seed.offered_before()).map(it => copy it.offering)
+}
+
+test "an offer isn't cleared while a request is waiting for it" with scenarios, test_tabs {
+  play(() => {
+    ayllu = community.three_offers()
+    mamani = ayllu.mamani
+    _ = ayllu.quispe.send(Server.handovers.ask(ayllu.id("Mamani's Maki"), ayllu.id("Pampa"), 10))
+    ayllu.start_new_season()
+    tab = mamani.open_tab("/seed")
+    expect tab.is_visible("An offer can't be cleared until you've answered its requests.")
+    tab.click("Clear these")
+    expect tab.is_visible("1 offer will go. This can't be undone.")
+    tab.click(agree)
+    mamani.send(Server.seed.clear_lapsed(offerings(mamani)))
+    tab.reload()
+    expect lapsed_on(tab) == ["Maki 10 asked for 12 Offer again"] and tab.is_disabled("Clear these")
+
+    tab.click("Decline")
+    tab.click("Clear these")
+    tab.click(agree)
+    expect lapsed(mamani).is_empty()
+  })
+}
+
+test "a family clears only its own offers, and none of this season's" with scenarios {
+  play(() => {
+    ayllu = community.three_offers()
+    ayllu.mamani.send(Server.seed.clear_lapsed([
+      Offering { id: ayllu.id("Mamani's Maki"), season: 0 },
+    ]))
+    ayllu.start_new_season()
+    clearing = Server.seed.clear_lapsed(offerings(ayllu.quispe) + offerings(ayllu.mamani))
+    for other in [copy ayllu.quispe, copy ayllu.rosa, signed_in("admin"), joined("tourist")] {
+      expect other.send(clearing) fails e and e.kind is :forbidden
+    }
+
+    expect lapsed(ayllu.quispe) == ["6 Leona"] and lapsed(ayllu.mamani) == ["12 Maki", "20 Ruki"]
+  })
+}
+
+test "when two phones offer again while a third clears, one offer is left" with scenarios {
+  set_time_limit(5m)
+  play(() => {
+    mamani = village.family("Mamani")
+    maki = village.add_variety(mamani, "Maki")
+    mamani.send(Server.farm.plant(village.add_field(mamani, "Wayqo", 50), maki, 5))
+    id = mamani.send(Server.seed.offer(maki, 12))
+    village.close_season(signed_in("admin"))
+    agreed = offerings(mamani)
+    replies = simulate(only: [], () => tasks.map_index(3, i => match i {
+      0 => mamani.post_call(Server.seed.clear_lapsed(copy agreed))
+      1 => mamani.post_call(Server.seed.offer_again(id, Edit.of(12, 7)))
+      else => mamani.post_call(Server.seed.offer(maki, 30))
+    }))
+
+    expect replies[0].status() == 200 and replies.all(it => it.status() < 500)
+    expect replies[1..].count(it => it.status() == 200) == 1 and lapsed(mamani).is_empty()
+    expect on_offer(mamani) == [if replies[1].status() == 200 { "7 Maki" } else { "30 Maki" }]
   })
 }

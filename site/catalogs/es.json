@@ -128,10 +128,15 @@
   "site/src/labels.Say.no_zone: No zone yet": "Aún sin zona",
   "site/src/labels.Say.standing: {standing, select, protected {Protected} one_zone {One zone only} unplaced {Zone unknown} other {Not planted}}": "{standing, select, protected {Protegida} one_zone {Una sola zona} unplaced {Zona sin definir} other {Sin sembrar}}",
   "site/src/labels.Say.threat: {threat, select, frost {Frost} blight {Blight} hail {Hail} drought {Drought} other {Weevils}}": "{threat, select, frost {Helada} blight {Rancha} hail {Granizo} drought {Sequía} other {Gorgojo}}",
+  "site/src/lapsed.Say.accept: Clear the offers": "Borrar las ofertas",
   "site/src/lapsed.Say.again: Offer again": "Ofrecer de nuevo",
+  "site/src/lapsed.Say.ask_clearing: Clear what you offered before?": "¿Borrar lo que ofreció antes?",
+  "site/src/lapsed.Say.asked_stay: An offer can't be cleared until you've answered its requests.": "Una oferta no se puede borrar hasta que usted responda a sus pedidos.",
+  "site/src/lapsed.Say.clear: Clear these": "Borrar estas",
   "site/src/lapsed.Say.last_number: {count, number}": "{count, number}",
   "site/src/lapsed.Say.lead: These lapsed when a season closed. Nobody can ask for one until you offer it again.": "Estas ofertas vencieron al cerrarse una campaña. Nadie puede pedir esa semilla hasta que usted la ofrezca de nuevo.",
   "site/src/lapsed.Say.title: Offered before": "Ofrecida antes",
+  "site/src/lapsed.Say.will_go: {count, plural, one {# offer} other {# offers}} will go. This can't be undone.": "{count, plural, one {Se borrará # oferta} other {Se borrarán # ofertas}}. No se puede deshacer.",
   "site/src/layout.Say.app_name: No Variety in One Field": "Ninguna en una sola chacra",
   "site/src/missed.Say.harvested_by: No seed is free. Harvested by {families}.": "No hay semilla disponible. Está en la cosecha de {families}.",
   "site/src/missed.Say.lead: You lost these last season, and harvested none of them.": "Las perdió la campaña pasada, y no cosechó ninguna.",

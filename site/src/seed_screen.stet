@@ -31,7 +31,7 @@ view SeedScreen() at "/seed" in Shell {
       for offer in @own_offers { <OfferRow offer={offer}/> }
     </ul>
   </section>
-  <LapsedList offers={@lapsed}/>
+  <LapsedList lapsed={@lapsed}/>
   <RequestList title={say(:finished)} requests={@handovers.finished}/>
   if @is_offering { <NewOfferDialog on.close={@is_offering = false}/> }
 }
