@@ -81,7 +81,9 @@ pub fn families_screens_tell_a_visitor_nothing(a: State, b: State, user: User) -
   requests = agree(a, b, db => inbox.requests(user, db))
   advice = agree(a, b, db => suggestions.advice(user, db))
   grouping = agree(a, b, db => zones.grouping(user, db))
-  proof_only(fields and harvest and offers and lapsed and missed and requests and advice and grouping)
+  proof_only(
+    fields and harvest and offers and lapsed and missed and requests and advice and grouping
+  )
 }
 
 inline fn agree<T, E>(a: State, b: State, ask: fn(State) -> T fails E) -> ProofOnly<Bool> {

@@ -1,9 +1,11 @@
 // These start from the community of `three_fields`.
+import calls { Edit }
 import tasks
 import test_tabs { BrowserTab, css, in_row }
 import server/scenarios { TestClient, kill, start, wait }
 import ./account { joined }
 import ./community { Community }
+import ./farm { FieldDetails }
 import ./handovers
 import ./main { play }
 import ./marks { marks_of }
@@ -57,6 +59,58 @@ test "several fields are planted from one harvest, which stays as it was"
     kill()
     start([])
     expect harvest_of(ayllu.quispe) == ["Pampa: 8 Leona, 5 Ruki"]
+  })
+}
+
+fn total_on(tab: BrowserTab) -> List<Text> { tab.texts(css("dialog .total strong")) }
+
+test "the form adds up what's ticked, and says how many too many that is"
+    with scenarios, test_tabs {
+  play(() => {
+    ayllu = community.three_fields()
+    resize(ayllu, "Loma", from: 50, to: 10)
+    close_season(ayllu.rosa)
+    tab = ayllu.quispe.open_tab("/fields")
+    open_form(tab, "Loma")
+    expect total_on(tab) == ["13 ticked", "3 too many"]
+    tab.click(css("dialog [aria-label=Ruki]"))
+    expect total_on(tab) == ["8 ticked"]
+    tab.type("Seed potatoes of Leona", "11")
+    expect total_on(tab) == ["11 ticked", "1 too many"]
+    tab.type("Seed potatoes of Leona", "10")
+    expect total_on(tab) == ["10 ticked"]
+    tab.click(accept)
+    expect plan_on(tab, "Loma") == ["Leona One zone only 10"]
+  })
+}
+
+fn resize(ayllu: Community, name: Str, from: Int, to: Int) {
+  edited = Edit.of(FieldDetails { name, capacity: from }, FieldDetails { name, capacity: to })
+  _ = ayllu.quispe.send(Server.farm.change_field(ayllu.id(name), edited))
+}
+
+test "the total leaves out a number that isn't valid, and follows the source and the room"
+    with scenarios, test_tabs {
+  play(() => {
+    ayllu = community.three_fields()
+    ayllu.quispe.send(Server.farm.plant(ayllu.id("Loma"), ayllu.id("Bole"), 2))
+    close_season(ayllu.rosa)
+    tab = ayllu.quispe.open_tab("/fields")
+    open_form(tab, "Loma")
+    for typed in ["", "x", "0", "-3", "2.5", "99999999999999999999"] {
+      tab.type("Seed potatoes of Leona", "8")
+      tab.type("Seed potatoes of Leona", typed)
+      expect total_on(tab) == ["5 ticked"]
+      tab.click(accept)
+      expect tab.count(css("dialog .field-error")) == 1
+    }
+
+    tab.type("Last season's field", "Loma")
+    expect total_on(tab) == ["2 ticked"]
+    tab.type("Last season's field", "Pampa")
+    resize(ayllu, "Loma", from: 50, to: 12)
+    wait(15s)
+    expect total_on(tab) == ["13 ticked", "1 too many"]
   })
 }
 

@@ -82,6 +82,13 @@ class Tab:
     def click(self, selector):
         self.evaluate(f"document.querySelector({json.dumps(selector)}).click()")
 
+    def is_in_sight(self, selector):
+        """Whether the middle of each element that matches is on the screen, with nothing over it."""
+        return self.evaluate(f"""[...document.querySelectorAll({json.dumps(selector)})].every(e => {{
+            const box = e.getBoundingClientRect();
+            return document.elementFromPoint(box.x + box.width / 2, box.y + box.height / 2) === e;
+        }})""")
+
     def wait_for(self, selector, count):
         """Waits until just this many elements match, and fails if the page has had an error."""
         counting = f"document.querySelectorAll({json.dumps(selector)}).length"

@@ -44,11 +44,14 @@ def settle():
         varieties = list(pool.map(add_variety, range(VARIETIES)))
         list(pool.map(farm, range(FAMILIES * FIELDS_EACH)))
 
-    # Visitors see a closed season, so the same plan is made twice. Its name is the widest there is.
+    # Visitors see a closed season, so the same plan and offers are made twice. Its name is the
+    # widest there is.
     admin.call("seasons/close", number=0, name="W" * 60)
     for family in families:
         for field in family.call("farm/fields"):
             family.call("farm/replan", id=field["id"], keeps_plantings=True)
+        for lapsed in family.call("seed/offered_before"):
+            family.call("seed/offer", variety_id=lapsed["offer"]["variety"]["id"], spare=20)
     return admin, families[0]
 
 
@@ -103,6 +106,22 @@ def check_screens(tab, admin, family):
     print(f"following a suggestion: {1000 * (time.monotonic() - start):.0f} ms")
 
 
+def check_total(tab):
+    """The total and the excess have to show wherever the list is scrolled to."""
+    tab.evaluate("document.querySelector('dialog .amount').select()")
+    start = time.monotonic()
+    tab.send("Input.insertText", text="9")
+    tab.wait_for("dialog .total .danger", 1)
+    print(f"changing a number: {1000 * (time.monotonic() - start):.0f} ms")
+    assert tab.texts("dialog .total") == [f"{VARIETIES + 8:,} ticked 8 too many"]
+    for place in ["h2", "li:nth-child(650)", ".primary"]:
+        tab.evaluate(f"document.querySelector('dialog {place}').scrollIntoView()")
+        assert tab.is_in_sight("dialog .total strong"), place
+    tab.evaluate("document.querySelector('dialog .amount').select()")
+    tab.send("Input.insertText", text="1")
+    tab.wait_for("dialog .total .danger", 0)
+
+
 def check_whole_catalog(tab, admin):
     """Harvests every variety from one field, plants them all in one step, and loses them in one."""
     ids = [entry["variety"]["id"] for entry in admin.call("varieties/list")]
@@ -116,6 +135,7 @@ def check_whole_catalog(tab, admin):
     tab.click("article > button")
     tab.wait_for("dialog li", VARIETIES)
     assert tab.evaluate("(d => d.scrollWidth <= d.clientWidth)(document.querySelector('dialog'))")
+    check_total(tab)
     tab.click("dialog .primary")
     tab.wait_for("article > .list li", VARIETIES)
     print(f"planting a harvest: {1000 * (time.monotonic() - start):.0f} ms")

@@ -98,6 +98,8 @@
   "site/src/harvest_form.Say.room: {field} has room for {count, number}.": "En {field} hay espacio para {count, number}.",
   "site/src/harvest_form.Say.source: Last season's field": "Chacra de la campaña pasada",
   "site/src/harvest_form.Say.title: Plant {field} from our harvest": "Sembrar {field} con nuestra cosecha",
+  "site/src/harvest_form.Say.too_many: {count, number} too many": "{count, number} de más",
+  "site/src/harvest_form.Say.total: {count, number} ticked": "{count, plural, one {# papa marcada} other {# papas marcadas}}",
   "site/src/home_screen.Say.at_risk: At risk": "En riesgo",
   "site/src/home_screen.Say.at_risk_lead: One failed zone could take each of these from the whole community.": "Si falla su zona, toda la comunidad podría quedarse sin ellas.",
   "site/src/home_screen.Say.begin: How to begin": "Cómo empezar",

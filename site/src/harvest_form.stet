@@ -1,6 +1,7 @@
 // The form that plants a field from one of last season's.
 import calls { Seen }
 import messages
+import ../../share/potato { Count }
 import ../../src/farm { OwnField }
 import ../../src/replanting { Crop, Source }
 import ./form_dialog { FormButtons, FormDialog }
@@ -35,20 +36,36 @@ pub view HarvestDialog(field: OwnField, sources: List<Source>, season: Int, on.c
         <small>{say(:room(field.details.name, @room))}</small>
       </label>
       if @offered.first_where(it => it.id == @source_id) is some(source) {
-        <Crops key={source.id} field={field} source={source}/>
+        <Crops key={source.id} field={field} source={source} room={@room}/>
       }
       <FormButtons accept={say(:accept)} on.cancel={on.close()}/>
     </form>
   </FormDialog>
 }
 
-view Crops(field: OwnField, source: Source) {
-  // A variety that's planted meanwhile keeps its row, so that the family is told and not surprised.
-  var crops = left_to_plant(field, source)
+// A row of the form. `count` is none while it's blank or isn't valid.
+data Pick { key id: Text, crop: Crop, is_ticked: Bool = true, count: Count? }
 
-  if @crops.is_empty() { <p class="muted">{say(:all_there)}</p> }
+view Crops(field: OwnField, source: Source, room: Int) {
+  // A variety that's planted meanwhile keeps its row, so that the family is told and not surprised.
+  var picks =
+    left_to_plant(field, source).map(crop => Pick { id: crop.variety.id, crop, count: crop.count })
+  live total = @picks.sum(it => if it.is_ticked { Int(it.count else 0) } else { 0 })
+
+  if @picks.is_empty() {
+    <p class="muted">{say(:all_there)}</p>
+  } else {
+    <p class="total" role="status">
+      <strong>{say(:total(@total))}</strong>
+      if @total > room {
+        <strong class="danger">{say(:too_many(@total - room))}</strong>
+      }
+    </p>
+  }
   <ul class="list">
-    for row, crop in @crops key crop.variety.id { <CropRow row={row} crop={crop}/> }
+    for row, pick in @picks {
+      <CropRow row={row} crop={pick.crop} pick={edit @picks[row]}/>
+    }
   </ul>
 }
 
@@ -59,12 +76,10 @@ fn left_to_plant(field: OwnField, source: Source) -> List<Crop> {
 }
 
 // A form leaves out the fields that are disabled, so an unticked row isn't sent.
-view CropRow(row: Int, crop: Crop) {
-  var is_ticked = true
-
+view CropRow(row: Int, crop: Crop, edit pick: Pick) {
   <li>
     <label>
-      <input type="checkbox" aria-label={crop.variety.name} checked={edit @is_ticked}/>
+      <input type="checkbox" aria-label={crop.variety.name} checked={edit @pick.is_ticked}/>
       <Tuber look={crop.variety.look} size={:small}/>
       <span class="named">
         <span>{crop.variety.name}</span><StandingBadge standing={crop.standing}/>
@@ -74,16 +89,16 @@ view CropRow(row: Int, crop: Crop) {
       type="hidden"
       name="chosen[{row}].variety_id"
       value={crop.variety.id}
-      disabled={not @is_ticked}
+      disabled={not @pick.is_ticked}
     />
     <input
       class="amount"
       name="chosen[{row}].count"
       aria-label={say(:count(crop.variety.name))}
-      value={crop.count}
+      value={edit @pick.count}
       inputmode="numeric"
       autocomplete="off"
-      disabled={not @is_ticked}
+      disabled={not @pick.is_ticked}
       required
     />
   </li>
@@ -96,6 +111,8 @@ table Say                       | text: Literal? {
   room(field: Text, count: Int) | `{field} has room for {count, number}.`
   all_there                     | `Everything from that field is already planted here.`
   count(variety: Text)          | `Seed potatoes of {variety}`
+  total(count: Int)             | `{count, number} ticked`
+  too_many(count: Int)          | `{count, number} too many`
   accept                        | `Add them to the plan`
 }
 

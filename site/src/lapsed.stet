@@ -12,7 +12,9 @@ pub view LapsedList(lapsed: [LapsedOffer]) {
   <section id="lapsed">
     <header>
       <hgroup><h2>{say(:title)}</h2><p>{say(:lead)}</p></hgroup>
-      <button disabled={@clearable.is_empty()} on.click={await clear(@clearable)}>{say(:clear)}</button>
+      <button disabled={@clearable.is_empty()} on.click={await clear(@clearable)}>
+        {say(:clear)}
+      </button>
     </header>
     if @clearable.size < lapsed.size { <p class="muted">{say(:asked_stay)}</p> }
     <ul class="list">
@@ -46,16 +48,16 @@ view LapsedRow(offer: OwnOffer) {
   </li>
 }
 
-table Say | text: Literal? {
-  title | `Offered before`
-  lead | `These lapsed when a season closed. Nobody can ask for one until you offer it again.`
+table Say                 | text: Literal? {
+  title                   | `Offered before`
+  lead                    | `These lapsed when a season closed. Nobody can ask for one until you offer it again.`
   last_number(count: Int) | `{count, number}`
-  again | `Offer again`
-  clear | `Clear these`
-  asked_stay | `An offer can't be cleared until you've answered its requests.`
-  ask_clearing | `Clear what you offered before?`
-  will_go(count: Int) | `{count, plural, one {# offer} other {# offers}} will go. This can't be undone.`
-  accept | `Clear the offers`
+  again                   | `Offer again`
+  clear                   | `Clear these`
+  asked_stay              | `An offer can't be cleared until you've answered its requests.`
+  ask_clearing            | `Clear what you offered before?`
+  will_go(count: Int)     | `{count, plural, one {# offer} other {# offers}} will go. This can't be undone.`
+  accept                  | `Clear the offers`
 }
 
 Say is translated
