@@ -98,7 +98,8 @@ fn expect_all_lapsed(ayllu: Community) {
   tab.visit("/seed")
   expect tab.texts(css("#offers")) == ["What we can spare You aren't offering any seed."]
   expect tab.is_visible("Offered before")
-  expect lapsed_on(tab) == ["Maki 12 Offer again", "Ruki 20 Offer again"]
+  expect lapsed_on(tab)
+    == ["Maki 12 seed potatoes Offer again", "Ruki 20 seed potatoes Offer again"]
 }
 
 test "a lapsed offer is offered again, and its seed protects a variety" with scenarios, test_tabs {
@@ -115,7 +116,7 @@ test "a lapsed offer is offered again, and its seed protects a variety" with sce
       and on_offer(mamani).is_empty()
     tab.type("Seed potatoes", "7")
     tab.click("Save")
-    expect lapsed_on(tab) == ["Ruki 20 Offer again"]
+    expect lapsed_on(tab) == ["Ruki 20 seed potatoes Offer again"]
     expect tab.texts(css("#offers li")) == ["Maki 7 spare"]
     expect suggested(ayllu) == ["7 Maki for Pampa"]
 
@@ -173,7 +174,7 @@ test "offering a variety whose offer has lapsed brings that one back" with scena
     tab.type("Seed potatoes", "30")
     tab.click("Save")
     expect tab.texts(css("#offers li")) == ["Ruki 30 spare"]
-    expect lapsed_on(tab) == ["Maki 12 Offer again"]
+    expect lapsed_on(tab) == ["Maki 12 seed potatoes Offer again"]
     ayllu.start_new_season()
     expect on_offer(ayllu.mamani).is_empty() and lapsed(ayllu.mamani) == ["12 Maki", "30 Ruki"]
   })
@@ -225,7 +226,7 @@ test "clearing asks first, and leaves what was offered again meanwhile" with sce
     first.click(agree)
     expect first.texts(css("#offers li")) == ["Maki 12 spare"]
     expect not first.is_visible("Offered before") and lapsed(ayllu.mamani).is_empty()
-    expect lapsed_on(ayllu.quispe.open_tab("/seed")) == ["Leona 6 Offer again"]
+    expect lapsed_on(ayllu.quispe.open_tab("/seed")) == ["Leona 6 seed potatoes Offer again"]
   })
 }
 
@@ -260,7 +261,8 @@ test "an offer isn't cleared while a request is waiting for it" with scenarios, 
     tab.click(agree)
     mamani.send(Server.seed.clear_lapsed(offerings(mamani)))
     tab.reload()
-    expect lapsed_on(tab) == ["Maki 10 asked for 12 Offer again"] and tab.is_disabled("Clear these")
+    expect lapsed_on(tab) == ["Maki 10 asked for 12 seed potatoes Offer again"]
+      and tab.is_disabled("Clear these")
 
     tab.click("Decline")
     tab.click("Clear these")

@@ -146,6 +146,29 @@ def check_whole_catalog(tab, admin):
     show(tab, admin, "/seed", "#missed article", VARIETIES)
 
 
+def check_lapsed_catalog(tab, admin):
+    """Offers every variety, lets them all lapse, and clears them in one step."""
+    ids = [entry["variety"]["id"] for entry in admin.call("varieties/list")]
+    with ThreadPoolExecutor(8) as pool:
+        list(pool.map(lambda id: admin.call("seed/offer", variety_id=id, spare=1_000_000), ids))
+    field = admin.call("farm/add_field", details={"name": "Last", "capacity": 1})
+    admin.call("farm/plant", id=field, variety_id=ids[0], count=1)
+    timed(admin, "seasons/close", number=3, name="Fourth")
+    assert timed(admin, "suggestions/advice")["suggestions"] == []
+    timed(admin, "seed/offer", variety_id=ids[-1], spare=1)
+    assert len(timed(admin, "seed/offered_before")) == VARIETIES - 1
+
+    show(tab, admin, "/seed", "#lapsed li", VARIETIES - 1)
+    tab.click("#lapsed header button")
+    tab.wait_for("dialog", 1)
+    assert f"{VARIETIES - 1:,} offers will go" in tab.texts("dialog")[0]
+    start = time.monotonic()
+    tab.click("dialog .danger")
+    tab.wait_for("#lapsed", 0)
+    print(f"clearing the lapsed offers: {1000 * (time.monotonic() - start):.0f} ms")
+    assert len(tab.texts("#offers li")) == 1
+
+
 def main():
     with running():
         admin, family = settle()
@@ -153,6 +176,7 @@ def main():
         with Tab() as tab:
             check_screens(tab, admin, family)
             check_whole_catalog(tab, admin)
+            check_lapsed_catalog(tab, admin)
 
 
 main()

@@ -135,7 +135,7 @@
   "site/src/lapsed.Say.ask_clearing: Clear what you offered before?": "¿Borrar lo que ofreció antes?",
   "site/src/lapsed.Say.asked_stay: An offer can't be cleared until you've answered its requests.": "Una oferta no se puede borrar hasta que usted responda a sus pedidos.",
   "site/src/lapsed.Say.clear: Clear these": "Borrar estas",
-  "site/src/lapsed.Say.last_number: {count, number}": "{count, number}",
+  "site/src/lapsed.Say.last_number: {count, plural, one {# seed potato} other {# seed potatoes}}": "{count, plural, one {# papa semilla} other {# papas semilla}}",
   "site/src/lapsed.Say.lead: These lapsed when a season closed. Nobody can ask for one until you offer it again.": "Estas ofertas vencieron al cerrarse una campaña. Nadie puede pedir esa semilla hasta que usted la ofrezca de nuevo.",
   "site/src/lapsed.Say.title: Offered before": "Ofrecida antes",
   "site/src/lapsed.Say.will_go: {count, plural, one {# offer} other {# offers}} will go. This can't be undone.": "{count, plural, one {Se borrará # oferta} other {Se borrarán # ofertas}}. No se puede deshacer.",

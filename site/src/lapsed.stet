@@ -51,7 +51,7 @@ view LapsedRow(offer: OwnOffer) {
 table Say                 | text: Literal? {
   title                   | `Offered before`
   lead                    | `These lapsed when a season closed. Nobody can ask for one until you offer it again.`
-  last_number(count: Int) | `{count, number}`
+  last_number(count: Int) | `{count, plural, one {# seed potato} other {# seed potatoes}}`
   again                   | `Offer again`
   clear                   | `Clear these`
   asked_stay              | `An offer can't be cleared until you've answered its requests.`
