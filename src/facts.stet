@@ -119,6 +119,10 @@ pub spec fn is_on_offer(db: State, offer_id: Str) -> Bool {
   offer(db, offer_id) is some(it) and it.season >= db.offers_since
 }
 
+pub spec fn renews_nothing(before: State, after: State) -> Bool {
+  every id: Text { is_on_offer(before, id) or not is_on_offer(after, id) }
+}
+
 // An invariant in state.stet ties `seed_held` and `room_held` to the open handovers.
 pub spec fn free_seed(db: State, offer_id: Str) -> Int {
   stored = db.offers.row(offer_id) else return 0

@@ -89,6 +89,9 @@ export mutation plant_own_seed(
     }
   }
 
+  claim if succeeds { facts.is_on_offer(old db, offer_id) }
+  claim if succeeds { facts.renews_nothing(old db, db) }
+
   family = access.member(user)
   variety_id = access.own_current_offer(db, family, offer_id).variety_id
   land = access.own_land(db, family, field_id)

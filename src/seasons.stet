@@ -33,6 +33,16 @@ export mutation close(staff: Staff, edit db: State, number: Seen<Int>, name: Nam
     db.seasons.row(old db.seasons.size()) is some(closed) and are_standings_of(old db, closed)
   }
 
+  // Every offer lapses, and stays as it was. A rule keeps any from being for a later season.
+  claim identical(db.offers, old db.offers)
+  claim if succeeds {
+    every id: Text {
+      if facts.offer(db, id) is some(it) and it.season <= old db.seasons.size() {
+        not facts.is_on_offer(db, id)
+      }
+    }
+  }
+
   number.check_unchanged(db.season(), message: "That season has already been closed.")
   naming.check_visible(name)
   ids = db.varieties.all().keys()

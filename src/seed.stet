@@ -52,6 +52,9 @@ export mutation offer(
   variety_id: Text,
   spare: Count,
 ) -> Text {
+  claim if succeeds { offers_just(old db, db, result, user.id, spare) }
+  claim if succeeds { facts.offer(db, result)?.variety_id == variety_id }
+
   family = access.member(user)
   _ = varieties.find(db, variety_id)
   for id, saved in access.own_offers(db, family) {
@@ -66,6 +69,8 @@ export mutation offer(
 }
 
 export mutation offer_again(user: User, edit db: State, id: Text, change: Edit<Count>) -> Count {
+  claim if succeeds { offers_just(old db, db, id, user.id, result) }
+
   family = access.member(user)
   spare = change.over(access.own_offer(db, family, id).spare)
   renew(edit db, family, id, spare)
@@ -84,6 +89,8 @@ fn renew(edit db: State, family: Member, id: Str, spare: Count) {
 }
 
 export mutation change_spare(user: User, edit db: State, id: Text, change: Edit<Count>) -> Count {
+  claim if succeeds { facts.renews_nothing(old db, db) }
+
   family = access.member(user)
   saved = access.own_current_offer(db, family, id)
   spare = change.over(saved.spare)
@@ -93,6 +100,8 @@ export mutation change_spare(user: User, edit db: State, id: Text, change: Edit<
 }
 
 export mutation withdraw(user: User, edit db: State, seen: Seen<OwnOffer>) {
+  claim if succeeds { facts.renews_nothing(old db, db) }
+
   id = seen.value.id
   seen.check_unchanged(shown(db, id, access.own_offer(db, access.member(user), id)))
   check_covers_requests(db, id, 0)
@@ -102,8 +111,21 @@ export mutation withdraw(user: User, edit db: State, seen: Seen<OwnOffer>) {
 // This leaves any that has been offered again since it was shown, even if it has lapsed once more,
 // and any whose seed a request is still waiting for.
 export mutation clear_lapsed(user: User, edit db: State, agreed: List<Offering>) {
+  claim if succeeds { has_cleared(old db, db, agreed) }
+
+  // No seed that's on offer is lost.
+  claim if succeeds {
+    every id: Text { facts.free_seed(db, id) == facts.free_seed(old db, id) }
+  }
+
   family = access.member(user)
-  for Offering { id, season } in agreed {
+  for done, Offering { id, season } in agreed {
+    invariant has_cleared(old db, db, agreed[..done])
+    invariant every other: Text {
+      identical(db.offers.row(other), (old db).offers.row(other))
+        or (old db).offers.row(other)?.owner == user.id
+    }
+
     if not db.offers.has(id) { continue }
     saved = access.own_offer(db, family, id)
     if saved.season == season and db.has_lapsed(saved) and db.asked_of(id) == 0 {
@@ -135,5 +157,26 @@ pub fn use_up(edit db: State, family: Member, id: Str, count: Count) {
   match Count.of(saved.spare - count) {
     some(spare) => db.offers.put(id, Private(family.id, Offer { ..saved, spare }))
     none => db.offers.remove(id)
+  }
+}
+
+// ## What the claims mean
+
+// This offer is now the family's for this season, and no other has changed.
+spec fn offers_just(before: State, after: State, id: Str, family_id: Str, spare: Int) -> Bool {
+  after.offers.row(id)?.owner == family_id
+    and facts.offer(after, id)?.season == after.seasons.size()
+    and facts.spare(after, id) == spare
+    and after.offers.differs_only_at(before.offers, id)
+}
+
+spec fn has_cleared(before: State, after: State, agreed: [Offering]) -> Bool {
+  every id: Text {
+    is_agreed = any it in agreed { it.id == id and facts.offer(before, id)?.season == it.season }
+    if is_agreed and not facts.is_on_offer(before, id) and (before.seed_held.row(id) else 0) == 0 {
+      after.offers.row(id) is none
+    } else {
+      identical(after.offers.row(id), before.offers.row(id))
+    }
   }
 }

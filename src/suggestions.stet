@@ -227,11 +227,12 @@ fn as_space(field: OpenField) -> Space {
 
 // ## What the claims mean
 
-// Seed of a variety that isn't protected, or about to be, goes to a zone that lacks it, and to a
-// field that has had no loss.
+// This season's seed of a variety that isn't protected, or about to be, goes to a zone that lacks
+// it, and to a field that has had no loss.
 spec fn Suggestion.helps(self, db: State) -> Bool {
   variety_id = @exposed.variety.id
   facts.offer(db, @seed.offer_id)?.variety_id == variety_id
+    and facts.is_on_offer(db, @seed.offer_id)
     and db.placements.row(@field.id) == @field.zone.id
     and not facts.has_a_loss(db, @field.id)
     and not facts.is_expected_in(db, variety_id, @field.zone.id)
