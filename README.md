@@ -1,6 +1,6 @@
 # No Variety in One Field
 
-A planting plan for potato-keeping families in the Andes, in Spanish and English. Each family plans its own fields and offers its spare seed, and a coordinator groups the fields into zones. The app shows which varieties one failed zone would take, suggests a field in another zone for each, and follows the seed from one family to the other. Families report what they lose, plant any field from last season's harvest, and see which varieties nobody has planted again. NOTES.md has its rules.
+A planting plan for potato-keeping families in the Andes, in Spanish and English. Each family plans its own fields and offers its spare seed, and a coordinator groups the fields into zones. The app shows which varieties one failed zone would take, suggests a field in another zone for each, and follows the seed from one family to the other. Families report what they lose, plant any field from last season's harvest, and see which varieties nobody has planted again. Offers lapse when a season closes, until their family offers them again. NOTES.md has its rules.
 
 ## Starting it
 
@@ -14,20 +14,23 @@ Open http://127.0.0.1:8081 and sign in. Under People, in the account menu, invit
 
 The proofs cover the server's own code, up to what a query returns or a mutation saves. They don't cover the page, or a call that panics. They take on trust Stet's store, each caller's identity and role, the saved list of families that have left, and that two zones really are different places.
 
-Below, a field *counts* if its plan is for this season and its family hasn't left. Seed and room are *free* if no request holds them, their family hasn't left, and the room's field counts. src/facts.stet defines the words that the claims use.
+Below, a field *counts* if its plan is for this season and its family hasn't left. Seed and room are *free* if no request holds them, their family hasn't left, the seed's offer hasn't lapsed, and the room's field counts. src/facts.stet defines the words that the claims use.
 
 **Changes.** No mutation can break these rules, and each change is checked against them too.
 - Only a family changes its own fields and offers, or asks for seed for its own field. Only the giver hands seed over or declines, and only the receiver plants it or cancels, each in its turn.
 - When a family is put on the list of those who have left, every request to or from it that hasn't been handed over ends in that change, and no new one is made while it's on the list. A request ends in no other way without a family's step, and an ended one never reopens.
 - A request is for its offer's variety, which never changes. Handing over takes just the amount that was asked for off the offer, and planting adds just that to the field. No other step changes either.
+- An offer is dated with the season that it's made or offered again in. A close makes every offer lapse, and no new request is for a lapsed one. Only its own family can bring it back, and no step of a request for it does so.
 - Only a coordinator changes zones, places a field, corrects a variety, says who has left or closes a season. A closed season's standings and totals never change.
 - Closing a season replaces every harvest with exactly the name, plan and losses of each field that counts, under its own family. No other change touches a harvest.
 - A loss is only ever of a variety that was in that field's plan. It stays until that variety is planted there again, the field is removed, or the field is planned for a new season, which it starts with none.
 - A field never holds more than it has room for, counting the seed on its way. A family is never asked for more seed than it has spare.
 
 **Particular changes.**
-- Planting a family's own seed takes off the offer just what it adds to the field.
-- Closing a season saves each variety's standing at that moment, and how many are protected, at risk and not planted. It's refused unless some variety is planned or lost in a field that counts.
+- Planting a family's own seed takes off the offer just what it adds to the field, and is refused if the offer has lapsed.
+- Offering seed, or offering it again, makes that one offer this season's, with the number that was given, and changes no other. Changing a number, withdrawing an offer and planting a family's own seed bring no lapsed offer back.
+- Clearing removes exactly those of the offers that it's sent which have lapsed, haven't been offered again since and have no request waiting. It takes no free seed. That the page sends the ones that it asked about is only tested.
+- Closing a season saves each variety's standing at that moment, and how many are protected, at risk and not planted. It changes no offer's number, and it's refused unless some variety is planned or lost in a field that counts.
 - Reporting a loss takes just those varieties out of the field's plan and lists them as lost. It changes no offer or request.
 - Planting from a harvest adds just the amounts that were chosen, of varieties that the family itself harvested from the chosen field. The receiving field is then planned for this season. It keeps what it had, unless that was an earlier season's plan.
 
@@ -41,7 +44,7 @@ Below, a field *counts* if its plan is for this season and its family hasn't lef
 
 **Suggestions.**
 - Each takes 1 to 10 seed potatoes of an unprotected variety to a zone that doesn't have it, and has none on the way. No variety gets two for one zone, or any if the seed on its way will protect it.
-- None is for a field that has a loss from this season.
+- None is for a field that has a loss from this season, or from an offer that has lapsed.
 - Together they fit in the seed and room that are free.
 - Every unprotected variety gets at least one suggestion, or a true reason: its seed is on the way, nobody has free seed, or the suggestions leave no free room in another zone, apart from in fields with a loss.
 - The planner brings each variety up to two zones and no more, unless its seed runs out or earlier varieties have taken every place. So one that's in no zone may get a single suggestion, which won't protect it.
@@ -70,7 +73,8 @@ These aren't proved, but are checked on every change:
 - That disabling a family, or making it a visitor, puts it on the list of those who have left, until it's back.
 - That a season does close once something is planned or lost in it.
 - That planting from a harvest is refused, saying why, if a variety is there already, none is ticked or the season has closed, and that a loss isn't reported into a later season.
-- That data from before harvests were kept still opens. test/upgrade.py starts on a copy that the earlier build wrote.
+- That a family has one offer for each variety, what's listed under "Offered before", and that a variety's screen and "Seed to get back" show only the free seed.
+- That data from before harvests were kept still opens, and that offers from before they lapsed last until the next close. test/upgrade.py and test/upgrade_offers.py start on copies that the earlier builds wrote.
 - That no mutation, and no query that's added later, tells a visitor who keeps a variety. Tests compare all that visitors are sent in pairs of communities that differ in their plantings, offers, handovers, harvests, losses and last season's plans, or in this season's standings, who has left and a field's zone. One of those visitors used to be a family. The compiler also checks that, outside the rules and claims, private rows are only opened through src/access.stet.
 - Which field and whose seed the planner prefers. It doesn't look for the best arrangement, so when other zones have about one place for each variety, it can leave out many that would have fitted.
 - Which names count as the same or as visible, and that a family's fields have different ones.
@@ -78,7 +82,7 @@ These aren't proved, but are checked on every change:
 - The standings on a family's own fields, with and without each field, and those beside its harvest, with their marks. For speed they're counted another way, which generated tests compare with the proved one.
 - That each query that reads the fields takes under half a second among 3,000 of them, for a family with 30 or 330, with and without harvests. test/many_fields.py times that, and slow/full_fields.sh does so with every field full.
 - That a step is taken only once, through races, lost replies and crashes.
-- Everything on the page, such as the questions before "Start empty", a loss or disabling a family, and the season's name beside a visitor's standings. test/large_community.py also opens its longest screens at a phone's width, with 1,300 varieties in 300 fields, and then harvests, plants and loses all 1,300 in one field. No real phone has run it, and no native speaker has read the Spanish yet.
+- Everything on the page, such as the questions before "Start empty", a loss, clearing offers or disabling a family, the total that's ticked in a harvest, and the season's name beside a visitor's standings. test/large_community.py also opens its longest screens at a phone's width, with 1,300 varieties in 300 fields, and then harvests, plants and loses all 1,300 in one field, checking that the total stays in sight, and clears a lapsed offer of each. No real phone or on-screen keyboard has run it, and no native speaker has read the Spanish yet.
 
 ## Finding your way
 
