@@ -102,6 +102,20 @@ test "the server agrees with a plain model, and its suggestions can then all be 
   })
 }
 
+test "seed that replants a field's last loss opens it to suggestions" with scenarios {
+  play(() => {
+    var model = started()
+    model.lose_and_harvest()
+    model.lose(2, none)
+    expect model.get_seed(1, 2, 1)
+    expect model.admin.send(Server.suggestions.advice()).suggestions.is_empty()
+    model.follow_suggestions()
+    suggested = model.admin.send(Server.suggestions.advice()).suggestions
+    expect suggested.map(it => "{it.exposed.variety.name} for {it.field.name}")
+      == ["Variety 2 for Field 2"]
+  })
+}
+
 // Two varieties are in one zone and two in none, and one request is at each open stage.
 fn started() -> Model {
   admin = signed_in("admin")
@@ -503,6 +517,7 @@ fn Model.leave_or_return(edit self, at: Int) {
 // the same time.
 fn Model.follow_suggestions(edit self) {
   advice = @admin.send(Server.suggestions.advice())
+  had_loss = @fields.filter(it => it.lost.has(true)).map(it => copy it.id)
   for it in advice.suggestions {
     from = @offers.find_where(offer => offer.id == it.seed.offer_id) else panic("no such offer")
     to = @fields.find_where(field => field.id == it.field.id) else panic("no such field")
@@ -522,5 +537,8 @@ fn Model.follow_suggestions(edit self) {
     expect (@standing_of(variety) is :protected) == promised
   }
 
-  expect @admin.send(Server.suggestions.advice()).suggestions.is_empty()
+  // Seed that was on its way may have replanted a field's last loss, which opens just that field.
+  reopened =
+    @fields.filter(it => had_loss.has(it.id) and not it.lost.has(true)).map(it => copy it.id)
+  expect @admin.send(Server.suggestions.advice()).suggestions.all(it => reopened.has(it.field.id))
 }
