@@ -25,3 +25,34 @@
 6. **Two families can have one name,** so "Ask Quispe for seed" may be either. Nobody can change a name, and the first admin farms as "Admin".
 
 **Also seen.** The query behind /fields works through every field in the community for each of the family's own. Among 3,000 fields, on a busy machine, that took 0.7 s for a family with 30, and 6 s for one with 330. A name made only of a text-direction mark is accepted, and looks blank.
+
+## Second independent review, 2027-01-08
+
+**Tried.** I read the spec, the server, the page and the claims, and then drove the built server in Chromium. I tried questions and forms left open while another phone changed things, closes with requests waiting, odd names, and 15 ways of typing a harvest's number in each language. I also tried a 320 by 300 screen, eight requests at once for one offer, a kill and restart, a visitor's calls and live updates, and 4,000 varieties, 3,000 fields and 3,000 requests. Nothing let one family change another's rows, brought back a lapsed offer, counted seed or room twice, or panicked.
+
+**Bugs,** worst first. None is fixed yet. The names are those of `three_offers` in src/community.tests.
+
+1. **A loss can take a planting that wasn't shown.**
+   - *Input:* Quispe presses "Report everything lost" on Pampa, which has 5 Ruki and 8 Leona, and leaves the question open. On a second phone it reports the Ruki lost, and plants 20 new Ruki there. It then agrees on the first.
+   - *Right:* it's refused. NOTES.md says that a report "takes only the plantings that were shown then, and is refused if one of them has gone".
+   - *It did:* with no warning, the 20 new Ruki left the plan and were listed as lost. So did 20 that Mamani handed over, and Quispe added to the 5, while the question was open.
+2. **Two zones can still have what reads as one name, so a variety is wrongly Protected.**
+   - *Input:* beside zone "A", add one named "A" followed by U+FFFC, the placeholder for a pasted picture. Plant Leona in a field in each.
+   - *Right:* the name is refused. NOTES.md says that invisible marks don't count in a name, and the page draws the two alike.
+   - *It did:* Zones showed two cards named "A", and Leona was Protected. The empty braille cell, U+2800, is accepted too, and either one gives the catalog a second "Ruki".
+3. **Planting a large harvest freezes the page, and can then fail with a false reason.**
+   - *Input:* harvest 1,300 varieties from one field, open "Plant from our harvest", and press "Add them to the plan". To stand in for a cheap phone, slow Chromium's processor six times.
+   - *Right:* they're planted within seconds. README.md gives 1,300 in one field as a size that's tested at a phone's width.
+   - *It did:* after 54 s it said "That wasn't saved, because the server can't be reached", and planted nothing. The server was up. At that speed 300 varieties took 4 s and 600 took 13 s. At full speed 1,300 took 7 s, 3,000 took 36 s, and 4,000 failed in the same way.
+4. **A variety's screen says that there's no seed or no room when there is.** The first review found this on Suggestions, where it's mended.
+   - *Input:* Quispe asks for all 12 of Mamani's Maki, and Mamani opens Maki's screen. Then Rosa closes the season, and Mamani opens it again before any field is planned.
+   - *Right:* it says that the seed has all been asked for, and then that the fields aren't planned yet.
+   - *It did:* it said "Nobody has any on offer", while Mamani's Seed showed 12 spare. After the close it said "No field in another zone has room", while Loma was empty, with room for 50.
+
+**For the owner to decide.** I saw each of these, and the spec doesn't settle it.
+
+1. **An unanswered request for lapsed seed keeps its variety out of the suggestions, for any number of seasons.** Quispe asked for Mamani's Maki, and nobody answered. Three closes later a third family offered 30 fresh Maki. There was no suggestion, and Maki, still in one zone, was listed as "On the way". This bears on the open question in NOTES.md.
+2. **A visitor can tell when each variety was added, however long ago.** The public catalog sends each variety's id, which begins with that time. The first screen asks each family to add its own varieties, so those added in one sitting are likely one family's. It names nobody, but whoever knows who keeps one of them can guess the rest.
+3. **A field can't be made smaller than last season's plan until it's planned again.** After a close, changing Pampa to hold 10 was refused with "This field's plan already needs room for 13", though that plan no longer counts.
+
+**Also seen.** On a phone, the notice after asking for seed covers the navigation bar. A search of the catalog for "Q´ello", with an acute accent for the apostrophe, doesn't find "Q'ello Runtu".
