@@ -12,49 +12,56 @@ Open http://127.0.0.1:8081 and sign in. Under People, in the account menu, invit
 
 ## What's proved
 
-The proofs cover the server's own code, up to what a query returns or a mutation saves. They don't cover the page, or a call that panics. They take on trust Stet's store, each caller's identity and role, the saved list of families that have left, and that two zones really are different places.
+The proofs cover the server's own code, up to what a query returns or a mutation saves. They don't cover the page, or a call that panics. They say what a change does if it's accepted: that a good one is accepted is only tested. They take on trust Stet's store, each caller's identity and role, the saved list of families that have left, and that two zones really are different places.
 
-Below, a field *counts* if its plan is for this season and its family hasn't left. Seed and room are *free* if no request holds them, their family hasn't left, the seed's offer hasn't lapsed, and the room's field counts. src/facts.stet defines the words that the claims use.
+The rules below use these words, and src/facts.stet defines those that the claims use.
+- A field *counts* if its plan is for this season and its family hasn't left.
+- Seed is *free* if no request holds it, its offer hasn't lapsed and its family hasn't left. Room is *free* if no request holds it and its field counts.
+- Seed is *on its way* from when it's asked for until it's planted or the request ends. That includes a request that nobody has answered, even if its offer lapsed seasons ago.
+- A *harvest* is what a field held when the latest season closed.
 
-**Changes.** No mutation can break these rules, and each change is checked against them too.
-- Only a family changes its own fields and offers, or asks for seed for its own field. Only the giver hands seed over or declines, and only the receiver plants it or cancels, each in its turn.
-- When a family is put on the list of those who have left, every request to or from it that hasn't been handed over ends in that change, and no new one is made while it's on the list. A request ends in no other way without a family's step, and an ended one never reopens.
-- A request is for its offer's variety, which never changes. Handing over takes just the amount that was asked for off the offer, and planting adds just that to the field. No other step changes either.
-- An offer is dated with the season that it's made or offered again in. A close makes every offer lapse, and no new request is for a lapsed one. Only its own family can bring it back, and no step of a request for it does so.
-- Only a coordinator changes zones, places a field, corrects a variety, says who has left or closes a season. A closed season's standings and totals never change.
+**Every change.** No mutation can break these rules, and each change is checked against them too.
+- Nobody but a family itself changes its fields and offers, or asks for seed for its fields.
+- Only the giver hands seed over or declines, and only the receiver plants it or cancels, each in its turn.
+- When a family leaves, each request to or from it that hasn't been handed over ends at once, and no new one is made until it's back. Otherwise only its two families can end a request, and an ended one never reopens.
+- A request is for its offer's variety, which never changes. Handing over takes just the amount that was asked for off the offer, and planting adds just that to the field. No other step of a request changes either.
+- Closing a season makes every offer lapse. No new request is for a lapsed offer, and only its own family can bring it back. A request that was already waiting can still be handed over, which doesn't bring it back.
+- Only a coordinator changes zones, puts a field in one, corrects a variety, says who has left or closes a season. A closed season's standings and totals never change.
 - Closing a season replaces every harvest with exactly the name, plan and losses of each field that counts, under its own family. No other change touches a harvest.
-- A loss is only ever of a variety that was in that field's plan. It stays until that variety is planted there again, the field is removed, or the field is planned for a new season, which it starts with none.
+- A field can only lose a variety that was in its plan. The loss stays until that variety is planted there again, or the field is removed or planned for a new season, which it starts with no losses.
 - A field never holds more than it has room for, counting the seed on its way. A family is never asked for more seed than it has spare.
 
 **Particular changes.**
 - Planting a family's own seed takes off the offer just what it adds to the field, and is refused if the offer has lapsed.
 - Offering seed, or offering it again, makes that one offer this season's, with the number that was given, and changes no other. Changing a number, withdrawing an offer and planting a family's own seed bring no lapsed offer back.
-- Clearing removes exactly those of the offers that it's sent which have lapsed, haven't been offered again since and have no request waiting. It takes no free seed. That the page sends the ones that it asked about is only tested.
+- Clearing removes exactly the offers that the page names, if they have lapsed, haven't been offered again since and have no request waiting. It takes no free seed. That the page names the ones that it asked about is only tested.
 - Closing a season saves each variety's standing at that moment, and how many are protected, at risk and not planted. It changes no offer's number, and it's refused unless some variety is planned or lost in a field that counts.
-- Reporting a loss takes just those varieties out of the field's plan and lists them as lost. It changes no offer or request.
+- Reporting a loss takes just the varieties that were named out of the field's plan, and lists them as lost. It changes no offer or request. It isn't proved that those are still the plantings that the family was shown.
 - Planting from a harvest adds just the amounts that were chosen, of varieties that the family itself harvested from the chosen field. The receiving field is then planned for this season. It keeps what it had, unless that was an earlier season's plan.
 
 **Protection.**
-- The catalog lists each variety once. There and on its own screen, a family is told that a variety is protected exactly when it's in fields that count in two different zones. Its other standings are right too: one zone only, zone unknown and not planted.
+- The catalog lists each variety once. There and on the variety's screen, a family is told that it's protected exactly when it's in fields that count in two different zones. The other standings are right too: one zone only, zone unknown and not planted.
 - A family is shown every zone, and what its failure would take: exactly its varieties that no other zone has. So no zone's failure takes a protected variety.
 
-**What's missing.**
-- In the catalog and on its own screen, a family is told that a variety is lost exactly when it's in no field that counts, and one that counts has lost it. One in no such field is otherwise "Not replanted" exactly when a family that's still here harvested it.
-- So each variety in the catalog that such a family harvested is in a field that counts, or has a mark. That a harvested variety stays in the catalog is checked on every change.
+**Lost and forgotten varieties.**
+- In the catalog and on the variety's screen, a variety that's in no field that counts is marked "Lost this season" exactly when a field that counts has lost it. Otherwise it's marked "Not replanted" exactly when it's in the harvest of a family that's still here. No other variety has a mark.
+- So each variety in such a harvest is in a field that counts, or has a mark. That it stays in the catalog is checked on every change.
 
 **Suggestions.**
-- Each takes 1 to 10 seed potatoes of an unprotected variety to a zone that doesn't have it, and has none on the way. No variety gets two for one zone, or any if the seed on its way will protect it.
+- Each takes 1 to 10 seed potatoes of an unprotected variety to a zone that doesn't have it, and has none on its way. No variety gets two for one zone, or any if the seed on its way would protect it.
 - None is for a field that has a loss from this season, or from an offer that has lapsed.
 - Together they fit in the seed and room that are free.
-- Every unprotected variety gets at least one suggestion, or a true reason: its seed is on the way, nobody has free seed, or the suggestions leave no free room in another zone, apart from in fields with a loss.
-- The planner brings each variety up to two zones and no more, unless its seed runs out or earlier varieties have taken every place. So one that's in no zone may get a single suggestion, which won't protect it.
-- A suggestion is for fewer than 10 only when the suggestions use up its offer or its field. Another offer or field may still have more.
-- Varieties that are in one zone are listed before those in none. That the planner is given them in that order is only tested.
+- Every unprotected variety gets at least one suggestion, or a true reason: its seed is on its way, nobody has free seed, or the suggestions leave no free room in another zone, apart from in fields with a loss.
 
-**Visitors.** What a query tells a visitor depends only on the catalog, the closed seasons and their own name, so no harvest, loss or mark reaches them, and no standing or total of the open season. That's proved of each query in src/privacy.stet, which today is all but the coordinators' list of people. It doesn't cover mutations, or timing. The standing that a visitor is sent for a variety is the one that the latest closed season saved, or none if it saved none.
+Three more rules are proved only of the planner, for whatever list of varieties, seed and room it's given. That it's given all the free seed, with the varieties that are in one zone ahead of those in none, is only tested.
+- It serves the varieties in the order that they're given.
+- It brings each up to two zones and no more, unless its seed runs out or earlier varieties have taken every place. So one that's in no zone may get a single suggestion, which won't protect it.
+- It suggests fewer than 10 only when the suggestions use up that offer or that field. Another offer or field may still have more.
+
+**Visitors.** What a query tells a visitor depends only on the catalog, the closed seasons and their own name. So they're sent no harvest, loss or mark, and no standing or total of the open season. A variety's standing is the one that the latest closed season saved, or none if it saved none. This is proved of each query in src/privacy.stet, which today is all but the coordinators' list of people. It doesn't cover mutations, or timing.
 
 A visitor can still guess at a family's varieties in two ways:
-- **A new entry.** Names and descriptions are public at once. Someone who knows which family has just added a variety can guess that it keeps it.
+- **When a variety was added.** Names and descriptions are public at once, and each variety's id shows when it was added, even years later. Those that were added together are likely one family's, and someone who knows which family added one can guess that it keeps it.
 - **A season that few families planned.** Its standings show what those few planted between them. If just one did, they show exactly its varieties.
 
 ## What's checked at run time
