@@ -56,3 +56,43 @@
 3. **A field can't be made smaller than last season's plan until it's planned again.** After a close, changing Pampa to hold 10 was refused with "This field's plan already needs room for 13", though that plan no longer counts.
 
 **Also seen.** On a phone, the notice after asking for seed covers the navigation bar. A search of the catalog for "Q´ello", with an acute accent for the apostrophe, doesn't find "Q'ello Runtu".
+
+## Third independent review, 2027-01-08
+
+**Tried.** I read the spec, the server, the page and the Spanish, and then drove the built server in Chromium, by touch and by mouse. I looked where the second review didn't:
+- **Accounts:** inviting someone again, joining through a mail relay over plain HTTP, losing or regaining a role with screens open, Back after signing out, and restarts with another admin's address.
+- **The page:** second taps on a slow connection, rows that move under a finger, the variety picker, narrow phones in Peruvian Spanish, and 30 pages open at once on 1,300 varieties.
+- **The server:** the planner's preferences, 300 seasons, a second server on the same data, and a journal that's cut short or damaged, which it refuses to open.
+
+Nothing let one family change another's rows, showed a family's screens after it had signed out, or panicked. I couldn't try the Dockerfile or out/backup, since `stet deploy docker` needs a tool that wasn't installed.
+
+**Bugs,** worst first. None is fixed yet, and nor are the second review's. The names are those of `three_offers` in src/community.tests.
+
+1. **On a slow connection, a second tap lets in a stranger, or hands over the wrong seed.**
+   - *Input:* Huaman and Stranger have joined, and are waiting. On a phone whose replies take 1 s, Rosa taps "Let in" beside Huaman. She taps the same spot again 1.2 s later, which is 0.1 s after the reply has moved Stranger's row there. Mamani does the same with "We handed it over", while Quispe is asking for 10 Maki and 20 Ruki.
+   - *Right:* only the row that was tapped first is acted on. Nobody can read a new row in 0.1 s, and the page does stop such a tap when someone else's change has moved the row.
+   - *It did:* with no question or notice, Stranger became a family, and could see that Mamani keeps Maki. Both requests were marked as handed over, which Mamani can't undo. Its offer of Ruki was gone, even after Quispe canceled. On a fast connection, taps half a second apart let in both too, though a quicker double tap didn't.
+2. **A variety is suggested one seed potato, when there's seed and room for 10.**
+   - *Input:* start afresh. Mamani grows Alqa, Bole, Huayro, Imilla, Leona and Maki in zone B. It offers 12 Maki, and 2 of each of the others. Quispe has two empty fields in zone A: Pampa holds 50, and Huerta holds 1.
+   - *Right:* 10 Maki for Pampa, which has room for 40 beside the other five suggestions. NOTES.md says that suggestions "prefer a field with room for all 10" before anything else, and room isn't short here.
+   - *It did:* it suggested 1 Maki for Huerta. Once Quispe had asked for that, Maki got no other suggestion, so its second zone rests on one plant.
+3. **"Start empty" can erase a later season's plan than the one that it asked about.** This is rare, since it takes a close while the question is open.
+   - *Input:* after a close, Quispe presses "Start empty" on Pampa, is told that 4 varieties will go, and loses its connection. On a second phone it plants the same again, and adds a fifth variety. Rosa closes that season. The first phone reconnects, and Quispe agrees.
+   - *Right:* it's refused, as a loss, a planting from a harvest and a close are once their season has closed. NOTES.md says that the question gives how many varieties will go.
+   - *It did:* it erased all 5, while the question still said 4. They could still be planted from the harvest.
+4. **Ordinary names break two screens on a phone.**
+   - *Input:* use a 360 by 740 screen, in Spanish. Rename Mamani "Familia Mamani Huillca de Pampallaqta", and have it offer 120 Qhachun Waqachi, of which Quispe asks for 10. Quispe opens that variety's screen, and Mamani opens Seed.
+   - *Right:* both fit. A person's name may have 100 characters, and this one has 37.
+   - *It did:* the variety's screen was 434 wide, with the navigation bar out of sight. The button that asks for seed ran off the screen, and the one in its form lost the words "Pedir semilla". On Seed, the offer's name was drawn three letters to a line, as "Qha", "chu", "n".
+5. **In Spanish, People can't be searched by the roles that it shows.**
+   - *Input:* with a visitor waiting, search People for "Visitante", and then for "Familia".
+   - *Right:* it finds the rows that show that word, as the catalog does for "Protegida".
+   - *It did:* it found nobody. The English "visitor", which isn't on the screen, found the visitor.
+
+**For the owner to decide.** I saw each of these, and the spec doesn't settle it.
+
+1. **Should a suggestion avoid the zone where that variety has just been lost?** Only the field itself is avoided. After Leona was lost in Pampa, 3 of its last 6 seed potatoes were suggested for another field in zone A, though a field in a third zone had room. The spec says that a zone's fields tend to suffer the same disease.
+2. **Should a coordinator be told when a family says that a field is somewhere else?** Quispe gave Pampa a new name, and "Next to Mamani's Wayqo" as its place, as a family might when it moves its potatoes. It stayed in zone A, Ruki stayed Protected, and Zones flagged nothing.
+3. **Should removing a zone be refused if its fields have changed since the question was asked?** Rosa was asked about an empty zone, another coordinator moved Wayqo into it, and Rosa's answer still removed it. The question never says how many fields or protected varieties are at stake.
+
+**Also seen.** A family's name that ends in U+202E, an invisible mark that reverses text, is accepted. Its request for 12 then reads "Quispe.21 rof uoy sksa".
