@@ -1,5 +1,5 @@
 // Reporting losses, in the community of `three_fields`.
-import calls { Seen }
+import calls { Edit, Seen }
 import test_tabs { BrowserTab, css }
 import server/scenarios { anonymous }
 import ../share/standing { Tally }
@@ -114,10 +114,11 @@ test "a report takes only what was shown, in the season that it was shown in"
     tab = ayllu.quispe.open_tab("/fields")
     start_reporting_all(tab)
     if each(true, false) {
-      ayllu.quispe.send(Server.farm.plant(ayllu.id("Pampa"), ayllu.id("Bole"), 1))
+      ayllu.quispe.send(Server.farm.plant(ayllu.id("Pampa"), ayllu.id("Bole"), 4))
       scenarios.wait(15s)
       tab.click("Report the loss")
-      expect lost_in_pampa(ayllu) == ["Leona", "Ruki"] and first_field(ayllu.quispe).room == 49
+      expect lost_in_pampa(ayllu) == ["Leona", "Ruki"] and first_field(ayllu.quispe).room == 46
+      expect planted_in_pampa(ayllu) == ["4 Bole"]
     } else {
       village.close_season(ayllu.rosa)
       ayllu.quispe.send(Server.farm.replan(ayllu.id("Pampa"), true))
@@ -126,6 +127,59 @@ test "a report takes only what was shown, in the season that it was shown in"
       expect tab.is_visible("That season has closed, so nothing was changed.")
       expect first_field(ayllu.quispe).room == 37
     }
+  })
+}
+
+fn planted_in_pampa(ayllu: Community) -> List<Text> {
+  first_field(ayllu.quispe).plantings.map(it => "{it.count} {it.variety.name}")
+}
+
+const field_has_changed = "This field has changed, so no loss was reported. Please look again."
+
+test "a report is refused if a variety has been planted anew, or added to, since it was shown"
+    with scenarios, test_tabs {
+  play(() => {
+    ayllu = community.three_offers()
+    (quispe, pampa) = (ayllu.quispe, ayllu.id("Pampa"))
+    tab = quispe.open_tab("/fields")
+    start_reporting_all(tab)
+    is_planted_anew = each(true, false)
+    if is_planted_anew {
+      ayllu.lose(["Ruki"])
+      quispe.send(Server.farm.plant(pampa, ayllu.id("Ruki"), 20))
+    } else {
+      id = quispe.send(Server.handovers.ask(ayllu.id("Mamani's Ruki"), pampa, 20))
+      take_step(ayllu.mamani, id, :asked, :given)
+      take_step(quispe, id, :given, :planted)
+    }
+
+    scenarios.wait(15s)
+    tab.click("Report the loss")
+    expect planted_in_pampa(ayllu)
+      == ["8 Leona", if is_planted_anew { "20 Ruki" } else { "25 Ruki" }]
+    expect lost_in_pampa(ayllu).is_empty() and tab.is_visible(field_has_changed)
+  })
+}
+
+test "a report of one planting is refused if its number has changed, and can be made again"
+    with scenarios, test_tabs {
+  play(() => {
+    ayllu = community.three_offers()
+    tab = ayllu.quispe.open_tab("/fields")
+    tab.click("Change Ruki")
+    tab.click("Report it lost")
+    _ = ayllu.quispe.send(
+      Server.farm.change_count(ayllu.id("Pampa"), ayllu.id("Ruki"), Edit.of(5, 7))
+    )
+    scenarios.wait(each(0s, 15s))
+    tab.click("Report the loss")
+    expect planted_in_pampa(ayllu) == ["8 Leona", "7 Ruki"]
+    expect lost_in_pampa(ayllu).is_empty() and tab.is_visible(field_has_changed)
+
+    tab.click("Change Ruki")
+    tab.click("Report it lost")
+    tab.click("Report the loss")
+    expect planted_in_pampa(ayllu) == ["8 Leona"] and lost_in_pampa(ayllu) == ["Ruki"]
   })
 }
 
