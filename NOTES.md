@@ -52,6 +52,7 @@
 A field *counts* if its plan is for this season and its family hasn't left.
 
 - A planting that's reported lost leaves the plan and frees its room. That changes no offer and no request.
+- A loss takes only the plantings that the family was shown.
 - A field lists a loss until that variety is planted there again in any way, the field is removed or the season closes.
 - No seed is suggested for a field while it has a loss from this season. Its family may still plant or ask for seed there.
 - A family's harvest is exactly the name, plan and losses of each of its fields that counted at the latest close. Nothing but the next close changes it, not even planting from it or removing the field.
@@ -87,7 +88,7 @@ A field *counts* if its plan is for this season and its family hasn't left.
 - The form that closes a season only ever closes the one that it was opened in.
 - When a season closes, each field's plan stops counting until its family plans the field again, with the same varieties, from its harvest or from empty. Open requests carry over. The form says that offers will lapse.
 - "Start empty" asks first, naming the field and how many varieties will go, unless the old plan has none.
-- Reporting a loss asks first. It takes only the plantings that were shown then, and is refused if one of them has gone or the season has closed since.
+- Reporting a loss asks first. It's refused, and loses nothing, if a planting that was shown then has gone or has another number, or if the season has closed since. A variety that's added meanwhile stays.
 - Seasons that closed before harvests were kept have none. A family that's away at a close has no harvest from it.
 - "Plant from our harvest" is on every field of a family that harvested something. It offers each of last season's fields that had varieties, by its name at the close. They start ticked, with last season's numbers and today's standings, leaving out those already in the receiving field this season.
 - That form keeps in sight the total that's ticked, and how many too many that is, if any. A number that's blank or isn't valid adds nothing.

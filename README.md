@@ -10,6 +10,10 @@ Open http://127.0.0.1:8081 and sign in. Under People, in the account menu, invit
 
 `stet prove` checks the proofs, and `stet test --scripts` runs the tests. They need Node 22.15 or later, Chromium and Python 3.
 
+## Limits
+
+- **A planting is known by its variety and its number.** So if 5 Ruki are replaced by another 5 Ruki while a family is being asked about a loss, agreeing loses the new ones.
+
 ## What's proved
 
 The proofs cover the server's own code, up to what a query returns or a mutation saves. They don't cover the page, or a call that panics. They say what a change does if it's accepted: that a good one is accepted is only tested. They take on trust Stet's store, each caller's identity and role, the saved list of families that have left, and that two zones really are different places.
@@ -36,7 +40,7 @@ The rules below use these words, and src/facts.stet defines those that the claim
 - Offering seed, or offering it again, makes that one offer this season's, with the number that was given, and changes no other. Changing a number, withdrawing an offer and planting a family's own seed bring no lapsed offer back.
 - Clearing removes exactly the offers that the page names, if they have lapsed, haven't been offered again since and have no request waiting. It takes no free seed. That the page names the ones that it asked about is only tested.
 - Closing a season saves each variety's standing at that moment, and how many are protected, at risk and not planted. It changes no offer's number, and it's refused unless some variety is planned or lost in a field that counts.
-- Reporting a loss takes just the varieties that were named out of the field's plan, and lists them as lost. It changes no offer or request. It isn't proved that those are still the plantings that the family was shown.
+- Reporting a loss takes just the plantings that the page names out of the field's plan, and lists them as lost. It's refused unless each still has the number that the page gives, and it changes no offer or request. That the page names the ones that it showed is only tested.
 - Planting from a harvest adds just the amounts that were chosen, of varieties that the family itself harvested from the chosen field. The receiving field is then planned for this season. It keeps what it had, unless that was an earlier season's plan.
 
 **Protection.**

@@ -155,5 +155,6 @@ fn offer_for_first_family() {
 
 fn plant_and_lose(family: TestClient, field_id: Str, variety_id: Str, season: Int) {
   family.send(Server.farm.plant(field_id, variety_id, 1))
-  family.send(Server.farm.report_loss(field_id, Seen.of(season), [Text(variety_id)]))
+  dead = farm.ShownPlanting { variety_id, count: 1 }
+  family.send(Server.farm.report_loss(field_id, Seen.of(season), [dead]))
 }

@@ -117,8 +117,7 @@ pub fn Community.start_new_season(self) {
 
 // Quispe reports these lost in Pampa.
 pub fn Community.lose(self, names: [Str]) {
-  season = Seen.of(@quispe.send(Server.seasons.past()).size)
-  @quispe.send(Server.farm.report_loss(@id("Pampa"), season, names.map(it => @id(it))))
+  village.lose(@quispe, @id("Pampa"), names.map(it => @id(it)))
 }
 
 pub fn Community.remove_variety(self, name: Str) {

@@ -194,22 +194,30 @@ export mutation unplant(user: User, edit db: State, id: Text, seen: Seen<Plantin
   db.fields.put(id, Private(land.family_id, land.field))
 }
 
-// The page sends the varieties that it showed, so one that's planted meanwhile isn't lost unseen.
+// A planting as the family was shown it.
+pub data ShownPlanting { variety_id: Text, count: Count }
+
+// The page sends the plantings that it showed, so nothing that's planted meanwhile is lost unseen.
 export mutation report_loss(
   user: User,
   edit db: State,
   id: Text,
   season: Seen<Int>,
-  variety_ids: List<Text>,
+  dead: List<ShownPlanting>,
 ) {
   // Just these leave the plan, and are listed as lost.
   claim if succeeds {
     every it: Text {
       was_lost = facts.field(old db, id)?.lost.has(it) == true
-      facts.planted(db, id, it)
-          == (if variety_ids.has(it) { 0 } else { facts.planted(old db, id, it) })
-        and facts.field(db, id)?.lost.has(it) == (was_lost or variety_ids.has(it))
+      is_dead = any one in dead { one.variety_id == it }
+      facts.planted(db, id, it) == (if is_dead { 0 } else { facts.planted(old db, id, it) })
+        and facts.field(db, id)?.lost.has(it) == (was_lost or is_dead)
     }
+  }
+
+  // Each had just the number that the family was shown.
+  claim if succeeds {
+    every it in dead { facts.planted(old db, id, it.variety_id) == it.count }
   }
 
   claim identical(db.offers, old db.offers) and identical(db.handovers, old db.handovers)
@@ -218,16 +226,19 @@ export mutation report_loss(
   check_same_season(db, season)
   check_current(land)
   var plantings = copy land.field.plantings, lost = copy land.field.lost
-  for done, variety_id in variety_ids {
+  for done, ShownPlanting { variety_id, count } in dead {
     invariant plantings.values().sum() <= land.field.planted()
-    invariant every it in variety_ids[..done] { land.field.plantings.has(it) }
+    invariant every it in dead[..done] { land.field.plantings.get(it.variety_id) == it.count }
     invariant every it: Text {
-      is_dead = variety_ids[..done].has(it)
+      is_dead = any one in dead[..done] { one.variety_id == it }
       lost.has(it) == (is_dead or land.field.lost.has(it))
         and plantings.get(it) == if is_dead { none } else { land.field.plantings.get(it) }
     }
 
-    _ = planted_count(land, variety_id)
+    if planted_count(land, variety_id) != count {
+      fail calls.invalid("This field has changed, so no loss was reported. Please look again.")
+    }
+
     _ = plantings.swap_remove(variety_id)
     _ = lost.add(variety_id)
   }

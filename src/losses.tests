@@ -5,7 +5,7 @@ import server/scenarios { anonymous }
 import ../share/standing { Tally }
 import ./account { joined, signed_in }
 import ./community { Community }
-import ./farm
+import ./farm { ShownPlanting }
 import ./handovers { take_step }
 import ./inbox
 import ./main { play }
@@ -25,7 +25,8 @@ test "a family reports a whole field lost, after confirming" with scenarios, tes
     ayllu = community.three_fields()
     _ = ayllu.mamani.send(Server.seed.offer(ayllu.id("Ruki"), 10))
     before = first_field(ayllu.quispe)
-    reporting = Server.farm.report_loss(ayllu.id("Pampa"), Seen.of(0), [ayllu.id("Ruki")])
+    ruki = ShownPlanting { variety_id: ayllu.id("Ruki"), count: 5 }
+    reporting = Server.farm.report_loss(ayllu.id("Pampa"), Seen.of(0), [ruki])
     for other in [copy ayllu.mamani, copy ayllu.rosa, signed_in("admin"), joined("tourist")] {
       expect other.send(reporting) fails e and e.kind is :forbidden
     }
@@ -186,9 +187,13 @@ test "a report of one planting is refused if its number has changed, and can be 
 test "only what's in this season's plan can be lost" with scenarios {
   play(() => {
     ayllu = community.three_fields()
-    expect ayllu.lose(["Ruki", "Maki"]) fails e and e.kind is :not_found
+    (quispe, pampa) = (ayllu.quispe, ayllu.id("Pampa"))
+    dead = ["Ruki", "Maki"].map(name => ShownPlanting { variety_id: ayllu.id(name), count: 5 })
+    expect quispe.send(Server.farm.report_loss(pampa, Seen.of(0), dead)) fails e
+      and e.kind is :not_found
     village.close_season(ayllu.rosa)
-    expect ayllu.lose(["Ruki"]) fails e and e.message == "Plan this field for the new season first."
+    expect quispe.send(Server.farm.report_loss(pampa, Seen.of(1), dead[..1])) fails e
+      and e.message == "Plan this field for the new season first."
     expect first_field(ayllu.quispe).plantings.size == 2
   })
 }

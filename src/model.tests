@@ -5,7 +5,7 @@ import server/scenarios { Reply, TestClient, anonymous }
 import ../share/stage { Side, Stage }
 import ../share/standing { Mark, Standing }
 import ./account { signed_in }
-import ./farm
+import ./farm { ShownPlanting }
 import ./handovers { Progress }
 import ./inbox { Inbox }
 import ./main { play }
@@ -348,8 +348,16 @@ fn Model.lose(edit self, at: Int, pick: u8?) {
   planted = [0, 1, 2, 3].filter(it => field.counts[it] > 0)
   if planted.is_empty() { return }
   dead: List<Int> = if pick is some(one) { [planted[Int(one) % planted.size]] } else { planted }
-  call = Server.farm.report_loss(field.id, Seen.of(@season), dead.map(it => copy @variety_ids[it]))
-  if not is_accepted(@families[field.family].client.post_call(call), @is_farmed(field)) { return }
+  client = @families[field.family].client
+  var shown =
+    dead.map(it => ShownPlanting { variety_id: @variety_ids[it], count: field.counts[it] })
+  call = Server.farm.report_loss(field.id, Seen.of(@season), shown)
+
+  // It's first tried as if the last of them had been shown with another number.
+  shown[dead.size - 1].count += 1
+  stale = Server.farm.report_loss(field.id, Seen.of(@season), shown)
+  _ = is_accepted(client.post_call(stale), false)
+  if not is_accepted(client.post_call(call), @is_farmed(field)) { return }
   for variety in dead {
     @fields[at].counts[variety] = 0
     @fields[at].lost[variety] = true

@@ -120,10 +120,10 @@ test "a visitor can't tell what was harvested or lost, or by whom" with scenario
       outsiders: visitors,
       () => {
         for variety in ["Ruki", "Leona"] { _ = keep(ayllu, "Quispe", variety, 5) }
-        lose(ayllu, "Quispe", "Leona", 0)
+        lose(ayllu, "Quispe", "Leona")
         close_the_season(ayllu)
         _ = plan_again(ayllu, "Quispe", true)
-        lose(ayllu, "Quispe", "Ruki", 1)
+        lose(ayllu, "Quispe", "Ruki")
         ayllu.quispe.post_call(Server.seed_back.list())
       },
       () => {
@@ -135,9 +135,8 @@ test "a visitor can't tell what was harvested or lost, or by whom" with scenario
   })
 }
 
-fn lose(ayllu: Community, name: Str, variety: Str, season: Int) {
-  ayllu.family_named(name)
-    .send(Server.farm.report_loss(ayllu.id("{name}'s field"), Seen.of(season), [ayllu.id(variety)]))
+fn lose(ayllu: Community, name: Str, variety: Str) {
+  village.lose(ayllu.family_named(name), ayllu.id("{name}'s field"), [ayllu.id(variety)])
 }
 
 test "a visitor can't read off the first field that's planned again" with scenarios, test_tabs {

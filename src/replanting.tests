@@ -143,7 +143,7 @@ test "what nobody has replanted is listed first, and what the family has lost is
     close_season(ayllu.rosa)
     mamani.send(Server.farm.replan(wayqo, false))
     for name in ["Bole", "Leona"] { mamani.send(Server.farm.plant(wayqo, ayllu.id(name), 1)) }
-    mamani.send(Server.farm.report_loss(wayqo, Seen.of(1), [ayllu.id("Leona")]))
+    village.lose(mamani, wayqo, [ayllu.id("Leona")])
     tab = quispe.open_tab("/fields")
     expect still_to_plant_on(tab)
       == ["Not replanted", "Ruki", "Lost this season", "Leona", "In other families' plans", "Bole"]
@@ -283,10 +283,11 @@ test "a close keeps whatever was planted or lost just before it, and refuses the
     close_season(admin)
     quispe.send(Server.farm.replan(pampa, false))
     quispe.send(Server.farm.plant(pampa, ids[0], 5))
+    leona = farm.ShownPlanting { variety_id: ids[0], count: 5 }
     ruki = [Choice { variety_id: ids[1], count: 7 }]
     replies = simulate(only: [], () => tasks.map_index(4, i => match i {
       0 => admin.post_call(Server.seasons.close(Seen.of(1), "2027–28"))
-      1 => quispe.post_call(Server.farm.report_loss(pampa, Seen.of(1), [copy ids[0]]))
+      1 => quispe.post_call(Server.farm.report_loss(pampa, Seen.of(1), [copy leona]))
       else => quispe.post_call(Server.replanting.plant(pampa, Seen.of(1), pampa, copy ruki))
     }))
 

@@ -5,7 +5,7 @@ import ../share/potato { Description }
 import ../share/standing { Standing }
 import ../share/zone { Threat, ZoneDetails }
 import ./account { signed_in }
-import ./farm { FieldDetails, OwnField }
+import ./farm { FieldDetails, OwnField, ShownPlanting }
 import ./people { invited }
 import ./seasons
 import ./varieties
@@ -22,6 +22,17 @@ pub fn add_field(who: TestClient, name: Str, capacity: Int) -> Text {
 }
 
 pub fn first_field(who: TestClient) -> OwnField { copy who.send(Server.farm.fields())[0] }
+
+// Reports these varieties lost, with the numbers that the field has now.
+pub fn lose(who: TestClient, field_id: Str, variety_ids: [Text]) {
+  field = who.send(Server.farm.fields()).first_where(it => it.id == field_id) else panic("no field")
+  dead = variety_ids.map(variety_id => ShownPlanting {
+    variety_id,
+    count: field.plantings.first_where(it => it.variety.id == variety_id)?.count else panic("not planted"),
+  })
+
+  who.send(Server.farm.report_loss(field_id, Seen.of(field.season), dead))
+}
 
 pub fn add_zone(
   who: TestClient,

@@ -140,7 +140,8 @@ def check_whole_catalog(tab, admin):
     tab.wait_for("article > .list li", VARIETIES)
     print(f"planting a harvest: {1000 * (time.monotonic() - start):.0f} ms")
 
-    timed(admin, "farm/report_loss", id=field, season=2, variety_ids=ids)
+    dead = [{"variety_id": id, "count": 1} for id in ids]
+    timed(admin, "farm/report_loss", id=field, season=2, dead=dead)
     show(tab, admin, "/fields", ".losses li", VARIETIES)
     timed(admin, "seasons/close", number=2, name="Third")
     show(tab, admin, "/seed", "#missed article", VARIETIES)

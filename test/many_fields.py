@@ -74,8 +74,8 @@ def next_season(admin, families):
     plans = [(family, family.call("farm/fields")) for family in families]
     for family, fields in plans[:TIMED_FAMILIES]:
         for field in fields[:LOST_FIELDS]:
-            ids = [planting["variety"]["id"] for planting in field["plantings"]]
-            family.call("farm/report_loss", id=field["id"], season=0, variety_ids=ids)
+            dead = [{"variety_id": it["variety"]["id"], "count": 10} for it in field["plantings"]]
+            family.call("farm/report_loss", id=field["id"], season=0, dead=dead)
 
     start = time.monotonic()
     admin.call("seasons/close", number=0, name="First")

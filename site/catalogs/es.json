@@ -415,6 +415,7 @@
   "text: This changed to “{text}” while you were editing.": "Esto cambió a «{text}» mientras usted lo editaba.",
   "text: This changed while you were editing.": "Esto cambió mientras usted lo editaba.",
   "text: This field has already been planned for this season.": "Esta chacra ya se planificó para esta campaña.",
+  "text: This field has changed, so no loss was reported. Please look again.": "Esta chacra ha cambiado, así que no se registró ninguna pérdida. Revísela de nuevo.",
   "text: This field's plan already needs room for {count}.": "El plan de esta chacra ya necesita espacio para {count}.",
   "text: This form hasn't finished loading. Please try again.": "El formulario no ha terminado de cargar. Inténtelo de nuevo.",
   "text: This is only for families. Ask a coordinator to let you in.": "Esto es solo para las familias. Pida a quien coordina que admita a la suya.",

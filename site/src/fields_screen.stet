@@ -5,7 +5,7 @@ import locale
 import messages
 import widgets/dialog
 import widgets/menus
-import ../../src/farm { OwnField, Planting }
+import ../../src/farm { OwnField, Planting, ShownPlanting }
 import ../../src/replanting { Source, Waiting }
 import ../../src/seasons
 import ./field_forms { EditFieldDialog, NewFieldDialog, PlantDialog, RecountDialog }
@@ -211,10 +211,10 @@ fn report_loss(take field: OwnField, take plantings: List<Planting>, question: S
     is_destructive: true,
   )
   if not is_sure { return }
-  ids = plantings.map(it => copy it.variety.id)
+  dead = plantings.map(it => ShownPlanting { variety_id: it.variety.id, count: it.count })
 
   // allow(unchecked-edit): `field` was copied when the question was asked, so no refresh changes it.
-  await Server.farm.report_loss(field.id, Seen.of(field.season), ids)
+  await Server.farm.report_loss(field.id, Seen.of(field.season), dead)
 }
 
 // The choice is the family's, but they're told what it would cost the community.
