@@ -87,7 +87,7 @@ A field *counts* if its plan is for this season and its family hasn't left.
 - A season can be closed only if some variety is planned or lost in a field that counts. That field needn't have a zone.
 - The form that closes a season only ever closes the one that it was opened in.
 - When a season closes, each field's plan stops counting until its family plans the field again, with the same varieties, from its harvest or from empty. Open requests carry over. The form says that offers will lapse.
-- "Start empty" asks first, naming the field and how many varieties will go, unless the old plan has none.
+- "Start empty" asks first, naming the field and how many varieties will go, unless the old plan has none. It's refused if the field has been planned again since, even for a season that has closed too.
 - Reporting a loss asks first. It's refused, and loses nothing, if a planting that was shown then has gone or has another number, or if the season has closed since. A variety that's added meanwhile stays.
 - Seasons that closed before harvests were kept have none. A family that's away at a close has no harvest from it.
 - "Plant from our harvest" is on every field of a family that harvested something. It offers each of last season's fields that had varieties, by its name at the close. They start ticked, with last season's numbers and today's standings, leaving out those already in the receiving field this season.

@@ -129,11 +129,22 @@ export mutation remove_field(user: User, edit db: State, seen: Seen<OwnField>) {
   db.placements.remove(land.id)
 }
 
-// Brings a field into the new season, with the same plantings or with none.
-export mutation replan(user: User, edit db: State, id: Text, keeps_plantings: Bool) {
+// Brings a field into the new season, with the same plantings or with none. If the family was asked
+// about the old plan first, `asked_about` is that plan's season.
+export mutation replan(
+  user: User,
+  edit db: State,
+  id: Text,
+  keeps_plantings: Bool,
+  asked_about: Int? = none,
+) {
   land = access.own_land(db, access.member(user), id)
   if land.is_current {
     fail calls.invalid("This field has already been planned for this season.")
+  }
+
+  if asked_about is some(season) and season != land.field.season {
+    fail calls.invalid("That season has closed, so nothing was changed.")
   }
 
   var field = Field { ..land.field, season: db.season(), lost: Set() }

@@ -105,12 +105,13 @@ view EarlierPlan(field: OwnField) {
   if not @names.is_empty() { <p>{say(:last_time(locale.list(@names)))}</p> }
   <div class="row">
     <button on.click={await Server.farm.replan(field.id, true)}>{say(:same_again)}</button>
-    <button
-      on.click={if await confirm_emptying(field) { await Server.farm.replan(field.id, false) }}
-    >
-      {say(:start_empty)}
-    </button>
+    <button on.click={await start_empty(field)}>{say(:start_empty)}</button>
   </div>
+}
+
+// `field` is copied when the question is asked, so no refresh changes it.
+fn start_empty(take field: OwnField) {
+  if await confirm_emptying(field) { await Server.farm.replan(field.id, false, field.season) }
 }
 
 fn confirm_emptying(field: OwnField) -> Bool {
