@@ -12,6 +12,7 @@ import ./people { id_of }
 import ./seasons
 import ./village
 import ./seed
+import ./inbox
 
 fn listed(tab: BrowserTab, title: Str) -> List<Text> {
   tab.texts(css("[aria-label='{title}'] .variety-link"))
@@ -133,6 +134,45 @@ test "a variety gets no suggestion while its seed is asked for or handed over" w
     given_up = ayllu.rosa.send(Server.suggestions.advice())
     expect given_up.under_way.is_empty()
     expect given_up.suggestions.count(it => it.exposed.variety.name == "Puma Maki") == 1
+  })
+}
+
+// What the suggestions say of Maki.
+fn advice_on_maki(ayllu: Community) -> List<Text> {
+  tab = ayllu.rosa.open_tab("/suggestions")
+  titles: [Text] = ["Waiting for seed", "Waiting for room", "On the way"]
+  cards = tab.texts(css("article h3, article dd")).chunks(3).filter(it => it[0] == "Maki")
+  titles.filter(title => listed(tab, title).has("Maki")) + cards.map(it => "{it[1]} for {it[2]}")
+}
+
+test "an unanswered request for lapsed seed keeps its room, but doesn't stop a suggestion"
+    with scenarios, test_tabs {
+  play(() => {
+    ayllu = community.three_offers()
+    id = ayllu.quispe.send(Server.handovers.ask(ayllu.id("Mamani's Maki"), ayllu.id("Pampa"), 10))
+    for _ in 0..each(1, 3) { ayllu.start_new_season() }
+    expect advice_on_maki(ayllu) == ["Waiting for seed"]
+
+    _ = ayllu.huaman.send(Server.seed.offer(ayllu.id("Maki"), 30))
+    expect advice_on_maki(ayllu) == ["10 seed potatoes from Huaman for Pampa · Quispe"]
+    expect ayllu.mamani.send(Server.inbox.waiting_count()) == 1
+    expect village.first_field(ayllu.quispe).room == 27
+
+    take_step(ayllu.mamani, id, :asked, :given)
+    expect advice_on_maki(ayllu) == ["On the way"]
+  })
+}
+
+test "an unanswered request counts again for as long as its seed is offered again"
+    with scenarios, test_tabs {
+  play(() => {
+    ayllu = community.three_offers()
+    _ = ayllu.quispe.send(Server.handovers.ask(ayllu.id("Mamani's Maki"), ayllu.id("Pampa"), 10))
+    ayllu.start_new_season()
+    _ = ayllu.mamani.send(Server.seed.offer(ayllu.id("Maki"), 12))
+    expect advice_on_maki(ayllu) == ["On the way"]
+    ayllu.start_new_season()
+    expect advice_on_maki(ayllu) == ["Waiting for seed"]
   })
 }
 
