@@ -8,7 +8,6 @@ import ./people { invited }
 import ./seed
 import ./varieties
 import ./village { add_zone, family }
-import ./seasons
 
 const catalog: List<(Text, Shape, Color, Marking, Color, Text)> = [
   ("Alqa Warmi", :round, :cream, :patches, :black, "Named for its two colors."),

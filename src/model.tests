@@ -116,6 +116,17 @@ test "seed that replants a field's last loss opens it to suggestions" with scena
   })
 }
 
+test "the advice doesn't rely on a request whose seed has lapsed" with scenarios {
+  play(() => {
+    var model = started()
+    expect model.get_seed(0, 2, 2)
+    model.close_season()
+    for field in 0..5 { model.replan(field, true) }
+    if each(false, true) { model.offer(0, 0, 8) }
+    model.follow_suggestions()
+  })
+}
+
 // Two varieties are in one zone and two in none, and one request is at each open stage.
 fn started() -> Model {
   admin = signed_in("admin")
@@ -522,7 +533,7 @@ fn Model.leave_or_return(edit self, at: Int) {
 }
 
 // Every suggestion is taken up before any seed is handed over, so all of them hold seed and room at
-// the same time.
+// the same time. A request for lapsed seed is answered last, since the advice mustn't rely on it.
 fn Model.follow_suggestions(edit self) {
   advice = @admin.send(Server.suggestions.advice())
   had_loss = @fields.filter(it => it.lost.has(true)).map(it => copy it.id)
@@ -533,6 +544,7 @@ fn Model.follow_suggestions(edit self) {
   }
 
   for at in 0..@requests.size {
+    if @requests[at].stage is :asked and @offers[@requests[at].offer].has_lapsed { continue }
     while @advance(at) {}
   }
 
@@ -549,4 +561,9 @@ fn Model.follow_suggestions(edit self) {
   reopened =
     @fields.filter(it => had_loss.has(it.id) and not it.lost.has(true)).map(it => copy it.id)
   expect @admin.send(Server.suggestions.advice()).suggestions.all(it => reopened.has(it.field.id))
+
+  // The requests for lapsed seed can still be handed over.
+  for at in 0..@requests.size {
+    while @advance(at) {}
+  }
 }

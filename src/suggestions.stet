@@ -45,6 +45,15 @@ export query advice(user: User, db: State) -> Advice {
   // Where one gets no suggestion, the reason that's given is true.
   claim if succeeds { result.has_true_reasons(db) }
 
+  // A request that has gone stale never costs a variety its suggestion.
+  claim if succeeds {
+    every id: Text {
+      if needs_seed_that_is_free(db, id) and awaits_only_lapsed_seed(db, id) {
+        result.suggests(id) or fill_every_other_zone(result.suggestions, db, id)
+      }
+    }
+  }
+
   viewer = access.member(user)
   lands = access.lands(db, viewer)
   exposed = exposed_varieties(db, viewer, lands)
@@ -263,8 +272,12 @@ spec fn room_taken(suggestions: [Suggestion], field_id: Str) -> Int {
   suggestions.sum(it => if it.field.id == field_id { it.count } else { 0 })
 }
 
+spec fn Advice.suggests(self, variety_id: Str) -> Bool {
+  any it in @suggestions { it.exposed.variety.id == variety_id }
+}
+
 spec fn Advice.mentions(self, variety_id: Str) -> Bool {
-  (any it in @suggestions { it.exposed.variety.id == variety_id })
+  @suggests(variety_id)
     or any it in @under_way + @without_seed + @without_room { it.variety.id == variety_id }
 }
 
@@ -284,6 +297,31 @@ spec fn leave_no_room(suggestions: [Suggestion], db: State, variety_id: Str) -> 
   every id: Text {
     if facts.has_zone(db, id) and db.placements.row(id) is some(zone_id) {
       facts.is_expected_in(db, variety_id, zone_id)
+        or facts.has_a_loss(db, id)
+        or room_taken(suggestions, id) == facts.free_room(db, id)
+    }
+  }
+}
+
+// These three don't ask what counts as on its way, so they'd catch a slip in that.
+spec fn needs_seed_that_is_free(db: State, variety_id: Str) -> Bool {
+  db.varieties.row(variety_id) is not none
+    and not facts.is_protected(db, variety_id)
+    and not has_no_free_seed(db, variety_id)
+}
+
+spec fn awaits_only_lapsed_seed(db: State, variety_id: Str) -> Bool {
+  every id: Text {
+    if facts.handover(db, id) is some(it) and it.variety_id == variety_id and it.stage.is_open() {
+      it.stage is :asked and not facts.is_on_offer(db, it.offer_id)
+    }
+  }
+}
+
+spec fn fill_every_other_zone(suggestions: [Suggestion], db: State, variety_id: Str) -> Bool {
+  every id: Text {
+    if facts.has_zone(db, id) and db.placements.row(id) is some(zone_id) {
+      facts.is_in_zone(db, variety_id, zone_id)
         or facts.has_a_loss(db, id)
         or room_taken(suggestions, id) == facts.free_room(db, id)
     }

@@ -28,7 +28,8 @@ pub fn lose(who: TestClient, field_id: Str, variety_ids: [Text]) {
   field = who.send(Server.farm.fields()).first_where(it => it.id == field_id) else panic("no field")
   dead = variety_ids.map(variety_id => ShownPlanting {
     variety_id,
-    count: field.plantings.first_where(it => it.variety.id == variety_id)?.count else panic("not planted"),
+    count: field.plantings.first_where(it => it.variety.id == variety_id)?.count
+      else panic("not planted"),
   })
 
   who.send(Server.farm.report_loss(field_id, Seen.of(field.season), dead))
