@@ -2,7 +2,7 @@
 
 ## Open questions
 
-- **Should a request that's still waiting when its offer lapses end too?** Here it doesn't, since a request ends without a family's step only when a family leaves. The giver can still hand the seed over or decline, and until then "Clear these" leaves that offer.
+None.
 
 ## Rules that must always hold
 
@@ -40,6 +40,7 @@
 - When a family is disabled or made a visitor, each request to or from it that hasn't been handed over ends in that same change, freeing its seed and room. That changes no offer's amount and no plan, and it's the only way that a request ends without either family's step.
 - When a season closes, every offer lapses, even that of a family that's away. A lapsed offer isn't free seed.
 - No suggestion or new request is for seed that its family hasn't offered this season, and a family can't plant its own lapsed offer.
+- An unanswered request for lapsed seed never costs its variety a suggestion where there's free seed and room.
 - A lapsed offer comes back only when its own family offers it again.
 - A family has one offer for each variety at most, lapsed or not.
 - A suggestion puts a variety in a zone that doesn't have it yet.
@@ -74,6 +75,7 @@ A field *counts* if its plan is for this season and its family hasn't left.
 - Suggestions prefer a field with room for all 10, then a zone with a different main threat, then the field of the family that has the seed, then the field with the most room.
 - The suggestions needn't be the best arrangement. Each variety takes its preferred field in turn, so where room is very short, some can be left out that another arrangement would fit.
 - Varieties that are in one zone are served first. One that's in no zone gets up to two suggestions. One whose seed is already on its way to a second zone gets none, as long as that field is planned for this season.
+- While an unanswered request's offer is lapsed, the suggestions don't count its seed as on its way. They do once it's offered again or handed over. The request stays open, and keeps its room, until it's answered or canceled.
 - Two varieties can't have the same name, and nor can two zones, or two fields of one family. Capitals, extra spaces, invisible marks and the kind of apostrophe or space don't count.
 - Under People, a coordinator or an admin can rename anyone, even themselves or an admin. The new name shows everywhere, in old requests too.
 - People's names may repeat. People marks those that read alike, by the rule above, among the accounts that are let in and not disabled. Someone who's invited as a family counts as let in, even before they accept.

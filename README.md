@@ -21,7 +21,7 @@ The proofs cover the server's own code, up to what a query returns or a mutation
 The rules below use these words, and src/facts.stet defines those that the claims use.
 - A field *counts* if its plan is for this season and its family hasn't left.
 - Seed is *free* if no request holds it, its offer hasn't lapsed and its family hasn't left. Room is *free* if no request holds it and its field counts.
-- Seed is *on its way* from when it's asked for until it's planted or the request ends. That includes a request that nobody has answered, even if its offer lapsed seasons ago.
+- Seed is *on its way* from when it's asked for until it's planted or the request ends. The suggestions leave out a request that nobody has answered, for as long as its offer is lapsed, though it still holds its room.
 - A *harvest* is what a field held when the latest season closed.
 
 **Every change.** No mutation can break these rules, and each change is checked against them too.
@@ -56,6 +56,7 @@ The rules below use these words, and src/facts.stet defines those that the claim
 - None is for a field that has a loss from this season, or from an offer that has lapsed.
 - Together they fit in the seed and room that are free.
 - Every unprotected variety gets at least one suggestion, or a true reason: its seed is on its way, nobody has free seed, or the suggestions leave no free room in another zone, apart from in fields with a loss.
+- An unanswered request for lapsed seed is never that reason. If a variety has free seed, and no other kind of open request, it gets a suggestion unless that room runs out.
 
 Three more rules are proved only of the planner, for whatever list of varieties, seed and room it's given. That it's given all the free seed, with the varieties that are in one zone ahead of those in none, is only tested.
 - It serves the varieties in the order that they're given.

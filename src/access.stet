@@ -218,7 +218,7 @@ pub fn stocks(db: State, viewer: Member) -> List<Stock> {
   found.filter(it => not db.departed.has(it.family_id) and not it.has_lapsed)
 }
 
-// The handovers whose seed has been given, or still can be.
+// The handovers whose seed has been given, or is still on offer.
 pub fn handovers_under_way(db: State, viewer: Member) -> List<Handover> {
   claim every it in result {
     facts.is_under_way(db, it) and any id: Text { facts.handover(db, id) == it }
@@ -229,7 +229,11 @@ pub fn handovers_under_way(db: State, viewer: Member) -> List<Handover> {
   }
 
   db.handovers.all().values().map(it => viewer.open(it)).filter(it => {
-    it.stage is :given or (it.stage is :asked and not db.departed.has(it.giver_id))
+    it.stage is :given
+      or (it.stage is :asked
+        and not db.departed.has(it.giver_id)
+        and db.offers.get(it.offer_id) is some(stored)
+        and not db.has_lapsed(viewer.open(stored)))
   })
 }
 

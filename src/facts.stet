@@ -142,10 +142,11 @@ pub spec fn has_zone(db: State, field_id: Str) -> Bool {
 
 // ## Seed on its way
 
-// A family that has left can't hand over what it was asked for.
+// A family that has left can't hand over what it was asked for, and one whose offer has lapsed may
+// no longer have the seed.
 pub spec fn is_under_way(db: State, handover: Handover) -> Bool {
   handover.stage is :given
-    or (handover.stage is :asked and db.departed.row(handover.giver_id) is none)
+    or (handover.stage is :asked and db.departed.row(handover.giver_id) is none and is_on_offer(db, handover.offer_id))
 }
 
 pub spec fn brings(db: State, handover: Handover, variety_id: Str, zone_id: Str) -> Bool {

@@ -9,6 +9,7 @@ import ./main { play }
 import ./people { id_of, invited }
 import ./suggestions
 import ./village { first_field, standing_of }
+import ./seed
 
 test "after a season closes, only the fields that are planned again count"
     with scenarios, test_tabs {
@@ -284,6 +285,7 @@ test "seed that's waiting for a resting field isn't counted as on the way" with 
     ayllu = community.settled()
     _ = ask_for_puma_maki(ayllu)
     ayllu.rosa.send(Server.seasons.close(Seen.of(0), "2026–27"))
+    _ = ayllu.quispe.send(Server.seed.offer(ayllu.id("Puma Maki"), 12))
     ayllu.quispe.send(Server.farm.replan(ayllu.id("Hatun Pampa"), true))
     expect ayllu.rosa.send(Server.suggestions.advice()).under_way.is_empty()
     ayllu.huaman.send(Server.farm.replan(ayllu.id("Mayu Chakra"), true))
