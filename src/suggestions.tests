@@ -101,6 +101,28 @@ fn fill(ayllu: Community, who: scenarios.TestClient, field: Str, count: Int) {
   who.send(Server.farm.plant(ayllu.id(field), ayllu.id("Q'anchillo"), count))
 }
 
+test "small suggestions leave a field's room for a whole handful" with scenarios {
+  play(() => {
+    (admin, quispe, mamani) =
+      (signed_in("admin"), village.family("Quispe"), village.family("Mamani"))
+    (a, b) = (village.add_zone(admin, "A"), village.add_zone(admin, "B"))
+    village.place(admin, village.add_field(quispe, "Pampa", each(50, 20)), a)
+    village.place(admin, village.add_field(quispe, "Huerta", 1), a)
+    wayqo = village.add_field(mamani, "Wayqo", 50)
+    village.place(admin, wayqo, b)
+    for name in ["Alqa", "Bole", "Huayro", "Imilla", "Leona", "Maki"] {
+      id = village.add_variety(mamani, name)
+      mamani.send(Server.farm.plant(wayqo, id, 5))
+      _ = mamani.send(Server.seed.offer(id, if name == "Maki" { 12 } else { 2 }))
+    }
+
+    suggested = quispe.send(Server.suggestions.advice()).suggestions
+    expect suggested.map(it => "{it.count} {it.exposed.variety.name}")
+      == ["2 Alqa", "2 Bole", "2 Huayro", "2 Imilla", "2 Leona", "10 Maki"]
+    expect suggested.all(it => it.field.name == "Pampa")
+  })
+}
+
 // Alqa comes first in the catalog, so only that rule puts Ruki ahead of it.
 test "the last place goes to a variety that's in one zone, before one that's in none"
     with scenarios {
