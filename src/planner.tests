@@ -73,3 +73,51 @@ test "a variety is left short only if its seed, or the room in other zones, has 
     expect reached.size == 2 or offered == own.size or room == rivals
   }
 }
+
+type Room = Int where 0 <= it <= 30
+
+data Kept { home: Few?, offers: List<Amount> }
+data Plot { zone_number: Few, room: Room, threat: Threat, is_the_givers: Bool }
+
+fn season_of(kept: [Kept], plots: [Plot]) -> Situation {
+  var given = Situation {
+    needs: [],
+    supplies: [],
+    spaces: plots.map(it => {
+      family_id = if it.is_the_givers { "quispe" } else { "mamani" }
+      field_in("{it.zone_number}", it.room, it.threat, family_id)
+    }),
+  }
+
+  for i, Kept { home, offers } in kept {
+    zone_ids: List<Text> = if home is some(number) { ["{number}"] } else { [] }
+    given.needs.push(Need { variety_id: "{i}", threats: zone_ids.map(_ => Threat.frost), zone_ids })
+    given.supplies.append(offers.map(free => from_quispe("{i}", free)))
+  }
+
+  given
+}
+
+// What the earlier varieties put in a field is read from a plan that has only them.
+test "no field is chosen over one that has more room for a handful, beside the earlier varieties" (
+  kept: List<Kept>,
+  plots: List<Plot>,
+) {
+  given = season_of(kept, plots)
+  moves = suggest(given)
+  for turn, need in given.needs {
+    var left = given.spaces.map(it => Int(it.room))
+    for move in suggest(Situation { ..given, needs: given.needs[..turn] }) {
+      left[move.space] -= move.count
+    }
+
+    var reached = copy need.zone_ids
+    for move in moves.filter(it => it.need == turn) {
+      for i, space in given.spaces {
+        expect reached.has(space.zone_id) or left[move.space] >= min(left[i], 10)
+      }
+
+      reached.push(given.spaces[move.space].zone_id)
+    }
+  }
+}
