@@ -72,8 +72,8 @@ A field *counts* if its plan is for this season and its family hasn't left.
 - "Clear these" asks first, saying how many will go. It removes only those, and leaves any that has been offered again since, even if that has lapsed too. It doesn't count or remove one that has a request waiting.
 - Offers that were saved before offers lapsed count as this season's until the next close.
 - A suggestion is for up to 10 seed potatoes. Where room is short, it's shared, so that more varieties get some.
-- Suggestions prefer a field with room for all 10, then a zone with a different main threat, then the field of the family that has the seed, then the field with the most room.
-- The suggestions needn't be the best arrangement. Each variety takes its preferred field in turn, so where room is very short, some can be left out that another arrangement would fit.
+- Suggestions prefer a field with room for all 10, beside what the earlier suggestions put there, or else the nearest to that. Then they prefer a zone with a different main threat, then the field of the family that has the seed, then the field with the most room.
+- The suggestions needn't be the best arrangement. Each variety takes its preferred field in turn, so where room is very short, some can be left out that another arrangement would fit. And one can be cut short by later varieties that have to share its field, though it could have gone elsewhere.
 - Varieties that are in one zone are served first. One that's in no zone gets up to two suggestions. One whose seed is already on its way to a second zone gets none, as long as that field is planned for this season.
 - While an unanswered request's offer is lapsed, the suggestions don't count its seed as on its way. They do once it's offered again or handed over. The request stays open, and keeps its room, until it's answered or canceled.
 - Two varieties can't have the same name, and nor can two zones, or two fields of one family. Capitals, extra spaces, invisible marks and the kind of apostrophe or space don't count.

@@ -88,7 +88,7 @@ These aren't proved, but are checked on every change:
 - That a family has one offer for each variety, what's listed under "Offered before", and that a variety's screen and "Seed to get back" show only the free seed.
 - That data from before harvests were kept still opens, and that offers from before they lapsed last until the next close. test/upgrade.py and test/upgrade_offers.py start on copies that the earlier builds wrote.
 - That no mutation, and no query that's added later, tells a visitor who keeps a variety. Tests compare all that visitors are sent in pairs of communities that differ in their plantings, offers, handovers, harvests, losses and last season's plans, or in this season's standings, who has left and a field's zone. One of those visitors used to be a family. The compiler also checks that, outside the rules and claims, private rows are only opened through src/access.stet.
-- Which field and whose seed the planner prefers. It doesn't look for the best arrangement, so when other zones have about one place for each variety, it can leave out many that would have fitted.
+- Which field and whose seed the planner prefers. On generated seasons, it never passes over a field with room for 10, beside the earlier suggestions, for one with less. It doesn't look for the best arrangement, so when other zones have about one place for each variety, it can leave out many that would have fitted.
 - Which names count as the same or as visible, and that a family's fields have different ones.
 - The other queries, such as the marks on people's names, a variety's keepers and who harvested it, a family's fields, losses, harvest and requests, what it has still to plant or to get back, and a zone's counts of fields and survivors.
 - The standings on a family's own fields, with and without each field, and those beside its harvest, with their marks. For speed they're counted another way, which generated tests compare with the proved one.

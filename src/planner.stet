@@ -41,27 +41,19 @@ pub fn suggest(given: Situation) -> List<Move> {
     given,
     seed_left: given.supplies.map(supply => supply.free),
     room_left: given.spaces.map(space => space.room),
+    room_to_spare: given.spaces.map(space => space.room),
     move_counts: List.filled(given.spaces.size, 0),
   }
 
   for need in 0..given.needs.size {
     invariant identical(plan.given, given)
 
+    move_count = plan.moves.size
     plan.serve(need)
+    if plan.moves.size > move_count { plan.room_to_spare = plan.filled().room_left }
   }
 
-  for round in 1..handful {
-    for at in 0..plan.moves.size {
-      invariant every need in 0..given.needs.size { given.is_served(plan.moves, need) }
-      invariant every i, move in plan.moves {
-        given.is_filled_to(plan.moves, move, if i < at { round + 1 } else { round })
-      }
-
-      plan.top_up(at)
-    }
-  }
-
-  plan.moves
+  plan.filled().moves
 }
 
 // ## What the claims mean
@@ -134,11 +126,13 @@ spec fn Situation.reaches(self, moves: [Move], need: Int, zone_id: Str) -> Bool 
 
 // ## Making the plan
 
-// `move_counts` says how many of the moves go to each space.
+// For each space, `room_to_spare` is what would be left if the earlier needs' moves were filled,
+// and `move_counts` says how many of the moves go there.
 type Plan {
-  given: Situation,
+  given: read Situation,
   seed_left: List<Size>,
   room_left: List<Size>,
+  room_to_spare: List<Size>,
   move_counts: List<Int>,
   moves: List<Move> = [],
 }
@@ -227,7 +221,11 @@ fn Plan.best_space(self, need: Need, giver_id: Str) -> Size? {
 // two frost zones, and then the giver's own field, which needs no handover.
 fn Plan.merit(self, at: Size, need: Need, giver_id: Str) -> (Int, Bool, Bool, Int) {
   space = @given.spaces[at]
-  room = space.room - @move_counts[at] * handful
+  spare = Int(@room_to_spare[at])
+
+  // A full field would have to be shared, so those rank by how far short of a handful each they
+  // fall.
+  room = if spare > 0 { spare } else { space.room - @move_counts[at] * handful }
   (min(room, handful), not need.threats.has(space.threat), space.family_id == giver_id, room)
 }
 
@@ -241,6 +239,34 @@ fn Plan.add(edit self, move: Move) {
   @room_left[move.space] -= move.count
   @move_counts[move.space] += 1
   @moves.push(move)
+}
+
+// The plan once its single seed potatoes have grown into handfuls.
+fn Plan.filled(self) -> Plan {
+  proved require every move in @moves { move.count == 1 }
+  claim identical(result.given, @given)
+  claim every move in result.moves { @given.is_filled_to(result.moves, move, 10) }
+  claim every need in 0..@given.needs.size {
+    if @given.is_served(@moves, need) { @given.is_served(result.moves, need) }
+  }
+
+  var plan = copy self
+  for round in 1..handful {
+    for at in 0..plan.moves.size {
+      invariant identical(plan.given, @given)
+      invariant every need in 0..@given.needs.size {
+        if @given.is_served(@moves, need) { @given.is_served(plan.moves, need) }
+      }
+
+      invariant every i, move in plan.moves {
+        @given.is_filled_to(plan.moves, move, if i < at { round + 1 } else { round })
+      }
+
+      plan.top_up(at)
+    }
+  }
+
+  plan
 }
 
 fn Plan.top_up(edit self, at: Size) {

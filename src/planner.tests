@@ -40,6 +40,16 @@ test "short room is shared between the varieties" {
   expect suggest(given).map(move => move.count) == [5, 2, 5]
 }
 
+test "an offer that's split between two zones takes only its share of each field" {
+  given = Situation {
+    needs: [Need { variety_id: "a", zone_ids: [], threats: [] }, only_in_puna("b")],
+    supplies: [from_quispe("a", 12), from_quispe("b", 50)],
+    spaces: [field_in("puna", 99), field_in("valley", 16), field_in("valley", 9)],
+  }
+
+  expect suggest(given).map(move => (Int(move.space), move.count)) == [(0, 6), (1, 6), (1, 10)]
+}
+
 type Few = Int where 0 <= it <= 3
 type Amount = Int where 0 <= it <= 14
 

@@ -23,13 +23,14 @@ test "each suggestion names the seed, and a field in another zone" with scenario
     tab = community.with_offers().rosa.open_tab("/suggestions")
 
     // Leona and Ruki go to their givers' own fields. Puma Maki passes over the roomier fields of
-    // Wayra Q'asa, a second frost zone. Yana Bole needs two zones, and Huayro is protected.
+    // Wayra Q'asa, a second frost zone, and Mayu Chakra has room for 24 to Wasi Qhipa's 20. Yana
+    // Bole needs two zones, and Huayro is protected.
     expect tab.texts(css("article h3, article .route, article dd"))
         .chunks(4)
         .map(it => it.join("; "))
       == [
         "Leona; Chawpi Loma Mayu Pata; 6 seed potatoes from Huaman; Mayu Chakra · Huaman",
-        "Puma Maki; Qocha Pampa Chawpi Loma; 10 seed potatoes from Mamani; Wasi Qhipa · Quispe",
+        "Puma Maki; Qocha Pampa Mayu Pata; 10 seed potatoes from Mamani; Mayu Chakra · Huaman",
         "Ruki; Qocha Pampa Chawpi Loma; 10 seed potatoes from Quispe; Wasi Qhipa · Quispe",
         "Yana Bole; In no zone Wayra Q'asa; 5 seed potatoes from Condori; Ichu Loma · Condori",
         "Yana Bole; In no zone Mayu Pata; 4 seed potatoes from Condori; Mayu Chakra · Huaman",
@@ -43,10 +44,11 @@ test "each suggestion names the seed, and a field in another zone" with scenario
 
 test "a family asks for suggested seed, which is then on the way" with scenarios, test_tabs {
   play(() => {
-    tab = community.with_offers().quispe.open_tab("/suggestions")
-    expect listed(tab, "For your fields") == ["Puma Maki", "Ruki"]
+    tab = community.with_offers().huaman.open_tab("/suggestions")
+    expect listed(tab, "For your fields") == ["Leona", "Puma Maki", "Yana Bole"]
     tab.click("Ask Mamani for seed")
-    expect listed(tab, "On the way") == ["Puma Maki"] and listed(tab, "For your fields") == ["Ruki"]
+    expect listed(tab, "On the way") == ["Puma Maki"]
+    expect listed(tab, "For your fields") == ["Leona", "Yana Bole"]
     tab.visit("/seed")
     expect tab.is_visible("You asked Mamani for 10.")
   })
