@@ -146,7 +146,9 @@ pub spec fn has_zone(db: State, field_id: Str) -> Bool {
 // no longer have the seed.
 pub spec fn is_under_way(db: State, handover: Handover) -> Bool {
   handover.stage is :given
-    or (handover.stage is :asked and db.departed.row(handover.giver_id) is none and is_on_offer(db, handover.offer_id))
+    or (handover.stage is :asked
+      and db.departed.row(handover.giver_id) is none
+      and is_on_offer(db, handover.offer_id))
 }
 
 pub spec fn brings(db: State, handover: Handover, variety_id: Str, zone_id: Str) -> Bool {
