@@ -23,6 +23,7 @@ None.
 - Only a family can change its own fields, or report a loss in one. A coordinator can't, and nor can an admin.
 - Only a family can offer its seed, change the offer or hand the seed over.
 - Only a family can ask for seed for its own field.
+- A quick second tap never lets in another person, or hands over other seed.
 - Only a coordinator makes zones, says which zone a field is in, corrects or removes a variety, or closes a season.
 
 ### Protection

@@ -1,6 +1,6 @@
 // A reply can move another row under a finger that's about to tap again. These run in Chromium.
 import test_tabs { BoundingBox, BrowserTab, css, in_row, role }
-import server/scenarios { becomes_true, wait }
+import server/scenarios { wait }
 import ./account { joined, signed_in }
 import ./community { Community }
 import ./handovers
@@ -19,12 +19,22 @@ fn tap_at(tab: BrowserTab, spot: BoundingBox) {
   tab.finger_up()
 }
 
+// `becomes_true` looks too seldom to time a tap by.
+fn wait_until(is_done: fn() -> Bool) {
+  for _ in 0..100 {
+    if is_done() { return }
+    wait(20ms)
+  }
+
+  expect is_done()
+}
+
 // Taps `first`, and then the same spot, `pause` after `next` has moved there.
 fn tap_twice(tab: BrowserTab, first: Str, next: Str, reply_time: Duration, pause: Duration) {
   spot = tab.bounding_box(first)
   if reply_time > 0s { tab.set_network(:late_request(reply_time)) }
   tap_at(tab, spot)
-  expect becomes_true(5s, () => tab.bounding_box(next).overlaps(spot))
+  wait_until(() => tab.bounding_box(next).overlaps(spot))
   wait(pause)
   tap_at(tab, spot)
   wait(3s)
@@ -100,6 +110,7 @@ table Cause           | address: Str   | buttons: Str {
   handed_over         | "/seed"        | ".about + .row button"
   canceled_by_another | "/seed"        | ".about + .row button"
   form_saved          | "/seed"        | ".about + .row button"
+  form_canceled       | "/seed"        | ".about + .row button"
   suggestion_followed | "/suggestions" | "article button"
 }
 
@@ -131,13 +142,17 @@ fn bring_about(cause: Cause, ayllu: Community, tab: BrowserTab) {
       tab.click("Change the number")
       tab.type("Seed potatoes", "21")
       slowly(tab, "Save")
-      expect becomes_true(5s, () => not tab.is_visible("Save"))
+      wait_until(() => not tab.is_visible("Save"))
       return
+    }
+    :form_canceled => {
+      tab.tap("Offer seed")
+      return tab.tap("Cancel")
     }
     :suggestion_followed => slowly(tab, "Ask Quispe for seed")
   }
 
-  expect becomes_true(5s, () => tab.count(css(cause.buttons)) < count)
+  wait_until(() => tab.count(css(cause.buttons)) < count)
 }
 
 fn slowly(tab: BrowserTab, button: Str) {
@@ -155,7 +170,7 @@ test "no button takes a tap for a second after it has moved or been uncovered, a
     tab = ayllu.mamani.open_tab(cause.address)
     tab.resize(1280, 2000)
     bring_about(cause, ayllu, tab)
-    wait(each(0s, 850ms))
+    wait(each(0s, 900ms))
     before = outcome(ayllu)
     spots = tab.bounding_boxes(css(cause.buttons))
     for spot in spots { tap_at(tab, spot) }

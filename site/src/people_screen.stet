@@ -12,6 +12,7 @@ import ../../src/roles { Role }
 import ./form_dialog { FormButtons, FormDialog }
 import ./layout { Input }
 import ./shell { Shell }
+import ./steady
 
 view PeopleScreen() at "/people" in Shell {
   live everyone = await Server.people.list()
@@ -24,6 +25,7 @@ view PeopleScreen() at "/people" in Shell {
     data_table.actions_column(say(:actions), width: 190),
   ]
   live table = data_table.table(@everyone, person => person.id, @columns, default_sort: "role,name")
+  live resting = steady.resting((@everyone, @table.page_number))
   var is_inviting = false
   var renaming: Text? = none  // The account's id.
 
@@ -40,6 +42,7 @@ view PeopleScreen() at "/people" in Shell {
         "actions" => <PersonActions
           person={person}
           choices={@roles_to_give}
+          is_resting={@resting.is_now}
           on.rename={@renaming = person.id}
         />
         else => "{@table.cell_text(person, field)}"
@@ -69,11 +72,12 @@ view RoleBadges(person: Person) {
   </span>
 }
 
-view PersonActions(person: Person, choices: [Role], on.rename) {
+view PersonActions(person: Person, choices: [Role], is_resting: Bool, on.rename) {
   if person.may_change and person.role is :visitor and not person.is_disabled {
     <button
       class="small"
       aria-label="{say(:let_in)} {person.email}"
+      disabled={is_resting}
       on.click={await Server.people.let_in(person.id)}
     >
       {say(:let_in)}

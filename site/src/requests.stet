@@ -8,17 +8,19 @@ import ../../src/handovers
 import ../../src/inbox { Request }
 import ./labels { VarietyLink }
 
-pub view RequestList(title: Str, requests: [Request]) {
+pub view RequestList(title: Str, requests: [Request], is_resting: Bool) {
   if requests.is_empty() { return }
   <section aria-label={title}>
     <h2>{title}</h2>
     <ul class="list">
-      for request in requests key request.progress.id { <RequestRow request={request}/> }
+      for request in requests key request.progress.id {
+        <RequestRow request={request} is_resting={is_resting}/>
+      }
     </ul>
   </section>
 }
 
-view RequestRow(request: Request) {
+view RequestRow(request: Request, is_resting: Bool) {
   live decision = calls.deciding_on(request.progress)
   live steps = Stage.all.filter(to => stage.may_step(request.side, request.progress.stage, to))
 
@@ -50,7 +52,7 @@ view RequestRow(request: Request) {
     </div>
     <span class="row">
       for to in @steps key to {
-        <button class.primary={to is :given | :planted} on.click={step(to)}>
+        <button class.primary={to is :given | :planted} disabled={is_resting} on.click={step(to)}>
           {say(:step(to))}
         </button>
       }

@@ -6,9 +6,11 @@ import ./asking
 import ./labels { VarietyLink, ZoneTag }
 import ./offers { NewOfferDialog }
 import ./shell { Shell }
+import ./steady
 
 view SuggestionsScreen() at "/suggestions" in Shell {
   live advice = await Server.suggestions.advice()
+  live resting = steady.resting(@advice)
 
   <title>{say(:title)}</title>
   <hgroup><h1>{say(:title)}</h1><p>{say(:lead)}</p></hgroup>
@@ -16,10 +18,12 @@ view SuggestionsScreen() at "/suggestions" in Shell {
   <SuggestionList
     title={say(:ours)}
     shown={@advice.suggestions.filter(it => it.field.family.is_ours)}
+    is_resting={@resting.is_now}
   />
   <SuggestionList
     title={say(:theirs)}
     shown={@advice.suggestions.filter(it => not it.field.family.is_ours)}
+    is_resting={@resting.is_now}
   />
   <ExposedList
     title={say(:no_seed)}
@@ -31,19 +35,19 @@ view SuggestionsScreen() at "/suggestions" in Shell {
   <ExposedList title={say(:under_way)} lead={say(:under_way_lead)} shown={@advice.under_way}/>
 }
 
-view SuggestionList(title: Str, shown: [Suggestion]) {
+view SuggestionList(title: Str, shown: [Suggestion], is_resting: Bool) {
   if shown.is_empty() { return }
   <section aria-label={title}>
     <h2>{title}</h2>
     <div class="cards">
       for suggestion in shown key "{suggestion.seed.offer_id} {suggestion.field.id}" {
-        <SuggestionCard suggestion={suggestion}/>
+        <SuggestionCard suggestion={suggestion} is_resting={is_resting}/>
       }
     </div>
   </section>
 }
 
-view SuggestionCard(suggestion: Suggestion) {
+view SuggestionCard(suggestion: Suggestion, is_resting: Bool) {
   Suggestion { exposed, seed, field, count } = suggestion
 
   <article class="card stack">
@@ -60,7 +64,11 @@ view SuggestionCard(suggestion: Suggestion) {
       <dd>"{field.name} · {field.family.name}"</dd>
     </dl>
     if field.family.is_ours {
-      <button class="primary" on.click={await asking.get_seed(seed, field.id, count)}>
+      <button
+        class="primary"
+        disabled={is_resting}
+        on.click={await asking.get_seed(seed, field.id, count)}
+      >
         {asking.button_words(seed)}
       </button>
     } else {
