@@ -1,9 +1,19 @@
 #!/usr/bin/env python3
-"""Opens screens on a narrow phone in Spanish, and checks that names fit and can be read."""
+"""Opens each screen on a narrow phone in Spanish, and checks that names fit and can be read."""
+from collections import namedtuple
+
 from chromium import Tab
-from server import URL, invite, running, signed_in
+from server import URL, invite, running, signed_in, wait_for
 
 PHONE = {"width": 360, "height": 740, "deviceScaleFactor": 1, "mobile": True}
+
+# Ordinary names, words that only just fit on a line, and the longest names that are allowed.
+Names = namedtuple("Names", "family variety place")
+NAMES = [
+    Names("Familia Mamani Huillca de Pampallaqta", "Qhachun Waqachi", "Hatun Pampa"),
+    Names("Wamanchumpiwillkakunapaq Ayllu", "Qhachunwaqachikuna", "Pampallaqtamantakunapaq"),
+    Names("W" * 100, "W" * 60, "M" * 60),
+]
 
 # Lists each word that's cut off, or broken though it would fit on a line of its own. Such a line is
 # as wide as the word's row, card or dialog, less a variety's picture or a button's padding.
@@ -60,10 +70,9 @@ def show(tab, who, path):
     tab.wait_for("main h1", 1)
 
 
-def add_field(admin, family, name, zone):
-    field = family.call("farm/add_field", details={"name": name, "capacity": 50})
-    admin.call("zones/place", seen=[{"field_id": field, "zone_id": None}], zone_id=zone)
-    return field
+def open_form(tab, button):
+    """The server draws the screen, and a script's click does nothing until the page takes over."""
+    wait_for(lambda: tab.texts("dialog") or tab.click(button))
 
 
 def rename(admin, email, name):
@@ -71,35 +80,94 @@ def rename(admin, email, name):
     admin.call("people/rename", id=person["id"], change={"was": person["name"], "now": name})
 
 
-def check_an_offer_that_is_asked_for(tab, admin, family_name, variety_name, number):
-    quispe, mamani = invite(admin, 2 * number), invite(admin, 2 * number + 1)
-    rename(admin, f"family{2 * number + 1}@example.com", family_name)
-    zone = admin.call("zones/add", details={"name": f"Zone {number}", "altitude": 4000})
-    variety = admin.call("varieties/add", description={"name": variety_name})
-    offer = mamani.call("seed/offer", variety_id=variety, spare=120)
-    pampa = add_field(admin, quispe, "Pampa", zone)
-    quispe.call("handovers/ask", offer_id=offer, field_id=pampa, count=10)
+class Community:
+    """Two families with a field each, in two zones, and five varieties."""
 
-    show(tab, quispe, f"/varieties/{variety}")
-    check(tab, "the variety")
+    def __init__(self, admin, number, names):
+        self.admin, self.names = admin, names
+        self.quispe, self.pampa = self.add_family(2 * number, "A")
+        self.mamani, self.wayqo = self.add_family(2 * number + 1, "B")
+        self.varieties = [
+            admin.call("varieties/add", description={"name": name_with(names.variety, ending)})
+            for ending in ["", "B", "C", "D", "E"]
+        ]
+
+    def add_family(self, number, ending):
+        family = invite(self.admin, number)
+        rename(self.admin, f"family{number}@example.com", self.names.family)
+        name = name_with(self.names.place, ending)
+        zone = self.admin.call("zones/add", details={"name": name, "altitude": 4000})
+        field = family.call("farm/add_field", details={"name": name, "capacity": 1_000_000})
+        self.admin.call("zones/place", seen=[{"field_id": field, "zone_id": None}], zone_id=zone)
+        return family, field
+
+    def ask(self, variety, spare, count):
+        offer = self.mamani.call("seed/offer", variety_id=variety, spare=spare)
+        return self.quispe.call("handovers/ask", offer_id=offer, field_id=self.pampa, count=count)
+
+    def fill_every_list(self):
+        """Quispe has lost two varieties, and Mamani's seed is suggested, asked for and lapsed."""
+        asked, suggested, lapsed, not_offered, handed_over = self.varieties
+        for variety in self.varieties:
+            self.mamani.call("farm/plant", id=self.wayqo, variety_id=variety, count=100_000)
+        for variety in [suggested, not_offered]:
+            self.quispe.call("farm/plant", id=self.pampa, variety_id=variety, count=5)
+            dead = [{"variety_id": variety, "count": 5}]
+            self.quispe.call("farm/report_loss", id=self.pampa, season=self.season(), dead=dead)
+        self.ask(lapsed, 1_000_000, 100_000)
+        request = self.ask(handed_over, 1_000_000, 100_000)
+        self.mamani.call("handovers/step", seen={"id": request, "stage": "asked"}, to="given")
+
+        self.admin.call("seasons/close", number=self.season(), name=self.names.place)
+        self.quispe.call("farm/replan", id=self.pampa, keeps_plantings=True)
+        self.mamani.call("farm/replan", id=self.wayqo, keeps_plantings=True)
+        self.ask(asked, 120, 10)
+        self.mamani.call("seed/offer", variety_id=suggested, spare=1_000_000)
+
+    def season(self):
+        return len(self.admin.call("seasons/past"))
+
+
+def name_with(name, ending):
+    return name[: 60 - len(ending)] + ending
+
+
+def check_screens(tab, community):
+    variety = f"/varieties/{community.varieties[0]}"
+    for who in [community.quispe, community.mamani]:
+        for path in ["/", "/suggestions", "/fields", "/seed", "/varieties", variety, "/account"]:
+            show(tab, who, path)
+            check(tab, path)
+    for path in ["/zones", "/people"]:
+        show(tab, community.admin, path)
+        check(tab, path)
+
+    show(tab, community.mamani, "/seed")
+    open_form(tab, "#lapsed li > button")
+    check(tab, "the form that offers seed again")
+
+    show(tab, community.quispe, f"/varieties/{community.varieties[1]}")
     assert tab.texts("#spare button")[0].startswith("Pedir semilla")
-    tab.click("#spare button")
-    tab.wait_for("dialog", 1)
+    open_form(tab, "#spare button")
     check(tab, "the form that asks for seed")
     assert tab.texts("dialog .primary")[0].startswith("Pedir semilla")
-    show(tab, mamani, "/seed")
-    check(tab, "the giver's Seed")
+    tab.evaluate("document.querySelector('dialog [name=count]').focus()")
+    tab.send("Input.insertText", text="1")
+    tab.click("dialog .primary")
+    tab.wait_for(".toast", 1)
+    check(tab, "the news that seed was asked for")
 
 
 def main():
     with running(), Tab() as tab:
         tab.send("Emulation.setDeviceMetricsOverride", **PHONE)
         admin = signed_in("admin@example.com")
-        names = [("Familia Mamani Huillca de Pampallaqta", "Qhachun Waqachi"), ("W" * 100, "W" * 60)]
-        for number, (family, variety) in enumerate(names):
-            check_an_offer_that_is_asked_for(tab, admin, family, variety, number)
+        for number, names in enumerate(NAMES):
+            community = Community(admin, number, names)
+            community.fill_every_list()
+            check_screens(tab, community)
     if faults:
-        raise SystemExit("\n".join(faults))
+        raise SystemExit("\n".join(dict.fromkeys(faults)))
 
 
 main()
