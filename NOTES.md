@@ -82,6 +82,7 @@ A field *counts* if its plan is for this season and its family hasn't left.
 - People's names may repeat. People marks those that read alike, by the rule above, among the accounts that are let in and not disabled. Someone who's invited as a family counts as let in, even before they accept.
 - A new name for a variety, zone, field, season or person has to have something visible in it. A blank one that was saved earlier still opens, and may stay while the rest of its row is edited.
 - The variety picker lists up to 50 names that contain what's typed, with an exact match first.
+- Every screen fits a phone that's 360 wide, with any name that's allowed. On a variety's screen and on Seed, a word is broken only if it's too long for a line of its own, beside a variety's picture or inside its button.
 - A family sees its 20 latest finished requests.
 - A variety can be removed only if no field, loss, harvest, offer or request has it, not even a lapsed offer, a finished request or the harvest of a family that has left.
 - "Let in" makes a visitor a family, and never lowers a role.

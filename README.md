@@ -95,7 +95,7 @@ These aren't proved, but are checked on every change:
 - The standings on a family's own fields, with and without each field, and those beside its harvest, with their marks. For speed they're counted another way, which generated tests compare with the proved one.
 - That each query that reads the fields takes under half a second among 3,000 of them, for a family with 30 or 330, with and without harvests. test/many_fields.py times that, and slow/full_fields.sh does so with every field full.
 - That a step is taken only once, through races, lost replies and crashes.
-- Everything on the page, such as the questions before "Start empty", a loss, clearing offers or disabling a family, the second in which a tap is dropped, the total that's ticked in a harvest, and the season's name beside a visitor's standings. test/large_community.py also opens its longest screens at a phone's width, with 1,300 varieties in 300 fields, and then harvests, plants and loses all 1,300 in one field, checking that the total stays in sight, and clears a lapsed offer of each. No real phone or on-screen keyboard has run it, and no native speaker has read the Spanish yet.
+- Everything on the page, such as the questions before "Start empty", a loss, clearing offers or disabling a family, the second in which a tap is dropped, the total that's ticked in a harvest, and the season's name beside a visitor's standings. test/large_community.py also opens its longest screens at a phone's width, with 1,300 varieties in 300 fields, and then harvests, plants and loses all 1,300 in one field, checking that the total stays in sight, and clears a lapsed offer of each. test/narrow_phone.py opens each screen at 360 by 740 in Spanish, with ordinary names and the longest that are allowed, and looks for words that are cut off or broken. No real phone or on-screen keyboard has run it, and no native speaker has read the Spanish yet.
 
 ## Finding your way
 

@@ -45,10 +45,22 @@ main > .brand { display: flex; gap: 0.5rem; justify-content: center; align-items
 .sign-in-again::backdrop { background: var(--background) }
 fieldset[name=code] { display: contents }
 
-.variety-link { display: inline-flex; vertical-align: middle; gap: 0.6rem; align-items: center; color: inherit; font-weight: 550; text-decoration: none; overflow-wrap: anywhere }
+.variety-link { display: inline-flex; max-width: 100%; vertical-align: middle; gap: 0.6rem; align-items: center; color: inherit; font-weight: 550; text-decoration: none; overflow-wrap: anywhere }
+.variety-link span { min-width: 0 }
 .variety-link:hover { color: var(--primary-text) }
 .variety-links { --gap: 0.3rem 1.2rem; margin: 0; padding: 0; list-style: none }
 .variety-links li { margin: 0 }
+
+/* A row's text is as wide as its longest word, and what doesn't fit beside that goes underneath.
+   With `anywhere`, the text would give way instead, down to a letter on each line. */
+.list > li, .list > li > .row { flex-wrap: wrap; max-width: 100% }
+:where(.list > li) > div { flex-basis: min-content }
+.list > li > div, .list > li > div * { overflow-wrap: break-word }
+.list > li > div > small { white-space: normal }
+
+/* For a button whose words include a name. */
+button.wraps { min-width: fit-content; max-width: 100%; height: auto; padding-block: 0.25rem; white-space: normal; overflow-wrap: anywhere }
+.toast { overflow-wrap: anywhere }
 
 /* Two short fields that sit side by side, even on a phone. */
 .pair { display: grid; grid-template-columns: 1fr 1fr; gap: 1rem; align-items: start }

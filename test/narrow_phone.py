@@ -3,7 +3,7 @@
 from collections import namedtuple
 
 from chromium import Tab
-from server import URL, invite, running, signed_in, wait_for
+from server import URL, Client, invite, running, signed_in, wait_for
 
 PHONE = {"width": 360, "height": 740, "deviceScaleFactor": 1, "mobile": True}
 
@@ -88,9 +88,12 @@ class Community:
         self.quispe, self.pampa = self.add_family(2 * number, "A")
         self.mamani, self.wayqo = self.add_family(2 * number + 1, "B")
         self.varieties = [
-            admin.call("varieties/add", description={"name": name_with(names.variety, ending)})
+            self.add_variety(name_with(names.variety, ending))
             for ending in ["", "B", "C", "D", "E"]
         ]
+
+    def add_variety(self, name):
+        return self.admin.call("varieties/add", description={"name": name, "notes": " ".join([name] * 8)})
 
     def add_family(self, number, ending):
         family = invite(self.admin, number)
@@ -138,9 +141,10 @@ def check_screens(tab, community):
         for path in ["/", "/suggestions", "/fields", "/seed", "/varieties", variety, "/account"]:
             show(tab, who, path)
             check(tab, path)
-    for path in ["/zones", "/people"]:
-        show(tab, community.admin, path)
-        check(tab, path)
+    for who, paths in [(community.admin, ["/zones", "/people"]), (Client(), ["/", "/varieties"])]:
+        for path in paths + [variety]:
+            show(tab, who, path)
+            check(tab, path)
 
     show(tab, community.mamani, "/seed")
     open_form(tab, "#lapsed li > button")

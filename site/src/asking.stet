@@ -27,7 +27,7 @@ pub view SeedRow(seed: FreeSeed, own_fields: [Destination]) {
   <li>
     <div>{seed.family.name}<small>{say(:potatoes(seed.count))}</small></div>
     if not own_fields.is_empty() {
-      <button on.click={@is_asking = true}>{button_words(seed)}</button>
+      <button class="wraps" on.click={@is_asking = true}>{button_words(seed)}</button>
     }
     if @is_asking {
       <AskDialog seed={seed} fields={own_fields} on.close={@is_asking = false}/>

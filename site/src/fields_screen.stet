@@ -176,28 +176,30 @@ view PlantingRow(field: OwnField, planting: Planting) {
     <div class="row">
       <VarietyLink variety={planting.variety}/><StandingBadge standing={planting.standing}/>
     </div>
-    <span class="number">{locale.number(planting.count)}</span>
-    <menus.Menu class="ghost icon" aria-label={say(:change(planting.variety.name))}>
-      view label() { <Icon name={icons.ellipsis}/> }
-      <menus.MenuItem on.click={@is_editing = true}>{say(:recount)}</menus.MenuItem>
-      <menus.MenuItem
-        on.click={
-          question = say(:ask_lost(planting.variety.name, field.details.name))
-          await report_loss(field, [copy planting], question)
-        }
-      >
-        {say(:one_lost)}
-      </menus.MenuItem>
-      <menus.MenuItem
-        on.click={
-          if await confirm_removal(planting.variety.name, [copy planting]) {
-            await Server.farm.unplant(field.id, @decision.seen)
+    <span class="row end">
+      <span class="number">{locale.number(planting.count)}</span>
+      <menus.Menu class="ghost icon" aria-label={say(:change(planting.variety.name))}>
+        view label() { <Icon name={icons.ellipsis}/> }
+        <menus.MenuItem on.click={@is_editing = true}>{say(:recount)}</menus.MenuItem>
+        <menus.MenuItem
+          on.click={
+            question = say(:ask_lost(planting.variety.name, field.details.name))
+            await report_loss(field, [copy planting], question)
           }
-        }
-      >
-        {say(:unplant)}
-      </menus.MenuItem>
-    </menus.Menu>
+        >
+          {say(:one_lost)}
+        </menus.MenuItem>
+        <menus.MenuItem
+          on.click={
+            if await confirm_removal(planting.variety.name, [copy planting]) {
+              await Server.farm.unplant(field.id, @decision.seen)
+            }
+          }
+        >
+          {say(:unplant)}
+        </menus.MenuItem>
+      </menus.Menu>
+    </span>
     if @is_editing {
       <RecountDialog field={field} planting={planting} on.close={@is_editing = false}/>
     }

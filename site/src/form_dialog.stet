@@ -14,7 +14,7 @@ pub view FormDialog(title: Str, on.close, children: view()) {
 pub view FormButtons(accept: Str? = none, on.cancel) {
   <footer>
     <button type="button" on.click={on.cancel()}>{say(:cancel)}</button>
-    <button class="primary">
+    <button class="primary wraps">
       if accept is some(words) { {words} } else { {say(:save)} }
     </button>
   </footer>

@@ -9,7 +9,7 @@ import ./tuber { Tuber }
 
 pub view VarietyLink(variety: Variety) {
   <a class="variety-link" href="/varieties/{variety.id}">
-    <Tuber look={variety.look} size={:small}/>{variety.name}
+    <Tuber look={variety.look} size={:small}/><span>{variety.name}</span>
   </a>
 }
 

@@ -1,3 +1,3 @@
 /* A row's button goes under it, unless both fit. */
-li { flex-wrap: wrap; justify-content: end }
-li > div { flex-basis: 7rem }
+li { justify-content: end }
+li > div { min-width: 7rem }

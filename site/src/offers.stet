@@ -16,15 +16,17 @@ pub view OfferRow(offer: OwnOffer) {
 
   <li>
     <div><VarietyLink variety={offer.variety}/></div>
-    <AskedBadge count={offer.asked}/>
-    <span>{say(:spare(offer.spare))}</span>
-    <menus.Menu class="ghost icon" aria-label={say(:change(offer.variety.name))}>
-      view label() { <Icon name={icons.ellipsis}/> }
-      <menus.MenuItem on.click={@is_editing = true}>{say(:recount)}</menus.MenuItem>
-      <menus.MenuItem on.click={await Server.seed.withdraw(@decision.seen)}>
-        {say(:stop_offering)}
-      </menus.MenuItem>
-    </menus.Menu>
+    <span class="row end">
+      <AskedBadge count={offer.asked}/>
+      <span>{say(:spare(offer.spare))}</span>
+      <menus.Menu class="ghost icon" aria-label={say(:change(offer.variety.name))}>
+        view label() { <Icon name={icons.ellipsis}/> }
+        <menus.MenuItem on.click={@is_editing = true}>{say(:recount)}</menus.MenuItem>
+        <menus.MenuItem on.click={await Server.seed.withdraw(@decision.seen)}>
+          {say(:stop_offering)}
+        </menus.MenuItem>
+      </menus.Menu>
+    </span>
     if @is_editing {
       <SpareDialog offer={offer} on.close={@is_editing = false}/>
     }

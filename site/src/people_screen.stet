@@ -58,7 +58,7 @@ view PeopleScreen() at "/people" in Shell {
 }
 
 view MarkedName(person: Person) {
-  <span class="row">
+  <span class="row" style.flex-wrap="wrap">
     <span>{person.name}</span>
     if person.has_namesake { <span class="badge warning">{say(:same_name)}</span> }
   </span>

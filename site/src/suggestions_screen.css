@@ -17,11 +17,14 @@ dt { color: var(--muted-foreground) }
 dd { margin: 0; overflow-wrap: anywhere }
 
 ul.cards { gap: 0.6rem 1rem; padding: 0; list-style: none }
+li > div { flex: 1 1 min-content; min-width: 0 }
+li > div :global(*) { max-width: 100%; overflow-wrap: break-word }
 li small { margin-inline-start: 3.2rem }
 li > button { flex: none; background: var(--card) }
 
 li {
   display: flex;
+  flex-wrap: wrap;
   gap: 0.5rem;
   justify-content: space-between;
   align-items: center;

@@ -65,7 +65,7 @@ view SuggestionCard(suggestion: Suggestion, is_resting: Bool) {
     </dl>
     if field.family.is_ours {
       <button
-        class="primary"
+        class="primary wraps"
         disabled={is_resting}
         on.click={await asking.get_seed(seed, field.id, count)}
       >

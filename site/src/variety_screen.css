@@ -1,6 +1,7 @@
 .portrait {
   --gap: 0.5rem;
   display: flex;
+  flex-wrap: wrap;
   gap: clamp(1rem, 3vw, 2rem);
   align-items: center;
   padding: clamp(1rem, 3vw, 2rem);
@@ -9,5 +10,7 @@
   overflow-wrap: anywhere;
 }
 
-.portrait > .stack { flex: 1 }
+/* The name goes under the picture if one of its words wouldn't fit beside it. */
+.portrait > .stack { flex: 1 1 min-content }
+.portrait h1, .portrait p { overflow-wrap: break-word }
 .columns { --column-width: 19rem }
