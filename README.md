@@ -57,7 +57,7 @@ The rules below use these words, and src/facts.stet defines those that the claim
 - None is for a field that has a loss from this season, or from an offer that has lapsed.
 - Together they fit in the seed and room that are free.
 - Every unprotected variety gets at least one suggestion, or a true reason: its seed is on its way, nobody has free seed, or the suggestions leave no free room in another zone, apart from in fields with a loss.
-- An unanswered request for lapsed seed is never that reason. If a variety has free seed, and no other kind of open request, it gets a suggestion unless that room runs out.
+- An unanswered request for lapsed seed is never that reason. If an unprotected variety has free seed, and no other kind of open request, it gets a suggestion unless that room runs out.
 
 Three more rules are proved only of the planner, for whatever list of varieties, seed and room it's given. That it's given all the free seed, with the varieties that are in one zone ahead of those in none, is only tested.
 - It serves the varieties in the order that they're given.
@@ -85,11 +85,11 @@ These aren't proved, but are checked on every change:
 - That only a coordinator lets a family in, renames anyone or sees the list of people, and only an admin names a coordinator.
 - That disabling a family, or making it a visitor, puts it on the list of those who have left, until it's back.
 - That a season does close once something is planned or lost in it.
-- That planting from a harvest is refused, saying why, if a variety is there already, none is ticked or the season has closed, and that a loss isn't reported into a later season.
+- That planting from a harvest is refused, saying why, if a variety is there already, none is ticked or the season has closed, that a loss isn't reported into a later season, and that no question that's left open on Fields takes a planting that it didn't show.
 - That a family has one offer for each variety, what's listed under "Offered before", and that a variety's screen and "Seed to get back" show only the free seed.
 - That data from before harvests were kept still opens, and that offers from before they lapsed last until the next close. test/upgrade.py and test/upgrade_offers.py start on copies that the earlier builds wrote.
 - That no mutation, and no query that's added later, tells a visitor who keeps a variety. Tests compare all that visitors are sent in pairs of communities that differ in their plantings, offers, handovers, harvests, losses and last season's plans, or in this season's standings, who has left and a field's zone. One of those visitors used to be a family. The compiler also checks that, outside the rules and claims, private rows are only opened through src/access.stet.
-- Which field and whose seed the planner prefers. On generated seasons, it never passes over a field with room for 10, beside the earlier suggestions, for one with less. It doesn't look for the best arrangement, so when other zones have about one place for each variety, it can leave out many that would have fitted.
+- Which field and whose seed the planner prefers. On generated seasons, it never passes over a field with room for 10, beside the earlier suggestions, for one with less. It doesn't look for the best arrangement, so when other zones have about one place for each variety, it can leave out many that would have fitted. A suggestion can also be cut short by later ones that have to share its field.
 - Which names count as the same or as visible, and that a family's fields have different ones.
 - The other queries, such as the marks on people's names, a variety's keepers and who harvested it, a family's fields, losses, harvest and requests, what it has still to plant or to get back, and a zone's counts of fields and survivors.
 - The standings on a family's own fields, with and without each field, and those beside its harvest, with their marks. For speed they're counted another way, which generated tests compare with the proved one.

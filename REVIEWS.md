@@ -30,7 +30,7 @@
 
 **Tried.** I read the spec, the server, the page and the claims, and then drove the built server in Chromium. I tried questions and forms left open while another phone changed things, closes with requests waiting, odd names, and 15 ways of typing a harvest's number in each language. I also tried a 320 by 300 screen, eight requests at once for one offer, a kill and restart, a visitor's calls and live updates, and 4,000 varieties, 3,000 fields and 3,000 requests. Nothing let one family change another's rows, brought back a lapsed offer, counted seed or room twice, or panicked.
 
-**Bugs,** worst first. None is fixed yet. The names are those of `three_offers` in src/community.tests.
+**Bugs,** worst first. The first is fixed, and the others are still open. The names are those of `three_offers` in src/community.tests.
 
 1. **A loss can take a planting that wasn't shown.**
    - *Input:* Quispe presses "Report everything lost" on Pampa, which has 5 Ruki and 8 Leona, and leaves the question open. On a second phone it reports the Ruki lost, and plants 20 new Ruki there. It then agrees on the first.
@@ -49,7 +49,7 @@
    - *Right:* it says that the seed has all been asked for, and then that the fields aren't planned yet.
    - *It did:* it said "Nobody has any on offer", while Mamani's Seed showed 12 spare. After the close it said "No field in another zone has room", while Loma was empty, with room for 50.
 
-**For the owner to decide.** I saw each of these, and the spec doesn't settle it.
+**For the owner to decide.** I saw each of these, and the spec doesn't settle it. (The owner has since decided. The first is mended, and the others stay as they are.)
 
 1. **An unanswered request for lapsed seed keeps its variety out of the suggestions, for any number of seasons.** Quispe asked for Mamani's Maki, and nobody answered. Three closes later a third family offered 30 fresh Maki. There was no suggestion, and Maki, still in one zone, was listed as "On the way". This bears on the open question in NOTES.md.
 2. **A visitor can tell when each variety was added, however long ago.** The public catalog sends each variety's id, which begins with that time. The first screen asks each family to add its own varieties, so those added in one sitting are likely one family's. It names nobody, but whoever knows who keeps one of them can guess the rest.
@@ -66,7 +66,7 @@
 
 Nothing let one family change another's rows, showed a family's screens after it had signed out, or panicked. I couldn't try the Dockerfile or out/backup, since `stet deploy docker` needs a tool that wasn't installed.
 
-**Bugs,** worst first. None is fixed yet, and nor are the second review's. The names are those of `three_offers` in src/community.tests.
+**Bugs,** worst first. All but the fifth are fixed, and the commits have the causes. The names are those of `three_offers` in src/community.tests.
 
 1. **On a slow connection, a second tap lets in a stranger, or hands over the wrong seed.**
    - *Input:* Huaman and Stranger have joined, and are waiting. On a phone whose replies take 1 s, Rosa taps "Let in" beside Huaman. She taps the same spot again 1.2 s later, which is 0.1 s after the reply has moved Stranger's row there. Mamani does the same with "We handed it over", while Quispe is asking for 10 Maki and 20 Ruki.
@@ -89,7 +89,7 @@ Nothing let one family change another's rows, showed a family's screens after it
    - *Right:* it finds the rows that show that word, as the catalog does for "Protegida".
    - *It did:* it found nobody. The English "visitor", which isn't on the screen, found the visitor.
 
-**For the owner to decide.** I saw each of these, and the spec doesn't settle it.
+**For the owner to decide.** I saw each of these, and the spec doesn't settle it. (The owner has since decided that all three stay as they are.)
 
 1. **Should a suggestion avoid the zone where that variety has just been lost?** Only the field itself is avoided. After Leona was lost in Pampa, 3 of its last 6 seed potatoes were suggested for another field in zone A, though a field in a third zone had room. The spec says that a zone's fields tend to suffer the same disease.
 2. **Should a coordinator be told when a family says that a field is somewhere else?** Quispe gave Pampa a new name, and "Next to Mamani's Wayqo" as its place, as a family might when it moves its potatoes. It stayed in zone A, Ruki stayed Protected, and Zones flagged nothing.
