@@ -165,6 +165,7 @@ def check_screens(tab, community):
 def main():
     with running(), Tab() as tab:
         tab.send("Emulation.setDeviceMetricsOverride", **PHONE)
+        tab.send("Emulation.setTouchEmulationEnabled", enabled=True)
         admin = signed_in("admin@example.com")
         for number, names in enumerate(NAMES):
             community = Community(admin, number, names)
