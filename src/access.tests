@@ -2,9 +2,10 @@ import calls { Edit, Seen }
 import server/access_test { Customer }
 import server/scenarios { TestClient, anonymous }
 import server/two_worlds
+import ../share/stage { Stage }
 import ./account { joined, signed_in }
 import ./farm
-import ./handovers { take_step }
+import ./handovers
 import ./main { play }
 import ./people { invited }
 import ./replanting
@@ -120,7 +121,7 @@ fn farm_for_a_while(name: Str, family: TestClient, coordinator: TestClient) {
   plant_and_lose(family, field, leona, season)
   _ = family.send(Server.seed.offer(leona, 9))  // This one stays lapsed.
   offer = family.send(Server.seed.offer(ruki, 500))
-  coordinator.send(Server.seasons.close(Seen.of(season), "Season {season}"))
+  village.close_season(coordinator, "Season {season}")
   family.send(Server.farm.replan(field, false))
 
   chosen = [replanting.Choice { variety_id: variety, count: 5 }]
@@ -136,12 +137,9 @@ fn farm_for_a_while(name: Str, family: TestClient, coordinator: TestClient) {
   offer_for_first_family()
 
   neighbors_offer = coordinator.send(Server.seed.offer(variety, 500))
-  asking = Server.handovers.ask(neighbors_offer, field, 1)
-  take_step(family, family.send(asking), :asked, :canceled)
-  take_step(coordinator, family.send(asking), :asked, :declined)
-  id = family.send(asking)
-  take_step(coordinator, id, :asked, :given)
-  take_step(family, id, :given, :planted)
+  for end in [Stage.canceled, Stage.declined, Stage.planted] {
+    village.pass_seed(coordinator, family, neighbors_offer, field, 1, until: end)
+  }
 }
 
 // Both set-ups have to send the same calls. The first one's makes this offer, and the second one's

@@ -4,6 +4,7 @@ import calls { Seen }
 import server/scenarios { TestClient }
 import ../share/potato { Color, Description, Look, Marking, Shape }
 import ./farm
+import ./handovers
 import ./people { invited }
 import ./seed
 import ./varieties
@@ -123,6 +124,20 @@ pub fn Community.remove_variety(self, name: Str) {
   @rosa.send(Server.varieties.remove(@id(name), Seen.of(Description { name })))
 }
 
+// Each reads like "5 Ruki". There are none if Pampa has been removed.
+pub fn Community.in_pampa(self) -> List<Text> {
+  fields = @quispe.send(Server.farm.fields())
+  pampa = fields.first_where(it => it.id == @id("Pampa")) else return []
+  pampa.plantings.map(it => "{it.count} {it.variety.name}")
+}
+
+// The varieties that have a mark, as in "Leona lost".
+pub fn Community.marks(self) -> List<Text> {
+  listed = @rosa.send(Server.varieties.list())
+  listed.filter_map(it => some("{it.variety.name} {(try it.mark).name}"))
+}
+
+// A larger one, with the whole of `catalog`, four zones and eight fields.
 pub fn settled() -> Community {
   var ayllu = gathered()
   ayllu.add_catalog_and_zones()
@@ -138,6 +153,13 @@ pub fn with_offers() -> Community {
   _ = ayllu.huaman.send(Server.seed.offer(ayllu.id("Huayro"), 30))
   _ = ayllu.condori.send(Server.seed.offer(ayllu.id("Yana Bole"), 9))
   ayllu
+}
+
+// Quispe offers 12 Puma Maki, and Huaman asks for 10 of them, for a field that has room for 30.
+// This returns the ids of the offer and the request.
+pub fn Community.ask_for_puma_maki(self) -> (Text, Text) {
+  offer = @quispe.send(Server.seed.offer(@id("Puma Maki"), 12))
+  (copy offer, @huaman.send(Server.handovers.ask(offer, @id("Mayu Chakra"), 10)))
 }
 
 fn Community.add_catalog_and_zones(edit self) {

@@ -2,31 +2,20 @@ import calls { Edit }
 import tasks
 import server/scenarios { TestClient, kill, start }
 import ./account { joined, signed_in }
-import ./community { Community }
+import ./community
 import ./main { play }
 import ./people { invited }
-import ./village { first_field, standing_of }
+import ./village { first_field, standing_of, take_step }
 import ./inbox
-
-pub fn take_step(who: TestClient, id: Str, from: Stage, to: Stage) {
-  who.send(Server.handovers.step(Seen.of(Progress { id, stage: from }), to))
-}
 
 fn spare_of(who: TestClient) -> List<Int> {
   who.send(Server.seed.offers()).map(it => Int(it.spare))
 }
 
-// Quispe offers 12 Puma Maki, and Huaman asks for 10 of them, for a field that has room for 30.
-// This returns the ids of the offer and the request.
-pub fn ask_for_puma_maki(ayllu: Community) -> (Text, Text) {
-  offer = ayllu.quispe.send(Server.seed.offer(ayllu.id("Puma Maki"), 12))
-  (copy offer, ayllu.huaman.send(Server.handovers.ask(offer, ayllu.id("Mayu Chakra"), 10)))
-}
-
 test "seed protects a variety only once it's in the other family's plan" with scenarios {
   play(() => {
     ayllu = community.settled()
-    (_, id) = ask_for_puma_maki(ayllu)
+    (_, id) = ayllu.ask_for_puma_maki()
     expect spare_of(ayllu.quispe) == [12] and first_field(ayllu.huaman).room == 20
     take_step(ayllu.quispe, id, :asked, :given)
     expect spare_of(ayllu.quispe) == [2] and standing_of(ayllu.id("Puma Maki")) is :one_zone
@@ -42,7 +31,7 @@ test "seed protects a variety only once it's in the other family's plan" with sc
 test "each step is only for its own side, and in its turn" with scenarios {
   play(() => {
     ayllu = community.settled()
-    (offer, id) = ask_for_puma_maki(ayllu)
+    (offer, id) = ayllu.ask_for_puma_maki()
     for to in Stage.all.filter(it => it is not :canceled) {
       expect take_step(ayllu.huaman, id, :asked, to) fails e and e.kind is :forbidden
     }
@@ -63,7 +52,7 @@ test "each step is only for its own side, and in its turn" with scenarios {
 test "a request holds its seed and its room until it's declined or canceled" with scenarios {
   play(() => {
     ayllu = community.settled()
-    (offer, id) = ask_for_puma_maki(ayllu)
+    (offer, id) = ayllu.ask_for_puma_maki()
     (mayu, wasi) = (ayllu.id("Mayu Chakra"), ayllu.id("Wasi Qhipa"))
     filling = Server.farm.plant(mayu, ayllu.id("Leona"), 30)
     using_it_all = Server.handovers.plant_own_seed(offer, wasi, 12)
@@ -95,7 +84,7 @@ test "seed that was handed over doesn't go back on offer when the request is can
     with scenarios {
   play(() => {
     ayllu = community.settled()
-    (_, id) = ask_for_puma_maki(ayllu)
+    (_, id) = ayllu.ask_for_puma_maki()
     take_step(ayllu.quispe, id, :asked, :given)
     expect take_step(ayllu.huaman, id, :asked, :canceled) fails e and e.code == "changed_elsewhere"
     take_step(ayllu.huaman, id, :given, :canceled)

@@ -2,12 +2,11 @@ import test_tabs { BrowserTab, css }
 import server/scenarios { becomes_true }
 import ./account { signed_in }
 import ./community
-import ./handovers { ask_for_puma_maki, take_step }
+import ./handovers
 import ./main { play }
 import ./people { id_of }
-import ./village
+import ./village { suggested, take_step }
 import ./seed
-import ./suggestions
 
 fn sees_soon(tab: BrowserTab, news: Str) -> Bool {
   becomes_true(45s, () => tab.texts(css(".about p")) == [Text(news)])
@@ -16,7 +15,7 @@ fn sees_soon(tab: BrowserTab, news: Str) -> Bool {
 test "two families follow a handover from asking to planting" with scenarios, test_tabs {
   play(() => {
     ayllu = community.settled()
-    _ = ask_for_puma_maki(ayllu)
+    _ = ayllu.ask_for_puma_maki()
     (quispe, huaman) = (ayllu.quispe.open_tab("/seed"), ayllu.huaman.open_tab("/fields"))
     expect huaman.is_visible("Room for 20 more · holds 180") and huaman.is_visible("10 on the way")
     expect huaman.count(css("progress[value='160'][max='180']")) == 1
@@ -48,7 +47,7 @@ test "a request that's canceled just before it's handed over takes no seed"
     with scenarios, test_tabs {
   play(() => {
     ayllu = community.settled()
-    _ = ask_for_puma_maki(ayllu)
+    _ = ayllu.ask_for_puma_maki()
     (quispe, huaman) = (ayllu.quispe.open_tab("/seed"), ayllu.huaman.open_tab("/seed"))
     quispe.set_network(:late_request(2s))
     quispe.click("We handed it over")
@@ -73,9 +72,7 @@ test "a family that leaves lets go of the seed that it had asked for" with scena
     expect sees_soon(quispe, "Mamani has left, so their request for 10 has ended.")
     expect quispe.texts(css("h2")) == ["What we can spare", "Earlier requests"]
     expect quispe.texts(css("#offers li")) == ["Leona 10 spare"]
-    suggested = ayllu.huaman.send(Server.suggestions.advice()).suggestions
-    expect suggested.map(it => "{it.count} {it.exposed.variety.name} for {it.field.name}")
-      == ["10 Leona for Loma"]
+    expect suggested(ayllu.huaman) == ["10 Leona from Quispe for Loma"]
 
     ayllu.rosa.send(Server.people.set_disabled(mamani_id, false))
     mamani = signed_in("Mamani")
@@ -105,8 +102,7 @@ test "a giver's leaving ends what wasn't handed over, and changes no offer and n
     expect quispe.texts(css(".about p"))
       == ["Mamani has handed over 4.", "Mamani has left, so your request for 6 has ended."]
     quispe.click("Add it to our plan")
-    expect village.first_field(ayllu.quispe).plantings.map(it => "{it.count} {it.variety.name}")
-      == ["5 Leona", "4 Maki", "5 Ruki"]
+    expect ayllu.in_pampa() == ["5 Leona", "4 Maki", "5 Ruki"]
 
     ayllu.rosa.send(Server.people.let_in(mamani_id))
     mamani = ayllu.mamani.open_tab("/seed")

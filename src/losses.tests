@@ -6,15 +6,14 @@ import ../share/standing { Tally }
 import ./account { joined, signed_in }
 import ./community { Community }
 import ./farm { ShownPlanting }
-import ./handovers { take_step }
+import ./handovers
 import ./inbox
 import ./main { play }
 import ./people { id_of }
 import ./risk
 import ./seasons
 import ./seed
-import ./village { first_field, standing_of }
-import ./suggestions
+import ./village { first_field, standing_of, suggested, take_step }
 
 fn lost_in_pampa(ayllu: Community) -> List<Text> {
   first_field(ayllu.quispe).lost.map(it => copy it.name)
@@ -119,7 +118,7 @@ test "a report takes only what was shown, in the season that it was shown in"
       scenarios.wait(15s)
       tab.click("Report the loss")
       expect lost_in_pampa(ayllu) == ["Leona", "Ruki"] and first_field(ayllu.quispe).room == 46
-      expect planted_in_pampa(ayllu) == ["4 Bole"]
+      expect ayllu.in_pampa() == ["4 Bole"]
     } else {
       village.close_season(ayllu.rosa)
       ayllu.quispe.send(Server.farm.replan(ayllu.id("Pampa"), true))
@@ -129,10 +128,6 @@ test "a report takes only what was shown, in the season that it was shown in"
       expect first_field(ayllu.quispe).room == 37
     }
   })
-}
-
-fn planted_in_pampa(ayllu: Community) -> List<Text> {
-  first_field(ayllu.quispe).plantings.map(it => "{it.count} {it.variety.name}")
 }
 
 const field_has_changed = "This field has changed, so no loss was reported. Please look again."
@@ -149,15 +144,12 @@ test "a report is refused if a variety has been planted anew, or added to, since
       ayllu.lose(["Ruki"])
       quispe.send(Server.farm.plant(pampa, ayllu.id("Ruki"), 20))
     } else {
-      id = quispe.send(Server.handovers.ask(ayllu.id("Mamani's Ruki"), pampa, 20))
-      take_step(ayllu.mamani, id, :asked, :given)
-      take_step(quispe, id, :given, :planted)
+      village.pass_seed(ayllu.mamani, quispe, ayllu.id("Mamani's Ruki"), pampa, 20)
     }
 
     scenarios.wait(15s)
     tab.click("Report the loss")
-    expect planted_in_pampa(ayllu)
-      == ["8 Leona", if is_planted_anew { "20 Ruki" } else { "25 Ruki" }]
+    expect ayllu.in_pampa() == ["8 Leona", if is_planted_anew { "20 Ruki" } else { "25 Ruki" }]
     expect lost_in_pampa(ayllu).is_empty() and tab.is_visible(field_has_changed)
   })
 }
@@ -174,13 +166,13 @@ test "a report of one planting is refused if its number has changed, and can be 
     )
     scenarios.wait(each(0s, 15s))
     tab.click("Report the loss")
-    expect planted_in_pampa(ayllu) == ["8 Leona", "7 Ruki"]
+    expect ayllu.in_pampa() == ["8 Leona", "7 Ruki"]
     expect lost_in_pampa(ayllu).is_empty() and tab.is_visible(field_has_changed)
 
     tab.click("Change Ruki")
     tab.click("Report it lost")
     tab.click("Report the loss")
-    expect planted_in_pampa(ayllu) == ["8 Leona"] and lost_in_pampa(ayllu) == ["Ruki"]
+    expect ayllu.in_pampa() == ["8 Leona"] and lost_in_pampa(ayllu) == ["Ruki"]
   })
 }
 
@@ -259,9 +251,8 @@ test "seed is suggested for a field again once its last loss is planted again" w
     ayllu = community.three_fields()
     _ = ayllu.mamani.send(Server.seed.offer(ayllu.id("Maki"), 10))
     ayllu.lose(["Leona"])
-    expect ayllu.rosa.send(Server.suggestions.advice()).suggestions.is_empty()
+    expect suggested(ayllu.rosa).is_empty()
     ayllu.quispe.send(Server.farm.plant(ayllu.id("Pampa"), ayllu.id("Leona"), 3))
-    expect ayllu.rosa.send(Server.suggestions.advice()).suggestions.map(it => copy it.field.name)
-      == ["Pampa"]
+    expect suggested(ayllu.rosa) == ["10 Maki from Mamani for Pampa"]
   })
 }

@@ -12,20 +12,15 @@ import ./seasons
 import ./varieties
 import ./village { close_season, standing_of }
 
-pub fn marks_of(ayllu: Community) -> List<Text> {
-  listed = ayllu.rosa.send(Server.varieties.list())
-  listed.filter_map(it => some("{it.variety.name} {(try it.mark).name}"))
-}
-
 test "a variety is marked as lost only if no field that counts has it" with scenarios {
   play(() => {
     ayllu = community.three_fields()
-    expect marks_of(ayllu).is_empty()
+    expect ayllu.marks().is_empty()
     ayllu.lose(["Ruki", "Leona"])
-    expect marks_of(ayllu) == ["Leona lost"] and standing_of(ayllu.id("Leona")) is :unplanted
+    expect ayllu.marks() == ["Leona lost"] and standing_of(ayllu.id("Leona")) is :unplanted
 
     ayllu.quispe.send(Server.farm.plant(ayllu.id("Loma"), ayllu.id("Leona"), 2))
-    expect marks_of(ayllu).is_empty() and standing_of(ayllu.id("Leona")) is :one_zone
+    expect ayllu.marks().is_empty() and standing_of(ayllu.id("Leona")) is :one_zone
   })
 }
 
@@ -36,7 +31,7 @@ test "what was lost before a close wasn't harvested, and has no mark after it" w
     close_season(ayllu.rosa)
     expect anonymous().send(Server.seasons.past())[0].tally
       == Tally { protected: 0, at_risk: 2, unplanted: 2 }
-    expect marks_of(ayllu) == ["Maki not_replanted", "Ruki not_replanted"]
+    expect ayllu.marks() == ["Maki not_replanted", "Ruki not_replanted"]
   })
 }
 
@@ -88,13 +83,13 @@ test "a family's harvest and losses count only while it's here, and a visitor is
 
     rosa = ayllu.rosa.open_tab("/people")
     for answer in ["Cancel", "Disable"] {
-      expect marks_of(ayllu) == ["Leona not_replanted", "Maki not_replanted", "Ruki not_replanted"]
+      expect ayllu.marks() == ["Leona not_replanted", "Maki not_replanted", "Ruki not_replanted"]
       rosa.click("Change mamani@example.com")
       rosa.click("Disable")
       rosa.click(css("dialog button", text: answer))
     }
 
-    expect marks_of(ayllu) == ["Leona not_replanted", "Ruki not_replanted"]
+    expect ayllu.marks() == ["Leona not_replanted", "Ruki not_replanted"]
     expect ayllu.quispe.open_tab("/varieties/{ayllu.id("Ruki")}").texts(css("#harvested li"))
       == ["Quispe"]
     rosa.click("Change mamani@example.com")
@@ -102,19 +97,19 @@ test "a family's harvest and losses count only while it's here, and a visitor is
 
     ayllu.quispe.send(Server.farm.replan(ayllu.id("Pampa"), true))
     ayllu.lose(["Ruki", "Leona"])
-    expect marks_of(ayllu) == ["Leona lost", "Maki not_replanted", "Ruki lost"]
+    expect ayllu.marks() == ["Leona lost", "Maki not_replanted", "Ruki lost"]
     expect all_that_is_told(ayllu, visitor) == just_closed
 
     quispe_id = id_of(ayllu.rosa, "Quispe")
     ayllu.rosa.send(Server.people.set_role(quispe_id, :visitor))
-    expect marks_of(ayllu) == ["Maki not_replanted", "Ruki not_replanted"]
+    expect ayllu.marks() == ["Maki not_replanted", "Ruki not_replanted"]
     ayllu.rosa.send(Server.people.set_role(quispe_id, :family))
-    expect marks_of(ayllu) == ["Leona lost", "Maki not_replanted", "Ruki lost"]
+    expect ayllu.marks() == ["Leona lost", "Maki not_replanted", "Ruki lost"]
 
     close_season(ayllu.rosa, "2027–28")
     expect anonymous().send(Server.seasons.past())[1].tally
       == Tally { protected: 0, at_risk: 0, unplanted: 4 }
-    expect marks_of(ayllu).is_empty()
+    expect ayllu.marks().is_empty()
   })
 }
 

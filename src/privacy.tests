@@ -9,7 +9,6 @@ import server/two_worlds
 import ../share/stage { Stage }
 import ./account { joined }
 import ./community { Community }
-import ./handovers { take_step }
 import ./main { play }
 import ./people { id_of }
 import ./seed_back
@@ -67,12 +66,12 @@ test "a family that has left can't tell who kept a variety last season, or who k
       () => {
         _ = (keep(ayllu, "Quispe", "Ruki", 30), keep(ayllu, "Mamani", "Ruki", 10))
         pass_on(ayllu, condoris_offer, "Condori", "Mamani", :asked)
-        close_the_season(ayllu)
+        village.close_season(ayllu.rosa)
         plan_again(ayllu, "Quispe", true)
       },
       () => {
         for name in ["Quispe", "Mamani", "Huaman"] { _ = keep(ayllu, name, "Ruki", 5) }
-        close_the_season(ayllu)
+        village.close_season(ayllu.rosa)
         _ = plan_again(ayllu, "Mamani", false)
         plan_again(ayllu, "Huaman", true)
       },
@@ -88,7 +87,7 @@ test "a visitor can't tell what has happened since the season closed" with scena
   two_worlds.run(play, worlds => {
     (ayllu, visitors) = (community.unplanted(), [joined("tourist"), anonymous()])
     _ = (keep(ayllu, "Quispe", "Ruki", 30), keep(ayllu, "Huaman", "Leona", 5))
-    close_the_season(ayllu)
+    village.close_season(ayllu.rosa)
     _ = worlds.secretly_either(
       owner: ayllu.quispe,
       outsiders: visitors,
@@ -121,14 +120,14 @@ test "a visitor can't tell what was harvested or lost, or by whom" with scenario
       () => {
         for variety in ["Ruki", "Leona"] { _ = keep(ayllu, "Quispe", variety, 5) }
         lose(ayllu, "Quispe", "Leona")
-        close_the_season(ayllu)
+        village.close_season(ayllu.rosa)
         _ = plan_again(ayllu, "Quispe", true)
         lose(ayllu, "Quispe", "Ruki")
         ayllu.quispe.post_call(Server.seed_back.list())
       },
       () => {
         _ = keep(ayllu, "Mamani", "Ruki", 9)
-        close_the_season(ayllu)
+        village.close_season(ayllu.rosa)
         ayllu.quispe.post_call(Server.seed_back.list())
       },
     )
@@ -160,15 +159,7 @@ fn keep(ayllu: Community, name: Str, variety: Str, count: Int) -> Text {
 
 fn pass_on(ayllu: Community, offer_id: Str, from: Str, to: Str, reached: Stage) {
   (giver, receiver) = (ayllu.family_named(from), ayllu.family_named(to))
-  id = receiver.send(Server.handovers.ask(offer_id, ayllu.id("{to}'s field"), 3))
-  if reached is :declined { take_step(giver, id, :asked, :declined) }
-  if reached is :canceled { take_step(receiver, id, :asked, :canceled) }
-  if reached is :given | :planted { take_step(giver, id, :asked, :given) }
-  if reached is :planted { take_step(receiver, id, :given, :planted) }
-}
-
-fn close_the_season(ayllu: Community) {
-  ayllu.rosa.send(Server.seasons.close(Seen.of(0), "2026–27"))
+  village.pass_seed(giver, receiver, offer_id, ayllu.id("{to}'s field"), 3, until: reached)
 }
 
 fn plan_again(ayllu: Community, name: Str, keeps_plantings: Bool) -> Reply {

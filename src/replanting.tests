@@ -2,22 +2,15 @@
 import calls { Edit }
 import tasks
 import test_tabs { BrowserTab, css, in_row }
-import server/scenarios { TestClient, kill, start, wait }
+import server/scenarios { kill, start, wait }
 import ./account { joined }
 import ./community { Community }
 import ./farm { FieldDetails }
 import ./handovers
 import ./main { play }
-import ./marks { marks_of }
 import ./seed
-import ./village { close_season, first_field, standing_of }
+import ./village { close_season, first_field, harvest_of, standing_of }
 import ./seasons
-
-pub fn harvest_of(family: TestClient) -> List<Text> {
-  family.send(Server.replanting.harvest()).sources.map(source => {
-    "{source.name}: {source.crops.map(it => "{it.count} {it.variety.name}").join(", ")}"
-  })
-}
 
 fn plan_on(tab: BrowserTab, field: Str) -> List<Text> {
   tab.texts(css("[aria-label={field}] > .list li"))
@@ -125,11 +118,11 @@ test "Fields lists the harvest until it's planted, and the marks follow" with sc
     tab = ayllu.quispe.open_tab("/fields")
     expect not tab.is_visible("Still to plant")
     close_season(ayllu.rosa)
-    expect marks_of(ayllu) == ["Leona not_replanted", "Maki not_replanted", "Ruki not_replanted"]
+    expect ayllu.marks() == ["Leona not_replanted", "Maki not_replanted", "Ruki not_replanted"]
     expect still_to_plant_on(tab) == ["Not replanted", "Leona", "Ruki"]
     open_form(tab, "Loma")
     tab.click(accept)
-    expect not tab.is_visible("Still to plant") and marks_of(ayllu) == ["Maki not_replanted"]
+    expect not tab.is_visible("Still to plant") and ayllu.marks() == ["Maki not_replanted"]
   })
 }
 
@@ -190,7 +183,7 @@ test "a harvest outlasts its field, and what's planted already is left out"
     quispe = ayllu.quispe
     quispe.send(Server.farm.plant(ayllu.id("Loma"), ayllu.id("Leona"), 2))
     ayllu.lose(["Leona"])
-    expect standing_of(ayllu.id("Leona")) is :one_zone and marks_of(ayllu).is_empty()
+    expect standing_of(ayllu.id("Leona")) is :one_zone and ayllu.marks().is_empty()
     close_season(ayllu.rosa)
     quispe.send(Server.farm.remove_field(Seen.of(quispe.send(Server.farm.fields())[1])))
     expect harvest_of(quispe) == ["Pampa: 5 Ruki", "Loma: 2 Leona"]

@@ -3,7 +3,7 @@ import server/scenarios { TestClient, anonymous, becomes_true, kill, start, wait
 import ./account { joined, signed_in }
 import ./community
 import ./farm
-import ./handovers { Progress, ask_for_puma_maki }
+import ./handovers { Progress }
 import ./keepers
 import ./main { play }
 import ./people { id_of, invited }
@@ -139,7 +139,7 @@ test "a coordinator who presses again, after another has closed the season, clos
   play(() => {
     rosa = community.settled().rosa.open_tab("/")
     start_closing(rosa)
-    signed_in("admin").send(Server.seasons.close(Seen.of(0), "2026–27"))
+    village.close_season(signed_in("admin"))
     for _ in 0..2 {
       rosa.click("Close it")
       expect anonymous().send(Server.seasons.past()).size == 1
@@ -238,7 +238,7 @@ test "no visitor can close a season, or plan a field again" with scenarios {
   play(() => {
     ayllu = community.settled()
     quispe_id = id_of(ayllu.rosa, "Quispe")
-    ayllu.rosa.send(Server.seasons.close(Seen.of(0), "2026–27"))
+    village.close_season(ayllu.rosa)
     ayllu.mamani.send(Server.farm.replan(ayllu.id("Qaqa Siki"), true))
     ayllu.rosa.send(Server.people.set_role(quispe_id, :visitor))
     (tourist, closing) = (joined("tourist"), Server.seasons.close(Seen.of(1), "2027–28"))
@@ -260,9 +260,9 @@ test "last season's field takes nothing until it's planned again, and seed on it
     with scenarios {
   play(() => {
     ayllu = community.with_offers()
-    (huaman, mayu, (_, id)) = (ayllu.huaman, ayllu.id("Mayu Chakra"), ask_for_puma_maki(ayllu))
-    ayllu.quispe.send(Server.handovers.step(Seen.of(Progress { id, stage: :asked }), :given))
-    ayllu.rosa.send(Server.seasons.close(Seen.of(0), "2026–27"))
+    (huaman, mayu, (_, id)) = (ayllu.huaman, ayllu.id("Mayu Chakra"), ayllu.ask_for_puma_maki())
+    village.take_step(ayllu.quispe, id, :asked, :given)
+    village.close_season(ayllu.rosa)
     expect huaman.send(Server.suggestions.advice()).suggestions.is_empty()
     expect huaman.send(Server.keepers.of_variety(ayllu.id("Huayro")))?.keepings.size == 0
 
@@ -283,8 +283,8 @@ test "last season's field takes nothing until it's planned again, and seed on it
 test "seed that's waiting for a resting field isn't counted as on the way" with scenarios {
   play(() => {
     ayllu = community.settled()
-    _ = ask_for_puma_maki(ayllu)
-    ayllu.rosa.send(Server.seasons.close(Seen.of(0), "2026–27"))
+    _ = ayllu.ask_for_puma_maki()
+    village.close_season(ayllu.rosa)
     _ = ayllu.quispe.send(Server.seed.offer(ayllu.id("Puma Maki"), 12))
     ayllu.quispe.send(Server.farm.replan(ayllu.id("Hatun Pampa"), true))
     expect ayllu.rosa.send(Server.suggestions.advice()).under_way.is_empty()

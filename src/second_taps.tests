@@ -8,6 +8,7 @@ import ./inbox { Inbox }
 import ./main { play }
 import ./people { id_of }
 import ./seed
+import ./village
 import ./zones { Placement }
 import ./farm { OwnField }
 
@@ -135,7 +136,7 @@ fn bring_about(cause: Cause, ayllu: Community, tab: BrowserTab) {
     :handed_over => slowly(tab, in_row("Ruki", "We handed it over"))
     :canceled_by_another => {
       id = ayllu.quispe.send(Server.inbox.requests()).their_turn[0].progress.id
-      handovers.take_step(ayllu.quispe, id, :asked, :canceled)
+      village.take_step(ayllu.quispe, id, :asked, :canceled)
     }
     :form_saved => {
       tab.tap("Change Bole")

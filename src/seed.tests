@@ -4,12 +4,12 @@ import server/scenarios { TestClient, kill, start, wait }
 import ./account { joined, signed_in }
 import ./community { Community }
 import ./farm
-import ./handovers { take_step }
+import ./handovers
 import ./inbox
 import ./main { play }
 import ./people { id_of }
 import ./suggestions
-import ./village
+import ./village { suggested, take_step }
 
 test "a family offers seed, changes how much, and stops" with scenarios, test_tabs {
   play(() => {
@@ -49,12 +49,6 @@ test "nobody else can change a family's offer, and a visitor can't make one" wit
 
 // ## Lapsed offers. These start from the community of `three_offers`.
 
-fn suggested(ayllu: Community) -> List<Text> {
-  ayllu.rosa.send(Server.suggestions.advice()).suggestions
-    .map(it => "{it.count} {it.exposed.variety.name} for {it.field.name}")
-    .sorted()
-}
-
 fn on_offer(family: TestClient) -> List<Text> {
   family.send(Server.seed.offers()).map(it => "{it.spare} {it.variety.name}")
 }
@@ -70,7 +64,8 @@ const not_on_offer = "That seed is no longer on offer."
 test "offers lapse when their season closes, and stay so" with scenarios, test_tabs {
   play(() => {
     ayllu = community.three_offers()
-    expect suggested(ayllu) == ["10 Maki for Pampa", "6 Leona for Loma"]
+    expect suggested(ayllu.rosa)
+      == ["6 Leona from Quispe for Loma", "10 Maki from Mamani for Pampa"]
     for family in [copy ayllu.quispe, copy ayllu.mamani] {
       expect not family.open_tab("/seed").is_visible("Offered before")
     }
@@ -118,7 +113,7 @@ test "a lapsed offer is offered again, and its seed protects a variety" with sce
     tab.click("Save")
     expect lapsed_on(tab) == ["Ruki 20 seed potatoes Offer again"]
     expect tab.texts(css("#offers li")) == ["Maki 7 spare"]
-    expect suggested(ayllu) == ["7 Maki for Pampa"]
+    expect suggested(ayllu.rosa) == ["7 Maki from Mamani for Pampa"]
 
     quispe.open_tab("/suggestions").click("Ask Mamani for seed")
     id = mamani.send(Server.inbox.requests()).our_turn[0].progress.id

@@ -4,14 +4,11 @@ import test_tabs { BrowserTab, css }
 import server/scenarios
 import ./community
 import ./farm
-import ./handovers { take_step }
 import ./inbox
 import ./main { play }
 import ./people { id_of }
-import ./replanting { harvest_of }
 import ./seed
-import ./suggestions
-import ./village { close_season, first_field }
+import ./village { close_season, first_field, harvest_of, suggested, take_step }
 
 fn missed_on(tab: BrowserTab) -> List<Text> {
   tab.reload()
@@ -47,9 +44,7 @@ test "a family that lost a field asks for its seed back, for a zone that has it 
 
     id = mamani.send(Server.inbox.requests()).our_turn[0].progress.id
     take_step(mamani, id, :asked, :given)
-    suggested = quispe.send(Server.suggestions.advice()).suggestions
-    expect suggested.map(it => "{it.count} {it.exposed.variety.name} for {it.field.name}")
-      == ["6 Ruki for Pampa"]
+    expect suggested(quispe) == ["6 Ruki from Mamani for Pampa"]
     expect missed_on(tab) == [leona_is_gone, "Ruki Mamani 6 seed potatoes Ask Mamani for seed"]
     tab.click("Add it to our plan")
     expect missed_on(tab) == [leona_is_gone]

@@ -1,4 +1,3 @@
-import calls { Seen }
 import tasks
 import test_tabs { BrowserTab, css, in_row }
 import server/scenarios
@@ -6,11 +5,10 @@ import ../share/stage { Stage }
 import ./account { joined, signed_in }
 import ./community { Community }
 import ./farm
-import ./handovers { ask_for_puma_maki, take_step }
+import ./handovers
 import ./main { play }
 import ./people { id_of }
-import ./seasons
-import ./village
+import ./village { take_step }
 import ./seed
 import ./inbox
 
@@ -88,7 +86,7 @@ test "the reasons on the page allow for seed that's asked for, and fields that a
     _ = ayllu.huaman.send(
       Server.handovers.ask(first_offer(ayllu.mamani), ayllu.id("Mayu Chakra"), 12)
     )
-    ayllu.rosa.send(Server.seasons.close(Seen.of(0), "2026–27"))
+    village.close_season(ayllu.rosa)
     _ = ayllu.mamani.send(Server.seed.offer(ayllu.id("Puma Maki"), 12))
     _ = ayllu.quispe.send(Server.seed.offer(ayllu.id("Ruki"), 40))
     tab = ayllu.rosa.open_tab("/suggestions")
@@ -118,10 +116,8 @@ test "small suggestions leave a field's room for a whole handful" with scenarios
       _ = mamani.send(Server.seed.offer(id, if name == "Maki" { 12 } else { 2 }))
     }
 
-    suggested = quispe.send(Server.suggestions.advice()).suggestions
-    expect suggested.map(it => "{it.count} {it.exposed.variety.name}")
-      == ["2 Alqa", "2 Bole", "2 Huayro", "2 Imilla", "2 Leona", "10 Maki"]
-    expect suggested.all(it => it.field.name == "Pampa")
+    seed: List<Text> = ["2 Alqa", "2 Bole", "2 Huayro", "2 Imilla", "2 Leona", "10 Maki"]
+    expect village.suggested(quispe) == seed.map(it => "{it} from Mamani for Pampa")
   })
 }
 
@@ -137,8 +133,8 @@ test "the last place goes to a variety that's in one zone, before one that's in 
     quispe.send(Server.farm.plant(pampa, ruki, 5))
     for id in [alqa, ruki] { _ = quispe.send(Server.seed.offer(id, 10)) }
 
+    expect village.suggested(quispe) == ["1 Ruki from Quispe for Wayqo"]
     found = quispe.send(Server.suggestions.advice())
-    expect found.suggestions.map(it => copy it.exposed.variety.name) == ["Ruki"]
     expect found.without_room.map(it => copy it.variety.name) == ["Alqa"]
   })
 }
@@ -147,7 +143,7 @@ test "the last place goes to a variety that's in one zone, before one that's in 
 test "a variety gets no suggestion while its seed is asked for or handed over" with scenarios {
   play(() => {
     ayllu = community.with_offers()
-    (_, id) = ask_for_puma_maki(ayllu)
+    (_, id) = ayllu.ask_for_puma_maki()
     reached = each(Stage.asked, Stage.given)
     if reached is :given { take_step(ayllu.quispe, id, :asked, :given) }
     waiting = ayllu.rosa.send(Server.suggestions.advice())
@@ -203,7 +199,7 @@ test "an unanswered request counts again for as long as its seed is offered agai
 test "a family that has left protects nothing and offers nothing, until it's back" with scenarios {
   play(() => {
     ayllu = community.with_offers()
-    (offer, _) = ask_for_puma_maki(ayllu)
+    (offer, _) = ayllu.ask_for_puma_maki()
     id = id_of(ayllu.rosa, "Quispe")
     ayllu.rosa.send(
       each(Server.people.set_disabled(id, true), Server.people.set_role(id, :visitor))
@@ -232,9 +228,7 @@ fn follow(ayllu: Community, suggestion: Suggestion) {
     return receiver.send(Server.handovers.plant_own_seed(from.offer_id, field.id, count))
   }
 
-  id = receiver.send(Server.handovers.ask(from.offer_id, field.id, count))
-  take_step(giver, id, :asked, :given)
-  take_step(receiver, id, :given, :planted)
+  village.pass_seed(giver, receiver, from.offer_id, field.id, count)
 }
 
 test "every suggestion is followed at once, none is refused, and their varieties are protected"

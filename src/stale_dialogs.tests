@@ -1,10 +1,9 @@
-// A question on Fields may stay open while the family's other phone changes the field.
+// A dialog on Fields may be left open while the family's other phone changes the field.
 import calls { Edit, Seen }
 import test_tabs { css }
 import server/scenarios { wait }
 import ./community { Community }
 import ./farm
-import ./handovers { take_step }
 import ./main { play }
 import ./village { close_season, first_field }
 import ./seed
@@ -32,23 +31,13 @@ fn do_on_another_phone(ayllu: Community, meanwhile: Meanwhile) {
       ayllu.lose(["Ruki"])
       quispe.send(Server.farm.plant(pampa, ruki, 20))
     }
-    :ruki_handed_over => take_step(quispe, handed_over(ayllu), :given, :planted)
+    :ruki_handed_over => {
+      offer = ayllu.mamani.send(Server.seed.offer(ruki, 20))
+      village.pass_seed(ayllu.mamani, quispe, offer, pampa, 20)
+    }
     :no_ruki => quispe.send(Server.farm.unplant(pampa, Seen.of(first_field(quispe).plantings[1])))
     :bole => quispe.send(Server.farm.plant(pampa, ayllu.id("Bole"), 4))
   }
-}
-
-fn handed_over(ayllu: Community) -> Text {
-  offer = ayllu.mamani.send(Server.seed.offer(ayllu.id("Ruki"), 20))
-  id = ayllu.quispe.send(Server.handovers.ask(offer, ayllu.id("Pampa"), 20))
-  take_step(ayllu.mamani, id, :asked, :given)
-  id
-}
-
-fn in_pampa(ayllu: Community) -> List<Text> {
-  fields = ayllu.quispe.send(Server.farm.fields())
-  pampa = fields.first_where(it => it.id == ayllu.id("Pampa")) else return []
-  pampa.plantings.map(it => "{it.count} {it.variety.name}")
 }
 
 test "an answer takes all the plantings that its question was about, or none, and never another"
@@ -67,7 +56,7 @@ test "an answer takes all the plantings that its question was about, or none, an
       tab.click(test_tabs.in_row("Pampa", question.choice))
     }
 
-    shown = in_pampa(ayllu).filter(it => question.menu != "Change Ruki" or it == "5 Ruki")
+    shown = ayllu.in_pampa().filter(it => question.menu != "Change Ruki" or it == "5 Ruki")
 
     // An old plan can only change by being planned again, and is then old after the next close.
     needs_a_season = question is :start_empty and meanwhile is not :nothing
@@ -79,9 +68,9 @@ test "an answer takes all the plantings that its question was about, or none, an
     if needs_a_season { close_season(ayllu.rosa) }
 
     wait(each(0s, 15s))
-    before = in_pampa(ayllu)
+    before = ayllu.in_pampa()
     tab.click(css("dialog .danger"))
-    after = in_pampa(ayllu)
+    after = ayllu.in_pampa()
     taken = before.filter(it => not after.has(it))
     expect taken == shown or (after == before and meanwhile is not :nothing)
   })
