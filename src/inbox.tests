@@ -1,7 +1,9 @@
+import calls { Seen }
 import test_tabs { BrowserTab, css }
 import server/scenarios { becomes_true }
 import ./account { signed_in }
 import ./community
+import ./farm
 import ./handovers
 import ./main { play }
 import ./people { id_of }
@@ -56,6 +58,57 @@ test "a request that's canceled just before it's handed over takes no seed"
     expect sees_soon(quispe, "Huaman canceled a request for 10.")
     expect quispe.texts(css("#offers li")) == ["Puma Maki 12 spare"]
     expect ayllu.mamani.send(Server.inbox.requests()).finished.is_empty()
+  })
+}
+
+test "each family sees its 20 latest finished requests, the latest first" with scenarios {
+  play(() => {
+    ayllu = community.three_offers()
+    (quispe, mamani, pampa) = (ayllu.quispe, ayllu.mamani, ayllu.id("Pampa"))
+    village.pass_seed(mamani, quispe, ayllu.id("Mamani's Maki"), pampa, 1, until: :declined)
+    for count in 1..=20 {
+      village.pass_seed(mamani, quispe, ayllu.id("Mamani's Ruki"), pampa, count, until: :canceled)
+    }
+
+    for family in [quispe, mamani] {
+      finished = family.send(Server.inbox.requests()).finished
+      expect finished.map(it => "{it.count} {it.variety.name}")
+        == List.filled_by(20, i => "{20 - i} Ruki")
+    }
+  })
+}
+
+test "canceling seed that was handed over asks first, and the request outlasts its field"
+    with scenarios, test_tabs {
+  play(() => {
+    ayllu = community.three_offers()
+    (quispe, mamani) = (ayllu.quispe, ayllu.mamani)
+    village.pass_seed(
+      mamani,
+      quispe,
+      ayllu.id("Mamani's Maki"),
+      ayllu.id("Loma"),
+      10,
+      until: :given,
+    )
+    tab = quispe.open_tab("/seed")
+    tab.click("Cancel the request")
+    expect tab.is_visible("Cancel, though the seed was handed over?")
+    tab.click("Keep the request")
+    expect tab.is_visible("Mamani has handed over 10.")
+    expect quispe.send(Server.farm.fields())[1].room == 40
+
+    tab.click("Cancel the request")
+    tab.click(css("dialog .danger"))
+    loma = copy quispe.send(Server.farm.fields())[1]
+    expect loma.room == 50
+    expect mamani.open_tab("/seed").texts(css("#offers li")) == ["Maki 2 spare", "Ruki 20 spare"]
+    earlier = "Maki You canceled your request to Mamani for 10. Mar 1, 2027"
+    expect tab.texts(css("[aria-label='Earlier requests'] li")) == ["{earlier} · For Loma"]
+
+    quispe.send(Server.farm.remove_field(Seen.of(loma)))
+    tab.reload()
+    expect tab.texts(css("[aria-label='Earlier requests'] li")) == [earlier]
   })
 }
 

@@ -49,6 +49,30 @@ test "an admin invites someone as a coordinator, demotes them, and disables them
   })
 }
 
+test "a withdrawn invitation's link never works, and the address can be invited again"
+    with scenarios, test_tabs {
+  play(() => {
+    (rosa, _) = invited("Rosa", :coordinator)
+    inviting = Server.people.invite("Condori", email_of("Condori"), :family)
+    before_first = checkpoint()
+    rosa.send(inviting)
+    first = Server.reset.set_password(mailed_code("Condori", before_first), "a-password")
+    tab = rosa.open_tab("/people")
+    tab.click("Change condori@example.com")
+    tab.click("Withdraw the invitation")
+    expect not tab.has_text(css("table"), "Condori")
+    expect anonymous().send(first) fails e and e.kind is :invalid
+
+    before_second = checkpoint()
+    rosa.send(inviting)
+    second = Server.reset.set_password(mailed_code("Condori", before_second), "a-password")
+    expect anonymous().send(first) fails e and e.kind is :invalid
+    anonymous().send(second)
+    rights = signed_in("Condori").send(Server.account.me()).rights
+    expect rights.may_farm and not rights.may_coordinate
+  })
+}
+
 test "disabling a family or making it a visitor asks first, and backing out changes nothing"
     with scenarios, test_tabs {
   play(() => {

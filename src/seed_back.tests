@@ -102,3 +102,22 @@ test "lapsed seed isn't listed to get back, until it's offered again" with scena
     expect missed_on(tab) == [leona_is_gone, "Ruki Mamani 20 seed potatoes"]
   })
 }
+
+test "a family gets a variety back from its own seed, with no request" with scenarios, test_tabs {
+  play(() => {
+    ayllu = community.three_offers()
+    ayllu.lose(["Leona"])
+    ayllu.start_new_season()
+    _ = ayllu.quispe.send(Server.seed.offer_again(ayllu.id("Quispe's Leona"), Edit.of(6, 6)))
+    tab = ayllu.quispe.open_tab("/seed")
+    expect missed_on(tab) == ["Leona Quispe 6 seed potatoes Plant our own seed"]
+    tab.click("Plant our own seed")
+    expect tab.texts(css("dialog option"))
+      == ["Pampa, in A (room for 45)", "Loma, in B (room for 50)"]
+    tab.type("Seed potatoes", "4")
+    tab.click(css("dialog .primary"))
+    expect ayllu.in_pampa() == ["4 Leona", "5 Ruki"]
+    expect tab.texts(css("#offers li")) == ["Leona 2 spare"]
+    expect tab.texts(css("h2")) == ["What we can spare"]
+  })
+}

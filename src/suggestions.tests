@@ -121,6 +121,43 @@ test "small suggestions leave a field's room for a whole handful" with scenarios
   })
 }
 
+// Once both fields are full, each variety goes where the suggestions fall least short of 10 each.
+test "fields that are too small for a handful each are shared evenly" with scenarios {
+  play(() => {
+    (admin, quispe, mamani) =
+      (signed_in("admin"), village.family("Quispe"), village.family("Mamani"))
+    (a, b) = (village.add_zone(admin, "A"), village.add_zone(admin, "B"))
+    village.place(admin, village.add_field(quispe, "Pampa", 12), a)
+    village.place(admin, village.add_field(quispe, "Huerta", 10), a)
+    wayqo = village.add_field(mamani, "Wayqo", 50)
+    village.place(admin, wayqo, b)
+    for name in ["Alqa", "Bole", "Huayro", "Imilla", "Leona"] {
+      id = village.add_variety(mamani, name)
+      mamani.send(Server.farm.plant(wayqo, id, 5))
+      _ = mamani.send(Server.seed.offer(id, 10))
+    }
+
+    expect village.suggested(quispe) == [
+      "4 Alqa from Mamani for Pampa",
+      "5 Bole from Mamani for Huerta",
+      "4 Huayro from Mamani for Pampa",
+      "5 Imilla from Mamani for Huerta",
+      "4 Leona from Mamani for Pampa",
+    ]
+  })
+}
+
+test "the seed comes from the offer that has the most free" with scenarios {
+  play(() => {
+    ayllu = community.three_offers()
+    leona = "6 Leona from Quispe for Loma"
+    offer = ayllu.huaman.send(Server.seed.offer(ayllu.id("Maki"), 30))
+    expect village.suggested(ayllu.rosa) == [leona, "10 Maki from Huaman for Pampa"]
+    _ = ayllu.quispe.send(Server.handovers.ask(offer, ayllu.id("Loma"), 19))
+    expect village.suggested(ayllu.rosa) == [leona, "10 Maki from Mamani for Pampa"]
+  })
+}
+
 // Alqa comes first in the catalog, so only that rule puts Ruki ahead of it.
 test "the last place goes to a variety that's in one zone, before one that's in none"
     with scenarios {

@@ -106,3 +106,22 @@ test "a coordinator adds a zone, moves fields to it, renames it and removes it"
     expect tab.is_visible("2 fields have no zone, so they protect nothing yet.")
   })
 }
+
+test "a field that's moved to no zone protects nothing" with scenarios, test_tabs {
+  play(() => {
+    ayllu = community.three_offers()
+    tab = ayllu.rosa.open_tab("/zones")
+    tab.click(in_row("Wayqo", css("input")))
+    tab.click("Move the ticked fields to")
+    tab.click(test_tabs.role(:menuitem, "No zone"))
+    expect tab.is_visible("1 field has no zone, so it protects nothing yet.")
+    tab.visit("/varieties")
+    expect tab.texts(css("tbody tr"))[2..] == ["Maki Zone unknown", "Ruki One zone only"]
+    expect village.suggested(ayllu.rosa) == [
+      "6 Leona from Quispe for Loma",
+      "10 Ruki from Mamani for Loma",
+      "6 Maki from Mamani for Pampa",
+      "6 Maki from Mamani for Loma",
+    ]
+  })
+}
