@@ -1,7 +1,9 @@
 // Matches the varieties that need another zone with spare seed, and with fields that have room.
 //
-// It first gives each variety a single seed potato in a new zone, and only then adds more, in
-// turns. So where room is short, one variety's handful doesn't shut another out.
+// 1. Each variety in turn is given a single seed potato in each new zone that it needs. Its fields
+//    are chosen by a forecast of how full the earlier varieties will make them.
+// 2. Those single seed potatoes then grow into handfuls, one at a time and in turns. So where room
+//    is short, one variety's handful doesn't shut another out, though a later one can cut it short.
 import ../share/zone { Threat }
 
 const handful = 10
@@ -41,16 +43,15 @@ pub fn suggest(given: Situation) -> List<Move> {
     given,
     seed_left: given.supplies.map(supply => supply.free),
     room_left: given.spaces.map(space => space.room),
-    room_to_spare: given.spaces.map(space => space.room),
-    move_counts: List.filled(given.spaces.size, 0),
   }
 
+  var forecasts = plan.forecast()
   for need in 0..given.needs.size {
     invariant identical(plan.given, given)
 
     move_count = plan.moves.size
-    plan.serve(need)
-    if plan.moves.size > move_count { plan.room_to_spare = plan.filled().room_left }
+    plan.serve(need, forecasts)
+    if plan.moves.size > move_count { forecasts = plan.forecast() }
   }
 
   plan.filled().moves
@@ -126,14 +127,11 @@ spec fn Situation.reaches(self, moves: [Move], need: Int, zone_id: Str) -> Bool 
 
 // ## Making the plan
 
-// For each space, `room_to_spare` is what would be left if the earlier needs' moves were filled,
-// and `move_counts` says how many of the moves go there.
+// `seed_left` and `room_left` are what the moves leave of each supply and each space.
 type Plan {
   given: read Situation,
   seed_left: List<Size>,
   room_left: List<Size>,
-  room_to_spare: List<Size>,
-  move_counts: List<Int>,
   moves: List<Move> = [],
 }
   claim @seed_left.size == @given.supplies.size and @room_left.size == @given.spaces.size
@@ -147,7 +145,7 @@ type Plan {
   claim @given.spreads_out(@moves)
   claim every move in @moves { @given.zone_count(@moves, move.need) <= 2 }
 
-fn Plan.serve(edit self, need: Size) {
+fn Plan.serve(edit self, need: Size, forecasts: [Forecast]) {
   proved require need < @given.needs.size
   proved require every move in @moves { move.need < need and move.count == 1 }
   proved require every earlier in 0..need { @given.is_served(@moves, earlier) }
@@ -167,15 +165,16 @@ fn Plan.serve(edit self, need: Size) {
       reached.zone_ids.has(zone) == @given.reaches(@moves, need, zone)
     }
 
-    supply = @best_supply(reached.variety_id) else return
-    space = @best_space(reached, @given.supplies[supply].family_id) else return
+    supply = @largest_supply(reached.variety_id) else return
+    space = @best_space(reached, @given.supplies[supply].family_id, forecasts) else return
     @add(Move { need, supply, space, count: 1 })
     reached.zone_ids.push(@given.spaces[space].zone_id)
     reached.threats.push(@given.spaces[space].threat)
   }
 }
 
-fn Plan.best_supply(self, variety_id: Str) -> Size? {
+// The supply of this variety that has the most seed left, or the first of those that tie.
+fn Plan.largest_supply(self, variety_id: Str) -> Size? {
   claim if result is some(i) {
     i < @seed_left.size and @given.supplies[i].variety_id == variety_id
   }
@@ -188,14 +187,15 @@ fn Plan.best_supply(self, variety_id: Str) -> Size? {
 
   var best: Size? = none
   for i, supply in @given.supplies {
-    if @seed_left[i] == 0 or supply.variety_id != variety_id { continue }
+    if supply.variety_id != variety_id or @seed_left[i] == 0 { continue }
     if best is not some(other) or @seed_left[i] > @seed_left[other] { best = i }
   }
 
   best
 }
 
-fn Plan.best_space(self, need: Need, giver_id: Str) -> Size? {
+// Of the spaces that have room left in a new zone, the one with the most merit.
+fn Plan.best_space(self, need: Need, giver_id: Str, forecasts: [Forecast]) -> Size? {
   claim if result is some(i) {
     i < @room_left.size and not need.zone_ids.has(@given.spaces[i].zone_id)
   }
@@ -206,27 +206,50 @@ fn Plan.best_space(self, need: Need, giver_id: Str) -> Size? {
     }
   }
 
-  var best: Size? = none
+  var best: Size? = none, best_merit: Merit? = none
   for i, space in @given.spaces {
+    invariant (best is none) == (best_merit is none)
+
     if @room_left[i] == 0 or need.zone_ids.has(space.zone_id) { continue }
-    if best is not some(other) or @merit(i, need, giver_id) > @merit(other, need, giver_id) {
-      best = i
-    }
+    merit = merit_of(space, forecasts[i], need, giver_id)
+    if best_merit is some(other) and merit <= other { continue }
+    best = i
+    best_merit = merit
   }
 
   best
 }
 
-// Room for a whole handful matters most. A different threat comes next, since one bad year can hit
-// two frost zones, and then the giver's own field, which needs no handover.
-fn Plan.merit(self, at: Size, need: Need, giver_id: Str) -> (Int, Bool, Bool, Int) {
-  space = @given.spaces[at]
-  spare = Int(@room_to_spare[at])
+// Higher is better, and each part only breaks a tie in those before it.
+type Merit = (Int, Int, Bool, Bool, Int)
 
-  // A full field would have to be shared, so those rank by how far short of a handful each they
-  // fall.
-  room = if spare > 0 { spare } else { space.room - @move_counts[at] * handful }
-  (min(room, handful), not need.threats.has(space.threat), space.family_id == giver_id, room)
+fn merit_of(space: Space, forecast: Forecast, need: Need, giver_id: Str) -> Merit {
+  (
+    min(forecast.spare_room, handful),
+    -forecast.shortfall,  // Of two fields that will be full, the less crowded is shared.
+    not need.threats.has(space.threat),  // One bad year can hit two frost zones.
+    space.family_id == giver_id,  // The giver's own field needs no handover.
+    forecast.spare_room,
+  )
+}
+
+// How a space would stand if the moves so far grew into handfuls. If it would be full, `shortfall`
+// is how many seed potatoes its moves would lack of a handful each, and otherwise it's 0.
+data Forecast { spare_room: Int, shortfall: Int = 0 }
+
+// `room_left` can't tell how full a space will be, since each move holds just one place until the
+// end. Nor can counting 10 for each move, since its seed may run out first. So this fills a copy.
+fn Plan.forecast(self) -> List<Forecast> {
+  proved require every move in @moves { move.count == 1 }
+
+  filled = @filled()
+  var forecasts = filled.room_left.map(room => Forecast { spare_room: room })
+  for move in filled.moves {
+    edit forecast = forecasts[move.space]
+    if forecast.spare_room == 0 { forecast.shortfall += handful - move.count }
+  }
+
+  forecasts
 }
 
 fn Plan.add(edit self, move: Move) {
@@ -237,7 +260,6 @@ fn Plan.add(edit self, move: Move) {
 
   @seed_left[move.supply] -= move.count
   @room_left[move.space] -= move.count
-  @move_counts[move.space] += 1
   @moves.push(move)
 }
 
