@@ -1,13 +1,11 @@
-// Who may see and do what. Queries and mutations get their rows from these functions, and don't
-// test the user themselves.
+// Who may see and do what. Queries and mutations don't test the user themselves. They ask here for
+// a Member, which it takes to open any private row, and for the rows that a family may change.
 import calls
 import server/backend { Staff, User }
 import server/private_rows { Private }
 import ../share/stage { Side }
-import ../share/standing { Standing }
 import ./facts
 import ./land { Land }
-import ./protection
 import ./roles { Role }
 import ./rows { Field, Handover, Harvest, Offer }
 import ./state { State }
@@ -98,34 +96,6 @@ pub fn lands(db: State, viewer: Member) -> List<Land> {
   found.filter(it => not db.departed.has(it.family_id))
 }
 
-// How each of these varieties stands now.
-pub fn standings(db: State, viewer: Member, variety_ids: [Text]) -> List<Standing> {
-  claim result == variety_ids.map(id => facts.standing_of(db, id))
-
-  all = lands(db, viewer)
-  plots = land.plots(all)
-  prove every id in variety_ids {
-    if protection.standing_of(plots, id) returns found { found == facts.standing_of(db, id) }
-  } by {
-    land.plots_match_the_rows(plots, all, db, id)
-  }
-
-  variety_ids.map(id => protection.standing_of(plots, id))
-}
-
-// A visitor gets the latest closed season's. If they could watch the standings change, they could
-// read off the varieties of whoever had just planned a field.
-pub fn shown_standings(db: State, user: User?, variety_ids: [Text]) -> List<Standing?> {
-  claim result == variety_ids.map(id => facts.standing_shown(db, user, id))
-
-  if as_member(user) is some(viewer) {
-    return standings(db, viewer, variety_ids).map(it => some(it))
-  }
-
-  latest = db.seasons.get(db.season() - 1)
-  variety_ids.map(id => latest?.standings.get(id))
-}
-
 // ## Harvests
 
 pub data Gathered { family_id: Text, harvest: Harvest }
@@ -161,80 +131,9 @@ pub fn own_offer(db: State, family: Member, id: Str) -> Offer {
   family.open(stored)
 }
 
-// The same, but it refuses one that has lapsed.
-pub fn own_current_offer(db: State, family: Member, id: Str) -> Offer {
-  offer = own_offer(db, family, id)
-  if db.has_lapsed(offer) { fail calls.not_found("That seed is no longer on offer.") }
-  offer
-}
-
 pub fn own_offers(db: State, family: Member) -> Map<Text, Offer> {
   ids = db.offers.all_with_key(it => it.family, family.id).keys()
   Map.of(ids, id => (copy id, own_offer(db, family, id)))
-}
-
-// An offer as any family sees it. `free` leaves out the seed that's been asked for.
-pub data Stock { offer_id: Text, family_id: Text, variety_id: Text, free: Int, has_lapsed: Bool }
-
-pub spec fn Stock.is_as_saved(self, db: State) -> Bool {
-  db.offers.row(@offer_id)?.owner == @family_id
-    and facts.offer(db, @offer_id)?.variety_id == @variety_id
-    and @free == facts.spare(db, @offer_id) - (db.seed_held.row(@offer_id) else 0)
-    and @has_lapsed == not facts.is_on_offer(db, @offer_id)
-}
-
-pub fn stock(db: State, viewer: Member, offer_id: Str) -> Stock {
-  claim succeeds == (db.offers.row(offer_id) is not none)
-  claim if succeeds { result.offer_id == offer_id and result.is_as_saved(db) }
-
-  stored = db.offers.get(offer_id) else fail calls.not_found("That seed is no longer on offer.")
-  offer = viewer.open(stored)
-  Stock {
-    offer_id,
-    family_id: stored.owner,
-    variety_id: offer.variety_id,
-    free: offer.spare - db.asked_of(offer_id),
-    has_lapsed: db.has_lapsed(offer),
-  }
-}
-
-pub fn stocks(db: State, viewer: Member) -> List<Stock> {
-  claim succeeds
-  claim if succeeds {
-    (every it in result {
-      it.is_as_saved(db) and db.departed.row(it.family_id) is none and not it.has_lapsed
-    })
-      and (every id: Text {
-        if facts.free_seed(db, id) > 0 {
-          any it in result { it.offer_id == id }
-        }
-      })
-      and result.all_distinct(it => it.offer_id)
-  }
-
-  found = db.offers.all().keys().map(id => stock(db, viewer, id))
-  prove found.all_distinct(it => it.offer_id)
-
-  found.filter(it => not db.departed.has(it.family_id) and not it.has_lapsed)
-}
-
-// The handovers whose seed has been given, or is still on offer.
-pub fn handovers_under_way(db: State, viewer: Member) -> List<Handover> {
-  claim every it in result {
-    facts.is_under_way(db, it) and any id: Text { facts.handover(db, id) == it }
-  }
-
-  claim every id: Text {
-    if facts.handover(db, id) is some(it) and facts.is_under_way(db, it) { result.has(it) }
-  }
-
-  db.handovers.all().values().map(it => viewer.open(it)).filter(it => {
-    it.stage is :given
-      or (it.stage is :asked
-        and not db.departed.has(it.giver_id)
-        and db.offers.get(it.offer_id) is some(stored)
-        and not db.has_lapsed(viewer.open(stored)))
-  })
 }
 
 fn Member.side_in(self, stored: Private<Handover>) -> Side? {
@@ -256,18 +155,4 @@ pub fn own_handovers(db: State, family: Member) -> Map<Text, Handover> {
   }
 
   found
-}
-
-// Whether any plan, harvest, offer or handover has this variety, or any loss from this season.
-pub fn is_mentioned(db: State, viewer: Member, variety_id: Str) -> Bool {
-  db.fields.all().values().any(it => {
-    field = viewer.open(it)
-    field.plantings.has(variety_id) or (field.season == db.season() and field.lost.has(variety_id))
-  })
-    or db.harvests.all().values().any(it => {
-      harvest = viewer.open(it)
-      harvest.plantings.has(variety_id) or harvest.lost.has(variety_id)
-    })
-    or db.offers.all().values().any(it => viewer.open(it).variety_id == variety_id)
-    or db.handovers.all().values().any(it => viewer.open(it).variety_id == variety_id)
 }

@@ -9,10 +9,11 @@ import ../share/standing { Standing }
 import ../share/zone { Zone }
 import ./access { Member }
 import ./facts
-import ./land { Land, plots }
+import ./land { Land }
 import ./naming
 import ./protection { Spread }
 import ./rows { Field }
+import ./standings
 import ./state { State }
 import ./varieties
 import ./zones
@@ -37,11 +38,6 @@ pub data OwnField {
 
 fn FieldDetails.new(field: Field) -> FieldDetails {
   FieldDetails { name: field.name, location: field.location, capacity: field.capacity }
-}
-
-// This reads every field in the community, so call it once for all of a family's.
-pub fn all_spreads(db: State, family: Member) -> Map<Text, Spread> {
-  protection.spreads(plots(access.lands(db, family)))
 }
 
 fn shown(db: State, family: Member, spreads: Map<Text, Spread>, land: Land) -> OwnField {
@@ -82,7 +78,7 @@ fn plantings_in(db: State, spreads: Map<Text, Spread>, own: Land) -> List<Planti
 
 export query fields(user: User, db: State) -> List<OwnField> {
   family = access.member(user)
-  spreads = all_spreads(db, family)
+  spreads = standings.spreads(db, family)
   access.own_lands(db, family).map(land => shown(db, family, spreads, land))
 }
 
@@ -120,7 +116,7 @@ export mutation change_field(
 export mutation remove_field(user: User, edit db: State, seen: Seen<OwnField>) {
   family = access.member(user)
   land = access.own_land(db, family, seen.value.id)
-  seen.check_unchanged(shown(db, family, all_spreads(db, family), land))
+  seen.check_unchanged(shown(db, family, standings.spreads(db, family), land))
   if land.coming > 0 {
     fail calls.invalid("Seed is on its way to this field. Cancel those requests first.")
   }
@@ -199,7 +195,7 @@ export mutation unplant(user: User, edit db: State, id: Text, seen: Seen<Plantin
   var land = access.own_land(db, family, id)
   check_current(land)
   variety_id = seen.value.variety.id
-  plantings = plantings_in(db, all_spreads(db, family), land)
+  plantings = plantings_in(db, standings.spreads(db, family), land)
   seen.check_unchanged(plantings.first_where(it => it.variety.id == variety_id) else return)
   _ = land.field.plantings.swap_remove(variety_id)
   db.fields.put(id, Private(land.family_id, land.field))

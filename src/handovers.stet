@@ -5,13 +5,14 @@ import server/backend { Tx, User }
 import server/private_rows { Private }
 import ../share/potato { Count }
 import ../share/stage { Stage }
-import ./access { Member, Stock }
+import ./access { Member }
 import ./agreement
 import ./facts
 import ./farm
 import ./rows { Handover }
 import ./seed
 import ./state { State }
+import ./stocks { Stock }
 
 pub data Progress { id: Text, stage: Stage }
 
@@ -25,9 +26,9 @@ export mutation ask(
 ) -> Text {
   family = access.member(user)
   land = access.own_land(db, family, field_id)
-  stock = access.stock(db, family, offer_id)
+  stock = stocks.of_offer(db, family, offer_id)
   check_may_ask(db, family, stock, field_id)
-  seed.check_free(stock, count)
+  stocks.check_free(stock, count)
   farm.check_room(land, count)
 
   id = tx.new_id()
@@ -93,7 +94,7 @@ export mutation plant_own_seed(
   claim if succeeds { facts.renews_nothing(old db, db) }
 
   family = access.member(user)
-  variety_id = access.own_current_offer(db, family, offer_id).variety_id
+  variety_id = seed.current_offer(db, family, offer_id).variety_id
   land = access.own_land(db, family, field_id)
   seed.use_up(edit db, family, offer_id, count)
   farm.start_planting(edit db, land, variety_id, count)

@@ -5,6 +5,7 @@ import ./account
 import ./facts
 import ./land { Land, are_the_communitys }
 import ./state { State }
+import ./stocks
 import ./zones
 
 pub data Family { id: Text, name: Text, is_ours: Bool }
@@ -29,8 +30,8 @@ pub fn family_of(db: State, viewer: Member, id: Str) -> Family {
 pub fn free_seed(db: State, viewer: Member) -> List<FreeSeed> {
   claim succeeds and is_all_free_seed(result, db)
 
-  stocks = access.stocks(db, viewer).filter(stock => stock.free > 0)
-  stocks.map(stock => FreeSeed {
+  free = stocks.on_offer(db, viewer).filter(stock => stock.free > 0)
+  free.map(stock => FreeSeed {
     offer_id: stock.offer_id,
     variety_id: stock.variety_id,
     family: family_of(db, viewer, stock.family_id),

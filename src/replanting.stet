@@ -12,6 +12,7 @@ import ./land { Land }
 import ./marks
 import ./protection { Spread }
 import ./rows { Field, Harvest }
+import ./standings
 import ./state { State }
 import ./varieties
 
@@ -29,7 +30,7 @@ pub data OwnHarvest { sources: List<Source>, waiting: List<Waiting> }
 
 export query harvest(user: User, db: State) -> OwnHarvest {
   family = access.member(user)
-  spreads = farm.all_spreads(db, family)
+  spreads = standings.spreads(db, family)
   sources = access.own_harvests(db, family)
     .map((id, saved) => source_of(db, spreads, id, saved))
     .filter(it => not it.crops.is_empty())

@@ -9,6 +9,7 @@ import ./facts
 import ./harvests
 import ./naming
 import ./rows { ClosedSeason }
+import ./standings
 import ./state { State }
 
 pub data PastSeason { key number: Int, name: Text, tally: Tally }
@@ -47,16 +48,21 @@ export mutation close(staff: Staff, edit db: State, number: Seen<Int>, name: Nam
   naming.check_visible(name)
   ids = db.varieties.all().keys()
   coordinator = access.staff_member(staff)
-  found = access.standings(db, coordinator, ids)
+  found = standings.current(db, coordinator, ids)
   lands = access.lands(db, coordinator)
   if found.all(it => it is :unplanted) and lands.all(it => it.lost_ids().is_empty()) {
     fail calls.invalid("Nothing is planned for this season yet, so it can't be closed.")
   }
 
-  var standings = Map<Text, Standing>()
-  for i, id in ids { standings[id] = found[i] }
+  var by_id = Map<Text, Standing>()
+  for i, id in ids { by_id[id] = found[i] }
   harvests.gather(edit db, lands)
-  db.seasons.insert(db.season(), ClosedSeason { name, tally: standing.tally(found), standings })
+  db.seasons.insert(db.season(), ClosedSeason {
+    name,
+    tally: standing.tally(found),
+    standings: by_id,
+  })
+
   db.offers_since = db.season()
 }
 

@@ -4,10 +4,11 @@ import extra/text_order
 import server/backend { Tx, User }
 import server/private_rows { Private }
 import ../share/potato { Count, Variety }
-import ./access { Member, Stock }
+import ./access { Member }
 import ./facts
 import ./rows { Offer }
 import ./state { State }
+import ./stocks
 import ./varieties
 
 pub data OwnOffer { key id: Text, variety: Variety, spare: Count, asked: Int }
@@ -92,7 +93,7 @@ export mutation change_spare(user: User, edit db: State, id: Text, change: Edit<
   claim if succeeds { facts.renews_nothing(old db, db) }
 
   family = access.member(user)
-  saved = access.own_current_offer(db, family, id)
+  saved = current_offer(db, family, id)
   spare = change.over(saved.spare)
   check_covers_requests(db, id, spare)
   db.offers.put(id, Private(family.id, Offer { ..saved, spare }))
@@ -134,6 +135,13 @@ export mutation clear_lapsed(user: User, edit db: State, agreed: List<Offering>)
   }
 }
 
+// One of the family's own offers. It's refused if it has lapsed.
+pub fn current_offer(db: State, family: Member, id: Str) -> Offer {
+  saved = access.own_offer(db, family, id)
+  if db.has_lapsed(saved) { fail calls.not_found("That seed is no longer on offer.") }
+  saved
+}
+
 fn check_covers_requests(db: State, id: Str, spare: Int) {
   asked = db.asked_of(id)
   if spare < asked {
@@ -142,18 +150,12 @@ fn check_covers_requests(db: State, id: Str, spare: Int) {
   }
 }
 
-pub fn check_free(stock: Stock, wanted: Count) {
-  if wanted > stock.free {
-    fail calls.invalid(`That offer has only {count} left.`).with_value("count", "{stock.free}")
-  }
-}
-
 // An offer ends when its last seed potato has gone.
 pub fn use_up(edit db: State, family: Member, id: Str, count: Count) {
   claim if succeeds { facts.spare(db, id) == facts.spare(old db, id) - count }
 
   saved = access.own_offer(db, family, id)
-  check_free(access.stock(db, family, id), count)
+  stocks.check_free(stocks.of_offer(db, family, id), count)
   match Count.of(saved.spare - count) {
     some(spare) => db.offers.put(id, Private(family.id, Offer { ..saved, spare }))
     none => db.offers.remove(id)

@@ -5,6 +5,7 @@ import ../share/zone { Zone }
 import ./access { Member }
 import ./facts
 import ./land { Land }
+import ./on_the_way
 import ./openings { FreeSeed, OpenField }
 import ./planner { Need, Situation, Space, Supply }
 import ./protection
@@ -152,7 +153,7 @@ fn exposed_varieties(db: State, viewer: Member, lands: [Land]) -> List<Exposed> 
   }
 
   planted = land.plots(lands)
-  expected = planted + plots_on_the_way(db, viewer, lands)
+  expected = planted + on_the_way.plots(db, viewer, lands)
   ours = lands.filter(it => it.family_id == viewer.id)
   var found = List<Exposed>()
   catalog = varieties.all(db)
@@ -195,22 +196,6 @@ fn zones_with(db: State, viewer: Member, plots: [protection.Plot], variety_id: S
   }
 
   protection.zones_of(plots, variety_id).filter_map(id => zones.with_id(db, viewer, id))
-}
-
-// Seed that's waiting for a resting field mustn't keep its variety from being suggested elsewhere.
-fn plots_on_the_way(db: State, viewer: Member, lands: [Land]) -> List<protection.Plot> {
-  proved require land.are_the_communitys(lands, db)
-  claim every variety_id: Text {
-    every zone_id: Text {
-      protection.grows_in(result, variety_id, zone_id)
-        == facts.is_on_its_way(db, variety_id, zone_id)
-    }
-  }
-
-  access.handovers_under_way(db, viewer).filter_map(handover => {
-    to = try lands.first_where(it => it.id == handover.field_id and it.is_current)
-    some(protection.Plot { zone_id: to.zone_id, variety_ids: Set.of([copy handover.variety_id]) })
-  })
 }
 
 fn as_need(exposed: Exposed) -> Need {

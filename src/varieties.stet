@@ -7,12 +7,13 @@ import server/store
 import ../share/potato { Description, Variety }
 import ../share/spelling { name_key }
 import ../share/standing { Mark, Standing }
-import ./access
+import ./access { Member }
 import ./facts
 import ./marks
 import ./naming
 import ./roles { Role }
 import ./rows { CatalogEntry, CatalogIndexes }
+import ./standings
 import ./state { State }
 
 fn description_of(db: State, id: Str) -> Description {
@@ -98,13 +99,13 @@ export query list(user: User?, db: State) -> List<ListedVariety> by anyone {
   }
 
   catalog = all(db)
-  standings = access.shown_standings(db, user, catalog.map(variety => copy variety.id))
+  shown = standings.shown(db, user, catalog.map(variety => copy variety.id))
   traces = marks.traces_shown(db, user)
   List.filled_by(catalog.size, i => ListedVariety {
     variety: catalog[i],
     notes: description_of(db, catalog[i].id).notes,
-    standing: standings[i],
-    mark: traces.mark(catalog[i].id, standings[i]),
+    standing: shown[i],
+    mark: traces.mark(catalog[i].id, shown[i]),
   })
 }
 
@@ -115,7 +116,7 @@ export query one(user: User?, db: State, id: Text) -> DescribedVariety by anyone
   claim if succeeds { result.mark == facts.mark_shown(db, user, id) }
 
   description = description_of(db, id)
-  standing = access.shown_standings(db, user, [Text(id)])[0]
+  standing = standings.shown(db, user, [Text(id)])[0]
   DescribedVariety { description, standing, mark: marks.traces_shown(db, user).mark(id, standing) }
 }
 
@@ -145,13 +146,28 @@ export mutation change(
 export mutation remove(user: User, edit db: State, id: Text, seen: Seen<Description>) {
   coordinator = access.coordinator(user)
   seen.check_unchanged(description_of(db, id))
-  if access.is_mentioned(db, coordinator, id) {
+  if is_in_use(db, coordinator, id) {
     fail calls.invalid(
       "A family has planned, harvested, lost, offered or asked for this variety, so it has to stay."
     )
   }
 
   db.varieties.remove(id)
+}
+
+// Whether any plan, harvest, offer or handover has this variety, or any loss from this season. The
+// rows of families that have left count too.
+fn is_in_use(db: State, viewer: Member, variety_id: Str) -> Bool {
+  db.fields.all().values().any(it => {
+    field = viewer.open(it)
+    field.plantings.has(variety_id) or (field.season == db.season() and field.lost.has(variety_id))
+  })
+    or db.harvests.all().values().any(it => {
+      harvest = viewer.open(it)
+      harvest.plantings.has(variety_id) or harvest.lost.has(variety_id)
+    })
+    or db.offers.all().values().any(it => viewer.open(it).variety_id == variety_id)
+    or db.handovers.all().values().any(it => viewer.open(it).variety_id == variety_id)
 }
 
 // One variety under two entries would split its zones, and both would look at risk.
