@@ -24,3 +24,6 @@ pub data Variety { key id: Text, name: Text, look: Look }
 
 // Room, plantings and seed are all counted in seed potatoes.
 pub type Count = Int where 1 <= it <= 1_000_000, "Enter a whole number from 1 to 1,000,000."
+
+// A number of seed potatoes of one variety, such as a planting that was lost or one to add.
+pub data VarietyCount { variety_id: Text, count: Count }

@@ -2,6 +2,7 @@ import calls { Edit, Seen }
 import server/access_test { Customer }
 import server/scenarios { TestClient, anonymous }
 import server/two_worlds
+import ../share/potato { VarietyCount }
 import ../share/stage { Stage }
 import ./account { joined, signed_in }
 import ./farm
@@ -124,7 +125,7 @@ fn farm_for_a_while(name: Str, family: TestClient, coordinator: TestClient) {
   village.close_season(coordinator, "Season {season}")
   family.send(Server.farm.replan(field, false))
 
-  chosen = [replanting.Choice { variety_id: variety, count: 5 }]
+  chosen = [VarietyCount { variety_id: variety, count: 5 }]
   family.send(Server.replanting.plant(field, Seen.of(season + 1), field, copy chosen))
   family.send(Server.farm.unplant(field, Seen.of(village.first_field(family).plantings[0])))
   family.send(Server.farm.plant(field, variety, 5))
@@ -153,6 +154,6 @@ fn offer_for_first_family() {
 
 fn plant_and_lose(family: TestClient, field_id: Str, variety_id: Str, season: Int) {
   family.send(Server.farm.plant(field_id, variety_id, 1))
-  dead = farm.ShownPlanting { variety_id, count: 1 }
+  dead = VarietyCount { variety_id, count: 1 }
   family.send(Server.farm.report_loss(field_id, Seen.of(season), [dead]))
 }

@@ -3,7 +3,7 @@ import calls { Edit, Seen }
 import extra/text_order
 import server/backend { Tx, User }
 import server/private_rows { Private }
-import ../share/potato { Count, Name, Notes, Variety }
+import ../share/potato { Count, Name, Notes, Variety, VarietyCount }
 import ../share/spelling { name_key }
 import ../share/standing { Standing }
 import ../share/zone { Zone }
@@ -13,6 +13,7 @@ import ./land { Land }
 import ./naming
 import ./protection { Spread }
 import ./rows { Field }
+import ./seasons
 import ./standings
 import ./state { State }
 import ./varieties
@@ -140,12 +141,11 @@ export mutation replan(
   }
 
   if asked_about is some(season) and season != land.field.season {
-    fail calls.invalid("That season has closed, so nothing was changed.")
+    fail calls.invalid(seasons.too_late)
   }
 
-  var field = Field { ..land.field, season: db.season(), lost: Set() }
-  if not keeps_plantings { field.plantings.clear() }
-  db.fields.put(id, Private(land.family_id, field))
+  planned = land.in_this_season(db, keeps_plantings)
+  db.fields.put(id, Private(planned.family_id, planned.field))
 }
 
 fn check_name_is_free(db: State, family: Member, id: Str, name: Str) {
@@ -201,16 +201,13 @@ export mutation unplant(user: User, edit db: State, id: Text, seen: Seen<Plantin
   db.fields.put(id, Private(land.family_id, land.field))
 }
 
-// A planting as the family was shown it.
-pub data ShownPlanting { variety_id: Text, count: Count }
-
 // The page sends the plantings that it showed, so nothing that's planted meanwhile is lost unseen.
 export mutation report_loss(
   user: User,
   edit db: State,
   id: Text,
   season: Seen<Int>,
-  dead: List<ShownPlanting>,
+  dead: List<VarietyCount>,
 ) {
   // Just these leave the plan, and are listed as lost.
   claim if succeeds {
@@ -230,10 +227,10 @@ export mutation report_loss(
   claim identical(db.offers, old db.offers) and identical(db.handovers, old db.handovers)
 
   land = access.own_land(db, access.member(user), id)
-  check_same_season(db, season)
+  seasons.check_still_open(db, season)
   check_current(land)
   var plantings = copy land.field.plantings, lost = copy land.field.lost
-  for done, ShownPlanting { variety_id, count } in dead {
+  for done, VarietyCount { variety_id, count } in dead {
     invariant plantings.values().sum() <= land.field.planted()
     invariant every it in dead[..done] { land.field.plantings.get(it.variety_id) == it.count }
     invariant every it: Text {
@@ -251,10 +248,6 @@ export mutation report_loss(
   }
 
   db.fields.put(id, Private(land.family_id, Field { ..land.field, plantings, lost }))
-}
-
-pub fn check_same_season(db: State, season: Seen<Int>) {
-  season.check_unchanged(db.season(), message: "That season has closed, so nothing was changed.")
 }
 
 fn planted_count(land: Land, variety_id: Str) -> Count {

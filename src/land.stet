@@ -27,6 +27,15 @@ pub fn Land.new(db: State, id: Str, family_id: Str, take field: Field) -> Land {
 
 pub fn Land.room(self) -> Int { @field.capacity - @field.planted() - @coming }
 
+// Brings an earlier season's plan into this one, with the same plantings or with none, and with no
+// losses. A plan that's already this season's stays as it is.
+pub fn Land.in_this_season(take self, db: State, keeps_plantings: Bool) -> Land {
+  if @is_current { return self }
+  var field = Field { ..@field, season: db.season(), lost: Set() }
+  if not keeps_plantings { field.plantings.clear() }
+  Land { ..self, field, is_current: true }
+}
+
 // The varieties that it has this season.
 pub fn Land.variety_ids(self) -> List<Text> {
   if @is_current { @field.plantings.keys() } else { [] }

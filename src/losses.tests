@@ -2,10 +2,11 @@
 import calls { Edit, Seen }
 import test_tabs { BrowserTab, css }
 import server/scenarios { anonymous }
+import ../share/potato { VarietyCount }
 import ../share/standing { Tally }
 import ./account { joined, signed_in }
 import ./community { Community }
-import ./farm { ShownPlanting }
+import ./farm
 import ./handovers
 import ./inbox
 import ./main { play }
@@ -24,7 +25,7 @@ test "a family reports a whole field lost, after confirming" with scenarios, tes
     ayllu = community.three_fields()
     _ = ayllu.mamani.send(Server.seed.offer(ayllu.id("Ruki"), 10))
     before = first_field(ayllu.quispe)
-    ruki = ShownPlanting { variety_id: ayllu.id("Ruki"), count: 5 }
+    ruki = VarietyCount { variety_id: ayllu.id("Ruki"), count: 5 }
     reporting = Server.farm.report_loss(ayllu.id("Pampa"), Seen.of(0), [ruki])
     for other in [copy ayllu.mamani, copy ayllu.rosa, signed_in("admin"), joined("tourist")] {
       expect other.send(reporting) fails e and e.kind is :forbidden
@@ -180,7 +181,7 @@ test "only what's in this season's plan can be lost" with scenarios {
   play(() => {
     ayllu = community.three_fields()
     (quispe, pampa) = (ayllu.quispe, ayllu.id("Pampa"))
-    dead = ["Ruki", "Maki"].map(name => ShownPlanting { variety_id: ayllu.id(name), count: 5 })
+    dead = ["Ruki", "Maki"].map(name => VarietyCount { variety_id: ayllu.id(name), count: 5 })
     expect quispe.send(Server.farm.report_loss(pampa, Seen.of(0), dead)) fails e
       and e.kind is :not_found
     village.close_season(ayllu.rosa)

@@ -2,15 +2,16 @@
 // proofs would all hold of a server that refused everything, so the model says which calls work.
 import calls { Edit, Seen }
 import server/scenarios { Reply, TestClient, anonymous }
+import ../share/potato { VarietyCount }
 import ../share/stage { Side, Stage }
 import ../share/standing { Mark, Standing }
 import ./account { signed_in }
-import ./farm { ShownPlanting }
+import ./farm
 import ./handovers { Progress }
 import ./inbox { Inbox }
 import ./main { play }
 import ./people { invited }
-import ./replanting { Choice }
+import ./replanting
 import ./roles { Role }
 import ./seasons
 import ./seed { Offering }
@@ -360,8 +361,7 @@ fn Model.lose(edit self, at: Int, pick: u8?) {
   if planted.is_empty() { return }
   dead: List<Int> = if pick is some(one) { [planted[Int(one) % planted.size]] } else { planted }
   client = @families[field.family].client
-  var shown =
-    dead.map(it => ShownPlanting { variety_id: @variety_ids[it], count: field.counts[it] })
+  var shown = dead.map(it => VarietyCount { variety_id: @variety_ids[it], count: field.counts[it] })
   call = Server.farm.report_loss(field.id, Seen.of(@season), shown)
 
   // It's first tried as if the last of them had been shown with another number.
@@ -384,7 +384,7 @@ fn Model.plant_from_harvest(edit self, to: Int, from: Int, unticked: u8, count: 
     and not ticked.is_empty()
     and ticked.size * count <= room
     and not (field.is_current and ticked.any(it => field.counts[it] > 0))
-  chosen = ticked.map(it => Choice { variety_id: @variety_ids[it], count })
+  chosen = ticked.map(it => VarietyCount { variety_id: @variety_ids[it], count })
   call = Server.replanting.plant(field.id, Seen.of(@season), source.id, chosen)
   if not is_accepted(@families[field.family].client.post_call(call), is_allowed) { return }
   if not field.is_current { @fields[to].counts.fill(0) }

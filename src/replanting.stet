@@ -3,7 +3,7 @@ import calls { Seen }
 import extra/text_order
 import server/backend { User }
 import server/private_rows { Private }
-import ../share/potato { Count, Variety }
+import ../share/potato { Count, Variety, VarietyCount }
 import ../share/standing { Mark, Standing }
 import ./access { Member }
 import ./facts
@@ -12,6 +12,7 @@ import ./land { Land }
 import ./marks
 import ./protection { Spread }
 import ./rows { Field, Harvest }
+import ./seasons
 import ./standings
 import ./state { State }
 import ./varieties
@@ -69,15 +70,13 @@ fn source_of(db: State, spreads: Map<Text, Spread>, id: Str, saved: Harvest) -> 
   Source { id, name: saved.field_name, crops }
 }
 
-pub data Choice { variety_id: Text, count: Count }
-
 export mutation plant(
   user: User,
   edit db: State,
   field_id: Text,
   season: Seen<Int>,
   source_id: Text,
-  chosen: List<Choice>,
+  chosen: List<VarietyCount>,
 ) {
   // The field gains just what was chosen, and only a plan from an earlier season goes.
   claim if succeeds {
@@ -98,8 +97,8 @@ export mutation plant(
   }
 
   family = access.member(user)
-  land = in_this_season(db, access.own_land(db, family, field_id))
-  farm.check_same_season(db, season)
+  land = access.own_land(db, family, field_id).in_this_season(db, keeps_plantings: false)
+  seasons.check_still_open(db, season)
   source = access.own_harvest(db, family, source_id)
   if chosen.is_empty() { fail calls.invalid("Tick at least one variety.") }
   for it in chosen {
@@ -111,7 +110,7 @@ export mutation plant(
   db.fields.put(field_id, Private(land.family_id, with_choices(db, land, chosen)))
 }
 
-fn with_choices(db: State, land: Land, chosen: [Choice]) -> Field {
+fn with_choices(db: State, land: Land, chosen: [VarietyCount]) -> Field {
   claim if succeeds {
     result.season == land.field.season
       and result.capacity == land.field.capacity
@@ -124,7 +123,7 @@ fn with_choices(db: State, land: Land, chosen: [Choice]) -> Field {
   }
 
   var plantings = copy land.field.plantings, lost = copy land.field.lost
-  for done, Choice { variety_id, count } in chosen {
+  for done, VarietyCount { variety_id, count } in chosen {
     invariant plantings.values().sum() == land.field.planted() + chosen[..done].sum(it => it.count)
     invariant lost.size <= land.field.lost.size
     invariant have_gained(plantings, lost, land.field, chosen[..done])
@@ -142,18 +141,11 @@ fn with_choices(db: State, land: Land, chosen: [Choice]) -> Field {
   Field { ..land.field, plantings, lost }
 }
 
-// A field that isn't planned yet starts empty.
-fn in_this_season(db: State, take land: Land) -> Land {
-  if land.is_current { return land }
-  field = Field { ..land.field, season: db.season(), plantings: Map(), lost: Set() }
-  Land { ..land, field, is_current: true }
-}
-
 spec fn have_gained(
   plantings: Map<Text, Count>,
   lost: Set<Text>,
   was: Field,
-  chosen: [Choice],
+  chosen: [VarietyCount],
 ) -> Bool {
   every id: Text {
     (plantings.get(id) else 0) == (was.plantings.get(id) else 0) + amount_of(chosen, id)
@@ -161,6 +153,6 @@ spec fn have_gained(
   }
 }
 
-spec fn amount_of(chosen: [Choice], variety_id: Str) -> Int {
+spec fn amount_of(chosen: [VarietyCount], variety_id: Str) -> Int {
   chosen.sum(it => if it.variety_id == variety_id { it.count } else { 0 })
 }

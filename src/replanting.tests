@@ -226,8 +226,8 @@ test "the form is refused with nothing ticked, or once its season has closed"
   })
 }
 
-fn choices(ayllu: Community, names: [Str], count: Int = 1) -> List<Choice> {
-  names.map(it => Choice { variety_id: ayllu.id(it), count })
+fn choices(ayllu: Community, names: [Str], count: Int = 1) -> List<VarietyCount> {
+  names.map(it => VarietyCount { variety_id: ayllu.id(it), count })
 }
 
 test "a family plants only its own fields, and only what it harvested" with scenarios {
@@ -276,8 +276,8 @@ test "a close keeps whatever was planted or lost just before it, and refuses the
     close_season(admin)
     quispe.send(Server.farm.replan(pampa, false))
     quispe.send(Server.farm.plant(pampa, ids[0], 5))
-    leona = farm.ShownPlanting { variety_id: ids[0], count: 5 }
-    ruki = [Choice { variety_id: ids[1], count: 7 }]
+    leona = VarietyCount { variety_id: ids[0], count: 5 }
+    ruki = [VarietyCount { variety_id: ids[1], count: 7 }]
     replies = simulate(only: [], () => tasks.map_index(4, i => match i {
       0 => admin.post_call(Server.seasons.close(Seen.of(1), "2027–28"))
       1 => quispe.post_call(Server.farm.report_loss(pampa, Seen.of(1), [copy leona]))

@@ -66,6 +66,13 @@ export mutation close(staff: Staff, edit db: State, number: Seen<Int>, name: Nam
   db.offers_since = db.season()
 }
 
+// The refusal for a form or a question that has outlasted the season that it was about.
+pub const too_late = "That season has closed, so nothing was changed."
+
+pub fn check_still_open(db: State, season: Seen<Int>) {
+  season.check_unchanged(db.season(), message: too_late)
+}
+
 spec fn are_standings_of(db: State, closed: ClosedSeason) -> Bool {
   every id: Text {
     closed.standings.get(id)

@@ -280,6 +280,21 @@ test "last season's field takes nothing until it's planned again, and seed on it
   })
 }
 
+test "a question that outlasts its season is refused, in the family's own language"
+    with scenarios, test_tabs {
+  play(() => {
+    ayllu = community.two_fields()
+    village.close_season(ayllu.rosa)
+    tab = ayllu.quispe.open_tab("/fields?lang=es")
+    tab.click("Empezar de cero")
+    ayllu.quispe.send(Server.farm.replan(ayllu.id("Pampa"), true))
+    village.close_season(ayllu.rosa)
+    tab.click(css("dialog .danger"))
+    expect tab.is_visible("Esa campaña ya se cerró, así que no se cambió nada.")
+    expect ayllu.in_pampa() == ["5 Leona", "5 Ruki"]
+  })
+}
+
 test "seed that's waiting for a resting field isn't counted as on the way" with scenarios {
   play(() => {
     ayllu = community.settled()

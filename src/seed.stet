@@ -23,7 +23,11 @@ fn shown(db: State, id: Str, saved: Offer) -> OwnOffer {
 }
 
 export query offers(user: User, db: State) -> List<OwnOffer> {
-  listed(db, access.member(user), have_lapsed: false)
+  var current = access.own_offers(db, access.member(user))
+    .filter((_, saved) => not db.has_lapsed(saved))
+    .map((id, saved) => shown(db, id, saved))
+  text_order.sort_by(edit current, it => it.variety.name)
+  current
 }
 
 // An offer as it was made in one season. Offering it again makes it another season's.
@@ -31,19 +35,15 @@ pub data Offering { id: Text, season: Int }
 pub data LapsedOffer { offer: OwnOffer, offering: Offering }
 
 export query offered_before(user: User, db: State) -> List<LapsedOffer> {
-  family = access.member(user)
-  listed(db, family, have_lapsed: true).map(offer => LapsedOffer {
-    offer,
-    offering: Offering { id: offer.id, season: access.own_offer(db, family, offer.id).season },
-  })
-}
+  var lapsed = access.own_offers(db, access.member(user))
+    .filter((_, saved) => db.has_lapsed(saved))
+    .map((id, saved) => LapsedOffer {
+      offer: shown(db, id, saved),
+      offering: Offering { id, season: saved.season },
+    })
 
-fn listed(db: State, family: Member, have_lapsed: Bool) -> List<OwnOffer> {
-  var own = access.own_offers(db, family)
-    .filter((_, saved) => db.has_lapsed(saved) == have_lapsed)
-    .map((id, saved) => shown(db, id, saved))
-  text_order.sort_by(edit own, it => it.variety.name)
-  own
+  text_order.sort_by(edit lapsed, it => it.offer.variety.name)
+  lapsed
 }
 
 export mutation offer(

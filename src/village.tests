@@ -2,12 +2,12 @@
 // would. Those that go by the names in a ready-made community are in community.tests.
 import calls { Seen }
 import server/scenarios { TestClient }
-import ../share/potato { Description }
+import ../share/potato { Description, VarietyCount }
 import ../share/stage { Stage }
 import ../share/standing { Standing }
 import ../share/zone { Threat, ZoneDetails }
 import ./account { signed_in }
-import ./farm { FieldDetails, OwnField, ShownPlanting }
+import ./farm { FieldDetails, OwnField }
 import ./handovers { Progress }
 import ./people { invited }
 import ./replanting
@@ -29,7 +29,7 @@ pub fn add_field(who: TestClient, name: Str, capacity: Int) -> Text {
 // Reports these varieties lost, with the numbers that the field has now.
 pub fn lose(who: TestClient, field_id: Str, variety_ids: [Text]) {
   field = who.send(Server.farm.fields()).first_where(it => it.id == field_id) else panic("no field")
-  dead = variety_ids.map(variety_id => ShownPlanting {
+  dead = variety_ids.map(variety_id => VarietyCount {
     variety_id,
     count: field.plantings.first_where(it => it.variety.id == variety_id)?.count
       else panic("not planted"),

@@ -5,7 +5,8 @@ import locale
 import messages
 import widgets/dialog
 import widgets/menus
-import ../../src/farm { OwnField, Planting, ShownPlanting }
+import ../../share/potato { VarietyCount }
+import ../../src/farm { OwnField, Planting }
 import ../../src/replanting { Source, Waiting }
 import ../../src/seasons
 import ./field_forms { EditFieldDialog, NewFieldDialog, PlantDialog, RecountDialog }
@@ -214,7 +215,7 @@ fn report_loss(take field: OwnField, take plantings: List<Planting>, question: S
     is_destructive: true,
   )
   if not is_sure { return }
-  dead = plantings.map(it => ShownPlanting { variety_id: it.variety.id, count: it.count })
+  dead = plantings.map(it => VarietyCount { variety_id: it.variety.id, count: it.count })
 
   // allow(unchecked-edit): `field` was copied when the question was asked, so no refresh changes it.
   await Server.farm.report_loss(field.id, Seen.of(field.season), dead)
