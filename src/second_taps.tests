@@ -182,3 +182,14 @@ test "no button takes a tap for a second after it has moved or been uncovered, a
     expect outcome(ayllu) != before
   })
 }
+
+test "a pause ends with its screen" with scenarios, test_tabs {
+  play(() => {
+    tab = busy_community().mamani.open_tab("/seed")
+    tab.tap("Offer seed")
+    tab.tap("Cancel")
+    expect tab.is_disabled(in_row("Ruki", "Decline"))
+    tab.tap("Suggestions")
+    expect tab.count(css("article button")) == 2 and tab.count(css("article button:disabled")) == 0
+  })
+}

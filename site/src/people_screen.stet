@@ -12,7 +12,7 @@ import ../../src/roles { Role }
 import ./form_dialog { FormButtons, FormDialog }
 import ./layout { Input }
 import ./shell { Shell }
-import ./steady
+import ./steady { OneTapButton, PauseAfterMoves }
 
 view PeopleScreen() at "/people" in Shell {
   live everyone = await Server.people.list()
@@ -25,11 +25,11 @@ view PeopleScreen() at "/people" in Shell {
     data_table.actions_column(say(:actions), width: 190),
   ]
   live table = data_table.table(@everyone, person => person.id, @columns, default_sort: "role,name")
-  live resting = steady.resting((@everyone, @table.page_number))
   var is_inviting = false
   var renaming: Text? = none  // The account's id.
 
   <title>{say(:title)}</title>
+  <PauseAfterMoves shown={(@everyone, @table.page_number)}/>
   <header>
     <hgroup><h1>{say(:title)}</h1><p>{say(:lead)}</p></hgroup>
     <button class="primary" on.click={@is_inviting = true}>{say(:invite_family)}</button>
@@ -42,7 +42,6 @@ view PeopleScreen() at "/people" in Shell {
         "actions" => <PersonActions
           person={person}
           choices={@roles_to_give}
-          is_resting={@resting.is_now}
           on.rename={@renaming = person.id}
         />
         else => "{@table.cell_text(person, field)}"
@@ -72,16 +71,15 @@ view RoleBadges(person: Person) {
   </span>
 }
 
-view PersonActions(person: Person, choices: [Role], is_resting: Bool, on.rename) {
+view PersonActions(person: Person, choices: [Role], on.rename) {
   if person.may_change and person.role is :visitor and not person.is_disabled {
-    <button
+    <OneTapButton
       class="small"
       aria-label="{say(:let_in)} {person.email}"
-      disabled={is_resting}
       on.click={await Server.people.let_in(person.id)}
     >
       {say(:let_in)}
-    </button>
+    </OneTapButton>
   }
   <menus.Menu class="ghost icon" aria-label={say(:change(person.email))}>
     view label() { <Icon name={icons.ellipsis}/> }

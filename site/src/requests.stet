@@ -7,20 +7,21 @@ import ../../share/stage { Stage }
 import ../../src/handovers
 import ../../src/inbox { Request }
 import ./labels { VarietyLink }
+import ./steady { OneTapButton }
 
-pub view RequestList(title: Str, requests: [Request], is_resting: Bool) {
+pub view RequestList(title: Str, requests: [Request]) {
   if requests.is_empty() { return }
   <section aria-label={title}>
     <h2>{title}</h2>
     <ul class="list">
       for request in requests key request.progress.id {
-        <RequestRow request={request} is_resting={is_resting}/>
+        <RequestRow request={request}/>
       }
     </ul>
   </section>
 }
 
-view RequestRow(request: Request, is_resting: Bool) {
+view RequestRow(request: Request) {
   live decision = calls.deciding_on(request.progress)
   live steps = Stage.all.filter(to => stage.may_step(request.side, request.progress.stage, to))
 
@@ -52,9 +53,9 @@ view RequestRow(request: Request, is_resting: Bool) {
     </div>
     <span class="row">
       for to in @steps key to {
-        <button class.primary={to is :given | :planted} disabled={is_resting} on.click={step(to)}>
+        <OneTapButton class.primary={to is :given | :planted} on.click={step(to)}>
           {say(:step(to))}
-        </button>
+        </OneTapButton>
       }
     </span>
   </li>

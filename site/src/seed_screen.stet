@@ -8,27 +8,23 @@ import ./missed { MissedList }
 import ./offers { NewOfferDialog, OfferRow }
 import ./requests { RequestList }
 import ./shell { Shell }
-import ./steady
+import ./steady { PauseAfterMoves }
 
 view SeedScreen() at "/seed" in Shell {
   live own_offers = await Server.seed.offers()
   live lapsed = await Server.seed.offered_before()
   live handovers = await Server.inbox.requests()
   live back = await Server.seed_back.list()
-  live resting = steady.resting((@handovers, @back, @own_offers, @lapsed))
   var is_offering = false
 
   <title>{say(:title)}</title>
+  <PauseAfterMoves shown={(@handovers, @back, @own_offers, @lapsed)}/>
   <header>
     <hgroup><h1>{say(:title)}</h1><p>{say(:lead)}</p></hgroup>
     <button class="primary" on.click={@is_offering = true}>{say(:offer)}</button>
   </header>
-  <RequestList title={say(:our_turn)} requests={@handovers.our_turn} is_resting={@resting.is_now}/>
-  <RequestList
-    title={say(:their_turn)}
-    requests={@handovers.their_turn}
-    is_resting={@resting.is_now}
-  />
+  <RequestList title={say(:our_turn)} requests={@handovers.our_turn}/>
+  <RequestList title={say(:their_turn)} requests={@handovers.their_turn}/>
   <MissedList back={@back}/>
   <section id="offers">
     <h2>{say(:offered)}</h2>
@@ -38,7 +34,7 @@ view SeedScreen() at "/seed" in Shell {
     </ul>
   </section>
   <LapsedList lapsed={@lapsed}/>
-  <RequestList title={say(:finished)} requests={@handovers.finished} is_resting={@resting.is_now}/>
+  <RequestList title={say(:finished)} requests={@handovers.finished}/>
   if @is_offering { <NewOfferDialog on.close={@is_offering = false}/> }
 }
 

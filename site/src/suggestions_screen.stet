@@ -6,24 +6,22 @@ import ./asking
 import ./labels { VarietyLink, ZoneTag }
 import ./offers { NewOfferDialog }
 import ./shell { Shell }
-import ./steady
+import ./steady { OneTapButton, PauseAfterMoves }
 
 view SuggestionsScreen() at "/suggestions" in Shell {
   live advice = await Server.suggestions.advice()
-  live resting = steady.resting(@advice)
 
   <title>{say(:title)}</title>
+  <PauseAfterMoves shown={@advice}/>
   <hgroup><h1>{say(:title)}</h1><p>{say(:lead)}</p></hgroup>
   if @advice == (Advice {}) { <p class="empty">{say(:nothing)}</p> }
   <SuggestionList
     title={say(:ours)}
     shown={@advice.suggestions.filter(it => it.field.family.is_ours)}
-    is_resting={@resting.is_now}
   />
   <SuggestionList
     title={say(:theirs)}
     shown={@advice.suggestions.filter(it => not it.field.family.is_ours)}
-    is_resting={@resting.is_now}
   />
   <ExposedList
     title={say(:no_seed)}
@@ -35,19 +33,19 @@ view SuggestionsScreen() at "/suggestions" in Shell {
   <ExposedList title={say(:under_way)} lead={say(:under_way_lead)} shown={@advice.under_way}/>
 }
 
-view SuggestionList(title: Str, shown: [Suggestion], is_resting: Bool) {
+view SuggestionList(title: Str, shown: [Suggestion]) {
   if shown.is_empty() { return }
   <section aria-label={title}>
     <h2>{title}</h2>
     <div class="cards">
       for suggestion in shown key "{suggestion.seed.offer_id} {suggestion.field.id}" {
-        <SuggestionCard suggestion={suggestion} is_resting={is_resting}/>
+        <SuggestionCard suggestion={suggestion}/>
       }
     </div>
   </section>
 }
 
-view SuggestionCard(suggestion: Suggestion, is_resting: Bool) {
+view SuggestionCard(suggestion: Suggestion) {
   Suggestion { exposed, seed, field, count } = suggestion
 
   <article class="card stack">
@@ -64,13 +62,9 @@ view SuggestionCard(suggestion: Suggestion, is_resting: Bool) {
       <dd>"{field.name} · {field.family.name}"</dd>
     </dl>
     if field.family.is_ours {
-      <button
-        class="primary wraps"
-        disabled={is_resting}
-        on.click={await asking.get_seed(seed, field.id, count)}
-      >
+      <OneTapButton class="primary wraps" on.click={await asking.get_seed(seed, field.id, count)}>
         {asking.button_words(seed)}
-      </button>
+      </OneTapButton>
     } else {
       <a href="/varieties/{exposed.variety.id}">{say(:other_fields)}</a>
     }
