@@ -47,6 +47,15 @@
   "site/src/asking.Say.potatoes: {count, plural, one {# seed potato} other {# seed potatoes}}": "{count, plural, one {# papa semilla} other {# papas semilla}}",
   "site/src/asking.Say.unplaced_choice: {field}, with no zone yet (room for {room, number})": "{field}, aún sin zona (espacio para {room, number})",
   "site/src/asking.Say.up_to: Up to {count, number}.": "Hasta {count, number}.",
+  "site/src/field_card.Say.coming: {count, number} on the way": "{count, number} en camino",
+  "site/src/field_card.Say.from_harvest: Plant from our harvest": "Sembrar de nuestra cosecha",
+  "site/src/field_card.Say.last_time: Last time it had {names}.": "La última vez tuvo {names}.",
+  "site/src/field_card.Say.lost_here: Lost here this season": "Se perdió aquí esta campaña",
+  "site/src/field_card.Say.not_planned: A new season has begun. This field counts for nothing until you plan it. If it's resting this year, leave it as it is.": "Empezó una nueva campaña. Esta chacra no cuenta hasta que la planifique. Si este año descansa, déjela así.",
+  "site/src/field_card.Say.plant: Plant a variety": "Sembrar una variedad",
+  "site/src/field_card.Say.room: {room, plural, =0 {Full} other {Room for # more}} · holds {capacity, number}": "{room, plural, =0 {Llena} one {Cabe # más} other {Caben # más}} · capacidad de {capacity, number}",
+  "site/src/field_card.Say.same_again: Plant the same again": "Sembrar lo mismo",
+  "site/src/field_card.Say.start_empty: Start empty": "Empezar de cero",
   "site/src/field_forms.Say.capacity: Room": "Espacio",
   "site/src/field_forms.Say.capacity_hint: How many seed potatoes the whole field takes.": "Cuántas papas semilla caben en toda la chacra.",
   "site/src/field_forms.Say.field_name: Name": "Nombre",
@@ -55,40 +64,31 @@
   "site/src/field_forms.Say.new_field: New field": "Chacra nueva",
   "site/src/field_forms.Say.plant_in: Plant in {field}": "Sembrar en {field}",
   "site/src/field_forms.Say.up_to: There's room for up to {count, number}.": "Hay espacio para {count, number} como máximo.",
+  "site/src/field_menus.Say.all_lost: Report everything lost": "Avisar que se perdió todo",
+  "site/src/field_menus.Say.change: Change {name}": "Cambiar {name}",
+  "site/src/field_menus.Say.edit_field: Edit the field": "Editar la chacra",
+  "site/src/field_menus.Say.one_lost: Report it lost": "Avisar que se perdió",
+  "site/src/field_menus.Say.recount: Change the number": "Cambiar la cantidad",
+  "site/src/field_menus.Say.remove_field: Remove the field": "Quitar la chacra",
+  "site/src/field_menus.Say.unplant: Take it out of the plan": "Sacarla del plan",
+  "site/src/field_questions.Say.ask_all_lost: Was everything in {field} lost?": "¿Se perdió todo en {field}?",
+  "site/src/field_questions.Say.ask_emptying: Start {field} empty?": "¿Empezar de cero en {field}?",
+  "site/src/field_questions.Say.ask_lost: Was {variety} lost in {field}?": "¿Se perdió {variety} en {field}?",
+  "site/src/field_questions.Say.ask_removal: Remove {name}?": "¿Quitar {name}?",
+  "site/src/field_questions.Say.erase: Erase the old plan": "Borrar el plan anterior",
+  "site/src/field_questions.Say.remove: Remove": "Quitar",
+  "site/src/field_questions.Say.report: Report the loss": "Registrar la pérdida",
+  "site/src/field_questions.Say.will_be_lost: {count, plural, one {# variety} other {# varieties}} will leave the plan, and be listed as lost until planted here again.": "{count, plural, one {# variedad saldrá del plan y figurará como perdida hasta que se vuelva} other {# variedades saldrán del plan y figurarán como perdidas hasta que se vuelvan}} a sembrar aquí.",
+  "site/src/field_questions.Say.will_go: {count, plural, one {# variety} other {# varieties}} will go from {field}. This can't be undone.": "{count, plural, one {Se quitará # variedad} other {Se quitarán # variedades}} de {field}. No se puede deshacer.",
+  "site/src/field_questions.Say.would_expose: {count, plural, one {# variety} other {# varieties}} would no longer be protected.": "{count, plural, one {# variedad dejaría de estar protegida} other {# variedades dejarían de estar protegidas}}.",
+  "site/src/field_questions.Say.would_lose: {count, plural, one {# variety} other {# varieties}} would then be in no field at all.": "{count, plural, one {# variedad ya no estaría} other {# variedades ya no estarían}} en ninguna chacra.",
   "site/src/fields_screen.Say.add_field: Add a field": "Agregar una chacra",
-  "site/src/fields_screen.Say.all_lost: Report everything lost": "Avisar que se perdió todo",
-  "site/src/fields_screen.Say.ask_all_lost: Was everything in {field} lost?": "¿Se perdió todo en {field}?",
-  "site/src/fields_screen.Say.ask_emptying: Start {field} empty?": "¿Empezar de cero en {field}?",
-  "site/src/fields_screen.Say.ask_lost: Was {variety} lost in {field}?": "¿Se perdió {variety} en {field}?",
-  "site/src/fields_screen.Say.ask_removal: Remove {name}?": "¿Quitar {name}?",
-  "site/src/fields_screen.Say.change: Change {name}": "Cambiar {name}",
-  "site/src/fields_screen.Say.coming: {count, number} on the way": "{count, number} en camino",
-  "site/src/fields_screen.Say.edit_field: Edit the field": "Editar la chacra",
-  "site/src/fields_screen.Say.erase: Erase the old plan": "Borrar el plan anterior",
-  "site/src/fields_screen.Say.from_harvest: Plant from our harvest": "Sembrar de nuestra cosecha",
-  "site/src/fields_screen.Say.last_time: Last time it had {names}.": "La última vez tuvo {names}.",
   "site/src/fields_screen.Say.lead: What your family plans to plant this season. Nobody else can change it.": "Lo que su familia piensa sembrar esta campaña. Nadie más puede cambiarlo.",
-  "site/src/fields_screen.Say.lost_here: Lost here this season": "Se perdió aquí esta campaña",
   "site/src/fields_screen.Say.no_fields: You have no fields yet. Add one, and then say what you'll plant in it.": "Aún no tiene chacras. Agregue una y diga qué va a sembrar en ella.",
-  "site/src/fields_screen.Say.not_planned: A new season has begun. This field counts for nothing until you plan it. If it's resting this year, leave it as it is.": "Empezó una nueva campaña. Esta chacra no cuenta hasta que la planifique. Si este año descansa, déjela así.",
-  "site/src/fields_screen.Say.one_lost: Report it lost": "Avisar que se perdió",
-  "site/src/fields_screen.Say.plant: Plant a variety": "Sembrar una variedad",
   "site/src/fields_screen.Say.planted_by_others: In other families' plans": "En los planes de otras familias",
-  "site/src/fields_screen.Say.recount: Change the number": "Cambiar la cantidad",
-  "site/src/fields_screen.Say.remove: Remove": "Quitar",
-  "site/src/fields_screen.Say.remove_field: Remove the field": "Quitar la chacra",
-  "site/src/fields_screen.Say.report: Report the loss": "Registrar la pérdida",
-  "site/src/fields_screen.Say.room: {room, plural, =0 {Full} other {Room for # more}} · holds {capacity, number}": "{room, plural, =0 {Llena} one {Cabe # más} other {Caben # más}} · capacidad de {capacity, number}",
-  "site/src/fields_screen.Say.same_again: Plant the same again": "Sembrar lo mismo",
-  "site/src/fields_screen.Say.start_empty: Start empty": "Empezar de cero",
   "site/src/fields_screen.Say.title: Our fields": "Nuestras chacras",
   "site/src/fields_screen.Say.to_plant: Still to plant": "Falta sembrar",
   "site/src/fields_screen.Say.to_plant_lead: You harvested these last season, and haven't planted them yet.": "Las cosechó la campaña pasada, y aún no las ha sembrado.",
-  "site/src/fields_screen.Say.unplant: Take it out of the plan": "Sacarla del plan",
-  "site/src/fields_screen.Say.will_be_lost: {count, plural, one {# variety} other {# varieties}} will leave the plan, and be listed as lost until planted here again.": "{count, plural, one {# variedad saldrá del plan y figurará como perdida hasta que se vuelva} other {# variedades saldrán del plan y figurarán como perdidas hasta que se vuelvan}} a sembrar aquí.",
-  "site/src/fields_screen.Say.will_go: {count, plural, one {# variety} other {# varieties}} will go from {field}. This can't be undone.": "{count, plural, one {Se quitará # variedad} other {Se quitarán # variedades}} de {field}. No se puede deshacer.",
-  "site/src/fields_screen.Say.would_expose: {count, plural, one {# variety} other {# varieties}} would no longer be protected.": "{count, plural, one {# variedad dejaría de estar protegida} other {# variedades dejarían de estar protegidas}}.",
-  "site/src/fields_screen.Say.would_lose: {count, plural, one {# variety} other {# varieties}} would then be in no field at all.": "{count, plural, one {# variedad ya no estaría} other {# variedades ya no estarían}} en ninguna chacra.",
   "site/src/form_dialog.Say.cancel: Cancel": "Cancelar",
   "site/src/form_dialog.Say.save: Save": "Guardar",
   "site/src/harvest_form.Say.accept: Add them to the plan": "Agregarlas al plan",
