@@ -9,6 +9,11 @@
   --font-heading: "Iowan Old Style", "Palatino Linotype", Georgia, "Noto Serif", serif;
   --font-size: 1rem;
   --radius: 0.6rem;
+
+  /* A variety's name follows its small picture. What goes under the name is indented to match. */
+  --small-picture: 2.6rem;
+  --picture-gap: 0.6rem;
+  --name-indent: calc(var(--small-picture) + var(--picture-gap));
 }
 
 @media screen and (prefers-color-scheme: light) {
@@ -21,8 +26,7 @@
 
 h1 { font-size: clamp(1.6rem, 1.2rem + 1.8vw, 2.3rem); line-height: 1.15 }
 h2 { font-family: var(--font-heading); font-size: 1.35rem }
-h1, h2, h3 { overflow-wrap: anywhere }
-hgroup > p { max-width: 44rem; overflow-wrap: anywhere }
+hgroup > p { max-width: 44rem }
 
 /* A woven band runs along the top of every screen. */
 .weave {
@@ -45,22 +49,11 @@ main > .brand { display: flex; gap: 0.5rem; justify-content: center; align-items
 .sign-in-again::backdrop { background: var(--background) }
 fieldset[name=code] { display: contents }
 
-.variety-link { display: inline-flex; max-width: 100%; vertical-align: middle; gap: 0.6rem; align-items: center; color: inherit; font-weight: 550; text-decoration: none; overflow-wrap: anywhere }
+.variety-link { display: inline-flex; max-width: 100%; vertical-align: middle; gap: var(--picture-gap); align-items: center; color: inherit; font-weight: 550; text-decoration: none }
 .variety-link span { min-width: 0 }
 .variety-link:hover { color: var(--primary-text) }
 .variety-links { --gap: 0.3rem 1.2rem; margin: 0; padding: 0; list-style: none }
 .variety-links li { margin: 0 }
-
-/* A row's text is as wide as its longest word, and what doesn't fit beside that goes underneath.
-   With `anywhere`, the text would give way instead, down to a letter on each line. */
-.list > li, .list > li > .row { flex-wrap: wrap; max-width: 100% }
-:where(.list > li) > div { flex-basis: min-content }
-.list > li > div, .list > li > div * { overflow-wrap: break-word }
-.list > li > div > small { white-space: normal }
-
-/* For a button whose words include a name. */
-button.wraps { min-width: fit-content; max-width: 100%; height: auto; padding-block: 0.25rem; white-space: normal; overflow-wrap: anywhere }
-.toast { overflow-wrap: anywhere }
 
 /* Two short fields that sit side by side, even on a phone. */
 .pair { display: grid; grid-template-columns: 1fr 1fr; gap: 1rem; align-items: start }
@@ -69,8 +62,23 @@ button.wraps { min-width: fit-content; max-width: 100%; height: auto; padding-bl
 .card .heading { flex-wrap: nowrap; justify-content: space-between; align-items: start }
 .card.stack > p { margin: 0 }
 .card progress { display: block; width: 100%; margin-bottom: 0.4rem }
-.zone-tag { overflow-wrap: anywhere }
 .zone-tag svg { display: inline; margin-inline-end: 0.3rem; vertical-align: -0.18em }
 
 .languages { --gap: 1.2rem; justify-content: center; margin-top: 2rem; font-size: 0.875rem }
 label [role=combobox] { width: 100% }
+
+/* Long names. A name may be one word of 100 letters, so each place that shows one wraps it in one of
+   two ways. No other style sheet sets `overflow-wrap`, and test/narrow_phone.py checks the result.
+
+   Text that shares a line with a picture or a button keeps its words whole. It's as wide as its
+   longest word, so what doesn't fit beside it goes underneath, and a word only breaks if it's too
+   long for a line of its own. A list's rows do that, and so does anything that's `whole-words`. */
+.list > li > div, .whole-words { overflow-wrap: break-word }
+.list > li, .list > li > .row { flex-wrap: wrap; max-width: 100% }
+:where(.list > li) > div { flex-basis: min-content }
+.list > li > div > small { white-space: normal }
+
+/* Everywhere else a name shrinks to the width that it's given, however few letters that leaves on a
+   line. Give `wraps` to any other element whose words include a name. */
+:is(h1, h2, h3, hgroup > p, .variety-link, .zone-tag, .toast, .wraps):not(.list > li > div *, .whole-words, .whole-words *) { overflow-wrap: anywhere }
+button.wraps { min-width: fit-content; max-width: 100%; height: auto; padding-block: 0.25rem; white-space: normal }

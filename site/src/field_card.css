@@ -3,5 +3,5 @@
 /* On a phone, each planting's badge goes under its name. */
 @media (max-width: 30rem) {
   li > div.row { flex-flow: column; gap: 0; align-items: start }
-  li :global(.badge) { margin-inline-start: 3.2rem }
+  li :global(.badge) { margin-inline-start: var(--name-indent) }
 }

@@ -1,4 +1,3 @@
-form { overflow-wrap: anywhere }
 li { flex-wrap: wrap; align-items: center }
 li > label { display: flex; flex: 1 1 0; gap: 0.6rem; align-items: center; min-width: 0 }
 .named { display: grid; justify-items: start }

@@ -18,6 +18,7 @@ pub view HarvestDialog(field: OwnField, sources: List<Source>, season: Int, on.c
   <FormDialog title={say(:title(field.details.name))} on.close={on.close()}>
     // Typing that was put back after a reload could land in another variety's row.
     <form
+      class="wraps"
       data-never-store=""
       on.submit={
         // allow(unchecked-edit): The season is fixed when the form opens, so no refresh changes it.

@@ -17,7 +17,6 @@
   line-height: 1.25;
   text-align: center;
   text-decoration: none;
-  overflow-wrap: anywhere;
 }
 
 .shelf a:hover { background: var(--selected) }

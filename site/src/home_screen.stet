@@ -120,7 +120,7 @@ view Shelf(title: Str, lead: Str, listed: [ListedVariety]) {
     <ul class="shelf">
       for entry in listed[..min(listed.size, shelf_size)] key entry.variety.id {
         <li>
-          <a href="/varieties/{entry.variety.id}">
+          <a class="wraps" href="/varieties/{entry.variety.id}">
             <Tuber look={entry.variety.look}/>{entry.variety.name}
           </a>
         </li>

@@ -29,7 +29,9 @@ view MissedCard(missed: Missed, fields: [Destination]) {
     } else if missed.harvesters.is_empty() {
       <p class="muted">{say(:nobody)}</p>
     } else {
-      <p>{say(:harvested_by(locale.list(missed.harvesters.map(it => copy it.name))))}</p>
+      <p class="wraps">
+        {say(:harvested_by(locale.list(missed.harvesters.map(it => copy it.name))))}
+      </p>
     }
   </article>
 }

@@ -44,7 +44,7 @@ button.terrace:hover { filter: brightness(1.05); cursor: pointer }
   box-shadow: inset 0 0 0 3px #9c2449;
 }
 
-.words { display: grid; overflow-wrap: anywhere }
+.words { display: grid }
 .words small { display: flex; gap: 0.3rem; align-items: center; color: inherit }
 .crop { display: flex; flex-wrap: wrap; gap: 0.15rem; align-items: center }
 

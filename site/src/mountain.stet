@@ -76,7 +76,7 @@ view Terrace(risk: ZoneRisk, ...button) {
   live details = risk.zone.details
 
   <button class="plain terrace" aria-label={say(:fail_zone(@details.name, risk.lost.size))} ...>
-    <span class="words">
+    <span class="words wraps">
       <strong>{@details.name}</strong>
       <small><ThreatIcon threat={@details.threat}/>{labels.zone_summary(@details)}</small>
     </span>

@@ -14,12 +14,12 @@ h3 { font-size: 1.1rem }
 
 dl { display: grid; grid-template-columns: auto 1fr; gap: 0.2rem 1rem; margin: 0 }
 dt { color: var(--muted-foreground) }
-dd { margin: 0; overflow-wrap: anywhere }
+dd { margin: 0 }
 
 ul.cards { gap: 0.6rem 1rem; padding: 0; list-style: none }
 li > div { flex: 1 1 min-content; min-width: 0 }
-li > div :global(*) { max-width: 100%; overflow-wrap: break-word }
-li small { margin-inline-start: 3.2rem }
+li > div :global(*) { max-width: 100% }
+li small { margin-inline-start: var(--name-indent) }
 li > button { flex: none; background: var(--card) }
 
 li {

@@ -57,9 +57,9 @@ view SuggestionCard(suggestion: Suggestion) {
     </div>
     <dl>
       <dt>{say(:seed)}</dt>
-      <dd>{say(:seed_from(count, seed.family.name))}</dd>
+      <dd class="wraps">{say(:seed_from(count, seed.family.name))}</dd>
       <dt>{say(:field)}</dt>
-      <dd>"{field.name} · {field.family.name}"</dd>
+      <dd class="wraps">"{field.name} · {field.family.name}"</dd>
     </dl>
     if field.family.is_ours {
       <OneTapButton class="primary wraps" on.click={await asking.get_seed(seed, field.id, count)}>
@@ -93,7 +93,7 @@ view ExposedRow(exposed: Exposed, may_offer: Bool) {
 
   <li>
     <div>
-      <VarietyLink variety={exposed.variety}/>
+      <div class="whole-words"><VarietyLink variety={exposed.variety}/></div>
       <small class="row muted"><Whereabouts exposed={exposed}/></small>
     </div>
     if may_offer {

@@ -1,5 +1,5 @@
 .tuber { flex: none; height: auto; overflow: visible }
-.size-small { width: 2.6rem }
+.size-small { width: var(--small-picture) }
 .size-medium { width: 4.5rem }
 .size-large { width: clamp(6rem, 20vw, 10rem) }
 

@@ -7,10 +7,8 @@
   padding: clamp(1rem, 3vw, 2rem);
   border-radius: calc(var(--radius) * 1.6);
   background: var(--straw);
-  overflow-wrap: anywhere;
 }
 
 /* The name goes under the picture if one of its words wouldn't fit beside it. */
 .portrait > .stack { flex: 1 1 min-content }
-.portrait h1, .portrait p { overflow-wrap: break-word }
 .columns { --column-width: 19rem }

@@ -22,9 +22,9 @@ view VarietyScreen(id: Text) at "/varieties/{id}" in Shell {
   <div class="portrait">
     <Tuber look={@description.look} size={:large}/>
     <div class="stack">
-      <h1>{@description.name}</h1>
-      if not @description.notes.is_blank() { <p>{@description.notes}</p> }
-      <div class="row">
+      <h1 class="whole-words">{@description.name}</h1>
+      if not @description.notes.is_blank() { <p class="whole-words">{@description.notes}</p> }
+      <div class="row wraps">
         <StandingBadge standing={@entry.standing}/>
         <MarkBadge mark={@entry.mark}/>
         if not @me.rights.may_farm
