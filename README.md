@@ -87,7 +87,7 @@ These aren't proved, but are checked on every change:
 - That a season does close once something is planned or lost in it.
 - That planting from a harvest is refused, saying why, if a variety is there already, none is ticked or the season has closed, that a loss isn't reported into a later season, and that no question that's left open on Fields takes a planting that it didn't show.
 - That a family has one offer for each variety, what's listed under "Offered before", and that a variety's screen and "Seed to get back" show only the free seed.
-- That data from before harvests were kept still opens, and that offers from before they lapsed last until the next close. test/upgrade.py and test/upgrade_offers.py start on copies that the earlier builds wrote.
+- That data from before harvests were kept still opens, and that offers from before they lapsed last until the next close. test/upgrade_harvests.py and test/upgrade_offers.py start on copies that the earlier builds wrote.
 - That no mutation, and no query that's added later, tells a visitor who keeps a variety. Tests compare all that visitors are sent in pairs of communities that differ in their plantings, offers, handovers, harvests, losses and last season's plans, or in this season's standings, who has left and a field's zone. One of those visitors used to be a family. The compiler also checks that, outside the rules and claims, private rows are only opened through src/access.stet.
 - Which field and whose seed the planner prefers. On generated seasons, it never passes over a field with room for 10, beside the earlier suggestions, for one with less. It doesn't look for the best arrangement, so when other zones have about one place for each variety, it can leave out many that would have fitted. A suggestion can also be cut short by later ones that have to share its field.
 - Which names count as the same or as visible, and that a family's fields have different ones.

@@ -6,6 +6,8 @@ import subprocess
 import time
 from pathlib import Path
 
+from server import URL
+
 
 def command():
     names = [os.environ.get("CHROME_PATH", ""), "chromium", "chromium-browser", "google-chrome"]
@@ -69,6 +71,19 @@ class Tab:
                 raise SystemExit("Chromium stopped:\n" + Path("chromium.log").read_text())
             message += byte
         return json.loads(message)
+
+    def show(self, who, path, selector="main h1", count=1, language="en"):
+        """Loads a screen afresh as the Client `who`, and waits for `count` of `selector`."""
+        self.send("Page.navigate", url="about:blank")
+        self.wait_for("main", 0)
+        self.send("Network.clearBrowserCookies")
+        for cookie in who.jar:
+            self.send("Network.setCookie", url=URL, name=cookie.name, value=cookie.value)
+        self.send("Page.navigate", url=f"{URL}{path}?lang={language}")
+        self.wait_for(selector, count)
+
+    def page_width(self):
+        return self.evaluate("document.documentElement.scrollWidth")
 
     def evaluate(self, script):
         answer = self.send("Runtime.evaluate", expression=script, returnByValue=True)

@@ -1,12 +1,11 @@
 #!/usr/bin/env python3
 """Fills the built server with a large community, and checks and times its queries and screens."""
-import time
-from concurrent.futures import ThreadPoolExecutor
-
 from chromium import Tab
-from server import URL, Client, invite, running, signed_in
+from server import Client, running
+from settlement import VARIETIES, ZONES, in_parallel, settle
+from timing import stopwatch, timed
 
-VARIETIES, ZONES, FAMILIES, FIELDS_EACH, PLANTINGS_EACH = 1300, 12, 10, 30, 30
+FAMILIES, FIELDS_EACH, PLANTINGS_EACH = 10, 30, 30
 
 # The first RARE varieties are each in one field, and the rest are shared around.
 RARE = 600
@@ -26,23 +25,13 @@ def add_field(admin, family, number, varieties, zones):
     admin.call("zones/place", seen=[placement], zone_id=zones[number % ZONES])
 
 
-def settle():
-    admin = signed_in("admin@example.com")
-    families = [invite(admin, number) for number in range(FAMILIES)]
-    zones = [
-        admin.call("zones/add", details={"name": f"Zone {n}", "altitude": 3400 + 90 * n})
-        for n in range(ZONES)
-    ]
-
-    def add_variety(number):
-        return admin.call("varieties/add", description={"name": f"Variety {number}"})
+def plan_two_seasons():
+    admin, families, zones, varieties = settle(FAMILIES)
 
     def farm(number):
         add_field(admin, families[number % FAMILIES], number, varieties, zones)
 
-    with ThreadPoolExecutor(8) as pool:
-        varieties = list(pool.map(add_variety, range(VARIETIES)))
-        list(pool.map(farm, range(FAMILIES * FIELDS_EACH)))
+    in_parallel(farm, range(FAMILIES * FIELDS_EACH))
 
     # Visitors see a closed season, so the same plan and offers are made twice. Its name is the
     # widest there is.
@@ -55,13 +44,6 @@ def settle():
     return admin, families[0]
 
 
-def timed(family, export, **arguments):
-    start = time.monotonic()
-    answer = family.call(export, **arguments)
-    print(f"{export}: {1000 * (time.monotonic() - start):.0f} ms")
-    return answer
-
-
 def check_queries(family):
     standings = [entry["standing"] for entry in timed(family, "varieties/list")]
     assert (standings.count("one_zone"), standings.count("protected")) == (RARE, VARIETIES - RARE)
@@ -72,47 +54,38 @@ def check_queries(family):
     assert len(timed(family, "farm/fields")) == FIELDS_EACH
 
 
-def show(tab, who, path, selector, count):
-    """Opens a screen as `who`, and waits until it has drawn its rows."""
-    tab.send("Page.navigate", url="about:blank")
-    tab.wait_for("main", 0)
-    tab.send("Network.clearBrowserCookies")
-    for cookie in who.jar:
-        tab.send("Network.setCookie", url=URL, name=cookie.name, value=cookie.value)
-    start = time.monotonic()
-    tab.send("Page.navigate", url=f"{URL}{path}?lang=en")
-    tab.wait_for(selector, count)
-    assert tab.evaluate("document.documentElement.scrollWidth") <= PHONE["width"], path
-    print(f"{path}: {1000 * (time.monotonic() - start):.0f} ms")
+def check_screen(tab, who, path, rows, count):
+    """Times a screen until it has drawn its rows, which have to fit the phone."""
+    with stopwatch(path):
+        tab.show(who, path, rows, count)
+    assert tab.page_width() <= PHONE["width"], path
 
 
 def check_screens(tab, admin, family):
     tab.send("Emulation.setDeviceMetricsOverride", **PHONE)
-    show(tab, Client(), "/", ".shelf li", 2 * 24)
+    check_screen(tab, Client(), "/", ".shelf li", 2 * 24)
     assert tab.texts(".stats dd") == [f"{RARE}", f"{VARIETIES - RARE}", "0"]
-    show(tab, Client(), "/varieties", "tbody a", TABLE_PAGE)
-    show(tab, admin, "/zones", "tbody tr", TABLE_PAGE)
+    check_screen(tab, Client(), "/varieties", "tbody a", TABLE_PAGE)
+    check_screen(tab, admin, "/zones", "tbody tr", TABLE_PAGE)
     assert tab.texts("article .muted") == [f"{FAMILIES * FIELDS_EACH // ZONES} fields"] * ZONES
-    show(tab, family, "/", ".outcome li", RARE // ZONES)
+    check_screen(tab, family, "/", ".outcome li", RARE // ZONES)
     assert tab.texts(".stats dd") == [f"{RARE}", f"{VARIETIES - RARE}", "0"]
-    show(tab, family, "/fields", "article li", FIELDS_EACH * PLANTINGS_EACH)
+    check_screen(tab, family, "/fields", "article li", FIELDS_EACH * PLANTINGS_EACH)
 
     # Following one suggestion has every other worked out and drawn again.
-    show(tab, family, "/suggestions", "article", RARE // 2)
+    check_screen(tab, family, "/suggestions", "article", RARE // 2)
     assert len(tab.texts("[aria-label='Waiting for seed'] li")) == RARE // 2
-    start = time.monotonic()
-    tab.click("article button")
-    tab.wait_for("article", RARE // 2 - 1)
-    print(f"following a suggestion: {1000 * (time.monotonic() - start):.0f} ms")
+    with stopwatch("following a suggestion"):
+        tab.click("article button")
+        tab.wait_for("article", RARE // 2 - 1)
 
 
 def check_total(tab):
     """The total and the excess have to show wherever the list is scrolled to."""
     tab.evaluate("document.querySelector('dialog .amount').select()")
-    start = time.monotonic()
-    tab.send("Input.insertText", text="9")
-    tab.wait_for("dialog .total .danger", 1)
-    print(f"changing a number: {1000 * (time.monotonic() - start):.0f} ms")
+    with stopwatch("changing a number"):
+        tab.send("Input.insertText", text="9")
+        tab.wait_for("dialog .total .danger", 1)
     assert tab.texts("dialog .total") == [f"{VARIETIES + 8:,} ticked 8 too many"]
     for place in ["h2", "li:nth-child(650)", ".primary"]:
         tab.evaluate(f"document.querySelector('dialog {place}').scrollIntoView()")
@@ -126,32 +99,29 @@ def check_whole_catalog(tab, admin):
     """Harvests every variety from one field, plants them all in one step, and loses them in one."""
     ids = [entry["variety"]["id"] for entry in admin.call("varieties/list")]
     field = admin.call("farm/add_field", details={"name": "W" * 60, "capacity": VARIETIES})
-    with ThreadPoolExecutor(8) as pool:
-        list(pool.map(lambda id: admin.call("farm/plant", id=field, variety_id=id, count=1), ids))
+    in_parallel(lambda id: admin.call("farm/plant", id=field, variety_id=id, count=1), ids)
     admin.call("seasons/close", number=1, name="Second")
 
-    show(tab, admin, "/fields", "#to-plant li", VARIETIES)
-    start = time.monotonic()
-    tab.click("article > button")
-    tab.wait_for("dialog li", VARIETIES)
-    assert tab.evaluate("(d => d.scrollWidth <= d.clientWidth)(document.querySelector('dialog'))")
-    check_total(tab)
-    tab.click("dialog .primary")
-    tab.wait_for("article > .list li", VARIETIES)
-    print(f"planting a harvest: {1000 * (time.monotonic() - start):.0f} ms")
+    check_screen(tab, admin, "/fields", "#to-plant li", VARIETIES)
+    with stopwatch("planting a harvest"):
+        tab.click("article > button")
+        tab.wait_for("dialog li", VARIETIES)
+        assert tab.evaluate("(d => d.scrollWidth <= d.clientWidth)(document.querySelector('dialog'))")
+        check_total(tab)
+        tab.click("dialog .primary")
+        tab.wait_for("article > .list li", VARIETIES)
 
     dead = [{"variety_id": id, "count": 1} for id in ids]
     timed(admin, "farm/report_loss", id=field, season=2, dead=dead)
-    show(tab, admin, "/fields", ".losses li", VARIETIES)
+    check_screen(tab, admin, "/fields", ".losses li", VARIETIES)
     timed(admin, "seasons/close", number=2, name="Third")
-    show(tab, admin, "/seed", "#missed article", VARIETIES)
+    check_screen(tab, admin, "/seed", "#missed article", VARIETIES)
 
 
 def check_lapsed_catalog(tab, admin):
     """Offers every variety, lets them all lapse, and clears them in one step."""
     ids = [entry["variety"]["id"] for entry in admin.call("varieties/list")]
-    with ThreadPoolExecutor(8) as pool:
-        list(pool.map(lambda id: admin.call("seed/offer", variety_id=id, spare=1_000_000), ids))
+    in_parallel(lambda id: admin.call("seed/offer", variety_id=id, spare=1_000_000), ids)
     field = admin.call("farm/add_field", details={"name": "Last", "capacity": 1})
     admin.call("farm/plant", id=field, variety_id=ids[0], count=1)
     timed(admin, "seasons/close", number=3, name="Fourth")
@@ -159,20 +129,19 @@ def check_lapsed_catalog(tab, admin):
     timed(admin, "seed/offer", variety_id=ids[-1], spare=1)
     assert len(timed(admin, "seed/offered_before")) == VARIETIES - 1
 
-    show(tab, admin, "/seed", "#lapsed li", VARIETIES - 1)
+    check_screen(tab, admin, "/seed", "#lapsed li", VARIETIES - 1)
     tab.click("#lapsed header button")
     tab.wait_for("dialog", 1)
     assert f"{VARIETIES - 1:,} offers will go" in tab.texts("dialog")[0]
-    start = time.monotonic()
-    tab.click("dialog .danger")
-    tab.wait_for("#lapsed", 0)
-    print(f"clearing the lapsed offers: {1000 * (time.monotonic() - start):.0f} ms")
+    with stopwatch("clearing the lapsed offers"):
+        tab.click("dialog .danger")
+        tab.wait_for("#lapsed", 0)
     assert len(tab.texts("#offers li")) == 1
 
 
 def main():
     with running():
-        admin, family = settle()
+        admin, family = plan_two_seasons()
         check_queries(family)
         with Tab() as tab:
             check_screens(tab, admin, family)

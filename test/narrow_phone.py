@@ -3,7 +3,7 @@
 from collections import namedtuple
 
 from chromium import Tab
-from server import URL, Client, invite, running, signed_in, wait_for
+from server import Client, invite, running, signed_in, wait_for
 
 PHONE = {"width": 360, "height": 740, "deviceScaleFactor": 1, "mobile": True}
 
@@ -37,8 +37,11 @@ FAULTY_WORDS = r"""(() => {
                 || it.right > Math.min(frame.right, screen.width) + 1
                 || it.top + it.height / 2 < frame.top || it.top + it.height / 2 > frame.bottom;
             const width = pieces.reduce((sum, it) => sum + it.width, 0);
-            if (row.tagName != 'DIALOG' || parent.closest('button')
-                ? pieces.some(spills) : row.scrollWidth > row.clientWidth) {
+
+            // A dialog scrolls, so its words may lie below its edge and still be reached. They're
+            // only cut off if it has to scroll sideways. A button's words must stay in the button.
+            const scrollsWithDialog = row.tagName == 'DIALOG' && !parent.closest('button');
+            if (scrollsWithDialog ? row.scrollWidth > row.clientWidth : pieces.some(spills)) {
                 faults.push(`${word[0]} is cut off`);
             } else if (pieces.length > 1 && width <= line - ALLOWANCE) {
                 faults.push(`${word[0]} is broken`);
@@ -53,21 +56,11 @@ faults = []
 
 def check(tab, place):
     found = tab.evaluate(FAULTY_WORDS)
-    if (width := tab.evaluate("document.documentElement.scrollWidth")) != PHONE["width"]:
+    if (width := tab.page_width()) != PHONE["width"]:
         found.append(f"the screen is {width} wide")
     if tab.evaluate("document.querySelector('nav').getBoundingClientRect().bottom") > PHONE["height"]:
         found.append("the navigation is out of sight")
     faults.extend(f"{place}: {fault}" for fault in found)
-
-
-def show(tab, who, path):
-    tab.send("Page.navigate", url="about:blank")
-    tab.wait_for("main", 0)
-    tab.send("Network.clearBrowserCookies")
-    for cookie in who.jar:
-        tab.send("Network.setCookie", url=URL, name=cookie.name, value=cookie.value)
-    tab.send("Page.navigate", url=f"{URL}{path}?lang=es")
-    tab.wait_for("main h1", 1)
 
 
 def open_form(tab, button):
@@ -139,18 +132,18 @@ def check_screens(tab, community):
     variety = f"/varieties/{community.varieties[0]}"
     for who in [community.quispe, community.mamani]:
         for path in ["/", "/suggestions", "/fields", "/seed", "/varieties", variety, "/account"]:
-            show(tab, who, path)
+            tab.show(who, path, language="es")
             check(tab, path)
     for who, paths in [(community.admin, ["/zones", "/people"]), (Client(), ["/", "/varieties"])]:
         for path in paths + [variety]:
-            show(tab, who, path)
+            tab.show(who, path, language="es")
             check(tab, path)
 
-    show(tab, community.mamani, "/seed")
+    tab.show(community.mamani, "/seed", language="es")
     open_form(tab, "#lapsed li > button")
     check(tab, "the form that offers seed again")
 
-    show(tab, community.quispe, f"/varieties/{community.varieties[1]}")
+    tab.show(community.quispe, f"/varieties/{community.varieties[1]}", language="es")
     assert tab.texts("#spare button")[0].startswith("Pedir semilla")
     open_form(tab, "#spare button")
     check(tab, "the form that asks for seed")

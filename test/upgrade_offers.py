@@ -1,5 +1,5 @@
 #!/usr/bin/env python3
-"""Opens data that was saved before offers lapsed, with one closed season.
+"""Tests the upgrade that made offers lapse, on data saved before it, with one closed season.
 
 The build of commit 86c6e33 wrote before_lapsing.tar.gz. It has the community of `three_offers` in
 src/community.tests, where family0 is Quispe and family1 is Mamani. Mamani made its offers before

@@ -1,5 +1,5 @@
 #!/usr/bin/env python3
-"""Opens data that was saved before harvests were kept, just after a season closed.
+"""Tests the upgrade that began to keep harvests, on data saved before it, just after a close.
 
 The build of commit 637c6b5 wrote before_harvests.tar.gz. It has the community of `three_fields` in
 src/community.tests, where family0 is Quispe and family1 is Mamani.
