@@ -1,116 +1,81 @@
 # No Variety in One Field
 
-A planting plan for potato-keeping families in the Andes, in Spanish and English. Each family plans its own fields and offers its spare seed, and a coordinator groups the fields into zones. The app shows which varieties one failed zone would take, suggests a field in another zone for each, and follows the seed from one family to the other. Families report what they lose, plant any field from last season's harvest, and see which varieties nobody has planted again. Offers lapse when a season closes, until their family offers them again. NOTES.md has its rules.
+Families in the Andes keep many native potatoes, and a variety that grows in just one place can be lost to one frost or blight. This web app, in Spanish and English, helps a community to find those varieties and give each a second home.
 
-## Starting it
+Each family has one account, where it plans its fields and offers its spare seed. A coordinator groups the fields into *zones* that tend to fail together. A variety is *protected* once it's planned in two different zones, and until then the app suggests whose seed could go to which field. Visitors can browse the varieties, but can't see who keeps them.
 
-    ADMIN_EMAIL=you@example.com ADMIN_PASSWORD=… stet run --watch
+## Protecting your first variety
 
-Open http://127.0.0.1:8081 and sign in. Under People, in the account menu, invite the families or let in those who have joined, and name a coordinator. Your own account starts as "Admin", and you can rename it there. With no mail settings, each mail is printed. The server also starts with no settings at all, but then has no admin to let anyone in. Admins can demote or disable each other.
+You need Stet, and Node 22.15 or later. Start the server from this folder, where it will save to data/.
 
-`stet prove` checks the proofs, and `stet test --scripts` runs the tests. They need Node 22.15 or later, Chromium and Python 3.
+    ADMIN_EMAIL=you@example.com ADMIN_PASSWORD=papas-nativas-2027 stet run
 
-## Limits
+Open http://127.0.0.1:8080, and sign in with that address and password. If the page is in Spanish, press "English" at its foot. It says "Nothing is planned for this season yet". Your account, "Admin", is also a family and a coordinator, so it can take every step. Room, plantings and seed are all counted in seed potatoes.
 
-- **A second tap is dropped for one second.** "Let in", a request's buttons and a suggestion's button are dimmed, and take no tap, for a second after their screen's rows change, or a dialog or a menu there closes. A later tap acts on whichever row is there by then.
-- **A planting is known by its variety and its number.** So if 5 Ruki are replaced by another 5 Ruki while a family is being asked about a loss, agreeing loses the new ones.
+1. On **Varieties**, press "Add a variety", name it Ruki, and save. It's "Not planted".
+2. On **Fields**, add a field named Pampa and one named Loma, each with room for 50. On Pampa, press "Plant a variety", and plant 20 Ruki. It's now "Zone unknown".
+3. On **Zones**, add Puna at 4100 meters and Valley at 3600. Tick Pampa, press "Move the ticked fields to", and choose Puna. Move Loma to Valley in the same way.
+4. Open **Risk**. It says "1 variety is one frost or blight away from being lost", and lists Ruki under "If Puna failed".
+5. On **Suggestions**, Ruki is "Waiting for seed". Press "Offer seed", and offer 12. A card now suggests taking Ruki from Puna to Valley, with "10 seed potatoes from Admin" for Loma.
+6. Press "Plant our own seed". **Risk** now says "Every planted variety is in at least two zones", and on **Fields**, Ruki is "Protected" in both Pampa and Loma.
+
+To bring in other families, open People in the account menu. There you invite them, let in those who have joined by themselves, and name coordinators. Until mail is set up, the server prints each mail. When the suggested seed is another family's, you ask for it, they hand it over on **Seed**, and you add it to your plan. It protects nothing until that last step.
+
+During a season, families report any plantings that they lose. At its end, a coordinator closes it on **Risk**. What each field held becomes its family's *harvest*, every offer *lapses* until its family makes it again, and the families plan their fields anew. NOTES.md has the finer rules.
 
 ## What's proved
 
-The proofs cover the server's own code, up to what a query returns or a mutation saves. They don't cover the page, or a call that panics. They say what a change does if it's accepted: that a good one is accepted is only tested. They take on trust Stet's store, each caller's identity and role, the saved list of families that have left, and that two zones really are different places.
+`stet prove` proves these promises for every input. A field *counts* if its plan is for this season, and its family hasn't left, by being disabled or made a visitor. Seed is *on its way* from when it's asked for until it's planted or the request ends. Seed and room are *free* if no request holds them.
 
-The rules below use these words, and src/facts.stet defines those that the claims use.
-- A field *counts* if its plan is for this season and its family hasn't left.
-- Seed is *free* if no request holds it, its offer hasn't lapsed and its family hasn't left. Room is *free* if no request holds it and its field counts.
-- Seed is *on its way* from when it's asked for until it's planted or the request ends. The suggestions leave out a request that nobody has answered, for as long as its offer is lapsed, though it still holds its room.
-- A *harvest* is what a field held when the latest season closed.
+- **Protected means two zones.** The catalog and a variety's screen tell a family that it's protected exactly when it's in fields that count in two different zones. The other standings there are right too, and so is the list of what each zone's failure would take.
+- **A family's things are its own.** Nobody else can change its fields or offers, or ask for seed for its fields. Only the giver hands seed over or declines, and only the receiver plants it or cancels. Only a coordinator changes zones, corrects a variety or closes a season.
+- **Visitors aren't told who keeps a variety.** What a query tells a visitor depends only on the catalog, the closed seasons and their own name. This covers the queries in src/privacy.stet, which today are all but the coordinators' list of people. It doesn't cover mutations, or timing.
+- **The suggestions help, and fit together.** Each takes 1 to 10 seed potatoes of an unprotected variety to a zone that doesn't have it, and has none on its way. No variety gets two for one zone. Between them they use only seed and room that are free, and never a lapsed offer or a field with a loss.
+- **No variety at risk is overlooked.** Each unprotected one gets a suggestion or a true reason: its seed is on its way, none is free, or the suggestions leave no free room in another zone, apart from in fields with a loss. An unanswered request for lapsed seed is never that reason.
+- **Seed and room add up.** A field never holds more than it has room for, counting the seed on its way, and no family is asked for more than it has spare. A handover, or planting a family's own seed, takes off the offer just what it adds to the field.
 
-**Every change.** No mutation can break these rules, and each change is checked against them too.
-- Nobody but a family itself changes its fields and offers, or asks for seed for its fields.
-- Only the giver hands seed over or declines, and only the receiver plants it or cancels, each in its turn.
-- When a family leaves, each request to or from it that hasn't been handed over ends at once, and no new one is made until it's back. Otherwise only its two families can end a request, and an ended one never reopens.
-- A request is for its offer's variety, which never changes. Handing over takes just the amount that was asked for off the offer, and planting adds just that to the field. No other step of a request changes either.
-- Closing a season makes every offer lapse. No new request is for a lapsed offer, and only its own family can bring it back. A request that was already waiting can still be handed over, which doesn't bring it back.
-- Only a coordinator changes zones, puts a field in one, corrects a variety, says who has left or closes a season. A closed season's standings and totals never change.
-- Closing a season replaces every harvest with exactly the name, plan and losses of each field that counts, under its own family. No other change touches a harvest.
-- A field can only lose a variety that was in its plan. The loss stays until that variety is planted there again, or the field is removed or planned for a new season, which it starts with no losses.
-- A field never holds more than it has room for, counting the seed on its way. A family is never asked for more seed than it has spare.
+These are proved too:
+- When a family leaves, its requests that haven't been handed over end at once, in both directions, and no new one is made until it's back. Otherwise only a request's two families can end it, and none reopens.
+- Closing a season saves each variety's standing and the totals for good, and replaces the harvests with exactly what each field that counts held. Nothing else changes a harvest. Planting from one adds just the chosen amounts, of varieties that the family itself harvested.
+- Closing a season makes every offer lapse. A lapsed offer can't be asked for or planted, and only its own family can bring it back. Clearing lapsed offers removes just the ones that the page names, unless they've been offered again or have a request waiting.
+- A loss takes just the plantings that the page names, and only if their numbers haven't changed. The loss stays until the variety is planted there again, or the field is removed or planned for a new season.
+- In the catalog and on its own screen, a variety that's in no field that counts is marked "Lost this season" exactly when such a field has lost it. Otherwise it's marked "Not replanted" exactly when a family that's still here harvested it.
+- The planner serves the varieties in the order that it's given them, and brings each to two zones unless its seed or the room runs out. It suggests fewer than 10 only when that uses up the offer or the field.
 
-**Particular changes.**
-- Planting a family's own seed takes off the offer just what it adds to the field, and is refused if the offer has lapsed.
-- Offering seed, or offering it again, makes that one offer this season's, with the number that was given, and changes no other. Changing a number, withdrawing an offer and planting a family's own seed bring no lapsed offer back.
-- Clearing removes exactly the offers that the page names, if they have lapsed, haven't been offered again since and have no request waiting. It takes no free seed. That the page names the ones that it asked about is only tested.
-- Closing a season saves each variety's standing at that moment, and how many are protected, at risk and not planted. It changes no offer's number, and it's refused unless some variety is planned or lost in a field that counts.
-- Reporting a loss takes just the plantings that the page names out of the field's plan, and lists them as lost. It's refused unless each still has the number that the page gives, and it changes no offer or request. That the page names the ones that it showed is only tested.
-- Planting from a harvest adds just the amounts that were chosen, of varieties that the family itself harvested from the chosen field. The receiving field is then planned for this season. It keeps what it had, unless that was an earlier season's plan.
-
-**Protection.**
-- The catalog lists each variety once. There and on the variety's screen, a family is told that it's protected exactly when it's in fields that count in two different zones. The other standings are right too: one zone only, zone unknown and not planted.
-- A family is shown every zone, and what its failure would take: exactly its varieties that no other zone has. So no zone's failure takes a protected variety.
-
-**Lost and forgotten varieties.**
-- In the catalog and on the variety's screen, a variety that's in no field that counts is marked "Lost this season" exactly when a field that counts has lost it. Otherwise it's marked "Not replanted" exactly when it's in the harvest of a family that's still here. No other variety has a mark.
-- So each variety in such a harvest is in a field that counts, or has a mark. That it stays in the catalog is checked on every change.
-
-**Suggestions.**
-- Each takes 1 to 10 seed potatoes of an unprotected variety to a zone that doesn't have it, and has none on its way. No variety gets two for one zone, or any if the seed on its way would protect it.
-- None is for a field that has a loss from this season, or from an offer that has lapsed.
-- Together they fit in the seed and room that are free.
-- Every unprotected variety gets at least one suggestion, or a true reason: its seed is on its way, nobody has free seed, or the suggestions leave no free room in another zone, apart from in fields with a loss.
-- An unanswered request for lapsed seed is never that reason. If an unprotected variety has free seed, and no other kind of open request, it gets a suggestion unless that room runs out.
-
-Three more rules are proved only of the planner, for whatever list of varieties, seed and room it's given. That it's given all the free seed, with the varieties that are in one zone ahead of those in none, is only tested.
-- It serves the varieties in the order that they're given.
-- It brings each up to two zones and no more, unless its seed runs out or earlier varieties have taken every place. So one that's in no zone may get a single suggestion, which won't protect it.
-- It suggests fewer than 10 only when the suggestions use up that offer or that field. Another offer or field may still have more.
-
-**Visitors.** What a query tells a visitor depends only on the catalog, the closed seasons and their own name. So they're sent no harvest, loss or mark, and no standing or total of the open season. A variety's standing is the one that the latest closed season saved, or none if it saved none. This is proved of each query in src/privacy.stet, which today is all but the coordinators' list of people. It doesn't cover mutations, or timing.
-
-A visitor can still guess at a family's varieties in two ways:
-- **When a variety was added.** Names and descriptions are public at once, and each variety's id shows when it was added, even years later. Those that were added together are likely one family's, and someone who knows which family added one can guess that it keeps it.
-- **A season that few families planned.** Its standings show what those few planted between them. If just one did, they show exactly its varieties.
-
-## What's checked at run time
-
-These aren't proved, but are checked on every change:
-- No plan, harvest, offer, request or loss from this season names a missing variety, and no placement names a missing field or zone.
-- No variety is both planned and lost in one field, so planting it again always clears its loss.
-- No variety or zone is given another's name.
-- Every new name has something visible in it.
+The proofs cover the server's own code, up to what a query returns or a mutation saves. They don't cover the page, or a call that panics, and they say what a change does only if it's accepted. They take on trust Stet's store, each caller's identity and role, the saved list of families that have left, and that two zones really are different places.
 
 ## What's only tested
 
-- That a good request is accepted, and a bad one gets a plain refusal. src/model.tests compares generated calls with a plain model.
-- That following all the suggestions is never refused, and protects each variety that they bring to two zones. That's tried on the model's communities, and on one where every family acts at once.
-- That only a coordinator lets a family in, renames anyone or sees the list of people, and only an admin names a coordinator.
-- That disabling a family, or making it a visitor, puts it on the list of those who have left, until it's back.
-- That a season does close once something is planned or lost in it.
-- That planting from a harvest is refused, saying why, if a variety is there already, none is ticked or the season has closed, that a loss isn't reported into a later season, and that no question that's left open on Fields takes a planting that it didn't show.
-- That a family has one offer for each variety, what's listed under "Offered before", and that a variety's screen and "Seed to get back" show only the free seed.
-- That data from before harvests were kept still opens, and that offers from before they lapsed last until the next close. test/upgrade_harvests.py and test/upgrade_offers.py start on copies that the earlier builds wrote.
-- That no mutation, and no query that's added later, tells a visitor who keeps a variety. Tests compare all that visitors are sent in pairs of communities that differ in their plantings, offers, handovers, harvests, losses and last season's plans, or in this season's standings, who has left and a field's zone. One of those visitors used to be a family. The compiler also checks that, outside the rules and claims, private rows are only opened through src/access.stet.
-- Which field and whose seed the planner prefers. On generated seasons, it never passes over a field with room for 10, beside the earlier suggestions, for one with less. It doesn't look for the best arrangement, so when other zones have about one place for each variety, it can leave out many that would have fitted. A suggestion can also be cut short by later ones that have to share its field.
-- Which names count as the same or as visible, and that a family's fields have different ones.
-- The other queries, such as the marks on people's names, a variety's keepers and who harvested it, a family's fields, losses, harvest and requests, what it has still to plant or to get back, and a zone's counts of fields and survivors.
-- The standings on a family's own fields, with and without each field, and those beside its harvest, with their marks. For speed they're counted another way, which generated tests compare with the proved one.
-- That each query that reads the fields takes under half a second among 3,000 of them, for a family with 30 or 330, with and without harvests. test/many_fields.py times that, and slow/full_fields.sh does so with every field full.
-- That a step is taken only once, through races, lost replies and crashes.
-- Everything on the page, such as the questions before "Start empty", a loss, clearing offers or disabling a family, the second in which a tap is dropped, the total that's ticked in a harvest, and the season's name beside a visitor's standings. test/large_community.py also opens its longest screens at a phone's width, with 1,300 varieties in 300 fields, and then harvests, plants and loses all 1,300 in one field, checking that the total stays in sight, and clears a lapsed offer of each. test/narrow_phone.py opens each screen at 360 by 740 in Spanish, with ordinary names and the longest that are allowed, and looks for words that are cut off or broken. No real phone or on-screen keyboard has run it, and no native speaker has read the Spanish yet.
+`stet test --scripts` runs the tests, which also need Chromium and Python 3. They check these things, which aren't proved:
 
-## Finding your way
+- A good request is accepted, and a bad one gets a plain refusal. src/model.tests compares generated calls with a plain model.
+- Following all the suggestions is never refused, and protects each variety that they bring to two zones.
+- The planner is given all the free seed, with the varieties that are in one zone first, and prefers the fields and offers that NOTES.md says.
+- No mutation tells a visitor who keeps a variety. Tests compare all that visitors are sent in pairs of communities that keep different ones.
+- Only a coordinator lets a family in, renames anyone or sees the list of people, and only an admin names a coordinator. A family that's disabled or made a visitor goes on the list of those who have left.
+- The other queries are right, such as a variety's keepers, a family's offers and requests, and the standings beside its own fields and harvest.
+- A step is taken only once, through races, lost replies and crashes, and data from earlier releases still opens.
+- Each query that reads the fields takes under half a second among 3,000 of them.
+- The page does what it should, including the example above, and a dialog that's left open takes only what it showed. Scripts also open it with 1,300 varieties, and at a phone's width with the longest names.
 
-| | |
-|-|-|
-| src/state.stet, rows.stet | What's saved |
-| src/may_change.stet, agreement.stet, seed_flow.stet, carry_over.stet | The rules for every change |
-| src/access.stet | Who may see what |
-| src/facts.stet, privacy.stet | The words that the claims use, and the proofs about visitors. Neither runs |
-| src/protection.stet, planner.stet | The two-zone rule and the suggestions, as pure functions |
-| The rest of src/ | What the page calls, with its tests beside it |
-| site/src/ | The screens. Each file's words are in a table at its end |
-| site/catalogs/es.json | The Spanish. `stet build` lists what's missing from it |
+A few rules aren't proved, but are checked on every change. No row that's in use names a missing variety, no field is put in a missing zone, and no variety is both planned and lost in one field. No variety or zone gets another's name, and every new name has something visible in it. Which names count as the same, or as visible, is only tested.
 
-The page uses Stet's look, data tables, dialogs, menus, toasts, combobox and icons. It leaves out extra/sortable, since the fields in a zone have no order, and ticking rows moves hundreds more easily than dragging does. It leaves out tabs and tooltips, so that nothing that's waiting for a family is hidden, on a phone least of all. The form that plants a harvest is a plain list and not a data table or a MultiSelect, since every row starts ticked and has a number to change, and none may be out of sight on another page.
+## Limits
+
+- **The suggestions needn't be the best arrangement.** When other zones have about one place for each variety, many can be left out that would have fitted.
+- **A visitor can still guess at a family's varieties.** Each variety's id shows when it was added, and those that were added together are likely one family's. And if just one family planned a season, its standings show exactly that family's varieties.
+- **A second tap is dropped for one second.** "Let in", a request's buttons and a suggestion's button are dimmed for a second after their screen's rows change, or a dialog or a menu there closes. A later tap acts on whichever row is there by then.
+- **A planting is known by its variety and its number.** So if 5 Ruki are replaced by another 5 Ruki while a family is being asked about a loss, agreeing loses the new ones.
+- **It hasn't been tried on a real phone,** and no native speaker has read the Spanish.
+
+## Known bugs
+
+- The invisible characters U+FFFC, U+2800 and U+1D159 make a name count as new. So two zones can read alike, and wrongly protect a variety. U+202E in a person's name reverses the words after it.
+- A variety's screen says that nobody offers seed when it has all been asked for, and that no field has room when none is planned yet.
+- Planting a harvest of 1,300 varieties takes about 9 seconds. On a processor that's six times slower, it fails after a minute and blames the connection.
+- In Spanish, People can't be searched by role.
+- The catalog's search doesn't take an acute accent for an apostrophe.
+- On a phone, a notice covers the navigation bar.
 
 ## Putting it online
 Stet's pages are experimental, and `stet doc KNOWN.pages` lists their known bugs.
@@ -121,3 +86,21 @@ For a hosting service, run `stet release --verify --target x86_64-linux-gnu` and
 - DATA is the folder that it saves in, which has to be on a disk that lasts. After the first start, set DATA_THERE=1, so that it won't start empty if that disk is missing. Back it up with `out/backup --from FOLDER --to NEW_FOLDER`, and never with cp.
 - ADMIN_EMAIL and ADMIN_PASSWORD add an admin. Use an address that's yours, since its mail can reset the password. If no admin can sign in, a new address adds another.
 - SMTP is the mail relay's HOST:PORT, and SMTP_LOGIN is user:password@HOST if it needs a login. MAIL_FROM is the sender's address, and SITE_URL is where a mail's links lead.
+
+Admins can demote or disable each other. A server that has never been given an admin still starts, but nobody can let a family in.
+
+## Finding your way
+
+| Where | What's there |
+|-|-|
+| src/state.stet, rows.stet | What's saved |
+| src/may_change.stet, agreement.stet, seed_flow.stet, carry_over.stet | The rules for every change |
+| src/access.stet | Who may see what |
+| src/facts.stet, privacy.stet | The words that the claims use, and the proofs about visitors |
+| src/protection.stet, planner.stet | The two-zone rule and the suggestions, as pure functions |
+| src/standings.stet, stocks.stet, on_the_way.stet | How the varieties stand, and which seed is free or on its way |
+| The rest of src/ | What the page calls, with its tests beside it |
+| site/src/, site/catalogs/es.json | The screens, and their Spanish |
+| test/, slow/ | Scripts that run the built server. The gate leaves out slow/ |
+
+The page uses Stet's look, data tables, dialogs, menus, toasts, combobox and icons. It leaves out extra/sortable, since the fields in a zone have no order, and ticking rows moves hundreds more easily than dragging does. It leaves out tabs and tooltips, so that nothing that's waiting for a family is hidden, on a phone least of all. The form that plants a harvest is a plain list and not a data table or a MultiSelect, since every row starts ticked and has a number to change, and none may be out of sight on another page.
