@@ -233,6 +233,95 @@ test "an unanswered request counts again for as long as its seed is offered agai
   })
 }
 
+test "seed isn't free once its offer has lapsed, though no request holds it"
+    with scenarios, test_tabs {
+  play(() => {
+    ayllu = community.three_offers()
+    expect advice_on_maki(ayllu) == ["10 seed potatoes from Mamani for Pampa · Quispe"]
+    ayllu.start_new_season()
+    expect advice_on_maki(ayllu) == ["Waiting for seed"]
+  })
+}
+
+test "seed isn't free once its family has left, though no request holds it"
+    with scenarios, test_tabs {
+  play(() => {
+    ayllu = community.three_offers()
+    ayllu.rosa.send(Server.people.set_disabled(id_of(ayllu.rosa, "Mamani"), true))
+    field = village.add_field(ayllu.huaman, "Qata", 50)
+    village.place(ayllu.rosa, field, ayllu.id("B"))
+    ayllu.huaman.send(Server.farm.plant(field, ayllu.id("Maki"), 5))
+    expect advice_on_maki(ayllu) == ["Waiting for seed"]
+  })
+}
+
+// Rosa closes the season. Mamani plants the same again and offers 12 Maki, and Quispe does nothing.
+fn start_season_without_quispe(ayllu: Community) {
+  village.close_season(ayllu.rosa)
+  ayllu.mamani.send(Server.farm.replan(ayllu.id("Wayqo"), true))
+  _ = ayllu.mamani.send(Server.seed.offer(ayllu.id("Maki"), 12))
+}
+
+test "room isn't free until its field is planned, though no request holds it"
+    with scenarios, test_tabs {
+  play(() => {
+    ayllu = community.three_offers()
+    start_season_without_quispe(ayllu)
+    expect village.first_field(ayllu.quispe).room == 37
+    expect advice_on_maki(ayllu) == ["Waiting for room"]
+
+    ayllu.quispe.send(Server.farm.replan(ayllu.id("Pampa"), true))
+    expect advice_on_maki(ayllu) == ["10 seed potatoes from Mamani for Pampa · Quispe"]
+  })
+}
+
+test "a request for a field that isn't planned keeps its room, but doesn't stop a suggestion"
+    with scenarios, test_tabs {
+  play(() => {
+    ayllu = community.three_offers()
+    huerta = village.add_field(ayllu.quispe, "Huerta", 50)
+    village.place(ayllu.rosa, huerta, ayllu.id("A"))
+    maki = ayllu.id("Mamani's Maki")
+    village.pass_seed(ayllu.mamani, ayllu.quispe, maki, ayllu.id("Pampa"), 10, until: :given)
+    start_season_without_quispe(ayllu)
+    ayllu.quispe.send(Server.farm.replan(huerta, true))
+    expect advice_on_maki(ayllu) == ["10 seed potatoes from Mamani for Huerta · Quispe"]
+    expect ayllu.quispe.send(Server.inbox.waiting_count()) == 1
+    expect village.first_field(ayllu.quispe).room == 27
+  })
+}
+
+test "a request for lapsed seed that holds the last room leaves its variety waiting for room"
+    with scenarios, test_tabs {
+  play(() => {
+    ayllu = community.three_offers()
+    ayllu.quispe.send(Server.farm.plant(ayllu.id("Pampa"), ayllu.id("Bole"), 27))
+    id = ayllu.quispe.send(Server.handovers.ask(ayllu.id("Mamani's Maki"), ayllu.id("Pampa"), 10))
+    ayllu.start_new_season()
+    _ = ayllu.huaman.send(Server.seed.offer(ayllu.id("Maki"), 30))
+    expect advice_on_maki(ayllu) == ["Waiting for room"]
+
+    take_step(ayllu.quispe, id, :asked, :canceled)
+    expect advice_on_maki(ayllu) == ["10 seed potatoes from Huaman for Pampa · Quispe"]
+  })
+}
+
+// Bole is in no zone, and only zone A has room.
+test "room in a zone that a variety's seed is on its way to gets it no suggestion" with scenarios {
+  play(() => {
+    ayllu = community.two_fields()
+    ayllu.mamani.send(Server.farm.plant(ayllu.id("Wayqo"), ayllu.id("Leona"), 40))
+    offer = ayllu.mamani.send(Server.seed.offer(ayllu.id("Bole"), 30))
+    expect village.suggested(ayllu.rosa) == ["10 Bole from Mamani for Pampa"]
+
+    _ = ayllu.quispe.send(Server.handovers.ask(offer, ayllu.id("Pampa"), 10))
+    found = ayllu.rosa.send(Server.suggestions.advice())
+    expect found.suggestions.is_empty() and found.under_way.is_empty()
+    expect found.without_room.map(it => copy it.variety.name) == ["Bole"]
+    expect village.first_field(ayllu.quispe).room == 30
+  })
+}
+
 test "a family that has left protects nothing and offers nothing, until it's back" with scenarios {
   play(() => {
     ayllu = community.with_offers()
