@@ -29,7 +29,7 @@ A family *leaves* when it's disabled or made a visitor. A field *counts* if its 
 
 ### Fields and seed
 
-- A field never holds more than it has room for, counting the seed that's on its way to it.
+- A field never holds more than it has room for, counting the room that open requests hold there.
 - A family is never asked for more seed than it has spare, and has one offer for each variety at most, lapsed or not.
 - A handover takes just what was asked for off the offer, and adds just that to the field.
 - A suggestion puts a variety in a zone that doesn't have it yet. All the suggestions can be followed together: no seed potato, and no room, is counted twice.
@@ -38,7 +38,7 @@ A family *leaves* when it's disabled or made a visitor. A field *counts* if its 
 ### Seasons, losses and harvests
 
 - A closed season's standings and totals never change.
-- When a season closes, every offer lapses, even that of a family that's away. Until its own family offers it again, its seed can't be suggested, asked for or planted. An unanswered request for it stays open and keeps its room, but isn't on its way unless it's handed over, and so never costs its variety a suggestion.
+- When a season closes, every offer lapses, even that of a family that's away. Until its own family offers it again, its seed can't be suggested, asked for or planted. An unanswered request for it stays open and keeps its room, but isn't on its way unless it's handed over, and so never costs its variety a suggestion where there's free seed and room.
 - A loss takes only the plantings that the family was shown, and is refused whole if one of them has gone or has another number, or if the season has closed. They leave the plan and free their room, and no offer or request changes.
 - A field lists a loss until that variety is planted there again in any way, the field is removed or the season closes. Meanwhile no seed is suggested for that field, though its family may plant or ask for some.
 - A family's harvest is exactly the name, plan and losses of each of its fields that counted at the latest close. Nothing but the next close changes it, not even planting from it or removing the field.

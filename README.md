@@ -25,14 +25,21 @@ During a season, families report any plantings that they lose. At its end, a coo
 
 ## What's proved
 
-`stet prove` proves these promises for every input. A field *counts* if its plan is for this season, and its family hasn't left, by being disabled or made a visitor. Seed is *on its way* from when it's asked for until it's planted or the request ends. Seed and room are *free* if no request holds them.
+The promises below use these words, which src/facts.stet defines for the proofs.
+
+- A field *counts* if its plan is for this season, and its family hasn't left, by being disabled or made a visitor. Other fields protect nothing, so a zone *has* a variety only if it's in a field there that counts.
+- Until it ends, a request *holds* room in the field that it's for. It also holds its seed, until that's handed over.
+- Offered seed is *free* if no request holds it, its offer hasn't lapsed and its family hasn't left. Unplanted room is *free* if no request holds it and its field counts.
+- Seed is *on its way* from when it's asked for until it's planted or the request ends, unless the suggestions leave that request out. They leave out an unanswered request for seed that has lapsed or whose family has left, and any request for a field that doesn't count. Such a request still holds its room.
+
+`stet prove` proves these promises for every input.
 
 - **Protected means two zones.** The catalog and a variety's screen tell a family that it's protected exactly when it's in fields that count in two different zones. The other standings there are right too, and so is the list of what each zone's failure would take.
 - **A family's things are its own.** Nobody else can change its fields or offers, or ask for seed for its fields. Only the giver hands seed over or declines, and only the receiver plants it or cancels. Only a coordinator changes zones, corrects a variety or closes a season.
 - **Visitors aren't told who keeps a variety.** What a query tells a visitor depends only on the catalog, the closed seasons and their own name. This covers the queries in src/privacy.stet, which today are all but the coordinators' list of people. It doesn't cover mutations, or timing.
 - **The suggestions help, and fit together.** Each takes 1 to 10 seed potatoes of an unprotected variety to a zone that doesn't have it, and has none on its way. No variety gets two for one zone. Between them they use only seed and room that are free, and never a lapsed offer or a field with a loss.
-- **No variety at risk is overlooked.** Each unprotected one gets a suggestion or a true reason: its seed is on its way, none is free, or the suggestions leave no free room in another zone, apart from in fields with a loss. An unanswered request for lapsed seed is never that reason.
-- **Seed and room add up.** A field never holds more than it has room for, counting the seed on its way, and no family is asked for more than it has spare. A handover, or planting a family's own seed, takes off the offer just what it adds to the field.
+- **No variety at risk is overlooked.** Each unprotected one gets a suggestion, or one of three true reasons. "On the way" means that the seed on its way would protect it. "Waiting for seed" means that none of its seed is free. "Waiting for room" means that the suggestions leave no free room for it, apart from in fields with a loss, in any zone that doesn't have it and has none on its way. An unanswered request for lapsed seed never makes a variety "On the way", though the room that it holds can leave one "Waiting for room".
+- **Seed and room add up.** A field always has room for its plan and for all that requests hold there, and requests never hold more of an offer than its family has spare. A handover, or planting a family's own seed, takes off the offer just what it adds to the field.
 
 These are proved too:
 - When a family leaves, its requests that haven't been handed over end at once, in both directions, and no new one is made until it's back. Otherwise only a request's two families can end it, and none reopens.

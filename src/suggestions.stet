@@ -46,7 +46,7 @@ export query advice(user: User, db: State) -> Advice {
   // Where one gets no suggestion, the reason that's given is true.
   claim if succeeds { result.has_true_reasons(db) }
 
-  // A request that has gone stale never costs a variety its suggestion.
+  // A request that has gone stale never costs a variety its suggestion, if seed and room are free.
   claim if succeeds {
     every id: Text {
       if needs_seed_that_is_free(db, id) and awaits_only_lapsed_seed(db, id) {
