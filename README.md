@@ -21,11 +21,11 @@ Open http://127.0.0.1:8080, and sign in with that address and password. If the p
 
 To bring in other families, open People in the account menu. There you invite them, let in those who have joined by themselves, and name coordinators. Until mail is set up, the server prints each mail. When the suggested seed is another family's, you ask for it, they hand it over on **Seed**, and you add it to your plan. It protects nothing until that last step.
 
-During a season, families report any plantings that they lose. At its end, a coordinator closes it on **Risk**. What each field held becomes its family's *harvest*, every offer *lapses* until its family makes it again, and the families plan their fields anew. NOTES.md has the finer rules.
+During a season, families report any plantings that they lose. At its end, a coordinator closes it on **Risk**. What each field held in that season becomes its family's *harvest* in place of the last, every offer *lapses* until its family makes it again, and the families plan their fields anew. NOTES.md has the finer rules.
 
 ## What's proved
 
-The promises below use these words, which src/facts.stet defines for the proofs.
+The promises below use these words.
 
 - A field *counts* if its plan is for this season, and its family hasn't left, by being disabled or made a visitor. Other fields protect nothing, so a zone *has* a variety only if it's in a field there that counts.
 - Until it ends, a request *holds* room in the field that it's for. It also holds its seed, until that's handed over.
@@ -34,20 +34,20 @@ The promises below use these words, which src/facts.stet defines for the proofs.
 
 `stet prove` proves these promises for every input.
 
-- **Protected means two zones.** The catalog and a variety's screen tell a family that it's protected exactly when it's in fields that count in two different zones. The other standings there are right too, and so is the list of what each zone's failure would take.
-- **A family's things are its own.** Nobody else can change its fields or offers, or ask for seed for its fields. Only the giver hands seed over or declines, and only the receiver plants it or cancels. Only a coordinator changes zones, corrects a variety or closes a season.
-- **Visitors aren't told who keeps a variety.** What a query tells a visitor depends only on the catalog, the closed seasons and their own name. This covers the queries in src/privacy.stet, which today are all but the coordinators' list of people. It doesn't cover mutations, or timing.
+- **Protected means two zones.** The catalog and a variety's screen tell a family that it's protected exactly when it's in fields that count in two different zones. The other standings there are right too, and so is the list of what each zone's failure would take, which is every variety that only that zone has.
+- **A family's things are its own.** Nobody else can change its fields or offers, or ask for seed for its fields, except that a coordinator chooses each field's zone and closes the season that its plans and offers are for. Only the giver hands seed over or declines, and only the receiver plants it or cancels. Only a coordinator changes a zone, puts a field in one, corrects a variety or closes a season.
+- **Visitors aren't told who keeps a variety.** What a query tells a visitor depends only on the catalog, the closed seasons and their own name. This covers the queries in src/privacy.stet, which today are all but the coordinators' list of people. It doesn't cover mutations or timing, and a visitor can still guess, in the two ways under "Limits".
 - **The suggestions help, and fit together.** Each takes 1 to 10 seed potatoes of an unprotected variety to a zone that doesn't have it, and has none on its way. No variety gets two for one zone. Between them they use only seed and room that are free, and never a lapsed offer or a field with a loss.
 - **No variety at risk is overlooked.** Each unprotected one gets a suggestion, or one of three true reasons. "On the way" means that the seed on its way would protect it. "Waiting for seed" means that none of its seed is free. "Waiting for room" means that the suggestions leave no free room for it, apart from in fields with a loss, in any zone that doesn't have it and has none on its way. An unanswered request for lapsed seed never makes a variety "On the way", though the room that it holds can leave one "Waiting for room".
-- **Seed and room add up.** A field always has room for its plan and for all that requests hold there, and requests never hold more of an offer than its family has spare. A handover, or planting a family's own seed, takes off the offer just what it adds to the field.
+- **Seed and room add up.** A field always has room for its plan and for all that requests hold there, and requests never hold more of an offer than its family has spare. Handing seed over takes just what was asked for off the offer, and planting it adds just that to the field. If the request is canceled in between, the seed doesn't go back on offer. Planting a family's own seed takes off the offer just what it adds to the field.
 
 These are proved too:
-- When a family leaves, its requests that haven't been handed over end at once, in both directions, and no new one is made until it's back. Otherwise only a request's two families can end it, and none reopens.
-- Closing a season saves each variety's standing and the totals for good, and replaces the harvests with exactly what each field that counts held. Nothing else changes a harvest. Planting from one adds just the chosen amounts, of varieties that the family itself harvested.
-- Closing a season makes every offer lapse. A lapsed offer can't be asked for or planted, and only its own family can bring it back. Clearing lapsed offers removes just the ones that the page names, unless they've been offered again or have a request waiting.
-- A loss takes just the plantings that the page names, and only if their numbers haven't changed. The loss stays until the variety is planted there again, or the field is removed or planned for a new season.
-- In the catalog and on its own screen, a variety that's in no field that counts is marked "Lost this season" exactly when such a field has lost it. Otherwise it's marked "Not replanted" exactly when a family that's still here harvested it.
-- The planner serves the varieties in the order that it's given them, and brings each to two zones unless its seed or the room runs out. It suggests fewer than 10 only when that uses up the offer or the field.
+- When a family leaves, its requests that haven't been handed over end at once, in both directions, and no new one is made until it's back. Otherwise only a request's two families can end it, and none reopens. A family that left under an earlier release may still have unanswered requests.
+- Closing a season saves each variety's standing and the totals for good, and replaces the harvests with exactly what each field that counts held. Nothing else changes a harvest. Planting from one adds just the chosen amounts, of varieties that the family itself harvested. The field keeps what it had, unless that was an earlier season's plan, which goes.
+- Closing a season makes every offer lapse. Only its own family can bring one back. Until then its seed can't be asked for or planted, except that an earlier request may still be handed over and planted. Clearing lapsed offers removes just the ones that the page names, unless they've been offered again or have an unanswered request.
+- A loss takes just the plantings that the page names, and only if each has the number that the page gives. The loss stays saved until the variety is planted there again, or the field is removed or planned for a new season.
+- For a family, in the catalog and on a variety's screen, a variety that's in no field that counts is marked "Lost this season" exactly when such a field has lost it. Otherwise it's marked "Not replanted" exactly when it's in the harvest of a family that's still here. Visitors get no marks.
+- The planner works out the suggestions from the varieties, seed and room that it's given. It serves the varieties in the order given, and brings each to two zones, counting any that it's told the seed is on its way to, unless its seed or the room in other zones runs out. It suggests fewer than 10 only when the suggestions between them use up what it was given of that offer or that field. Another offer or field may still have more.
 
 The proofs cover the server's own code, up to what a query returns or a mutation saves. They don't cover the page, or a call that panics, and they say what a change does only if it's accepted. They take on trust Stet's store, each caller's identity and role, the saved list of families that have left, and that two zones really are different places.
 
