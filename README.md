@@ -83,6 +83,7 @@ A few rules aren't proved, but are checked on every change. No row that's in use
 - In Spanish, People can't be searched by role.
 - The catalog's search doesn't take an acute accent for an apostrophe.
 - On a phone, a notice covers the navigation bar.
+- On Fields, the line that says what a field had last time doesn't wrap inside a word. So a variety whose name is one word of 40 letters can make the screen 396 wide on a phone that's 360 wide, though 35 letters fit.
 
 ## Putting it online
 Stet's pages are experimental, and `stet doc KNOWN.pages` lists their known bugs.
